@@ -1,0 +1,124 @@
+// The memory models, and what it means for a run to keep a model's promise.
+
+pub type Kind = load | store
+
+// An earlier access and a later one on the same core.
+pub table Pair | word: Str {
+  load_load    | "load-load"
+  load_store   | "load-store"
+  store_load   | "store-load"
+  store_store  | "store-store"
+}
+
+pub table pair_of(earlier: Kind, later: Kind) -> Pair {
+  :load  | :load  => :load_load
+  :load  | :store => :load_store
+  :store | :load  => :store_load
+  :store | :store => :store_store
+}
+
+// The pairs that a model or a fence keeps in order. It's one byte, since each event has room for
+// one.
+pub type Pairs { bits: u8 } where bits < 16
+
+pub const no_pairs = Pairs { bits: 0 }
+pub const all_pairs = Pairs { bits: 15 }
+
+pub fn Pairs.of(pairs: [Pair]) -> Pairs {
+  var bits = u8(0)
+  for pair in pairs { bits |= u8(1) << Int(pair) }
+  Pairs { bits }
+}
+
+pub fn Pairs.has(self, earlier: Kind, later: Kind) -> Bool {
+  (@bits >> Int(pair_of(earlier, later))) & 1 == 1
+}
+
+// Reads a list such as "load-load,store-store".
+pub fn Pairs.parse(text: [u8]) -> Pairs? {
+  var pairs = List<Pair>()
+  for word in text.split(',') {
+    pairs.push(try Pair.all.first_where(pair => pair.word.bytes == word))
+  }
+
+  Pairs.of(pairs)
+}
+
+pub data Model {
+  keeps: Pairs,    // These stay in order without a fence, whatever their addresses.
+  forwards: Bool,  // A core may read its own store before the other cores can.
+}
+
+pub table Preset | keeps: Pairs {
+  strict         | all_pairs
+  queued         | Pairs.of([:load_load, :load_store, :store_store])
+  banked         | Pairs.of([:load_load, :load_store])
+  loose          | no_pairs
+}
+
+// Reads a preset's name, or a list of the pairs to keep.
+pub fn parse_keeps(text: Str) -> Pairs? {
+  if Preset.from_name(text) is some(preset) { preset.keeps } else { Pairs.parse(text) }
+}
+
+// Accesses of one core to one address stay in order, except that forwarding lets a load pass a
+// store.
+pub fn Model.keeps_at_one_address(self, earlier: Kind, later: Kind) -> Bool {
+  not (@forwards and earlier is :store and later is :load)
+}
+
+pub type Action = access(Kind) | fence(Pairs)
+
+// A run is a list of events, in which each core's are in program order. Cores and addresses are
+// numbered from 0. An address's initial contents are its version 0, and its stores write versions
+// 1, 2 and so on. A load has the version that it returned. A fence has no address or version.
+pub data Event { action: Action, core: u32, address: u32 = 0, version: u32 = 0 }
+
+// An event's position in its run.
+pub type Id = u32
+
+pub fn Event.kind(self) -> Kind? {
+  if @action is :access(kind) { kind } else { none }
+}
+
+// The promise itself. A run keeps it if each access can be given a time at which it takes effect,
+// such that this holds. It shares nothing with the graph, or with the rules that a cycle cites.
+pub spec fn explains(time: [Int], events: [Event], model: Model) -> Bool {
+  time.size == events.size and every a in 0..events.size {
+    every b in 0..events.size { explains_pair(time, events, model, a, b) }
+  }
+}
+
+pub spec fn explains_pair(time: [Int], events: [Event], model: Model, a: Int, b: Int) -> Bool {
+  require time.size == events.size, 0 <= a < events.size, 0 <= b < events.size
+
+  first = events[a]
+  second = events[b]
+  :access(first_kind) = first.action else return true
+  :access(second_kind) = second.action else return true
+  is_sooner = time[a] < time[b]
+  in_program_order = first.core == second.core and a < b
+  same_address = first.address == second.address
+
+  // No two accesses take effect at once.
+  if a != b and time[a] == time[b] { return false }
+
+  // A core's accesses stay in order where the model or a fence says so.
+  is_kept = model.keeps.has(first_kind, second_kind)
+    or (same_address and model.keeps_at_one_address(first_kind, second_kind))
+    or any between in a + 1..b {
+      events[between].core == first.core
+        and events[between].action is :fence(pairs)
+        and pairs.has(first_kind, second_kind)
+    }
+
+  if in_program_order and is_kept and not is_sooner { return false }
+  if not same_address or first_kind is :load { return true }
+
+  // The stores to an address take effect in the given order.
+  if second_kind is :store { return first.version >= second.version or is_sooner }
+
+  // A load sees the stores that have taken effect and its own core's, and returns the newest.
+  is_seen = is_sooner or in_program_order
+  if is_seen { first.version <= second.version } else { first.version != second.version }
+}
