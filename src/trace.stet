@@ -1,0 +1,116 @@
+// Reads a trace's text, a line at a time. README.md describes the format.
+import ./model { Event, Kind, Pairs }
+import ./names { Names }
+
+// Events and the graph's nodes are numbered in 32 bits, and there are three nodes to an event.
+pub type Line = u32 where it <= 1_000_000_000
+
+// A value as it stands in the text. For a fence, only the line means anything.
+pub data Mention { line: Line, value: u64 = 0, is_hex: Bool = false }
+
+Mention is Shown {
+  fn text(self) -> Text {
+    if @is_hex { "0x{@value.hex(1)}" } else { "{@value}" }
+  }
+}
+
+// What the `init` and `order` lines say about one address.
+pub data History { initial: Mention? = none, order: List<Mention> = [] }
+
+pub data Trace {
+  events: List<Event> = [],       // Their versions are 0 until versions.stet has worked them out.
+  mentions: List<Mention> = [],   // One for each event.
+  histories: List<History> = [],  // One for each address.
+  cores: Names = Names.new(),
+  addresses: Names = Names.new(),
+  line_count: Line = 0,
+}
+
+// A fault in the trace's text, which says nothing about the simulated cores.
+pub data Mistake { line: Int, message: Text }
+
+pub fn Trace.add_line(edit self, line: [u8]) {
+  @line_count = Line.of(Int(@line_count) + 1) else fail Mistake {
+    line: Int(@line_count) + 1,
+    message: "a trace can have at most a billion lines",
+  }
+
+  var words = line[..line.find_or_end('#')].words()
+  first = words.next() else return
+  if first == "init" {
+    address = @read_address(words.next())
+    @set_initial(address, @read_value(words.next()))
+  } else if first == "order" {
+    address = @read_address(words.next())
+    var word = words.next()
+    loop {
+      value = @read_value(word)
+      @histories[address].order.push(value)
+      word = words.next()
+      if word is none { break }
+    }
+  } else {
+    core = @cores.intern(first) else fail @expected("a core, init or order", first)
+    verb = words.next()
+    if verb is some(word) and word == "fence" {
+      @add_fence(core, words.next())
+    } else {
+      kind = parse_kind(verb) else fail @expected("load, store or fence", verb)
+      address = @read_address(words.next())
+      @mentions.push(@read_value(words.next()))
+      @events.push(Event { action: :access(kind), core, address })
+    }
+  }
+
+  if words.next() is some(extra) { fail @expected("the end of the line", extra) }
+}
+
+fn parse_kind(word: [u8]?) -> Kind? {
+  verb = try word
+  if verb == "load" { :load } else if verb == "store" { :store } else { none }
+}
+
+fn Trace.add_fence(edit self, core: u32, word: [u8]?) {
+  pairs = match word {
+    none => model.all_pairs
+    some(list) => Pairs.parse(list) else fail @expected("pairs such as load-load,store-load", word)
+  }
+
+  @mentions.push(Mention { line: @line_count })
+  @events.push(Event { action: :fence(pairs), core })
+}
+
+fn Trace.set_initial(edit self, address: u32, value: Mention) {
+  if @histories[address].initial is some(earlier) {
+    name = @addresses.spellings[address]
+    fail Mistake {
+      line: value.line,
+      message: "line {earlier.line} already gave the initial contents of {name}",
+    }
+  }
+
+  @histories[address].initial = value
+}
+
+fn Trace.read_address(edit self, word: [u8]?) -> u32 {
+  some(name) = word else fail @expected("an address", word)
+  address = @addresses.intern(name) else fail @expected("an address", word)
+  if address == @histories.size { @histories.push(History {}) }
+  address
+}
+
+fn Trace.read_value(self, word: [u8]?) -> Mention {
+  some(digits) = word else fail @expected("a value", word)
+  value = names.parse_number(digits) else fail @expected("an unsigned 64-bit value", word)
+  Mention { line: @line_count, value, is_hex: names.is_hex(digits) }
+}
+
+fn Trace.expected(self, wanted: Str, found: [u8]?) -> Mistake {
+  shown = match found {
+    none => "the line ends"
+    some(word) =>
+      "found \"{word.first_items(40).utf8_lossy()}{if word.size > 40 { "..." } else { "" }}\""
+  }
+
+  Mistake { line: @line_count, message: "expected {wanted}, but {shown}" }
+}
