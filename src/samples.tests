@@ -1,9 +1,22 @@
 // Helpers for the other tests.
+import ./model { Event, Model }
 import ./trace { Trace }
+import ./versions
 
 // Reads a trace whose lines are separated by semicolons or line breaks.
 pub fn read(text: Str) -> Trace {
   var trace = Trace {}
   for line in text.replace(";", "\n").lines() { trace.add_line(line) }
   trace
+}
+
+pub fn events_of(text: Str) -> List<Event> {
+  var trace = read(text)
+  unwritten = versions.assign(edit trace)
+  expect unwritten.is_empty()
+  trace.events
+}
+
+pub fn model_of(name: Str, forwards: Bool = true) -> Model {
+  Model { keeps: model.parse_keeps(name) else panic("no such model"), forwards }
 }

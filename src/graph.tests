@@ -1,0 +1,24 @@
+import random
+import ./plain
+import ./samples { events_of, model_of }
+
+test "the graph can be sorted just if some order explains the run, and then its order does" (
+  seed: u32,
+) {
+  var rng = random.new(seed), permitted = 0
+  for _ in 0..100 {
+    run = plain.random_run(edit rng)
+    promise = plain.random_promise(edit rng)
+    events = events_of(run.text())
+    sorted = Graph.new(events, model_of(promise.model_text(), promise.forwards)).sort()
+    expect (sorted.tangle_count == 0) == run.is_permitted(promise)
+    if sorted.tangle_count == 0 {
+      order = sorted.order.map(id => Int(id)).filter(id => events[id].kind() is not none)
+      expect run.is_explained_by(promise, order)
+      permitted += 1
+    }
+  }
+
+  // The runs are a fair mix.
+  expect 20 <= permitted <= 90
+}

@@ -1,0 +1,177 @@
+// A slow judge of small runs, written from README.md's words. It works on values and tries every
+// order, and uses none of the program's code.
+import random
+
+// A pair is a number from 0 to 3, for these words.
+const pair_words: List<Text> = ["load-load", "load-store", "store-load", "store-store"]
+
+pub data Promise { pairs: List<Int>, forwards: Bool }
+
+pub type Op = load | store | fence(List<Int>)
+pub data Step { core: Int, op: Op, address: Int = 0, value: Int = 0 }
+
+// Each address starts as 0, and has a list of the values that are written to it.
+pub data Run { steps: List<Step>, orders: List<List<Int>> }
+
+fn pair_list(pairs: [Int]) -> Text { pairs.map(pair => pair_words[pair]).join(",") }
+
+pub fn Promise.model_text(self) -> Text {
+  if @pairs.is_empty() { "loose" } else { pair_list(@pairs) }
+}
+
+// Step i is on line i + 1.
+pub fn Run.text(self) -> Text {
+  var text = ""
+  for step in @steps {
+    text.add(match step.op {
+      :load => "c{step.core} load a{step.address} {step.value}\n"
+      :store => "c{step.core} store a{step.address} {step.value}\n"
+      :fence(pairs) => "c{step.core} fence {pair_list(pairs)}\n"
+    })
+  }
+
+  for address, order in @orders {
+    for value in order { text.add("order a{address} {value}\n") }
+  }
+
+  text
+}
+
+pub fn Run.accesses(self) -> List<Int> {
+  List.filled_by(@steps.size, i => i).filter(i => @steps[i].op is not :fence(_))
+}
+
+// Whether access a is earlier in b's program, and has to stay that way.
+pub fn Run.keeps(self, promise: Promise, a: Int, b: Int) -> Bool {
+  (first, second) = (@steps[a], @steps[b])
+  if a >= b or first.core != second.core or first.op is :fence(_) { return false }
+  pair = 2 * Int(first.op is :store) + Int(second.op is :store)
+  promise.pairs.has(pair)
+    or (first.address == second.address and not (pair == 2 and promise.forwards))
+    or @steps[a..b].any(
+      step => step.core == first.core and step.op is :fence(pairs) and pairs.has(pair)
+    )
+}
+
+// What the load returns if it takes effect just after those that are done.
+fn Run.value_seen(self, done: [Int], load: Int) -> Int {
+  step = @steps[load]
+  for i in reverse 0..load {
+    own = @steps[i]
+    if own.op is :store
+        and own.core == step.core
+        and own.address == step.address
+        and not done.has(i) {
+      return own.value
+    }
+  }
+
+  last =
+    done.last_where(i => @steps[i].op is :store and @steps[i].address == step.address) else return 0
+  @steps[last].value
+}
+
+fn Run.can_be_next(self, promise: Promise, done: [Int], next: Int) -> Bool {
+  step = @steps[next]
+  if done.has(next) { return false }
+  for i in 0..next {
+    if @keeps(promise, i, next) and not done.has(i) { return false }
+  }
+
+  if step.op is :load { return step.value == @value_seen(done, next) }
+  written = done.count(i => @steps[i].op is :store and @steps[i].address == step.address)
+  @orders[step.address][written] == step.value
+}
+
+pub fn Run.is_explained_by(self, promise: Promise, order: [Int]) -> Bool {
+  order.sorted() == @accesses()
+    and every i in 0..order.size { @can_be_next(promise, order[..i], order[i]) }
+}
+
+pub fn Run.is_permitted(self, promise: Promise) -> Bool {
+  var tried = Set<List<Int>>()
+  @can_finish(promise, [], edit tried)
+}
+
+fn Run.can_finish(self, promise: Promise, done: [Int], edit tried: Set<List<Int>>) -> Bool {
+  accesses = @accesses()
+  if done.size == accesses.size { return true }
+
+  // Since the stores go in one order, what's left depends only on which accesses are done.
+  if tried.has(done.sorted()) { return false }
+  tried.add(done.sorted())
+  for next in accesses {
+    if @can_be_next(promise, done, next) and @can_finish(promise, done + [next], edit tried) {
+      return true
+    }
+  }
+
+  false
+}
+
+fn random_pairs(edit rng: random.Rng, fewest: Int) -> List<Int> {
+  rng.sample([0, 1, 2, 3], rng.between(fewest, 4))
+}
+
+pub fn random_promise(edit rng: random.Rng) -> Promise {
+  Promise { pairs: random_pairs(edit rng, 0), forwards: rng.chance(0.7) }
+}
+
+// Makes a run in which nearly any accesses may have been reordered. Values that were picked at
+// random would almost always fail at one address, and leave the other rules untried, so few runs
+// get one.
+fn any_run(edit rng: random.Rng, size: Size) -> Run {
+  core_count = rng.between(2, 3)
+  var run = Run { steps: [], orders: List.filled(rng.between(2, 3), []) }
+  for i in 0..size {
+    op: Op = match rng.below(5) {
+      0 => :fence(random_pairs(edit rng, 1))
+      1 | 2 => :load
+      else => :store
+    }
+
+    run.steps.push(Step {
+      core: rng.below(core_count),
+      op,
+      address: rng.below(run.orders.size),
+      value: i + 1,
+    })
+  }
+
+  var left = run.accesses(), done = List<Int>()
+  weakest = Promise { pairs: [], forwards: true }
+  while not left.is_empty() {
+    at = if rng.chance(0.5) { left.size - 1 } else { rng.below(left.size) }
+    next = left[at]
+    address = run.steps[next].address
+    if left.any(i => run.steps[i].address == address and run.keeps(weakest, i, next))
+        and rng.chance(0.9995) {
+      continue
+    }
+
+    if run.steps[next].op is :load {
+      run.steps[next].value = run.value_seen(done, next)
+    } else {
+      run.orders[address].push(run.steps[next].value)
+    }
+
+    done.push(left.remove(at))
+  }
+
+  if rng.chance(0.03) {
+    edit step = run.steps[rng.below(size)]
+    if step.op is :load {
+      step.value = rng.choice(run.orders[step.address] + [0]) else 0
+    }
+  }
+
+  run
+}
+
+// Makes a run that needs some reordering, since one that doesn't is permitted by every model.
+pub fn random_run(edit rng: random.Rng) -> Run {
+  loop {
+    run = any_run(edit rng, rng.between(6, 12))
+    if not run.is_permitted(Promise { pairs: [0, 1, 2, 3], forwards: false }) { return run }
+  }
+}
