@@ -109,6 +109,56 @@ fn Run.can_finish(self, promise: Promise, done: [Int], edit tried: Set<List<Int>
   false
 }
 
+// The place of a step's value in its address's order, or -1 for the initial contents.
+fn Run.place(self, i: Int) -> Int { @orders[@steps[i].address].find(@steps[i].value) else -1 }
+
+// The names of the rules that put step a before step b, as README.md lists them.
+pub fn Run.rules_between(self, promise: Promise, a: Int, b: Int) -> List<Text> {
+  (first, second) = (@steps[a], @steps[b])
+  if first.op is :fence(_) or second.op is :fence(_) { return [] }
+  pair = 2 * Int(first.op is :store) + Int(second.op is :store)
+  is_earlier = first.core == second.core and a < b
+  var rules = List<Text>()
+  if is_earlier and promise.pairs.has(pair) { rules.push("program order") }
+  for i in a..b {
+    if is_earlier
+        and @steps[i].core == first.core
+        and @steps[i].op is :fence(pairs)
+        and pairs.has(pair) {
+      rules.push("fence on line {i + 1}")
+    }
+  }
+
+  if first.address != second.address { return rules }
+  if is_earlier and not (pair == 2 and promise.forwards) { rules.push("same address") }
+  if is_earlier and pair == 2 and @place(b) < @place(a) { rules.push("own store") }
+  if not is_earlier and pair == 2 and first.value == second.value { rules.push("reads from") }
+  if pair == 3 and @place(a) < @place(b) { rules.push("write order") }
+  if pair == 1 and @place(a) < @place(b) { rules.push("overwritten") }
+  rules
+}
+
+pub fn Run.shortest_cycle_size(self, promise: Promise) -> Int? {
+  size = @steps.size
+  var distance = List.filled_by(
+    size,
+    a => List.filled_by(size, b => if @rules_between(promise, a, b).is_empty() {
+      size + 1
+    } else {
+      1
+    }),
+  )
+  for via in 0..size {
+    for a in 0..size {
+      for b in 0..size {
+        distance[a][b] = min(distance[a][b], distance[a][via] + distance[via][b])
+      }
+    }
+  }
+
+  List.filled_by(size, i => distance[i][i]).filter(length => length <= size).min()
+}
+
 fn random_pairs(edit rng: random.Rng, fewest: Int) -> List<Int> {
   rng.sample([0, 1, 2, 3], rng.between(fewest, 4))
 }

@@ -1,0 +1,162 @@
+// Finds a short cycle in a graph that has tangles.
+//
+// A cycle of the graph's own edges could pass through every access between two that matter. So the
+// search counts a whole chain as one step, which puts the implied edges back without listing them.
+// It marks each chain as it goes, and walks no part of one twice.
+import ./components { Components, Node }
+import ./graph { Graph, no_id }
+import ./model { Id, Kind }
+
+// The shortest cycle of all takes a search from every event, which is quadratic. So each tangle
+// gets a few searches, and the rest share a number of steps, enough for all of a run of 1,000
+// events.
+const searches_per_tangle = 8
+const spare_steps = 10_000_000
+
+// Returns accesses that each have to take effect before the next, and the last before the first.
+pub fn short_cycle(graph: Graph, tangles: Components) -> List<Id> {
+  require tangles.tangle_count > 0
+
+  size = graph.events.size
+  var search = Search {
+    graph,
+    tangles,
+    marks: List.filled(size, u8(0)),
+    leads_to: List.filled(size, no_id),
+  }
+
+  var searches_left = List.filled(tangles.tangle_count, u8(searches_per_tangle))
+  var was_start = List.filled(size, false), starts = List<Id>(), best = List<Id>()
+  for id in 0..size {
+    starts.push(Id(id))
+    while starts.pop() is some(start) {
+      tangle = tangles.tangle_of(start) else continue
+      if was_start[start] or (searches_left[tangle] == 0 and search.steps > spare_steps) {
+        continue
+      }
+
+      was_start[start] = true
+      if searches_left[tangle] > 0 { searches_left[tangle] -= 1 }
+
+      best = search.cycle_through(start, tangle, if best.is_empty() { size } else { best.size - 1 })
+        else continue
+      if best.size == 2 { return best }
+
+      // The access that went wrong is in this cycle, and is most likely the last to have happened.
+      starts = best.sorted()
+    }
+  }
+
+  best
+}
+
+// An event's marks say whether it's in the queue, and which chains have been walked from it.
+const queued: u8 = 1
+const core_walked: u8 = 2
+const address_walked: u8 = 4
+const versions_walked: u8 = 8
+
+// A breadth-first search, which follows the edges backward and stays in one tangle.
+type Search {
+  graph: read Graph,
+  tangles: read Components,
+  marks: List<u8>,
+  leads_to: List<Id>,  // For an event in the queue, the next on a shortest path to the start.
+  marked: List<Id> = [],
+  queue: List<Id> = [],
+  start: Id = no_id,
+  tangle: u32 = 0,
+  is_closed: Bool = false,  // The start has been reached again.
+  steps: Int = 0,
+}
+
+// Returns a shortest cycle through the start, unless that has more than `max_size` events.
+fn Search.cycle_through(edit self, start: Id, tangle: u32, max_size: Int) -> List<Id>? {
+  for id in @marked { @marks[id] = 0 }
+  @marked.clear()
+  @queue = [start]
+  (@start, @tangle, @is_closed) = (start, tangle, false)
+
+  var at = 0
+  for _ in 0..max_size {
+    level_end = @queue.size
+    if at == level_end { break }
+    while at < level_end {
+      @reach_all_before(@queue[at])
+      if @is_closed { return @path_from_start() }
+      at += 1
+    }
+  }
+
+  none
+}
+
+fn Search.path_from_start(self) -> List<Id> {
+  var path: List<Id> = [@start], id = @leads_to[@start]
+  while id != @start {
+    path.push(id)
+    id = @leads_to[id]
+  }
+
+  path
+}
+
+// Reaches each access that a single rule puts before this one. A chain that leaves the tangle never
+// comes back to it, so each walk can stop there.
+fn Search.reach_all_before(edit self, later: Id) {
+  links = @graph.links[later]
+  later_kind = @graph.events[later].kind() else panic("a fence has no edges")
+  for kind in Kind.all {
+    var id = links.kept[Int(kind)]
+    while @is_inside(@graph.prefix_node(id, kind)) and @mark(id, core_walked) {
+      @reach(id, later)
+      id = @graph.links[id].previous
+    }
+
+    id = links.at_address[Int(kind)]
+    if not @graph.model.keeps_at_one_address(kind, later_kind) {
+      @reach(id, later)  // Only the store that a stale load missed is linked.
+      continue
+    }
+
+    while @is_inside(id) and @mark(id, address_walked) {
+      @reach(id, later)
+      id = @graph.links[id].at_address[Int(kind)]
+    }
+  }
+
+  if later_kind is :load { @reach(links.writer, later) } else { @reach_older_versions(later) }
+}
+
+fn Search.reach_older_versions(edit self, later: Id) {
+  var store = later
+  while @is_inside(store) and @mark(store, versions_walked) {
+    var load = @graph.links[store].reader
+    while @is_inside(@graph.readers_node(load)) {
+      @reach(load, later)
+      load = @graph.links[load].reader
+    }
+
+    store = @graph.links[store].writer
+    @reach(store, later)
+  }
+}
+
+fn Search.reach(edit self, id: Id, later: Id) {
+  @steps += 1
+  if not @is_inside(id) or not @mark(id, queued) { return }
+  @leads_to[id] = later
+  if id == @start { @is_closed = true } else { @queue.push(id) }
+}
+
+fn Search.is_inside(self, node: Node) -> Bool {
+  node != no_id and @tangles.tangle_of(node) == @tangle
+}
+
+// Returns false if the event had the mark already.
+fn Search.mark(edit self, id: Id, mark: u8) -> Bool {
+  had = @marks[id]
+  if had == 0 { @marked.push(id) }
+  @marks[id] = had | mark
+  had & mark == 0
+}

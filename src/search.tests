@@ -1,0 +1,48 @@
+import random
+import ./plain
+import ./samples { events_of, model_of }
+
+fn cycle_in(text: Str, model: model.Model) -> List<Id> {
+  events = events_of(text)
+  graph = Graph.new(events, model)
+  tangles = graph.sort()
+  if tangles.tangle_count == 0 { [] } else { short_cycle(graph, tangles) }
+}
+
+test "a small run's cycle is a shortest one" (seed: u32) {
+  var rng = random.new(seed)
+  for _ in 0..100 {
+    run = plain.random_run(edit rng)
+    promise = plain.random_promise(edit rng)
+    cycle = cycle_in(run.text(), model_of(promise.model_text(), promise.forwards))
+    expect cycle.size == (run.shortest_cycle_size(promise) else 0)
+    for i, id in cycle {
+      expect not run.rules_between(promise, id, cycle[(i + 1) % cycle.size]).is_empty()
+    }
+  }
+}
+
+test "a cycle leaves out whatever the cores did between its events" {
+  busy = "a load p 0; a fence; b load q 0; b fence;".repeat(5000)
+  text = "a store x 1; b store y 1; {busy} a load y 0; b load x 0"
+  expect cycle_in(text, model_of(each("strict", "queued", "loose", "store-load")))
+    == [0, 20_002, 1, 20_003]
+}
+
+test "a cycle leaves out the stores between two versions" {
+  var text = ""
+  for value in 1..=5000 { text.add("c{value} store x {value}; order x {value};") }
+  expect cycle_in("{text} a load x 5000; a load x 1", model_of("loose")).sorted()
+    == [4999, 5000, 5001]
+}
+
+// Each core stores to its own address, and then misses its neighbor's store.
+fn ring(size: Int) -> Text {
+  List.filled_by(size, core => "{core} store {core} 1; {core} load {(core + 1) % size} 0;").join("")
+}
+
+test "a long ring neither takes quadratic time nor hides a short cycle after it" {
+  expect cycle_in(ring(20_000), model_of("strict")).size == 40_000
+  short = "a store x 1; a load y 0; b store y 1; b load x 0"
+  expect cycle_in(ring(20_000) + short, model_of("strict")).size == 4
+}
