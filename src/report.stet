@@ -1,0 +1,96 @@
+// Judges a trace that has been read, and words the answer.
+import io
+import ./cycle { Edge }
+import ./judge
+import ./model { Id, Model }
+import ./trace { Trace }
+import ./versions
+
+pub type Finding = judged(judge.Verdict) | unwritten(List<Id>)
+pub type Report { trace: Trace, finding: Finding }
+
+// A load of a value that nobody wrote has no place in the graph, and is an error in every model.
+pub fn Report.new(take trace: Trace, model: Model) -> Report {
+  unwritten = versions.assign(edit trace)
+  finding: Finding = if unwritten.is_empty() {
+    :judged(judge.judge(trace.events, model))
+  } else {
+    :unwritten(unwritten)
+  }
+
+  Report { trace, finding }
+}
+
+pub fn Report.is_valid(self) -> Bool { @finding is :judged(:valid(_)) }
+
+pub fn Report.headline(self) -> Text {
+  match @finding {
+    :judged(:valid(order)) =>
+      "valid: an ordering of {order.size.with_noun("access", "accesses")} keeps the promise"
+    :judged(:broken(edges)) => "broken: {edges.size.with_noun("access", "accesses")} form a cycle"
+    :unwritten(loads) =>
+      "broken: {loads.size.with_noun("load", "loads")} returned a value that nobody wrote"
+  }
+}
+
+const piece_bytes = 1 << 16
+
+// Writes the lines that follow the headline.
+pub fn Report.write_details(self, write: fn([u8]) fails io.Error) {
+  match @finding {
+    :judged(:valid(ids)) | :unwritten(ids) => {
+      var piece = List<u8>()
+      for id in ids {
+        @add_access(id, edit piece)
+        if piece.size >= piece_bytes {
+          write(piece)
+          piece.clear()
+        }
+      }
+
+      write(piece)
+    }
+    :judged(:broken(edges)) => for edge in edges {
+      var piece = List<u8>()
+      @add_access(edge.from, edit piece)
+      piece.extend("  before line {@line_of(edge.to)} by {@citation(edge)}\n")
+      write(piece)
+    }
+  }
+}
+
+fn Report.line_of(self, id: Id) -> Int { @trace.mentions[id].line }
+
+fn Report.kind_of(self, id: Id) -> model.Kind {
+  @trace.events[id].kind() else panic("a fence isn't an access")
+}
+
+fn Report.add_access(self, id: Id, edit out: List<u8>) {
+  event = @trace.events[id]
+  out.extend("line ")
+  out.extend_number(@line_of(id), 10)
+  out.extend(": ")
+  out.extend(@trace.cores.spellings[event.core])
+  if @kind_of(id) is :load { out.extend(" load ") } else { out.extend(" store ") }
+  out.extend(@trace.addresses.spellings[event.address])
+  out.push(' ')
+  out.extend(@trace.mentions[id].text())
+  out.push('\n')
+}
+
+// The rule's name, and then what it says about these two.
+fn Report.citation(self, edge: Edge) -> Text {
+  pair = "a {@kind_of(edge.from).name} before a later {@kind_of(edge.to).name}"
+  address = @trace.addresses.spellings[@trace.events[edge.from].address]
+  (first, second) = (@trace.mentions[edge.from], @trace.mentions[edge.to])
+  match edge.rule {
+    :program_order => "program order: the model keeps {pair}"
+    :fence(fence) => "fence on line {@line_of(fence)}: it keeps {pair}"
+    :same_address => "same address: the model keeps {pair} at one address"
+    :own_store =>
+      "own store: a core sees its earlier stores, but that load returned the older {second}"
+    :write_order => "write order: {address} gets {first} before {second}"
+    :reads_from => "reads from: that load returned this store's value"
+    :overwritten => "overwritten: {address} held {first} only before that store of {second}"
+  }
+}
