@@ -28,6 +28,12 @@ pub fn ByAddress.accesses(self, address: Size) -> [Id] {
   @ids[@starts[address]..@starts[address + 1]]
 }
 
+// One address's accesses are scattered through the run, so each is a cache miss. This returns one
+// that comes a little after the address's access number `at`, for the caller to prefetch.
+pub fn ByAddress.upcoming(self, address: Size, at: Size) -> Id {
+  @ids[min(@starts[address] + at + 16, @ids.size - 1)]
+}
+
 test "matches a filter" (addresses: List<u8?>) {
   events = addresses.map(address => match address {
     some(number) => Event { action: :access(:load), core: 0, address: number % 3 }

@@ -52,7 +52,7 @@ pub fn Graph.new(events: [Event], model: Model) -> Graph {
   by_address = ByAddress.new(events, address_count)
   var scratch = Scratch { latest: List.filled(core_count, neither) }
   for address in 0..address_count {
-    link_address(by_address.accesses(address), events, model, edit links, edit scratch)
+    link_address(by_address, address, events, model, edit links, edit scratch)
   }
 
   Graph { events, model, links }
@@ -106,14 +106,18 @@ const load_slot = Int(Kind.load)
 const store_slot = Int(Kind.store)
 
 fn link_address(
-  accesses: [Id],
+  by_address: ByAddress,
+  address: Size,
   events: [Event],
   model: Model,
   edit links: [Links],
   edit scratch: Scratch,
 ) {
+  accesses = by_address.accesses(address)
   scratch.versions.clear()
-  for id in accesses {
+  for at, id in accesses {
+    events.prefetch(by_address.upcoming(address, at))
+    links.prefetch(by_address.upcoming(address, at))
     event = events[id]
     kind = event.kind() else panic("a fence has no address")
     edit latest = scratch.latest[event.core]
@@ -135,7 +139,9 @@ fn link_address(
     version[Int(kind)] = id
   }
 
-  for id in accesses {
+  for at, id in accesses {
+    events.prefetch(by_address.upcoming(address, at))
+    links.prefetch(by_address.upcoming(address, at))
     event = events[id]
     scratch.latest[event.core] = neither
     if event.kind() == :store {

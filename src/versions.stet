@@ -20,7 +20,9 @@ pub fn assign(edit trace: Trace) -> List<Id> {
       versions.add(trace.mentions[id], name)
     }
 
-    for id in accesses {
+    for at, id in accesses {
+      trace.events.prefetch(by_address.upcoming(address, at))
+      trace.mentions.prefetch(by_address.upcoming(address, at))
       edit event = trace.events[id]
       if event.kind() == :store {
         event.version = versions.note_store(trace.mentions[id], name)
