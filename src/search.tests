@@ -46,3 +46,9 @@ test "a long ring neither takes quadratic time nor hides a short cycle after it"
   short = "a store x 1; a load y 0; b store y 1; b load x 0"
   expect cycle_in(ring(20_000) + short, model_of("strict")).size == 4
 }
+
+test "in a run of 1,000 events, a short cycle is found anywhere in a long one's tangle" {
+  // Two cores in the middle of the ring also miss each other's stores.
+  text = ring(499) + "201 fence; 201 load 200 0"
+  expect cycle_in(text, model_of("strict")).size == 4
+}
