@@ -17,3 +17,19 @@
 5. A printed cycle is short, however much the cores did between its events.
 6. A trace that's incomplete or ambiguous is refused, and never judged on a guess.
 7. Millions of events take seconds, whether they pass or fail.
+
+## Other rules
+- An empty trace is valid, and so is one that was cut short, if what's left is valid by itself.
+- A store that's still buffered when the simulation ends needs a place in its address's order too.
+- A value that an `order` line lists and nothing stores is a fault in the trace (exit code 2), even
+  if a load returned it. Only one such fault is reported, and it comes before any verdict.
+- If any loads returned values that nobody wrote, all of them are listed, and no cycle is looked for.
+- One cycle is printed, however many there are. It begins at its earliest line.
+- An edge cites a fence only if no other rule orders the two, and then the first one that does.
+- A printed ordering leaves out fences, and follows the trace's lines except where an access has to
+  be brought forward.
+- Cores and addresses that are numbers are compared by value, and printed as they were first
+  spelled. Words are printable ASCII, and their case matters. No core can be named `init` or `order`.
+- Each address is a separate cell, so 0x10 and 0x11 never overlap.
+- A value is printed in the base that it was written in, in lower case and without leading zeros.
+- `--model` has no default.
