@@ -52,9 +52,6 @@ pub fn is_cycle(edges: [Edge], events: [Event], model: Model) -> Bool {
 pub proof fn rules_follow_from_promise(edge: Edge, time: [Int], events: [Event], model: Model) {
   require is_required(edge, events, model), explains(time, events, model)
   claim time[edge.from] < time[edge.to]
-
-  prove explains_pair(time, events, model, edge.from, edge.to)
-  prove explains_pair(time, events, model, edge.to, edge.from)
 }
 
 // Time rises along each edge, so it can't come back to where it began.
@@ -69,6 +66,7 @@ proof fn time_rises(edges: [Edge], last: Int, time: [Int], events: [Event], mode
   require is_cycle(edges, events, model), explains(time, events, model), 0 <= last < edges.size
   claim time[edges[0].from] < time[edges[last].to]
 
+  // Time rises along the last edge, and by induction along those before it.
   rules_follow_from_promise(edges[last], time, events, model)
   if last > 0 { time_rises(edges, last - 1, time, events, model) }
 }
