@@ -83,7 +83,8 @@ Each edge of a cycle cites one of these rules:
 | overwritten | The load A returned a value that's older than the store B's. |
 
 In a trace of up to 1,000 events, the cycle is the shortest there is. In a longer one the search is
-limited, and the cycle is the shortest through at least one of its accesses.
+limited, so a shorter one may exist. It still steps over whatever lies between two accesses that one
+rule orders.
 
 ## Speed
 
@@ -100,9 +101,12 @@ them exists, no order is valid. A cycle is therefore never reported for a run th
 **Checked on every run:** that the cycle closes, and that each edge's rule really applies to its two
 accesses. The proof relies on this check. If it failed, the program would panic and print no cycle.
 
-Both are about the events as they were read. **Only tested:**
-- Reading the trace and the model, matching values with stores, finding loads of values that nobody
-  wrote, refusing incomplete or ambiguous traces, and wording the output.
+Both are about the events and the model as they were read. The definition is `explains` in
+src/model.stet.
+
+**Only tested:**
+- Reading the trace, which pairs a model or a fence keeps, matching values with stores, finding loads
+  of values that nobody wrote, refusing incomplete or ambiguous traces, and wording the output.
 - That a broken run is always caught, that a printed ordering is valid, and that cycles are short.
   Small random runs are compared with a judge that tries every order, and with simulated store
   buffers. test/large.sh replays the ordering of two million events, and plants faults among them.
