@@ -19,7 +19,7 @@ pub table pair_of(earlier: Kind, later: Kind) -> Pair {
 
 // The pairs that a model or a fence keeps in order. It's one byte, since each event has room for
 // one.
-pub type Pairs { bits: u8 } where bits < 16
+pub type Pairs { pub readonly bits: u8 } where bits < 16
 
 pub const no_pairs = Pairs { bits: 0 }
 pub const all_pairs = Pairs { bits: 15 }

@@ -1,4 +1,5 @@
 // Helpers for the other tests.
+import ./lines { Passage }
 import ./model { Event, Model }
 import ./trace { Trace }
 import ./versions
@@ -19,4 +20,11 @@ pub fn events_of(text: Str) -> List<Event> {
 
 pub fn model_of(name: Str, forwards: Bool = true) -> Model {
   Model { keeps: model.parse_keeps(name) else panic("no such model"), forwards }
+}
+
+// The margins have line breaks and digits, which mustn't be taken for the passage's own.
+pub fn passage_of(text: Str) -> Passage {
+  before = "1\n".repeat(lines.margin_before / 2)
+  after = "1\n".repeat(lines.margin_after / 2)
+  Passage { bytes: concat([before, text, after]), start: before.size, end: before.size + text.size }
 }

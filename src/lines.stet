@@ -1,0 +1,274 @@
+// Reads a passage of a trace into columns, with a row for each line.
+//
+// It takes only what a simulator prints as it runs: addresses that are numbers, and one value on
+// each `order` line. For anything else, right or wrong, it returns none, and leaves the trace to
+// trace.stet.
+import masks
+import cpu/simd512
+import ./hex { cell_bytes }
+import ./model { Pairs }
+import ./names { Names }
+import ./style { Style }
+
+// The text is read in strides, which are short enough to stay in the nearest cache.
+const stride_bytes = 1 << 14
+const stride_lines = 384
+
+// Bytes that may be read on either side of a passage's lines, so that loads can be a fixed size.
+pub const margin_before = 64
+pub const margin_after = stride_bytes + 64
+
+// Whole lines, each with its line break, in `bytes[start..end]`.
+pub data Passage { bytes: List<u8>, start: Size, end: Size }
+  where margin_before <= start <= end <= bytes.size - margin_after
+
+// A `drain` is an `order` line.
+pub type Op = load | store | drain | fence | init | blank
+
+// Cores are numbered from 1, and 0 is for the lines that have none.
+pub const max_cores = 4095
+
+pub data Head {
+  op: Op,
+  value_at: u8 = 0,  // Where the value's digits begin if the line is a usual one, and otherwise 0.
+  core: u16 = 0,
+}
+
+pub data Lines {
+  heads: List<Head> = [],
+  addresses: List<u64> = [],
+  values: List<u64> = [],  // For a fence, the bits of its pairs.
+  starts: List<u32> = [],  // Where each line begins in the passage, and then where the last ends.
+  cores: Names = Names.new(),
+  style: Style = Style.new(),
+}
+
+pub data Line { head: Head, address: u64 = 0, value: u64 = 0 }
+
+pub fn Lines.push(edit self, line: Line) {
+  @heads.push(line.head)
+  @addresses.push(line.address)
+  @values.push(line.value)
+}
+
+pub fn Lines.scan(passage: Passage) -> Lines? {
+  if passage.end > u32.max_value() { return none }
+
+  var lines = Lines {}, scanner = Scanner {}, at = passage.start
+  lines.reserve((passage.end - passage.start) / 24)
+  lines.starts.push(u32(at))
+  while at < passage.end {
+    window = passage.bytes[at - margin_before..at + margin_after]
+    count = scanner.survey(window, min(passage.end - at, stride_bytes))
+    if count == 0 {
+      long_line = passage.bytes[at..at + passage.bytes[at..].find_or_end('\n')]
+      lines.push(try lines.parse(long_line))
+      at += long_line.size + 1
+      lines.starts.push(u32(at))
+    } else {
+      if not scanner.add_stride(window, count, u32(at - margin_before), edit lines) { return none }
+      at += scanner.starts[count] - margin_before
+    }
+  }
+
+  lines
+}
+
+fn Lines.reserve(edit self, count: Size) {
+  @heads.reserve(count)
+  @addresses.reserve(count)
+  @values.reserve(count)
+  @starts.reserve(count)
+}
+
+// Reads any one line, a word at a time.
+fn Lines.parse(edit self, line: [u8]) -> Line? {
+  var words = line[..line.find_or_end('#')].words()
+  first = words.next() else return Line { head: Head { op: :blank } }
+  var head = Head { op: :drain }
+  if first == "init" {
+    head.op = :init
+  } else if first != "order" {
+    core = try @cores.intern(first)
+    if core >= max_cores or @cores.spellings[core].bytes != first { return none }
+    head.core = u16(core + 1)
+    verb = try words.next()
+    if verb == "fence" {
+      pairs = if words.next() is some(list) { try Pairs.parse(list) } else { model.all_pairs }
+      if words.next() is not none { return none }
+      return Line { head: Head { ..head, op: :fence }, value: pairs.bits }
+    }
+
+    head.op = if verb == "load" { :load } else if verb == "store" { :store } else { return none }
+  }
+
+  spelling = try words.next()
+  address = try names.parse_number(spelling)
+  value = try names.parse_number(try words.next())
+  if words.next() is not none { return none }
+  @style.add(Style.of_number(spelling))
+  Line { head, address, value }
+}
+
+// A usual line has a form, such as "c3 load 0x" or "order 0x", and then just the address's digits,
+// " 0x" and the value's digits. A form is learned from the first line that has it. It's 8 to 16
+// bytes long, so its first eight and its last eight cover it.
+data Form { first: u64 = 0, last: u64 = 0, size: u32 = 0, head: Head = Head { op: :blank } }
+
+const form_bits = 9
+const before_value = " 0x".bytes.load_le64_padded()
+
+inline fn form_slot(first: u64, last: u64) -> Size {
+  Size(((first +% (last >> 3)) *% 0x9e37_79b9_7f4a_7c15) >> (64 - form_bits))
+}
+
+// A stride's window begins with the margin before its first line.
+const window_bytes = margin_before + margin_after
+const max_rows = stride_lines + 64
+
+type Offset = u16 where margin_before <= it <= margin_before + stride_bytes
+type Row = Int where 0 <= it <= max_rows
+
+type Scanner {
+  forms: [Form; 1 << form_bits] = [Form {}; 1 << form_bits],  // A hash table, at most half full.
+  form_count: Int = 0,
+
+  // The rest is for one stride.
+  starts: [Offset; max_rows + 1] = [margin_before; max_rows + 1],
+  stops: [u8; window_bytes / 8] = [0; window_bytes / 8],  // A bit for each byte but a hex digit.
+  heads: [Head; max_rows] = [Head { op: :blank }; max_rows],
+  address_widths: [u8; max_rows] = [0; max_rows],
+  address_cells: [u8; cell_bytes * max_rows] = [0; cell_bytes * max_rows],
+  value_cells: [u8; cell_bytes * max_rows] = [0; cell_bytes * max_rows],
+}
+
+inline fn is_hex_digit(byte: u8) -> Bool { (byte -% '0' < 10) | ((byte | 0x20) -% 'a' < 6) }
+
+// Finds the line breaks and the hex digits in up to `size` bytes, and returns the number of whole
+// lines.
+simd fn Scanner.survey(edit self, window: [u8], size: Size) -> Row {
+  require window.size == window_bytes, size <= stride_bytes
+
+  simd512.enable()
+  var count: Row = 0
+  for at in margin_before..margin_before + size by 64 {
+    if count >= stride_lines { break }
+    bytes = window[at..at + 64]
+    @stops.store_le64(at / 8, masks.bitmask_x64(k => not is_hex_digit(bytes[k])))
+    var breaks = masks.bitmask_x64(k => bytes[k] == '\n')
+    found = breaks.count_ones()
+
+    // Always writing three saves a branch that would be hard to predict.
+    for k in 0..3 { @starts[count + 1 + k] = take_break(edit breaks, at) }
+    for k in 3..found { @starts[count + 1 + k] = take_break(edit breaks, at) }
+    count += found
+  }
+
+  while count > 0 and @starts[count] > margin_before + size { count -= 1 }
+  count
+}
+
+// Removes the first break among the 64 bytes from `at`, and returns the place after it. If there's
+// none, that's the place after them all.
+inline fn take_break(edit breaks: u64, at: Int) -> Offset {
+  require margin_before <= at <= margin_before + stride_bytes - 64
+
+  after = at + 1 + (breaks | (1 << 63)).trailing_zeros()
+  breaks = masks.clear_first_set_bit(breaks)
+  Offset(after)
+}
+
+// Adds the lines that were surveyed, or returns false if there's one that it doesn't take.
+fn Scanner.add_stride(edit self, window: [u8], count: Row, shift: u32, edit lines: Lines) -> Bool {
+  require window.size == window_bytes
+
+  first = lines.heads.size
+  lines.addresses.grow_by(count, 0)
+  lines.values.grow_by(count, 0)
+  var row = @take_usual(window, 0, count)
+  while row < count {
+    text = window[@starts[row]..@starts[row + 1] - 1]
+    line = lines.parse(text) else return false
+    (lines.addresses[first + row], lines.values[first + row]) = (line.address, line.value)
+    (@heads[row], @address_widths[row]) = (line.head, 0)
+    @address_cells.chunk(row, cell_bytes).fill(0)
+    @value_cells.chunk(row, cell_bytes).fill(0)
+    @learn(text, line.head)
+    row = @take_usual(window, row + 1, count)
+  }
+
+  address_cells = @address_cells[..cell_bytes * count]
+  hex.decode(address_cells, edit lines.addresses[first..])
+  hex.decode(@value_cells[..cell_bytes * count], edit lines.values[first..])
+  lines.style.add(Style.of_cells(address_cells, @address_widths[..count], lines.addresses[first..]))
+  lines.heads.extend(@heads[..count])
+  lines.starts.grow_by(count, 0)
+  edit starts = lines.starts.last_items(count)
+  for at in 0..count { starts[at] = shift + @starts[at + 1] }
+  true
+}
+
+// Takes usual lines, and returns the first row that isn't one or has a new form. It reads each line
+// from its end, where the bitmap gives both widths at once.
+simd fn Scanner.take_usual(edit self, window: [u8], from: Row, count: Row) -> Row {
+  require window.size == window_bytes
+
+  for row in from..count {
+    start = Int(@starts[row])
+    end = Int(@starts[row + 1]) - 1
+
+    // The top bit is for the line's last byte.
+    stops = @stops.load_le64((end + 7) / 8 - 8) <<% (-end & 7)
+    value_width = stops.leading_zeros()
+    if not (1 <= value_width <= cell_bytes) { return row }
+    address_width = (stops <<% (value_width + 3)).leading_zeros()
+    if not (1 <= address_width <= cell_bytes) { return row }
+    address_end = end - value_width - 3
+    if window.load_le32(address_end) & 0xff_ffff != before_value { return row }
+
+    form_end = address_end - address_width
+    first = window.load_le64(start)
+    last = window.load_le64(form_end - 8)
+    var slot = form_slot(first, last)
+    while @forms[slot].first != first
+        or @forms[slot].last != last
+        or @forms[slot].size != form_end - start {
+      if @forms[slot].size == 0 { return row }
+      slot = (slot + 1) % @forms.size
+    }
+
+    @heads[row] = Head { ..@forms[slot].head, value_at: u8.wrap(address_end + 3 - start) }
+    @address_widths[row] = u8(address_width)
+    address_text = window[address_end - cell_bytes..address_end]
+    hex.fill_cell(edit @address_cells.chunk(row, cell_bytes), address_text, address_width)
+    hex.fill_cell(
+      edit @value_cells.chunk(row, cell_bytes),
+      window[end - cell_bytes..end],
+      value_width,
+    )
+  }
+
+  count
+}
+
+// Learns the form of a line that has been parsed, if it has one.
+fn Scanner.learn(edit self, line: [u8], head: Head) {
+  if head.op is not :load | :store | :drain or 2 * @form_count >= @forms.size { return }
+  text = line[..3 + (line.first_items(16).find_bytes(" 0x") else return)]
+  (name, some(rest)) = text.cut(' ') else return
+  is_form = text == "order 0x"
+    or (head.op is :load and rest == "load 0x")
+    or (head.op is :store and rest == "store 0x")
+  if not is_form or name.any(byte => byte.is_space()) { return }
+
+  size = u32(text.size)
+  form = Form { first: text.load_le64(0), last: text.load_le64(size - 8), size, head }
+  var slot = form_slot(form.first, form.last)
+  while @forms[slot].size != 0 {
+    if @forms[slot] == form { return }
+    slot = (slot + 1) % @forms.size
+  }
+
+  @forms[slot] = form
+  @form_count += 1
+}
