@@ -30,6 +30,12 @@ pub fn Pairs.of(pairs: [Pair]) -> Pairs {
   Pairs { bits }
 }
 
+pub fn Pairs.of_bits(bits: u8) -> Pairs {
+  require bits < 16
+
+  Pairs { bits }
+}
+
 pub fn Pairs.has(self, earlier: Kind, later: Kind) -> Bool {
   (@bits >> Int(pair_of(earlier, later))) & 1 == 1
 }
