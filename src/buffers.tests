@@ -1,9 +1,4 @@
-import ./samples { model_of, passage_of }
-
-// Lines are separated by semicolons.
-fn scanned(text: Str) -> Lines {
-  Lines.scan(passage_of(text.replace(";", "\n") + "\n")) else panic("it takes these lines")
-}
+import ./samples { model_of, scanned }
 
 test "a store's time is the later line that drains its value at its address" {
   drains = Drains.new(

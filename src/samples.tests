@@ -1,5 +1,5 @@
 // Helpers for the other tests.
-import ./lines { Passage }
+import ./lines { Lines, Passage }
 import ./model { Event, Model }
 import ./trace { Trace }
 import ./versions
@@ -27,4 +27,9 @@ pub fn passage_of(text: Str) -> Passage {
   before = "1\n".repeat(lines.margin_before / 2)
   after = "1\n".repeat(lines.margin_after / 2)
   Passage { bytes: concat([before, text, after]), start: before.size, end: before.size + text.size }
+}
+
+// Lines are separated by semicolons.
+pub fn scanned(text: Str) -> Lines {
+  Lines.scan(passage_of(text.replace(";", "\n") + "\n")) else panic("it takes these lines")
 }

@@ -1,0 +1,41 @@
+import random
+import ./samples { scanned }
+
+fn misread(text: Str) -> List<Row>? {
+  var memory = Memory.new()
+  memory.replay(scanned(text))
+}
+
+test misread {
+  "a load 8 0; a store 8 1; b load 8 0; order 8 1; b load 8 1" => []
+  "a load 8 1; order 8 1; a load 8 0; a load 9 1"              => [0, 2, 3]
+  "# First.; init 0 5; a load 0 5; a fence; a load 0 0"        => [4]
+  "a load 8 0; init 8 5"                                       => none
+  "init 8 5; init 8 5"                                         => none
+  "a load 0xa5c3000000000000 0"                                => none
+}
+
+test "it agrees with a Map as it grows" (seed: u32) {
+  var rng = random.new(seed), memory = Memory.new(), held = Map<Int, Int>()
+  for _ in 0..3 {
+    var text = List<Text>(), expected = List<Row>()
+    for row in 0..300 {
+      (address, value) = (rng.below(200) << rng.below(40), rng.below(3))
+      if rng.chance(0.5) {
+        text.push("order {address} {value}")
+        held[address] = value
+      } else {
+        text.push("a load {address} {value}")
+        if value != (held.get(address) else 0) { expected.push(Row(row)) }
+      }
+    }
+
+    expect memory.replay(scanned(text.join(";"))) == expected
+  }
+}
+
+test "it gives up on addresses that all want one slot" {
+  // This is the inverse of the key's multiplier.
+  addresses = List.filled_by(300, i => (u64(i + 1) *% 0xf1de_83e1_9937_733d) ^ keyless)
+  expect misread(addresses.map(address => "a load {address} 0").join(";")) is none
+}
