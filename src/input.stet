@@ -1,0 +1,108 @@
+// A trace's text, which any core can read in blocks of lines, and read again later. That takes much
+// less memory than keeping what it said.
+import io
+import ./lines { Passage, margin_after, margin_before }
+
+// A stream can't be read twice, so its text is kept.
+pub type Source = file(read io.File) | kept([u8])
+
+pub type BlockBytes = Int where 64 <= it <= 1 << 19 and it.is_power_of_two()
+
+// Block k has the lines that begin in the k-th `block_bytes` of the first `size` bytes.
+pub data Input { source: Source, size: Size, block_bytes: BlockBytes }
+
+pub fn Input.block_count(self) -> Size { @size.ceil_div(@block_bytes) }
+
+// A file's pages have checksums, to show that a second read found the same text.
+fn Input.page_bytes(self) -> Size { min(@block_bytes, 1 << 13) }
+
+pub data Block { passage: Passage, offset: Size, checksums: List<u64> }
+
+pub fn Input.block(self, number: Size) -> Block {
+  require number < @block_count()
+
+  // The byte before the block says whether a line begins with it.
+  first = number * @block_bytes
+  (from, to) = (max(first - 1, 0), min(first + @block_bytes, @size))
+  var read_to = min(to + 256, @size), bytes = @read(from, read_to)
+  shift = margin_before - from
+  checksums = @checksums(bytes[first + shift..], to - first)
+  start = if first == 0 { 0 } else { from + 1 + bytes[from + shift..to + shift].find_or_end('\n') }
+  if start >= to {
+    return Block {
+      passage: Passage { bytes, start: margin_before, end: margin_before },
+      offset: to,
+      checksums,
+    }
+  }
+
+  loop {
+    if bytes[to - 1 + shift..=read_to + shift].find('\n') is some(at) {
+      passage = Passage { bytes, start: start + shift, end: to + at + shift }
+      return Block { passage, offset: start, checksums }
+    }
+
+    read_to = min(2 * read_to - from, @size)
+    bytes = @read(from, read_to)
+  }
+}
+
+// Returns the lines between two offsets. `checksums` has those of all the blocks.
+pub fn Input.read_again(self, start: Size, end: Size, checksums: [u64]) -> Passage {
+  require start <= end <= @size + 1
+
+  from = start - start % @page_bytes()
+  to = min(end.round_up(@page_bytes()), @size)
+  bytes = @read(min(from, to), to)
+  if @source is :file(file)
+      and not checksums[from / @page_bytes()..].starts_with(
+        @checksums(bytes[margin_before..], to - from)
+      ) {
+    fail file.error(:changed)
+  }
+
+  Passage { bytes, start: margin_before + start - from, end: margin_before + end - from }
+}
+
+// Returns these bytes between margins. The text gets a line break after it, which its last line may
+// need.
+fn Input.read(self, from: Size, to: Size) -> List<u8> {
+  require from <= to <= @size
+
+  var bytes = List.filled(margin_before + to - from + 1 + margin_after, u8(0))
+  edit text = bytes[margin_before..margin_before + to - from]
+  match @source {
+    :file(file) => if file.read_at(from, edit text) < text.size { fail file.error(:busy) }
+    :kept(all) => text.copy_from(all[from..to])
+  }
+
+  if to == @size { bytes[margin_before + to - from] = '\n' }
+  bytes
+}
+
+// The last page may run on into the margin.
+fn Input.checksums(self, bytes: [u8], size: Int) -> List<u64> {
+  if @source is :kept(_) { return [] }
+  List.filled_by(
+    max(size, 0).ceil_div(@page_bytes()),
+    page => checksum(bytes.chunk(page, @page_bytes())),
+  )
+}
+
+// Fletcher's checksum, in eight lanes.
+simd fn checksum(page: [u8]) -> u64 {
+  var sums = [u64(0); 8], sums_of_sums = [u64(0); 8]
+  for at in 0..page.size / 64 {
+    row = page.chunk(at, 64)
+    for k in 0..8 {
+      sums[k] = sums[k] +% row.load_le64(8 * k)
+      sums_of_sums[k] = sums_of_sums[k] +% sums[k]
+    }
+  }
+
+  var hash: u64 = 0
+  for k in 0..8 { hash = mix(hash ^ mix(mix(sums[k]) ^ sums_of_sums[k])) }
+  hash
+}
+
+inline fn mix(bits: u64) -> u64 { (bits ^ (bits >> 32)) *% 0x9e37_79b9_7f4a_7c15 }

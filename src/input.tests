@@ -1,0 +1,42 @@
+import system { FakeDisk }
+
+with Fs, Disk, FileInfo, FileControl = FakeDisk.new()
+
+fn text_of(passage: Passage) -> List<u8> { copy passage.bytes[passage.start..passage.end] }
+
+test "the blocks have each line once, and any of them can be read again" (
+  lengths: List<u8>,
+  ends_with_break: Bool,
+  is_file: Bool,
+) {
+  whole = lengths.map(length => "x".repeat(Int(length) * Int(length) / 100 + 1) + "\n").join("")
+  text = if ends_with_break { whole[..] } else { whole.trim_suffix("\n") }
+  io.save("trace", text)
+  file = io.open("trace")
+  source: Source = if is_file { :file(file) } else { :kept(text.bytes) }
+  input = Input { source, size: text.size, block_bytes: 64 }
+  blocks = List.filled_by(input.block_count(), number => input.block(Size(number)))
+  expect blocks.flat_map(block => text_of(block.passage)) == whole.bytes
+
+  checksums = blocks.flat_map(block => block.checksums)
+  for block in blocks {
+    lines = text_of(block.passage)
+    expect lines.is_empty() or lines.last() == '\n'
+    expect text_of(input.read_again(block.offset, block.offset + lines.size, checksums)) == lines
+  }
+}
+
+test "a file may grow while it's read, but not change or shrink" {
+  text = "c0 load 0x8 0x0\n".repeat(10)
+  io.save("trace", text)
+  file = io.open_to_write("trace")
+  input = Input { source: :file(file), size: text.size, block_bytes: 64 }
+  checksums = [0, 1, 2].flat_map(number => input.block(Size(number)).checksums)
+
+  file.add("c0 fence\n")
+  expect text_of(input.read_again(0, text.size, checksums)) == text.bytes
+  file.write_at(each(0..text.size), "9")
+  expect input.read_again(0, text.size, checksums) fails io.Error { reason: :changed, .. }
+  file.resize(100)
+  expect input.block(1) fails io.Error { reason: :busy, .. }
+}
