@@ -1,7 +1,7 @@
 // Replays the cores' store buffers over some lines. Each load takes effect at its own line and each
 // store at its `order` line, and this finds where that would break a core's promise.
 import hint
-import ./lines { Head, Lines, Op }
+import ./lines { Lines, Op }
 import ./model { Model, Pairs }
 
 pub type Row = u32
@@ -26,7 +26,7 @@ pub data Drains {
 }
 
 pub fn Drains.new(lines: Lines) -> Drains {
-  (stores, rows) = stores_and_drains(lines.heads)
+  (stores, rows) = (lines.rows_of(:store), lines.rows_of(:drain))
   var times = List.filled_by(lines.heads.size, row => Row.wrap(row)), unmatched = List<Row>()
 
   // A hash table of the stores' numbers, with a chain for each slot.
@@ -56,20 +56,6 @@ pub fn Drains.new(lines: Lines) -> Drains {
   }
 
   Drains { times, stores, rows, unmatched }
-}
-
-simd fn stores_and_drains(heads: [Head]) -> (List<Row>, List<Row>) {
-  var stores = List.filled(heads.count(head => head.op is :store) + 1, Row(0)), store_count = 0
-  var drains = List.filled(heads.count(head => head.op is :drain) + 1, Row(0)), drain_count = 0
-  for row, head in heads {
-    (stores[store_count], drains[drain_count]) = (Row.wrap(row), Row.wrap(row))
-    store_count += Int(head.op is :store)
-    drain_count += Int(head.op is :drain)
-  }
-
-  stores.truncate(store_count)
-  drains.truncate(drain_count)
-  (stores, drains)
 }
 
 // The rows that still matter after the last: each store that's pending, and its core's later

@@ -26,7 +26,13 @@ pub data Passage { bytes: List<u8>, start: Size, end: Size }
 pub type Op = load | store | drain | fence | init | blank
 
 // Cores are numbered from 1, and 0 is for the lines that have none.
-pub const max_cores = 4095
+const max_cores = 4095
+
+// Returns none for a core that has had another spelling.
+pub fn number_core(edit cores: Names, word: [u8]) -> u16? {
+  core = try cores.intern(word)
+  if core < max_cores and cores.spellings[core].bytes == word { u16(core + 1) } else { none }
+}
 
 pub data Head {
   op: Op,
@@ -49,6 +55,27 @@ pub fn Lines.push(edit self, line: Line) {
   @heads.push(line.head)
   @addresses.push(line.address)
   @values.push(line.value)
+}
+
+pub fn Lines.row(self, row: Size) -> Line {
+  Line { head: @heads[row], address: @addresses[row], value: @values[row] }
+}
+
+pub simd fn Lines.count(self, op: Op) -> Size { @heads.count(head => head.op == op) }
+
+pub fn Lines.rows_of(self, op: Op) -> List<u32> {
+  count = @count(op)
+  if count == 0 { return [] }
+
+  // Each row is written, and kept only if it matches, which takes no branch.
+  var rows = List.filled(count + 1, u32(0)), kept = 0
+  for row, head in @heads {
+    rows[kept] = u32.wrap(row)
+    kept += Int(head.op == op)
+  }
+
+  rows.truncate(count)
+  rows
 }
 
 pub fn Lines.scan(passage: Passage) -> Lines? {
@@ -89,9 +116,7 @@ fn Lines.parse(edit self, line: [u8]) -> Line? {
   if first == "init" {
     head.op = :init
   } else if first != "order" {
-    core = try @cores.intern(first)
-    if core >= max_cores or @cores.spellings[core].bytes != first { return none }
-    head.core = u16(core + 1)
+    head.core = try number_core(edit @cores, first)
     verb = try words.next()
     if verb == "fence" {
       pairs = if words.next() is some(list) { try Pairs.parse(list) } else { model.all_pairs }

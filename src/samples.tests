@@ -1,4 +1,5 @@
 // Helpers for the other tests.
+import random
 import ./lines { Lines, Passage }
 import ./model { Event, Model }
 import ./trace { Trace }
@@ -32,4 +33,12 @@ pub fn passage_of(text: Str) -> Passage {
 // Lines are separated by semicolons.
 pub fn scanned(text: Str) -> Lines {
   Lines.scan(passage_of(text.replace(";", "\n") + "\n")) else panic("it takes these lines")
+}
+
+pub fn any_model(edit rng: random.Rng) -> Model {
+  if rng.chance(0.5) {
+    return model_of(if rng.chance(0.5) { "queued" } else { "banked" })
+  }
+
+  Model { keeps: model.Pairs.of_bits(u8(rng.below(16))), forwards: rng.chance(0.8) }
 }

@@ -3,7 +3,9 @@ import ./model { Event, Kind, Pairs }
 import ./names { Names }
 
 // Events and the graph's nodes are numbered in 32 bits, and there are three nodes to an event.
-pub type Line = u32 where it <= 1_000_000_000
+pub const max_lines = 1_000_000_000
+
+pub type Line = u32 where it <= max_lines
 
 // A value as it stands in the text. For a fence, only the line means anything.
 pub data Mention { line: Line, value: u64 = 0, is_hex: Bool = false }

@@ -1,0 +1,75 @@
+import random
+import ./input { BlockBytes }
+import ./report { Report }
+import ./samples { model_of }
+import ./simulator
+
+fn replayed(text: Str, model: Model, block_bytes: BlockBytes = 64) -> Replayed? {
+  input = Input { source: :kept(text.bytes), size: text.size, block_bytes }
+  Replay.new(model).finish(input) catch Unsuited(_) { none }
+}
+
+test "cores that keep their promise leave no doubts, wherever the blocks end" (seed: u32) {
+  var rng = random.new(seed)
+  design = simulator.any_design(edit rng, 0.0)
+  lines = simulator.simulate_cores(design, 150, seed)
+  model = model_of(if design.is_one_queue { "queued" } else { "banked" })
+  for block_bytes in [BlockBytes(64), 512, 1 << 19] {
+    found = replayed(lines.join("\n"), model, block_bytes) else panic("this suits a replay")
+    expect found.doubts == [] and found.has_one_style
+    expect found.access_count
+      == lines.count(line => line.contains(" load ") or line.contains(" store "))
+  }
+}
+
+test "the doubts don't depend on the blocks, and a run with none is valid" (seed: u32) {
+  var rng = random.new(seed)
+  for _ in 0..5 {
+    text = simulator.simulate_cores(simulator.any_design(edit rng, 0.03), 40, rng.below(1 << 30))
+      .join("\n")
+    model = samples.any_model(edit rng)
+    whole = replayed(text, model, 1 << 19) else continue
+    in_blocks = replayed(text, model) else panic("this suits a replay")
+    expect Set.of(whole.doubts) == Set.of(in_blocks.doubts)
+    if whole.doubts.is_empty() { expect Report.new(samples.read(text), model).is_valid() }
+  }
+}
+
+fn doubts(text: Str) -> List<(Int, Int)>? {
+  (try replayed(text.replace(";", "\n"), model_of("queued"))).doubts.map(
+    doubt => (doubt.first, doubt.last)
+  )
+}
+
+test doubts {
+  ""                                    => []
+  "init 8 5; a store 8 1; order 8 1; b fence; b load 8 5" => [(0, 4)]
+  "b load 8 1; a store 8 1; order 8 1"  => [(0, 2)]
+  "a store 8 1; order 8 1; b store 9 1; order 9 1" => []
+  "a store 8 1; order 8 1; b store 8 1; order 8 1" => none
+  "init 8 1; a store 8 1; order 8 1"    => none
+  "a store 8 0; order 8 0"              => none
+  "a store 8 1"                         => none
+  "order 8 1"                           => none
+  "order 8 1; a store 8 1"              => none
+  "a store 8 1; order 8 1; order 8 1"   => none
+  "a store 8 1; a store 8 1; order 8 1" => none
+  "a load 8 1"                          => none
+  "init 8 5; a load 8 0"                => none
+}
+
+test "two values with the same print aren't taken for one" {
+  (first, second) = (3_656_828_398_481, 13_598_482_292_887)
+  expect writes.print_of(8, u64(first)) == writes.print_of(8, u64(second))
+  expect doubts("a store 8 {first}; order 8 {first}; a store 8 {second}; order 8 {second}") == []
+  expect doubts("a store 8 {first}; order 8 {first}; a load 8 {second}") is none
+}
+
+test "the billionth line is the last that it takes" {
+  near = Place { line: trace.max_lines - each(2, 1) }
+  var replay = Replay.new(model_of("strict"))
+  replay.marks[0].start = near
+  input = Input { source: :kept("a fence\na fence\n".bytes), size: 16, block_bytes: 64 }
+  outcome = replay.finish(input) catch Unsuited(_) { none }
+  expect (outcome is not none) == (near.line + 2 <= 1_000_000_000)
+}
