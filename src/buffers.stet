@@ -118,7 +118,7 @@ pub simd fn check(lines: Lines, times: [Row], core_count: Size, model: Model) ->
 
   size = times.size
   (heads, addresses) = (lines.heads[..size], lines.addresses[..size])
-  var findings = Findings {}, clocks = List.filled(core_count + 1, [Row(0); 4])
+  var findings = Findings {}, clocks = List<Clocks>.filled(core_count + 1, [0; 4])
   var bins = [Bin {}; 2 << bin_bits], older = List.filled(size, Bin {})
   for row in 0..size {
     (head, time) = (heads[row], times[row])

@@ -2,9 +2,9 @@
 import cli
 import io
 import system
+import ./answer { Incomplete, Question }
 import ./model { Model }
-import ./report { Report }
-import ./trace { Mistake, Trace }
+import ./trace { Mistake }
 
 // Checks a trace of loads and stores against a memory model, and prints a valid ordering or a short
 // cycle. Exits with 0 if it's valid, 1 if it's broken, and 2 if it can't be judged.
@@ -19,12 +19,6 @@ Options is cli.Cli {
   file as "TRACE", model as "-m --model MODEL", quiet as "-q --quiet"
 }
 
-fn read_trace(file: cli.FileOrDash?) -> Trace {
-  var trace = Trace {}
-  io.reader_or_stdin(file?.path()).each_line(line => trace.add_line(line))
-  trace
-}
-
 fn complain(exit_code: u8, message: Str) -> u8 {
   io.report(exit_code, "memjudge: {system.unquoted_line(message)}")
 }
@@ -37,19 +31,14 @@ fn main() -> u8 {
   )
 
   promise = Model { keeps, forwards: not options.no_forwarding }
-  found = Report.new(read_trace(options.file), promise) catch e {
+  question = Question { model: promise, is_quiet: options.quiet }
+  is_valid = answer.answer(options.file?.path(), question) catch e {
     return match e {
       Mistake(mistake) => complain(2, "line {mistake.line}: {mistake.message}")
       io.Error(error) => complain(2, "{error}")
+      Incomplete(output) => complain(3, "the output is incomplete: {output.error}")
     }
   }
 
-  io.with_stdout(write => {
-    write("{found.headline()}\n")
-    if not options.quiet { found.write_details(write) }
-  }) catch e {
-    return complain(3, "the output is incomplete: {e}")
-  }
-
-  if found.is_valid() { 0 } else { 1 }
+  if is_valid { 0 } else { 1 }
 }

@@ -25,12 +25,15 @@ pub fn Report.is_valid(self) -> Bool { @finding is :judged(:valid(_)) }
 
 pub fn Report.headline(self) -> Text {
   match @finding {
-    :judged(:valid(order)) =>
-      "valid: an ordering of {order.size.with_noun("access", "accesses")} keeps the promise"
+    :judged(:valid(order)) => valid_headline(order.size)
     :judged(:broken(edges)) => "broken: {edges.size.with_noun("access", "accesses")} form a cycle"
     :unwritten(loads) =>
       "broken: {loads.size.with_noun("load", "loads")} returned a value that nobody wrote"
   }
+}
+
+pub fn valid_headline(access_count: Size) -> Text {
+  "valid: an ordering of {access_count.with_noun("access", "accesses")} keeps the promise"
 }
 
 const piece_bytes = 1 << 16

@@ -1,0 +1,83 @@
+// Judges a trace and prints the answer. A replay (replay.stet) is tried first, and any trace that
+// it doesn't suit is read again and judged by its whole graph. Both give the same answer.
+import io
+import ./input { BlockBytes, Input }
+import ./model { Model }
+import ./replay { Replay, Unsuited }
+import ./report { Report }
+import ./trace { Trace }
+
+pub data Question {
+  model: Model,
+  is_quiet: Bool,  // Only the verdict is wanted.
+  block_bytes: BlockBytes = 1 << 19,
+}
+
+// Some of the answer may have been printed.
+pub data Incomplete { error: io.Error }
+
+// Returns whether the trace is valid. With no path, it's on standard input.
+pub fn answer(path: Path?, question: Question) -> Bool {
+  opened = if path is some(name) { io.open(name) } else { io.open_stdin() }
+  file = take opened else return answer_stream(io.stdin(), question)
+  stat = file.stat()
+
+  // A file that the system makes up as it's read has a size of 0.
+  if stat.kind is not :file or stat.size <= 0 { return answer_stream(file.into_reader(), question) }
+  input = Input { source: :file(file), size: Size(stat.size), block_bytes: question.block_bytes }
+  by_replay(Replay.new(question.model), input, question) catch Unsuited(_) {
+    by_graph(file.reader(max_bytes: input.size), question)
+  }
+}
+
+// The reader keeps all that it has read. That's replayed in batches as it comes, so that a mistake
+// is found without waiting for the end.
+fn answer_stream(take reader: io.Reader, question: Question) -> Bool {
+  block_bytes = question.block_bytes
+  {
+    var replay = Replay.new(question.model), wanted = 2 * block_bytes, searched = 0
+    while reader.fill(wanted) >= wanted {
+      text = reader.buffered()
+      if text[searched..].find_last('\n') is some(at) {
+        input = Input { source: :kept(text), size: text.size, block_bytes }
+        replay = replay.advance(input, Size((searched + at + 1) / block_bytes))
+      }
+
+      searched = text.size
+      wanted = text.size + min(text.size, 32 * block_bytes)
+    }
+
+    text = reader.buffered()
+    by_replay(replay, Input { source: :kept(text), size: text.size, block_bytes }, question)
+  } catch Unsuited(_) {
+    by_graph(reader, question)
+  }
+}
+
+// It prints nothing if it fails with Unsuited.
+fn by_replay(take replay: Replay, input: Input, question: Question) -> Bool {
+  if not question.is_quiet { fail Unsuited {} }
+  replayed = replay.finish(input)
+  if not replayed.doubts.is_empty() { fail Unsuited {} }
+  print(write => write("{report.valid_headline(replayed.access_count)}\n"))
+  true
+}
+
+fn by_graph(take reader: io.Reader, question: Question) -> Bool {
+  var trace = Trace {}
+  reader.each_line(line => trace.add_line(line))
+  print_report(Report.new(trace, question.model), question)
+}
+
+fn print_report(found: Report, question: Question) -> Bool {
+  print(write => {
+    write("{found.headline()}\n")
+    if not question.is_quiet { found.write_details(write) }
+  })
+
+  found.is_valid()
+}
+
+fn print(fill: fn(fn([u8]) fails io.Error) fails io.Error) {
+  io.with_stdout(fill) catch error { fail Incomplete { error } }
+}

@@ -1,0 +1,75 @@
+// These compare all that's printed with what the graph of the whole trace gives.
+import random
+import system { FakeDisk, FakeStdin, FakeStdout }
+import ./samples { model_of }
+import ./simulator
+
+with Stdout, Console = FakeStdout.new(),
+  Stdin = FakeStdin.new([]),
+  Fs, Disk, FileInfo, FileControl = FakeDisk.new()
+
+fn printed(is_valid: Bool) -> Text { "{is_valid}\n{Stdout.out.take().utf8_lossy()}" }
+
+fn graphed(text: Str, question: Question) -> Text {
+  printed(print_report(Report.new(samples.read(text), question.model), question)) catch e { "{e}" }
+}
+
+// Returns none if the trace doesn't suit a replay.
+fn replayed(text: Str, question: Question) -> Text? {
+  input = Input { source: :kept(text.bytes), size: text.size, block_bytes: question.block_bytes }
+  printed(by_replay(Replay.new(question.model), input, question)) catch Unsuited(_) { none }
+}
+
+fn any_question(edit rng: random.Rng) -> Question {
+  Question {
+    model: samples.any_model(edit rng),
+    is_quiet: rng.chance(0.2),
+    block_bytes: BlockBytes(64 << rng.below(7)),
+  }
+}
+
+fn any_lines(edit rng: random.Rng, slip_chance: F64) -> List<Text> {
+  design = simulator.any_design(edit rng, slip_chance)
+  simulator.simulate_cores(design, rng.between(0, 120), rng.below(1 << 30))
+}
+
+test "a replay gives the graph's verdict" (seed: u32) {
+  var rng = random.new(seed)
+  for _ in 0..8 {
+    text = any_lines(edit rng, 0.0).join("\n")
+    question = Question { ..any_question(edit rng), is_quiet: true }
+    if replayed(text, question) is some(found) { expect found == graphed(text, question) }
+  }
+}
+
+test "a file or a stream gets the graph's answer, whatever has happened to its lines" (seed: u32) {
+  var rng = random.new(seed)
+  for _ in 0..6 {
+    var lines = any_lines(edit rng, 0.0) + ["# The end."]
+    (at, other) = (rng.below(lines.size), rng.below(lines.size))
+    match rng.below(8) {
+      0 => lines.remove(at)
+      1 => lines.insert(at, copy lines[other])
+      2 | 3 => lines.swap(at, other)
+      4 => lines[at] = lines[at].replace(" 0x", " 0x0")
+      5 => lines[at] = rng.choice(["c0 load x 0", "c0 lod 0 0", "init 0 3", "c0 load 0 1"]) else ""
+      else => {}
+    }
+
+    text = lines.join(if rng.chance(0.8) { "\n" } else { "\r\n" })
+    question = any_question(edit rng)
+    io.save("trace", text)
+    Stdin.input = copy text.bytes
+    paths: List<Path?> = ["trace", none]
+    for path in paths {
+      expect (printed(answer(path, question)) catch e { "{e}" }) == graphed(text, question)
+    }
+  }
+}
+
+test "a mistake in a stream is reported without waiting for its end" {
+  Stdin.input = concat(["c0 load 0x8 0x0\n".repeat(20), "c0 lod\n", "c0 fence\n".repeat(100)])
+  Stdin.stays_open = true
+  question = Question { model: model_of("queued"), is_quiet: true, block_bytes: 64 }
+  expect answer(none, question) fails trace.Mistake { line: 21, .. }
+}
