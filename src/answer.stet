@@ -1,6 +1,7 @@
 // Judges a trace and prints the answer. A replay (replay.stet) is tried first, and any trace that
 // it doesn't suit is read again and judged by its whole graph. Both give the same answer.
 import io
+import ./excerpt
 import ./input { BlockBytes, Input }
 import ./model { Model }
 import ./replay { Replay, Unsuited }
@@ -56,9 +57,14 @@ fn answer_stream(take reader: io.Reader, question: Question) -> Bool {
 
 // It prints nothing if it fails with Unsuited.
 fn by_replay(take replay: Replay, input: Input, question: Question) -> Bool {
-  if not question.is_quiet { fail Unsuited {} }
   replayed = replay.finish(input)
-  if not replayed.doubts.is_empty() { fail Unsuited {} }
+  if not question.is_quiet and not replayed.has_one_style { fail Unsuited {} }
+  if not replayed.doubts.is_empty() {
+    found = Report.of_excerpt(excerpt.around_doubts(input, replayed), question.model)
+    if not found.is_valid() { return print_report(found, question) }
+  }
+
+  if not question.is_quiet { fail Unsuited {} }
   print(write => write("{report.valid_headline(replayed.access_count)}\n"))
   true
 }

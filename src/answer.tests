@@ -33,13 +33,17 @@ fn any_lines(edit rng: random.Rng, slip_chance: F64) -> List<Text> {
   simulator.simulate_cores(design, rng.between(0, 120), rng.below(1 << 30))
 }
 
-test "a replay gives the graph's verdict" (seed: u32) {
-  var rng = random.new(seed)
-  for _ in 0..8 {
-    text = any_lines(edit rng, 0.0).join("\n")
-    question = Question { ..any_question(edit rng), is_quiet: true }
-    if replayed(text, question) is some(found) { expect found == graphed(text, question) }
+test "a replay gives the graph's verdict, and the very same cycle" (seed: u32) {
+  var rng = random.new(seed), cycles = 0
+  for _ in 0..30 {
+    text = any_lines(edit rng, rng.choice([0.005, 0.03, 0.2]) else 0.0).join("\n")
+    question = any_question(edit rng)
+    found = replayed(text, question) else continue
+    expect found == graphed(text, question)
+    cycles += Int(found.contains("before line"))
   }
+
+  expect cycles > 0
 }
 
 test "a file or a stream gets the graph's answer, whatever has happened to its lines" (seed: u32) {

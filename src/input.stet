@@ -16,7 +16,7 @@ pub fn Input.block_count(self) -> Size { @size.ceil_div(@block_bytes) }
 // A file's pages have checksums, to show that a second read found the same text.
 fn Input.page_bytes(self) -> Size { min(@block_bytes, 1 << 13) }
 
-pub data Block { passage: Passage, offset: Size, checksums: List<u64> }
+pub data Block { passage: Passage, checksums: List<u64> }
 
 pub fn Input.block(self, number: Size) -> Block {
   require number < @block_count()
@@ -29,17 +29,13 @@ pub fn Input.block(self, number: Size) -> Block {
   checksums = @checksums(bytes[first + shift..], to - first)
   start = if first == 0 { 0 } else { from + 1 + bytes[from + shift..to + shift].find_or_end('\n') }
   if start >= to {
-    return Block {
-      passage: Passage { bytes, start: margin_before, end: margin_before },
-      offset: to,
-      checksums,
-    }
+    return Block { passage: Passage { bytes, start: margin_before, end: margin_before }, checksums }
   }
 
   loop {
     if bytes[to - 1 + shift..=read_to + shift].find('\n') is some(at) {
       passage = Passage { bytes, start: start + shift, end: to + at + shift }
-      return Block { passage, offset: start, checksums }
+      return Block { passage, checksums }
     }
 
     read_to = min(2 * read_to - from, @size)

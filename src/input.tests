@@ -19,10 +19,12 @@ test "the blocks have each line once, and any of them can be read again" (
   expect blocks.flat_map(block => text_of(block.passage)) == whole.bytes
 
   checksums = blocks.flat_map(block => block.checksums)
+  var offset: Size = 0
   for block in blocks {
     lines = text_of(block.passage)
     expect lines.is_empty() or lines.last() == '\n'
-    expect text_of(input.read_again(block.offset, block.offset + lines.size, checksums)) == lines
+    expect text_of(input.read_again(offset, offset + lines.size, checksums)) == lines
+    offset += lines.size
   }
 }
 

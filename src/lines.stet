@@ -22,6 +22,9 @@ pub const margin_after = stride_bytes + 64
 pub data Passage { bytes: List<u8>, start: Size, end: Size }
   where margin_before <= start <= end <= bytes.size - margin_after
 
+// Places in a passage have 32 bits.
+pub const max_passage_bytes = 1 << 31
+
 // A `drain` is an `order` line.
 pub type Op = load | store | drain | fence | init | blank
 
@@ -79,7 +82,7 @@ pub fn Lines.rows_of(self, op: Op) -> List<u32> {
 }
 
 pub fn Lines.scan(passage: Passage) -> Lines? {
-  if passage.end > u32.max_value() { return none }
+  if passage.end - passage.start > max_passage_bytes { return none }
 
   var lines = Lines {}, scanner = Scanner {}, at = passage.start
   lines.reserve((passage.end - passage.start) / 24)
@@ -99,6 +102,10 @@ pub fn Lines.scan(passage: Passage) -> Lines? {
   }
 
   lines
+}
+
+pub fn Lines.scan_again(passage: Passage) -> Lines {
+  Lines.scan(passage) else panic("these lines have been scanned before")
 }
 
 fn Lines.reserve(edit self, count: Size) {

@@ -25,6 +25,11 @@ const max_outstanding = 1 << 14
 // The start of a line. Here lines count from 0.
 pub data Place { offset: Size = 0, line: Size = 0 }
 
+// The start of one of the lines that begin here, or the end of the last.
+pub fn Place.down(self, lines: Lines, row: Int) -> Place {
+  Place { offset: Size(@offset + lines.starts[row] - lines.starts[0]), line: Size(@line + row) }
+}
+
 // The start of a block, or the end of the last.
 pub data Mark {
   start: Place,
@@ -75,7 +80,6 @@ pub fn Replay.advance(take self, input: Input, count: Size) -> Replay {
 // What a block says by itself.
 type Block {
   lines: Lines,
-  shift: Int,  // From a start in `lines` to an offset in the trace.
   checksums: List<u64>,
   writes: Writes,
   access_count: Size,
@@ -92,7 +96,6 @@ fn Block.new(take text: input.Block, model: Model) -> Block {
   if drains.rows.any(row => lines.values[row] == 0) { fail Unsuited {} }
 
   Block {
-    shift: text.offset - text.passage.start,
     checksums: take text.checksums,
     writes: Writes.of(lines, drains.rows + lines.rows_of(:init)),
     access_count: drains.stores.size + lines.count(:load),
@@ -103,15 +106,9 @@ fn Block.new(take text: input.Block, model: Model) -> Block {
   }
 }
 
-// The row may be the one after the last. A block that's inside a long line has none of its own.
-fn Block.place(self, row: Size, start: Place) -> Place {
-  if row == 0 { return start }
-  Place { offset: Size(@shift + @lines.starts[row]), line: start.line + row }
-}
-
 fn Replay.add(edit self, take block: Block) {
   start = @marks[@marks.size - 1].start
-  end = block.place(block.lines.heads.size, start)
+  end = start.down(block.lines, block.lines.heads.size)
   if end.line > trace.max_lines { fail Unsuited {} }
 
   @follow_buffers(edit block, start)
@@ -168,15 +165,15 @@ fn Replay.follow_buffers(edit self, edit block: Block, start: Place) {
   for forward in findings.forwards { block.lines.heads[forward.load - earlier].op = :blank }
 
   if all_drain {
-    @settle(start.offset, block.place(again, start).offset)
+    @settle(start.offset, start.down(block.lines, again).offset)
     for row in block.outstanding {
       @outstanding.push(renumbered(block.lines.row(row), core_numbers))
-      @outstanding_places.push(block.place(row, start))
+      @outstanding_places.push(start.down(block.lines, row))
     }
   } else {
     for row in drains.outstanding(joined) {
       @outstanding.push(joined.row(row))
-      @outstanding_places.push(earlier_places.get(row) else block.place(Size(row - earlier), start))
+      @outstanding_places.push(earlier_places.get(row) else start.down(block.lines, row - earlier))
     }
   }
 
@@ -243,7 +240,7 @@ pub fn Replay.finish(take self, input: Input) -> Replayed {
 }
 
 fn writes_among(passage: lines.Passage, start: Place, prints: Set<Print>) -> List<Sighting> {
-  lines = Lines.scan(passage) else fail Unsuited {}
+  lines = Lines.scan_again(passage)
   (lines.rows_of(:drain) + lines.rows_of(:init))
     .map(row => Sighting {
       line: start.line + row,

@@ -21,6 +21,11 @@ pub fn Report.new(take trace: Trace, model: Model) -> Report {
   Report { trace, finding }
 }
 
+// Judges events that have their versions already.
+pub fn Report.of_excerpt(take trace: Trace, model: Model) -> Report {
+  Report { finding: :judged(judge.judge(trace.events, model)), trace }
+}
+
 pub fn Report.is_valid(self) -> Bool { @finding is :judged(:valid(_)) }
 
 pub fn Report.headline(self) -> Text {

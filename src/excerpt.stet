@@ -1,0 +1,141 @@
+// Cuts out the parts of a trace that a replay has doubts about, for the graph to judge.
+//
+// Nearly all of the graph's edges go forward in the replay's order. One that goes back begins no
+// earlier than a doubt does, and ends by the time that the stores from before the doubt's last line
+// have drained. A cycle has to go back as far as it goes forward, so it lies within such spans that
+// overlap. The excerpt has all of the accesses in them, so it has the same tangles as the whole.
+import cores
+import ./buffers { Drains }
+import ./input { Input }
+import ./lines { Lines, Passage }
+import ./replay { Mark, Place, Replayed, Unsuited }
+import ./trace { Trace }
+
+// Lines that have all of the accesses that take effect from the line `first` until `to`.
+data Window { from: Place, first: Size, to: Place }
+
+// Beyond half of a trace of any size, it's better to graph the whole.
+const always_worthwhile = 1 << 20
+
+// Returns a trace whose events have their versions, and their lines in the whole.
+pub fn around_doubts(input: Input, replayed: Replayed) -> Trace {
+  windows = merged(find_windows(input, replayed))
+  size = windows.sum(window => window.to.offset - window.from.offset)
+  if size > min(input.size / 2 + always_worthwhile, lines.max_passage_bytes) { fail Unsuited {} }
+
+  var excerpt = Excerpt {}
+  for window in windows {
+    excerpt.add(input.read_again(window.from.offset, window.to.offset, replayed.checksums), window)
+  }
+
+  excerpt.trace
+}
+
+// Where the oldest store is that's buffered at a line, and where all of those up to it have
+// drained.
+data Reach { line: Size, back: Place, on: Place }
+
+// Returns a window for each doubt. Each block that has an end of one is read again, along with the
+// stores and drains that its own are paired with.
+fn find_windows(input: Input, replayed: Replayed) -> List<Window> {
+  var ends = replayed.doubts.flat_map(doubt => [doubt.first, doubt.last])
+  ends.sort()
+  ends.dedup()
+  marks = replayed.marks[..]
+  regions = ends.chunks_by(line => block_of(line, marks)).map(group => {
+    block = block_of(group[0], marks)
+    Region { from: marks[block].oldest, to: marks[block + 1].settled, lines: copy group }
+  })
+
+  // A store that stays buffered for most of the trace would have that read over and over.
+  sizes = regions.map(region => region.to - region.from.offset)
+  if sizes.sum() > 8 * input.size + always_worthwhile
+      or sizes.any(size => size > lines.max_passage_bytes) {
+    fail Unsuited {}
+  }
+
+  found = cores.map(regions, region => {
+    reaches(region, input.read_again(region.from.offset, region.to, replayed.checksums))
+  })
+
+  by_line = Map.of(found.flatten(), reach => (reach.line, reach))
+  replayed.doubts.map(doubt => Window {
+    from: by_line[doubt.first].back,
+    first: doubt.first,
+    to: by_line[doubt.last].on,
+  })
+}
+
+fn block_of(line: Size, marks: [Mark]) -> Int {
+  marks.partition_point(mark => mark.start.line <= line) - 1
+}
+
+data Region { from: Place, to: Size, lines: List<Size> }
+
+fn reaches(region: Region, passage: Passage) -> List<Reach> {
+  lines = Lines.scan_again(passage)
+  drains = Drains.new(lines)
+
+  // For each store, when it and all of those before it have drained.
+  var cleared = drains.stores.map(store => drains.times[store])
+  for number in 1..cleared.size { cleared[number] = max(cleared[number], cleared[number - 1]) }
+
+  region.lines.map(line => {
+    row = line - region.from.line
+    earlier = drains.stores.partition_point(store => store <= row)
+    oldest = cleared[..earlier].partition_point(time => time < row)
+    (back, on) = if oldest < earlier {
+      (Int(drains.stores[oldest]), Int(cleared[earlier - 1]))
+    } else {
+      (row, row)
+    }
+
+    Reach { line, back: region.from.down(lines, back), on: region.from.down(lines, on + 1) }
+  })
+}
+
+// The windows are in the order of their first lines.
+fn merged(windows: [Window]) -> List<Window> {
+  var apart = List<Window>()
+  for window in windows {
+    if edit apart.last() is some(last) and window.from.line < last.to.line {
+      if window.to.line > last.to.line { last.to = window.to }
+    } else {
+      apart.push(window)
+    }
+  }
+
+  apart
+}
+
+// The versions count only the excerpt's own stores, but are in the same order as in the whole.
+type Excerpt { trace: Trace = Trace {}, newest: Map<u64, u32> = Map() }
+
+fn Excerpt.add(edit self, passage: Passage, window: Window) {
+  lines = Lines.scan_again(passage)
+  drains = Drains.new(lines)
+  first = window.first - window.from.line
+
+  // Stores that outlast the window can't be in a cycle, and are left in the order of their lines.
+  // `at_first` has what an address held as the doubt began, if the window changes that.
+  var versions = Map<(u64, u64), u32>(), at_first = Map<u64, u32>()
+  for store in drains.stores.sorted_by(store => drains.times[store]) {
+    address = lines.addresses[store]
+    edit newest = @newest.get_or_insert(address, 0)
+    if drains.times[store] >= first { _ = at_first.get_or_insert(address, newest) }
+    newest += 1
+    versions[(address, lines.values[store])] = newest
+  }
+
+  for row, head in lines.heads {
+    if head.op is :drain | :init | :blank or (head.op is :load and row < first) { continue }
+    @trace.line_count = trace.Line(window.from.line + row)
+    @trace.add_line(passage.bytes[lines.starts[row]..lines.starts[row + 1]])
+    if head.op is :fence { continue }
+    address = lines.addresses[row]
+    @trace.events[@trace.events.size - 1].version = versions.get((address, lines.values[row]))
+      else at_first.get(address)
+      else @newest.get(address)
+      else 0
+  }
+}
