@@ -4,6 +4,7 @@ import io
 import ./excerpt
 import ./input { BlockBytes, Input }
 import ./model { Model }
+import ./ordering
 import ./replay { Replay, Unsuited }
 import ./report { Report }
 import ./trace { Trace }
@@ -64,8 +65,10 @@ fn by_replay(take replay: Replay, input: Input, question: Question) -> Bool {
     if not found.is_valid() { return print_report(found, question) }
   }
 
-  if not question.is_quiet { fail Unsuited {} }
+  if not question.is_quiet and not replayed.doubts.is_empty() { fail Unsuited {} }
+  pieces = if question.is_quiet { [] } else { ordering.plan(replayed.marks) }
   print(write => write("{report.valid_headline(replayed.access_count)}\n"))
+  ordering.print(pieces, input, replayed, question.model) catch error { fail Incomplete { error } }
   true
 }
 

@@ -46,6 +46,22 @@ test "a replay gives the graph's verdict, and the very same cycle" (seed: u32) {
   expect cycles > 0
 }
 
+test "a replay gives the graph's ordering, in any model that permits the cores' design" (
+  seed: u32,
+) {
+  var rng = random.new(seed)
+  for _ in 0..10 {
+    design = simulator.any_design(edit rng, 0.0)
+    text = simulator.simulate_cores(design, 250, rng.below(1 << 30)).join("\n")
+    pairs = [model.Pair.load_load, :load_store, :store_store].filter(
+      pair => rng.chance(0.6) and (design.is_one_queue or pair is not :store_store)
+    )
+    model = model.Model { keeps: model.Pairs.of(pairs), forwards: true }
+    question = Question { ..any_question(edit rng), model, is_quiet: false }
+    expect replayed(text, question) == graphed(text, question)
+  }
+}
+
 test "a file or a stream gets the graph's answer, whatever has happened to its lines" (seed: u32) {
   var rng = random.new(seed)
   for _ in 0..6 {

@@ -81,10 +81,23 @@ pub fn Lines.rows_of(self, op: Op) -> List<u32> {
   rows
 }
 
-pub fn Lines.scan(passage: Passage) -> Lines? {
+pub fn Lines.scan(passage: Passage) -> Lines? { scan_onto(Lines {}, passage) }
+
+pub fn Lines.scan_again(passage: Passage) -> Lines {
+  Lines.scan(passage) else panic("these lines have been scanned before")
+}
+
+// The same, with an extra blank row before the passage's own.
+pub fn Lines.scan_after_blank(passage: Passage) -> Lines {
+  var blank = Lines { starts: [u32(passage.start)] }
+  blank.push(Line { head: Head { op: :blank } })
+  scan_onto(blank, passage) else panic("these lines have been scanned before")
+}
+
+fn scan_onto(take lines: Lines, passage: Passage) -> Lines? {
   if passage.end - passage.start > max_passage_bytes { return none }
 
-  var lines = Lines {}, scanner = Scanner {}, at = passage.start
+  var scanner = Scanner {}, at = passage.start
   lines.reserve((passage.end - passage.start) / 24)
   lines.starts.push(u32(at))
   while at < passage.end {
@@ -102,10 +115,6 @@ pub fn Lines.scan(passage: Passage) -> Lines? {
   }
 
   lines
-}
-
-pub fn Lines.scan_again(passage: Passage) -> Lines {
-  Lines.scan(passage) else panic("these lines have been scanned before")
 }
 
 fn Lines.reserve(edit self, count: Size) {
