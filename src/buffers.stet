@@ -1,7 +1,10 @@
 // Replays the cores' store buffers over some lines. Each load takes effect at its own line and each
 // store at its `order` line, and this finds where that would break a core's promise.
 import hint
-import ./lines { Lines, Op }
+import masks
+import cpu/simd
+import cpu/simd512
+import ./lines { Lines, each_row }
 import ./model { Model, Pairs }
 
 pub type Row = u32
@@ -19,62 +22,67 @@ pub inline fn fingerprint(address: u64, value: u64) -> u64 {
 }
 
 pub data Drains {
-  times: List<Row>,  // For a store, the row that drains it. For any other row, itself.
-  stores: List<Row>,
-  rows: List<Row>,
-  unmatched: List<Row>,  // Those of the rows that drain no store among the lines before them.
+  times: List<Row>,         // For a store, the row that drains it. For any other row, itself.
+  fingerprints: List<u64>,  // One for each drain.
+  unmatched: List<Row>,     // The drains that have no store among the lines before them.
+  pending_count: Size,
 }
 
-pub fn Drains.new(lines: Lines) -> Drains {
-  (stores, rows) = (lines.rows_of(:store), lines.rows_of(:drain))
-  var times = List.filled_by(lines.heads.size, row => Row.wrap(row)), unmatched = List<Row>()
+const slot_bits = 12
 
-  // A hash table of the stores' numbers, with a chain for each slot.
-  bits = (4 * stores.size).bit_width() + 1
-  var firsts = List.filled(1 << bits, no_link), nexts = List.filled(stores.size, no_link)
-  for number, store in reverse stores {
-    slot = fingerprint(lines.addresses[store], lines.values[store]) >> (64 - bits)
-    nexts[number] = firsts[slot]
-    firsts[slot] = u32(number + 1)
-    times[store] = pending
+pub simd fn Drains.new(lines: Lines) -> Drains {
+  size = lines.size()
+  (addresses, values) = (lines.addresses[..size], lines.values[..size])
+  var times = List.filled_by(size, row => Row.wrap(row)), unmatched = List<Row>()
+  var fingerprints = List.filled(lines.count(:drain), u64(0)), drain_count: Size = 0
+
+  // A hash table of the stores so far, with a chain for each slot. The newest comes first, and a
+  // drain's store is usually a recent one, so the table can be small.
+  var newest = [no_link; 1 << slot_bits], older = List.filled(size, no_link)
+  for first in 0..size by 64 {
+    each_row(lines.mask(first, :store), first, row => {
+      edit link = newest[fingerprint(addresses[row], values[row]) >> (64 - slot_bits)]
+      (older[row], link, times[row]) = (link, Row.wrap(row + 1), pending)
+    })
+
+    each_row(lines.mask(first, :drain), first, row => {
+      (address, value) = (addresses[row], values[row])
+      hash = fingerprint(address, value)
+      fingerprints[drain_count] = hash
+      drain_count += 1
+      var store = Int(newest[hash >> (64 - slot_bits)]) - 1
+      while store >= 0 and (values[store] != value or addresses[store] != address) {
+        store = Int(older[store]) - 1
+      }
+
+      if 0 <= store < row and times[store] == pending {
+        times[store] = Row.wrap(row)
+      } else {
+        hint.cold_path()
+        unmatched.push(Row(row))
+      }
+    })
   }
 
-  for row in rows {
-    (address, value) = (lines.addresses[row], lines.values[row])
-    var link = firsts[fingerprint(address, value) >> (64 - bits)]
-    while link != no_link
-        and (lines.values[stores[link - 1]] != value
-          or lines.addresses[stores[link - 1]] != address) {
-      link = nexts[link - 1]
-    }
-
-    if link != no_link and stores[link - 1] < row and times[stores[link - 1]] == pending {
-      times[stores[link - 1]] = row
-    } else {
-      unmatched.push(row)
-    }
-  }
-
-  Drains { times, stores, rows, unmatched }
+  pending_count = Size(lines.count(:store) - (drain_count - unmatched.size))
+  Drains { times, fingerprints, unmatched, pending_count }
 }
 
 // The rows that still matter after the last: each store that's pending, and its core's later
 // fences.
 pub fn Drains.outstanding(self, lines: Lines) -> List<Row> {
-  var left = @stores.size - (@rows.size - @unmatched.size), number = @stores.size
-  if left == 0 { return [] }
+  var oldest = lines.size(), left = @pending_count
   while left > 0 {
-    number -= 1
-    left -= Int(@times[@stores[number]] == pending)
+    oldest -= 1
+    left -= Int(@times[oldest] == pending)
   }
 
   var rows = List<Row>(), has_store = Set<u16>()
-  for row in @stores[number]..lines.heads.size {
-    head = lines.heads[row]
+  for row in oldest..lines.size() {
     if @times[row] == pending {
-      has_store.add(head.core)
+      has_store.add(lines.cores[row])
       rows.push(Row(row))
-    } else if head.op is :fence and has_store.has(head.core) {
+    } else if lines.ops[row] is :fence and has_store.has(lines.cores[row]) {
       rows.push(Row(row))
     }
   }
@@ -92,17 +100,11 @@ pub data Findings {
   doubts: List<Row> = [],
 }
 
-// A core's clocks are the latest times among its accesses so far, and among those that a fence
-// keeps before its next load and its next store. The last is always 0.
-type Clocks = [Row; 4]
-
-const latest = 0
-const before_load = 1
-const before_store = 2
-const never_waits = 3
-
-// For a hash of a core and an address, the newest store, and the latest time among the stores.
-data Bin { newest: u32 = no_link, until: Row = 0 }
+data Core {
+  drained: Row = 0,     // When all of its stores so far have drained.
+  next_store: Row = 0,  // When all those have that have to drain before its next store does.
+  searched: Row = 0,    // Its loads before this row have been checked against a wait.
+}
 
 const bin_bits = 12
 
@@ -110,72 +112,125 @@ inline fn bin_of(core: u16, address: u64) -> Size {
   Size(((address ^ (u64(core) << 40)) *% 0x9e37_79b9_7f4a_7c15) >> (64 - bin_bits))
 }
 
+// The stores so far, in a hash table by core and address, with a chain for each bin. The newest
+// comes first. An `until` is when a store and all after it in its chain have drained, so one look
+// shows that most accesses have no store of their own to mind.
+type Bins {
+  newest: [Row; 1 << bin_bits] = [0; 1 << bin_bits],
+  until: [Row; 1 << bin_bits] = [0; 1 << bin_bits],
+}
+
+data Older { store: Row = 0, until: Row = 0 }
+
 // Only a store can be overtaken, since a load takes effect before all the lines after it.
 pub simd fn check(lines: Lines, times: [Row], core_count: Size, model: Model) -> Findings {
-  var waits_for = [never_waits; 8]
-  waits_for[Int(Op.load)] = if model.keeps.has(:store, :load) { latest } else { before_load }
-  waits_for[Int(Op.store)] = if model.keeps.has(:store, :store) { latest } else { before_store }
-
+  simd512.enable()
+  simd.enable_gathers()
   size = times.size
-  (heads, addresses) = (lines.heads[..size], lines.addresses[..size])
-  var findings = Findings {}, clocks = List<Clocks>.filled(core_count + 1, [0; 4])
-  var bins = [Bin {}; 2 << bin_bits], older = List.filled(size, Bin {})
-  for row in 0..size {
-    (head, time) = (heads[row], times[row])
-    edit clock = clocks[head.core]
-    slot = bin_of(head.core, addresses[row])
-    bin = bins[slot]
-    if (max(clock[waits_for[Int(head.op)] & 3], bin.until) > time) | (head.op is :fence) {
-      hint.cold_path()
-      if head.op is :fence {
+  (cores, addresses) = (lines.cores[..size], lines.addresses[..size])
+  var findings = Findings {}, states = List.filled(core_count + 1, Core {})
+  var bins = Bins {}, older = List.filled(size, Older {})
+  (keeps_stores, keeps_loads) = (model.keeps.has(:store, :store), model.keeps.has(:store, :load))
+  for first in 0..size by 64 {
+    each_row(lines.mask(first, :store) | lines.mask(first, :fence), first, row => {
+      (core, time) = (cores[row], times[row])
+      edit state = states[core]
+
+      // Only a fence has its own row for a time.
+      if time == row {
+        hint.cold_path()
         pairs = Pairs.of_bits(u8(lines.values[row]))
-        if pairs.has(:store, :load) { clock[before_load] = clock[latest] }
-        if pairs.has(:store, :store) { clock[before_store] = clock[latest] }
-      } else if head.op is :load | :store {
-        if clock[waits_for[Int(head.op)]] > time { findings.doubts.push(time) }
-        findings.check_address(lines, times, older, Row(row), bin, model.forwards)
+        if pairs.has(:store, :store) { state.next_store = state.drained }
+        if pairs.has(:store, :load) { findings.check_wait(lines, row, edit state) }
+        return
       }
+
+      bin = bin_of(core, addresses[row])
+      older[row] = Older { store: bins.newest[bin], until: bins.until[bin] }
+      if max(if keeps_stores { state.drained } else { state.next_store }, bins.until[bin]) > time {
+        hint.cold_path()
+        findings.check_store(
+          lines,
+          times,
+          older,
+          row,
+          if keeps_stores { state.drained } else { state.next_store },
+        )
+      }
+
+      (bins.newest[bin], bins.until[bin]) = (Row.wrap(row), max(bins.until[bin], time))
+      state.drained = max(state.drained, time)
+      if keeps_loads { findings.check_wait(lines, row, edit state) }
+    })
+
+    var near = u64.max_value()
+    if first + 64 <= size {
+      (some_cores, some_addresses) = (cores[first..first + 64], addresses[first..first + 64])
+      var until = [Row(0); 64]
+      for k in 0..64 {
+        until[k] = bins.until[bin_of(some_cores[k], some_addresses[k])]
+      }
+
+      start = Row.wrap(first)
+      near = masks.bitmask_x64(k => until[k] > start)
     }
 
-    clock[latest] = max(clock[latest], time)
-    older[row] = bin
-
-    // What isn't a store writes to a spare bin, which takes no branch.
-    bins[if head.op is :store { slot } else { 1 << bin_bits }] = Bin {
-      newest: u32.wrap(row + 1),
-      until: max(bin.until, time),
-    }
+    each_row(near & lines.mask(first, :load), first, row => {
+      bin = bin_of(cores[row], addresses[row])
+      newest = Older { store: bins.newest[bin], until: bins.until[bin] }
+      store = own_store(lines, times, older, row, newest) else return
+      if model.forwards and lines.values[store] == lines.values[row] {
+        findings.forwards.push(Forward { load: Row(row), store })
+      } else {
+        findings.doubts.push(Row(row))
+      }
+    })
   }
 
   findings
 }
 
-// Compares an access with its core's newest earlier store to the same address. An older one can
-// only be buffered still if the newest overtook it, and that's a doubt already.
-fn Findings.check_address(
+// The core's loads after this row have to wait for all of its stores so far.
+fn Findings.check_wait(edit self, lines: Lines, row: Size, edit state: Core) {
+  end = min(Int(state.drained), lines.size())
+  var at = max(row + 1, state.searched)
+  while at < end {
+    at += lines.cores[at..end].find_unit_or_end(lines.cores[row])
+    if at < end and lines.ops[at] is :load { @doubts.push(Row(at)) }
+    at += 1
+  }
+
+  state.searched = Row(end)
+}
+
+fn Findings.check_store(
   edit self,
   lines: Lines,
   times: [Row],
-  older: [Bin],
-  row: Row,
-  newest: Bin,
-  can_forward: Bool,
+  older: [Older],
+  row: Size,
+  not_before: Row,
 ) {
-  var bin = newest
-  while bin.until > times[row] {
-    store = bin.newest - 1
-    if lines.addresses[store] == lines.addresses[row]
-        and lines.heads[store].core == lines.heads[row].core {
-      if times[store] <= times[row] { return }
-      if can_forward and lines.heads[row].op is :load and lines.values[store] == lines.values[row] {
-        @forwards.push(Forward { load: row, store })
-      } else {
-        @doubts.push(times[row])
-      }
+  if not_before > times[row] or own_store(lines, times, older, row, older[row]) is not none {
+    @doubts.push(times[row])
+  }
+}
 
-      return
+// Returns the newest earlier store of an access's core and address, if it's still buffered when the
+// access takes effect. An older one can only be if the newest overtook it, which is a doubt
+// already.
+fn own_store(lines: Lines, times: [Row], older: [Older], row: Size, newest: Older) -> Row? {
+  var link = newest
+  while link.until > times[row] {
+    store = link.store
+    if store < row
+        and lines.addresses[store] == lines.addresses[row]
+        and lines.cores[store] == lines.cores[row] {
+      return if times[store] > times[row] { store } else { none }
     }
 
-    bin = older[store]
+    link = older[store]
   }
+
+  none
 }

@@ -17,7 +17,7 @@ test "what's outstanding is the pending stores, and their cores' later fences" {
 
 fn findings_of(model: Model, text: Str) -> Findings {
   lines = scanned(text)
-  check(lines, Drains.new(lines).times, lines.cores.spellings.size, model)
+  check(lines, Drains.new(lines).times, lines.core_names.spellings.size, model)
 }
 
 fn doubts(name: Str, text: Str) -> List<Row> { findings_of(model_of(name), text).doubts }

@@ -74,18 +74,18 @@ data Region { from: Place, to: Size, lines: List<Size> }
 
 fn reaches(region: Region, passage: Passage) -> List<Reach> {
   lines = Lines.scan_again(passage)
-  drains = Drains.new(lines)
+  (stores, times) = (lines.rows_of(:store), Drains.new(lines).times)
 
   // For each store, when it and all of those before it have drained.
-  var cleared = drains.stores.map(store => drains.times[store])
+  var cleared = stores.map(store => times[store])
   for number in 1..cleared.size { cleared[number] = max(cleared[number], cleared[number - 1]) }
 
   region.lines.map(line => {
     row = line - region.from.line
-    earlier = drains.stores.partition_point(store => store <= row)
+    earlier = stores.partition_point(store => store <= row)
     oldest = cleared[..earlier].partition_point(time => time < row)
     (back, on) = if oldest < earlier {
-      (Int(drains.stores[oldest]), Int(cleared[earlier - 1]))
+      (Int(stores[oldest]), Int(cleared[earlier - 1]))
     } else {
       (row, row)
     }
@@ -113,25 +113,25 @@ type Excerpt { trace: Trace = Trace {}, newest: Map<u64, u32> = Map() }
 
 fn Excerpt.add(edit self, passage: Passage, window: Window) {
   lines = Lines.scan_again(passage)
-  drains = Drains.new(lines)
+  (stores, times) = (lines.rows_of(:store), Drains.new(lines).times)
   first = window.first - window.from.line
 
   // Stores that outlast the window can't be in a cycle, and are left in the order of their lines.
   // `at_first` has what an address held as the doubt began, if the window changes that.
   var versions = Map<(u64, u64), u32>(), at_first = Map<u64, u32>()
-  for store in drains.stores.sorted_by(store => drains.times[store]) {
+  for store in stores.sorted_by(store => times[store]) {
     address = lines.addresses[store]
     edit newest = @newest.get_or_insert(address, 0)
-    if drains.times[store] >= first { _ = at_first.get_or_insert(address, newest) }
+    if times[store] >= first { _ = at_first.get_or_insert(address, newest) }
     newest += 1
     versions[(address, lines.values[store])] = newest
   }
 
-  for row, head in lines.heads {
-    if head.op is :drain | :init | :blank or (head.op is :load and row < first) { continue }
+  for row, op in lines.ops {
+    if op is :drain | :init | :blank or (op is :load and row < first) { continue }
     @trace.line_count = trace.Line(window.from.line + row)
     @trace.add_line(passage.bytes[lines.starts[row]..lines.starts[row + 1]])
-    if head.op is :fence { continue }
+    if op is :fence { continue }
     address = lines.addresses[row]
     @trace.events[@trace.events.size - 1].version = versions.get((address, lines.values[row]))
       else at_first.get(address)

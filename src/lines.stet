@@ -3,6 +3,7 @@
 // It takes only what a simulator prints as it runs: addresses that are numbers, and one value on
 // each `order` line. For anything else, right or wrong, it returns none, and leaves the trace to
 // trace.stet.
+import hint
 import masks
 import cpu/simd512
 import ./hex { cell_bytes }
@@ -37,48 +38,75 @@ pub fn number_core(edit cores: Names, word: [u8]) -> u16? {
   if core < max_cores and cores.spellings[core].bytes == word { u16(core + 1) } else { none }
 }
 
-pub data Head {
-  op: Op,
-  value_at: u8 = 0,  // Where the value's digits begin if the line is a usual one, and otherwise 0.
-  core: u16 = 0,
-}
-
 pub data Lines {
-  heads: List<Head> = [],
+  ops: List<Op> = [],
+  cores: List<u16> = [],
   addresses: List<u64> = [],
   values: List<u64> = [],  // For a fence, the bits of its pairs.
   starts: List<u32> = [],  // Where each line begins in the passage, and then where the last ends.
-  cores: Names = Names.new(),
+  value_offsets: List<u8> = [],  // Where a usual line's value has its digits, and 0 for any other.
+  core_names: Names = Names.new(),
   style: Style = Style.new(),
 }
 
-pub data Line { head: Head, address: u64 = 0, value: u64 = 0 }
+pub data Line { op: Op, core: u16 = 0, address: u64 = 0, value: u64 = 0 }
+
+pub fn Lines.size(self) -> Size { @ops.size }
 
 pub fn Lines.push(edit self, line: Line) {
-  @heads.push(line.head)
+  @ops.push(line.op)
+  @cores.push(line.core)
   @addresses.push(line.address)
   @values.push(line.value)
+  @value_offsets.push(0)
 }
 
 pub fn Lines.row(self, row: Size) -> Line {
-  Line { head: @heads[row], address: @addresses[row], value: @values[row] }
+  Line { op: @ops[row], core: @cores[row], address: @addresses[row], value: @values[row] }
 }
 
-pub simd fn Lines.count(self, op: Op) -> Size { @heads.count(head => head.op == op) }
+pub simd fn Lines.count(self, op: Op) -> Size {
+  var count: Size = 0
+  for first in 0..@size() by 64 { count += @mask(first, op).count_ones() }
+  count
+}
 
-pub fn Lines.rows_of(self, op: Op) -> List<u32> {
-  count = @count(op)
-  if count == 0 { return [] }
+// Has a bit for each of the 64 rows from `first` that has this op. Going through a mask's bits
+// takes one branch that's hard to predict, where testing each row would take dozens.
+pub inline fn Lines.mask(self, first: Size, op: Op) -> u64 {
+  if first + 64 > @size() { return last_mask(@ops[first..], op) }
+  ops = @ops[first..first + 64]
+  masks.bitmask_x64(k => ops[k] == op)
+}
 
-  // Each row is written, and kept only if it matches, which takes no branch.
-  var rows = List.filled(count + 1, u32(0)), kept = 0
-  for row, head in @heads {
-    rows[kept] = u32.wrap(row)
-    kept += Int(head.op == op)
+fn last_mask(ops: [Op], op: Op) -> u64 {
+  hint.no_inline()
+  masks.bitmask_x64(k => ops.get(k) == op)
+}
+
+pub inline fn each_row(mask: u64, first: Size, visit: fn(Size)) {
+  var left = mask
+  while left != 0 {
+    visit(first + masks.first_set_bit(left))
+    left = masks.clear_first_set_bit(left)
+  }
+}
+
+pub simd fn Lines.rows_of(self, op: Op) -> List<u32> {
+  var rows = List<u32>()
+  for first in 0..@size() by 64 {
+    each_row(@mask(first, op), first, row => rows.push(u32(row)))
   }
 
-  rows.truncate(count)
   rows
+}
+
+pub simd fn Lines.stores_zero(self) -> Bool {
+  simd512.enable()
+  values = @values[..@size()]
+  var found: u8 = 0
+  for row, op in @ops { found |= u8(Int((op is :store) & (values[row] == 0))) }
+  found != 0
 }
 
 pub fn Lines.scan(passage: Passage) -> Lines? { scan_onto(Lines {}, passage) }
@@ -90,7 +118,7 @@ pub fn Lines.scan_again(passage: Passage) -> Lines {
 // The same, with an extra blank row before the passage's own.
 pub fn Lines.scan_after_blank(passage: Passage) -> Lines {
   var blank = Lines { starts: [u32(passage.start)] }
-  blank.push(Line { head: Head { op: :blank } })
+  blank.push(Line { op: :blank })
   scan_onto(blank, passage) else panic("these lines have been scanned before")
 }
 
@@ -118,7 +146,9 @@ fn scan_onto(take lines: Lines, passage: Passage) -> Lines? {
 }
 
 fn Lines.reserve(edit self, count: Size) {
-  @heads.reserve(count)
+  @ops.reserve(count)
+  @cores.reserve(count)
+  @value_offsets.reserve(count)
   @addresses.reserve(count)
   @values.reserve(count)
   @starts.reserve(count)
@@ -127,20 +157,20 @@ fn Lines.reserve(edit self, count: Size) {
 // Reads any one line, a word at a time.
 fn Lines.parse(edit self, line: [u8]) -> Line? {
   var words = line[..line.find_or_end('#')].words()
-  first = words.next() else return Line { head: Head { op: :blank } }
-  var head = Head { op: :drain }
+  first = words.next() else return Line { op: :blank }
+  var op = Op.drain, core: u16 = 0
   if first == "init" {
-    head.op = :init
+    op = :init
   } else if first != "order" {
-    head.core = try number_core(edit @cores, first)
+    core = try number_core(edit @core_names, first)
     verb = try words.next()
     if verb == "fence" {
       pairs = if words.next() is some(list) { try Pairs.parse(list) } else { model.all_pairs }
       if words.next() is not none { return none }
-      return Line { head: Head { ..head, op: :fence }, value: pairs.bits }
+      return Line { op: :fence, core, value: pairs.bits }
     }
 
-    head.op = if verb == "load" { :load } else if verb == "store" { :store } else { return none }
+    op = if verb == "load" { :load } else if verb == "store" { :store } else { return none }
   }
 
   spelling = try words.next()
@@ -148,13 +178,13 @@ fn Lines.parse(edit self, line: [u8]) -> Line? {
   value = try names.parse_number(try words.next())
   if words.next() is not none { return none }
   @style.add(Style.of_number(spelling))
-  Line { head, address, value }
+  Line { op, core, address, value }
 }
 
 // A usual line has a form, such as "c3 load 0x" or "order 0x", and then just the address's digits,
 // " 0x" and the value's digits. A form is learned from the first line that has it. It's 8 to 16
 // bytes long, so its first eight and its last eight cover it.
-data Form { first: u64 = 0, last: u64 = 0, size: u32 = 0, head: Head = Head { op: :blank } }
+data Form { first: u64 = 0, last: u64 = 0, size: u32 = 0, core: u16 = 0, op: Op = :blank }
 
 const form_bits = 9
 const before_value = " 0x".bytes.load_le64_padded()
@@ -177,7 +207,9 @@ type Scanner {
   // The rest is for one stride.
   starts: [Offset; max_rows + 1] = [margin_before; max_rows + 1],
   stops: [u8; window_bytes / 8] = [0; window_bytes / 8],  // A bit for each byte but a hex digit.
-  heads: [Head; max_rows] = [Head { op: :blank }; max_rows],
+  ops: [Op; max_rows] = [:blank; max_rows],
+  cores: [u16; max_rows] = [0; max_rows],
+  value_offsets: [u8; max_rows] = [0; max_rows],
   address_widths: [u8; max_rows] = [0; max_rows],
   address_cells: [u8; cell_bytes * max_rows] = [0; cell_bytes * max_rows],
   value_cells: [u8; cell_bytes * max_rows] = [0; cell_bytes * max_rows],
@@ -223,7 +255,7 @@ inline fn take_break(edit breaks: u64, at: Int) -> Offset {
 fn Scanner.add_stride(edit self, window: [u8], count: Row, shift: u32, edit lines: Lines) -> Bool {
   require window.size == window_bytes
 
-  first = lines.heads.size
+  first = lines.size()
   lines.addresses.grow_by(count, 0)
   lines.values.grow_by(count, 0)
   var row = @take_usual(window, 0, count)
@@ -231,10 +263,11 @@ fn Scanner.add_stride(edit self, window: [u8], count: Row, shift: u32, edit line
     text = window[@starts[row]..@starts[row + 1] - 1]
     line = lines.parse(text) else return false
     (lines.addresses[first + row], lines.values[first + row]) = (line.address, line.value)
-    (@heads[row], @address_widths[row]) = (line.head, 0)
+    (@ops[row], @cores[row]) = (line.op, line.core)
+    (@value_offsets[row], @address_widths[row]) = (0, 0)
     @address_cells.chunk(row, cell_bytes).fill(0)
     @value_cells.chunk(row, cell_bytes).fill(0)
-    @learn(text, line.head)
+    @learn(text, line.op, line.core)
     row = @take_usual(window, row + 1, count)
   }
 
@@ -242,7 +275,9 @@ fn Scanner.add_stride(edit self, window: [u8], count: Row, shift: u32, edit line
   hex.decode(address_cells, edit lines.addresses[first..])
   hex.decode(@value_cells[..cell_bytes * count], edit lines.values[first..])
   lines.style.add(Style.of_cells(address_cells, @address_widths[..count], lines.addresses[first..]))
-  lines.heads.extend(@heads[..count])
+  lines.ops.extend(@ops[..count])
+  lines.cores.extend(@cores[..count])
+  lines.value_offsets.extend(@value_offsets[..count])
   lines.starts.grow_by(count, 0)
   edit starts = lines.starts.last_items(count)
   for at in 0..count { starts[at] = shift + @starts[at + 1] }
@@ -278,7 +313,8 @@ simd fn Scanner.take_usual(edit self, window: [u8], from: Row, count: Row) -> Ro
       slot = (slot + 1) % @forms.size
     }
 
-    @heads[row] = Head { ..@forms[slot].head, value_at: u8.wrap(address_end + 3 - start) }
+    (@ops[row], @cores[row]) = (@forms[slot].op, @forms[slot].core)
+    @value_offsets[row] = u8.wrap(address_end + 3 - start)
     @address_widths[row] = u8(address_width)
     address_text = window[address_end - cell_bytes..address_end]
     hex.fill_cell(edit @address_cells.chunk(row, cell_bytes), address_text, address_width)
@@ -293,17 +329,17 @@ simd fn Scanner.take_usual(edit self, window: [u8], from: Row, count: Row) -> Ro
 }
 
 // Learns the form of a line that has been parsed, if it has one.
-fn Scanner.learn(edit self, line: [u8], head: Head) {
-  if head.op is not :load | :store | :drain or 2 * @form_count >= @forms.size { return }
+fn Scanner.learn(edit self, line: [u8], op: Op, core: u16) {
+  if op is not :load | :store | :drain or 2 * @form_count >= @forms.size { return }
   text = line[..3 + (line.first_items(16).find_bytes(" 0x") else return)]
   (name, some(rest)) = text.cut(' ') else return
   is_form = text == "order 0x"
-    or (head.op is :load and rest == "load 0x")
-    or (head.op is :store and rest == "store 0x")
+    or (op is :load and rest == "load 0x")
+    or (op is :store and rest == "store 0x")
   if not is_form or name.any(byte => byte.is_space()) { return }
 
   size = u32(text.size)
-  form = Form { first: text.load_le64(0), last: text.load_le64(size - 8), size, head }
+  form = Form { first: text.load_le64(0), last: text.load_le64(size - 8), size, core, op }
   var slot = form_slot(form.first, form.last)
   while @forms[slot].size != 0 {
     if @forms[slot] == form { return }

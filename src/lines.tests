@@ -35,9 +35,9 @@ fn any_line(edit rng: random.Rng) -> Text {
 
 // Checks each row against what trace.stet makes of its line.
 fn expect_agreement(passage: Passage, lines: Lines) {
-  expect lines.heads.size == passage.bytes[passage.start..passage.end].count(byte => byte == '\n')
+  expect lines.size() == passage.bytes[passage.start..passage.end].count(byte => byte == '\n')
   var style = Style.new()
-  for row, head in lines.heads {
+  for row, op in lines.ops {
     text = passage.bytes[lines.starts[row]..lines.starts[row + 1]]
     expect text.find('\n') == text.size - 1
     var trace = Trace {}
@@ -47,11 +47,14 @@ fn expect_agreement(passage: Passage, lines: Lines) {
       style.add(Style.of_number(address))
     }
 
-    for core in trace.cores.spellings { expect lines.cores.spellings[head.core - 1] == core }
+    for core in trace.cores.spellings {
+      expect lines.core_names.spellings[lines.cores[row] - 1] == core
+    }
+
     value = lines.values[row]
-    match head.op {
+    match op {
       :load | :store => {
-        expect trace.events[0].kind()?.name == head.op.name and trace.mentions[0].value == value
+        expect trace.events[0].kind()?.name == op.name and trace.mentions[0].value == value
       }
       :fence => expect trace.events[0].action is :fence(pairs) and pairs.bits == value
       :drain => expect trace.histories[0].order.map(mention => mention.value) == [value]
@@ -59,8 +62,8 @@ fn expect_agreement(passage: Passage, lines: Lines) {
       :blank => expect trace.events.is_empty() and trace.histories.is_empty()
     }
 
-    if head.value_at != 0 {
-      expect text[head.value_at..text.size - 1].parse_digits_u64(16) == value
+    if lines.value_offsets[row] != 0 {
+      expect text[lines.value_offsets[row]..text.size - 1].parse_digits_u64(16) == value
     }
   }
 
@@ -91,7 +94,7 @@ test "a line that's one byte from a usual one is read rightly or not at all" {
 test "once its form has been seen, a usual line takes the quick way" {
   text = "c0 load 0x8 0x0\norder 0x8 0xFF\n11 store 0x10 0xffffffffffffffff\n"
   lines = Lines.scan(passage_of(text.repeat(2))) else panic("it takes these")
-  expect lines.heads.map(head => head.value_at) == [0, 0, 0, 14, 12, 16]
+  expect lines.value_offsets == [0, 0, 0, 14, 12, 16]
 }
 
 test "lines can be longer than a stride, or empty, and there can be more forms than it keeps" {

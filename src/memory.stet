@@ -23,8 +23,8 @@ pub fn Memory.new() -> Memory { Memory { cells: List.filled(16, Cell {}) } }
 // address's first mention, or the table can't take an address.
 pub fn Memory.replay(edit self, lines: Lines) -> List<Row>? {
   var misread = List<Row>(), row = replay_known(edit @cells, lines, 0)
-  while row < lines.heads.size {
-    (op, value) = (lines.heads[row].op, lines.values[row])
+  while row < lines.size() {
+    (op, value) = (lines.ops[row], lines.values[row])
     if op is not :blank {
       if 2 * @count >= @cells.size { @grow() }
       key = key_of(lines.addresses[row])
@@ -44,8 +44,8 @@ pub fn Memory.replay(edit self, lines: Lines) -> List<Row>? {
 
 // Stops at a new address, an `init` or a load of another value, and returns that row.
 simd fn replay_known(edit cells: [Cell], lines: Lines, from: Size) -> Size {
-  size = lines.heads.size
-  (heads, addresses, values) = (lines.heads[..], lines.addresses[..size], lines.values[..size])
+  size = lines.size()
+  (ops, addresses, values) = (lines.ops[..], lines.addresses[..size], lines.values[..size])
   shift = 64 - cells.size.trailing_zeros()
   for row in from..size {
     cells.prefetch(Int.wrap(key_of(addresses[min(row + rows_ahead, size - 1)]) >> (shift & 63)))
@@ -56,7 +56,7 @@ simd fn replay_known(edit cells: [Cell], lines: Lines, from: Size) -> Size {
       slot = (slot + 1) & (cells.size - 1)
     }
 
-    (op, held, value) = (heads[row].op, cells[slot].value, values[row])
+    (op, held, value) = (ops[row], cells[slot].value, values[row])
     if ((op is :load) & (held != value)) | (op is :init) | (key == 0) { return row }
     cells[slot].value = if op is :drain { value } else { held }
   }

@@ -65,11 +65,11 @@ simd fn worded(rows: [Row], lines: Lines, text: [u8], skipped: Size) -> List<u8>
   var group = Group.around(0)
   for row in rows {
     line = skipped + row
-    head = lines.heads[row]
+    value_offset = lines.value_offsets[row]
     start = lines.starts[row]
     end = lines.starts[row + 1] - 1
     if at + line_room > out.size { out.grow_by(out.size / 4 + line_room, 0) }
-    if head.value_at == 0 {
+    if value_offset == 0 {
       worded = unusual(text[start..end], line, lines.values[row])
       out.grow_to(at + worded.size, 0)
       out[at..at + worded.size].copy_from(worded)
@@ -84,8 +84,11 @@ simd fn worded(rows: [Row], lines: Lines, text: [u8], skipped: Size) -> List<u8>
     text_at = group.label_size + 6 - group.zeros
 
     // The value's digits are copied again, without leading zeros and in lower case.
-    room[text_at..text_at + 48].copy_from(text[start..start + 48])
-    value_at = text_at + head.value_at
+    for part in 0..3 {
+      room[text_at..].chunk(part, 16).copy_from(text[start..].chunk(part, 16))
+    }
+
+    value_at = text_at + value_offset
     width = ((lines.values[row] | 1).bit_width() + 3) / 4
     digits = text[end - width..end - width + 16]
     var lower = [u8(0); 16]

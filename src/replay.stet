@@ -8,7 +8,7 @@
 import cores
 import ./buffers { Drains, Findings, Row }
 import ./input { Input }
-import ./lines { Head, Line, Lines }
+import ./lines { Line, Lines }
 import ./memory { Memory }
 import ./model { Model }
 import ./names { Names }
@@ -90,17 +90,20 @@ type Block {
 
 fn Block.new(take text: input.Block, model: Model) -> Block {
   lines = Lines.scan(text.passage) else fail Unsuited {}
-  drains = Drains.new(lines)
+  var drains = Drains.new(lines)
+  for row in lines.rows_of(:init) {
+    drains.fingerprints.push(buffers.fingerprint(lines.addresses[row], lines.values[row]))
+  }
 
   // A store of 0 is a fault unless its address has an `init`, which a block can't know.
-  if drains.rows.any(row => lines.values[row] == 0) { fail Unsuited {} }
+  if lines.stores_zero() { fail Unsuited {} }
 
   Block {
     checksums: take text.checksums,
-    writes: Writes.of(lines, drains.rows + lines.rows_of(:init)),
-    access_count: drains.stores.size + lines.count(:load),
+    writes: Writes.of(drains.fingerprints),
+    access_count: lines.count(:store) + lines.count(:load),
     outstanding: drains.outstanding(lines),
-    findings: buffers.check(lines, drains.times, lines.cores.spellings.size, model),
+    findings: buffers.check(lines, drains.times, lines.core_names.spellings.size, model),
     inherited: take drains.unmatched,
     lines,
   }
@@ -108,7 +111,7 @@ fn Block.new(take text: input.Block, model: Model) -> Block {
 
 fn Replay.add(edit self, take block: Block) {
   start = @marks[@marks.size - 1].start
-  end = start.down(block.lines, block.lines.heads.size)
+  end = start.down(block.lines, block.lines.size())
   if end.line > trace.max_lines { fail Unsuited {} }
 
   @follow_buffers(edit block, start)
@@ -116,7 +119,7 @@ fn Replay.add(edit self, take block: Block) {
     @doubts.push(Doubt { first: start.line + row, last: start.line + row })
   }
 
-  for forward in block.findings.forwards { block.lines.heads[forward.load].op = :blank }
+  for forward in block.findings.forwards { block.lines.ops[forward.load] = :blank }
   for row in (@memory.replay(block.lines) else fail Unsuited {}) {
     (address, value) = (block.lines.addresses[row], block.lines.values[row])
     @misreads.push(Sighting { line: start.line + row, address, value })
@@ -145,7 +148,7 @@ fn Replay.settle(edit self, before: Size, by: Size) {
 // Replays the block's first rows again after the outstanding ones, for as long as any of those is
 // buffered. It adds what that shows to the block's findings, and keeps what's outstanding after it.
 fn Replay.follow_buffers(edit self, edit block: Block, start: Place) {
-  core_numbers = @number_cores(block.lines.cores)
+  core_numbers = @number_cores(block.lines.core_names)
   var joined = replace(edit @outstanding, Lines {})
   earlier_places = @outstanding_places.take()
   earlier = earlier_places.size
@@ -153,7 +156,7 @@ fn Replay.follow_buffers(edit self, edit block: Block, start: Place) {
   again = if all_drain {
     block.inherited.last().map(row => Int(row) + 1) else 0
   } else {
-    block.lines.heads.size
+    block.lines.size()
   }
 
   for row in 0..again { joined.push(renumbered(block.lines.row(row), core_numbers)) }
@@ -162,7 +165,7 @@ fn Replay.follow_buffers(edit self, edit block: Block, start: Place) {
   if not drains.unmatched.is_empty() { fail Unsuited {} }
   findings = buffers.check(joined, drains.times, @cores.spellings.size, @model)
   for row in findings.doubts { block.findings.doubts.push(Row(row - earlier)) }
-  for forward in findings.forwards { block.lines.heads[forward.load - earlier].op = :blank }
+  for forward in findings.forwards { block.lines.ops[forward.load - earlier] = :blank }
 
   if all_drain {
     @settle(start.offset, start.down(block.lines, again).offset)
@@ -191,7 +194,7 @@ fn Replay.number_cores(edit self, names: Names) -> List<u16> {
 }
 
 fn renumbered(line: Line, core_numbers: [u16]) -> Line {
-  Line { ..line, head: Head { ..line.head, core: core_numbers[line.head.core] } }
+  Line { ..line, core: core_numbers[line.core] }
 }
 
 // A trace with no fault in its text, and no load of a value that nobody wrote.

@@ -28,11 +28,11 @@ const store = Int(Kind.store)
 // with a blank one, and to have all of the stores that are buffered at `from` and the drains of all
 // that are buffered at `to`.
 pub fn order(lines: Lines, from: Size, to: Size, model: Model) -> List<Row> {
-  require 1 <= from <= to <= lines.heads.size
+  require 1 <= from <= to <= lines.size()
 
-  drains = Drains.new(lines)
-  var links = link(lines, drains, model)
-  for forward in buffers.check(lines, drains.times, lines.cores.spellings.size, model).forwards {
+  (stores, times) = (lines.rows_of(:store), Drains.new(lines).times)
+  var links = link(lines, stores, times, model)
+  for forward in buffers.check(lines, times, lines.core_names.spellings.size, model).forwards {
     links[forward.load].forward = forward.store
     links[forward.store].forward = forward.load
   }
@@ -40,17 +40,17 @@ pub fn order(lines: Lines, from: Size, to: Size, model: Model) -> List<Row> {
   var sort = Sort {
     lines,
     links,
-    times: drains.times,
+    times,
     model,
-    states: first_states(lines, links, drains),
-    order: List.filled(lines.heads.size + 1, 0),
+    states: first_states(lines, links, stores, times),
+    order: List.filled(lines.size() + 1, 0),
   }
 
   // Earlier turns have taken the rows before `from`, and what those brought forward.
   sort.states[..from].fill(taken)
-  for row in drains.stores {
+  for row in stores {
     if row >= from { break }
-    if drains.times[row] >= from { sort.bring(row, Row(from)) }
+    if times[row] >= from { sort.bring(row, Row(from)) }
   }
 
   sort.count = 0
@@ -91,29 +91,28 @@ fn roles(model: Model) -> [Role; 8] {
   roles
 }
 
-simd fn link(lines: Lines, drains: Drains, model: Model) -> List<Links> {
-  size = lines.heads.size
-  (heads, addresses) = (lines.heads[..], lines.addresses[..size])
+simd fn link(lines: Lines, stores: [Row], times: [Row], model: Model) -> List<Links> {
+  size = lines.size()
+  (ops, cores, addresses) = (lines.ops[..], lines.cores[..size], lines.addresses[..size])
 
   // A drain acts for its store.
   var subjects = List.filled_by(size, row => Row.wrap(row))
-  for row in drains.stores {
-    if drains.times[row] != buffers.pending { subjects[drains.times[row]] = row }
+  for row in stores {
+    if times[row] != buffers.pending { subjects[times[row]] = row }
   }
 
   bits = (size / 4).bit_width() + 1
   var by_address = List.filled(1 << bits, [Row(0); 4])
   var by_both = List.filled(1 << bits, [Row(0); 4])
-  var cores = List<Core>.filled(lines.cores.spellings.size + 1, [0; 8])
+  var states = List<Core>.filled(lines.core_names.spellings.size + 1, [0; 8])
   var links = List.filled(size, Links {})
   role_of = roles(model)
   for row in 0..size {
-    head = heads[row]
-    role = role_of[Int(head.op)]
-    edit core = cores[head.core]
-    if head.op is :fence { keep(edit core, lines.values[row]) }
+    role = role_of[Int(ops[row])]
+    edit core = states[cores[row]]
+    if ops[row] is :fence { keep(edit core, lines.values[row]) }
     hash = addresses[row] *% 0x9e37_79b9_7f4a_7c15
-    edit own = by_both[(hash +% u64(head.core) *% 0x5851_f42d_4c95_7f2d) >> (64 - bits)]
+    edit own = by_both[(hash +% u64(cores[row]) *% 0x5851_f42d_4c95_7f2d) >> (64 - bits)]
     links[row].kept = [core[role.kept[0] & 7], core[role.kept[1] & 7]]
     links[row].previous = core[role.kind & 7]
     links[row].at_address = [own[load], own[store]]
@@ -143,11 +142,11 @@ const taken: u8 = 1         // It's in the order or on its way there, or isn't a
 const looks_ahead: u8 = 2   // It may need a later row.
 const prefix_taken: u8 = 4  // So are it and its core's earlier accesses of its kind.
 
-simd fn first_states(lines: Lines, links: [Links], drains: Drains) -> List<u8> {
-  var states = lines.heads.map(head => if head.op is :load | :store { 0 } else { taken })
-  for row in drains.stores {
+simd fn first_states(lines: Lines, links: [Links], stores: [Row], times: [Row]) -> List<u8> {
+  var states = lines.ops.map(op => if op is :load | :store { 0 } else { taken })
+  for row in stores {
     [reader, writer] = links[row].in_memory
-    states[row] = if max(reader, drains.times[writer]) > row { looks_ahead } else { 0 }
+    states[row] = if max(reader, times[writer]) > row { looks_ahead } else { 0 }
   }
 
   states
@@ -183,7 +182,7 @@ fn Sort.take_turns(edit self, from: Size, to: Size) {
 
 // Adds a row to the order after all that it needs. Every row below `floor` has been taken.
 simd fn Sort.bring(edit self, root: Row, floor: Row) {
-  (heads, addresses, times, links) = (@lines.heads[..], @lines.addresses[..], @times, @links)
+  (cores, addresses, times, links) = (@lines.cores[..], @lines.addresses[..], @times, @links)
   visit_kept = [Int(not @model.keeps.has(:load, :load)), Int(not @model.keeps.has(:store, :store))]
   var top: Size = 0, row = root
   loop {
@@ -191,7 +190,7 @@ simd fn Sort.bring(edit self, root: Row, floor: Row) {
     if top + 8 > @stack.size { @stack.grow_by(top, 0) }
     top = @push(top, row, finish, true)
     @states[row] |= taken
-    (head, address, link) = (heads[row], addresses[row], links[row])
+    (core, address, link) = (cores[row], addresses[row], links[row])
     for kind in 0..2 {
       mark = if visit_kept[kind] == visit { taken } else { prefix_taken }
       top = @push(
@@ -202,10 +201,10 @@ simd fn Sort.bring(edit self, root: Row, floor: Row) {
       )
     }
 
-    is_load = head.op is :load
+    is_load = @lines.ops[row] is :load
     for kind in 0..2 {
       var own = link.at_address[kind]
-      while (own >= floor) & ((addresses[own] != address) | (heads[own].core != head.core)) {
+      while (own >= floor) & ((addresses[own] != address) | (cores[own] != core)) {
         own = links[own].at_address[kind]
       }
 
@@ -218,7 +217,7 @@ simd fn Sort.bring(edit self, root: Row, floor: Row) {
       writer = links[writer].in_memory[store]
     }
 
-    reads_own = is_load & ((link.forward != 0) | (heads[writer].core == head.core))
+    reads_own = is_load & ((link.forward != 0) | (cores[writer] == core))
     top = @push(top, writer, visit, @is_open(writer) & (not reads_own))
 
     if not is_load {

@@ -2,8 +2,7 @@
 // nearly all of the values are unique, and says which blocks of the trace to read again for the
 // rest, or for one that a load returned out of turn.
 import parallel
-import ./buffers { Row }
-import ./lines { Lines }
+import ./buffers
 
 // Its top eight bits choose a bucket, and the rest are the tag that's kept there.
 pub type Print = Int where 0 <= it < 1 << 40
@@ -17,19 +16,18 @@ pub inline fn print_of(address: u64, value: u64) -> Print {
 // The writes of one block, sorted by bucket.
 pub type Writes { starts: [u16; bucket_count + 1], tags: List<u32> }
 
-pub simd fn Writes.of(lines: Lines, rows: [Row]) -> Writes {
-  require rows.size <= u16.max_value()
+pub fn Writes.of(fingerprints: [u64]) -> Writes {
+  require fingerprints.size <= u16.max_value()
 
-  prints = rows.map(row => print_of(lines.addresses[row], lines.values[row]))
   var starts = [u16(0); bucket_count + 1]
-  for print in prints { starts[print >> 32] += 1 }
+  for hash in fingerprints { starts[hash >> 56] += 1 }
   for bucket in 1..=bucket_count { starts[bucket] += starts[bucket - 1] }
 
   // Each start is now its bucket's end, and moves back as the bucket is filled.
-  var tags = List.filled(rows.size, u32(0))
-  for print in prints {
-    starts[print >> 32] -= 1
-    tags[starts[print >> 32]] = u32.wrap(print)
+  var tags = List.filled(fingerprints.size, u32(0))
+  for hash in fingerprints {
+    starts[hash >> 56] -= 1
+    tags[starts[hash >> 56]] = u32.wrap(hash >> 24)
   }
 
   Writes { starts, tags }

@@ -1,8 +1,5 @@
-import ./samples { scanned }
-
 fn writes_of(values: [Int]) -> Writes {
-  lines = scanned(values.map(value => "order 0x8 0x{value.hex(1)}").join(";"))
-  Writes.of(lines, List.filled_by(values.size, row => Row(row)))
+  Writes.of(values.map(value => buffers.fingerprint(8, u64(value))))
 }
 
 test "the suspects are the values that are repeated or wanted, and their blocks" (
