@@ -12,7 +12,7 @@ import ./trace { Trace }
 pub data Question {
   model: Model,
   is_quiet: Bool,  // Only the verdict is wanted.
-  block_bytes: BlockBytes = 1 << 19,
+  block_bytes: BlockBytes = 1 << 18,
 }
 
 // Some of the answer may have been printed.

@@ -65,6 +65,19 @@ pub fn Lines.row(self, row: Size) -> Line {
   Line { op: @ops[row], core: @cores[row], address: @addresses[row], value: @values[row] }
 }
 
+// It has the names of all of the cores.
+pub fn Lines.first_rows(self, count: Size) -> Lines {
+  Lines {
+    ops: copy @ops[..count],
+    cores: copy @cores[..count],
+    addresses: copy @addresses[..count],
+    values: copy @values[..count],
+    starts: copy @starts[..=count],
+    value_offsets: copy @value_offsets[..count],
+    core_names: @core_names,
+  }
+}
+
 pub simd fn Lines.count(self, op: Op) -> Size {
   var count: Size = 0
   for first in 0..@size() by 64 { count += @mask(first, op).count_ones() }
@@ -145,7 +158,7 @@ fn scan_onto(take lines: Lines, passage: Passage) -> Lines? {
   lines
 }
 
-fn Lines.reserve(edit self, count: Size) {
+pub fn Lines.reserve(edit self, count: Size) {
   @ops.reserve(count)
   @cores.reserve(count)
   @value_offsets.reserve(count)

@@ -1,16 +1,33 @@
 import random
 import ./samples { scanned }
 
-fn misread(text: Str) -> List<Row>? {
+// Blocks are separated by slashes. Returns the last one's rows.
+fn Memory.misread(edit self, blocks: Str) -> List<Row>? {
+  var rows = List<Row>()
+  for text in blocks.split('/') {
+    lines = scanned(text)
+    loads = try @replay(try Traffic.of(lines, []))
+    for load in loads {
+      expect (load.address, load.value) == (lines.addresses[load.row], lines.values[load.row])
+    }
+
+    rows = loads.map(load => load.row)
+  }
+
+  rows
+}
+
+fn misread(blocks: Str) -> List<Row>? {
   var memory = Memory.new()
-  memory.replay(scanned(text))
+  memory.misread(blocks)
 }
 
 test misread {
   "a load 8 0; a store 8 1; b load 8 0; order 8 1; b load 8 1" => []
   "a load 8 1; order 8 1; a load 8 0; a load 9 1"              => [0, 2, 3]
   "# First.; init 0 5; a load 0 5; a fence; a load 0 0"        => [4]
-  "a load 8 0; init 8 5"                                       => none
+  "a load 8 0; a load 8 5; init 8 5"                           => [0]
+  "a load 8 0 / init 8 5"                                      => none
   "init 8 5; init 8 5"                                         => none
   "a load 0xa5c3000000000000 0"                                => none
 }
@@ -30,12 +47,11 @@ test "it agrees with a Map as it grows" (seed: u32) {
       }
     }
 
-    expect memory.replay(scanned(text.join(";"))) == expected
+    expect memory.misread(text.join(";")) == expected
   }
 }
 
 test "it gives up on addresses that all want one slot" {
-  // This is the inverse of the key's multiplier.
-  addresses = List.filled_by(300, i => (u64(i + 1) *% 0xf1de_83e1_9937_733d) ^ keyless)
+  addresses = List.filled_by(300, i => address_of(u64(i + 1)))
   expect misread(addresses.map(address => "a load {address} 0").join(";")) is none
 }

@@ -9,7 +9,7 @@ import cores
 import ./buffers { Drains, Findings, Row }
 import ./input { Input }
 import ./lines { Line, Lines }
-import ./memory { Memory }
+import ./memory { Memory, Traffic }
 import ./model { Model }
 import ./names { Names }
 import ./style { Style }
@@ -30,6 +30,10 @@ pub fn Place.down(self, lines: Lines, row: Int) -> Place {
   Place { offset: Size(@offset + lines.starts[row] - lines.starts[0]), line: Size(@line + row) }
 }
 
+fn Place.plus(self, further: Place) -> Place {
+  Place { offset: @offset + further.offset, line: @line + further.line }
+}
+
 // The start of a block, or the end of the last.
 pub data Mark {
   start: Place,
@@ -43,17 +47,16 @@ pub data Doubt { first: Size, last: Size }
 // A value that was loaded or written.
 data Sighting { line: Size, address: u64, value: u64 }
 
+// A store that's buffered, or a later fence of its core.
+data Outstanding { line: Line, place: Place }
+
 pub type Replay {
   model: Model,
   memory: Memory = Memory.new(),
   cores: Names = Names.new(),
   style: Style = Style.new(),
   access_count: Size = 0,
-
-  // The buffered stores and the fences after them, with the cores' numbers in the whole trace.
-  outstanding: Lines = Lines {},
-  outstanding_places: List<Place> = [],
-
+  outstanding: List<Outstanding> = [],
   marks: List<Mark> = [Mark { start: Place {}, oldest: Place {}, settled: 0 }],
   settled_marks: Size = 1,
   writes: List<Writes> = [],
@@ -73,66 +76,80 @@ pub fn Replay.advance(take self, input: Input, count: Size) -> Replay {
     :in_order,
     self,
     number => Block.new(input.block(number), model),
-    (edit replay, take block) => replay.add(block),
+    (edit replay, take block) => replay.add(block, input),
   )
 }
 
-// What a block says by itself.
+// What a block says by itself. Its places count from its start.
 type Block {
-  lines: Lines,
+  end: Place,
+  style: Style,
+  access_count: Size,
   checksums: List<u64>,
   writes: Writes,
-  access_count: Size,
-  inherited: List<Row>,  // The rows that drain stores of earlier blocks.
-  outstanding: List<Row>,
-  findings: Findings,
+  traffic: Traffic,
+  doubts: List<Row>,
+  inherited: Size,  // How many stores of earlier blocks it drains.
+  opening: Lines,   // Its lines as far as the last of those drains.
+  outstanding: List<Outstanding>,
 }
 
 fn Block.new(take text: input.Block, model: Model) -> Block {
   lines = Lines.scan(text.passage) else fail Unsuited {}
+
+  // A store of 0 is a fault unless its address has an `init`, which a block can't know.
+  if lines.stores_zero() { fail Unsuited {} }
+
   var drains = Drains.new(lines)
   for row in lines.rows_of(:init) {
     drains.fingerprints.push(buffers.fingerprint(lines.addresses[row], lines.values[row]))
   }
 
-  // A store of 0 is a fault unless its address has an `init`, which a block can't know.
-  if lines.stores_zero() { fail Unsuited {} }
-
+  findings = buffers.check(lines, drains.times, lines.core_names.spellings.size, model)
   Block {
+    end: Place {}.down(lines, lines.size()),
+    style: lines.style,
+    access_count: lines.count(:store) + lines.count(:load),
     checksums: take text.checksums,
     writes: Writes.of(drains.fingerprints),
-    access_count: lines.count(:store) + lines.count(:load),
-    outstanding: drains.outstanding(lines),
-    findings: buffers.check(lines, drains.times, lines.core_names.spellings.size, model),
-    inherited: take drains.unmatched,
-    lines,
+    traffic: Traffic.of(lines, findings.forwards) else fail Unsuited {},
+    doubts: findings.doubts,
+    inherited: drains.unmatched.size,
+    outstanding: drains.outstanding(lines).map(row => {
+      Outstanding { line: lines.row(row), place: Place {}.down(lines, row) }
+    }),
+    opening: lines.first_rows(drains.unmatched.last().map(row => Size(row) + 1) else 0),
   }
 }
 
-fn Replay.add(edit self, take block: Block) {
+fn Replay.add(edit self, take block: Block, input: Input) {
   start = @marks[@marks.size - 1].start
-  end = start.down(block.lines, block.lines.size())
+  end = start.plus(block.end)
   if end.line > trace.max_lines { fail Unsuited {} }
 
-  @follow_buffers(edit block, start)
-  for row in block.findings.doubts {
+  findings = @follow_buffers(block, start, input)
+  for row in block.doubts + findings.doubts {
     @doubts.push(Doubt { first: start.line + row, last: start.line + row })
   }
 
-  for forward in block.findings.forwards { block.lines.ops[forward.load] = :blank }
-  for row in (@memory.replay(block.lines) else fail Unsuited {}) {
-    (address, value) = (block.lines.addresses[row], block.lines.values[row])
-    @misreads.push(Sighting { line: start.line + row, address, value })
+  forwarded = Set.of(findings.forwards.map(forward => forward.load))
+  for load in (@memory.replay(block.traffic) else fail Unsuited {}) {
+    if forwarded.has(load.row) { continue }
+    @misreads.push(Sighting {
+      line: start.line + load.row,
+      address: load.address,
+      value: load.value,
+    })
   }
 
   // If the doubts are everywhere, the graph of the whole trace will be needed anyway.
   if @doubts.size + @misreads.size > 10_000 + end.line / 100 { fail Unsuited {} }
 
-  @style.add(block.lines.style)
+  @style.add(block.style)
   @access_count += block.access_count
   @checksums.extend(block.checksums)
   @writes.push(take block.writes)
-  oldest = @outstanding_places.first() else end
+  oldest = @outstanding.first()?.place else end
   @marks.push(Mark { start: end, oldest, settled: end.offset })
   @settle(oldest.offset, end.offset)
 }
@@ -145,42 +162,48 @@ fn Replay.settle(edit self, before: Size, by: Size) {
   }
 }
 
-// Replays the block's first rows again after the outstanding ones, for as long as any of those is
-// buffered. It adds what that shows to the block's findings, and keeps what's outstanding after it.
-fn Replay.follow_buffers(edit self, edit block: Block, start: Place) {
-  core_numbers = @number_cores(block.lines.core_names)
-  var joined = replace(edit @outstanding, Lines {})
-  earlier_places = @outstanding_places.take()
-  earlier = earlier_places.size
-  all_drain = block.inherited.size == joined.count(:store)
-  again = if all_drain {
-    block.inherited.last().map(row => Int(row) + 1) else 0
-  } else {
-    block.lines.size()
+// Replays the block's lines again after the outstanding ones, for as long as any of those is
+// buffered, and keeps what's outstanding after it. Returns what that shows about the block's rows.
+fn Replay.follow_buffers(edit self, block: Block, start: Place, input: Input) -> Findings {
+  core_numbers = @number_cores(block.opening.core_names)
+  earlier = @outstanding.take()
+  if block.inherited == earlier.count(held => held.line.op is :store) {
+    @settle(start.offset, start.down(block.opening, block.opening.size()).offset)
+    @outstanding = block.outstanding.map(held => {
+      Outstanding { line: renumbered(held.line, core_numbers), place: start.plus(held.place) }
+    })
+
+    joined = join(earlier, block.opening, core_numbers)
+    return @check_joined(joined, Drains.new(joined), earlier.size)
   }
 
-  for row in 0..again { joined.push(renumbered(block.lines.row(row), core_numbers)) }
-
+  // It's rare for a store to outlast a block, so the block's other lines weren't kept.
+  lines = Lines.scan(input.block(@writes.size).passage) else fail Unsuited {}
+  joined = join(earlier, lines, @number_cores(lines.core_names))
   drains = Drains.new(joined)
-  if not drains.unmatched.is_empty() { fail Unsuited {} }
-  findings = buffers.check(joined, drains.times, @cores.spellings.size, @model)
-  for row in findings.doubts { block.findings.doubts.push(Row(row - earlier)) }
-  for forward in findings.forwards { block.lines.ops[forward.load - earlier] = :blank }
+  @outstanding = drains.outstanding(joined).map(row => {
+    place = earlier.get(row)?.place else start.down(lines, row - earlier.size)
+    Outstanding { line: joined.row(row), place }
+  })
 
-  if all_drain {
-    @settle(start.offset, start.down(block.lines, again).offset)
-    for row in block.outstanding {
-      @outstanding.push(renumbered(block.lines.row(row), core_numbers))
-      @outstanding_places.push(start.down(block.lines, row))
-    }
-  } else {
-    for row in drains.outstanding(joined) {
-      @outstanding.push(joined.row(row))
-      @outstanding_places.push(earlier_places.get(row) else start.down(block.lines, row - earlier))
-    }
-  }
+  @check_joined(joined, drains, earlier.size)
+}
 
-  if @outstanding_places.size > max_outstanding { fail Unsuited {} }
+fn join(earlier: [Outstanding], lines: Lines, core_numbers: [u16]) -> Lines {
+  var joined = Lines {}
+  joined.reserve(earlier.size + lines.size())
+  for held in earlier { joined.push(held.line) }
+  for row in 0..lines.size() { joined.push(renumbered(lines.row(row), core_numbers)) }
+  joined
+}
+
+// The findings' rows leave out the earlier lines.
+fn Replay.check_joined(self, joined: Lines, drains: Drains, earlier: Size) -> Findings {
+  if not drains.unmatched.is_empty() or @outstanding.size > max_outstanding { fail Unsuited {} }
+  var findings = buffers.check(joined, drains.times, @cores.spellings.size, @model)
+  for edit row in findings.doubts { row = Row(row - earlier) }
+  for edit forward in findings.forwards { forward.load = Row(forward.load - earlier) }
+  findings
 }
 
 // Returns the whole trace's number for each of a block's cores.
@@ -209,7 +232,7 @@ pub data Replayed {
 // Replays the rest of the trace, and checks that each value is written just once.
 pub fn Replay.finish(take self, input: Input) -> Replayed {
   whole = @advance(input, input.block_count())
-  if not whole.outstanding_places.is_empty() { fail Unsuited {} }
+  if not whole.outstanding.is_empty() { fail Unsuited {} }
 
   wanted = whole.misreads.map(load => writes.print_of(load.address, load.value))
   suspects = writes.suspects(whole.writes, wanted)
@@ -242,13 +265,14 @@ pub fn Replay.finish(take self, input: Input) -> Replayed {
   }
 }
 
+// An `init` counts as being at the start of the trace.
 fn writes_among(passage: lines.Passage, start: Place, prints: Set<Print>) -> List<Sighting> {
   lines = Lines.scan_again(passage)
   (lines.rows_of(:drain) + lines.rows_of(:init))
+    .filter(row => prints.has(writes.print_of(lines.addresses[row], lines.values[row])))
     .map(row => Sighting {
-      line: start.line + row,
+      line: if lines.ops[row] is :init { 0 } else { start.line + row },
       address: lines.addresses[row],
       value: lines.values[row],
     })
-    .filter(write => prints.has(writes.print_of(write.address, write.value)))
 }

@@ -44,6 +44,7 @@ fn doubts(text: Str) -> List<(Int, Int)>? {
 test doubts {
   ""                                    => []
   "init 8 5; a store 8 1; order 8 1; b fence; b load 8 5" => [(0, 4)]
+  "a store 8 1; order 8 1; b load 8 5; init 8 5" => [(0, 2)]
   "b load 8 1; a store 8 1; order 8 1"  => [(0, 2)]
   "a store 8 1; order 8 1; b store 9 1; order 9 1" => []
   "a store 8 1; order 8 1; b store 8 1; order 8 1" => none
