@@ -22,7 +22,9 @@ pub inline fn fingerprint(address: u64, value: u64) -> u64 {
 }
 
 pub data Drains {
-  times: List<Row>,         // For a store, the row that drains it. For any other row, itself.
+  // When each row takes effect, which for a store is the row that drains it. That drain has the
+  // store's row instead.
+  times: List<Row>,
   fingerprints: List<u64>,  // One for each drain.
   unmatched: List<Row>,     // The drains that have no store among the lines before them.
   pending_count: Size,
@@ -56,7 +58,7 @@ pub simd fn Drains.new(lines: Lines) -> Drains {
       }
 
       if 0 <= store < row and times[store] == pending {
-        times[store] = Row.wrap(row)
+        (times[store], times[row]) = (Row.wrap(row), Row.wrap(store))
       } else {
         hint.cold_path()
         unmatched.push(Row(row))

@@ -6,7 +6,7 @@ test "a store's time is the later line that drains its value at its address" {
       "order 8 1; a store 8 1; a store 8 2; b store 9 2; order 9 2; order 8 2; order 8 2; order 7 7"
     )
   )
-  expect drains.times == [0, pending, 5, 4, 4, 5, 6, 7]
+  expect drains.times == [0, pending, 5, 4, 3, 2, 6, 7]
   expect drains.unmatched == [0, 6, 7]
 }
 

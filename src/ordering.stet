@@ -2,6 +2,7 @@
 // pieces, which are sorted and worded on all cores, and written in turn.
 import arrays
 import cores
+import hint
 import io
 import ./buffers { Row }
 import ./input { Input }
@@ -60,46 +61,79 @@ fn ordering_of(piece: Piece, passage: Passage, model: Model) -> List<u8> {
 const line_room = 96
 
 // Words the rows as report.stet does.
-simd fn worded(rows: [Row], lines: Lines, text: [u8], skipped: Size) -> List<u8> {
-  var out = List.filled(text.size + 14 * rows.size, u8(0)), at: Size = 0
+fn worded(rows: [Row], lines: Lines, text: [u8], skipped: Size) -> List<u8> {
+  average = (lines.starts[lines.size()] - lines.starts[0]) / lines.size()
+  var out = List.filled(rows.size * (average + 16), u8(0)), done: Size = 0, size: Size = 0
   var group = Group.around(0)
-  for row in rows {
+  loop {
+    (done, size) = add_usual(rows, done, lines, text, skipped, group, edit out, size)
+    row = rows.get(done) else break
     line = skipped + row
-    value_offset = lines.value_offsets[row]
-    start = lines.starts[row]
-    end = lines.starts[row + 1] - 1
-    if at + line_room > out.size { out.grow_by(out.size / 4 + line_room, 0) }
-    if value_offset == 0 {
-      worded = unusual(text[start..end], line, lines.values[row])
-      out.grow_to(at + worded.size, 0)
-      out[at..at + worded.size].copy_from(worded)
-      at += worded.size
-      continue
+    if size + line_room > out.size {
+      out.grow_by(out.size / 8 + line_room, 0)
+    } else if lines.value_offsets[row] != 0 {
+      group = Group.around(line)
+    } else {
+      words = unusual(text[lines.starts[row]..lines.starts[row + 1]], line, lines.values[row])
+      out.grow_to(size + words.size, 0)
+      out[size..size + words.size].copy_from(words)
+      (done, size) = (done + 1, size + words.size)
     }
-
-    if not (group.first <= line < group.end) { group = Group.around(line) }
-    edit room = out[at..at + line_room]
-    room[..16].copy_from(group.label)
-    room.store_le64(group.label_size, endings[line - group.base] >> (8 * group.zeros))
-    text_at = group.label_size + 6 - group.zeros
-
-    // The value's digits are copied again, without leading zeros and in lower case.
-    for part in 0..3 {
-      room[text_at..].chunk(part, 16).copy_from(text[start..].chunk(part, 16))
-    }
-
-    value_at = text_at + value_offset
-    width = ((lines.values[row] | 1).bit_width() + 3) / 4
-    digits = text[end - width..end - width + 16]
-    var lower = [u8(0); 16]
-    for k in 0..16 { lower[k] = digits[k] | 0x20 }
-    room[value_at..value_at + 16].copy_from(lower)
-    room[value_at + width] = '\n'
-    at += value_at + width + 1
   }
 
-  out.truncate(at)
+  out.truncate(size)
   out
+}
+
+// Adds rows while they're usual lines of one group and there's room, in copies of fixed sizes.
+// Returns how many rows are done, and how many bytes they take.
+simd fn add_usual(
+  rows: [Row],
+  from: Size,
+  lines: Lines,
+  text: [u8],
+  skipped: Size,
+  group: Group,
+  edit out: [u8],
+  start_size: Size,
+) -> (Size, Size) {
+  hint.no_inline()
+  count = lines.size()
+  (offsets, values, starts) =
+    (lines.value_offsets[..count], lines.values[..count], lines.starts[..=count])
+  group_endings = endings[group.first - group.base..group.end - group.base]
+  (label, label_size, zeros) = (group.label, group.label_size, group.zeros)
+  text_at = label_size + 6 - zeros
+  var size = start_size
+  for done in from..rows.size {
+    row = Int(rows[done])
+    (offset, position) = (offsets[row], skipped + row - group.first)
+    if not (1 <= offset <= 35
+        and 0 <= position < group_endings.size
+        and size <= out.size - line_room) {
+      return (done, size)
+    }
+
+    edit room = out[size..size + line_room]
+    source = text[starts[row]..starts[row] + 64]
+    room[..16].copy_from(label)
+    room.store_le64(label_size, group_endings[position] >> (8 * zeros))
+    for part in 0..3 {
+      room[text_at..].chunk(part, 16).copy_from(source.chunk(part, 16))
+    }
+
+    // The value's digits are copied again, without leading zeros and in lower case.
+    width = ((values[row] | 1).bit_width() + 3) / 4
+    digits = text[Int(starts[row + 1]) - 1 - width..][..16]
+    var lower = [u8(0); 16]
+    for k in 0..16 { lower[k] = digits[k] | 0x20 }
+    value_at = text_at + offset
+    room[value_at..value_at + 16].copy_from(lower)
+    room[value_at + width] = '\n'
+    size += value_at + width + 1
+  }
+
+  (rows.size, size)
 }
 
 // The last four digits of a line's number, and what follows them.
