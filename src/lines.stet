@@ -196,14 +196,22 @@ fn Lines.parse(edit self, line: [u8]) -> Line? {
 
 // A usual line has a form, such as "c3 load 0x" or "order 0x", and then just the address's digits,
 // " 0x" and the value's digits. A form is learned from the first line that has it. It's 8 to 16
-// bytes long, so its first eight and its last eight cover it.
+// bytes long, so its first eight and its last eight cover it. A short line that's a full fence is a
+// form too, with its line break.
 data Form { first: u64 = 0, last: u64 = 0, size: u32 = 0, core: u16 = 0, op: Op = :blank }
 
 const form_bits = 9
 const before_value = " 0x".bytes.load_le64_padded()
 
-inline fn form_slot(first: u64, last: u64) -> Size {
-  Size(((first +% (last >> 3)) *% 0x9e37_79b9_7f4a_7c15) >> (64 - form_bits))
+type Slot = Int where 0 <= it < 1 << form_bits
+
+// The hash leaves out the last bytes, so that it needn't wait until they've been found.
+inline fn home_slot(first: u64) -> Slot {
+  Slot((first *% 0x9e37_79b9_7f4a_7c15) >> (64 - form_bits))
+}
+
+inline fn Form.matches(self, first: u64, last: u64, size: Int) -> Bool {
+  @first == first and @last == last and @size == size
 }
 
 // A stride's window begins with the margin before its first line.
@@ -273,14 +281,18 @@ fn Scanner.add_stride(edit self, window: [u8], count: Row, shift: u32, edit line
   lines.values.grow_by(count, 0)
   var row = @take_usual(window, 0, count)
   while row < count {
-    text = window[@starts[row]..@starts[row + 1] - 1]
-    line = lines.parse(text) else return false
+    text = window[@starts[row]..@starts[row + 1]]
+    line = @known_fence(text) else {
+      parsed = lines.parse(text) else return false
+      @learn(text, parsed)
+      parsed
+    }
+
     (lines.addresses[first + row], lines.values[first + row]) = (line.address, line.value)
     (@ops[row], @cores[row]) = (line.op, line.core)
     (@value_offsets[row], @address_widths[row]) = (0, 0)
     @address_cells.chunk(row, cell_bytes).fill(0)
     @value_cells.chunk(row, cell_bytes).fill(0)
-    @learn(text, line.op, line.core)
     row = @take_usual(window, row + 1, count)
   }
 
@@ -316,17 +328,16 @@ simd fn Scanner.take_usual(edit self, window: [u8], from: Row, count: Row) -> Ro
     if window.load_le32(address_end) & 0xff_ffff != before_value { return row }
 
     form_end = address_end - address_width
-    first = window.load_le64(start)
-    last = window.load_le64(form_end - 8)
-    var slot = form_slot(first, last)
-    while @forms[slot].first != first
-        or @forms[slot].last != last
-        or @forms[slot].size != form_end - start {
+    (first, last) = (window.load_le64(start), window.load_le64(form_end - 8))
+    var slot = home_slot(first)
+    if not @forms[slot].matches(first, last, form_end - start) {
+      hint.cold_path()
+      slot = @slot_of(first, last, form_end - start)
       if @forms[slot].size == 0 { return row }
-      slot = (slot + 1) % @forms.size
     }
 
-    (@ops[row], @cores[row]) = (@forms[slot].op, @forms[slot].core)
+    form = @forms[slot]
+    (@ops[row], @cores[row]) = (form.op, form.core)
     @value_offsets[row] = u8.wrap(address_end + 3 - start)
     @address_widths[row] = u8(address_width)
     address_text = window[address_end - cell_bytes..address_end]
@@ -341,24 +352,43 @@ simd fn Scanner.take_usual(edit self, window: [u8], from: Row, count: Row) -> Ro
   count
 }
 
-// Learns the form of a line that has been parsed, if it has one.
-fn Scanner.learn(edit self, line: [u8], op: Op, core: u16) {
-  if op is not :load | :store | :drain or 2 * @form_count >= @forms.size { return }
-  text = line[..3 + (line.first_items(16).find_bytes(" 0x") else return)]
-  (name, some(rest)) = text.cut(' ') else return
-  is_form = text == "order 0x"
-    or (op is :load and rest == "load 0x")
-    or (op is :store and rest == "store 0x")
-  if not is_form or name.any(byte => byte.is_space()) { return }
-
-  size = u32(text.size)
-  form = Form { first: text.load_le64(0), last: text.load_le64(size - 8), size, core, op }
-  var slot = form_slot(form.first, form.last)
-  while @forms[slot].size != 0 {
-    if @forms[slot] == form { return }
+// Returns the slot that has a form, or else the vacant one where it belongs.
+inline fn Scanner.slot_of(self, first: u64, last: u64, size: Int) -> Slot {
+  var slot = home_slot(first)
+  while @forms[slot].size != 0 and not @forms[slot].matches(first, last, size) {
     slot = (slot + 1) % @forms.size
   }
 
-  @forms[slot] = form
+  slot
+}
+
+fn Scanner.known_fence(self, line: [u8]) -> Line? {
+  if line.size < 8 { return none }
+  form = @forms[@slot_of(line.load_le64(0), line.load_le64(line.size - 8), line.size)]
+  if form.op is :fence {
+    Line { op: :fence, core: form.core, value: model.all_pairs.bits }
+  } else {
+    none
+  }
+}
+
+// Learns the form of a line that has been parsed, if it has one.
+fn Scanner.learn(edit self, line: [u8], parsed: Line) {
+  if 2 * @form_count >= @forms.size { return }
+  (name, some(rest)) = line.first_items(16).cut(' ') else return
+  ending = match parsed.op {
+    :load => "load 0x"
+    :store => "store 0x"
+    :drain => "0x"
+    :fence => "fence\n"
+    :init | :blank => return
+  }
+
+  if name.is_empty() or name.any(byte => byte.is_space()) or not rest.starts_with(ending) { return }
+  size = name.size + 1 + ending.size
+  (first, last) = (line.load_le64(0), line.load_le64(size - 8))
+  edit form = @forms[@slot_of(first, last, size)]
+  if form.size != 0 { return }
+  form = Form { first, last, size: u32(size), core: parsed.core, op: parsed.op }
   @form_count += 1
 }

@@ -231,7 +231,8 @@ pub data Replayed {
 
 // Replays the rest of the trace, and checks that each value is written just once.
 pub fn Replay.finish(take self, input: Input) -> Replayed {
-  whole = @advance(input, input.block_count())
+  var whole = @advance(input, input.block_count())
+  whole.memory = Memory.new()
   if not whole.outstanding.is_empty() { fail Unsuited {} }
 
   wanted = whole.misreads.map(load => writes.print_of(load.address, load.value))

@@ -1,7 +1,7 @@
 // Remembers 40 bits of the fingerprint of each value that's written, in four bytes. That shows that
 // nearly all of the values are unique, and says which blocks of the trace to read again for the
 // rest, or for one that a load returned out of turn.
-import parallel
+import cores
 import ./buffers
 
 // Its top eight bits choose a bucket, and the rest are the tag that's kept there.
@@ -40,49 +40,80 @@ pub data Suspects {
   blocks: List<Size> = [],  // In order, those that have any of the prints.
 }
 
+// A job has several buckets, since they're side by side in each block.
+const job_buckets = 8
+
 // Finds the prints that are repeated or wanted.
 pub fn suspects(blocks: [Writes], wanted: [Print]) -> Suspects {
-  var found = parallel.filled_by(bucket_count, bucket => repeated_tags(blocks, Size(bucket)))
-  for print in wanted { found[print >> 32].add(u32.wrap(print)) }
+  firsts = List.filled_by(bucket_count / job_buckets, job => Size(job * job_buckets))
 
-  var suspects = Suspects {}
-  for bucket, tags in found {
+  // A `cores.map` of pure work would make every loop in the program poll for a time limit.
+  var all = cores.fold(
+    firsts,
+    :any_order,
+    Suspects {},
+    first => suspects_from(first, blocks, wanted),
+    (edit found, take more) => {
+      found.prints.add_all(more.prints)
+      found.blocks.extend(more.blocks)
+    },
+  )
+
+  all.blocks.sort()
+  all.blocks.dedup()
+  all
+}
+
+fn suspects_from(first: Size, blocks: [Writes], wanted: [Print]) -> Suspects {
+  var gathered = List.filled(job_buckets, List<u32>())
+  for number, block in blocks {
+    if blocks.get(number + 16) is some(later) { later.starts.prefetch(first) }
+    if blocks.get(number + 8) is some(later) {
+      for at in later.starts[first]..later.starts[first + job_buckets] by 16 {
+        later.tags.prefetch(at)
+      }
+    }
+
+    for k, edit tags in gathered { tags.extend(block.bucket(first + k)) }
+  }
+
+  var found = Suspects {}
+  for k, all_tags in gathered {
+    bucket = first + k
+    var tags = repeated(all_tags)
+    for print in wanted {
+      if print >> 32 == bucket { tags.add(u32.wrap(print)) }
+    }
+
     if tags.is_empty() { continue }
-    for tag in tags { suspects.prints.add(Print((bucket << 32) + tag)) }
+    for tag in tags { found.prints.add(Print((bucket << 32) + tag)) }
     for number, block in blocks {
-      if block.bucket(bucket).any(tag => tags.has(tag)) { suspects.blocks.push(number) }
+      if block.bucket(bucket).any(tag => tags.has(tag)) { found.blocks.push(number) }
     }
   }
 
-  suspects.blocks.sort()
-  suspects.blocks.dedup()
-  suspects
+  found
 }
 
-fn repeated_tags(blocks: [Writes], bucket: Size) -> Set<u32> {
-  var tags = List<u32>()
-  for number, block in blocks {
-    if blocks.get(number + 8) is some(later) { later.tags.prefetch(later.starts[bucket]) }
-    tags.extend(block.bucket(bucket))
-  }
-
-  // Few tags share a bit of a sparse bitmap, and only those need a closer look.
-  bits = min((64 * tags.size).bit_width() + 1, 32)
-  var seen = List.filled((1 << bits).ceil_div(64), u64(0)), shared_bits = List<Int>()
+// Few tags share a bit of a sparse bitmap, and only those need a closer look.
+simd fn repeated(tags: [u32]) -> Set<u32> {
+  shift = max(32 - (64 * tags.size + 64).bit_width(), 0)
+  var seen = List.filled(1 << (26 - shift), u64(0)), shared_bits = List<u32>()
   for tag in tags {
-    bit = Int(tag) >> (32 - bits)
-    if seen[bit / 64] & (1 << (bit % 64)) != 0 { shared_bits.push(bit) }
+    bit = tag >> shift
+    if has_bit(seen, bit) { shared_bits.push(bit) }
     seen[bit / 64] |= 1 << (bit % 64)
   }
 
   seen.fill(0)
   for bit in shared_bits { seen[bit / 64] |= 1 << (bit % 64) }
-  var met = Set<u32>(), repeated = Set<u32>()
+  var met = Set<u32>(), twice = Set<u32>()
   for tag in tags {
-    bit = Int(tag) >> (32 - bits)
-    if seen[bit / 64] & (1 << (bit % 64)) == 0 { continue }
-    if met.has(tag) { repeated.add(tag) } else { met.add(tag) }
+    if not has_bit(seen, tag >> shift) { continue }
+    if met.has(tag) { twice.add(tag) } else { met.add(tag) }
   }
 
-  repeated
+  twice
 }
+
+inline fn has_bit(words: [u64], bit: u32) -> Bool { (words[bit / 64] >> (bit % 64)) & 1 == 1 }
