@@ -98,7 +98,13 @@ simd fn replay_known(edit cells: [Cell], traffic: Traffic, from: Size) -> Size {
   accesses = traffic.accesses[..loads.size + lookahead]
   shift = shift_for(cells)
   for at in from..loads.size {
-    cells.prefetch(Int.wrap(accesses[at + lookahead].key >> shift))
+    // The lists come from another core. A key that's out of place is most often in the next cell.
+    accesses.prefetch(at + 4 * lookahead)
+    loads.prefetch(at + 4 * lookahead)
+    upcoming = Int.wrap(accesses[at + lookahead].key >> shift)
+    cells.prefetch(upcoming)
+    cells.prefetch(upcoming +% 1)
+
     access = accesses[at]
     var slot = Int.wrap(access.key >> shift)
     while cells[slot].key != access.key {
