@@ -58,6 +58,9 @@ fn answer_stream(take reader: io.Reader, question: Question) -> Bool {
 
 // It prints nothing if it fails with Unsuited.
 fn by_replay(take replay: Replay, input: Input, question: Question) -> Bool {
+  // Starting the cores would take longer than graphing so little.
+  if input.size < input.block_bytes / 16 { fail Unsuited {} }
+
   replayed = replay.finish(input)
   if not question.is_quiet and not replayed.has_one_style { fail Unsuited {} }
   if not replayed.doubts.is_empty() {

@@ -64,7 +64,7 @@ const line_room = 96
 fn worded(rows: [Row], lines: Lines, text: [u8], skipped: Size) -> List<u8> {
   average = (lines.starts[lines.size()] - lines.starts[0]) / lines.size()
   var out = List.filled(rows.size * (average + 16), u8(0)), done: Size = 0, size: Size = 0
-  var group = Group.around(0)
+  var group = Group.around(0), words = List<u8>()
   loop {
     (done, size) = add_usual(rows, done, lines, text, skipped, group, edit out, size)
     row = rows.get(done) else break
@@ -74,7 +74,12 @@ fn worded(rows: [Row], lines: Lines, text: [u8], skipped: Size) -> List<u8> {
     } else if lines.value_offsets[row] != 0 {
       group = Group.around(line)
     } else {
-      words = unusual(text[lines.starts[row]..lines.starts[row + 1]], line, lines.values[row])
+      word_unusual(
+        edit words,
+        text[lines.starts[row]..lines.starts[row + 1]],
+        line,
+        lines.values[row],
+      )
       out.grow_to(size + words.size, 0)
       out[size..size + words.size].copy_from(words)
       (done, size) = (done + 1, size + words.size)
@@ -163,11 +168,18 @@ fn Group.around(line: Size) -> Group {
   }
 }
 
-fn unusual(text: [u8], line: Int, value: u64) -> List<u8> {
-  var out = concat(["line {line}:"])
-  for number, word in text[..text.find_or_end('#')].words().list() {
+fn word_unusual(edit out: List<u8>, text: [u8], line: Int, value: u64) {
+  out.clear()
+  out.extend("line ")
+  out.extend_number(line, 10)
+  out.push(':')
+  var count = 0
+  for word in text[..text.find_or_end('#')].words() {
     out.push(' ')
-    if number < 3 {
+    count += 1
+
+    // A decimal value with no leading zero is already as it should be.
+    if count < 4 or word[0] != '0' {
       out.extend(word)
     } else {
       out.extend(Mention { line: 0, value, is_hex: names.is_hex(word) }.text())
@@ -175,5 +187,4 @@ fn unusual(text: [u8], line: Int, value: u64) -> List<u8> {
   }
 
   out.push('\n')
-  out
 }
