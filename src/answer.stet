@@ -1,5 +1,6 @@
 // Judges a trace and prints the answer. A replay (replay.stet) is tried first, and any trace that
 // it doesn't suit is read again and judged by its whole graph. Both give the same answer.
+import cores
 import io
 import ./excerpt
 import ./input { BlockBytes, Input }
@@ -69,7 +70,7 @@ fn by_replay(take replay: Replay, input: Input, question: Question) -> Bool {
   }
 
   if not question.is_quiet and not replayed.doubts.is_empty() { fail Unsuited {} }
-  pieces = if question.is_quiet { [] } else { ordering.plan(replayed.marks) }
+  pieces = if question.is_quiet { [] } else { ordering.plan(replayed.marks, input.size) }
   print(write => write("{report.valid_headline(replayed.access_count)}\n"))
   ordering.print(pieces, input, replayed, question.model) catch error { fail Incomplete { error } }
   true
@@ -77,7 +78,13 @@ fn by_replay(take replay: Replay, input: Input, question: Question) -> Bool {
 
 fn by_graph(take reader: io.Reader, question: Question) -> Bool {
   var trace = Trace {}
-  reader.each_line(line => trace.add_line(line))
+  reader.each_line(line => {
+    trace.add_line(line)
+
+    // The graph's lists are read at random, but a small trace would only waste huge pages.
+    if trace.line_count == 100_000 { cores.use_huge_pages() }
+  })
+
   print_report(Report.new(trace, question.model), question)
 }
 

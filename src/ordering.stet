@@ -17,14 +17,16 @@ import ./trace { Mention }
 pub data Piece { first: Mark, after: Mark }
 
 // Each piece is long enough that no other reaches across it, so no line is read more than three
-// times.
-pub fn plan(marks: [Mark]) -> List<Piece> {
+// times. Several are in memory at once, so if one is much of a large trace, its graph would take
+// less.
+pub fn plan(marks: [Mark], trace_bytes: Size) -> List<Piece> {
+  max_bytes = min(trace_bytes / 16 + (1 << 23), lines.max_passage_bytes)
   var pieces = List<Piece>(), first = marks[0]
   for number in 1..marks.size {
     after = marks[number]
     is_apart = after.start.offset >= first.settled and after.oldest.offset >= first.start.offset
     if not is_apart { continue }
-    if after.settled - first.oldest.offset > lines.max_passage_bytes { fail Unsuited {} }
+    if after.settled - first.oldest.offset > max_bytes { fail Unsuited {} }
     pieces.push(Piece { first, after })
     first = after
   }

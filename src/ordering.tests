@@ -38,5 +38,11 @@ test "the blocks that one store stays buffered across are one piece" {
     mark(48, 50, 52),
     mark(60, 60, 60),
   ]
-  expect plan(marks).map(piece => piece.after.start.offset) == [10, 50, 60]
+  expect plan(marks, 60).map(piece => piece.after.start.offset) == [10, 50, 60]
+}
+
+test "a store that stays buffered across a large trace leaves it to the graph" {
+  size = 1 << 28
+  marks = [mark(0, 0, 0), mark(0, 1 << 18, size), mark(size, size, size)]
+  expect plan(marks, size) fails Unsuited {}
 }

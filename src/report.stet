@@ -48,7 +48,12 @@ pub fn Report.write_details(self, write: fn([u8]) fails io.Error) {
   match @finding {
     :judged(:valid(ids)) | :unwritten(ids) => {
       var piece = List<u8>()
-      for id in ids {
+      for at, id in ids {
+        if ids.get(at + 16) is some(far) { @trace.addresses.spellings.prefetch(@address_of(far)) }
+        if ids.get(at + 8) is some(near) {
+          @trace.addresses.spellings[@address_of(near)].bytes.prefetch(0)
+        }
+
         @add_access(id, edit piece)
         if piece.size >= piece_bytes {
           write(piece)
@@ -68,6 +73,8 @@ pub fn Report.write_details(self, write: fn([u8]) fails io.Error) {
 }
 
 fn Report.line_of(self, id: Id) -> Int { @trace.mentions[id].line }
+
+fn Report.address_of(self, id: Id) -> Int { @trace.events[id].address }
 
 fn Report.kind_of(self, id: Id) -> model.Kind {
   @trace.events[id].kind() else panic("a fence isn't an access")
@@ -89,7 +96,7 @@ fn Report.add_access(self, id: Id, edit out: List<u8>) {
 // The rule's name, and then what it says about these two.
 fn Report.citation(self, edge: Edge) -> Text {
   pair = "a {@kind_of(edge.from).name} before a later {@kind_of(edge.to).name}"
-  address = @trace.addresses.spellings[@trace.events[edge.from].address]
+  address = @trace.addresses.spellings[@address_of(edge.from)]
   (first, second) = (@trace.mentions[edge.from], @trace.mentions[edge.to])
   match edge.rule {
     :program_order => "program order: the model keeps {pair}"
