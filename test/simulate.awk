@@ -1,12 +1,25 @@
 # Prints the trace of cores that each have one queue of buffered stores, with forwarding.
 #   awk -v events=1000000 -v cores=8 -v addresses=4096 -f simulate.awk
+# With -v value_format=0x%x the values are in hex. With -v slips=N, about N stores drain before the
+# one ahead of them.
+
+function swap_first_two(queued, core,   head) {
+  head = queued[core, first[core] % 8]
+  queued[core, first[core] % 8] = queued[core, (first[core] + 1) % 8]
+  queued[core, (first[core] + 1) % 8] = head
+}
 
 function drain(core,   address, value) {
+  if (slips && last[core] - first[core] > 1 && rand() < 3 * slips / events) {
+    swap_first_two(queued_address, core)
+    swap_first_two(queued_value, core)
+  }
+
   address = queued_address[core, first[core] % 8]
   value = queued_value[core, first[core] % 8]
   first[core]++
   memory[address] = value
-  printf "order 0x%x %d\n", address, value
+  printf "order 0x%x " value_format "\n", address, value
 }
 
 function load(core, address,   i) {
@@ -17,6 +30,7 @@ function load(core, address,   i) {
 
 BEGIN {
   srand(1)
+  if (!value_format) value_format = "%d"
   for (core = 0; core < cores; core++) first[core] = last[core] = 0
   for (event = 1; event <= events; event++) {
     core = int(rand() * cores)
@@ -30,9 +44,9 @@ BEGIN {
       queued_address[core, last[core] % 8] = address
       queued_value[core, last[core] % 8] = event
       last[core]++
-      printf "c%d store 0x%x %d\n", core, address, event
+      printf "c%d store 0x%x " value_format "\n", core, address, event
     } else {
-      printf "c%d load 0x%x %d\n", core, address, load(core, address)
+      printf "c%d load 0x%x " value_format "\n", core, address, load(core, address)
     }
 
     core = int(rand() * cores)

@@ -1,0 +1,54 @@
+#!/bin/sh
+# Checks that a replay on all cores prints just what the whole graph does, for traces of many blocks.
+set -eu
+here=$(dirname "$0")
+
+simulate() {
+  awk -v events=300000 -v cores=16 -v value_format=0x%x "$@" -f "$here/simulate.awk"
+}
+
+# Judges a trace as a file and through a pipe, and checks the start of its verdict. An address that's
+# a word is too much for a replay, so one that's never used makes the graph judge the same trace.
+same() {
+  verdict=$1 trace=$2
+  shift 2
+  { cat "$trace"; echo 'init unused 0'; } > for_graph
+  { timeout 60 "$PROGRAM" "$@" for_graph || echo "exit code $?"; } > expected 2>&1
+  { timeout 60 "$PROGRAM" "$@" "$trace" || echo "exit code $?"; } > from_file 2>&1
+  { cat "$trace" | timeout 60 "$PROGRAM" "$@" || echo "exit code $?"; } > from_pipe 2>&1
+  head -n 1 expected | grep -q "^$verdict" || { echo "$trace $*: $(head -n 1 expected)"; exit 1; }
+  cmp expected from_file
+  cmp expected from_pipe
+}
+
+simulate -v addresses=16 > crowded
+simulate -v addresses=50000 > sparse
+for model in queued banked loose load-load,store-store; do
+  same valid crowded --model $model
+  same valid sparse --model $model
+done
+
+same broken crowded --model strict
+same broken crowded --model queued --no-forwarding
+
+# Stores that drain out of order make cycles only if some core notices.
+simulate -v addresses=16 -v slips=60 > noticed
+simulate -v addresses=50000 -v slips=5 > unnoticed
+same broken noticed --model queued
+same broken noticed --model queued --quiet
+same valid unnoticed --model queued
+same valid unnoticed --model queued --quiet
+
+# One store stays buffered for the whole trace.
+{ echo 'idle store 0x8 0xffffffffffffffff'; cat crowded; echo 'order 0x8 0xffffffffffffffff'; } > idle
+same valid idle --model queued
+
+# A load in the middle returns a value from a few blocks before.
+awk '$1 == "order" && NR < 150000 { address = $2; value = $3 }
+  NR == 200000 { print "c0 load", address, value }
+  { print }' crowded > stale
+same broken stale --model queued
+
+# A value from the start is stored again at the end.
+{ cat sparse; awk '$1 == "order" { print "c0 store", $2, $3; print; exit }' sparse; } > repeated
+same 'memjudge: .* twice' repeated --model queued --quiet
