@@ -218,17 +218,17 @@ fn Findings.check_store(
   }
 }
 
-// Returns the newest earlier store of an access's core and address, if it's still buffered when the
-// access takes effect. An older one can only be if the newest overtook it, which is a doubt
-// already.
+// Returns the newest earlier store of an access's core and address that's still buffered when the
+// access takes effect.
 fn own_store(lines: Lines, times: [Row], older: [Older], row: Size, newest: Older) -> Row? {
   var link = newest
   while link.until > times[row] {
     store = link.store
     if store < row
+        and times[store] > times[row]
         and lines.addresses[store] == lines.addresses[row]
         and lines.cores[store] == lines.cores[row] {
-      return if times[store] > times[row] { store } else { none }
+      return store
     }
 
     link = older[store]

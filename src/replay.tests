@@ -35,6 +35,13 @@ test "the doubts don't depend on the blocks, and a run with none is valid" (seed
   }
 }
 
+test "a store that was overtaken is still forwarded, wherever the blocks end" {
+  gap = "b fence\n".repeat(10)
+  text = "a store 8 1\na store 8 2\norder 8 2\n{gap}a load 8 1\norder 8 1"
+  found = replayed(text, model_of("queued"), each(BlockBytes(64), 1 << 19))
+  expect Set.of(found?.doubts else []) == Set.of([Doubt { first: 2, last: 2 }])
+}
+
 fn doubts(text: Str) -> List<(Int, Int)>? {
   (try replayed(text.replace(";", "\n"), model_of("queued"))).doubts.map(
     doubt => (doubt.first, doubt.last)
