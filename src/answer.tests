@@ -35,15 +35,16 @@ fn any_lines(edit rng: random.Rng, slip_chance: F64) -> List<Text> {
 
 test "a replay gives the graph's verdict, and the very same cycle" (seed: u32) {
   var rng = random.new(seed), cycles = 0
-  for _ in 0..30 {
+  for _ in 0..1000 {
     text = any_lines(edit rng, rng.choice([0.005, 0.03, 0.2]) else 0.0).join("\n")
     question = any_question(edit rng)
     found = replayed(text, question) else continue
     expect found == graphed(text, question)
     cycles += Int(found.contains("before line"))
+    if cycles == 8 { break }
   }
 
-  expect cycles > 0
+  expect cycles == 8
 }
 
 test "a replay gives the graph's ordering, in any model that permits the cores' design" (
