@@ -1,6 +1,5 @@
 // Replays the cores' store buffers over some lines. Each load takes effect at its own line and each
 // store at its `order` line, and this finds where that would break a core's promise.
-import hint
 import masks
 import cpu/simd
 import cpu/simd512
@@ -33,9 +32,11 @@ pub data Drains {
 const slot_bits = 12
 
 pub simd fn Drains.new(lines: Lines) -> Drains {
+  require lines.size() < pending
+
   size = lines.size()
   (addresses, values) = (lines.addresses[..size], lines.values[..size])
-  var times = List.filled_by(size, row => Row.wrap(row)), unmatched = List<Row>()
+  var times = List.filled_by(size, row => Row(row)), unmatched = List<Row>()
   var fingerprints = List.filled(lines.count(:drain), u64(0)), drain_count: Size = 0
 
   // A hash table of the stores so far, with a chain for each slot. The newest comes first, and a
@@ -44,7 +45,7 @@ pub simd fn Drains.new(lines: Lines) -> Drains {
   for first in 0..size by 64 {
     each_row(lines.mask(first, :store), first, row => {
       edit link = newest[fingerprint(addresses[row], values[row]) >> (64 - slot_bits)]
-      (older[row], link, times[row]) = (link, Row.wrap(row + 1), pending)
+      (older[row], link, times[row]) = (link, Row(row + 1), pending)
     })
 
     each_row(lines.mask(first, :drain), first, row => {
@@ -58,9 +59,8 @@ pub simd fn Drains.new(lines: Lines) -> Drains {
       }
 
       if 0 <= store < row and times[store] == pending {
-        (times[store], times[row]) = (Row.wrap(row), Row.wrap(store))
+        (times[store], times[row]) = (Row(row), Row(store))
       } else {
-        hint.cold_path()
         unmatched.push(Row(row))
       }
     })
@@ -126,6 +126,8 @@ data Older { store: Row = 0, until: Row = 0 }
 
 // Only a store can be overtaken, since a load takes effect before all the lines after it.
 pub simd fn check(lines: Lines, times: [Row], core_count: Size, model: Model) -> Findings {
+  require times.size < pending
+
   simd512.enable()
   simd.enable_gathers()
   size = times.size
@@ -140,7 +142,6 @@ pub simd fn check(lines: Lines, times: [Row], core_count: Size, model: Model) ->
 
       // Only a fence has its own row for a time.
       if time == row {
-        hint.cold_path()
         pairs = Pairs.of_bits(u8(lines.values[row]))
         if pairs.has(:store, :store) { state.next_store = state.drained }
         if pairs.has(:store, :load) { findings.check_wait(lines, row, edit state) }
@@ -150,7 +151,6 @@ pub simd fn check(lines: Lines, times: [Row], core_count: Size, model: Model) ->
       bin = bin_of(core, addresses[row])
       older[row] = Older { store: bins.newest[bin], until: bins.until[bin] }
       if max(if keeps_stores { state.drained } else { state.next_store }, bins.until[bin]) > time {
-        hint.cold_path()
         findings.check_store(
           lines,
           times,
@@ -160,7 +160,7 @@ pub simd fn check(lines: Lines, times: [Row], core_count: Size, model: Model) ->
         )
       }
 
-      (bins.newest[bin], bins.until[bin]) = (Row.wrap(row), max(bins.until[bin], time))
+      (bins.newest[bin], bins.until[bin]) = (Row(row), max(bins.until[bin], time))
       state.drained = max(state.drained, time)
       if keeps_loads { findings.check_wait(lines, row, edit state) }
     })
@@ -173,7 +173,7 @@ pub simd fn check(lines: Lines, times: [Row], core_count: Size, model: Model) ->
         until[k] = bins.until[bin_of(some_cores[k], some_addresses[k])]
       }
 
-      start = Row.wrap(first)
+      start = Row(first)
       near = masks.bitmask_x64(k => until[k] > start)
     }
 

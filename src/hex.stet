@@ -1,6 +1,5 @@
 // Decodes many hex numbers at once, with vectors. Each is first copied to a cell of 16 bytes, which
 // has its digits at the end and zeros before them.
-import arrays
 import cpu/simd512
 
 pub const cell_bytes = 16
@@ -8,7 +7,7 @@ pub const cell_bytes = 16
 pub type Width = Int where 0 <= it <= cell_bytes
 
 // The 16 bytes from position n keep the last n of a cell.
-const sieve: [u8; 2 * cell_bytes] = arrays.filled_by(i => if i < cell_bytes { 0 } else { 255 })
+const sieve: List<u8> = List.filled(cell_bytes, u8(0)) + List.filled(cell_bytes, u8(255))
 
 // Fills a cell from text that ends with `width` hex digits.
 pub inline fn fill_cell(edit cell: [u8], text: [u8], width: Width) {

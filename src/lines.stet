@@ -3,7 +3,6 @@
 // It takes only what a simulator prints as it runs: addresses that are numbers, and one value on
 // each `order` line. For anything else, right or wrong, it returns none, and leaves the trace to
 // trace.stet.
-import hint
 import masks
 import cpu/simd512
 import ./hex { cell_bytes }
@@ -92,10 +91,7 @@ pub inline fn Lines.mask(self, first: Size, op: Op) -> u64 {
   masks.bitmask_x64(k => ops[k] == op)
 }
 
-fn last_mask(ops: [Op], op: Op) -> u64 {
-  hint.no_inline()
-  masks.bitmask_x64(k => ops.get(k) == op)
-}
+fn last_mask(ops: [Op], op: Op) -> u64 { masks.bitmask_x64(k => ops.get(k) == op) }
 
 pub inline fn each_row(mask: u64, first: Size, visit: fn(Size)) {
   var left = mask
@@ -331,14 +327,13 @@ simd fn Scanner.take_usual(edit self, window: [u8], from: Row, count: Row) -> Ro
     (first, last) = (window.load_le64(start), window.load_le64(form_end - 8))
     var slot = home_slot(first)
     if not @forms[slot].matches(first, last, form_end - start) {
-      hint.cold_path()
       slot = @slot_of(first, last, form_end - start)
       if @forms[slot].size == 0 { return row }
     }
 
     form = @forms[slot]
     (@ops[row], @cores[row]) = (form.op, form.core)
-    @value_offsets[row] = u8.wrap(address_end + 3 - start)
+    @value_offsets[row] = u8(address_end + 3 - start)
     @address_widths[row] = u8(address_width)
     address_text = window[address_end - cell_bytes..address_end]
     hex.fill_cell(edit @address_cells.chunk(row, cell_bytes), address_text, address_width)

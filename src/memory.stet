@@ -1,6 +1,5 @@
 // Replays what memory holds, as drained stores change it. Only one core can do that at a time, so
 // all that can be worked out beforehand is in a block's `Traffic`.
-import masks
 import ./buffers { Forward, Row }
 import ./lines { Lines, each_row }
 
@@ -25,6 +24,8 @@ pub type Traffic {
 
 // Returns none if there's an address that has no key. The forwarded loads have to be in order.
 pub simd fn Traffic.of(lines: Lines, forwards: [Forward]) -> Traffic? {
+  require lines.size() < buffers.pending
+
   if lines.addresses.count(address => address == keyless) > 0 { return none }
 
   size = lines.size()
@@ -41,7 +42,7 @@ pub simd fn Traffic.of(lines: Lines, forwards: [Forward]) -> Traffic? {
 
     each_row(wanted, first, row => {
       accesses[at] = Cell { key: key_of(addresses[row]), value: values[row] }
-      loads[at] = if ops[row] is :load { u32.wrap(row + 1) } else { 0 }
+      loads[at] = if ops[row] is :load { u32(row + 1) } else { 0 }
       at += 1
     })
   }
@@ -101,12 +102,12 @@ simd fn replay_known(edit cells: [Cell], traffic: Traffic, from: Size) -> Size {
     // The lists come from another core. A key that's out of place is most often in the next cell.
     accesses.prefetch(at + 4 * lookahead)
     loads.prefetch(at + 4 * lookahead)
-    upcoming = Int.wrap(accesses[at + lookahead].key >> shift)
+    upcoming = Int(accesses[at + lookahead].key >> shift)
     cells.prefetch(upcoming)
-    cells.prefetch(upcoming +% 1)
+    cells.prefetch(upcoming + 1)
 
     access = accesses[at]
-    var slot = Int.wrap(access.key >> shift)
+    var slot = Int(access.key >> shift)
     while cells[slot].key != access.key {
       if cells[slot].key == 0 { return at }
       slot = (slot + 1) & (cells.size - 1)
@@ -120,7 +121,10 @@ simd fn replay_known(edit cells: [Cell], traffic: Traffic, from: Size) -> Size {
   loads.size
 }
 
-inline fn shift_for(cells: [Cell]) -> masks.Lane64 { (64 - cells.size.trailing_zeros()) & 63 }
+// Takes a key to its own slot.
+type Shift = Int where 8 <= it <= 60
+
+inline fn shift_for(cells: [Cell]) -> Shift { Shift(64 - cells.size.trailing_zeros()) }
 
 // Finds a key, and adds it if it's new.
 fn Memory.slot_of(edit self, key: u64) -> Size? {

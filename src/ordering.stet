@@ -1,8 +1,6 @@
 // Prints the ordering of a trace that a replay has no doubts about. The text is read again in
 // pieces, which are sorted and worded on all cores, and written in turn.
-import arrays
 import cores
-import hint
 import io
 import ./buffers { Row }
 import ./input { Input }
@@ -104,7 +102,6 @@ simd fn add_usual(
   edit out: [u8],
   start_size: Size,
 ) -> (Size, Size) {
-  hint.no_inline()
   count = lines.size()
   (offsets, values, starts) =
     (lines.value_offsets[..count], lines.values[..count], lines.starts[..=count])
@@ -159,12 +156,14 @@ data Group {
 fn Group.around(line: Size) -> Group {
   base = line - line % 10_000
   text = if base == 0 { "line " } else { "line {base / 10_000}" }
+  var label = [u8(0); 16]
+  label[..text.size].copy_from(text)
   digits = min("{line}".size, 4)
   Group {
     first: if base == 0 { 10.pow(digits - 1) } else { base },
     end: base + 10.pow(digits),
     base,
-    label: arrays.filled_by(k => text.get(k) else 0),
+    label,
     label_size: text.size,
     zeros: 4 - digits,
   }

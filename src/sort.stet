@@ -3,7 +3,6 @@
 //
 // A store's turn is at its own line, and not at its drain. So it may need the later loads of the
 // value that it overwrites, and the store of that value, and those need what comes before them.
-import hint
 import ./buffers { Drains, Row }
 import ./lines { Lines, each_row }
 import ./model { Kind, Model, Pairs }
@@ -73,6 +72,8 @@ type Entry = [Row; 4]
 const last_fence = 3
 
 simd fn link(lines: Lines, times: [Row]) -> Graph {
+  require times.size < buffers.pending
+
   size = times.size
   (ops, cores, addresses) = (lines.ops[..size], lines.cores[..size], lines.addresses[..size])
 
@@ -88,15 +89,15 @@ simd fn link(lines: Lines, times: [Row]) -> Graph {
     if op is :fence { add_fence(edit fences, edit core, lines.values[row]) }
     links[row].latest = [core[load], core[store]]
     links[row].fence = core[last_fence]
-    core[as_access[Int(op)]] = Row.wrap(row)
+    core[as_access[Int(op)]] = Row(row)
 
     slot = (addresses[row] *% 0x9e37_79b9_7f4a_7c15) >> (64 - bits)
-    edit own = by_both[(slot +% cores[row]) & ((1 << bits) - 1)]
+    edit own = by_both[(slot + cores[row]) & ((1 << bits) - 1)]
     links[row].at_address = [own[load], own[store]]
-    own[as_access[Int(op)]] = Row.wrap(row)
+    own[as_access[Int(op)]] = Row(row)
 
     // A drain acts for its store.
-    subject = min(Row.wrap(row), times[row])
+    subject = min(Row(row), times[row])
     edit memory = by_address[slot]
     links[subject].in_memory = [memory[load], memory[store]]
     memory[as_effect[Int(op)]] = subject
@@ -106,7 +107,6 @@ simd fn link(lines: Lines, times: [Row]) -> Graph {
 }
 
 fn add_fence(edit fences: List<[ByKind; 2]>, edit core: Entry, bits: u64) {
-  hint.no_inline()
   pairs = Pairs.of_bits(u8(bits))
   var kept = fences[core[last_fence]]
   for earlier in Kind.all {
@@ -167,12 +167,14 @@ inline fn take_simple_turns(
   from: Size,
   start: Size,
 ) -> (Size, Size) {
+  require states.size < buffers.pending
+
   var count = start
   for row in from..states.size {
     state = states[row]
     if state == looks_ahead { return (row, count) }
     states[row] = taken
-    order[count] = Row.wrap(row)
+    order[count] = Row(row)
     count += Int(~state & taken)
   }
 
@@ -253,7 +255,7 @@ simd fn Sort.bring(edit self, root: Row, floor: Row, start: Size) -> Size {
     loop {
       if top == 0 { return count }
       top -= 1
-      row = Row.wrap(@stack[top] >> 2)
+      row = Row(@stack[top] >> 2)
       task = @stack[top] & 3
       if task == visit_prefix {
         if row < floor or states[row] & prefix_taken != 0 { continue }

@@ -68,6 +68,8 @@ pub simd fn Style.of_cells(cells: [u8], widths: [u8], addresses: [u64]) -> Style
   var most_padded: u64 = 0
   for i, address in addresses {
     width = u64(widths[i])
+
+    // With no digits the shift wraps around, which doesn't matter to a width of 0.
     first_digit = address >> ((4 *% width -% 4) & 63)
     most_padded = max(most_padded, if first_digit == 0 { width } else { 0 })
   }
