@@ -94,3 +94,10 @@ test "a mistake in a stream is reported without waiting for its end" {
   question = Question { model: model_of("queued"), is_quiet: true, block_bytes: 64 }
   expect answer(none, question) fails trace.Mistake { line: 21, .. }
 }
+
+test "an address is printed as it was first spelled, however far back that was" {
+  text = "a load 0x08 0x0\n{"a load 0x10 0x0\n".repeat(20)}a load 0x8 0x0\n"
+  io.save("trace", text)
+  question = Question { model: model_of("queued"), is_quiet: false, block_bytes: 64 }
+  expect printed(answer("trace", question)).ends_with("line 22: a load 0x08 0x0\n")
+}

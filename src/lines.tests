@@ -104,6 +104,13 @@ test "lines can be longer than a stride, or empty, and there can be more forms t
 }
 
 test "what it doesn't take is left to trace.stet" {
-  text = each("c0 load x 1", "order 8 1 2", "1 fence\n0x1 fence", "c0 fence full", "c0 load 8")
+  text = each(
+    "c0 load x 1",
+    "order 8 1 2",
+    "1 fence\n0x1 fence",
+    "c0 fence full",
+    "c0 fence load-load load-store",
+    "c0 load 8",
+  )
   expect Lines.scan(passage_of("{text}\n")) is none
 }

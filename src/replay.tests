@@ -66,6 +66,11 @@ test doubts {
   "init 8 5; a load 8 0"                => none
 }
 
+test "a core that has two spellings is left to the graph, even if they're in different blocks" {
+  expect doubts("1 fence;{"a fence;".repeat(20)}1 fence") == []
+  expect doubts("1 fence;{"a fence;".repeat(20)}0x1 fence") is none
+}
+
 test "two values with the same print aren't taken for one" {
   (first, second) = (3_656_828_398_481, 13_598_482_292_887)
   expect writes.print_of(8, u64(first)) == writes.print_of(8, u64(second))

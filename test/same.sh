@@ -28,6 +28,17 @@ for model in queued banked loose load-load,store-store; do
   same valid sparse --model $model
 done
 
+# A named pipe is a stream, and an ordering that couldn't be written mustn't look like one that was.
+mkfifo named
+cat crowded > named &
+timeout 60 "$PROGRAM" --quiet --model queued named | grep -q '^valid'
+wait
+if [ -w /dev/full ]; then
+  code=0
+  "$PROGRAM" --model queued crowded > /dev/full 2> err || code=$?
+  [ "$code" = 3 ]
+fi
+
 same broken crowded --model strict
 same broken crowded --model queued --no-forwarding
 
