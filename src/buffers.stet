@@ -104,7 +104,7 @@ pub data Findings {
 
 data Core {
   drained: Row = 0,     // When all of its stores so far have drained.
-  next_store: Row = 0,  // When all those have that have to drain before its next store does.
+  next_store: Row = 0,  // A fence keeps its next store from draining until then.
   searched: Row = 0,    // Its loads before this row have been checked against a wait.
 }
 
@@ -122,6 +122,7 @@ type Bins {
   until: [Row; 1 << bin_bits] = [0; 1 << bin_bits],
 }
 
+// What a bin held before a store was added.
 data Older { store: Row = 0, until: Row = 0 }
 
 // Only a store can be overtaken, since a load takes effect before all the lines after it.
@@ -150,14 +151,12 @@ pub simd fn check(lines: Lines, times: [Row], core_count: Size, model: Model) ->
 
       bin = bin_of(core, addresses[row])
       older[row] = Older { store: bins.newest[bin], until: bins.until[bin] }
-      if max(if keeps_stores { state.drained } else { state.next_store }, bins.until[bin]) > time {
-        findings.check_store(
-          lines,
-          times,
-          older,
-          row,
-          if keeps_stores { state.drained } else { state.next_store },
-        )
+      not_before = if keeps_stores { state.drained } else { state.next_store }
+
+      // The first test alone clears nearly every store.
+      if max(not_before, bins.until[bin]) > time
+          and (not_before > time or own_store(lines, times, older, row, older[row]) is not none) {
+        findings.doubts.push(time)
       }
 
       (bins.newest[bin], bins.until[bin]) = (Row(row), max(bins.until[bin], time))
@@ -165,6 +164,7 @@ pub simd fn check(lines: Lines, times: [Row], core_count: Size, model: Model) ->
       if keeps_loads { findings.check_wait(lines, row, edit state) }
     })
 
+    // These stores are in the bins now, so the loads that may have one can be found all at once.
     var near = u64.max_value()
     if first + 64 <= size {
       (some_cores, some_addresses) = (cores[first..first + 64], addresses[first..first + 64])
@@ -203,19 +203,6 @@ fn Findings.check_wait(edit self, lines: Lines, row: Size, edit state: Core) {
   }
 
   state.searched = Row(end)
-}
-
-fn Findings.check_store(
-  edit self,
-  lines: Lines,
-  times: [Row],
-  older: [Older],
-  row: Size,
-  not_before: Row,
-) {
-  if not_before > times[row] or own_store(lines, times, older, row, older[row]) is not none {
-    @doubts.push(times[row])
-  }
 }
 
 // Returns the newest earlier store of an access's core and address that's still buffered when the

@@ -34,6 +34,8 @@ pub fn plan(marks: [Mark], trace_bytes: Size) -> List<Piece> {
 
 pub fn print(pieces: [Piece], input: Input, replayed: Replayed, model: Model) {
   checksums = replayed.checksums[..]
+
+  // The fold is only for writing the pieces in order, and has nothing to add up.
   _ = cores.fold(
     pieces,
     :in_order,
@@ -43,7 +45,7 @@ pub fn print(pieces: [Piece], input: Input, replayed: Replayed, model: Model) {
       input.read_again(piece.first.oldest.offset, piece.after.settled, checksums),
       model,
     ),
-    (edit _unused, take text) => io.with_stdout(write => write(text)),
+    (edit _total, take text) => io.with_stdout(write => write(text)),
   )
 }
 
