@@ -17,6 +17,7 @@
 5. A printed cycle is short, however much the cores did between its events.
 6. A trace that's incomplete or ambiguous is refused, and never judged on a guess.
 7. Millions of events take seconds, whether they pass or fail.
+8. A replay and the whole graph print the same answer, on any number of cores.
 
 ## Other rules
 - An empty trace is valid, and so is one that was cut short, if what's left is valid by itself.
@@ -33,3 +34,7 @@
 - Each address is a separate cell, so 0x10 and 0x11 never overlap.
 - A value is printed in the base that it was written in, in lower case and without leading zeros.
 - `--model` has no default.
+- A file that grows while it's judged is taken at the size it had at first. If it shrinks, or a part
+  that's read again has changed, that's an error: exit code 2, or 3 once the verdict has been printed.
+- A fault in a pipe's text is reported without waiting for its end, but up to 8 MB after it may be
+  read first.

@@ -88,25 +88,49 @@ rule orders.
 
 ## Speed
 
-Time and memory grow in step with the trace, since the graph leaves out the edges that others imply
-(src/graph.stet). Ten million events over 4,096 addresses took about 4 seconds and 0.8 GB on one
-core, whether they passed or failed. Spread at random over two million addresses, they took about 10
-seconds and 1.1 GB. A trace can have up to a billion lines.
+Time and memory grow in step with the trace, which can have up to a billion lines. There are two ways
+to judge one, and they print the same answer.
+
+**A replay** (src/replay.stet) tries the order that the trace itself suggests, with each load at its
+line and each store at its `order` line. It uses all cores, and builds a graph of just the lines where
+that order fails. It suits what a simulator prints as it runs: addresses that are numbers, spelled in
+one style, and an `order` line with one value as each store drains.
+
+**The whole graph** (src/graph.stet), without the edges that others imply, judges any other trace on
+one core. It also takes over if the text has a fault, a loaded value was never written, 0 is stored,
+or the replay's order fails nearly everywhere, and to print an ordering if that fails anywhere.
+
+Ten million events (380 MB) from 16 cores, over 200,000 addresses, took this on four cores:
+
+| With `--model queued` | Time | Memory |
+|-|-|-|
+| The ordering, written to a file | 0.3 to 0.4 s | 38 MB |
+| `--quiet`, or a cycle from a few stores that drained out of order | 0.11 to 0.17 s | 36 MB |
+| The ordering, with decimal numbers in place of hex | 1 to 1.5 s | 38 MB |
+| The ordering, with the trace from a pipe | 1.2 to 1.5 s | 410 MB |
+| By the whole graph | 7 to 11 s | 860 MB |
+
+A file is read again for whatever is printed, so name it or use `<` if you can. A pipe's text has to be
+kept in memory.
 
 ## What's proved, and what's tested
 
 **Proved:** each of the seven rules follows from the definition of a valid trace, so if a cycle of
-them exists, no order is valid. A cycle is therefore never reported for a run that the model permits.
+them exists, no order is valid. A cycle is therefore never reported among events that the model
+permits.
 
 **Checked on every run:** that the cycle closes, and that each edge's rule really applies to its two
 accesses. The proof relies on this check. If it failed, the program would panic and print no cycle.
 
-Both are about the events and the model as they were read. The definition is `explains` in
-src/model.stet.
+Both are about the model as it was read, and the events that the graph is given. After a replay, those
+are an excerpt of the trace. The definition is `explains` in src/model.stet.
 
 **Only tested:**
 - Reading the trace, which pairs a model or a fence keeps, matching values with stores, finding loads
   of values that nobody wrote, refusing incomplete or ambiguous traces, and wording the output.
 - That a broken run is always caught, that a printed ordering is valid, and that cycles are short.
   Small random runs are compared with a judge that tries every order, and with simulated store
-  buffers. test/large.sh replays the ordering of two million events, and plants faults among them.
+  buffers. test/large.sh checks the ordering of two million events, and plants faults among them.
+- All of the replay, including that an excerpt is true to its trace and has all of its cycles. What it
+  prints is compared byte for byte with what the whole graph prints, on simulated cores that make
+  mistakes, in src/answer.tests and test/same.sh.
