@@ -4,17 +4,104 @@ import ./model { Event, Id }
 
 pub type ByAddress { starts: List<u32>, ids: List<Id> }
 
+pub spec fn is_at(event: Event, address: Int) -> Bool {
+  event.action is :access(_) and event.address == address
+}
+
+// Whether these are all of the accesses to an address, in the order of the run.
+pub spec fn are_accesses(ids: [Id], events: [Event], address: Int) -> Bool {
+  (every id in ids { id < events.size and is_at(events[id], address) })
+    and (every j in 0..ids.size {
+      every i in 0..j { ids[i] < ids[j] }
+    })
+    and every id in 0..events.size {
+      if is_at(events[id], address) { ids.has(Id(id)) }
+    }
+}
+
+pub spec fn ByAddress.groups(self, events: [Event], address_count: Int) -> Bool {
+  @starts.size == address_count + 1 and every address in 0..address_count {
+    @starts[address] <= @starts[address + 1] <= @ids.size
+      and are_accesses(@ids[@starts[address]..@starts[address + 1]], events, address)
+  }
+}
+
+spec fn count_at(events: [Event], address: Int) -> Int {
+  events.count(event => is_at(event, address))
+}
+
+// Where an address's group begins.
+spec fn start_of(events: [Event], address: Int) -> Int {
+  events.count(event => event.action is :access(_) and event.address < address)
+}
+
+proof fn groups_are_apart(events: [Event], lower: Int, higher: Int) {
+  require lower < higher
+  claim start_of(events, lower) + count_at(events, lower) <= start_of(events, higher)
+}
+
+proof fn groups_are_adjacent(events: [Event], address: Int) {
+  claim start_of(events, address) + count_at(events, address) == start_of(events, address + 1)
+}
+
 pub fn ByAddress.new(events: [Event], address_count: Size) -> ByAddress {
+  claim result.groups(events, address_count)
+
   var starts = List.filled(address_count + 1, u32(0))
-  for event in events {
+  for id, event in events {
+    invariant every address in 0..=address_count {
+      starts[address] == count_at(events[..id], address)
+    }
+
     if event.action is :access(_) { starts[event.address] += 1 }
   }
 
-  for address in 1..=address_count { starts[address] += starts[address - 1] }
+  for address in 1..address_count + 1 {
+    invariant every a in 0..=address_count {
+      starts[a] == if a < address { start_of(events, a + 1) } else { count_at(events, a) }
+    }
+
+    proof groups_are_adjacent(events, address)
+    starts[address] += starts[address - 1]
+  }
 
   // Each start is now its group's end, and moves back as the group is filled.
   var ids = List.filled(starts[address_count], Id(0))
+  spec ends = starts
+  prove every a in 0..=address_count { ends[a] == start_of(events, a) + count_at(events, a) } by {
+    groups_are_adjacent(events, a)
+  }
+
+  prove every a in 0..=address_count {
+    every b in 0..a { ends[b] <= start_of(events, a) }
+  } by {
+    groups_are_apart(events, b, a)
+  }
+
   for id, event in reverse events {
+    invariant every a in 0..=address_count {
+      starts[a] == start_of(events, a) + count_at(events[..id], a)
+        and starts[a] <= ends[a] <= ids.size
+    }
+
+    invariant every a in 0..=address_count {
+      every k in starts[a]..ends[a] { id <= ids[k] < events.size and is_at(events[ids[k]], a) }
+    }
+
+    invariant every a in 0..=address_count {
+      every k in starts[a]..ends[a] {
+        every i in starts[a]..k { ids[i] < ids[k] }
+      }
+    }
+
+    invariant every a in 0..=address_count {
+      every later in id..events.size {
+        if is_at(events[later], a) {
+          any k in starts[a]..ends[a] { ids[k] == later }
+        }
+      }
+    }
+
     if event.action is :fence(_) { continue }
     starts[event.address] -= 1
     ids[starts[event.address]] = Id(id)

@@ -3,6 +3,7 @@ import ./cycle { Edge, Rule }
 import ./graph { Graph }
 import ./model { Event, Id, Model, explains }
 import ./search
+import ./timing
 
 pub type Verdict =
   | valid(List<Id>)     // The loads and stores, in an order in which they can take effect.
@@ -17,7 +18,14 @@ pub fn judge(events: [Event], model: Model) -> Verdict {
     every time: [Int] { not explains(time, events, model) }
   }
 
+  // A run is only called valid with an ordering that keeps the promise.
+  claim if result is :valid(order) { timing.is_explained_by(order, events, model) }
+
   verdict = propose(events, model)
+  if verdict is :valid(order) and not timing.keeps_promise(order, events, model) {
+    panic("the graph's ordering doesn't keep the promise")
+  }
+
   if verdict is :broken(edges) {
     if not cycle.is_cycle(edges, events, model) {
       panic("the search's cycle doesn't follow from the rules")
