@@ -45,6 +45,7 @@ proof fn groups_are_adjacent(events: [Event], address: Int) {
 }
 
 pub fn ByAddress.new(events: [Event], address_count: Size) -> ByAddress {
+  require events.all(event => event.action is :fence(_) or event.address < address_count)
   claim result.groups(events, address_count)
 
   var starts = List.filled(address_count + 1, u32(0))

@@ -2,7 +2,8 @@
 import io
 import ./cycle { Edge }
 import ./judge
-import ./model { Id, Model }
+import ./model { Id, Model, explains }
+import ./timing
 import ./trace { Trace }
 import ./versions
 
@@ -11,6 +12,31 @@ pub type Report { trace: Trace, finding: Finding }
 
 // A load of a value that nobody wrote has no place in the graph, and is an error in every model.
 pub fn Report.new(take trace: Trace, model: Model) -> Report {
+  // Each load of a value that nobody wrote is listed, and no other.
+  claim if succeeds {
+    every id: Id {
+      versions.is_unwritten(old trace, id) == (result.finding is :unwritten(ids) and ids.has(id))
+    }
+  }
+
+  claim if succeeds and result.finding is :unwritten(ids) { ids.size > 0 }
+
+  // What's judged and printed is the trace that was read, with its values' own versions.
+  claim if succeeds { versions.are_events_of(result.trace.events, old trace) }
+  claim if succeeds {
+    identical(result.trace, Trace { ..old trace, events: result.trace.events })
+  }
+
+  // An ordering keeps the promise, and a cycle shows that none does.
+  claim if succeeds and result.finding is :judged(:valid(order)) {
+    timing.is_explained_by(order, result.trace.events, model)
+  }
+
+  claim if succeeds and result.finding is :judged(:broken(edges)) {
+    cycle.is_cycle(edges, result.trace.events, model)
+      and every time: [Int] { not explains(time, result.trace.events, model) }
+  }
+
   unwritten = versions.assign(edit trace)
   finding: Finding = if unwritten.is_empty() {
     :judged(judge.judge(trace.events, model))

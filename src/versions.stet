@@ -1,90 +1,299 @@
 // Matches the values of loads and stores with their places in each address's order of writes.
-import ./by_address { ByAddress }
+import ./by_address { ByAddress, are_accesses, is_at }
 import ./model { Event, Id }
 import ./trace { History, Mention, Mistake, Trace }
+
+spec fn initial_of(history: History) -> u64 { history.initial?.value else 0 }
+
+spec fn is_store(trace: Trace, id: Int, address: Int) -> Bool {
+  0 <= id < trace.events.size
+    and id < trace.mentions.size
+    and trace.events[id].action is :access(:store)
+    and trace.events[id].address == address
+}
+
+spec fn is_stored(trace: Trace, address: Int, value: u64) -> Bool {
+  any id in 0..trace.events.size {
+    is_store(trace, id, address) and trace.mentions[id].value == value
+  }
+}
+
+// Whether an event is a load of neither its address's initial contents nor a value stored there.
+pub spec fn is_unwritten(trace: Trace, id: Int) -> Bool {
+  some(event) = trace.events.get(id) else return false
+  some(mention) = trace.mentions.get(id) else return false
+  some(history) = trace.histories.get(event.address) else return false
+  event.action is :access(:load)
+    and mention.value != initial_of(history)
+    and not is_stored(trace, event.address, mention.value)
+}
+
+// Whether the trace says that a value is this version of an address.
+spec fn is_version(trace: Trace, address: Int, version: Int, value: u64) -> Bool {
+  some(history) = trace.histories.get(address) else return false
+  if version == 0 { return value == initial_of(history) }
+  if history.order.is_empty() { return version == 1 and is_stored(trace, address, value) }
+  history.order.get(version - 1)?.value == value
+}
+
+// Whether an address's order lists its stores exactly, so that no value has two meanings.
+spec fn is_unambiguous(trace: Trace, address: Int) -> Bool {
+  some(history) = trace.histories.get(address) else return false
+  order = history.order
+  (every j in 0..order.size {
+    every i in 0..j { order[i].value != order[j].value }
+  })
+    and (every listed in order { is_stored(trace, address, listed.value) })
+    and not is_stored(trace, address, initial_of(history))
+    and every b in 0..trace.events.size {
+      every a in 0..b {
+        if is_store(trace, a, address) and is_store(trace, b, address) {
+          not order.is_empty() and trace.mentions[a].value != trace.mentions[b].value
+        }
+      }
+    }
+}
+
+// Whether an access has the version that its value is, if anybody wrote that.
+spec fn is_matched(trace: Trace, id: Int, version: Int) -> Bool {
+  some(event) = trace.events.get(id) else return false
+  some(mention) = trace.mentions.get(id) else return false
+  is_unwritten(trace, id) or is_version(trace, event.address, version, mention.value)
+}
+
+spec fn differ_in_versions(events: [Event], others: [Event]) -> Bool {
+  events.size == others.size and every id, event in events {
+    event.action == others[id].action
+      and event.core == others[id].core
+      and event.address == others[id].address
+  }
+}
+
+// Whether these are a trace's events with the versions that their values have in it.
+pub spec fn are_events_of(events: [Event], trace: Trace) -> Bool {
+  differ_in_versions(events, trace.events)
+    and (every address in 0..trace.histories.size { is_unambiguous(trace, address) })
+    and every id, event in events {
+      if event.action is :access(_) { is_matched(trace, id, event.version) }
+    }
+}
+
+// No load is ever matched with a store of another value, or kept from the store of its own.
+pub proof fn versions_follow_values(events: [Event], trace: Trace, a: Id, b: Id) {
+  require are_events_of(events, trace), a < events.size, b < events.size
+  require is_at(events[a], events[b].address), is_at(events[b], events[a].address)
+  require not is_unwritten(trace, a), not is_unwritten(trace, b)
+  claim (events[a].version == events[b].version)
+    == (trace.mentions[a].value == trace.mentions[b].value)
+}
 
 // Sets the version of each access, and returns the loads of values that nobody wrote, in order.
 // Fails unless each address's order lists its stores exactly, with no value that's ambiguous.
 pub fn assign(edit trace: Trace) -> List<Id> {
+  require trace.mentions.size == trace.events.size
+
+  // A trace that's incomplete or ambiguous is refused, and any other gets the right versions.
+  claim if succeeds { are_events_of(trace.events, old trace) }
+
+  // Each load of a value that nobody wrote is returned, and nothing else is.
+  claim if succeeds {
+    every id: Id { result.has(id) == is_unwritten(old trace, id) }
+  }
+
+  claim identical(trace, Trace { ..old trace, events: trace.events })
+
   by_address = ByAddress.new(trace.events, trace.histories.size)
   var versions = Versions {}, unwritten = List<Id>()
-  for address, history in trace.histories {
-    name = trace.addresses.spellings[address]
-    accesses = by_address.accesses(address)
-    versions.reset(history.initial?.value else 0)
-    for value in history.order { versions.add(value, name) }
-
-    // An address with one store needs no order. If it has a second, that one will be missed.
-    if history.order.is_empty()
-        and accesses.first_where(id => trace.events[id].kind() == :store) is some(id) {
-      versions.add(trace.mentions[id], name)
-    }
-
-    for at, id in accesses {
-      trace.events.prefetch(by_address.upcoming(address, at))
-      trace.mentions.prefetch(by_address.upcoming(address, at))
-      edit event = trace.events[id]
-      if event.kind() == :store {
-        event.version = versions.note_store(trace.mentions[id], name)
-      } else if versions.by_value.get(trace.mentions[id].value) is some(version) {
-        event.version = version
-      } else {
-        unwritten.push(id)
+  for address in 0..trace.histories.size {
+    invariant identical(trace, Trace { ..old trace, events: trace.events })
+    invariant differ_in_versions(trace.events, (old trace).events)
+    invariant every a in 0..address { is_unambiguous(old trace, a) }
+    invariant every id, event in trace.events {
+      if event.action is :access(_) and event.address < address {
+        is_matched(old trace, id, event.version)
       }
     }
 
-    for at, value in history.order {
-      if versions.stored_at[at + 1] is none {
-        fail Mistake {
-          line: value.line,
-          message: "the order of {name} lists {value}, but nothing stores it there",
-        }
-      }
+    invariant every id: Id {
+      unwritten.has(id) == (is_unwritten(old trace, id) and trace.events[id].address < address)
     }
+
+    assign_address(by_address, address, edit trace, edit versions, edit unwritten)
   }
 
   unwritten.sort()
   unwritten
 }
 
+fn assign_address(
+  by_address: ByAddress,
+  address: Size,
+  edit trace: Trace,
+  edit versions: Versions,
+  edit unwritten: List<Id>,
+) {
+  require trace.mentions.size == trace.events.size
+  proved require address < trace.histories.size
+    and by_address.groups(trace.events, trace.histories.size)
+  claim identical(trace, Trace { ..old trace, events: trace.events })
+  claim differ_in_versions(trace.events, (old trace).events)
+  claim if succeeds { is_unambiguous(old trace, address) }
+  claim if succeeds {
+    every id, event in trace.events {
+      if is_at(event, address) {
+        is_matched(old trace, id, event.version)
+      } else {
+        event == (old trace).events[id]
+      }
+    }
+  }
+
+  claim if succeeds {
+    every id: Id {
+      unwritten.has(id)
+        == ((old unwritten).has(id)
+          or (is_unwritten(old trace, id) and trace.events[id].address == address))
+    }
+  }
+
+  spec given = trace
+  accesses = by_address.accesses(address)
+  versions.list(accesses, address, trace)
+  (name, order) = (trace.addresses.spellings[address][..], trace.histories[address].order[..])
+  spec listed = versions.by_value
+  for at, id in accesses {
+    invariant identical(trace, Trace { ..given, events: trace.events })
+    invariant differ_in_versions(trace.events, given.events)
+    invariant identical(versions.by_value, listed)
+    invariant every i, event in trace.events { is_at(event, address) or event == given.events[i] }
+    invariant every i in 0..at {
+      accesses[i] < given.mentions.size
+        and if listed.get(given.mentions[accesses[i]].value) is some(version) {
+          trace.events[accesses[i]].version == version
+        }
+    }
+
+    invariant every i in 0..at {
+      if is_store(given, accesses[i], address) {
+        listed.get(given.mentions[accesses[i]].value) is some(version)
+          and version > 0
+          and versions.stores.get(version) == some(accesses[i])
+      }
+    }
+
+    invariant every version, store in versions.stores {
+      if store is some(i) {
+        is_store(given, i, address) and listed.get(given.mentions[i].value) == version
+      }
+    }
+
+    invariant every load: Id {
+      unwritten.has(load)
+        == ((old unwritten).has(load)
+          or (accesses[..at].has(load) and not listed.has(given.mentions[load].value)))
+    }
+
+    trace.events.prefetch(by_address.upcoming(address, at))
+    trace.mentions.prefetch(by_address.upcoming(address, at))
+    edit event = trace.events[id]
+    if event.action is :access(:store) {
+      event.version = versions.note_store(id, trace.mentions, name)
+    } else if versions.by_value.get(trace.mentions[id].value) is some(version) {
+      event.version = version
+    } else {
+      unwritten.push(id)
+    }
+  }
+
+  for at, value in order {
+    invariant every i in 0..at { is_stored(given, address, order[i].value) }
+
+    if versions.stores[at + 1] is none {
+      fail Mistake {
+        line: value.line,
+        message: "the order of {name} lists {value}, but nothing stores it there",
+      }
+    }
+  }
+}
+
 // The versions of one address.
 type Versions {
   by_value: Map<u64, u32> = Map(),
-  // For each version, the line of its store, once that's been seen.
-  stored_at: List<trace.Line?> = [],
+  stores: List<Id?> = [],  // For each version, its store, once that's been seen.
 }
 
-fn Versions.reset(edit self, initial: u64) {
+// Starts over with an address's initial contents and its order.
+fn Versions.list(edit self, accesses: [Id], address: Size, trace: Trace) {
+  proved require address < trace.histories.size and are_accesses(accesses, trace.events, address)
+  claim every store in @stores { store is none }
+  claim if succeeds {
+    every value, version in @by_value { is_version(trace, address, version, value) }
+  }
+
+  claim if succeeds { @by_value.get(initial_of(trace.histories[address])) == 0 }
+  claim if succeeds {
+    every at, listed in trace.histories[address].order { @by_value.get(listed.value) == at + 1 }
+  }
+
+  claim if succeeds and trace.histories[address].order.is_empty() {
+    every value, version in @by_value {
+      every other, same in @by_value { same != version or other == value }
+    }
+  }
+
   @by_value.clear()
-  @by_value[initial] = 0
-  @stored_at.clear()
-  @stored_at.push(none)
+  @stores.clear()
+  (history, name) = (trace.histories[address], trace.addresses.spellings[address][..])
+  @by_value[history.initial?.value else 0] = 0
+  @stores.push(none)
+  for at, value in history.order {
+    invariant @stores.size == at + 1 and every store in @stores { store is none }
+    invariant every known, version in @by_value {
+      version <= at and is_version(trace, address, version, known)
+    }
+
+    invariant @by_value.get(initial_of(history)) == 0
+    invariant every i in 0..at { @by_value.get(history.order[i].value) == i + 1 }
+
+    @add(value, name)
+  }
+
+  // An address with one store needs no order. If it has a second, that one will be missed.
+  if history.order.is_empty()
+      and accesses.first_where(id => trace.events[id].action is :access(:store)) is some(id) {
+    @add(trace.mentions[id], name)
+  }
 }
 
 fn Versions.add(edit self, value: Mention, name: Str) {
-  next = u32(@stored_at.size)
+  next = u32(@stores.size)
   version = @by_value.get_or_insert(value.value, next)
   if version == 0 { fail same_as_initial(value, name) }
   if version != next {
     fail Mistake { line: value.line, message: "the order of {name} lists {value} twice" }
   }
 
-  @stored_at.push(none)
+  @stores.push(none)
 }
 
 // Returns the store's version.
-fn Versions.note_store(edit self, value: Mention, name: Str) -> u32 {
+fn Versions.note_store(edit self, id: Id, mentions: [Mention], name: Str) -> u32 {
+  value = mentions[id]
   version = @by_value.get(value.value) else fail Mistake {
     line: value.line,
     message: "no order line places this store of {value} to {name}",
   }
 
   if version == 0 { fail same_as_initial(value, name) }
-  if @stored_at[version] is some(earlier) {
-    fail Mistake { line: value.line, message: "line {earlier} already stores {value} to {name}" }
+  if @stores[version] is some(earlier) {
+    fail Mistake {
+      line: value.line,
+      message: "line {mentions[earlier].line} already stores {value} to {name}",
+    }
   }
 
-  @stored_at[version] = value.line
+  @stores[version] = id
   version
 }
 
