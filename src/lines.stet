@@ -6,7 +6,7 @@
 import masks
 import cpu/simd512
 import ./hex { cell_bytes }
-import ./model { Pairs }
+import ./model { Kind, Pairs }
 import ./names { Names }
 import ./style { Style }
 
@@ -49,6 +49,19 @@ pub data Lines {
 }
 
 pub data Line { op: Op, core: u16 = 0, address: u64 = 0, value: u64 = 0 }
+
+pub fn Line.kind(self) -> Kind? {
+  match @op {
+    :load => :load
+    :store => :store
+    :drain | :fence | :init | :blank => none
+  }
+}
+
+// Whether it's a fence for this pair.
+pub fn Line.keeps(self, earlier: Kind, later: Kind) -> Bool {
+  @op is :fence and @value < 16 and Pairs.of_bits(u8(@value)).has(earlier, later)
+}
 
 pub fn Lines.size(self) -> Size { @ops.size }
 

@@ -114,3 +114,11 @@ test "what it doesn't take is left to trace.stet" {
   )
   expect Lines.scan(passage_of("{text}\n")) is none
 }
+
+test "only a fence's line keeps a pair, and only an access's has a kind" {
+  lines = samples.scanned("a fence store-load; a load 8 4; a store 8 4; order 8 4; init 9 4; #")
+  rows = List.filled_by(lines.size(), row => lines.row(Size(row)))
+  expect rows.map(line => line.kind()) == [none, :load, :store, none, none, none]
+  expect rows.filter(line => line.keeps(:store, :load)) == rows[..1]
+  expect not rows[0].keeps(:load, :store)
+}

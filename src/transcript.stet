@@ -1,0 +1,149 @@
+// What it means for a trace's lines to keep the promise. A replay never numbers addresses or
+// versions, so its claims are about these. Lines count from 0, and a value's version is the number
+// of its `order` line.
+import ./lines { Line }
+import ./model { Event, Kind, Model, explains, explains_pair }
+
+// The version of an address's initial contents.
+pub const initial = -1
+
+pub spec fn is_initial(lines: [Line], address: u64, value: u64) -> Bool {
+  (every line in lines {
+    if line.op is :init and line.address == address { line.value == value }
+  }) and (value == 0 or any line in lines { line.op is :init and line.address == address })
+}
+
+// Whether the trace says that an access's value is this version of its address.
+pub spec fn is_version(lines: [Line], access: Line, version: Int) -> Bool {
+  if version == initial {
+    return access.op is :load and is_initial(lines, access.address, access.value)
+  }
+
+  0 <= version < lines.size
+    and lines[version].op is :drain
+    and lines[version].address == access.address
+    and lines[version].value == access.value
+}
+
+// Each access has a version, and each `order` line is for just one store.
+pub spec fn are_versions(versions: [Int], lines: [Line]) -> Bool {
+  versions.size == lines.size
+    and (every a, line in lines {
+      if line.kind() is not none { is_version(lines, line, versions[a]) }
+    })
+    and (every version, line in lines {
+      if line.op is :drain {
+        any a, store in lines { store.op is :store and versions[a] == version }
+      }
+    })
+    and every b in 0..lines.size {
+      every a in 0..b {
+        if lines[a].op is :store and lines[b].op is :store { versions[a] != versions[b] }
+      }
+    }
+}
+
+pub spec fn is_fenced(lines: [Line], a: Int, b: Int, earlier: Kind, later: Kind) -> Bool {
+  require 0 <= a < lines.size, 0 <= b < lines.size
+
+  any between in a + 1..b {
+    lines[between].core == lines[a].core and lines[between].keeps(earlier, later)
+  }
+}
+
+// This is `explains_pair` of model.stet, as `agrees_with_model` shows.
+pub spec fn explains_lines(
+  time: [Int],
+  versions: [Int],
+  lines: [Line],
+  model: Model,
+  a: Int,
+  b: Int,
+) -> Bool {
+  require time.size == lines.size,
+    versions.size == lines.size,
+    0 <= a < lines.size,
+    0 <= b < lines.size
+
+  some(first_kind) = lines[a].kind() else return true
+  some(second_kind) = lines[b].kind() else return true
+  is_sooner = time[a] < time[b]
+  in_program_order = lines[a].core == lines[b].core and a < b
+  same_address = lines[a].address == lines[b].address
+  is_kept = model.keeps.has(first_kind, second_kind)
+    or (same_address and model.keeps_at_one_address(first_kind, second_kind))
+    or is_fenced(lines, a, b, first_kind, second_kind)
+
+  if a != b and time[a] == time[b] { return false }
+  if in_program_order and is_kept and not is_sooner { return false }
+  if not same_address or first_kind is :load { return true }
+  if second_kind is :store { return versions[a] >= versions[b] or is_sooner }
+  if is_sooner or in_program_order {
+    versions[a] <= versions[b]
+  } else {
+    versions[a] != versions[b]
+  }
+}
+
+pub spec fn is_explained(time: [Int], versions: [Int], lines: [Line], model: Model) -> Bool {
+  time.size == lines.size and are_versions(versions, lines) and every a in 0..lines.size {
+    every b in 0..lines.size { explains_lines(time, versions, lines, model, a, b) }
+  }
+}
+
+pub spec fn is_valid(lines: [Line], model: Model) -> Bool {
+  any time: [Int] {
+    any versions: [Int] { is_explained(time, versions, lines, model) }
+  }
+}
+
+// Whether there's an event for each line, however they number its addresses and versions. A line
+// that's neither an access nor a fence has a fence that keeps nothing.
+pub spec fn stand_for(events: [Event], versions: [Int], lines: [Line]) -> Bool {
+  events.size == lines.size
+    and versions.size == lines.size
+    and (every a, line in lines { stands_for(events[a], line) })
+    and every a in 0..lines.size {
+      every b in 0..lines.size {
+        if lines[a].kind() is not none and lines[b].kind() is not none {
+          (events[a].address == events[b].address) == (lines[a].address == lines[b].address)
+            and (lines[a].address != lines[b].address
+              or (events[a].version < events[b].version) == (versions[a] < versions[b]))
+        }
+      }
+    }
+}
+
+spec fn stands_for(event: Event, line: Line) -> Bool {
+  event.core == line.core and match event.action {
+    :access(kind) => line.kind() == kind
+    :fence(pairs) => line.kind() is none
+      and pairs.bits == if line.op is :fence { line.value } else { 0 }
+  }
+}
+
+// Lines keep the promise just if their events do, so there's only one promise.
+pub proof fn agrees_with_model(
+  time: [Int],
+  versions: [Int],
+  lines: [Line],
+  events: [Event],
+  model: Model,
+) {
+  require are_versions(versions, lines), stand_for(events, versions, lines), time.size == lines.size
+  claim is_explained(time, versions, lines, model) == explains(time, events, model)
+
+  prove every a in 0..lines.size {
+    every b in 0..lines.size {
+      explains_lines(time, versions, lines, model, a, b) == explains_pair(time, events, model, a, b)
+    }
+  }
+}
+
+// A trace that loads a value that nobody wrote isn't valid in any model.
+pub proof fn loads_were_written(lines: [Line], model: Model, load: Line) {
+  require is_valid(lines, model), lines.has(load), load.op is :load
+  claim is_initial(lines, load.address, load.value) or any store in lines {
+    store.op is :store and store.address == load.address and store.value == load.value
+  }
+}
