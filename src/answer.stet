@@ -6,6 +6,7 @@ import ./excerpt
 import ./input { BlockBytes, Input }
 import ./model { Model }
 import ./ordering
+import ./quoting
 import ./replay { Replay, Unsuited }
 import ./report { Report }
 import ./trace { Trace }
@@ -59,6 +60,14 @@ fn answer_stream(take reader: io.Reader, question: Question) -> Bool {
 
 // It prints nothing if it fails with Unsuited.
 fn by_replay(take replay: Replay, input: Input, question: Question) -> Bool {
+  // An excerpt's cycle is only printed once the whole trace's own lines have borne it out.
+  claim before print_report(shown, _) {
+    shown.finding is :judged(:broken(cycle))
+      and last quoting.holds_in_whole(checked, _, _, _, promise) returned true
+      and checked == cycle
+      and promise == question.model
+  }
+
   // Starting the cores would take longer than graphing so little.
   if input.size < input.block_bytes / 16 { fail Unsuited {} }
 
@@ -66,7 +75,13 @@ fn by_replay(take replay: Replay, input: Input, question: Question) -> Bool {
   if not question.is_quiet and not replayed.has_one_style { fail Unsuited {} }
   if not replayed.doubts.is_empty() {
     found = Report.of_excerpt(excerpt.around_doubts(input, replayed), question.model)
-    if not found.is_valid() { return print_report(found, question) }
+    if found.finding is :judged(:broken(edges)) {
+      if not quoting.holds_in_whole(edges, found.trace, input, replayed, question.model) {
+        panic("the excerpt's cycle doesn't hold in the whole trace")
+      }
+
+      return print_report(found, question)
+    }
   }
 
   if not question.is_quiet and not replayed.doubts.is_empty() { fail Unsuited {} }

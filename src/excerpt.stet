@@ -8,7 +8,7 @@ import cores
 import ./buffers { Drains }
 import ./input { Input }
 import ./lines { Lines, Passage }
-import ./replay { Mark, Place, Replayed, Unsuited }
+import ./replay { Place, Replayed, Unsuited, block_of }
 import ./trace { Trace }
 
 // Lines that have all of the accesses that take effect from the line `first` until `to`.
@@ -64,10 +64,6 @@ fn find_windows(input: Input, replayed: Replayed) -> List<Window> {
     first: doubt.first,
     to: by_line[doubt.last].on,
   })
-}
-
-fn block_of(line: Size, marks: [Mark]) -> Int {
-  marks.partition_point(mark => mark.start.line <= line) - 1
 }
 
 data Region { from: Place, to: Size, lines: List<Size> }

@@ -41,10 +41,14 @@ pub data Mark {
   settled: Size,  // An offset by which all of those stores have drained.
 }
 
+pub fn block_of(line: Size, marks: [Mark]) -> Size {
+  Size(marks.partition_point(mark => mark.start.line <= line) - 1)
+}
+
 // Lines, including both ends, between which the replay's order may be wrong.
 pub data Doubt { first: Size, last: Size }
 
-// A value that was loaded or written.
+// A value that was loaded.
 data Sighting { line: Size, address: u64, value: u64 }
 
 // A store that's buffered, or a later fence of its core.
@@ -227,6 +231,7 @@ pub data Replayed {
   has_one_style: Bool,  // Each address is always spelled as it was at first.
   marks: List<Mark>,
   checksums: List<u64>,
+  writes: List<Writes>,  // For each block. They're dropped if there are no doubts.
 }
 
 // Replays the rest of the trace, and checks that each value is written just once.
@@ -237,43 +242,58 @@ pub fn Replay.finish(take self, input: Input) -> Replayed {
 
   wanted = whole.misreads.map(load => writes.print_of(load.address, load.value))
   suspects = writes.suspects(whole.writes, wanted)
-  (marks, checksums) = (whole.marks[..], whole.checksums[..])
-  found = cores.map(suspects.blocks, number => {
-    (start, end) = (marks[number].start, marks[number + 1].start)
-    writes_among(input.read_again(start.offset, end.offset, checksums), start, suspects.prints)
-  })
-
-  var written_at = Map<(u64, u64), Size>()
-  for write in found.flatten() {
-    if written_at.has((write.address, write.value)) { fail Unsuited {} }
-    written_at[(write.address, write.value)] = write.line
-  }
-
-  // A load that's out of turn is in doubt from the write that it returned, or until that.
-  var doubts = take whole.doubts
-  for load in whole.misreads {
-    line = written_at.get((load.address, load.value)) else fail Unsuited {}
-    doubts.push(Doubt { first: min(line, load.line), last: max(line, load.line) })
-  }
-
-  doubts.sort_by_int(doubt => doubt.first)
-  Replayed {
+  var replayed = Replayed {
     access_count: whole.access_count,
-    doubts,
+    doubts: take whole.doubts,
     has_one_style: whole.style.is_uniform(),
     marks: take whole.marks,
     checksums: take whole.checksums,
+    writes: take whole.writes,
   }
+
+  // An `init` counts as being at the start of the trace.
+  var written_at = Map<(u64, u64), Size>()
+  for write in replayed.writes_among(suspects.blocks, suspects.prints, input) {
+    if written_at.has((write.address, write.value)) { fail Unsuited {} }
+    written_at[(write.address, write.value)] = write.order_line else 0
+  }
+
+  // A load that's out of turn is in doubt from the write that it returned, or until that.
+  for load in whole.misreads {
+    line = written_at.get((load.address, load.value)) else fail Unsuited {}
+    replayed.doubts.push(Doubt { first: min(line, load.line), last: max(line, load.line) })
+  }
+
+  replayed.doubts.sort_by_int(doubt => doubt.first)
+  if replayed.doubts.is_empty() { replayed.writes = [] }
+  replayed
 }
 
-// An `init` counts as being at the start of the trace.
-fn writes_among(passage: lines.Passage, start: Place, prints: Set<Print>) -> List<Sighting> {
-  lines = Lines.scan_again(passage)
-  (lines.rows_of(:drain) + lines.rows_of(:init))
-    .filter(row => prints.has(writes.print_of(lines.addresses[row], lines.values[row])))
-    .map(row => Sighting {
-      line: if lines.ops[row] is :init { 0 } else { start.line + row },
-      address: lines.addresses[row],
-      value: lines.values[row],
-    })
+pub fn Replayed.scan_block(self, number: Size, input: Input) -> Lines {
+  (start, end) = (@marks[number].start, @marks[number + 1].start)
+  Lines.scan_again(input.read_again(start.offset, end.offset, @checksums))
+}
+
+// What an `order` line says, or else an `init`.
+pub data Write { address: u64, value: u64, order_line: Size? }
+
+// Reads some blocks again for their writes that have any of these prints.
+pub fn Replayed.writes_among(
+  self,
+  blocks: [Size],
+  prints: Set<Print>,
+  input: Input,
+) -> List<Write> {
+  found = cores.map(blocks, number => {
+    lines = @scan_block(number, input)
+    (lines.rows_of(:drain) + lines.rows_of(:init))
+      .filter(row => prints.has(writes.print_of(lines.addresses[row], lines.values[row])))
+      .map(row => Write {
+        address: lines.addresses[row],
+        value: lines.values[row],
+        order_line: if lines.ops[row] is :drain { @marks[number].start.line + row } else { none },
+      })
+  })
+
+  found.flatten()
 }

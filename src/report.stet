@@ -8,7 +8,7 @@ import ./trace { Trace }
 import ./versions
 
 pub type Finding = judged(judge.Verdict) | unwritten(List<Id>)
-pub type Report { trace: Trace, finding: Finding }
+pub type Report { pub readonly trace: Trace, pub readonly finding: Finding }
 
 // A load of a value that nobody wrote has no place in the graph, and is an error in every model.
 pub fn Report.new(take trace: Trace, model: Model) -> Report {

@@ -35,6 +35,18 @@ pub fn Writes.of(fingerprints: [u64]) -> Writes {
 
 fn Writes.bucket(self, bucket: Size) -> [u32] { @tags[@starts[bucket]..@starts[bucket + 1]] }
 
+// Returns, in order, the blocks that have any of these prints.
+pub fn blocks_with(blocks: [Writes], prints: Set<Print>) -> List<Size> {
+  buckets = Set.of(prints.map(print => Size(print >> 32)))
+  List
+    .filled_by(blocks.size, number => Size(number))
+    .filter(
+      number => buckets.any(
+        bucket => blocks[number].bucket(bucket).any(tag => prints.has(Print((bucket << 32) + tag)))
+      )
+    )
+}
+
 pub data Suspects {
   prints: Set<Print> = Set(),
   blocks: List<Size> = [],  // In order, those that have any of the prints.

@@ -15,6 +15,8 @@ test "the suspects are the values that are repeated or wanted, and their blocks"
   expect found.prints == Set.of(expected.map(value => print_of(8, value)))
   expect found.blocks
     == List.filled_by(blocks.size, i => i).filter(i => blocks[i].any(value => expected.has(value)))
+  expect blocks_with(blocks.map(values => writes_of(values.map(value => Int(value)))), found.prints)
+    == found.blocks
 }
 
 test "one repeat is found among many values" {
