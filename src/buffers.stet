@@ -3,8 +3,9 @@
 import masks
 import cpu/simd
 import cpu/simd512
-import ./lines { Lines, each_row }
+import ./lines { Line, Lines, rows_in }
 import ./model { Model, Pairs }
+import ./suggested { is_paired, is_paired_at }
 
 pub type Row = u32
 
@@ -31,8 +32,28 @@ pub data Drains {
 
 const slot_bits = 12
 
+// Whether the stores before one row have their times, and the drains before another.
+spec fn is_paired_before(
+  lines: [Line],
+  times: [Row],
+  stores_end: Int,
+  drains_end: Int,
+  has_all_stores: Bool,
+) -> Bool {
+  times.size == lines.size and every row, line in lines {
+    if (line.op is :store and row >= stores_end) or (line.op is :drain and row >= drains_end) {
+      times[row] == row
+    } else {
+      is_paired_at(lines, times, row)
+        and not (has_all_stores and line.op is :drain and times[row] == row)
+    }
+  }
+}
+
 pub simd fn Drains.new(lines: Lines) -> Drains {
   require lines.size() < pending
+  claim is_paired(lines.all(), result.times)
+  claim if result.unmatched.is_empty() { suggested.drains_have_stores(lines.all(), result.times) }
 
   size = lines.size()
   (addresses, values) = (lines.addresses[..size], lines.values[..size])
@@ -42,13 +63,30 @@ pub simd fn Drains.new(lines: Lines) -> Drains {
   // A hash table of the stores so far, with a chain for each slot. The newest comes first, and a
   // drain's store is usually a recent one, so the table can be small.
   var newest = [no_link; 1 << slot_bits], older = List.filled(size, no_link)
+  spec all = lines.all()
   for first in 0..size by 64 {
-    each_row(lines.mask(first, :store), first, row => {
+    invariant is_paired_before(all, times, first, first, unmatched.is_empty())
+
+    for row in rows_in(lines.mask(first, :store), first) {
+      invariant _rest.first == first
+      invariant every r in first..first + 64 {
+        _rest.has_left(r) == (r >= _rest.position() and lines.ops.get(r) == :store)
+      }
+
+      invariant is_paired_before(all, times, _rest.position(), first, unmatched.is_empty())
+
       edit link = newest[fingerprint(addresses[row], values[row]) >> (64 - slot_bits)]
       (older[row], link, times[row]) = (link, Row(row + 1), pending)
-    })
+    }
 
-    each_row(lines.mask(first, :drain), first, row => {
+    for row in rows_in(lines.mask(first, :drain), first) {
+      invariant _rest.first == first
+      invariant every r in first..first + 64 {
+        _rest.has_left(r) == (r >= _rest.position() and lines.ops.get(r) == :drain)
+      }
+
+      invariant is_paired_before(all, times, first + 64, _rest.position(), unmatched.is_empty())
+
       (address, value) = (addresses[row], values[row])
       hash = fingerprint(address, value)
       fingerprints[drain_count] = hash
@@ -63,7 +101,7 @@ pub simd fn Drains.new(lines: Lines) -> Drains {
       } else {
         unmatched.push(Row(row))
       }
-    })
+    }
   }
 
   pending_count = Size(lines.count(:store) - (drain_count - unmatched.size))
@@ -137,7 +175,7 @@ pub simd fn check(lines: Lines, times: [Row], core_count: Size, model: Model) ->
   var bins = Bins {}, older = List.filled(size, Older {})
   (keeps_stores, keeps_loads) = (model.keeps.has(:store, :store), model.keeps.has(:store, :load))
   for first in 0..size by 64 {
-    each_row(lines.mask(first, :store) | lines.mask(first, :fence), first, row => {
+    for row in rows_in(lines.mask(first, :store) | lines.mask(first, :fence), first) {
       (core, time) = (cores[row], times[row])
       edit state = states[core]
 
@@ -146,7 +184,7 @@ pub simd fn check(lines: Lines, times: [Row], core_count: Size, model: Model) ->
         pairs = Pairs.of_bits(u8(lines.values[row]))
         if pairs.has(:store, :store) { state.next_store = state.drained }
         if pairs.has(:store, :load) { findings.check_wait(lines, row, edit state) }
-        return
+        continue
       }
 
       bin = bin_of(core, addresses[row])
@@ -162,7 +200,7 @@ pub simd fn check(lines: Lines, times: [Row], core_count: Size, model: Model) ->
       (bins.newest[bin], bins.until[bin]) = (Row(row), max(bins.until[bin], time))
       state.drained = max(state.drained, time)
       if keeps_loads { findings.check_wait(lines, row, edit state) }
-    })
+    }
 
     // These stores are in the bins now, so the loads that may have one can be found all at once.
     var near = u64.max_value()
@@ -177,16 +215,16 @@ pub simd fn check(lines: Lines, times: [Row], core_count: Size, model: Model) ->
       near = masks.bitmask_x64(k => until[k] > start)
     }
 
-    each_row(near & lines.mask(first, :load), first, row => {
+    for row in rows_in(near & lines.mask(first, :load), first) {
       bin = bin_of(cores[row], addresses[row])
       newest = Older { store: bins.newest[bin], until: bins.until[bin] }
-      store = own_store(lines, times, older, row, newest) else return
+      store = own_store(lines, times, older, row, newest) else continue
       if model.forwards and lines.values[store] == lines.values[row] {
         findings.forwards.push(Forward { load: Row(row), store })
       } else {
         findings.doubts.push(Row(row))
       }
-    })
+    }
   }
 
   findings

@@ -77,6 +77,24 @@ pub fn Lines.row(self, row: Size) -> Line {
   Line { op: @ops[row], core: @cores[row], address: @addresses[row], value: @values[row] }
 }
 
+// Its rows, for claims.
+pub spec fn Lines.all(self) -> [Line] {
+  claim result.size == @ops.size
+  claim every row, line in result {
+    line.op == @ops[row]
+      and line.core == (@cores.get(row) else 0)
+      and line.address == (@addresses.get(row) else 0)
+      and line.value == (@values.get(row) else 0)
+  }
+
+  range_list(0, @ops.size).map(row => Line {
+    op: @ops[row],
+    core: @cores.get(row) else 0,
+    address: @addresses.get(row) else 0,
+    value: @values.get(row) else 0,
+  })
+}
+
 // It has the names of all of the cores.
 pub fn Lines.first_rows(self, count: Size) -> Lines {
   Lines {
@@ -99,6 +117,8 @@ pub simd fn Lines.count(self, op: Op) -> Size {
 // Has a bit for each of the 64 rows from `first` that has this op. Going through a mask's bits
 // takes one branch that's hard to predict, where testing each row would take dozens.
 pub inline fn Lines.mask(self, first: Size, op: Op) -> u64 {
+  claim every k in 0..64 { has_bit(result, k) == (@ops.get(first + k) == op) }
+
   if first + 64 > @size() { return last_mask(@ops[first..], op) }
   ops = @ops[first..first + 64]
   masks.bitmask_x64(k => ops[k] == op)
@@ -106,18 +126,76 @@ pub inline fn Lines.mask(self, first: Size, op: Op) -> u64 {
 
 fn last_mask(ops: [Op], op: Op) -> u64 { masks.bitmask_x64(k => ops.get(k) == op) }
 
-pub inline fn each_row(mask: u64, first: Size, visit: fn(Size)) {
-  var left = mask
-  while left != 0 {
-    visit(first + masks.first_set_bit(left))
-    left = masks.clear_first_set_bit(left)
+// The rows that have bits in a mask, in order.
+pub data Rows { first: Size, left: u64 }
+
+pub spec fn Rows.has_left(self, row: Int) -> Bool {
+  @first <= row < @first + 64 and has_bit(@left, row - @first)
+}
+
+// The next row, or else the end of the 64.
+pub spec fn Rows.position(self) -> Int {
+  claim @first <= result <= @first + 64
+  claim result == @first + 64 or @has_left(result)
+  claim every row in @first..result { not @has_left(row) }
+
+  @first + masks.first_set_bit(@left)
+}
+
+pub Rows is Iterator {
+  inline fn next(edit self) -> Size? {
+    claim @first == old @first
+    claim if result is some(row) {
+      row == (old self).position() < @position()
+    } else {
+      self == old self and @position() == @first + 64
+    }
+
+    claim every row in @first..@first + 64 {
+      @has_left(row) == ((old self).has_left(row) and result != row)
+    }
+
+    if @left == 0 { return none }
+    row = @first + masks.first_set_bit(@left)
+    @left = masks.clear_first_set_bit(@left)
+    row
   }
 }
 
+pub inline fn rows_in(mask: u64, first: Size) -> Rows { Rows { first, left: mask } }
+
 pub simd fn Lines.rows_of(self, op: Op) -> List<u32> {
+  claim every row in result { @ops.get(row) == op }
+  claim every row, other in @ops {
+    if other == op {
+      any found in result { found == row }
+    }
+  }
+
   var rows = List<u32>()
   for first in 0..@size() by 64 {
-    each_row(@mask(first, op), first, row => rows.push(u32(row)))
+    invariant every row in rows { @ops.get(row) == op }
+    invariant every row, other in @ops {
+      if row < first and other == op {
+        any found in rows { found == row }
+      }
+    }
+
+    for row in rows_in(@mask(first, op), first) {
+      invariant _rest.first == first
+      invariant every r in first..first + 64 {
+        _rest.has_left(r) == (r >= _rest.position() and @ops.get(r) == op)
+      }
+
+      invariant every r in rows { @ops.get(r) == op }
+      invariant every r, other in @ops {
+        if r < _rest.position() and other == op {
+          any found in rows { found == r }
+        }
+      }
+
+      rows.push(u32(row))
+    }
   }
 
   rows

@@ -1,7 +1,7 @@
 // Replays what memory holds, as drained stores change it. Only one core can do that at a time, so
 // all that can be worked out beforehand is in a block's `Traffic`.
 import ./buffers { Forward, Row }
-import ./lines { Lines, each_row }
+import ./lines { Lines, rows_in }
 
 // An address and a value. The key's top bits are its hash.
 data Cell { key: u64 = 0, value: u64 = 0 }
@@ -40,11 +40,11 @@ pub simd fn Traffic.of(lines: Lines, forwards: [Forward]) -> Traffic? {
       forwarded += 1
     }
 
-    each_row(wanted, first, row => {
+    for row in rows_in(wanted, first) {
       accesses[at] = Cell { key: key_of(addresses[row]), value: values[row] }
       loads[at] = if ops[row] is :load { u32(row + 1) } else { 0 }
       at += 1
-    })
+    }
   }
 
   initial =

@@ -4,7 +4,7 @@
 // A store's turn is at its own line, and not at its drain. So it may need the later loads of the
 // value that it overwrites, and the store of that value, and those need what comes before them.
 import ./buffers { Drains, Row }
-import ./lines { Lines, each_row }
+import ./lines { Lines, rows_in }
 import ./model { Kind, Model, Pairs }
 
 // A load and a store. Row 0 is a blank line, which stands for a missing one.
@@ -127,10 +127,10 @@ const prefix_taken: u8 = 4  // It and its core's earlier accesses of its kind ar
 simd fn first_states(lines: Lines, times: [Row], links: [Links]) -> List<u8> {
   var states = lines.ops.map(op => if op is :load | :store { 0 } else { taken })
   for first in 0..lines.size() by 64 {
-    each_row(lines.mask(first, :store), first, row => {
+    for row in rows_in(lines.mask(first, :store), first) {
       [reader, writer] = links[row].in_memory
       states[row] = if max(reader, times[writer]) > row { looks_ahead } else { 0 }
-    })
+    }
   }
 
   states
