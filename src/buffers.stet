@@ -3,9 +3,9 @@
 import masks
 import cpu/simd
 import cpu/simd512
-import ./lines { Line, Lines, rows_in }
+import ./lines { Line, Lines, Op, rows_in }
 import ./model { Model, Pairs }
-import ./suggested { is_paired, is_paired_at }
+import ./suggested { is_orderly_at, is_paired, is_paired_at, overtakes_own }
 
 pub type Row = u32
 
@@ -163,9 +163,93 @@ type Bins {
 // What a bin held before a store was added.
 data Older { store: Row = 0, until: Row = 0 }
 
+// Whether a link leads to the newest store of a bin before a row, and has a time for all of them.
+spec fn heads(link: Older, bin: Int, end: Int, lines: [Line], times: [Row]) -> Bool {
+  require times.size == lines.size
+
+  (link.until == 0 or (link.store < end and is_in_bin(lines, link.store, bin)))
+    and every store in 0..end {
+      if is_in_bin(lines, store, bin) { store <= link.store and times[store] <= link.until }
+    }
+}
+
+spec fn is_in_bin(lines: [Line], row: Int, bin: Int) -> Bool {
+  0 <= row < lines.size
+    and lines[row].op is :store
+    and bin_of(lines[row].core, lines[row].address) == bin
+}
+
+spec fn are_chained(older: [Older], end: Int, lines: [Line], times: [Row]) -> Bool {
+  older.size == lines.size == times.size and every row, line in lines {
+    if row < end and line.op is :store {
+      heads(older[row], bin_of(line.core, line.address), row, lines, times)
+    }
+  }
+}
+
+spec fn Bins.have(self, end: Int, lines: [Line], times: [Row]) -> Bool {
+  times.size == lines.size and every bin in 0..1 << bin_bits {
+    heads(Older { store: @newest[bin], until: @until[bin] }, bin, end, lines, times)
+  }
+}
+
+// Whether the cores' states have the times of the stores and fences before a row.
+spec fn are_up_to(states: [Core], end: Int, lines: [Line], times: [Row]) -> Bool {
+  times.size == lines.size
+    and (every store, line in lines {
+      if store < end and line.op is :store {
+        line.core < states.size and times[store] <= states[line.core].drained
+      }
+    })
+    and every fence, line in lines {
+      every store in 0..fence {
+        if fence < end
+            and line.keeps(:store, :store)
+            and lines[store].op is :store
+            and lines[store].core == line.core {
+          line.core < states.size and times[store] <= states[line.core].next_store
+        }
+      }
+    }
+}
+
+// Whether each load that a row before `end` holds back has waited for the stores up to that row.
+spec fn loads_wait(states: [Core], end: Int, lines: [Line], times: [Row], model: Model) -> Bool {
+  times.size == lines.size
+    and (every load, line in lines {
+      if load >= end and line.op is :load and line.core < states.size {
+        load >= states[line.core].searched
+      }
+    })
+    and every load, line in lines {
+      every store in 0..load {
+        if store < end and line.op is :load and suggested.overtakes(lines, times, load, store) {
+          not model.keeps.has(:store, :load) and every fence in store + 1..min(load, end) {
+            lines[fence].core != line.core or not lines[fence].keeps(:store, :load)
+          }
+        }
+      }
+    }
+}
+
+spec fn are_orderly(op: Op, end: Int, lines: [Line], times: [Row], model: Model) -> Bool {
+  every row, line in lines {
+    if row < end and line.op == op { is_orderly_at(lines, times, model, row) }
+  }
+}
+
+pub spec fn are_forwarded(forwards: [Forward], lines: [Line], times: [Row]) -> Bool {
+  every forward in forwards {
+    suggested.is_forwarded_from(lines, times, forward.load, forward.store)
+  }
+}
+
 // Only a store can be overtaken, since a load takes effect before all the lines after it.
 pub simd fn check(lines: Lines, times: [Row], core_count: Size, model: Model) -> Findings {
   require times.size < pending
+  proved require is_paired(lines.all(), times)
+  claim if result.doubts.is_empty() { suggested.is_orderly(lines.all(), times, model) }
+  claim are_forwarded(result.forwards, lines.all(), times)
 
   simd512.enable()
   simd.enable_gathers()
@@ -174,8 +258,35 @@ pub simd fn check(lines: Lines, times: [Row], core_count: Size, model: Model) ->
   var findings = Findings {}, states = List.filled(core_count + 1, Core {})
   var bins = Bins {}, older = List.filled(size, Older {})
   (keeps_stores, keeps_loads) = (model.keeps.has(:store, :store), model.keeps.has(:store, :load))
+  spec all = lines.all()
   for first in 0..size by 64 {
+    invariant bins.have(first, all, times) and are_chained(older, first, all, times)
+    invariant are_up_to(states, first, all, times)
+    invariant are_forwarded(findings.forwards, all, times)
+    invariant if findings.doubts.is_empty() { loads_wait(states, first, all, times, model) }
+    invariant if findings.doubts.is_empty() { are_orderly(:store, first, all, times, model) }
+    invariant if findings.doubts.is_empty() { are_orderly(:load, first, all, times, model) }
+
     for row in rows_in(lines.mask(first, :store) | lines.mask(first, :fence), first) {
+      invariant _rest.first == first
+      invariant every r in first..first + 64 {
+        _rest.has_left(r) == (r >= _rest.position() and lines.ops.get(r) is some(:store | :fence))
+      }
+
+      invariant bins.have(_rest.position(), all, times)
+      invariant are_chained(older, _rest.position(), all, times)
+      invariant are_up_to(states, _rest.position(), all, times)
+      invariant are_forwarded(findings.forwards, all, times)
+      invariant if findings.doubts.is_empty() {
+        loads_wait(states, _rest.position(), all, times, model)
+      }
+
+      invariant if findings.doubts.is_empty() {
+        are_orderly(:store, _rest.position(), all, times, model)
+      }
+
+      invariant if findings.doubts.is_empty() { are_orderly(:load, first, all, times, model) }
+
       (core, time) = (cores[row], times[row])
       edit state = states[core]
 
@@ -215,7 +326,26 @@ pub simd fn check(lines: Lines, times: [Row], core_count: Size, model: Model) ->
       near = masks.bitmask_x64(k => until[k] > start)
     }
 
+    prove every k in 0..64 {
+      if first + k < size and not has_bit(near, k) {
+        bins.until[bin_of(cores[first + k], addresses[first + k])] <= first
+      }
+    }
+
     for row in rows_in(near & lines.mask(first, :load), first) {
+      invariant _rest.first == first
+      invariant every r in first..first + 64 {
+        _rest.has_left(r)
+          == (r >= _rest.position() and lines.ops.get(r) == :load and has_bit(near, r - first))
+      }
+
+      invariant are_forwarded(findings.forwards, all, times)
+      invariant if findings.doubts.is_empty() { loads_wait(states, first + 64, all, times, model) }
+      invariant if findings.doubts.is_empty() { are_orderly(:store, first + 64, all, times, model) }
+      invariant if findings.doubts.is_empty() {
+        are_orderly(:load, _rest.position(), all, times, model)
+      }
+
       bin = bin_of(cores[row], addresses[row])
       newest = Older { store: bins.newest[bin], until: bins.until[bin] }
       store = own_store(lines, times, older, row, newest) else continue
@@ -232,9 +362,28 @@ pub simd fn check(lines: Lines, times: [Row], core_count: Size, model: Model) ->
 
 // The core's loads after this row have to wait for all of its stores so far.
 fn Findings.check_wait(edit self, lines: Lines, row: Size, edit state: Core) {
+  proved require row < lines.size()
+  claim identical(@forwards, old @forwards)
+  claim state == Core { ..old state, searched: state.searched } and state.searched <= state.drained
+  claim if @doubts.is_empty() {
+    (old @doubts).is_empty() and every load, line in lines.all() {
+      if row < load < state.drained and line.op is :load and line.core == lines.all()[row].core {
+        load < (old state).searched
+      }
+    }
+  }
+
   end = min(Int(state.drained), lines.size())
   var at = max(row + 1, state.searched)
   while at < end {
+    invariant if @doubts.is_empty() {
+      (old @doubts).is_empty() and every load, line in lines.all() {
+        if row < load < min(at, end) and line.op is :load and line.core == lines.all()[row].core {
+          load < state.searched
+        }
+      }
+    }
+
     at += lines.cores[at..end].find_unit_or_end(lines.cores[row])
     if at < end and lines.ops[at] is :load { @doubts.push(Row(at)) }
     at += 1
@@ -246,8 +395,43 @@ fn Findings.check_wait(edit self, lines: Lines, row: Size, edit state: Core) {
 // Returns the newest earlier store of an access's core and address that's still buffered when the
 // access takes effect.
 fn own_store(lines: Lines, times: [Row], older: [Older], row: Size, newest: Older) -> Row? {
+  proved require times.size == lines.size() and lines.ops.get(row) is some(:load | :store)
+  proved require any end: Int {
+    end >= row
+      and are_chained(older, end, lines.all(), times)
+      and heads(
+        newest,
+        bin_of(lines.all()[row].core, lines.all()[row].address),
+        end,
+        lines.all(),
+        times,
+      )
+  }
+
+  claim if result is some(store) { overtakes_own(lines.all(), times, row, store) }
+  claim every store in 0..row {
+    if overtakes_own(lines.all(), times, row, store) { result is some(found) and store <= found }
+  }
+
   var link = newest
   while link.until > times[row] {
+    invariant any end: Int {
+      are_chained(older, end, lines.all(), times)
+        and (link.until == 0
+          or (link.store < end
+            and is_in_bin(
+              lines.all(),
+              link.store,
+              bin_of(lines.all()[row].core, lines.all()[row].address),
+            )))
+    }
+
+    invariant every store in 0..row {
+      if overtakes_own(lines.all(), times, row, store) {
+        store <= link.store and times[store] <= link.until
+      }
+    }
+
     store = link.store
     if store < row
         and times[store] > times[row]

@@ -13,6 +13,7 @@ import ./memory { Memory, Traffic }
 import ./model { Model }
 import ./names { Names }
 import ./style { Style }
+import ./suggested
 import ./trace
 import ./writes { Print, Writes }
 
@@ -203,6 +204,8 @@ fn join(earlier: [Outstanding], lines: Lines, core_numbers: [u16]) -> Lines {
 
 // The findings' rows leave out the earlier lines.
 fn Replay.check_joined(self, joined: Lines, drains: Drains, earlier: Size) -> Findings {
+  proved require suggested.is_paired(joined.all(), drains.times)
+
   if not drains.unmatched.is_empty() or @outstanding.size > max_outstanding { fail Unsuited {} }
   var findings = buffers.check(joined, drains.times, @cores.spellings.size, @model)
   for edit row in findings.doubts { row = Row(row - earlier) }
