@@ -1,14 +1,15 @@
 // Replays what memory holds, as drained stores change it. Only one core can do that at a time, so
 // all that can be worked out beforehand is in a block's `Traffic`.
 import ./buffers { Forward, Row }
-import ./lines { Lines, rows_in }
+import ./cells { Cell, Table, has_key, is_table, value_of }
+import ./lines { Line, Lines, rows_in }
 
-// An address and a value. The key's top bits are its hash.
-data Cell { key: u64 = 0, value: u64 = 0 }
+const to_key: u64 = 0x9e37_79b9_7f4a_7c15
+const from_key: u64 = 0xf1de_83e1_9937_733d
 
-inline fn key_of(address: u64) -> u64 { (address ^ keyless) *% 0x9e37_79b9_7f4a_7c15 }
+inline fn key_of(address: u64) -> u64 { (address ^ keyless) *% to_key }
 
-fn address_of(key: u64) -> u64 { (key *% 0xf1de_83e1_9937_733d) ^ keyless }
+fn address_of(key: u64) -> u64 { (key *% from_key) ^ keyless }
 
 // This address's key would be 0, which marks a vacant cell.
 const keyless: u64 = 0xa5c3_0000_0000_0000
@@ -16,15 +17,92 @@ const keyless: u64 = 0xa5c3_0000_0000_0000
 // How far ahead a cell is prefetched.
 const lookahead = 48
 
+// The two factors' product is 1 more than a multiple of 2^64.
+proof fn product_is_undone(n: u64) {
+  claim (n *% to_key) *% from_key == n
+
+  word = 1 << 64
+  carried = n * to_key / word
+  prove n *% to_key == n * to_key - carried * word
+  wraps_to(n *% to_key, n, n * (to_key * from_key / word) - carried * from_key)
+}
+
+proof fn wraps_to(key: u64, n: u64, words: Int) {
+  require key * from_key == n + words * (1 << 64)
+  claim key *% from_key == n
+}
+
+proof fn keys_differ(a: u64, b: u64) {
+  claim (key_of(a) == key_of(b)) == (a == b)
+
+  product_is_undone(a ^ keyless)
+  product_is_undone(b ^ keyless)
+  prove if a ^ keyless == b ^ keyless { a == b } by bits
+}
+
 pub type Traffic {
   initial: List<Cell>,
   accesses: List<Cell>,  // The drains and the loads that weren't forwarded, and `lookahead` more.
-  loads: List<u32>,      // For each of those, a load's row plus 1, or 0 for a drain.
+  loads: List<u32>,  // For each of those, a load's row plus 1, or 0 for a drain.
+  rows: ProofOnly<List<Size>>,  // The row of each.
+  pub readonly lines: ProofOnly<List<Line>>,
+  pub readonly forwards: ProofOnly<List<Forward>>,
+}
+  claim @rows.size == @loads.size <= @accesses.size
+  claim are_listed(@rows, @accesses, @loads, @lines, @forwards, @lines.size)
+  claim every cell in @initial {
+    any line in @lines { line.op is :init and is_cell_of(cell, line) }
+  }
+  claim every line in @lines {
+    if line.op is :init {
+      any cell in @initial { is_cell_of(cell, line) }
+    }
+  }
+
+spec fn is_cell_of(cell: Cell, line: Line) -> Bool {
+  cell.key != 0 and cell.key == key_of(line.address) and cell.value == line.value
+}
+
+pub spec fn is_skipped(forwards: [Forward], row: Int) -> Bool {
+  any forward in forwards { forward.load == row }
+}
+
+// Whether these are the drains and loads before a row, apart from forwarded loads, in order.
+spec fn are_listed(
+  rows: [Size],
+  accesses: [Cell],
+  loads: [u32],
+  lines: [Line],
+  forwards: [Forward],
+  end: Int,
+) -> Bool {
+  rows.size <= accesses.size
+    and rows.size <= loads.size
+    and (every at, row in rows {
+      row < min(end, lines.size)
+        and is_cell_of(accesses[at], lines[row])
+        and if lines[row].op is :load {
+          loads[at] == row + 1
+        } else {
+          lines[row].op is :drain and loads[at] == 0
+        }
+    })
+    and (every b in 0..rows.size {
+      every a in 0..b { rows[a] < rows[b] }
+    })
+    and every row, line in lines {
+      if row < end and line.op is :load | :drain {
+        is_skipped(forwards, row) or any listed in rows { listed == row }
+      }
+    }
 }
 
 // Returns none if there's an address that has no key. The forwarded loads have to be in order.
 pub simd fn Traffic.of(lines: Lines, forwards: [Forward]) -> Traffic? {
   require lines.size() < buffers.pending
+  claim if result is some(traffic) {
+    traffic.lines == lines.all() and traffic.forwards == forwards
+  }
 
   if lines.addresses.count(address => address == keyless) > 0 { return none }
 
@@ -33,134 +111,133 @@ pub simd fn Traffic.of(lines: Lines, forwards: [Forward]) -> Traffic? {
   count = lines.count(:load) + lines.count(:drain) - forwards.size
   var accesses = List.filled(count + lookahead, Cell {}), loads = List.filled(count, u32(0))
   var at: Size = 0, forwarded: Size = 0
+  spec all = lines.all()
+  spec var rows = List<Size>()
+  prove every line in all { key_of(line.address) != 0 } by {
+    prove line.address != keyless
+    keys_differ(line.address, keyless)
+  }
+
   for first in 0..size by 64 {
-    var wanted = lines.mask(first, :load) | lines.mask(first, :drain)
+    invariant rows.size == at and are_listed(rows, accesses, loads, all, forwards, first)
+
+    var skipped: u64 = 0
     while forwards.get(forwarded) is some(forward) and forward.load < first + 64 {
-      wanted ^= u64(1) << (forward.load - first)
+      invariant every k in 0..64 {
+        if has_bit(skipped, k) { is_skipped(forwards, first + k) }
+      }
+
+      skipped |= u64(1) << (forward.load - first)
       forwarded += 1
     }
 
+    wanted = (lines.mask(first, :load) | lines.mask(first, :drain)) & ~skipped
     for row in rows_in(wanted, first) {
+      invariant _rest.first == first
+      invariant every r in first..first + 64 {
+        _rest.has_left(r)
+          == (r >= _rest.position()
+            and lines.ops.get(r) is some(:load | :drain)
+            and not has_bit(skipped, r - first))
+      }
+
+      invariant rows.size == at
+        and are_listed(rows, accesses, loads, all, forwards, _rest.position())
+
       accesses[at] = Cell { key: key_of(addresses[row]), value: values[row] }
       loads[at] = if ops[row] is :load { u32(row + 1) } else { 0 }
       at += 1
+      spec rows += [row]
     }
   }
 
-  initial =
-    lines.rows_of(:init).map(row => Cell { key: key_of(addresses[row]), value: values[row] })
-  Traffic { initial, accesses, loads }
+  if at != count { panic("each forward is for a different load") }
+  Traffic {
+    initial: lines.rows_of(:init)
+      .map(row => Cell { key: key_of(addresses[row]), value: values[row] }),
+    accesses,
+    loads,
+    rows: proof_only(rows),
+    lines: proof_only(all),
+    forwards: proof_only(forwards),
+  }
 }
 
-// A hash table with linear probing. Nearly every access misses the cache, so it's kept small: it
-// may be over half full if few keys are out of place, as with addresses that are evenly spaced.
-pub type Memory {
-  cells: List<Cell>,
-  count: Size = 0,
-  displacement: Size = 0,  // How far the keys are from their own slots, in all.
-}
-
-// Some regular spacings of addresses would crowd the table, and make it take quadratic time.
-const max_probes = 200
+pub type Memory { table: Table = Table {} }
+  claim is_table(@table.cells)
 
 pub data Misread { row: Row, address: u64, value: u64 }
 
-pub fn Memory.new() -> Memory { Memory { cells: List.filled(16, Cell {}) } }
+pub spec fn Memory.knows(self, address: u64) -> Bool { has_key(@table.cells, key_of(address)) }
+
+// An address that it doesn't know holds 0.
+pub spec fn Memory.value(self, address: u64) -> u64 { value_of(@table.cells, key_of(address)) }
+
+pub fn Memory.new() -> Memory {
+  claim every address: u64 { not result.knows(address) and result.value(address) == 0 }
+
+  Memory {}
+}
 
 // Returns the loads that didn't return what memory held. Returns none if an address gets its
 // initial contents twice or after an earlier block has used it, or if the table is crowded.
 pub fn Memory.replay(edit self, traffic: Traffic) -> List<Misread>? {
   for cell in traffic.initial {
-    known = @count
-    slot = try @slot_of(cell.key)
-    if @count == known { return none }
-    @cells[slot].value = cell.value
+    invariant is_table(@table.cells)
+
+    known = @table.count
+    slot = try @table.slot_of(cell.key)
+    if @table.count == known { return none }
+    cells.set_value(edit @table.cells, slot, cell.value)
   }
 
-  var misread = List<Misread>(), at = replay_known(edit @cells, traffic, 0)
+  var misread = List<Misread>(), at = replay_known(edit @table.cells, traffic, 0)
   while at < traffic.loads.size {
+    invariant is_table(@table.cells)
+
     (access, load) = (traffic.accesses[at], traffic.loads[at])
-    slot = try @slot_of(access.key)
+    slot = try @table.slot_of(access.key)
     if load == 0 {
-      @cells[slot].value = access.value
-    } else if @cells[slot].value != access.value {
+      cells.set_value(edit @table.cells, slot, access.value)
+    } else if @table.cells[slot].value != access.value {
       misread.push(Misread { row: load - 1, address: address_of(access.key), value: access.value })
     }
 
-    at = replay_known(edit @cells, traffic, at + 1)
+    at = replay_known(edit @table.cells, traffic, at + 1)
   }
 
   misread
 }
 
 // Stops at a new address or a load of another value, and returns that access's position.
-simd fn replay_known(edit cells: [Cell], traffic: Traffic, from: Size) -> Size {
+simd fn replay_known(edit table: [Cell], traffic: Traffic, from: Size) -> Size {
+  proved require is_table(table)
+  claim is_table(table)
+
   loads = traffic.loads[..]
   accesses = traffic.accesses[..loads.size + lookahead]
-  shift = shift_for(cells)
+  shift = cells.shift_for(table.size)
   for at in from..loads.size {
+    invariant is_table(table)
+
     // The lists come from another core. A key that's out of place is most often in the next cell.
     accesses.prefetch(at + 4 * lookahead)
     loads.prefetch(at + 4 * lookahead)
     upcoming = Int(accesses[at + lookahead].key >> shift)
-    cells.prefetch(upcoming)
-    cells.prefetch(upcoming + 1)
+    table.prefetch(upcoming)
+    table.prefetch(upcoming + 1)
 
     access = accesses[at]
     var slot = Int(access.key >> shift)
-    while cells[slot].key != access.key {
-      if cells[slot].key == 0 { return at }
-      slot = (slot + 1) & (cells.size - 1)
+    while table[slot].key != access.key {
+      if table[slot].key == 0 { return at }
+      slot = (slot + 1) & (table.size - 1)
     }
 
     // This is the one branch on what kind of access it is, and it's seldom taken.
-    if min(cells[slot].value ^ access.value, loads[at]) != 0 { return at }
-    cells[slot].value = access.value
+    if min(table[slot].value ^ access.value, loads[at]) != 0 { return at }
+    cells.set_value(edit table, slot, access.value)
   }
 
   loads.size
-}
-
-// Takes a key to its own slot.
-type Shift = Int where 8 <= it <= 60
-
-inline fn shift_for(cells: [Cell]) -> Shift { Shift(64 - cells.size.trailing_zeros()) }
-
-// Finds a key, and adds it if it's new.
-fn Memory.slot_of(edit self, key: u64) -> Size? {
-  is_roomy =
-    2 * @count < @cells.size or (8 * @count < 7 * @cells.size and 2 * @displacement < @count)
-  if not is_roomy { @grow() }
-  home = Int(key >> shift_for(@cells))
-  for probe in 0..max_probes {
-    slot = (home + probe) & (@cells.size - 1)
-    if @cells[slot].key == 0 {
-      @cells[slot].key = key
-      @count += 1
-      @displacement += probe
-    }
-
-    if @cells[slot].key == key { return slot }
-  }
-
-  if 2 * @count < @cells.size { return none }
-  @grow()
-  @slot_of(key)
-}
-
-fn Memory.grow(edit self) {
-  var cells = List.filled(2 * @cells.size, Cell {})
-  @displacement = 0
-  for cell in @cells {
-    if cell.key == 0 { continue }
-    var slot = Int(cell.key >> shift_for(cells))
-    while cells[slot].key != 0 {
-      slot = (slot + 1) & (cells.size - 1)
-      @displacement += 1
-    }
-
-    cells[slot] = cell
-  }
-
-  @cells = cells
 }
