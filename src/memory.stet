@@ -3,6 +3,8 @@
 import ./buffers { Forward, Row }
 import ./cells { Cell, Table, has_key, is_table, value_of }
 import ./lines { Line, Lines, rows_in }
+import ./suggested { last_drain }
+import ./transcript { initial }
 
 const to_key: u64 = 0x9e37_79b9_7f4a_7c15
 const from_key: u64 = 0xf1de_83e1_9937_733d
@@ -92,7 +94,7 @@ spec fn are_listed(
     })
     and every row, line in lines {
       if row < end and line.op is :load | :drain {
-        is_skipped(forwards, row) or any listed in rows { listed == row }
+        (line.op is :load and is_skipped(forwards, row)) or any listed in rows { listed == row }
       }
     }
 }
@@ -100,6 +102,7 @@ spec fn are_listed(
 // Returns none if there's an address that has no key. The forwarded loads have to be in order.
 pub simd fn Traffic.of(lines: Lines, forwards: [Forward]) -> Traffic? {
   require lines.size() < buffers.pending
+  proved require every forward in forwards { lines.ops.get(forward.load) == :load }
   claim if result is some(traffic) {
     traffic.lines == lines.all() and traffic.forwards == forwards
   }
@@ -170,20 +173,125 @@ pub data Misread { row: Row, address: u64, value: u64 }
 
 pub spec fn Memory.knows(self, address: u64) -> Bool { has_key(@table.cells, key_of(address)) }
 
-// An address that it doesn't know holds 0.
-pub spec fn Memory.value(self, address: u64) -> u64 { value_of(@table.cells, key_of(address)) }
+pub spec fn Memory.value(self, address: u64) -> u64 {
+  claim @knows(address) or result == 0
+
+  value_of(@table.cells, key_of(address))
+}
 
 pub fn Memory.new() -> Memory {
-  claim every address: u64 { not result.knows(address) and result.value(address) == 0 }
+  claim every address: u64 { not result.knows(address) }
 
   Memory {}
+}
+
+// Whether an address has a value just before a row of some lines that follow this state.
+pub spec fn Memory.comes_to(self, lines: [Line], row: Int, address: u64, value: u64) -> Bool {
+  require 0 <= row <= lines.size
+
+  drain = last_drain(lines, row, address)
+  if drain != initial { return lines[drain].value == value }
+  (every line in lines {
+    if line.op is :init and line.address == address { line.value == value }
+  })
+    and (value == @value(address)
+      or any line in lines { line.op is :init and line.address == address })
+}
+
+// The row of an access, or after the last of them, the end of the lines.
+spec fn Traffic.row_at(self, at: Int) -> Int { @rows.get(at) else @lines.size }
+
+// Whether a table has what memory holds just before an access, and every address so far.
+spec fn Traffic.has_left(self, table: [Cell], before: Memory, at: Int) -> Bool {
+  is_table(table)
+    and 0 <= at <= @loads.size
+    and (every address: u64 {
+      before.comes_to(@lines, @row_at(at), address, value_of(table, key_of(address)))
+    })
+    and (every address: u64 {
+      if before.knows(address) { has_key(table, key_of(address)) }
+    })
+    and (every cell in @initial { has_key(table, cell.key) })
+    and every i in 0..at { has_key(table, @accesses[i].key) }
+}
+
+// Whether an access is a drain, or a load of what memory held.
+spec fn Traffic.is_in_turn(self, before: Memory, at: Int) -> Bool {
+  require 0 <= at < @rows.size
+
+  row = @rows[at]
+  @loads[at] == 0 or before.comes_to(@lines, row, @lines[row].address, @lines[row].value)
+}
+
+proof fn access_is_replayed(
+  traffic: Traffic,
+  at: Int,
+  table: [Cell],
+  after: [Cell],
+  before: Memory,
+) {
+  require traffic.has_left(table, before, at), at < traffic.loads.size
+  require cells.is_set(
+    after,
+    table,
+    traffic.accesses[at].key,
+    if traffic.loads[at] == 0 {
+      traffic.accesses[at].value
+    } else {
+      value_of(table, traffic.accesses[at].key)
+    },
+  )
+  claim traffic.has_left(after, before, at + 1)
+  claim if value_of(table, traffic.accesses[at].key) == traffic.accesses[at].value {
+    traffic.is_in_turn(before, at)
+  }
+
+  (lines, row, next) = (traffic.lines, traffic.row_at(at), traffic.row_at(at + 1))
+  prove every between in row + 1..next { lines[between].op is not :drain }
+  prove every address: u64 {
+    before.comes_to(lines, next, address, value_of(after, key_of(address)))
+  } by {
+    keys_differ(address, lines[row].address)
+    prove last_drain(lines, next, address)
+      == if lines[row].op is :drain and lines[row].address == address {
+        row
+      } else {
+        last_drain(lines, row, address)
+      }
+  }
 }
 
 // Returns the loads that didn't return what memory held. Returns none if an address gets its
 // initial contents twice or after an earlier block has used it, or if the table is crowded.
 pub fn Memory.replay(edit self, traffic: Traffic) -> List<Misread>? {
-  for cell in traffic.initial {
+  claim if result is not none { (old self).leads_to(self, traffic.lines) }
+  claim if result is some(misreads) {
+    every row, line in traffic.lines {
+      if line.op is :load and not is_skipped(traffic.forwards, row) {
+        @knows(line.address)
+          and ((old self).comes_to(traffic.lines, row, line.address, line.value)
+            or any load in misreads { load.row == row })
+      }
+    }
+  }
+
+  spec before = self
+  for done, cell in traffic.initial {
     invariant is_table(@table.cells)
+    invariant every i in 0..done {
+      has_key(@table.cells, traffic.initial[i].key)
+        and not has_key(before.table.cells, traffic.initial[i].key)
+        and value_of(@table.cells, traffic.initial[i].key) == traffic.initial[i].value
+    }
+
+    invariant every key: u64 {
+      if has_key(before.table.cells, key) { has_key(@table.cells, key) }
+    }
+
+    invariant every key: u64 {
+      value_of(@table.cells, key) == value_of(before.table.cells, key)
+        or any i in 0..done { traffic.initial[i].key == key }
+    }
 
     known = @table.count
     slot = try @table.slot_of(cell.key)
@@ -191,10 +299,31 @@ pub fn Memory.replay(edit self, traffic: Traffic) -> List<Misread>? {
     cells.set_value(edit @table.cells, slot, cell.value)
   }
 
-  var misread = List<Misread>(), at = replay_known(edit @table.cells, traffic, 0)
-  while at < traffic.loads.size {
-    invariant is_table(@table.cells)
+  prove every address: u64 {
+    before.comes_to(
+      traffic.lines,
+      traffic.row_at(0),
+      address,
+      value_of(@table.cells, key_of(address)),
+    )
+  } by {
+    prove last_drain(traffic.lines, traffic.row_at(0), address) == initial
+    prove every line in traffic.lines {
+      key_of(line.address) != key_of(address) or line.address == address
+    } by {
+      keys_differ(line.address, address)
+    }
+  }
 
+  var misread = List<Misread>()
+  var at = replay_known(edit @table.cells, traffic, 0, proof_only(before))
+  while at < traffic.loads.size {
+    invariant traffic.has_left(@table.cells, before, at)
+    invariant every i in 0..at {
+      traffic.is_in_turn(before, i) or any load in misread { load.row == traffic.rows[i] }
+    }
+
+    spec table = @table.cells
     (access, load) = (traffic.accesses[at], traffic.loads[at])
     slot = try @table.slot_of(access.key)
     if load == 0 {
@@ -203,22 +332,43 @@ pub fn Memory.replay(edit self, traffic: Traffic) -> List<Misread>? {
       misread.push(Misread { row: load - 1, address: address_of(access.key), value: access.value })
     }
 
-    at = replay_known(edit @table.cells, traffic, at + 1)
+    proof access_is_replayed(traffic, at, table, @table.cells, before)
+    at = replay_known(edit @table.cells, traffic, at + 1, proof_only(before))
   }
 
   misread
 }
 
+// Whether some lines take memory from this state to another.
+pub spec fn Memory.leads_to(self, after: Memory, lines: [Line]) -> Bool {
+  (every address: u64 { @comes_to(lines, lines.size, address, after.value(address)) })
+    and (every address: u64 {
+      if @knows(address) { after.knows(address) }
+    })
+    and every line in lines {
+      if line.op is :init { not @knows(line.address) and after.knows(line.address) }
+    }
+}
+
+proof fn same_bits(a: u64, b: u64) { claim (a ^ b == 0) == (a == b) }
+
 // Stops at a new address or a load of another value, and returns that access's position.
-simd fn replay_known(edit table: [Cell], traffic: Traffic, from: Size) -> Size {
-  proved require is_table(table)
-  claim is_table(table)
+simd fn replay_known(
+  edit table: [Cell],
+  traffic: Traffic,
+  from: Size,
+  before: ProofOnly<Memory>,
+) -> Size {
+  proved require traffic.has_left(table, before, from)
+  claim traffic.has_left(table, before, result)
+  claim every at in from..result { traffic.is_in_turn(before, at) }
 
   loads = traffic.loads[..]
   accesses = traffic.accesses[..loads.size + lookahead]
   shift = cells.shift_for(table.size)
   for at in from..loads.size {
-    invariant is_table(table)
+    invariant traffic.has_left(table, before, at)
+    invariant every i in from..at { traffic.is_in_turn(before, i) }
 
     // The lists come from another core. A key that's out of place is most often in the next cell.
     accesses.prefetch(at + 4 * lookahead)
@@ -236,7 +386,13 @@ simd fn replay_known(edit table: [Cell], traffic: Traffic, from: Size) -> Size {
 
     // This is the one branch on what kind of access it is, and it's seldom taken.
     if min(table[slot].value ^ access.value, loads[at]) != 0 { return at }
+    spec was = table
+    proof cells.keys_have_one_cell(table)
+    prove loads[at] == 0 or table[slot].value ^ access.value == 0
+    proof same_bits(table[slot].value, access.value)
+    prove loads[at] == 0 or value_of(table, access.key) == access.value
     cells.set_value(edit table, slot, access.value)
+    proof access_is_replayed(traffic, at, was, table, before)
   }
 
   loads.size
