@@ -345,8 +345,11 @@ pub spec fn Memory.leads_to(self, after: Memory, lines: [Line]) -> Bool {
     and (every address: u64 {
       if @knows(address) { after.knows(address) }
     })
-    and every line in lines {
+    and (every line in lines {
       if line.op is :init { not @knows(line.address) and after.knows(line.address) }
+    })
+    and every line in lines {
+      if line.op is :drain { after.knows(line.address) }
     }
 }
 
