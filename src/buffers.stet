@@ -5,6 +5,7 @@ import cpu/simd
 import cpu/simd512
 import ./lines { Line, Lines, Op, rows_in }
 import ./model { Model, Pairs }
+import ./stretches
 import ./suggested { is_orderly_at, is_paired, is_paired_at, overtakes_own }
 
 pub type Row = u32
@@ -27,7 +28,14 @@ pub data Drains {
   times: List<Row>,
   fingerprints: List<u64>,  // One for each drain.
   unmatched: List<Row>,     // The drains that have no store among the lines before them.
-  pending_count: Size,
+}
+
+pub spec fn Drains.are_of(self, lines: [Line]) -> Bool {
+  is_paired(lines, @times) and every row, line in lines {
+    if line.op is :drain and @times[row] == row {
+      any other in @unmatched { other == row }
+    }
+  }
 }
 
 const slot_bits = 12
@@ -38,22 +46,21 @@ spec fn is_paired_before(
   times: [Row],
   stores_end: Int,
   drains_end: Int,
-  has_all_stores: Bool,
+  unmatched: [Row],
 ) -> Bool {
   times.size == lines.size and every row, line in lines {
     if (line.op is :store and row >= stores_end) or (line.op is :drain and row >= drains_end) {
       times[row] == row
     } else {
       is_paired_at(lines, times, row)
-        and not (has_all_stores and line.op is :drain and times[row] == row)
+        and (line.op is not :drain or times[row] != row or any other in unmatched { other == row })
     }
   }
 }
 
 pub simd fn Drains.new(lines: Lines) -> Drains {
   require lines.size() < pending
-  claim is_paired(lines.all(), result.times)
-  claim if result.unmatched.is_empty() { suggested.drains_have_stores(lines.all(), result.times) }
+  claim result.are_of(lines.all())
 
   size = lines.size()
   (addresses, values) = (lines.addresses[..size], lines.values[..size])
@@ -65,7 +72,7 @@ pub simd fn Drains.new(lines: Lines) -> Drains {
   var newest = [no_link; 1 << slot_bits], older = List.filled(size, no_link)
   spec all = lines.all()
   for first in 0..size by 64 {
-    invariant is_paired_before(all, times, first, first, unmatched.is_empty())
+    invariant is_paired_before(all, times, first, first, unmatched)
 
     for row in rows_in(lines.mask(first, :store), first) {
       invariant _rest.first == first
@@ -73,7 +80,7 @@ pub simd fn Drains.new(lines: Lines) -> Drains {
         _rest.has_left(r) == (r >= _rest.position() and lines.ops.get(r) == :store)
       }
 
-      invariant is_paired_before(all, times, _rest.position(), first, unmatched.is_empty())
+      invariant is_paired_before(all, times, _rest.position(), first, unmatched)
 
       edit link = newest[fingerprint(addresses[row], values[row]) >> (64 - slot_bits)]
       (older[row], link, times[row]) = (link, Row(row + 1), pending)
@@ -85,7 +92,7 @@ pub simd fn Drains.new(lines: Lines) -> Drains {
         _rest.has_left(r) == (r >= _rest.position() and lines.ops.get(r) == :drain)
       }
 
-      invariant is_paired_before(all, times, first + 64, _rest.position(), unmatched.is_empty())
+      invariant is_paired_before(all, times, first + 64, _rest.position(), unmatched)
 
       (address, value) = (addresses[row], values[row])
       hash = fingerprint(address, value)
@@ -104,21 +111,22 @@ pub simd fn Drains.new(lines: Lines) -> Drains {
     }
   }
 
-  pending_count = Size(lines.count(:store) - (drain_count - unmatched.size))
-  Drains { times, fingerprints, unmatched, pending_count }
+  Drains { times, fingerprints, unmatched }
 }
 
 // The rows that still matter after the last: each store that's pending, and its core's later
 // fences.
 pub fn Drains.outstanding(self, lines: Lines) -> List<Row> {
-  var oldest = lines.size(), left = @pending_count
-  while left > 0 {
-    oldest -= 1
-    left -= Int(@times[oldest] == pending)
-  }
+  proved require is_paired(lines.all(), @times)
+  claim stretches.are_outstanding(result, lines.all(), @times)
 
   var rows = List<Row>(), has_store = Set<u16>()
-  for row in oldest..lines.size() {
+  for row in first_pending(@times)..lines.size() {
+    invariant stretches.are_outstanding(rows, lines.all()[..row], @times[..row])
+    invariant every store in 0..row {
+      if @times[store] == pending { has_store.has(lines.all()[store].core) }
+    }
+
     if @times[row] == pending {
       has_store.add(lines.cores[row])
       rows.push(Row(row))
@@ -128,6 +136,22 @@ pub fn Drains.outstanding(self, lines: Lines) -> List<Row> {
   }
 
   rows
+}
+
+// Returns a row that no pending store is before, and that's close to the first.
+simd fn first_pending(times: [Row]) -> Size {
+  claim result <= times.size and every row in 0..result { times[row] != pending }
+
+  var first: Size = 0
+  while first + 64 <= times.size {
+    invariant first <= times.size and every row in 0..first { times[row] != pending }
+
+    some_times = times[first..first + 64]
+    if masks.bitmask_x64(k => some_times[k] == pending) != 0 { break }
+    first += 64
+  }
+
+  first
 }
 
 // A load that returned the newest store to its address in its own core's buffer.

@@ -43,6 +43,13 @@ pub fn Input.block(self, number: Size) -> Block {
   }
 }
 
+// `checksums` has those that the block had at first.
+pub fn Input.block_again(self, number: Size, checksums: [u64]) -> Passage {
+  block = @block(number)
+  if @source is :file(file) and block.checksums != checksums { fail file.error(:changed) }
+  take block.passage
+}
+
 // Returns the lines between two offsets. `checksums` has those of all the blocks.
 pub fn Input.read_again(self, start: Size, end: Size, checksums: [u64]) -> Passage {
   require start <= end <= @size + 1

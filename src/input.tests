@@ -37,8 +37,15 @@ test "a file may grow while it's read, but not change or shrink" {
 
   file.add("c0 fence\n")
   expect text_of(input.read_again(0, text.size, checksums)) == text.bytes
-  file.write_at(each(0..text.size), "9")
+  expect text_of(input.block_again(1, checksums[1..2])) == text[64..128].bytes
+  at = each(0..text.size)
+  file.write_at(at, "9")
   expect input.read_again(0, text.size, checksums) fails io.Error { reason: :changed, .. }
+  expect input.block_again(Size(at / 64), checksums[at / 64..=at / 64]) fails io.Error {
+    reason: :changed,
+    ..,
+  }
+
   file.resize(100)
   expect input.block(1) fails io.Error { reason: :busy, .. }
 }

@@ -65,7 +65,14 @@ pub fn Line.keeps(self, earlier: Kind, later: Kind) -> Bool {
 
 pub fn Lines.size(self) -> Size { @ops.size }
 
+// Whether each column has all of the rows.
+pub spec fn Lines.is_even(self) -> Bool {
+  @cores.size == @ops.size and @addresses.size == @ops.size and @values.size == @ops.size
+}
+
 pub fn Lines.push(edit self, line: Line) {
+  claim if (old self).is_even() { @is_even() and @all() == (old self).all() + [line] }
+
   @ops.push(line.op)
   @cores.push(line.core)
   @addresses.push(line.address)
@@ -199,6 +206,15 @@ pub simd fn Lines.rows_of(self, op: Op) -> List<u32> {
   }
 
   rows
+}
+
+pub simd fn Lines.has_named_cores(self) -> Bool {
+  claim if result {
+    every line in @all() { line.core <= @core_names.spellings.size }
+  }
+
+  last = u16(@core_names.spellings.size)
+  @cores.count(core => core > last) == 0
 }
 
 pub simd fn Lines.stores_zero(self) -> Bool {

@@ -6,14 +6,14 @@
 // empty at its start. The blocks are then added in order, which replays their first few lines again
 // with the stores that really were buffered, and then replays memory.
 import cores
-import ./buffers { Drains, Findings, Row }
+import ./buffers { Drains }
 import ./input { Input }
-import ./lines { Line, Lines }
-import ./memory { Memory, Traffic }
+import ./joining { Alone, Joined, Numbers, Outstanding }
+import ./lines { Lines }
+import ./memory { Memory }
 import ./model { Model }
 import ./names { Names }
 import ./style { Style }
-import ./suggested
 import ./trace
 import ./writes { Print, Writes }
 
@@ -31,7 +31,7 @@ pub fn Place.down(self, lines: Lines, row: Int) -> Place {
   Place { offset: Size(@offset + lines.starts[row] - lines.starts[0]), line: Size(@line + row) }
 }
 
-fn Place.plus(self, further: Place) -> Place {
+pub fn Place.plus(self, further: Place) -> Place {
   Place { offset: @offset + further.offset, line: @line + further.line }
 }
 
@@ -51,9 +51,6 @@ pub data Doubt { first: Size, last: Size }
 
 // A value that was loaded.
 data Sighting { line: Size, address: u64, value: u64 }
-
-// A store that's buffered, or a later fence of its core.
-data Outstanding { line: Line, place: Place }
 
 pub type Replay {
   model: Model,
@@ -85,19 +82,7 @@ pub fn Replay.advance(take self, input: Input, count: Size) -> Replay {
   )
 }
 
-// What a block says by itself. Its places count from its start.
-type Block {
-  end: Place,
-  style: Style,
-  access_count: Size,
-  checksums: List<u64>,
-  writes: Writes,
-  traffic: Traffic,
-  doubts: List<Row>,
-  inherited: Size,  // How many stores of earlier blocks it drains.
-  opening: Lines,   // Its lines as far as the last of those drains.
-  outstanding: List<Outstanding>,
-}
+type Block { style: Style, access_count: Size, checksums: List<u64>, writes: Writes, alone: Alone }
 
 fn Block.new(take text: input.Block, model: Model) -> Block {
   lines = Lines.scan(text.passage) else fail Unsuited {}
@@ -107,38 +92,34 @@ fn Block.new(take text: input.Block, model: Model) -> Block {
 
   var drains = Drains.new(lines)
   for row in lines.rows_of(:init) {
+    invariant drains.are_of(lines.all())
+
     drains.fingerprints.push(buffers.fingerprint(lines.addresses[row], lines.values[row]))
   }
 
-  findings = buffers.check(lines, drains.times, lines.core_names.spellings.size, model)
   Block {
-    end: Place {}.down(lines, lines.size()),
     style: lines.style,
     access_count: lines.count(:store) + lines.count(:load),
     checksums: take text.checksums,
     writes: Writes.of(drains.fingerprints),
-    traffic: Traffic.of(lines, findings.forwards) else fail Unsuited {},
-    doubts: findings.doubts,
-    inherited: drains.unmatched.size,
-    outstanding: drains.outstanding(lines).map(row => {
-      Outstanding { line: lines.row(row), place: Place {}.down(lines, row) }
-    }),
-    opening: lines.first_rows(drains.unmatched.last().map(row => Size(row) + 1) else 0),
+    alone: Alone.new(lines, drains, model),
   }
 }
 
 fn Replay.add(edit self, take block: Block, input: Input) {
   start = @marks[@marks.size - 1].start
-  end = start.plus(block.end)
-  if end.line > trace.max_lines { fail Unsuited {} }
+  if start.line + block.alone.end.line > trace.max_lines { fail Unsuited {} }
 
-  findings = @follow_buffers(block, start, input)
-  for row in block.doubts + findings.doubts {
+  joined = @join(take block.alone, block.checksums, start, input)
+  end = joined.end
+  @outstanding = joined.outstanding
+  if @outstanding.size > max_outstanding { fail Unsuited {} }
+  for row in joined.doubts {
     @doubts.push(Doubt { first: start.line + row, last: start.line + row })
   }
 
-  forwarded = Set.of(findings.forwards.map(forward => forward.load))
-  for load in (@memory.replay(block.traffic) else fail Unsuited {}) {
+  forwarded = Set.of(joined.forwards)
+  for load in (@memory.replay(joined.traffic) else fail Unsuited {}) {
     if forwarded.has(load.row) { continue }
     @misreads.push(Sighting {
       line: start.line + load.row,
@@ -168,63 +149,24 @@ fn Replay.settle(edit self, before: Size, by: Size) {
 }
 
 // Replays the block's lines again after the outstanding ones, for as long as any of those is
-// buffered, and keeps what's outstanding after it. Returns what that shows about the block's rows.
-fn Replay.follow_buffers(edit self, block: Block, start: Place, input: Input) -> Findings {
-  core_numbers = @number_cores(block.opening.core_names)
-  earlier = @outstanding.take()
-  if block.inherited == earlier.count(held => held.line.op is :store) {
-    @settle(start.offset, start.down(block.opening, block.opening.size()).offset)
-    @outstanding = block.outstanding.map(held => {
-      Outstanding { line: renumbered(held.line, core_numbers), place: start.plus(held.place) }
-    })
-
-    joined = join(earlier, block.opening, core_numbers)
-    return @check_joined(joined, Drains.new(joined), earlier.size)
+// buffered.
+fn Replay.join(
+  edit self,
+  take alone: Alone,
+  checksums: [u64],
+  start: Place,
+  input: Input,
+) -> Joined {
+  if alone.inherited == @outstanding.count(held => held.line.op is :store) {
+    numbers = Numbers.new(alone.opening.core_names, edit @cores)
+    @settle(start.offset, start.down(alone.opening, alone.opening.size()).offset)
+    return alone.join(@outstanding, start, numbers, @cores.spellings.size)
   }
 
   // It's rare for a store to outlast a block, so the block's other lines weren't kept.
-  lines = Lines.scan(input.block(@writes.size).passage) else fail Unsuited {}
-  joined = join(earlier, lines, @number_cores(lines.core_names))
-  drains = Drains.new(joined)
-  @outstanding = drains.outstanding(joined).map(row => {
-    place = earlier.get(row)?.place else start.down(lines, row - earlier.size)
-    Outstanding { line: joined.row(row), place }
-  })
-
-  @check_joined(joined, drains, earlier.size)
-}
-
-fn join(earlier: [Outstanding], lines: Lines, core_numbers: [u16]) -> Lines {
-  var joined = Lines {}
-  joined.reserve(earlier.size + lines.size())
-  for held in earlier { joined.push(held.line) }
-  for row in 0..lines.size() { joined.push(renumbered(lines.row(row), core_numbers)) }
-  joined
-}
-
-// The findings' rows leave out the earlier lines.
-fn Replay.check_joined(self, joined: Lines, drains: Drains, earlier: Size) -> Findings {
-  proved require suggested.is_paired(joined.all(), drains.times)
-
-  if not drains.unmatched.is_empty() or @outstanding.size > max_outstanding { fail Unsuited {} }
-  var findings = buffers.check(joined, drains.times, @cores.spellings.size, @model)
-  for edit row in findings.doubts { row = Row(row - earlier) }
-  for edit forward in findings.forwards { forward.load = Row(forward.load - earlier) }
-  findings
-}
-
-// Returns the whole trace's number for each of a block's cores.
-fn Replay.number_cores(edit self, names: Names) -> List<u16> {
-  var numbers: List<u16> = [0]
-  for spelling in names.spellings {
-    numbers.push(lines.number_core(edit @cores, spelling) else fail Unsuited {})
-  }
-
-  numbers
-}
-
-fn renumbered(line: Line, core_numbers: [u16]) -> Line {
-  Line { ..line, core: core_numbers[line.core] }
+  lines = Lines.scan(input.block_again(@writes.size, checksums)) else fail Unsuited {}
+  numbers = Numbers.new(lines.core_names, edit @cores)
+  joining.join_whole(@outstanding, lines, start, numbers, @cores.spellings.size, @model)
 }
 
 // A trace with no fault in its text, and no load of a value that nobody wrote.
