@@ -73,7 +73,7 @@ fn by_replay(take replay: Replay, input: Input, question: Question) -> Bool {
 
   replayed = replay.finish(input)
   if not question.is_quiet and not replayed.has_one_style { fail Unsuited {} }
-  if not replayed.doubts.is_empty() {
+  if not replayed.is_valid {
     found = Report.of_excerpt(excerpt.around_doubts(input, replayed), question.model)
     if found.finding is :judged(:broken(edges)) {
       if not quoting.holds_in_whole(edges, found.trace, input, replayed, question.model) {
@@ -84,7 +84,7 @@ fn by_replay(take replay: Replay, input: Input, question: Question) -> Bool {
     }
   }
 
-  if not question.is_quiet and not replayed.doubts.is_empty() { fail Unsuited {} }
+  if not question.is_quiet and not replayed.is_valid { fail Unsuited {} }
   pieces = if question.is_quiet { [] } else { ordering.plan(replayed.marks, input.size) }
   print(write => write("{report.valid_headline(replayed.access_count)}\n"))
   ordering.print(pieces, input, replayed, question.model) catch error { fail Incomplete { error } }

@@ -6,15 +6,18 @@
 // empty at its start. The blocks are then added in order, which replays their first few lines again
 // with the stores that really were buffered, and then replays memory.
 import cores
-import ./buffers { Drains }
+import ./buffers { Drains, Row }
 import ./input { Input }
 import ./joining { Alone, Joined, Numbers, Outstanding }
-import ./lines { Lines }
+import ./lines { Line, Lines }
 import ./memory { Memory }
 import ./model { Model }
 import ./names { Names }
+import ./stretches { Stretch }
 import ./style { Style }
+import ./suggested
 import ./trace
+import ./transcript
 import ./writes { Print, Writes }
 
 // The trace may have a fault, or isn't of a shape that a replay can judge.
@@ -53,7 +56,7 @@ pub data Doubt { first: Size, last: Size }
 data Sighting { line: Size, address: u64, value: u64 }
 
 pub type Replay {
-  model: Model,
+  pub readonly model: Model,
   memory: Memory = Memory.new(),
   cores: Names = Names.new(),
   style: Style = Style.new(),
@@ -65,9 +68,31 @@ pub type Replay {
   checksums: List<u64> = [],
   doubts: List<Doubt> = [],
   misreads: List<Sighting> = [],  // Loads of neither what memory held nor a buffered store.
+  is_sound: Bool = true,          // It has had no doubts, and isn't partway through a block.
+  // All of the lines so far.
+  past: ProofOnly<Stretch> = proof_only(Stretch { lines: [], times: [] }),
+  kept: ProofOnly<List<Row>> = proof_only([]),  // The rows of those that are outstanding.
+}
+  claim if @is_sound {
+    suggested.is_sound(@past.lines, @past.times, @model)
+      and stretches.is_left_by(@memory, @past)
+      and are_held(@outstanding, @kept, @past)
+      and @marks.last()?.start.line == @past.lines.size
+  }
+
+spec fn are_held(outstanding: [Outstanding], kept: [Row], past: Stretch) -> Bool {
+  stretches.are_outstanding(kept, past.lines, past.times)
+    and outstanding.size == kept.size
+    and every at, held in outstanding {
+      held.place.line == kept[at] and held.line == past.lines[kept[at]]
+    }
 }
 
-pub fn Replay.new(model: Model) -> Replay { Replay { model } }
+pub fn Replay.new(model: Model) -> Replay {
+  claim result.model == model
+
+  Replay { model }
+}
 
 // Carries on until it has replayed `count` blocks.
 pub fn Replay.advance(take self, input: Input, count: Size) -> Replay {
@@ -85,6 +110,12 @@ pub fn Replay.advance(take self, input: Input, count: Size) -> Replay {
 type Block { style: Style, access_count: Size, checksums: List<u64>, writes: Writes, alone: Alone }
 
 fn Block.new(take text: input.Block, model: Model) -> Block {
+  claim if succeeds {
+    any Lines.scan(_) returned scanned {
+      scanned is some(lines) and result.alone.traffic.lines == lines.all()
+    }
+  }
+
   lines = Lines.scan(text.passage) else fail Unsuited {}
 
   // A store of 0 is a fault unless its address has an `init`, which a block can't know.
@@ -107,20 +138,32 @@ fn Block.new(take text: input.Block, model: Model) -> Block {
 }
 
 fn Replay.add(edit self, take block: Block, input: Input) {
-  start = @marks[@marks.size - 1].start
-  if start.line + block.alone.end.line > trace.max_lines { fail Unsuited {} }
+  require block.alone.model == @model
+  claim @model == old @model
 
+  // What's proved sound is the lines so far, followed by all of this block's.
+  claim if succeeds and @is_sound {
+    old @is_sound
+      and any Replay.join(_, _, _, _, _) returned joined {
+        @past.lines == (old @past).lines + joined.stretch.lines[(old @outstanding).size..]
+      }
+  }
+
+  spec before = self
+  was_sound = replace(edit @is_sound, false)
+  start = @marks[@marks.size - 1].start
   joined = @join(take block.alone, block.checksums, start, input)
   end = joined.end
-  @outstanding = joined.outstanding
-  if @outstanding.size > max_outstanding { fail Unsuited {} }
+  if end.line > trace.max_lines { fail Unsuited {} }
+  if joined.outstanding.size > max_outstanding { fail Unsuited {} }
   for row in joined.doubts {
     @doubts.push(Doubt { first: start.line + row, last: start.line + row })
   }
 
   forwarded = Set.of(joined.forwards)
-  for load in (@memory.replay(joined.traffic) else fail Unsuited {}) {
-    if forwarded.has(load.row) { continue }
+  unlike_memory = @memory.replay(joined.traffic) else fail Unsuited {}
+  misreads = unlike_memory.filter(load => not forwarded.has(load.row))
+  for load in misreads {
     @misreads.push(Sighting {
       line: start.line + load.row,
       address: load.address,
@@ -135,13 +178,32 @@ fn Replay.add(edit self, take block: Block, input: Input) {
   @access_count += block.access_count
   @checksums.extend(block.checksums)
   @writes.push(take block.writes)
+  @outstanding = copy joined.outstanding
   oldest = @outstanding.first()?.place else end
   @marks.push(Mark { start: end, oldest, settled: end.offset })
   @settle(oldest.offset, end.offset)
+  if not (was_sound and joined.doubts.is_empty() and misreads.is_empty()) { return }
+
+  spec whole = stretches.extended(before.past, before.kept, joined.stretch)
+  spec kept = joined.kept.map(row => Row(stretches.place_of(row, before.kept, start.line)))
+  proof stretches.extended_continues(before.past, before.kept, joined.stretch)
+  proof stretches.stays_sound(
+    whole, before.past, before.kept, joined.stretch, joined.traffic.lines, before.memory, @memory,
+    @model,
+  )
+  proof stretches.stay_outstanding(
+    whole, before.past, before.kept, joined.stretch, joined.kept, kept,
+  )
+  (@past, @kept, @is_sound) = (proof_only(whole), proof_only(kept), true)
 }
 
 // Notes that the stores before one offset have all drained by another.
 fn Replay.settle(edit self, before: Size, by: Size) {
+  proved require not @is_sound
+  claim identical(self, Replay { ..old self, marks: @marks, settled_marks: @settled_marks })
+  claim @marks.size == (old @marks).size
+    and every at, mark in @marks { mark.start == (old @marks)[at].start }
+
   while @settled_marks < @marks.size and @marks[@settled_marks].start.offset <= before {
     @marks[@settled_marks].settled = by
     @settled_marks += 1
@@ -157,6 +219,25 @@ fn Replay.join(
   start: Place,
   input: Input,
 ) -> Joined {
+  proved require not @is_sound and alone.model == @model
+  claim identical(self, Replay {
+    ..old self,
+    cores: @cores,
+    marks: @marks,
+    settled_marks: @settled_marks,
+  })
+
+  claim if succeeds {
+    any numbers: Numbers { result.follows(@outstanding, start, numbers, @model) }
+  }
+
+  claim if succeeds {
+    result.traffic.lines == (old alone).traffic.lines
+      or any Lines.scan(_) returned again {
+        again is some(lines) and result.traffic.lines == lines.all()
+      }
+  }
+
   if alone.inherited == @outstanding.count(held => held.line.op is :store) {
     numbers = Numbers.new(alone.opening.core_names, edit @cores)
     @settle(start.offset, start.down(alone.opening, alone.opening.size()).offset)
@@ -170,30 +251,53 @@ fn Replay.join(
 }
 
 // A trace with no fault in its text, and no load of a value that nobody wrote.
-pub data Replayed {
-  access_count: Size,
-  doubts: List<Doubt>,  // In the order of their first lines. With none, the run is valid.
-  has_one_style: Bool,  // Each address is always spelled as it was at first.
-  marks: List<Mark>,
-  checksums: List<u64>,
-  writes: List<Writes>,  // For each block. They're dropped if there are no doubts.
+pub type Replayed {
+  pub readonly access_count: Size,
+  // The order that the trace suggests explains it. If not, there are doubts.
+  pub readonly is_valid: Bool,
+  pub readonly doubts: List<Doubt>,  // In the order of their first lines.
+  pub readonly has_one_style: Bool,  // Each address is always spelled as it was at first.
+  pub readonly marks: List<Mark>,
+  pub readonly checksums: List<u64>,
+  pub readonly writes: List<Writes>,  // For each block. They're dropped if there are no doubts.
+  pub readonly model: Model,
+  pub readonly lines: ProofOnly<List<Line>>,
 }
+  // A replay only calls a trace valid if some ordering of all of its lines keeps the promise.
+  claim if @is_valid {
+    transcript.is_valid(@lines, @model) and @marks.last()?.start.line == @lines.size
+  }
 
 // Replays the rest of the trace, and checks that each value is written just once.
 pub fn Replay.finish(take self, input: Input) -> Replayed {
   var whole = @advance(input, input.block_count())
-  whole.memory = Memory.new()
-  if not whole.outstanding.is_empty() { fail Unsuited {} }
 
+  // A last line with no break is given one.
+  replayed_bytes = whole.marks[whole.marks.size - 1].start.offset
+  if not (input.size <= replayed_bytes <= input.size + 1) {
+    panic("the blocks have each line once")
+  }
+
+  if not whole.outstanding.is_empty() { fail Unsuited {} }
+  if whole.is_sound {
+    prove every row in 0..whole.past.times.size { whole.past.times[row] != buffers.pending }
+    proof suggested.sound_is_valid(whole.past.lines, whole.past.times, whole.model)
+  }
+
+  is_valid = replace(edit whole.is_sound, false)
+  whole.memory = Memory.new()
   wanted = whole.misreads.map(load => writes.print_of(load.address, load.value))
   suspects = writes.suspects(whole.writes, wanted)
   var replayed = Replayed {
     access_count: whole.access_count,
+    is_valid,
     doubts: take whole.doubts,
     has_one_style: whole.style.is_uniform(),
     marks: take whole.marks,
     checksums: take whole.checksums,
     writes: take whole.writes,
+    model: whole.model,
+    lines: proof_only(whole.past.lines),
   }
 
   // An `init` counts as being at the start of the trace.

@@ -16,7 +16,7 @@ test "cores that keep their promise leave no doubts, wherever the blocks end" (s
   model = model_of(if design.is_one_queue { "queued" } else { "banked" })
   for block_bytes in [BlockBytes(64), 512, 1 << 19] {
     found = replayed(lines.join("\n"), model, block_bytes) else panic("this suits a replay")
-    expect found.doubts == [] and found.has_one_style
+    expect found.is_valid and found.doubts == [] and found.has_one_style
     expect found.access_count
       == lines.count(line => line.contains(" load ") or line.contains(" store "))
   }
@@ -31,6 +31,7 @@ test "the doubts don't depend on the blocks, and a run with none is valid" (seed
     whole = replayed(text, model, 1 << 19) else continue
     in_blocks = replayed(text, model) else panic("this suits a replay")
     expect Set.of(whole.doubts) == Set.of(in_blocks.doubts)
+    expect whole.is_valid == whole.doubts.is_empty() and in_blocks.is_valid == whole.is_valid
     if whole.doubts.is_empty() { expect Report.new(samples.read(text), model).is_valid() }
   }
 }
