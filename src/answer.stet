@@ -4,6 +4,7 @@ import cores
 import io
 import ./excerpt
 import ./input { BlockBytes, Input }
+import ./mending
 import ./model { Model }
 import ./ordering
 import ./quoting
@@ -68,10 +69,16 @@ fn by_replay(take replay: Replay, input: Input, question: Question) -> Bool {
       and promise == question.model
   }
 
+  // A trace is only called valid once a replay of it, or of a mended copy, has had no doubts.
+  claim if succeeds and result {
+    any Replay.finish(_, _) returned whole { whole.is_valid and whole.model == question.model }
+  }
+
   // Starting the cores would take longer than graphing so little.
   if input.size < input.block_bytes / 16 { fail Unsuited {} }
 
   replayed = replay.finish(input)
+  if replayed.model != question.model { panic("the replay is of another model") }
   if not question.is_quiet and not replayed.has_one_style { fail Unsuited {} }
   if not replayed.is_valid {
     found = Report.of_excerpt(excerpt.around_doubts(input, replayed), question.model)
@@ -82,9 +89,12 @@ fn by_replay(take replay: Replay, input: Input, question: Question) -> Bool {
 
       return print_report(found, question)
     }
+
+    if not question.is_quiet or not mending.is_valid(found.trace, input, replayed) {
+      fail Unsuited {}
+    }
   }
 
-  if not question.is_quiet and not replayed.is_valid { fail Unsuited {} }
   pieces = if question.is_quiet { [] } else { ordering.plan(replayed.marks, input.size) }
   print(write => write("{report.valid_headline(replayed.access_count)}\n"))
   ordering.print(pieces, input, replayed, question.model) catch error { fail Incomplete { error } }

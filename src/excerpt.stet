@@ -12,23 +12,28 @@ import ./replay { Place, Replayed, Unsuited, block_of }
 import ./trace { Trace }
 
 // Lines that have all of the accesses that take effect from the line `first` until `to`.
-data Window { from: Place, first: Size, to: Place }
+pub data Window { from: Place, first: Size, to: Place }
 
 // Beyond half of a trace of any size, it's better to graph the whole.
 const always_worthwhile = 1 << 20
 
 // Returns a trace whose events have their versions, and their lines in the whole.
 pub fn around_doubts(input: Input, replayed: Replayed) -> Trace {
-  windows = merged(find_windows(input, replayed))
-  size = windows.sum(window => window.to.offset - window.from.offset)
+  all = windows(input, replayed)
+  size = all.sum(window => window.to.offset - window.from.offset)
   if size > min(input.size / 2 + always_worthwhile, lines.max_passage_bytes) { fail Unsuited {} }
 
   var excerpt = Excerpt {}
-  for window in windows {
+  for window in all {
     excerpt.add(input.read_again(window.from.offset, window.to.offset, replayed.checksums), window)
   }
 
   excerpt.trace
+}
+
+// They're in order, and don't overlap.
+pub fn windows(input: Input, replayed: Replayed) -> List<Window> {
+  merged(find_windows(input, replayed))
 }
 
 // Where the oldest store is that's buffered at a line, and where all of those up to it have
@@ -91,9 +96,9 @@ fn reaches(region: Region, passage: Passage) -> List<Reach> {
 }
 
 // The windows are in the order of their first lines.
-fn merged(windows: [Window]) -> List<Window> {
+fn merged(spans: [Window]) -> List<Window> {
   var apart = List<Window>()
-  for window in windows {
+  for window in spans {
     if edit apart.last() is some(last) and window.from.line < last.to.line {
       if window.to.line > last.to.line { last.to = window.to }
     } else {

@@ -8,8 +8,16 @@ pub type Source = file(read io.File) | kept([u8])
 
 pub type BlockBytes = Int where 64 <= it <= 1 << 19 and it.is_power_of_two()
 
+// Text that's read in place of the source's own.
+pub data Patch { offset: Size, text: List<u8> }
+
 // Block k has the lines that begin in the k-th `block_bytes` of the first `size` bytes.
-pub data Input { source: Source, size: Size, block_bytes: BlockBytes }
+pub data Input {
+  source: Source,
+  size: Size,
+  block_bytes: BlockBytes,
+  patches: [Patch] = [],  // In order, and not overlapping.
+}
 
 pub fn Input.block_count(self) -> Size { @size.ceil_div(@block_bytes) }
 
@@ -27,6 +35,7 @@ pub fn Input.block(self, number: Size) -> Block {
   var read_to = min(to + 256, @size), bytes = @read(from, read_to)
   shift = margin_before - from
   checksums = @checksums(bytes[first + shift..], to - first)
+  @patch(edit bytes, from, read_to)
   start = if first == 0 { 0 } else { from + 1 + bytes[from + shift..to + shift].find_or_end('\n') }
   if start >= to {
     return Block { passage: Passage { bytes, start: margin_before, end: margin_before }, checksums }
@@ -40,14 +49,19 @@ pub fn Input.block(self, number: Size) -> Block {
 
     read_to = min(2 * read_to - from, @size)
     bytes = @read(from, read_to)
+    @patch(edit bytes, from, read_to)
   }
 }
 
 // `checksums` has those that the block had at first.
 pub fn Input.block_again(self, number: Size, checksums: [u64]) -> Passage {
   block = @block(number)
-  if @source is :file(file) and block.checksums != checksums { fail file.error(:changed) }
+  @check_unchanged(checksums, block.checksums)
   take block.passage
+}
+
+pub fn Input.check_unchanged(self, checksums: [u64], again: [u64]) {
+  if @source is :file(file) and again != checksums { fail file.error(:changed) }
 }
 
 // Returns the lines between two offsets. `checksums` has those of all the blocks.
@@ -56,7 +70,7 @@ pub fn Input.read_again(self, start: Size, end: Size, checksums: [u64]) -> Passa
 
   from = start - start % @page_bytes()
   to = min(end.round_up(@page_bytes()), @size)
-  bytes = @read(min(from, to), to)
+  var bytes = @read(min(from, to), to)
   if @source is :file(file)
       and not checksums[from / @page_bytes()..].starts_with(
         @checksums(bytes[margin_before..], to - from)
@@ -64,6 +78,7 @@ pub fn Input.read_again(self, start: Size, end: Size, checksums: [u64]) -> Passa
     fail file.error(:changed)
   }
 
+  @patch(edit bytes, from, to)
   Passage { bytes, start: margin_before + start - from, end: margin_before + end - from }
 }
 
@@ -81,6 +96,19 @@ fn Input.read(self, from: Size, to: Size) -> List<u8> {
 
   if to == @size { bytes[margin_before + to - from] = '\n' }
   bytes
+}
+
+// Changes what `read` returned. The checksums are taken first, so they're always of the source.
+fn Input.patch(self, edit bytes: [u8], from: Size, to: Size) {
+  for patch in @patches[
+    @patches.partition_point(patch => patch.offset + patch.text.size <= from)..
+  ] {
+    if patch.offset >= to { break }
+    (start, end) = (max(patch.offset, from), min(patch.offset + patch.text.size, to))
+    bytes[margin_before + start - from..margin_before + end - from].copy_from(
+      patch.text[start - patch.offset..end - patch.offset]
+    )
+  }
 }
 
 // The last page may run on into the margin.

@@ -49,3 +49,21 @@ test "a file may grow while it's read, but not change or shrink" {
   file.resize(100)
   expect input.block(1) fails io.Error { reason: :busy, .. }
 }
+
+test "a patch is read in place of the text, and leaves the checksums as they were" {
+  text = "c0 load 0x8 0x0\n".repeat(10)
+  io.save("trace", text)
+  file = io.open("trace")
+  plain = Input { source: :file(file), size: text.size, block_bytes: 64 }
+  patches = [
+    Patch { offset: 48, text: copy "a fence\nb load 0x8 0x000000000\n\n".bytes },
+    Patch { offset: 144, text: copy "b fence\nc fence\n".bytes },
+  ]
+  input = Input { ..plain, patches }
+  expected = concat([text[..48], patches[0].text, text[80..144], patches[1].text])
+  blocks = [0, 1, 2].map(number => input.block(Size(number)))
+  checksums = blocks.flat_map(block => block.checksums)
+  expect blocks.flat_map(block => text_of(block.passage)) == expected
+  expect text_of(input.read_again(0, text.size, checksums)) == expected
+  expect checksums == [0, 1, 2].flat_map(number => plain.block(Size(number)).checksums)
+}
