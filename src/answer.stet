@@ -21,8 +21,20 @@ pub data Question {
 // Some of the answer may have been printed.
 pub data Incomplete { error: io.Error }
 
+// Whether a replay or the whole graph has found the trace valid in this model.
+spec fn is_found_valid(model: Model) -> Bool {
+  (any Replay.finish(_, _) returned replayed { replayed.is_valid and replayed.model == model })
+    or any Report.new(_, promise) returned found {
+      found.finding is :judged(:valid(_)) and promise == model
+    }
+}
+
 // Returns whether the trace is valid. With no path, it's on standard input.
 pub fn answer(path: Path?, question: Question) -> Bool {
+  // Nothing else can get a trace called valid, in print or in the result.
+  claim before report.valid_headline(_) { is_found_valid(question.model) }
+  claim if succeeds and result { is_found_valid(question.model) }
+
   opened = if path is some(name) { io.open(name) } else { io.open_stdin() }
   file = take opened else return answer_stream(io.stdin(), question)
   stat = file.stat()

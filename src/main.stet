@@ -24,6 +24,9 @@ fn complain(exit_code: u8, message: Str) -> u8 {
 }
 
 fn main() -> u8 {
+  // Apart from `--help`, only a valid trace exits with 0.
+  claim if result == 0 { answer.answer returned true or cli.report called }
+
   options = cli.read<Options>("memjudge") catch e { return cli.report(e) }
   keeps = model.parse_keeps(options.model) else return complain(
     2,
