@@ -109,6 +109,7 @@ fn by_replay(take replay: Replay, input: Input, question: Question) -> Bool {
 
   pieces = if question.is_quiet { [] } else { ordering.plan(replayed.marks, input.size) }
   print(write => write("{report.valid_headline(replayed.access_count)}\n"))
+  if question.is_quiet { return true }
   ordering.print(pieces, input, replayed, question.model) catch error { fail Incomplete { error } }
   true
 }

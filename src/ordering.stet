@@ -34,9 +34,7 @@ pub fn plan(marks: [Mark], trace_bytes: Size) -> List<Piece> {
 
 pub fn print(pieces: [Piece], input: Input, replayed: Replayed, model: Model) {
   checksums = replayed.checksums[..]
-
-  // The fold is only for writing the pieces in order, and has nothing to add up.
-  _ = cores.fold(
+  printed_count = cores.fold(
     pieces,
     :in_order,
     0,
@@ -45,18 +43,27 @@ pub fn print(pieces: [Piece], input: Input, replayed: Replayed, model: Model) {
       input.read_again(piece.first.oldest.offset, piece.after.settled, checksums),
       model,
     ),
-    (edit _total, take text) => io.with_stdout(write => write(text)),
+    (edit total, take printout) => {
+      io.with_stdout(write => write(printout.text))
+      total += printout.access_count
+    },
   )
+
+  // Each piece works out for itself which of its accesses the one before has brought forward.
+  if printed_count != replayed.access_count { panic("the pieces have each access once") }
 }
 
-fn ordering_of(piece: Piece, passage: Passage, model: Model) -> List<u8> {
+data Printout { text: List<u8>, access_count: Size }
+
+fn ordering_of(piece: Piece, passage: Passage, model: Model) -> Printout {
   lines = Lines.scan_after_blank(passage)
 
   // After the blank row, a row's number plus this is its line's, counting from 1.
   skipped = piece.first.oldest.line
   (from, to) =
     (Size(piece.first.start.line - skipped + 1), Size(piece.after.start.line - skipped + 1))
-  worded(sort.order(lines, from, to, model), lines, passage.bytes, skipped)
+  rows = sort.order(lines, from, to, model)
+  Printout { text: worded(rows, lines, passage.bytes, skipped), access_count: rows.size }
 }
 
 // The most that a usual line takes, with all that its copies may write beyond it.

@@ -39,6 +39,17 @@ if [ -w /dev/full ]; then
   [ "$code" = 3 ]
 fi
 
+# The answer is the same on one core.
+if command -v taskset > /dev/null; then
+  core=$(taskset -cp $$ | sed 's/.*: *//; s/[-,].*//')
+  for model in queued strict; do
+    "$PROGRAM" --model $model crowded > on_all || [ $model = strict ]
+    taskset -c "$core" "$PROGRAM" --model $model crowded > on_one || [ $model = strict ]
+    [ -s on_one ]
+    cmp on_all on_one
+  done
+fi
+
 same broken crowded --model strict
 same broken crowded --model queued --no-forwarding
 
@@ -59,6 +70,15 @@ awk '$1 == "order" && NR < 150000 { address = $2; value = $3 }
   NR == 200000 { print "c0 load", address, value }
   { print }' crowded > stale
 same broken stale --model queued
+
+# Only loads that run out of order explain these, so mending fails, and the graph has the last word.
+{
+  cat crowded
+  printf '%s\n' 'a store 0x1000 0x1' 'order 0x1000 0x1' 'a store 0x1000 0x2' 'order 0x1000 0x2' \
+    'a fence' 'a store 0x1008 0x1' 'order 0x1008 0x1' 'b load 0x1008 0x1' 'b load 0x1000 0x1'
+} > reordered
+same valid reordered --model loose --quiet
+same broken reordered --model banked --quiet
 
 # A value from the start is stored again at the end.
 { cat sparse; awk '$1 == "order" { print "c0 store", $2, $3; print; exit }' sparse; } > repeated
