@@ -26,8 +26,12 @@ pub fn holds_in_whole(
     if edge.rule is :fence(id) { ids.push(id) }
   }
 
+  numbers = ids.map(id => number_of(id, excerpt))
+  line_count = replayed.marks[replayed.marks.size - 1].start.line
+  if numbers.any(number => number >= line_count) { return false }
+
   var core_names = Names.new()
-  cited = lines_at(ids.map(id => number_of(id, excerpt)), input, replayed, edit core_names)
+  cited = lines_at(numbers, input, replayed, edit core_names)
   versions = versions_of(cited.values(), input, replayed)
   var quoted = Quotes()
   for id in ids {

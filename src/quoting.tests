@@ -54,3 +54,7 @@ test "an excerpt whose versions aren't in the whole trace's order is caught" {
   later = text.replace("z store 8 3\norder 8 3", "z store 8 3\n") + "\norder 8 3"
   expect not holds(text, later)
 }
+
+test "an excerpt that cites a line past the trace's end is caught" {
+  expect not holds(text, each("", "init 9 5"))
+}
