@@ -75,7 +75,6 @@ pub simd fn Drains.new(lines: Lines) -> Drains {
     invariant is_paired_before(all, times, first, first, unmatched)
 
     for row in rows_in(lines.mask(first, :store), first) {
-      invariant _rest.first == first
       invariant every r in first..first + 64 {
         _rest.has_left(r) == (r >= _rest.position() and lines.ops.get(r) == :store)
       }
@@ -87,7 +86,6 @@ pub simd fn Drains.new(lines: Lines) -> Drains {
     }
 
     for row in rows_in(lines.mask(first, :drain), first) {
-      invariant _rest.first == first
       invariant every r in first..first + 64 {
         _rest.has_left(r) == (r >= _rest.position() and lines.ops.get(r) == :drain)
       }
@@ -144,8 +142,6 @@ simd fn first_pending(times: [Row]) -> Size {
 
   var first: Size = 0
   while first + 64 <= times.size {
-    invariant first <= times.size and every row in 0..first { times[row] != pending }
-
     some_times = times[first..first + 64]
     if masks.bitmask_x64(k => some_times[k] == pending) != 0 { break }
     first += 64
@@ -286,13 +282,13 @@ pub simd fn check(lines: Lines, times: [Row], core_count: Size, model: Model) ->
   for first in 0..size by 64 {
     invariant bins.have(first, all, times) and are_chained(older, first, all, times)
     invariant are_up_to(states, first, all, times)
-    invariant are_forwarded(findings.forwards, all, times)
     invariant if findings.doubts.is_empty() { loads_wait(states, first, all, times, model) }
+
+    // Unless there's a doubt, no access so far has overtaken a store that it shouldn't have.
     invariant if findings.doubts.is_empty() { are_orderly(:store, first, all, times, model) }
     invariant if findings.doubts.is_empty() { are_orderly(:load, first, all, times, model) }
 
     for row in rows_in(lines.mask(first, :store) | lines.mask(first, :fence), first) {
-      invariant _rest.first == first
       invariant every r in first..first + 64 {
         _rest.has_left(r) == (r >= _rest.position() and lines.ops.get(r) is some(:store | :fence))
       }
@@ -300,7 +296,6 @@ pub simd fn check(lines: Lines, times: [Row], core_count: Size, model: Model) ->
       invariant bins.have(_rest.position(), all, times)
       invariant are_chained(older, _rest.position(), all, times)
       invariant are_up_to(states, _rest.position(), all, times)
-      invariant are_forwarded(findings.forwards, all, times)
       invariant if findings.doubts.is_empty() {
         loads_wait(states, _rest.position(), all, times, model)
       }
@@ -357,7 +352,6 @@ pub simd fn check(lines: Lines, times: [Row], core_count: Size, model: Model) ->
     }
 
     for row in rows_in(near & lines.mask(first, :load), first) {
-      invariant _rest.first == first
       invariant every r in first..first + 64 {
         _rest.has_left(r)
           == (r >= _rest.position() and lines.ops.get(r) == :load and has_bit(near, r - first))
@@ -365,7 +359,6 @@ pub simd fn check(lines: Lines, times: [Row], core_count: Size, model: Model) ->
 
       invariant are_forwarded(findings.forwards, all, times)
       invariant if findings.doubts.is_empty() { loads_wait(states, first + 64, all, times, model) }
-      invariant if findings.doubts.is_empty() { are_orderly(:store, first + 64, all, times, model) }
       invariant if findings.doubts.is_empty() {
         are_orderly(:load, _rest.position(), all, times, model)
       }
@@ -400,14 +393,6 @@ fn Findings.check_wait(edit self, lines: Lines, row: Size, edit state: Core) {
   end = min(Int(state.drained), lines.size())
   var at = max(row + 1, state.searched)
   while at < end {
-    invariant if @doubts.is_empty() {
-      (old @doubts).is_empty() and every load, line in lines.all() {
-        if row < load < min(at, end) and line.op is :load and line.core == lines.all()[row].core {
-          load < state.searched
-        }
-      }
-    }
-
     at += lines.cores[at..end].find_unit_or_end(lines.cores[row])
     if at < end and lines.ops[at] is :load { @doubts.push(Row(at)) }
     at += 1

@@ -81,14 +81,6 @@ proof fn writing_sets(cells: [Cell], slot: Int, cell: Cell) {
   require cells[slot].key == 0 or cells[slot].key == cell.key
   claim is_set(cells.with_item_at(slot, cell), cells, cell.key, cell.value)
   claim cells[slot].key != 0 or not has_key(cells, cell.key)
-
-  after = cells.with_item_at(slot, cell)
-  keys_have_one_cell(cells)
-  prove cells[slot].key != 0 or not has_key(cells, cell.key)
-  prove is_table(after)
-  keys_have_one_cell(after)
-  prove every i in 0..cells.size { i == slot or after[i] == cells[i] }
-  prove after[slot] == cell
 }
 
 pub inline fn set_value(edit cells: [Cell], slot: Int, value: u64) {
@@ -96,7 +88,6 @@ pub inline fn set_value(edit cells: [Cell], slot: Int, value: u64) {
   claim is_set(cells, old cells, (old cells)[slot].key, value)
   claim cells == (old cells).with_item_at(slot, Cell { key: (old cells)[slot].key, value })
 
-  proof writing_sets(cells, slot, Cell { key: cells[slot].key, value })
   cells[slot].value = value
 }
 
@@ -124,10 +115,8 @@ pub fn Table.slot_of(edit self, key: u64) -> Size? {
     2 * @count < @cells.size or (8 * @count < 7 * @cells.size and 2 * @displacement < @count)
   if not is_roomy { @grow() }
   proof keys_have_one_cell(@cells)
-  spec grown = self
   var slot = home_of(key, @cells.size)
   for probe in 0..max_probes {
-    invariant identical(self, grown)
     invariant slot >= @cells.size or leads_to(@cells, key, slot)
 
     if @cells[slot].key == key { return slot }
@@ -158,14 +147,12 @@ fn Table.grow(edit self) {
   proof keys_have_one_cell(@cells)
   var cells = List.filled(2 * @cells.size, Cell {}), displacement: Size = 0
   for at, cell in @cells {
-    invariant is_table(cells)
     invariant every key: u64 { has_key(cells, key) == has_key(@cells[..at], key) }
     invariant every key: u64 {
       if has_key(cells, key) { value_of(cells, key) == value_of(@cells, key) }
     }
 
     if cell.key == 0 { continue }
-    prove not has_key(cells, cell.key)
     var slot = home_of(cell.key, cells.size)
     while cells[slot].key != 0 {
       invariant slot >= cells.size or leads_to(cells, cell.key, slot)

@@ -80,9 +80,6 @@ pub fn Numbers.new(names: Names, edit cores: Names) -> Numbers {
   var by_core: List<u16> = [0], used = Set<u16>.of([0])
   for at, spelling in names.spellings {
     invariant by_core.size == at + 1 and every number in by_core { used.has(number) }
-    invariant every b in 0..by_core.size {
-      every a in 0..b { by_core[a] != by_core[b] }
-    }
 
     number = lines.number_core(edit cores, spelling) else fail Unsuited {}
     if used.has(number) { panic("a block has one number for each core") }
@@ -164,7 +161,6 @@ fn join(earlier: [Outstanding], lines: Lines, numbers: Numbers) -> Lines {
 
   for at in 0..lines.size() {
     invariant joined.is_even() and numbers.append(joined.all(), earlier.size, lines.all()[..at])
-    invariant every row, held in earlier { joined.all()[row] == held.line }
 
     joined.push(numbers.renumber(lines.row(at)))
   }
@@ -234,13 +230,10 @@ pub fn Alone.join(
   spec block = Stretch { lines: @traffic.lines, times: @times }
   spec lines = earlier.map(held => held.line)
     + @traffic.lines.map(line => Line { ..line, core: numbers.by_core.get(line.core) else 0 })
-  prove numbers.append(lines, earlier.size, @traffic.lines)
   spec whole = Stretch { lines, times: seams.times_across(opening, block, earlier.size) }
-  prove seams.is_seam(whole, opening, block, earlier.size)
   proof seams.stays_paired(whole, opening, block, earlier.size)
   proof seams.stays_orderly(whole, opening, block, earlier.size, @model)
   prove every forward in findings.forwards { is_forwarded(lines, whole.times, forward.load) } by {
-    prove suggested.is_paired_at(opening.lines, opening.times, forward.load)
     seams.opening_stands(whole, opening, block, earlier.size, @model, forward.load)
   }
 

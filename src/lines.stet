@@ -181,15 +181,7 @@ pub simd fn Lines.rows_of(self, op: Op) -> List<u32> {
 
   var rows = List<u32>()
   for first in 0..@size() by 64 {
-    invariant every row in rows { @ops.get(row) == op }
-    invariant every row, other in @ops {
-      if row < first and other == op {
-        any found in rows { found == row }
-      }
-    }
-
     for row in rows_in(@mask(first, op), first) {
-      invariant _rest.first == first
       invariant every r in first..first + 64 {
         _rest.has_left(r) == (r >= _rest.position() and @ops.get(r) == op)
       }

@@ -25,7 +25,6 @@ proof fn product_is_undone(n: u64) {
 
   word = 1 << 64
   carried = n * to_key / word
-  prove n *% to_key == n * to_key - carried * word
   wraps_to(n *% to_key, n, n * (to_key * from_key / word) - carried * from_key)
 }
 
@@ -39,7 +38,6 @@ proof fn keys_differ(a: u64, b: u64) {
 
   product_is_undone(a ^ keyless)
   product_is_undone(b ^ keyless)
-  prove if a ^ keyless == b ^ keyless { a == b } by bits
 }
 
 pub type Traffic {
@@ -116,10 +114,7 @@ pub simd fn Traffic.of(lines: Lines, forwards: [Forward]) -> Traffic? {
   var at: Size = 0, forwarded: Size = 0
   spec all = lines.all()
   spec var rows = List<Size>()
-  prove every line in all { key_of(line.address) != 0 } by {
-    prove line.address != keyless
-    keys_differ(line.address, keyless)
-  }
+  prove every line in all { key_of(line.address) != 0 } by { keys_differ(line.address, keyless) }
 
   for first in 0..size by 64 {
     invariant rows.size == at and are_listed(rows, accesses, loads, all, forwards, first)
@@ -136,7 +131,6 @@ pub simd fn Traffic.of(lines: Lines, forwards: [Forward]) -> Traffic? {
 
     wanted = (lines.mask(first, :load) | lines.mask(first, :drain)) & ~skipped
     for row in rows_in(wanted, first) {
-      invariant _rest.first == first
       invariant every r in first..first + 64 {
         _rest.has_left(r)
           == (r >= _rest.position()
@@ -247,7 +241,6 @@ proof fn access_is_replayed(
   }
 
   (lines, row, next) = (traffic.lines, traffic.row_at(at), traffic.row_at(at + 1))
-  prove every between in row + 1..next { lines[between].op is not :drain }
   prove every address: u64 {
     before.comes_to(lines, next, address, value_of(after, key_of(address)))
   } by {
@@ -277,7 +270,6 @@ pub fn Memory.replay(edit self, traffic: Traffic) -> List<Misread>? {
 
   spec before = self
   for done, cell in traffic.initial {
-    invariant is_table(@table.cells)
     invariant every i in 0..done {
       has_key(@table.cells, traffic.initial[i].key)
         and not has_key(before.table.cells, traffic.initial[i].key)
@@ -307,7 +299,6 @@ pub fn Memory.replay(edit self, traffic: Traffic) -> List<Misread>? {
       value_of(@table.cells, key_of(address)),
     )
   } by {
-    prove last_drain(traffic.lines, traffic.row_at(0), address) == initial
     prove every line in traffic.lines {
       key_of(line.address) != key_of(address) or line.address == address
     } by {
@@ -370,6 +361,7 @@ simd fn replay_known(
   accesses = traffic.accesses[..loads.size + lookahead]
   shift = cells.shift_for(table.size)
   for at in from..loads.size {
+    // The table has what memory holds here, and each load so far returned what it held then.
     invariant traffic.has_left(table, before, at)
     invariant every i in from..at { traffic.is_in_turn(before, i) }
 
@@ -391,9 +383,7 @@ simd fn replay_known(
     if min(table[slot].value ^ access.value, loads[at]) != 0 { return at }
     spec was = table
     proof cells.keys_have_one_cell(table)
-    prove loads[at] == 0 or table[slot].value ^ access.value == 0
     proof same_bits(table[slot].value, access.value)
-    prove loads[at] == 0 or value_of(table, access.key) == access.value
     cells.set_value(edit table, slot, access.value)
     proof access_is_replayed(traffic, at, was, table, before)
   }

@@ -146,8 +146,6 @@ proof fn rule_is_cited(
   require applies(edge, quotes, model), has_quotes(lines, quotes), has_unique_values(lines)
   require transcript.are_versions(versions, lines), transcript.stand_for(events, versions, lines)
   claim cycle.is_required(edge, events, model)
-
-  versions_are_quoted(quotes, versions, lines)
 }
 
 proof fn time_rises(
@@ -168,8 +166,6 @@ proof fn time_rises(
   versions_are_quoted(quotes, versions, lines)
   edge = edges[last]
   prove applies(edge, quotes, model)
-  prove transcript.explains_lines(time, versions, lines, model, edge.from, edge.to)
-  prove transcript.explains_lines(time, versions, lines, model, edge.to, edge.from)
   if last > 0 {
     time_rises(edges, last - 1, quotes, time, versions, lines, model)
   }

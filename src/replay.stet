@@ -123,8 +123,6 @@ fn Block.new(take text: input.Block, model: Model) -> Block {
 
   var drains = Drains.new(lines)
   for row in lines.rows_of(:init) {
-    invariant drains.are_of(lines.all())
-
     drains.fingerprints.push(buffers.fingerprint(lines.addresses[row], lines.values[row]))
   }
 
@@ -183,6 +181,16 @@ fn Replay.add(edit self, take block: Block, input: Input) {
   @marks.push(Mark { start: end, oldest, settled: end.offset })
   @settle(oldest.offset, end.offset)
   if not (was_sound and joined.doubts.is_empty() and misreads.is_empty()) { return }
+
+  // Each load was forwarded, or returned what memory held.
+  prove every row, line in joined.traffic.lines {
+    if line.op is :load {
+      memory.is_skipped(joined.traffic.forwards, row)
+        or (any forward in joined.forwards { forward == row })
+        or (@memory.knows(line.address)
+          and before.memory.comes_to(joined.traffic.lines, row, line.address, line.value))
+    }
+  }
 
   spec whole = stretches.extended(before.past, before.kept, joined.stretch)
   spec kept = joined.kept.map(row => Row(stretches.place_of(row, before.kept, start.line)))
@@ -280,7 +288,6 @@ pub fn Replay.finish(take self, input: Input) -> Replayed {
 
   if not whole.outstanding.is_empty() { fail Unsuited {} }
   if whole.is_sound {
-    prove every row in 0..whole.past.times.size { whole.past.times[row] != buffers.pending }
     proof suggested.sound_is_valid(whole.past.lines, whole.past.times, whole.model)
   }
 

@@ -69,49 +69,20 @@ proof fn explanation_moves_back(
     old_time[row] == time[place] and old_versions[row] == version_before(versions[place], origins)
   }
 
-  prove every place, row in origins { moved[place] == lines[row] }
   prove every row, line in lines {
     if line.kind() is not none { transcript.is_version(lines, line, old_versions[row]) }
-  } by {
-    prove transcript.is_version(moved, moved[places[row]], versions[places[row]])
   }
 
   prove every row, line in lines {
     if line.op is :drain {
       any a, store in lines { store.op is :store and old_versions[a] == row }
     }
-  } by {
-    prove moved[places[row]].op is :drain
-    prove every place, store in moved {
-      if store.op is :store and versions[place] == places[row] {
-        lines[origins[place]].op is :store and old_versions[origins[place]] == row
-      }
-    }
   }
 
   prove transcript.are_versions(old_versions, lines)
   prove every a in 0..lines.size {
     every b in 0..lines.size { explains_lines(old_time, old_versions, lines, model, a, b) }
-  } by {
-    (first, second) = (places[a], places[b])
-    prove explains_lines(time, versions, moved, model, first, second)
-    if lines[a].kind() is some(earlier) and lines[b].kind() is some(later) {
-      prove transcript.is_version(moved, moved[first], versions[first])
-        and transcript.is_version(moved, moved[second], versions[second])
-      prove lines[a].core != lines[b].core or (a < b) == (first < second)
-      prove if lines[a].address == lines[b].address {
-        (old_versions[a] < old_versions[b]) == (versions[first] < versions[second])
-          and (old_versions[a] == old_versions[b]) == (versions[first] == versions[second])
-      }
-
-      prove if lines[a].core == lines[b].core
-          and transcript.is_fenced(lines, a, b, earlier, later) {
-        transcript.is_fenced(moved, first, second, earlier, later)
-      }
-    }
   }
-
-  prove is_explained(old_time, old_versions, lines, model)
 }
 
 spec fn are_in_order(order: [Row], lines: [Line]) -> Bool {
@@ -137,7 +108,6 @@ pub fn keeps_strands(order: [Row], lines: Lines) -> Bool {
   if order.size != lines.size() { return false }
   var is_met = List.filled(order.size, false), latest = Map<Strand, Row>()
   for at, row in order {
-    invariant are_in_order(order[..at], lines.all())
     invariant every i in 0..at { is_met[order[i]] }
     invariant every other, met in is_met {
       if met {
@@ -198,16 +168,9 @@ pub proof fn window_keeps_broken(
 
   origins = range_list(0, whole.size).map(place => origin_of(place, start, order))
   places = range_list(0, whole.size).map(origin => place_of(origin, start, order))
-  prove every at in 0..whole.size {
-    origins[at] == origin_of(at, start, order) and places[at] == place_of(at, start, order)
-  }
 
   prove every at in 0..whole.size {
     0 <= places[at] < whole.size and origin_of(places[at], start, order) == at
-  } by {
-    prove if start <= at < start + order.size {
-      any row in order { row == at - start }
-    }
   }
 
   prove every at in 0..whole.size {

@@ -95,26 +95,11 @@ proof fn has_time(whole: Stretch, opening: Stretch, block: Stretch, earlier: Int
   claim if row >= earlier and whole.lines[row].op is not :drain {
     whole.times[row] == moved(block.times[row - earlier], earlier)
   }
-
-  if row < opening.lines.size { prove is_paired_at(opening.lines, opening.times, row) }
-  if row >= earlier { prove is_paired_at(block.lines, block.times, row - earlier) }
 }
 
 pub proof fn stays_paired(whole: Stretch, opening: Stretch, block: Stretch, earlier: Int) {
   require is_seam(whole, opening, block, earlier)
   claim is_paired(whole.lines, whole.times) and drains_have_stores(whole.lines, whole.times)
-
-  prove every row in 0..whole.lines.size {
-    is_paired_at(whole.lines, whole.times, row)
-      and (whole.lines[row].op is not :drain or whole.times[row] != row)
-  } by {
-    has_time(whole, opening, block, earlier, row)
-    if row < opening.lines.size { prove is_paired_at(opening.lines, opening.times, row) }
-    if row >= earlier { prove is_paired_at(block.lines, block.times, row - earlier) }
-    if whole.times[row] < whole.lines.size {
-      has_time(whole, opening, block, earlier, whole.times[row])
-    }
-  }
 }
 
 // An access that takes effect in the opening overtakes just what it does there.
@@ -138,18 +123,6 @@ pub proof fn opening_stands(
   }
 
   has_time(whole, opening, block, earlier, row)
-  prove every store in 0..row {
-    overtakes(whole.lines, whole.times, row, store)
-      == overtakes(opening.lines, opening.times, row, store)
-  } by {
-    has_time(whole, opening, block, earlier, store)
-  }
-
-  prove every store in 0..row {
-    if is_forwarded_from(opening.lines, opening.times, row, store) {
-      is_forwarded_from(whole.lines, whole.times, row, store)
-    }
-  }
 }
 
 // An access overtakes the same stores of its own block as it did alone, and after the opening, no
@@ -170,26 +143,6 @@ pub proof fn block_stands(
   claim if whole.times[row] >= opening.lines.size
       and is_orderly_at(block.lines, block.times, model, row - earlier) {
     is_orderly_at(whole.lines, whole.times, model, row)
-  }
-
-  has_time(whole, opening, block, earlier, row)
-  prove is_paired_at(block.lines, block.times, row - earlier)
-  prove every store in earlier..row {
-    overtakes(whole.lines, whole.times, row, store)
-      == overtakes(block.lines, block.times, row - earlier, store - earlier)
-  } by {
-    has_time(whole, opening, block, earlier, store)
-    prove is_paired_at(block.lines, block.times, store - earlier)
-  }
-
-  prove every store in 0..earlier { whole.times[store] < opening.lines.size } by {
-    has_time(whole, opening, block, earlier, store)
-  }
-
-  prove every store in 0..row - earlier {
-    if is_forwarded_from(block.lines, block.times, row - earlier, store) {
-      is_forwarded_from(whole.lines, whole.times, row, earlier + store)
-    }
   }
 }
 
@@ -212,6 +165,9 @@ pub proof fn stays_orderly(
       is_orderly_at(whole.lines, whole.times, model, row)
     } by {
       has_time(whole, opening, block, earlier, row)
+
+      // An access takes effect either in the opening, or once all of the earlier stores have
+      // drained.
       if row < opening.lines.size and opening.times[row] != pending {
         opening_stands(whole, opening, block, earlier, model, row)
       } else {
@@ -232,23 +188,4 @@ pub proof fn stay_outstanding(
   require is_seam(whole, opening, block, earlier), are_outstanding(rows, block.lines, block.times)
   require kept.size == rows.size, every at, row in rows { kept[at] == earlier + row }
   claim are_outstanding(kept, whole.lines, whole.times)
-
-  prove every row in 0..whole.lines.size {
-    (whole.times[row] == pending) == (row >= earlier and block.times[row - earlier] == pending)
-  } by {
-    has_time(whole, opening, block, earlier, row)
-    if row >= earlier { prove is_paired_at(block.lines, block.times, row - earlier) }
-  }
-
-  prove every row, line in whole.lines {
-    every store in 0..=row {
-      if whole.times[store] == pending
-          and (store == row or (line.op is :fence and line.core == whole.lines[store].core)) {
-        any other in kept { other == row }
-      }
-    }
-  } by {
-    prove block.times[store - earlier] == pending and block.lines[row - earlier].op == line.op
-    prove any other in rows { other == row - earlier }
-  }
 }

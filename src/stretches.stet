@@ -94,20 +94,6 @@ pub proof fn extended_continues(past: Stretch, kept: [Row], joined: Stretch) {
   require every row, place in kept { joined.lines[row] == past.lines[place] }
   require past.lines.size + joined.lines.size - kept.size < pending
   claim continues(extended(past, kept, joined), past, kept, joined)
-
-  whole = extended(past, kept, joined)
-  start = past.lines.size
-  prove every place in 0..whole.lines.size {
-    whole.times[place] == time_at(place, past, kept, joined)
-  }
-
-  prove every row in 0..joined.lines.size { row_of(place_of(row, kept, start), kept, start) == row }
-  prove every row in 0..joined.lines.size {
-    whole.times[place_of(row, kept, start)] == place_of(joined.times[row], kept, start)
-  } by {
-    prove is_paired_at(joined.lines, joined.times, row)
-    prove row >= kept.size or is_paired_at(past.lines, past.times, kept[row])
-  }
 }
 
 // Each row of the whole is settled in the past, or is a joined one.
@@ -124,8 +110,6 @@ proof fn has_row(whole: Stretch, past: Stretch, kept: [Row], joined: Stretch, pl
     whole.lines[place] == past.lines[place]
       and whole.times[place] == past.times[place] < past.lines.size
   }
-
-  if place < past.lines.size { prove is_paired_at(past.lines, past.times, place) }
 }
 
 pub proof fn stays_paired(whole: Stretch, past: Stretch, kept: [Row], joined: Stretch) {
@@ -138,11 +122,6 @@ pub proof fn stays_paired(whole: Stretch, past: Stretch, kept: [Row], joined: St
       and (whole.lines[place].op is not :drain or whole.times[place] != place)
   } by {
     has_row(whole, past, kept, joined, place)
-    if place >= past.lines.size or past.times[place] == pending {
-      prove is_paired_at(joined.lines, joined.times, row_of(place, kept, past.lines.size))
-    } else {
-      prove is_paired_at(past.lines, past.times, place)
-    }
   }
 }
 
@@ -164,20 +143,6 @@ pub proof fn past_stands(
 
   claim if is_forwarded(past.lines, past.times, place) {
     is_forwarded(whole.lines, whole.times, place)
-  }
-
-  has_row(whole, past, kept, joined, place)
-  prove every store in 0..place {
-    overtakes(whole.lines, whole.times, place, store)
-      == overtakes(past.lines, past.times, place, store)
-  } by {
-    has_row(whole, past, kept, joined, store)
-  }
-
-  prove every store in 0..place {
-    if is_forwarded_from(past.lines, past.times, place, store) {
-      is_forwarded_from(whole.lines, whole.times, place, store)
-    }
   }
 }
 
@@ -201,25 +166,18 @@ pub proof fn joined_stands(
 
   start = past.lines.size
   place = place_of(row, kept, start)
-  has_row(whole, past, kept, joined, place)
   prove is_paired_at(joined.lines, joined.times, row)
   prove every store in 0..place {
     if overtakes(whole.lines, whole.times, place, store) {
       overtakes(joined.lines, joined.times, row, row_of(store, kept, start))
         and place_of(row_of(store, kept, start), kept, start) == store
     }
-  } by {
-    has_row(whole, past, kept, joined, store)
-    prove is_paired_at(joined.lines, joined.times, row_of(store, kept, start))
   }
 
   prove every store in 0..row {
     if is_forwarded_from(joined.lines, joined.times, row, store) {
       is_forwarded_from(whole.lines, whole.times, place, place_of(store, kept, start))
     }
-  } by {
-    prove is_paired_at(joined.lines, joined.times, store)
-    prove overtakes(whole.lines, whole.times, place, place_of(store, kept, start))
   }
 
   prove every store in 0..place {
@@ -231,10 +189,6 @@ pub proof fn joined_stands(
           and joined.lines[row_of(fence, kept, start)] == whole.lines[fence]
       }
     }
-  } by {
-    has_row(whole, past, kept, joined, store)
-    has_row(whole, past, kept, joined, fence)
-    prove fence >= start or any other in kept { other == fence }
   }
 }
 
@@ -252,7 +206,7 @@ pub proof fn stays_orderly(
   prove every place in 0..whole.lines.size {
     is_orderly_at(whole.lines, whole.times, model, place)
   } by {
-    has_row(whole, past, kept, joined, place)
+    // An access is among the joined lines, unless it took effect in the past.
     if place >= past.lines.size or past.times[place] == pending {
       joined_stands(whole, past, kept, joined, model, row_of(place, kept, past.lines.size))
     } else {
@@ -346,8 +300,6 @@ proof fn still_holds(
   require holds(past.lines, row, address, value)
   require every line in block { line.op is not :init or line.address != address }
   claim holds(lines, row, address, value)
-
-  prove last_drain(lines, row, address) == last_drain(past.lines, row, address)
 }
 
 proof fn comes_to_hold(
@@ -366,18 +318,9 @@ proof fn comes_to_hold(
 
   start = past.lines.size
   drain = last_drain(block, row, address)
-  prove every at, line in block {
-    lines[start + at].op == line.op
-      and lines[start + at].address == line.address
-      and lines[start + at].value == line.value
-  }
 
   prove last_drain(lines, start + row, address)
     == if drain == initial { last_drain(past.lines, start, address) } else { start + drain }
-  prove holds(past.lines, start, address, before.value(address))
-  if drain == initial and last_drain(past.lines, start, address) == initial {
-    prove is_initial(lines, address, value)
-  }
 }
 
 // If the joined lines are orderly, and memory explains the loads that they don't forward, the
@@ -410,11 +353,8 @@ pub proof fn stays_sound(
   (lines, start) = (whole.lines, past.lines.size)
   stays_paired(whole, past, kept, joined)
   stays_orderly(whole, past, kept, joined, model)
-  prove every row in start..lines.size { lines[row] == joined.lines[row - start + kept.size] } by {
-    has_row(whole, past, kept, joined, row)
-  }
+  prove every row in start..lines.size { lines[row] == joined.lines[row - start + kept.size] }
 
-  prove leads_on(lines, past, block, before, after)
   prove every address: u64 { holds(lines, lines.size, address, after.value(address)) } by {
     comes_to_hold(lines, past, block, before, after, block.size, address, after.value(address))
   }
@@ -426,7 +366,6 @@ pub proof fn stays_sound(
     }
   } by {
     if row < start {
-      prove is_paired_at(past.lines, past.times, row)
       past_stands(whole, past, kept, joined, model, row)
       if not is_forwarded(past.lines, past.times, row) {
         still_holds(lines, past, block, before, after, row, line.address, line.value)
@@ -434,7 +373,6 @@ pub proof fn stays_sound(
     } else if is_forwarded(joined.lines, joined.times, row - start + kept.size) {
       joined_stands(whole, past, kept, joined, model, row - start + kept.size)
     } else {
-      prove block[row - start].op is :load
       comes_to_hold(lines, past, block, before, after, row - start, line.address, line.value)
     }
   }

@@ -25,9 +25,7 @@ pub fn keeps_promise(order: [Id], events: [Event], model: Model) -> Bool {
 
   time = times_in(order, events) else return false
   var core_count = 0, address_count = 0
-  for id, event in events {
-    invariant every i in 0..id { events[i].address < address_count }
-
+  for event in events {
     core_count = max(core_count, Int(event.core) + 1)
     address_count = max(address_count, Int(event.address) + 1)
   }
@@ -59,11 +57,6 @@ pub fn keeps_promise(order: [Id], events: [Event], model: Model) -> Bool {
     if not keeps_own(accesses, address, time, events, model, edit owns) { return false }
   }
 
-  prove every a in 0..events.size {
-    every b in 0..events.size { explains_pair(time, events, model, a, b) }
-  }
-
-  prove lists(order, time, events) and explains(time, events, model)
   true
 }
 
@@ -72,16 +65,11 @@ fn times_in(order: [Id], events: [Event]) -> List<Int>? {
 
   var time = List.filled(events.size, -1)
   for at, id in order {
-    invariant every i in 0..at { order[i] < events.size and time[order[i]] == i }
-    invariant every i, t in time { t == -1 or (0 <= t < at and order[t] == i) }
-
     if time.get(id) != -1 { return none }
     time[id] = at
   }
 
   for id, event in events {
-    invariant every i in 0..id { (events[i].action is :access(_)) == (time[i] != -1) }
-
     if (event.action is :access(_)) != (time[id] != -1) { return none }
   }
 
@@ -141,11 +129,6 @@ fn keeps_cores(time: [Int], events: [Event], model: Model, core_count: Size) -> 
 
   var cores = List.filled(core_count, Core {})
   for id, event in events {
-    invariant every b in 0..id {
-      every a in 0..b { keeps_order(time, events, model, a, b) }
-    }
-
-    invariant every a in 0..id { events[a].core < core_count }
     invariant every a in 0..id {
       if events[a].action is :access(kind) { time[a] <= cores[events[a].core].latest.of(kind) }
     }
@@ -214,9 +197,7 @@ fn keeps_versions(accesses: [Id], writers: [Id], time: [Int], events: [Event]) -
     if time[writers[version - 1]] >= time[writers[version]] { return false }
   }
 
-  for at, id in accesses {
-    invariant every i in 0..at { has_place(accesses[i], writers, time, events) }
-
+  for id in accesses {
     if not has_place(id, writers, time, events) { return false }
   }
 
@@ -273,10 +254,6 @@ fn keeps_own(
   }
 
   for at, id in accesses {
-    invariant every j in 0..at {
-      every i in 0..j { follows_own(time, events, model, accesses[i], accesses[j]) }
-    }
-
     invariant every i in 0..at {
       events[accesses[i]].core < owns.size
         and covers(owns[events[accesses[i]].core], events[accesses[i]], time[accesses[i]])

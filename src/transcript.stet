@@ -132,12 +132,6 @@ pub proof fn agrees_with_model(
 ) {
   require are_versions(versions, lines), stand_for(events, versions, lines), time.size == lines.size
   claim is_explained(time, versions, lines, model) == explains(time, events, model)
-
-  prove every a in 0..lines.size {
-    every b in 0..lines.size {
-      explains_lines(time, versions, lines, model, a, b) == explains_pair(time, events, model, a, b)
-    }
-  }
 }
 
 // A trace that loads a value that nobody wrote isn't valid in any model.

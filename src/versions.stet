@@ -105,8 +105,6 @@ pub fn assign(edit trace: Trace) -> List<Id> {
   by_address = ByAddress.new(trace.events, trace.histories.size)
   var versions = Versions {}, unwritten = List<Id>()
   for address in 0..trace.histories.size {
-    invariant identical(trace, Trace { ..old trace, events: trace.events })
-    invariant differ_in_versions(trace.events, (old trace).events)
     invariant every a in 0..address { is_unambiguous(old trace, a) }
     invariant every id, event in trace.events {
       if event.action is :access(_) and event.address < address {
@@ -162,9 +160,6 @@ fn assign_address(
   (name, order) = (trace.addresses.spellings[address][..], trace.histories[address].order[..])
   spec listed = versions.by_value
   for at, id in accesses {
-    invariant identical(trace, Trace { ..given, events: trace.events })
-    invariant differ_in_versions(trace.events, given.events)
-    invariant identical(versions.by_value, listed)
     invariant every i, event in trace.events { is_at(event, address) or event == given.events[i] }
     invariant every i in 0..at {
       accesses[i] < given.mentions.size
@@ -253,7 +248,6 @@ fn Versions.list(edit self, accesses: [Id], address: Size, trace: Trace) {
       version <= at and is_version(trace, address, version, known)
     }
 
-    invariant @by_value.get(initial_of(history)) == 0
     invariant every i in 0..at { @by_value.get(history.order[i].value) == i + 1 }
 
     @add(value, name)
