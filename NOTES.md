@@ -36,5 +36,8 @@
 - `--model` has no default.
 - A file that grows while it's judged is taken at the size it had at first. If it shrinks, or a part
   that's read again has changed, that's an error: exit code 2, or 3 once the verdict has been printed.
+- If the program's check of its own answer fails, it panics with exit code 101. It has printed no
+  verdict then, unless the fault is in the length of a replay's ordering, which is counted as it's
+  printed.
 - A fault in a pipe's text is reported without waiting for its end, but up to 8 MB after it may be
   read first.

@@ -100,37 +100,77 @@ one style, and an `order` line with one value as each store drains.
 one core. It also takes over if the text has a fault, a loaded value was never written, 0 is stored,
 or the replay's order fails nearly everywhere, and to print an ordering if that fails anywhere.
 
+If the replay's order fails somewhere but those lines have no cycle, `--quiet` puts them in an order
+that works, and replays the trace again (src/mending.stet). If only cores that let later accesses
+pass their loads can explain them, the whole graph takes over.
+
 Ten million events (380 MB) from 16 cores, over 200,000 addresses, took this on four cores:
 
 | With `--model queued` | Time | Memory |
 |-|-|-|
 | The ordering, written to a file | 0.3 to 0.4 s | 38 MB |
 | `--quiet`, or a cycle from a few stores that drained out of order | 0.11 to 0.17 s | 36 MB |
+| `--quiet`, if a few stores drained out of order and no core noticed | 0.25 to 0.45 s | 63 MB |
 | The ordering, with decimal numbers in place of hex | 1 to 1.5 s | 38 MB |
 | The ordering, with the trace from a pipe | 1.2 to 1.5 s | 410 MB |
-| By the whole graph | 7 to 11 s | 860 MB |
+| By the whole graph | 8 to 12 s | 860 MB |
 
 A file is read again for whatever is printed, so name it or use `<` if you can. A pipe's text has to be
 kept in memory.
 
 ## What's proved, and what's tested
 
-**Proved:** each of the seven rules follows from the definition of a valid trace, so if a cycle of
-them exists, no order is valid. A cycle is therefore never reported among events that the model
-permits.
+The proofs begin once the text has been read into events or lines, and end before the answer is
+worded. A valid trace is defined by `explains` in src/model.stet. For a replay it's restated in
+terms of lines, in src/transcript.stet, and the two are proved to agree. `stet prove --list-claims`
+lists the claims.
 
-**Checked on every run:** that the cycle closes, and that each edge's rule really applies to its two
-accesses. The proof relies on this check. If it failed, the program would panic and print no cycle.
+### Proved
 
-Both are about the model as it was read, and the events that the graph is given. After a replay, those
-are an excerpt of the trace. The definition is `explains` in src/model.stet.
+- **Only a valid verdict is called valid.** Nothing prints `valid`, or exits with 0 after judging,
+  unless the whole graph or a replay has found the trace valid in the chosen model.
+- **A replay's verdict of valid is right.** If it has no doubts, some ordering of all the lines that
+  it read keeps the promise. That covers pairing stores with `order` lines, the store buffers,
+  fences, forwarding, memory's hash table and the joining of blocks.
+- **Values are matched rightly.** The whole graph gives each access its value's place in its
+  address's order, and accepts no order that's incomplete or ambiguous. In a trace that a replay
+  calls valid, each store has an `order` line of its own, and each load has one of those or the
+  initial contents.
+- **A load of a value that nobody wrote is never valid,** by either way. The whole graph lists just
+  those loads, and all of them.
+- **Each of the seven rules follows from the definition,** so if a cycle of them exists, no ordering
+  is valid.
 
-**Only tested:**
-- Reading the trace, which pairs a model or a fence keeps, matching values with stores, finding loads
-  of values that nobody wrote, refusing incomplete or ambiguous traces, and wording the output.
-- That a broken run is always caught, that a printed ordering is valid, and that cycles are short.
-  Small random runs are compared with a judge that tries every order, and with simulated store
-  buffers. test/large.sh checks the ordering of two million events, and plants faults among them.
-- All of the replay, including that an excerpt is true to its trace and has all of its cycles. What it
-  prints is compared byte for byte with what the whole graph prints, on simulated cores that make
-  mistakes, in src/answer.tests and test/same.sh.
+### Checked on every run
+
+The search for these answers isn't proved, but a check of each is. If one failed, the program would
+panic and print no verdict.
+
+- **The whole graph's ordering** has each access once, and keeps the promise (src/timing.stet).
+- **A cycle** closes, and each edge's rule applies to its two accesses (src/cycle.stet). So a run
+  that the model permits is never flagged.
+- **An excerpt's cycle holds in the whole trace** (src/quotes.stet). The lines that it cites are
+  read again by their numbers, along with the `order` or `init` lines of their values. If they bear
+  it out, each rule applies in any trace that has those lines, and no such trace is valid. That
+  supposes that no `order` line lists 0 or repeats an address's value. A replay refuses those, which
+  is only tested, as is fetching the lines (src/quoting.stet).
+- **A mended trace says the same as the original** (src/reshuffle.stet). Each core's lines stay in
+  order, and so do each address's `order` lines, which is proved to keep a broken trace broken. That
+  the second replay reads the text with just those lines moved is only tested.
+
+### Only tested
+
+- **The ordering that's printed after a replay.** One is proved to exist, but the printed one is
+  worked out separately, in src/sort.stet, and only its length is checked as the program runs. It's
+  compared byte for byte with the whole graph's, on simulated cores, in src/answer.tests and
+  test/same.sh. test/large.sh also plays out an ordering of two million events. To have your own
+  trace's ordering checked, add a line such as `init unused 0`, which leaves it to the whole graph.
+- **Reading and wording:** the two readers of a line, the numbering of cores and addresses, cutting
+  the text into blocks, which pairs a model or a fence keeps, and the text of the answer. A part of
+  a file that's read again is compared by checksums.
+- **What a replay refuses:** that it notices a repeated value, and that it leaves a trace that has
+  an unwritten value as well as a cycle to the whole graph.
+- **That there's always an answer:** that a well-formed trace isn't refused, that the checks above
+  pass, and that a broken run gets a cycle, and a short one. Small random runs are compared with a
+  judge that tries every order, and with simulated store buffers.
+- **That both ways print the same answer,** on one core or several, and that they're quick.

@@ -4,6 +4,9 @@
 // earlier than a doubt does, and ends by the time that the stores from before the doubt's last line
 // have drained. A cycle has to go back as far as it goes forward, so it lies within such spans that
 // overlap. The excerpt has all of the accesses in them, so it has the same tangles as the whole.
+//
+// That's only tested, so no verdict rests on it. quoting.stet checks an excerpt's cycle, and
+// mending.stet confirms that a trace is valid if its excerpt has none.
 import cores
 import ./buffers { Drains }
 import ./input { Input }

@@ -5,6 +5,10 @@
 // Each block of the text is read and has its store buffers replayed on some core, as if they were
 // empty at its start. The blocks are then added in order, which replays their first few lines again
 // with the stores that really were buffered, and then replays memory.
+//
+// The proof that a replay with no doubts is right starts in suggested.stet, with what has to be
+// true of that order. buffers.stet and memory.stet prove it of one block, seams.stet and
+// joining.stet of a block after the outstanding lines, and stretches.stet of the whole.
 import cores
 import ./buffers { Drains, Row }
 import ./input { Input }
