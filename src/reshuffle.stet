@@ -83,6 +83,9 @@ proof fn explanation_moves_back(
   prove every a in 0..lines.size {
     every b in 0..lines.size { explains_lines(old_time, old_versions, lines, model, a, b) }
   }
+
+  // Each access takes its time and its version back to where it was.
+  prove is_explained(old_time, old_versions, lines, model)
 }
 
 spec fn are_in_order(order: [Row], lines: [Line]) -> Bool {
