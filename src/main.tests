@@ -1,5 +1,6 @@
 // These tests run the real main on a simulated machine.
-import server/scenarios { CommandResult, run_command, start_command }
+import sim
+import server/scenarios { CommandResult, run_command, start_command, write_file }
 
 const buffering = """
   # Each core stores, and then misses the other's store.
@@ -112,5 +113,28 @@ test "a reader that goes away ends the tool with 141" with scenarios {
     process = start_command("-m strict buffering.trace")
     process.close_output()
     expect process.wait_for_exit(1m) == 141
+  })
+}
+
+// Judges the file `trace`, and gives it other text just before the tool's nth file operation. The
+// first two open it and take its size. Returns none if there aren't that many.
+fn run_while_changing(options: Str, operation: Int, text: Str) -> CommandResult? {
+  (outcome, changed) = sim.pause_at_file_operation(
+    operation,
+    1m,
+    () => run_command("{options} trace"),
+    _ => write_file("trace", text),
+  )
+
+  if changed is none { none } else { outcome }
+}
+
+// Long enough for a replay to be tried.
+const padding = "p load 0x100 0x0\n".repeat(1000)
+
+test "a broken trace that's emptied once it has been replayed isn't called valid" with scenarios {
+  with_tool(() => {
+    write_file("trace", "{padding}a store 0x8 0x1\norder 0x8 0x1\na load 0x8 0x0\n")
+    expect run_while_changing("-m queued", 4, "") == refused(`"trace": it's busy`)
   })
 }
