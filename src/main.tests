@@ -138,3 +138,62 @@ test "a broken trace that's emptied once it has been replayed isn't called valid
     expect run_while_changing("-m queued", 4, "") == refused(`"trace": it's busy`)
   })
 }
+
+// Whenever the text arrives from this operation on, the answer is the original's or an error.
+fn expect_no_other_answer(original: Str, text: Str, first_operation: Int) {
+  for options in ["-m queued", "-m queued -q"] {
+    write_file("trace", original)
+    expected = run_command("{options} trace")
+    var operation = first_operation
+    while run_while_changing(options, operation, text) is some(outcome) {
+      if outcome != expected {
+        expect outcome.exit_code == if outcome.stdout.is_empty() { 2 } else { 3 }
+        expect expected.stdout.starts_with(outcome.stdout)
+        expect outcome.stderr.contains(`"trace"`)
+      }
+
+      write_file("trace", original)
+      operation += 1
+    }
+
+    // Only a quiet replay can be done with one read.
+    expect operation > first_operation or options.ends_with("-q")
+  }
+}
+
+// A replay reads all of these. It finds them valid, cuts out a cycle, has doubts and no cycle, and
+// leaves the last two to the whole graph.
+const replayed_traces = [
+  "a store 0x8 0x1\norder 0x8 0x1\nb load 0x8 0x1\n",
+  "init 0x8 0x2\na store 0x8 0x1\norder 0x8 0x1\na load 0x8 0x2\n",
+  "a store 0x8 0x1\nb load 0x8 0x1\norder 0x8 0x1\n",
+  "a store 0x8 0x1\norder 0x8 0x1\na load 0x8 0x0\n",
+  "a store 0x8 0x1\na load 0x8 0x2\n",
+].map(ending => "{padding}{ending}")
+
+test "a file that shrinks never gets the answer for what's left of it" with scenarios {
+  original = each(replayed_traces + ["{padding}{buffering}\n", "{buffering}\n"])
+  kept = each(0, original.size / 2, original.size - 1)
+  with_tool(() => expect_no_other_answer(original, original[..kept], 3))
+}
+
+test "a file that's rewritten after a replay has read it never gets the new text's answer"
+    with scenarios {
+  original = each(replayed_traces)
+  text = each(original.replace("a store", "# store"), "{padding}{padding}".replace("p", "q"))
+  with_tool(() => expect_no_other_answer(original, text, 4))
+}
+
+test "a file that grows gets the answer for what it had at first" with scenarios {
+  original = each(replayed_traces + ["{padding}{buffering}", buffering])
+  with_tool(() => {
+    write_file("trace", original)
+    expected = run_command("-m queued trace")
+    var operation = 3
+    while run_while_changing("-m queued", operation, "{original}7\nc0 lod") is some(outcome) {
+      expect outcome == expected
+      write_file("trace", original)
+      operation += 1
+    }
+  })
+}
