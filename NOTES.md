@@ -34,8 +34,9 @@
 - Each address is a separate cell, so 0x10 and 0x11 never overlap.
 - A value is printed in the base that it was written in, in lower case and without leading zeros.
 - `--model` has no default.
-- A file that grows while it's judged is taken at the size it had at first. If it shrinks, or a part
-  that's read again has changed, that's an error: exit code 2, or 3 once the verdict has been printed.
+- A file that grows while it's judged is taken at the size it had at first. If it has shrunk when a
+  part is read, or a part that's read again has changed, that's an error: exit code 2, or 3 once the
+  verdict has been printed. If a replay gives up partway, the whole graph's read counts as the first.
 - If the program's check of its own answer fails, it panics with exit code 101. It has printed no
   verdict then, unless the fault is in the length of a replay's ordering, which is counted as it's
   printed.

@@ -42,8 +42,15 @@ pub fn answer(path: Path?, question: Question) -> Bool {
   // A file that the system makes up as it's read has a size of 0.
   if stat.kind is not :file or stat.size <= 0 { return answer_stream(file.into_reader(), question) }
   input = Input { source: :file(file), size: Size(stat.size), block_bytes: question.block_bytes }
-  by_replay(Replay.new(question.model), input, question) catch Unsuited(_) {
-    by_graph(file.reader(max_bytes: input.size), question)
+  var checksums = List<u64>()
+  {
+    replay = advance_to_end(Replay.new(question.model), input)
+    checksums = copy replay.checksums
+    by_replay(replay, input, question)
+  } catch Unsuited(_) {
+    var trace = Trace {}
+    input.each_line(checksums, line => add_line(edit trace, line))
+    by_graph(trace, question)
   }
 }
 
@@ -65,10 +72,20 @@ fn answer_stream(take reader: io.Reader, question: Question) -> Bool {
     }
 
     text = reader.buffered()
-    by_replay(replay, Input { source: :kept(text), size: text.size, block_bytes }, question)
+    input = Input { source: :kept(text), size: text.size, block_bytes }
+    by_replay(advance_to_end(replay, input), input, question)
   } catch Unsuited(_) {
-    by_graph(reader, question)
+    var trace = Trace {}
+    reader.each_line(line => add_line(edit trace, line))
+    by_graph(trace, question)
   }
+}
+
+fn advance_to_end(take replay: Replay, input: Input) -> Replay {
+  // Starting the cores would take longer than graphing so little.
+  if input.size < input.block_bytes / 16 { fail Unsuited {} }
+
+  replay.advance(input, input.block_count())
 }
 
 // It prints nothing if it fails with Unsuited.
@@ -85,9 +102,6 @@ fn by_replay(take replay: Replay, input: Input, question: Question) -> Bool {
   claim if succeeds and result {
     any Replay.finish(_, _) returned whole { whole.is_valid and whole.model == question.model }
   }
-
-  // Starting the cores would take longer than graphing so little.
-  if input.size < input.block_bytes / 16 { fail Unsuited {} }
 
   replayed = replay.finish(input)
   if replayed.model != question.model { panic("the replay is of another model") }
@@ -114,15 +128,14 @@ fn by_replay(take replay: Replay, input: Input, question: Question) -> Bool {
   true
 }
 
-fn by_graph(take reader: io.Reader, question: Question) -> Bool {
-  var trace = Trace {}
-  reader.each_line(line => {
-    trace.add_line(line)
+fn add_line(edit trace: Trace, line: [u8]) {
+  trace.add_line(line)
 
-    // The graph's lists are read at random, but a small trace would only waste huge pages.
-    if trace.line_count == 100_000 { cores.use_huge_pages() }
-  })
+  // The graph's lists are read at random, but a small trace would only waste huge pages.
+  if trace.line_count == 100_000 { cores.use_huge_pages() }
+}
 
+fn by_graph(take trace: Trace, question: Question) -> Bool {
   print_report(Report.new(trace, question.model), question)
 }
 

@@ -101,3 +101,17 @@ test "an address is printed as it was first spelled, however far back that was" 
   question = Question { model: model_of("queued"), is_quiet: false, block_bytes: 64 }
   expect printed(answer("trace", question)).ends_with("line 22: a load 0x08 0x0\n")
 }
+
+test "a byte-order mark is dropped from the start of a file or a stream, and nowhere else" {
+  paths: List<Path?> = ["trace", none]
+  path = each(paths)
+  question = Question { model: model_of("queued"), is_quiet: false, block_bytes: 64 }
+  text = "a load 0x8 0x00\n".repeat(4)
+  io.save("trace", "\u{feff}{text}")
+  Stdin.input = io.read("trace")
+  expect printed(answer(path, question)) == graphed(text, question)
+
+  io.save("trace", "{text}\u{feff}{text}")
+  Stdin.input = io.read("trace")
+  expect answer(path, question) fails trace.Mistake { line: 5, .. }
+}

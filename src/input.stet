@@ -8,6 +8,8 @@ pub type Source = file(read io.File) | kept([u8])
 
 pub type BlockBytes = Int where 64 <= it <= 1 << 19 and it.is_power_of_two()
 
+const byte_order_mark = "\u{feff}"
+
 // Text that's read in place of the source's own.
 pub data Patch { offset: Size, text: List<u8> }
 
@@ -58,6 +60,26 @@ pub fn Input.block_again(self, number: Size, checksums: [u64]) -> Passage {
   block = @block(number)
   @check_unchanged(checksums, block.checksums)
   take block.passage
+}
+
+// Passes on each line with its break, and drops a byte-order mark as a stream's reader does.
+// `checksums` has those of all the blocks, or is empty if they haven't all been read before.
+pub fn Input.each_line<E>(self, checksums: [u64], handle: fn([u8]) fails E) {
+  pages = @block_bytes / @page_bytes()
+  for number in 0..@block_count() {
+    passage = if checksums.is_empty() {
+      @block(number).passage
+    } else {
+      @block_again(number, checksums[number * pages..].first_items(pages))
+    }
+
+    var text = passage.bytes[passage.start..passage.end]
+    if number == 0 { text = text.strip_prefix(byte_order_mark) else text }
+    while text.find('\n') is some(at) {
+      handle(text[..=at])
+      text = text[at + 1..]
+    }
+  }
 }
 
 pub fn Input.check_unchanged(self, checksums: [u64], again: [u64]) {

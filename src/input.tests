@@ -26,6 +26,10 @@ test "the blocks have each line once, and any of them can be read again" (
     expect text_of(input.read_again(offset, offset + lines.size, checksums)) == lines
     offset += lines.size
   }
+
+  var passed = List<Text>()
+  input.each_line(each([], checksums), line => passed.push(line.utf8_lossy()))
+  expect passed == whole.lines().map(line => "{line}\n")
 }
 
 test "a file may grow while it's read, but not change or shrink" {

@@ -69,7 +69,7 @@ pub type Replay {
   marks: List<Mark> = [Mark { start: Place {}, oldest: Place {}, settled: 0 }],
   settled_marks: Size = 1,
   writes: List<Writes> = [],
-  checksums: List<u64> = [],
+  pub readonly checksums: List<u64> = [],
   doubts: List<Doubt> = [],
   misreads: List<Sighting> = [],  // Loads of neither what memory held nor a buffered store.
   is_sound: Bool = true,          // It has had no doubts, and isn't partway through a block.
