@@ -63,6 +63,20 @@ test "a replay gives the graph's ordering, in any model that permits the cores' 
   }
 }
 
+test "a replay gives the graph's ordering if stores wait too long for hashed bins" (seed: u32) {
+  var rng = random.new(seed)
+  var lines = simulator.simulate_cores(simulator.any_design(edit rng, 0.0), 250, seed)
+  lines.insert(rng.below(lines.size), "\n".repeat(5000))
+  text = lines.join("\n")
+  question = Question {
+    model: model_of(each("banked", "loose")),
+    is_quiet: false,
+    block_bytes: 4096,
+  }
+
+  expect replayed(text, question) == graphed(text, question)
+}
+
 test "a file or a stream gets the graph's answer, whatever has happened to its lines" (seed: u32) {
   var rng = random.new(seed)
   for _ in 0..6 {

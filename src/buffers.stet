@@ -1,8 +1,8 @@
 // Replays the cores' store buffers over some lines. Each load takes effect at its own line and each
 // store at its `order` line, and this finds where that would break a core's promise.
 import masks
-import cpu/simd
 import cpu/simd512
+import ./bins { Bins }
 import ./lines { Line, Lines, Op, rows_in }
 import ./model { Model, Pairs }
 import ./stretches
@@ -168,49 +168,45 @@ data Core {
 
 const bin_bits = 12
 
-inline fn bin_of(core: u16, address: u64) -> Size {
-  Size(((address ^ (u64(core) << 40)) *% 0x9e37_79b9_7f4a_7c15) >> (64 - bin_bits))
-}
-
-// The stores so far, in a hash table by core and address, with a chain for each bin. The newest
-// comes first. An `until` is when a store and all after it in its chain have drained, so one look
-// shows that most accesses have no store of their own to mind.
-type Bins {
-  newest: [Row; 1 << bin_bits] = [0; 1 << bin_bits],
-  until: [Row; 1 << bin_bits] = [0; 1 << bin_bits],
-}
+// The stores so far, with a chain for each bin of cores and addresses. The newest comes first. An
+// `until` is when a store and all after it in its chain have drained, so one look shows that most
+// accesses have no store of their own to mind.
+type Chains { newest: List<Row>, until: List<Row> }
 
 // What a bin held before a store was added.
 data Older { store: Row = 0, until: Row = 0 }
 
 // Whether a link leads to the newest store of a bin before a row, and has a time for all of them.
-spec fn heads(link: Older, bin: Int, end: Int, lines: [Line], times: [Row]) -> Bool {
+spec fn heads(link: Older, bin: Int, end: Int, lines: [Line], times: [Row], bins: Bins) -> Bool {
   require times.size == lines.size
 
-  (link.until == 0 or (link.store < end and is_in_bin(lines, link.store, bin)))
+  (link.until == 0 or (link.store < end and is_in_bin(lines, link.store, bin, bins)))
     and every store in 0..end {
-      if is_in_bin(lines, store, bin) { store <= link.store and times[store] <= link.until }
+      if is_in_bin(lines, store, bin, bins) { store <= link.store and times[store] <= link.until }
     }
 }
 
-spec fn is_in_bin(lines: [Line], row: Int, bin: Int) -> Bool {
+spec fn is_in_bin(lines: [Line], row: Int, bin: Int, bins: Bins) -> Bool {
   0 <= row < lines.size
+    and row < bins.of_row.size
     and lines[row].op is :store
-    and bin_of(lines[row].core, lines[row].address) == bin
+    and bins.of_row[row] == bin
 }
 
-spec fn are_chained(older: [Older], end: Int, lines: [Line], times: [Row]) -> Bool {
-  older.size == lines.size == times.size and every row, line in lines {
+spec fn are_chained(older: [Older], end: Int, lines: [Line], times: [Row], bins: Bins) -> Bool {
+  older.size == lines.size == times.size == bins.of_row.size and every row, line in lines {
     if row < end and line.op is :store {
-      heads(older[row], bin_of(line.core, line.address), row, lines, times)
+      heads(older[row], bins.of_row[row], row, lines, times, bins)
     }
   }
 }
 
-spec fn Bins.have(self, end: Int, lines: [Line], times: [Row]) -> Bool {
-  times.size == lines.size and every bin in 0..1 << bin_bits {
-    heads(Older { store: @newest[bin], until: @until[bin] }, bin, end, lines, times)
-  }
+spec fn Chains.have(self, end: Int, lines: [Line], times: [Row], bins: Bins) -> Bool {
+  times.size == lines.size
+    and @newest.size == @until.size == bins.count
+    and every bin in 0..bins.count {
+      heads(Older { store: @newest[bin], until: @until[bin] }, bin, end, lines, times, bins)
+    }
 }
 
 // Whether the cores' states have the times of the stores and fences before a row.
@@ -272,15 +268,16 @@ pub simd fn check(lines: Lines, times: [Row], core_count: Size, model: Model) ->
   claim are_forwarded(result.forwards, lines.all(), times)
 
   simd512.enable()
-  simd.enable_gathers()
   size = times.size
-  (cores, addresses) = (lines.cores[..size], lines.addresses[..size])
+  bins = Bins.new(lines, times, :core_and_address, bin_bits)
+  (cores, row_bins) = (lines.cores[..size], bins.of_row[..size])
   var findings = Findings {}, states = List.filled(core_count + 1, Core {})
-  var bins = Bins {}, older = List.filled(size, Older {})
+  var chains = Chains { newest: List.filled(bins.count, 0), until: List.filled(bins.count, 0) }
+  var older = List.filled(size, Older {})
   (keeps_stores, keeps_loads) = (model.keeps.has(:store, :store), model.keeps.has(:store, :load))
   spec all = lines.all()
   for first in 0..size by 64 {
-    invariant bins.have(first, all, times) and are_chained(older, first, all, times)
+    invariant chains.have(first, all, times, bins) and are_chained(older, first, all, times, bins)
     invariant are_up_to(states, first, all, times)
     invariant if findings.doubts.is_empty() { loads_wait(states, first, all, times, model) }
 
@@ -293,8 +290,8 @@ pub simd fn check(lines: Lines, times: [Row], core_count: Size, model: Model) ->
         _rest.has_left(r) == (r >= _rest.position() and lines.ops.get(r) is some(:store | :fence))
       }
 
-      invariant bins.have(_rest.position(), all, times)
-      invariant are_chained(older, _rest.position(), all, times)
+      invariant chains.have(_rest.position(), all, times, bins)
+      invariant are_chained(older, _rest.position(), all, times, bins)
       invariant are_up_to(states, _rest.position(), all, times)
       invariant if findings.doubts.is_empty() {
         loads_wait(states, _rest.position(), all, times, model)
@@ -317,38 +314,31 @@ pub simd fn check(lines: Lines, times: [Row], core_count: Size, model: Model) ->
         continue
       }
 
-      bin = bin_of(core, addresses[row])
-      older[row] = Older { store: bins.newest[bin], until: bins.until[bin] }
+      bin = row_bins[row]
+      older[row] = Older { store: chains.newest[bin], until: chains.until[bin] }
       not_before = if keeps_stores { state.drained } else { state.next_store }
 
       // The first test alone clears nearly every store.
-      if max(not_before, bins.until[bin]) > time
-          and (not_before > time or own_store(lines, times, older, row, older[row]) is not none) {
+      if max(not_before, chains.until[bin]) > time
+          and (not_before > time
+            or own_store(lines, times, bins, older, row, older[row]) is not none) {
         findings.doubts.push(time)
       }
 
-      (bins.newest[bin], bins.until[bin]) = (Row(row), max(bins.until[bin], time))
+      (chains.newest[bin], chains.until[bin]) = (Row(row), max(chains.until[bin], time))
       state.drained = max(state.drained, time)
       if keeps_loads { findings.check_wait(lines, row, edit state) }
     }
 
-    // These stores are in the bins now, so the loads that may have one can be found all at once.
+    // These stores are in the chains now, so the loads that may have one can be found all at once.
     var near = u64.max_value()
     if first + 64 <= size {
-      (some_cores, some_addresses) = (cores[first..first + 64], addresses[first..first + 64])
-      var until = [Row(0); 64]
-      for k in 0..64 {
-        until[k] = bins.until[bin_of(some_cores[k], some_addresses[k])]
-      }
-
-      start = Row(first)
-      near = masks.bitmask_x64(k => until[k] > start)
+      (some_bins, start) = (row_bins[first..first + 64], Row(first))
+      near = masks.bitmask_x64(k => chains.until[some_bins[k]] > start)
     }
 
     prove every k in 0..64 {
-      if first + k < size and not has_bit(near, k) {
-        bins.until[bin_of(cores[first + k], addresses[first + k])] <= first
-      }
+      if first + k < size and not has_bit(near, k) { chains.until[row_bins[first + k]] <= first }
     }
 
     for row in rows_in(near & lines.mask(first, :load), first) {
@@ -363,9 +353,9 @@ pub simd fn check(lines: Lines, times: [Row], core_count: Size, model: Model) ->
         are_orderly(:load, _rest.position(), all, times, model)
       }
 
-      bin = bin_of(cores[row], addresses[row])
-      newest = Older { store: bins.newest[bin], until: bins.until[bin] }
-      store = own_store(lines, times, older, row, newest) else continue
+      bin = row_bins[row]
+      newest = Older { store: chains.newest[bin], until: chains.until[bin] }
+      store = own_store(lines, times, bins, older, row, newest) else continue
       if model.forwards and lines.values[store] == lines.values[row] {
         findings.forwards.push(Forward { load: Row(row), store })
       } else {
@@ -403,18 +393,20 @@ fn Findings.check_wait(edit self, lines: Lines, row: Size, edit state: Core) {
 
 // Returns the newest earlier store of an access's core and address that's still buffered when the
 // access takes effect.
-fn own_store(lines: Lines, times: [Row], older: [Older], row: Size, newest: Older) -> Row? {
+fn own_store(
+  lines: Lines,
+  times: [Row],
+  bins: Bins,
+  older: [Older],
+  row: Size,
+  newest: Older,
+) -> Row? {
   proved require times.size == lines.size() and lines.ops.get(row) is some(:load | :store)
+  proved require bins.are_of(lines.all(), :core_and_address)
   proved require any end: Int {
     end >= row
-      and are_chained(older, end, lines.all(), times)
-      and heads(
-        newest,
-        bin_of(lines.all()[row].core, lines.all()[row].address),
-        end,
-        lines.all(),
-        times,
-      )
+      and are_chained(older, end, lines.all(), times, bins)
+      and heads(newest, bins.of_row[row], end, lines.all(), times, bins)
   }
 
   claim if result is some(store) { overtakes_own(lines.all(), times, row, store) }
@@ -425,14 +417,9 @@ fn own_store(lines: Lines, times: [Row], older: [Older], row: Size, newest: Olde
   var link = newest
   while link.until > times[row] {
     invariant any end: Int {
-      are_chained(older, end, lines.all(), times)
+      are_chained(older, end, lines.all(), times, bins)
         and (link.until == 0
-          or (link.store < end
-            and is_in_bin(
-              lines.all(),
-              link.store,
-              bin_of(lines.all()[row].core, lines.all()[row].address),
-            )))
+          or (link.store < end and is_in_bin(lines.all(), link.store, bins.of_row[row], bins)))
     }
 
     invariant every store in 0..row {

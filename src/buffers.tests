@@ -46,9 +46,10 @@ test "a load is forwarded from its own core's newest buffered store, if the mode
   expect findings_of(model_of("queued", forwards: false), text) == Findings { doubts: [2] }
 }
 
-test "stores that share a bin aren't confused" {
-  stores = List.filled_by(6000, i => "a store {i * i} 1;").join("")
-  loads = List.filled_by(6000, i => "a load {i * i} 1; b load {i * i} 0").join(";")
-  forwards = List.filled_by(6000, i => Forward { load: Row(6000 + 2 * i), store: Row(i) })
+test "stores that share a bin aren't confused, and nor are those that wait too long to share" {
+  count = each(1300, 6000)
+  stores = List.filled_by(count, i => "a store {i * i} 1;").join("")
+  loads = List.filled_by(count, i => "a load {i * i} 1; b load {i * i} 0").join(";")
+  forwards = List.filled_by(count, i => Forward { load: Row(count + 2 * i), store: Row(i) })
   expect findings_of(model_of("queued"), stores + loads) == Findings { forwards }
 }

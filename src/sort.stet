@@ -3,6 +3,7 @@
 //
 // A store's turn is at its own line, and not at its drain. So it may need the later loads of the
 // value that it overwrites, and the store of that value, and those need what comes before them.
+import ./bins { Bins, HashBits }
 import ./buffers { Drains, Row }
 import ./lines { Lines, rows_in }
 import ./model { Kind, Model, Pairs }
@@ -13,7 +14,7 @@ type ByKind = [Row; 2]
 const load = Int(Kind.load)
 const store = Int(Kind.store)
 
-// The links that depend on an address are made by its hash, and so may lead to another address's
+// The links that depend on an address are made by its bin, and so may lead to another address's
 // row. That's checked only when one is followed, and the row has a like link to try next.
 data Links {
   latest: ByKind = [0, 0],      // The core's last before this.
@@ -75,12 +76,14 @@ simd fn link(lines: Lines, times: [Row]) -> Graph {
   require times.size < buffers.pending
 
   size = times.size
-  (ops, cores, addresses) = (lines.ops[..size], lines.cores[..size], lines.addresses[..size])
+  (ops, cores) = (lines.ops[..size], lines.cores[..size])
 
-  // Only links to nearby rows are followed, so the tables can have fewer entries than rows.
-  bits = (size / 8).bit_width() + 1
-  var by_address = List<Entry>.filled(1 << bits, [0; 4])
-  var by_both = List<Entry>.filled(1 << bits, [0; 4])
+  // Only links to nearby rows are followed, so there can be fewer bins than rows.
+  bits = HashBits((size / 8).bit_width() + 1)
+  address_bins = Bins.new(lines, times, :address, bits)
+  own_bins = Bins.new(lines, times, :core_and_address, bits)
+  var by_address = List<Entry>.filled(address_bins.count, [0; 4])
+  var by_both = List<Entry>.filled(own_bins.count, [0; 4])
   var by_core = List<Entry>.filled(lines.core_names.spellings.size + 1, [0; 4])
   var links = List.filled(size, Links {}), fences: List<[ByKind; 2]> = [[[0, 0], [0, 0]]]
   for row in 0..size {
@@ -91,14 +94,13 @@ simd fn link(lines: Lines, times: [Row]) -> Graph {
     links[row].fence = core[last_fence]
     core[as_access[Int(op)]] = Row(row)
 
-    slot = (addresses[row] *% 0x9e37_79b9_7f4a_7c15) >> (64 - bits)
-    edit own = by_both[(slot + cores[row]) & ((1 << bits) - 1)]
+    edit own = by_both[own_bins.of_row[row]]
     links[row].at_address = [own[load], own[store]]
     own[as_access[Int(op)]] = Row(row)
 
     // A drain acts for its store.
     subject = min(Row(row), times[row])
-    edit memory = by_address[slot]
+    edit memory = by_address[address_bins.of_row[row]]
     links[subject].in_memory = [memory[load], memory[store]]
     memory[as_effect[Int(op)]] = subject
   }
