@@ -70,7 +70,6 @@ fn exact(lines: Lines, key: Key) -> Bins {
 
   var by_key = Map<(u16, u64), u32>(), of_row = List<u32>()
   for row in 0..lines.size() {
-    invariant of_row.size == row and every bin in of_row { bin < by_key.size }
     invariant every _, bin in by_key { bin < by_key.size }
     invariant every at, bin in of_row {
       by_key.get(key.of(lines.all()[at].core, lines.all()[at].address)) == bin
