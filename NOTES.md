@@ -7,6 +7,13 @@
   dependencies, atomic swaps or accesses that overlap in part? None of those can be expressed.
 - SPEC.md says that stored values are unique, but not among what. Here they have to be unique only
   within an address, and have to differ from its initial contents.
+- Nothing marks a trace's end, so rule 6 can't catch every trace that was cut short. A simulator that
+  crashes before it prints gets `valid` and exit code 0. One that's cut off within a number, so that
+  `load x 12` reads as `load x 1`, can get a cycle that its cores never made. Should a trace with no
+  accesses, or with no line break at its end, be refused? Or should it need an `end` line?
+- SPEC.md asks for "a short cycle". Above 1,000 events the search is limited, to keep it quick. A ring
+  of 5,000 cores gets a cycle of 10,000 accesses, even if two cores in the middle have one of 4. Is
+  that enough, or is the shortest worth a search that can take quadratic time?
 
 ## Rules that must always hold
 1. A reordering that my model permits is never flagged.
@@ -21,6 +28,7 @@
 
 ## Other rules
 - An empty trace is valid, and so is one that was cut short, if what's left is valid by itself.
+- A line ends with LF or CR LF. A CR by itself is a space, and doesn't end a comment.
 - A store that's still buffered when the simulation ends needs a place in its address's order too.
 - A value that an `order` line lists and nothing stores is a fault in the trace (exit code 2), even
   if a load returned it. Only one such fault is reported, and it comes before any verdict.

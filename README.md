@@ -83,8 +83,8 @@ Each edge of a cycle cites one of these rules:
 | overwritten | The load A returned a value that's older than the store B's. |
 
 In a trace of up to 1,000 events, the cycle is the shortest there is. In a longer one the search is
-limited, so a shorter one may exist. It still steps over whatever lies between two accesses that one
-rule orders.
+limited, so a shorter one may exist, and with thousands of cores it may be far shorter. The search
+still steps over whatever lies between two accesses that one rule orders.
 
 ## Speed
 
@@ -98,7 +98,8 @@ one style, and an `order` line with one value as each store drains.
 
 **The whole graph** (src/graph.stet), without the edges that others imply, judges any other trace on
 one core. It also takes over if the text has a fault, a loaded value was never written, 0 is stored,
-or the replay's order fails nearly everywhere, and to print an ordering if that fails anywhere.
+a stale load returns the 0 of an address with no `init`, or the replay's order fails nearly
+everywhere, and to print an ordering if that fails anywhere.
 
 If the replay's order fails somewhere but those lines have no cycle, `--quiet` puts them in an order
 that works, and replays the trace again (src/mending.stet). If only cores that let later accesses
@@ -114,6 +115,8 @@ Ten million events (380 MB) from 16 cores, over 200,000 addresses, took this on 
 | The ordering, with decimal numbers in place of hex | 1 to 1.5 s | 38 MB |
 | The ordering, with the trace from a pipe | 1.2 to 1.5 s | 410 MB |
 | By the whole graph | 8 to 12 s | 860 MB |
+
+A replay takes somewhat longer where stores wait thousands of lines for their `order` lines.
 
 A file is read again for whatever is printed, so name it or use `<` if you can. A pipe's text has to be
 kept in memory.
@@ -167,7 +170,8 @@ panic and print no verdict.
   trace's ordering checked, add a line such as `init unused 0`, which leaves it to the whole graph.
 - **Reading and wording:** the two readers of a line, the numbering of cores and addresses, cutting
   the text into blocks, which pairs a model or a fence keeps, and the text of the answer. A part of
-  a file that's read again is compared by checksums.
+  a file that's read again is compared by checksums, but a change to a part that has yet to be read
+  isn't noticed, unless it shortens the file.
 - **What a replay refuses:** that it notices a repeated value, and that it leaves a trace that has
   an unwritten value as well as a cycle to the whole graph.
 - **That there's always an answer:** that a well-formed trace isn't refused, that the checks above
