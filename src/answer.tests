@@ -1,7 +1,7 @@
 // These compare all that's printed with what the graph of the whole trace gives.
 import random
 import system { FakeDisk, FakeStdin, FakeStdout }
-import ./samples { model_of }
+import ./samples { model_of, text_of }
 import ./simulator
 
 with Stdout, Console = FakeStdout.new(),
@@ -36,7 +36,7 @@ fn any_lines(edit rng: random.Rng, slip_chance: F64) -> List<Text> {
 test "a replay gives the graph's verdict, and the very same cycle" (seed: u32) {
   var rng = random.new(seed), cycles = 0
   for _ in 0..1000 {
-    text = any_lines(edit rng, rng.choice([0.005, 0.03, 0.2]) else 0.0).join("\n")
+    text = text_of(any_lines(edit rng, rng.choice([0.005, 0.03, 0.2]) else 0.0))
     question = any_question(edit rng)
     found = replayed(text, question) else continue
     expect found == graphed(text, question)
@@ -53,7 +53,7 @@ test "a replay gives the graph's ordering, in any model that permits the cores' 
   var rng = random.new(seed)
   for _ in 0..10 {
     design = simulator.any_design(edit rng, 0.0)
-    text = simulator.simulate_cores(design, 250, rng.below(1 << 30)).join("\n")
+    text = text_of(simulator.simulate_cores(design, 250, rng.below(1 << 30)))
     pairs = [model.Pair.load_load, :load_store, :store_store].filter(
       pair => rng.chance(0.6) and (design.is_one_queue or pair is not :store_store)
     )
@@ -67,7 +67,7 @@ test "a replay gives the graph's ordering if stores wait too long for hashed bin
   var rng = random.new(seed)
   var lines = simulator.simulate_cores(simulator.any_design(edit rng, 0.0), 250, seed)
   lines.insert(rng.below(lines.size), "\n".repeat(5000))
-  text = lines.join("\n")
+  text = text_of(lines)
   question = Question {
     model: model_of(each("banked", "loose")),
     is_quiet: false,
@@ -91,7 +91,7 @@ test "a file or a stream gets the graph's answer, whatever has happened to its l
       else => {}
     }
 
-    text = lines.join(if rng.chance(0.8) { "\n" } else { "\r\n" })
+    text = text_of(lines, if rng.chance(0.8) { "\n" } else { "\r\n" })
     question = any_question(edit rng)
     io.save("trace", text)
     Stdin.input = copy text.bytes

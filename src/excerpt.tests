@@ -3,7 +3,7 @@ import ./graph { Graph }
 import ./input { BlockBytes }
 import ./model { Model }
 import ./replay { Replay }
-import ./samples { model_of }
+import ./samples { model_of, text_of }
 import ./simulator
 import ./versions
 
@@ -29,7 +29,7 @@ test "an excerpt has all of the whole trace's tangles, and no others" (seed: u32
   var rng = random.new(seed)
   for _ in 0..20 {
     design = simulator.any_design(edit rng, rng.choice([0.01, 0.05]) else 0.0)
-    text = simulator.simulate_cores(design, 150, rng.below(1 << 30)).join("\n")
+    text = text_of(simulator.simulate_cores(design, 150, rng.below(1 << 30)))
     model = samples.any_model(edit rng)
     excerpt = excerpt_of(text, model, BlockBytes(64 << rng.below(7))) catch Unsuited(_) { continue }
     var whole = samples.read(text)

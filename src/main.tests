@@ -8,6 +8,7 @@ const buffering = """
   c0 load y 0
   c1 store y 1
   c1 load x 0
+
   """
 
 fn with_tool(scene: fn()) {
@@ -64,7 +65,7 @@ test "the other rules are worded" with scenarios {
       line 3: 0 load 0x40 10
         before line 2 by overwritten: 0x40 held 10 only before that store of 0xb
       """)
-    fenced = "a store x 2\na fence store-store\na store y 1\nb load y 1\nb fence\n\nb store x 1\norder x 1 2"
+    fenced = "a store x 2\na fence store-store\na store y 1\nb load y 1\nb fence\n\nb store x 1\norder x 1 2\n"
     expect run_command("-m loose", input: fenced) == printed(1, """
       broken: 4 accesses form a cycle
       line 1: a store x 2
@@ -76,7 +77,7 @@ test "the other rules are worded" with scenarios {
       line 7: b store x 1
         before line 1 by write order: x gets 1 before 2
       """)
-    expect run_command("-m loose --no-forwarding", input: "a store x 1\na load x 0").stdout
+    expect run_command("-m loose --no-forwarding", input: "a store x 1\na load x 0\n").stdout
       .contains(
         "line 2 by same address: the model keeps a store before a later load at one address\n"
       )
@@ -86,7 +87,7 @@ test "the other rules are worded" with scenarios {
 test "a load of a value that nobody wrote is an error in every model" with scenarios {
   options = "-m {each(model.Preset.all).name}{each("", " --no-forwarding")}"
   with_tool(() => {
-    expect run_command(options, input: "{buffering}\nc1 load x 2\nc2 load z 1") == printed(1, """
+    expect run_command(options, input: "{buffering}c1 load x 2\nc2 load z 1\n") == printed(1, """
       broken: 2 loads returned a value that nobody wrote
       line 6: c1 load x 2
       line 7: c2 load z 1
@@ -97,9 +98,9 @@ test "a load of a value that nobody wrote is an error in every model" with scena
 test "what can't be judged is refused" with scenarios {
   with_tool(() => {
     expect run_command("-m strict missing") == refused(`"missing": no such file or folder`)
-    expect run_command("-m strict", input: "a load x 0\na lod x 0")
+    expect run_command("-m strict", input: "a load x 0\na lod x 0\n")
       == refused(`line 2: expected load, store or fence, but found "lod"`)
-    expect run_command("-m strict", input: "a store x 1\nb store x 2")
+    expect run_command("-m strict", input: "a store x 1\nb store x 2\n")
       == refused("line 2: no order line places this store of 2 to x")
     expect run_command("-m tight buffering.trace")
       == refused("--model is strict, queued, banked, loose, or pairs such as load-load,store-store")
@@ -172,7 +173,7 @@ const replayed_traces = [
 ].map(ending => "{padding}{ending}")
 
 test "a file that shrinks never gets the answer for what's left of it" with scenarios {
-  original = each(replayed_traces + ["{padding}{buffering}\n", "{buffering}\n"])
+  original = each(replayed_traces + ["{padding}{buffering}", buffering])
   kept = each(0, original.size / 2, original.size - 1)
   with_tool(() => expect_no_other_answer(original, original[..kept], 3))
 }
@@ -185,7 +186,8 @@ test "a file that's rewritten after a replay has read it never gets the new text
 }
 
 test "a file that grows gets the answer for what it had at first" with scenarios {
-  original = each(replayed_traces + ["{padding}{buffering}", buffering])
+  whole = each(replayed_traces + ["{padding}{buffering}", buffering])
+  original = whole[..whole.size - each(0, 1)]
   with_tool(() => {
     write_file("trace", original)
     expected = run_command("-m queued trace")

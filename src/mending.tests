@@ -2,7 +2,7 @@ import random
 import ./report { Report }
 import ./input { BlockBytes }
 import ./replay { Unsuited }
-import ./samples { model_of }
+import ./samples { model_of, text_of }
 import ./simulator
 
 fn input_of(text: Str, block_bytes: BlockBytes = 64) -> Input {
@@ -15,7 +15,7 @@ test "a trace with doubts is mended just if it's valid, where the model keeps lo
   var rng = random.new(seed), mended = 0
   for _ in 0..300 {
     design = simulator.any_design(edit rng, rng.choice([0.01, 0.05]) else 0.0)
-    text = simulator.simulate_cores(design, rng.between(10, 100), rng.below(1 << 30)).join("\n")
+    text = text_of(simulator.simulate_cores(design, rng.between(10, 100), rng.below(1 << 30)))
     input = input_of(text, BlockBytes(64 << rng.below(7)))
     model = model_of(rng.choice(["strict", "queued", "banked"]) else "", rng.chance(0.8))
     replayed = Replay.new(model).finish(input) catch Unsuited(_) { continue }
@@ -31,7 +31,7 @@ test "a trace with doubts is mended just if it's valid, where the model keeps lo
 
 // The last load is stale, which only a core whose loads run out of order can explain.
 const stale =
-  "init 8 5\na store 8 1\norder 8 1\na fence\na store 9 1\norder 9 1\nb load 9 1\nb load 8 5"
+  "init 8 5\na store 8 1\norder 8 1\na fence\na store 9 1\norder 9 1\nb load 9 1\nb load 8 5\n"
 
 test "a trace that needs loads out of order is left to the whole graph" {
   input = input_of(stale)

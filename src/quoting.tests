@@ -18,6 +18,7 @@ const text = """
   b fence
   b load 8 3
   order 8 1
+
   """
 
 // Cuts an excerpt from one text, and checks its cycle against another.
@@ -51,10 +52,10 @@ test "an excerpt that misquotes its trace is caught" {
 }
 
 test "an excerpt whose versions aren't in the whole trace's order is caught" {
-  later = text.replace("z store 8 3\norder 8 3", "z store 8 3\n") + "\norder 8 3"
+  later = text.replace("z store 8 3\norder 8 3", "z store 8 3\n") + "order 8 3\n"
   expect not holds(text, later)
 }
 
 test "an excerpt that cites a line past the trace's end is caught" {
-  expect not holds(text, each("", "init 9 5"))
+  expect not holds(text, each("", "init 9 5\n"))
 }

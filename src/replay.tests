@@ -1,7 +1,7 @@
 import random
 import ./input { BlockBytes }
 import ./report { Report }
-import ./samples { model_of }
+import ./samples { model_of, text_of }
 import ./simulator
 
 fn replayed(text: Str, model: Model, block_bytes: BlockBytes = 64) -> Replayed? {
@@ -15,7 +15,7 @@ test "cores that keep their promise leave no doubts, wherever the blocks end" (s
   lines = simulator.simulate_cores(design, 150, seed)
   model = model_of(if design.is_one_queue { "queued" } else { "banked" })
   for block_bytes in [BlockBytes(64), 512, 1 << 19] {
-    found = replayed(lines.join("\n"), model, block_bytes) else panic("this suits a replay")
+    found = replayed(text_of(lines), model, block_bytes) else panic("this suits a replay")
     expect found.is_valid and found.doubts == [] and found.has_one_style
     expect found.access_count
       == lines.count(line => line.contains(" load ") or line.contains(" store "))
@@ -25,8 +25,9 @@ test "cores that keep their promise leave no doubts, wherever the blocks end" (s
 test "the doubts don't depend on the blocks, and a run with none is valid" (seed: u32) {
   var rng = random.new(seed)
   for _ in 0..5 {
-    text = simulator.simulate_cores(simulator.any_design(edit rng, 0.03), 40, rng.below(1 << 30))
-      .join("\n")
+    text = text_of(
+      simulator.simulate_cores(simulator.any_design(edit rng, 0.03), 40, rng.below(1 << 30))
+    )
     model = samples.any_model(edit rng)
     whole = replayed(text, model, 1 << 19) else continue
     in_blocks = replayed(text, model) else panic("this suits a replay")
@@ -38,13 +39,13 @@ test "the doubts don't depend on the blocks, and a run with none is valid" (seed
 
 test "a store that was overtaken is still forwarded, wherever the blocks end" {
   gap = "b fence\n".repeat(10)
-  text = "a store 8 1\na store 8 2\norder 8 2\n{gap}a load 8 1\norder 8 1"
+  text = "a store 8 1\na store 8 2\norder 8 2\n{gap}a load 8 1\norder 8 1\n"
   found = replayed(text, model_of("queued"), each(BlockBytes(64), 1 << 19))
   expect Set.of(found?.doubts else []) == Set.of([Doubt { first: 2, last: 2 }])
 }
 
 fn doubts(text: Str) -> List<(Int, Int)>? {
-  (try replayed(text.replace(";", "\n"), model_of("queued"))).doubts.map(
+  (try replayed(text_of(text.replace(";", "\n").lines()), model_of("queued"))).doubts.map(
     doubt => (doubt.first, doubt.last)
   )
 }

@@ -12,6 +12,10 @@ pub fn read(text: Str) -> Trace {
   trace
 }
 
+pub fn text_of<T: Shown>(lines: [T], ending: Str = "\n") -> Text {
+  lines.map(line => "{line}{ending}").join("")
+}
+
 pub fn events_of(text: Str) -> List<Event> {
   var trace = read(text)
   unwritten = versions.assign(edit trace)

@@ -45,5 +45,5 @@ awk 'BEGIN { n = 1000000; for (i = 0; i < n; i++) printf "%d store %d 1\n%d fenc
 expect 1 'broken: 2,000,000 accesses form a cycle' --quiet --model loose ring
 
 # One address has two million stores, whose order is on one line.
-awk 'BEGIN { n = 2000000; for (i = 1; i <= n; i++) print "c0 store x", i; printf "order x"; for (i = 1; i <= n; i++) printf " %d", i }' > long
+awk 'BEGIN { n = 2000000; for (i = 1; i <= n; i++) print "c0 store x", i; printf "order x"; for (i = 1; i <= n; i++) printf " %d", i; print "" }' > long
 expect 0 'valid: an ordering of 2,000,000 accesses *' --quiet --model loose long
