@@ -109,6 +109,31 @@ test "what can't be judged is refused" with scenarios {
   })
 }
 
+fn truncated(line: Int) -> CommandResult {
+  refused("line {line}: this line has no line break, so the trace may have been truncated")
+}
+
+test "a trace that stops within a line is refused" with scenarios {
+  with_tool(() => {
+    cut = "c0 store x 1\nc0 store x 12\norder x 1 12\nc0 load x 1"
+    expect run_command("--model queued", input: cut) == truncated(4)
+    whole = "c0 store x 1\r\nc0 store x 12\r\norder x 1 12\r\nc0 load x 12\r\n"
+    expect run_command("--model queued", input: whole) == printed(0, """
+      valid: an ordering of 3 accesses keeps the promise
+      line 1: c0 store x 1
+      line 2: c0 store x 12
+      line 4: c0 load x 12
+      """)
+
+    write_file("run.trace", "c0 store x 1\nc0 store x 2\n# drai")
+    expect run_command("--model queued --quiet run.trace") == truncated(3)
+    expect run_command("--model queued", input: "# run 7\rc0 store x 1\rc1 load x 7\r")
+      == truncated(1)
+    expect run_command("--model queued", input: "c0 jump x 1\nc0 load x 0")
+      == refused(`line 1: expected load, store or fence, but found "jump"`)
+  })
+}
+
 test "a reader that goes away ends the tool with 141" with scenarios {
   with_tool(() => {
     process = start_command("-m strict buffering.trace")
