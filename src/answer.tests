@@ -102,6 +102,66 @@ test "a file or a stream gets the graph's answer, whatever has happened to its l
   }
 }
 
+// Checks that the text is refused with this failure, as a file and as a stream, and that nothing is
+// printed.
+fn expect_refusal(text: [u8], question: Question, failure: Str) {
+  io.save("trace", text)
+  Stdin.input = copy text
+  paths: List<Path?> = ["trace", none]
+  for path in paths {
+    expect (printed(answer(path, question)) catch e { "{e}" }) == failure
+    expect Stdout.out.is_empty()
+  }
+}
+
+fn truncated(line: Int) -> Text {
+  message = "this line has no line break, so the trace may have been truncated"
+  "{trace.Mistake { line, message }}"
+}
+
+test "a trace that stops within a line never gets a verdict, wherever that is" (seed: u32) {
+  var rng = random.new(seed)
+  lines = any_lines(edit rng, rng.choice([0.0, 0.03]) else 0.0) + ["  # The end."]
+  mark = if rng.chance(0.1) { "\u{feff}" } else { "" }
+  whole = concat([mark, text_of(lines, if rng.chance(0.8) { "\n" } else { "\r\n" })])
+  for _ in 0..10 {
+    text = whole[..rng.between(1, whole.size)]
+    if text.last() == '\n' { continue }
+    expect_refusal(text, any_question(edit rng), truncated(text.count(byte => byte == '\n') + 1))
+  }
+}
+
+test "a last line with no break is refused whatever it holds, wherever the blocks end" {
+  last = each("a load 0x8 0x0", "a lod", "init 8 0", "order 8 1", "#", " ", "\r", "\0".repeat(700))
+  for gap in 0..=64 {
+    text = concat(["init 8 0\n", "a load 0x8 0x0\n".repeat(8), "\n".repeat(gap), last])
+    question = Question { model: model_of("queued"), is_quiet: gap % 2 == 0, block_bytes: 64 }
+    expect_refusal(text, question, truncated(10 + gap))
+  }
+}
+
+test "a trace that stops within or just after its byte-order mark is refused" {
+  question = Question { model: model_of("queued"), is_quiet: false }
+  expect_refusal("\u{feff}".bytes[..each(1, 2, 3)], question, truncated(1))
+}
+
+test "only an earlier line that can't be read is reported before a missing line break" {
+  question = Question { model: model_of("queued"), is_quiet: false, block_bytes: 64 }
+  gap = "a fence\n".repeat(each(0, 20))
+  for unreadable in ["a fence\na lod 8 0\n", "init 8 1\ninit 8 2\n", "init 8 1\ninit 8 1\n"] {
+    expect_refusal("{unreadable}{gap}a fence", question, graphed(unreadable, question))
+  }
+
+  for lines in [
+    "a store 8 1\na store 8 2\n",
+    "a fence\norder 8 1\n",
+    "a store 8 0\norder 8 0\n",
+    "a store 8 1\nb load 8 2\n",
+  ] {
+    expect_refusal("{lines}{gap}a fence", question, truncated(3 + gap.count("\n")))
+  }
+}
+
 test "a mistake in a stream is reported without waiting for its end" {
   Stdin.input = concat(["c0 load 0x8 0x0\n".repeat(20), "c0 lod\n", "c0 fence\n".repeat(100)])
   Stdin.stays_open = true

@@ -216,6 +216,7 @@ test "a file that grows gets the answer for what it had at first" with scenarios
   with_tool(() => {
     write_file("trace", original)
     expected = run_command("-m queued trace")
+    expect (expected == truncated(original.lines().size)) == (original != whole)
     var operation = 3
     while run_while_changing("-m queued", operation, "{original}7\nc0 lod") is some(outcome) {
       expect outcome == expected

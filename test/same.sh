@@ -80,6 +80,16 @@ same broken stale --model queued
 same valid reordered --model loose --quiet
 same broken reordered --model banked --quiet
 
+# A crash cuts the trace within a line, in the first block or a later one, or just at a block's end.
+for size in 20480 262144 262145 3000000 $(($(wc -c < crowded) - 1)); do
+  head -c $size crowded > cut
+  [ -n "$(tail -c 1 cut)" ] || printf c >> cut
+  echo "memjudge: line $(($(wc -l < cut) + 1)): this line has no line break, so the trace may have been truncated" > expected
+  echo 'exit code 2' >> expected
+  { timeout 60 "$PROGRAM" --model queued cut || echo "exit code $?"; } 2>&1 | cmp expected -
+  { cat cut | timeout 60 "$PROGRAM" --model strict || echo "exit code $?"; } 2>&1 | cmp expected -
+done
+
 # A value from the start is stored again at the end.
 { cat sparse; awk '$1 == "order" { print "c0 store", $2, $3; print; exit }' sparse; } > repeated
 same 'memjudge: .* twice' repeated --model queued --quiet
