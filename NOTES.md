@@ -25,9 +25,12 @@
 6. A trace that's incomplete or ambiguous is refused, and never judged on a guess.
 7. Millions of events take seconds, whether they pass or fail.
 8. A replay and the whole graph print the same answer, on any number of cores.
+9. A trace that stops partway through a line never gets a verdict.
 
 ## Other rules
-- An empty trace is valid, and so is one that was cut short, if what's left is valid by itself.
+- An empty trace is valid.
+- A missing last line break is reported after an earlier line that can't be read, which includes a
+  second `init` for an address, and before anything else. A byte-order mark alone counts as text.
 - A line ends with LF or CR LF. A CR by itself is a space, and doesn't end a comment.
 - A store that's still buffered when the simulation ends needs a place in its address's order too.
 - A value that an `order` line lists and nothing stores is a fault in the trace (exit code 2), even
@@ -42,9 +45,10 @@
 - Each address is a separate cell, so 0x10 and 0x11 never overlap.
 - A value is printed in the base that it was written in, in lower case and without leading zeros.
 - `--model` has no default.
-- A file that grows while it's judged is taken at the size it had at first. If it has shrunk when a
-  part is read, or a part that's read again has changed, that's an error: exit code 2, or 3 once the
-  verdict has been printed. If a replay gives up partway, the whole graph's read counts as the first.
+- A file that grows while it's judged is taken at the size it had at first, and is refused if that's
+  within a line. If it has shrunk when a part is read, or a part that's read again has changed,
+  that's an error: exit code 2, or 3 once the verdict has been printed. If a replay gives up partway,
+  the whole graph's read counts as the first.
 - If the program's check of its own answer fails, it panics with exit code 101. It has printed no
   verdict then, unless the fault is in the length of a replay's ordering, which is counted as it's
   printed.

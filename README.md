@@ -52,6 +52,9 @@ value is an unsigned 64-bit number, in decimal or as `0x` and hex digits. A core
 such a number, or a word that begins with a letter or `_`. `#` begins a comment. The values stored
 to an address have to differ from each other and from its initial contents.
 
+Every line has to end with a line break, including the last. A trace that stops within a line may
+have been left by a crash, so it's refused with exit code 2.
+
 ## Models
 
 | `--model` | Keeps in order | As with |
@@ -172,6 +175,8 @@ panic and print no verdict.
   the text into blocks, which pairs a model or a fence keeps, and the text of the answer. A part of
   a file that's read again is compared by checksums, but a change to a part that has yet to be read
   isn't noticed, unless it shortens the file.
+- **That a trace that stops within a line is refused.** Simulated traces are cut at random bytes, and
+  read as files and as streams.
 - **What a replay refuses:** that it notices a repeated value, and that it leaves a trace that has
   an unwritten value as well as a cycle to the whole graph.
 - **That there's always an answer:** that a well-formed trace isn't refused, that the checks above

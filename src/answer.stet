@@ -3,14 +3,14 @@
 import cores
 import io
 import ./excerpt
-import ./input { BlockBytes, Input }
+import ./input { BlockBytes, Input, each_stream_line }
 import ./mending
 import ./model { Model }
 import ./ordering
 import ./quoting
 import ./replay { Replay, Unsuited }
 import ./report { Report }
-import ./trace { Trace }
+import ./trace { Trace, truncated }
 
 pub data Question {
   model: Model,
@@ -76,7 +76,7 @@ fn answer_stream(take reader: io.Reader, question: Question) -> Bool {
     by_replay(advance_to_end(replay, input), input, question)
   } catch Unsuited(_) {
     var trace = Trace {}
-    reader.each_line(line => add_line(edit trace, line))
+    each_stream_line(reader, line => add_line(edit trace, line))
     by_graph(trace, question)
   }
 }
@@ -128,8 +128,13 @@ fn by_replay(take replay: Replay, input: Input, question: Question) -> Bool {
   true
 }
 
+const byte_order_mark = "\u{feff}"
+
 fn add_line(edit trace: Trace, line: [u8]) {
-  trace.add_line(line)
+  if line.last() != '\n' { fail truncated(Int(trace.line_count) + 1) }
+  trace.add_line(
+    if trace.line_count == 0 { line.strip_prefix(byte_order_mark) else line } else { line }
+  )
 
   // The graph's lists are read at random, but a small trace would only waste huge pages.
   if trace.line_count == 100_000 { cores.use_huge_pages() }

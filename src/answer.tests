@@ -114,7 +114,7 @@ fn expect_refusal(text: [u8], question: Question, failure: Str) {
   }
 }
 
-fn truncated(line: Int) -> Text {
+fn truncation(line: Int) -> Text {
   message = "this line has no line break, so the trace may have been truncated"
   "{trace.Mistake { line, message }}"
 }
@@ -127,7 +127,7 @@ test "a trace that stops within a line never gets a verdict, wherever that is" (
   for _ in 0..10 {
     text = whole[..rng.between(1, whole.size)]
     if text.last() == '\n' { continue }
-    expect_refusal(text, any_question(edit rng), truncated(text.count(byte => byte == '\n') + 1))
+    expect_refusal(text, any_question(edit rng), truncation(text.count(byte => byte == '\n') + 1))
   }
 }
 
@@ -136,13 +136,13 @@ test "a last line with no break is refused whatever it holds, wherever the block
   for gap in 0..=64 {
     text = concat(["init 8 0\n", "a load 0x8 0x0\n".repeat(8), "\n".repeat(gap), last])
     question = Question { model: model_of("queued"), is_quiet: gap % 2 == 0, block_bytes: 64 }
-    expect_refusal(text, question, truncated(10 + gap))
+    expect_refusal(text, question, truncation(10 + gap))
   }
 }
 
 test "a trace that stops within or just after its byte-order mark is refused" {
   question = Question { model: model_of("queued"), is_quiet: false }
-  expect_refusal("\u{feff}".bytes[..each(1, 2, 3)], question, truncated(1))
+  expect_refusal("\u{feff}".bytes[..each(1, 2, 3)], question, truncation(1))
 }
 
 test "only an earlier line that can't be read is reported before a missing line break" {
@@ -158,7 +158,7 @@ test "only an earlier line that can't be read is reported before a missing line 
     "a store 8 0\norder 8 0\n",
     "a store 8 1\nb load 8 2\n",
   ] {
-    expect_refusal("{lines}{gap}a fence", question, truncated(3 + gap.count("\n")))
+    expect_refusal("{lines}{gap}a fence", question, truncation(3 + gap.count("\n")))
   }
 }
 

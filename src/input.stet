@@ -8,8 +8,6 @@ pub type Source = file(read io.File) | kept([u8])
 
 pub type BlockBytes = Int where 64 <= it <= 1 << 19 and it.is_power_of_two()
 
-const byte_order_mark = "\u{feff}"
-
 // Text that's read in place of the source's own.
 pub data Patch { offset: Size, text: List<u8> }
 
@@ -26,7 +24,11 @@ pub fn Input.block_count(self) -> Size { @size.ceil_div(@block_bytes) }
 // A file's pages have checksums, to show that a second read found the same text.
 fn Input.page_bytes(self) -> Size { min(@block_bytes, 1 << 13) }
 
-pub data Block { passage: Passage, checksums: List<u64> }
+pub data Block {
+  passage: Passage,
+  checksums: List<u64>,
+  cut_bytes: Size = 0,  // The size of a last line that has no break. It follows the passage.
+}
 
 pub fn Input.block(self, number: Size) -> Block {
   require number < @block_count()
@@ -44,9 +46,16 @@ pub fn Input.block(self, number: Size) -> Block {
   }
 
   loop {
-    if bytes[to - 1 + shift..=read_to + shift].find('\n') is some(at) {
+    if bytes[to - 1 + shift..read_to + shift].find('\n') is some(at) {
       passage = Passage { bytes, start: start + shift, end: to + at + shift }
       return Block { passage, checksums }
+    }
+
+    if read_to == @size {
+      text = bytes[start + shift..@size + shift]
+      cut_bytes = if text.find_last('\n') is some(at) { text.size - at - 1 } else { text.size }
+      passage = Passage { bytes, start: start + shift, end: @size - cut_bytes + shift }
+      return Block { passage, checksums, cut_bytes }
     }
 
     read_to = min(2 * read_to - from, @size)
@@ -62,24 +71,44 @@ pub fn Input.block_again(self, number: Size, checksums: [u64]) -> Passage {
   take block.passage
 }
 
-// Passes on each line with its break, and drops a byte-order mark as a stream's reader does.
-// `checksums` has those of all the blocks, or is empty if they haven't all been read before.
+// Passes on each line with its break, if it has one. `checksums` has those of all the blocks, or is
+// empty if they haven't all been read before.
 pub fn Input.each_line<E>(self, checksums: [u64], handle: fn([u8]) fails E) {
   pages = @block_bytes / @page_bytes()
   for number in 0..@block_count() {
-    passage = if checksums.is_empty() {
-      @block(number).passage
-    } else {
-      @block_again(number, checksums[number * pages..].first_items(pages))
+    block = @block(number)
+    if not checksums.is_empty() {
+      @check_unchanged(checksums[number * pages..].first_items(pages), block.checksums)
     }
 
-    var text = passage.bytes[passage.start..passage.end]
-    if number == 0 { text = text.strip_prefix(byte_order_mark) else text }
-    while text.find('\n') is some(at) {
-      handle(text[..=at])
-      text = text[at + 1..]
-    }
+    passage = block.passage
+    split_lines(passage.bytes[passage.start..passage.end + block.cut_bytes], handle)
   }
+}
+
+// The same for a stream. The reader's own `each_line` hides whether the last line had a break.
+pub fn each_stream_line<E>(take reader: io.Reader, handle: fn([u8]) fails E) {
+  var searched = 0
+  while reader.fill(searched + 1) > searched {
+    if reader.buffered()[searched..].find_last('\n') is some(at) {
+      split_lines(reader.buffered()[..=searched + at], handle)
+      reader.skip(searched + at + 1)
+    }
+
+    searched = reader.buffered().size
+  }
+
+  split_lines(reader.buffered(), handle)
+}
+
+fn split_lines<E>(text: [u8], handle: fn([u8]) fails E) {
+  var rest = text
+  while rest.find('\n') is some(at) {
+    handle(rest[..=at])
+    rest = rest[at + 1..]
+  }
+
+  if not rest.is_empty() { handle(rest) }
 }
 
 pub fn Input.check_unchanged(self, checksums: [u64], again: [u64]) {
@@ -88,7 +117,7 @@ pub fn Input.check_unchanged(self, checksums: [u64], again: [u64]) {
 
 // Returns the lines between two offsets. `checksums` has those of all the blocks.
 pub fn Input.read_again(self, start: Size, end: Size, checksums: [u64]) -> Passage {
-  require start <= end <= @size + 1
+  require start <= end <= @size
 
   from = start - start % @page_bytes()
   to = min(end.round_up(@page_bytes()), @size)
@@ -104,19 +133,17 @@ pub fn Input.read_again(self, start: Size, end: Size, checksums: [u64]) -> Passa
   Passage { bytes, start: margin_before + start - from, end: margin_before + end - from }
 }
 
-// Returns these bytes between margins. The text gets a line break after it, which its last line may
-// need.
+// Returns these bytes between margins.
 fn Input.read(self, from: Size, to: Size) -> List<u8> {
   require from <= to <= @size
 
-  var bytes = List.filled(margin_before + to - from + 1 + margin_after, u8(0))
+  var bytes = List.filled(margin_before + to - from + margin_after, u8(0))
   edit text = bytes[margin_before..margin_before + to - from]
   match @source {
     :file(file) => if file.read_at(from, edit text) < text.size { fail file.error(:busy) }
     :kept(all) => text.copy_from(all[from..to])
   }
 
-  if to == @size { bytes[margin_before + to - from] = '\n' }
   bytes
 }
 

@@ -1,6 +1,6 @@
-import system { FakeDisk }
+import system { FakeDisk, FakeStdin }
 
-with Fs, Disk, FileInfo, FileControl = FakeDisk.new()
+with Stdin = FakeStdin.new([]), Fs, Disk, FileInfo, FileControl = FakeDisk.new()
 
 fn text_of(passage: Passage) -> List<u8> { copy passage.bytes[passage.start..passage.end] }
 
@@ -16,7 +16,9 @@ test "the blocks have each line once, and any of them can be read again" (
   source: Source = if is_file { :file(file) } else { :kept(text.bytes) }
   input = Input { source, size: text.size, block_bytes: 64 }
   blocks = List.filled_by(input.block_count(), number => input.block(Size(number)))
-  expect blocks.flat_map(block => text_of(block.passage)) == whole.bytes
+  unbroken = text.cut_last('\n').1 else text
+  expect blocks.flat_map(block => text_of(block.passage)) == text.trim_suffix(unbroken).bytes
+  expect blocks.sum(block => block.cut_bytes) == unbroken.size
 
   checksums = blocks.flat_map(block => block.checksums)
   var offset: Size = 0
@@ -29,7 +31,12 @@ test "the blocks have each line once, and any of them can be read again" (
 
   var passed = List<Text>()
   input.each_line(each([], checksums), line => passed.push(line.utf8_lossy()))
-  expect passed == whole.lines().map(line => "{line}\n")
+  expect passed.join("") == text
+  expect passed.map(line => "{line.trim_suffix("\n")}") == whole.lines().map(line => "{line}")
+
+  var streamed = List<Text>()
+  each_stream_line(io.reader("trace"), line => streamed.push(line.utf8_lossy()))
+  expect streamed == passed
 }
 
 test "a file may grow while it's read, but not change or shrink" {

@@ -187,12 +187,13 @@ fn expect_no_other_answer(original: Str, text: Str, first_operation: Int) {
   }
 }
 
-// A replay reads all of these. It finds them valid, cuts out a cycle, has doubts and no cycle, and
-// leaves the last two to the whole graph.
+// A replay reads all of these. It finds them valid, cuts out a cycle, has doubts and no cycle at
+// the very end and before it, and leaves the last two to the whole graph.
 const replayed_traces = [
   "a store 0x8 0x1\norder 0x8 0x1\nb load 0x8 0x1\n",
   "init 0x8 0x2\na store 0x8 0x1\norder 0x8 0x1\na load 0x8 0x2\n",
   "a store 0x8 0x1\nb load 0x8 0x1\norder 0x8 0x1\n",
+  "a store 0x8 0x1\nb load 0x8 0x1\norder 0x8 0x1\nb fence\n",
   "a store 0x8 0x1\norder 0x8 0x1\na load 0x8 0x0\n",
   "a store 0x8 0x1\na load 0x8 0x2\n",
 ].map(ending => "{padding}{ending}")
@@ -206,7 +207,11 @@ test "a file that shrinks never gets the answer for what's left of it" with scen
 test "a file that's rewritten after a replay has read it never gets the new text's answer"
     with scenarios {
   original = each(replayed_traces)
-  text = each(original.replace("a store", "# store"), "{padding}{padding}".replace("p", "q"))
+  text = each(
+    original.replace("a store", "# store"),
+    "{padding}{padding}".replace("p", "q"),
+    "{original.trim_suffix("\n")} ",
+  )
   with_tool(() => expect_no_other_answer(original, text, 4))
 }
 

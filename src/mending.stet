@@ -9,7 +9,7 @@ import ./lines { Lines }
 import ./model { Model, Pairs }
 import ./replay { Replay, Replayed }
 import ./reshuffle
-import ./trace { Trace }
+import ./trace { Mistake, Trace }
 
 // False doesn't mean that it's broken.
 pub fn is_valid(excerpt_trace: Trace, input: Input, replayed: Replayed) -> Bool {
@@ -33,7 +33,11 @@ pub fn is_valid(excerpt_trace: Trace, input: Input, replayed: Replayed) -> Bool 
   var patches = List<Patch>()
   for number, window in windows { patches.push(mended(window, turns[number], input, replayed)) }
 
-  again = Replay.new(replayed.model).finish(Input { ..input, patches })
+  // A mistake now means that the file has changed, which the whole graph's read will report.
+  again = Replay.new(replayed.model).finish(Input { ..input, patches }) catch Mistake(_) {
+    return false
+  }
+
   input.check_unchanged(replayed.checksums, again.checksums)
   again.is_valid and again.model == replayed.model
 }

@@ -111,7 +111,14 @@ pub fn Replay.advance(take self, input: Input, count: Size) -> Replay {
   )
 }
 
-type Block { style: Style, access_count: Size, checksums: List<u64>, writes: Writes, alone: Alone }
+type Block {
+  style: Style,
+  access_count: Size,
+  checksums: List<u64>,
+  writes: Writes,
+  alone: Alone,
+  is_cut: Bool,
+}
 
 fn Block.new(take text: input.Block, model: Model) -> Block {
   claim if succeeds {
@@ -136,6 +143,7 @@ fn Block.new(take text: input.Block, model: Model) -> Block {
     checksums: take text.checksums,
     writes: Writes.of(drains.fingerprints),
     alone: Alone.new(lines, drains, model),
+    is_cut: text.cut_bytes > 0,
   }
 }
 
@@ -164,6 +172,10 @@ fn Replay.add(edit self, take block: Block, input: Input) {
 
   forwarded = Set.of(joined.forwards)
   unlike_memory = @memory.replay(joined.traffic) else fail Unsuited {}
+
+  // Only now is each earlier line known to be readable, since memory refuses a repeated `init`.
+  if block.is_cut { fail trace.truncated(end.line + 1) }
+
   misreads = unlike_memory.filter(load => not forwarded.has(load.row))
   for load in misreads {
     @misreads.push(Sighting {
@@ -283,10 +295,7 @@ pub type Replayed {
 // Replays the rest of the trace, and checks that each value is written just once.
 pub fn Replay.finish(take self, input: Input) -> Replayed {
   var whole = @advance(input, input.block_count())
-
-  // A last line with no break is given one.
-  replayed_bytes = whole.marks[whole.marks.size - 1].start.offset
-  if not (input.size <= replayed_bytes <= input.size + 1) {
+  if whole.marks[whole.marks.size - 1].start.offset != input.size {
     panic("the blocks have each line once")
   }
 

@@ -80,6 +80,11 @@ test "two values with the same print aren't taken for one" {
   expect doubts("a store 8 {first}; order 8 {first}; a load 8 {second}") is none
 }
 
+test "a cut line is refused without the graph, even if stores are still buffered" {
+  text = "a store 8 1\n{"a fence\n".repeat(20)}{each("a lo", "a load 8 1")}"
+  expect replayed(text, model_of("queued")) fails trace.Mistake { line: 22, .. }
+}
+
 test "the billionth line is the last that it takes" {
   near = Place { line: trace.max_lines - each(2, 1) }
   var replay = Replay.new(model_of("strict"))

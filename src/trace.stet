@@ -31,6 +31,10 @@ pub data Trace {
 // A fault in the trace's text, which says nothing about the simulated cores.
 pub data Mistake { line: Int, message: Text }
 
+pub fn truncated(line: Int) -> Mistake {
+  Mistake { line, message: "this line has no line break, so the trace may have been truncated" }
+}
+
 pub fn Trace.add_line(edit self, line: [u8]) {
   @line_count = Line.of(Int(@line_count) + 1) else fail Mistake {
     line: Int(@line_count) + 1,
