@@ -32,8 +32,6 @@ test "a valid trace gets an ordering" with scenarios {
       line 3: c0 load y 0
       line 4: c1 store y 1
       """)
-    expect run_command("-m strict", input: "")
-      == printed(0, "valid: an ordering of 0 accesses keeps the promise")
   })
 }
 
@@ -131,6 +129,20 @@ test "a trace that stops within a line is refused" with scenarios {
       == truncated(1)
     expect run_command("--model queued", input: "c0 jump x 1\nc0 load x 0")
       == refused(`line 1: expected load, store or fence, but found "jump"`)
+  })
+}
+
+test "a trace with no loads or stores is refused, and one is enough" with scenarios {
+  with_tool(() => {
+    nothing = refused("the trace has no loads or stores")
+    expect run_command("--model queued", input: "") == nothing
+    expect run_command("--model queued", input: "# run 7\n") == nothing
+    write_file("run.trace", "# run 7\n\ninit x 5\nc0 fence\n")
+    expect run_command("--model loose --quiet run.trace") == nothing
+    expect run_command("--model queued", input: "init x 5\nc0 load x 5\n") == printed(0, """
+      valid: an ordering of 1 access keeps the promise
+      line 2: c0 load x 5
+      """)
   })
 }
 
