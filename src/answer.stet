@@ -35,6 +35,10 @@ pub fn answer(path: Path?, question: Question) -> Bool {
   claim before report.valid_headline(_) { is_found_valid(question.model) }
   claim if succeeds and result { is_found_valid(question.model) }
 
+  // Nor is a trace called valid, in either way, unless at least one load or store was judged.
+  claim before report.valid_headline(access_count) { access_count > 0 }
+  claim if succeeds and result { report.valid_headline called }
+
   opened = if path is some(name) { io.open(name) } else { io.open_stdin() }
   file = take opened else return answer_stream(io.stdin(), question)
   stat = file.stat()

@@ -21,6 +21,11 @@ pub fn Report.new(take trace: Trace, model: Model) -> Report {
 
   claim if succeeds and result.finding is :unwritten(ids) { ids.size > 0 }
 
+  // There's no finding about a trace without a load or a store.
+  claim if succeeds {
+    any event in result.trace.events { event.action is :access(_) }
+  }
+
   // What's judged and printed is the trace that was read, with its values' own versions.
   claim if succeeds { versions.are_events_of(result.trace.events, old trace) }
   claim if succeeds {
