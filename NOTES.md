@@ -26,9 +26,10 @@
 7. Millions of events take seconds, whether they pass or fail.
 8. A replay and the whole graph print the same answer, on any number of cores.
 9. A trace that stops partway through a line never gets a verdict.
+10. Nothing is called valid unless at least one load or store was judged.
 
 ## Other rules
-- An empty trace is valid.
+- A trace with no loads or stores is refused for that only if it has no other fault.
 - A missing last line break is reported after an earlier line that can't be read, which includes a
   second `init` for an address, and before anything else. A byte-order mark alone counts as text.
 - A line ends with LF or CR LF. A CR by itself is a space, and doesn't end a comment.

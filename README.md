@@ -53,7 +53,7 @@ such a number, or a word that begins with a letter or `_`. `#` begins a comment.
 to an address have to differ from each other and from its initial contents.
 
 Every line has to end with a line break, including the last. A trace that stops within a line may
-have been left by a crash, so it's refused with exit code 2.
+have been left by a crash, so it's refused with exit code 2. So is one with no loads or stores.
 
 ## Models
 
@@ -135,6 +135,8 @@ lists the claims.
 
 - **Only a valid verdict is called valid.** Nothing prints `valid`, or exits with 0 after judging,
   unless the whole graph or a replay has found the trace valid in the chosen model.
+- **A trace is never called valid with an ordering of 0 accesses.** The whole graph gives no verdict
+  unless the trace has a load or a store. A replay goes by its count of them, which is only tested.
 - **A replay's verdict of valid is right.** If it has no doubts, some ordering of all the lines that
   it read keeps the promise. That covers pairing stores with `order` lines, the store buffers,
   fences, forwarding, memory's hash table and the joining of blocks.

@@ -10,7 +10,7 @@ import ./ordering
 import ./quoting
 import ./replay { Replay, Unsuited }
 import ./report { Report }
-import ./trace { Trace, truncated }
+import ./trace { NoAccesses, Trace, truncated }
 
 pub data Question {
   model: Model,
@@ -109,6 +109,7 @@ fn by_replay(take replay: Replay, input: Input, question: Question) -> Bool {
 
   replayed = replay.finish(input)
   if replayed.model != question.model { panic("the replay is of another model") }
+  if replayed.access_count == 0 { fail NoAccesses {} }
   if not question.is_quiet and not replayed.has_one_style { fail Unsuited {} }
   if not replayed.is_valid {
     found = Report.of_excerpt(excerpt.around_doubts(input, replayed), question.model)

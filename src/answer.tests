@@ -17,7 +17,13 @@ fn graphed(text: Str, question: Question) -> Text {
 // Returns none if the trace doesn't suit a replay.
 fn replayed(text: Str, question: Question) -> Text? {
   input = Input { source: :kept(text.bytes), size: text.size, block_bytes: question.block_bytes }
-  printed(by_replay(Replay.new(question.model), input, question)) catch Unsuited(_) { none }
+  printed(by_replay(Replay.new(question.model), input, question)) catch e {
+    match e {
+      Unsuited(_) => none
+      NoAccesses(nothing) => "{nothing}"
+      else => fail e
+    }
+  }
 }
 
 fn any_question(edit rng: random.Rng) -> Question {
@@ -159,6 +165,36 @@ test "only an earlier line that can't be read is reported before a missing line 
     "a store 8 1\nb load 8 2\n",
   ] {
     expect_refusal("{lines}{gap}a fence", question, truncation(3 + gap.count("\n")))
+  }
+}
+
+test "only a load or a store gets a trace judged, among any number of other lines" (seed: u32) {
+  var rng = random.new(seed)
+  var lines = List.filled_by(rng.choice([0, 1, 5, 200]) else 0, at => match rng.below(5) {
+    0 => ""
+    1 => "# a load 8 0"
+    2 => "c{at % 3} fence"
+    3 => "a fence store-load"
+    else => "init {100 + at} 1"
+  })
+
+  question = any_question(edit rng)
+  expect_refusal(text_of(lines), question, "{NoAccesses {}}")
+
+  access = each("a load 8 0", "a store 8 1", "a store 8 1\norder 8 1")
+  lines.insert(rng.between(0, lines.size), access)
+  io.save("trace", text_of(lines))
+  expect printed(answer("trace", question)).starts_with("true\nvalid: an ordering of 1 access ")
+}
+
+test "any other fault is reported before a lack of loads and stores" {
+  question = Question { model: model_of("queued"), is_quiet: each(false, true), block_bytes: 64 }
+  fences = "a fence\n".repeat(each(0, 20))
+  expect_refusal("{fences}a fence", question, truncation(fences.count("\n") + 1))
+  for fault in ["a lod 8 0\n", "init 8 1\ninit 8 1\n", "order 8 1\n", "order 8 0\n"] {
+    expected = graphed("{fences}{fault}", question)
+    expect expected.starts_with("Mistake")
+    expect_refusal("{fences}{fault}", question, expected)
   }
 }
 

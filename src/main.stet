@@ -4,7 +4,7 @@ import io
 import system
 import ./answer { Incomplete, Question }
 import ./model { Model }
-import ./trace { Mistake }
+import ./trace { Mistake, NoAccesses }
 
 // Checks a trace of loads and stores against a memory model, and prints a valid ordering or a short
 // cycle. Exits with 0 if it's valid, 1 if it's broken, and 2 if it can't be judged.
@@ -38,6 +38,7 @@ fn main() -> u8 {
   is_valid = answer.answer(options.file?.path(), question) catch e {
     return match e {
       Mistake(mistake) => complain(2, "line {mistake.line}: {mistake.message}")
+      NoAccesses(_) => complain(2, "the trace has no loads or stores")
       io.Error(error) => complain(2, "{error}")
       Incomplete(output) => complain(3, "the output is incomplete: {output.error}")
     }

@@ -4,7 +4,7 @@ import ./cycle { Edge }
 import ./judge
 import ./model { Id, Model, explains }
 import ./timing
-import ./trace { Trace }
+import ./trace { NoAccesses, Trace }
 import ./versions
 
 pub type Finding = judged(judge.Verdict) | unwritten(List<Id>)
@@ -43,6 +43,8 @@ pub fn Report.new(take trace: Trace, model: Model) -> Report {
   }
 
   unwritten = versions.assign(edit trace)
+  if not trace.events.any(event => event.action is :access(_)) { fail NoAccesses {} }
+
   finding: Finding = if unwritten.is_empty() {
     :judged(judge.judge(trace.events, model))
   } else {

@@ -35,6 +35,9 @@ pub fn truncated(line: Int) -> Mistake {
   Mistake { line, message: "this line has no line break, so the trace may have been truncated" }
 }
 
+// The trace has no load and no store, so there's nothing to judge.
+pub data NoAccesses {}
+
 pub fn Trace.add_line(edit self, line: [u8]) {
   @line_count = Line.of(Int(@line_count) + 1) else fail Mistake {
     line: Int(@line_count) + 1,

@@ -90,6 +90,9 @@ for size in 20480 262144 262145 3000000 $(($(wc -c < crowded) - 1)); do
   { cat cut | timeout 60 "$PROGRAM" --model strict || echo "exit code $?"; } 2>&1 | cmp expected -
 done
 
+awk 'BEGIN { for (i = 0; i < 100000; i++) print "c" i % 16, "fence" }' > fences
+same 'memjudge: the trace has no loads or stores$' fences --model queued
+
 # A value from the start is stored again at the end.
 { cat sparse; awk '$1 == "order" { print "c0 store", $2, $3; print; exit }' sparse; } > repeated
 same 'memjudge: .* twice' repeated --model queued --quiet
