@@ -1,19 +1,7 @@
 # Notes
 
 ## Open questions
-- SPEC.md speaks of "a chosen invented model", and names none. Here a model is the pairs of accesses
-  that a core keeps in order, and whether it may read its own buffered stores. In each of them, a
-  store reaches all the other cores at once. Does the simulator need anything weaker, or
-  dependencies, atomic swaps or accesses that overlap in part? None of those can be expressed.
-- SPEC.md says that stored values are unique, but not among what. Here they have to be unique only
-  within an address, and have to differ from its initial contents.
-- Nothing marks a trace's end, so rule 6 can't catch every trace that was cut short. A simulator that
-  crashes before it prints gets `valid` and exit code 0. One that's cut off within a number, so that
-  `load x 12` reads as `load x 1`, can get a cycle that its cores never made. Should a trace with no
-  accesses, or with no line break at its end, be refused? Or should it need an `end` line?
-- SPEC.md asks for "a short cycle". Above 1,000 events the search is limited, to keep it quick. A ring
-  of 5,000 cores gets a cycle of 10,000 accesses, even if two cores in the middle have one of 4. Is
-  that enough, or is the shortest worth a search that can take quadratic time?
+None.
 
 ## Rules that must always hold
 1. A reordering that my model permits is never flagged.
@@ -29,10 +17,24 @@
 10. Nothing is called valid unless at least one load or store was judged.
 
 ## Other rules
+The owner has settled these:
+- There's no `end` line. A trace that's cut exactly at a line break is judged as it stands, so rule 6
+  covers only what the text shows to be incomplete.
+- A line ends with LF or CR LF. A CR by itself is a space, and doesn't end a comment.
+- Above 1,000 events the search for a cycle is limited, so the cycle needn't be the shortest.
+- A store reaches all the other cores at once, and values need be unique only within an address.
+  There are no dependencies, no accesses that overlap in part, and for now no atomics.
+- The ordering that's printed after a replay needs no check on every run.
+- A stale load of an address's default 0 may take as long as the whole graph does.
+- A file that grows while it's judged is taken at the size it had at first, and is refused if that's
+  within a line. If it has shrunk when a part is read, or a part that's read again has changed,
+  that's an error: exit code 2, or 3 once the verdict has been printed. If a replay gives up partway,
+  the whole graph's read counts as the first.
+
+The rest:
 - A trace with no loads or stores is refused for that only if it has no other fault.
 - A missing last line break is reported after an earlier line that can't be read, which includes a
   second `init` for an address, and before anything else. A byte-order mark alone counts as text.
-- A line ends with LF or CR LF. A CR by itself is a space, and doesn't end a comment.
 - A store that's still buffered when the simulation ends needs a place in its address's order too.
 - A value that an `order` line lists and nothing stores is a fault in the trace (exit code 2), even
   if a load returned it. Only one such fault is reported, and it comes before any verdict.
@@ -46,10 +48,6 @@
 - Each address is a separate cell, so 0x10 and 0x11 never overlap.
 - A value is printed in the base that it was written in, in lower case and without leading zeros.
 - `--model` has no default.
-- A file that grows while it's judged is taken at the size it had at first, and is refused if that's
-  within a line. If it has shrunk when a part is read, or a part that's read again has changed,
-  that's an error: exit code 2, or 3 once the verdict has been printed. If a replay gives up partway,
-  the whole graph's read counts as the first.
 - If the program's check of its own answer fails, it panics with exit code 101. It has printed no
   verdict then, unless the fault is in the length of a replay's ordering, which is counted as it's
   printed.

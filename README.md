@@ -55,6 +55,10 @@ to an address have to differ from each other and from its initial contents.
 Every line has to end with a line break, including the last. A trace that stops within a line may
 have been left by a crash, so it's refused with exit code 2. So is one with no loads or stores.
 
+**Check your simulator's exit code too.** In a bash pipeline, `set -o pipefail` does that. There's no
+`end` line, so a trace that's cut exactly at a line break is judged as it stands. It may be called
+valid, or broken for a load whose store was lost.
+
 ## Models
 
 | `--model` | Keeps in order | As with |
@@ -100,8 +104,8 @@ that order fails. It suits what a simulator prints as it runs: addresses that ar
 one style, and an `order` line with one value as each store drains.
 
 **The whole graph** (src/graph.stet), without the edges that others imply, judges any other trace on
-one core. It also takes over if the text has a fault, a loaded value was never written, 0 is stored,
-a stale load returns the 0 of an address with no `init`, or the replay's order fails nearly
+one core. It also takes over if a whole line has a fault, a loaded value was never written, 0 is
+stored, a stale load returns the 0 of an address with no `init`, or the replay's order fails nearly
 everywhere, and to print an ordering if that fails anywhere.
 
 If the replay's order fails somewhere but those lines have no cycle, `--quiet` puts them in an order
