@@ -14,7 +14,11 @@ None.
 7. Millions of events take seconds, whether they pass or fail.
 8. A replay and the whole graph print the same answer, on any number of cores.
 9. A trace that stops partway through a line never gets a verdict.
-10. Nothing is called valid unless at least one load or store was judged.
+10. Nothing is called valid unless at least one load, store or atomic was judged.
+11. A trace in which any store comes between an atomic's OLD and its NEW is never called valid, in
+    any model.
+12. A reordering around an atomic that my model permits is never flagged.
+13. Every edge to or from an atomic cites a rule that requires it.
 
 ## Other rules
 The owner has settled these:
@@ -23,7 +27,12 @@ The owner has settled these:
 - A line ends with LF or CR LF. A CR by itself is a space, and doesn't end a comment.
 - Above 1,000 events the search for a cycle is limited, so the cycle needn't be the shortest.
 - A store reaches all the other cores at once, and values need be unique only within an address.
-  There are no dependencies, no accesses that overlap in part, and for now no atomics.
+  There are no dependencies, and no accesses that overlap in part.
+- An atomic is one access, which is both a load of OLD and a store of NEW. So whatever these notes say
+  of loads or of stores goes for it too.
+- Ten million events of which one in twenty is an atomic, with its `order` line straight after it, take
+  at most about twice as long as ten million with none: with the ordering, with `--quiet`, and with a
+  few lost updates.
 - The ordering that's printed after a replay needs no check on every run.
 - A stale load of an address's default 0 may take as long as the whole graph does.
 - A file that grows while it's judged is taken at the size it had at first, and is refused if that's
@@ -40,7 +49,14 @@ The rest:
   if a load returned it. Only one such fault is reported, and it comes before any verdict.
 - If any loads returned values that nobody wrote, all of them are listed, and no cycle is looked for.
 - One cycle is printed, however many there are. It begins at its earliest line.
-- An edge cites a fence only if no other rule orders the two, and then the first one that does.
+- If any atomic's OLD isn't the value just before its NEW, the cycle is about that, in a trace of any
+  size. It's the first atomic that read its own result, alone. Or else it's the first with a wrong OLD,
+  and the store just before its NEW, or the store of its OLD if that comes after.
+- An edge cites the first that applies of program order, same address, own store, write order, reads
+  from, atomicity, overwritten and fence. Of several fences, it cites the first that orders the two.
+- A reason names the first pair that the two accesses make and its rule keeps, of `load-load`,
+  `load-store`, `store-load` and `store-store`. So for a store and a later atomic, `same address` names
+  `store-store`, or `store-load` with `--no-forwarding`.
 - A printed ordering leaves out fences, and follows the trace's lines except where an access has to
   be brought forward.
 - Cores and addresses that are numbers are compared by value, and printed as they were first
