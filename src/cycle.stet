@@ -1,13 +1,14 @@
 // The rules that a cycle may cite, and the proof that such a cycle breaks the promise.
 import ./model { Event, Id, Model, explains, explains_pair }
 
-// Why one access has to take effect before another.
+// Why one access has to take effect before another. An atomic counts as a load and as a store.
 pub type Rule =
   | program_order  // The model keeps these two kinds of access in order.
   | same_address   // They're one core's accesses to one address.
   | own_store      // The load returned something older than its own core's earlier store.
   | write_order    // The trace gives the two stores in this order.
   | reads_from     // The load returned this store's value, and not by forwarding.
+  | atomicity      // The atomic returned a value that's older than this other store's.
   | overwritten    // The load returned a value that's older than this store's.
   | fence(Id)      // This fence is between them.
 
@@ -21,22 +22,24 @@ pub fn is_required(edge: Edge, events: [Event], model: Model) -> Bool {
   :access(second_kind) = second.action else return false
   in_program_order = first.core == second.core and edge.from < edge.to
   same_address = first.address == second.address
-  is_store_then_load = same_address and first_kind is :store and second_kind is :load
-  is_then_newer_store = same_address and second_kind is :store and first.version < second.version
+  is_store_then_load = same_address and first_kind.stores() and second_kind.loads()
+  is_then_store = same_address and second_kind.stores() and edge.from != edge.to
 
   match edge.rule {
-    :program_order => in_program_order and model.keeps.has(first_kind, second_kind)
+    :program_order => in_program_order and model.keeps.orders(first_kind, second_kind)
     :same_address =>
       in_program_order and same_address and model.keeps_at_one_address(first_kind, second_kind)
-    :own_store => in_program_order and is_store_then_load and second.version < first.version
-    :write_order => is_then_newer_store and first_kind is :store
-    :reads_from => is_store_then_load and first.version == second.version and not in_program_order
-    :overwritten => is_then_newer_store and first_kind is :load
+    :own_store => in_program_order and is_store_then_load and second.returned() < first.version
+    :write_order => is_then_store and first_kind.stores() and first.version < second.version
+    :reads_from =>
+      is_store_then_load and first.version == second.returned() and not in_program_order
+    :atomicity => is_then_store and first_kind is :atomic and first.old_version < second.version
+    :overwritten => is_then_store and first_kind is :load and first.version < second.version
     :fence(fence) => in_program_order
       and edge.from < fence < edge.to
       and events[fence].core == first.core
       and events[fence].action is :fence(pairs)
-      and pairs.has(first_kind, second_kind)
+      and pairs.orders(first_kind, second_kind)
   }
 }
 

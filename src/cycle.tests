@@ -46,3 +46,28 @@ test "a fence has to be on the same core, between the two, and for their kinds" 
   expect is_required(Edge { from: 1, to: 5, rule: :fence(fence) }, events, model_of(:loose))
     == (fence == 2)
 }
+
+fn update(core: u32, old_version: u32, version: u32) -> Event {
+  Event { action: :access(:atomic), core, old_version, version }
+}
+
+fn rules_between(from: Id, to: Id, events: [Event]) -> List<Rule> {
+  [Rule.same_address, :own_store, :write_order, :reads_from, :atomicity, :overwritten].filter(
+    rule => is_required(Edge { from, to, rule }, events, model_of(:loose))
+  )
+}
+
+test "an atomic is before each other store that's newer than what it returned" {
+  events = [update(0, 0, 1), update(1, 0, 2), load(2, 0, 0)]
+  expect rules_between(0, 1, events) == [:write_order, :atomicity]
+  expect rules_between(1, 0, events) == [:atomicity]
+  expect rules_between(1, 1, events) == []
+  expect rules_between(2, 0, events) == [:overwritten]
+}
+
+test "an atomic isn't forwarded to or from, and can't read its own result" {
+  events = [store(0, 0, 1), update(0, 1, 2), load(0, 0, 2), update(1, 3, 3)]
+  expect rules_between(0, 1, events) == [:same_address, :write_order]
+  expect rules_between(1, 2, events) == [:same_address]
+  expect rules_between(3, 3, events) == [:reads_from]
+}

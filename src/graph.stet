@@ -13,7 +13,7 @@
 // them.
 import ./by_address { ByAddress }
 import ./components { Node, no_node }
-import ./model { Event, Id, Kind, Model }
+import ./model { Event, Id, Kind, Model, Role }
 
 // A missing link. An optional would double the size of the graph.
 pub const no_id: Id = no_node
@@ -65,8 +65,8 @@ type Core {
 
 // Keeps the core's accesses so far before its later ones, for each of these pairs.
 inline fn Core.keep(edit self, pairs: model.Pairs) {
-  for earlier in Kind.all {
-    for later in Kind.all {
+  for earlier in Role.all {
+    for later in Role.all {
       if pairs.has(earlier, later) {
         @kept_before[Int(later)][Int(earlier)] = @latest[Int(earlier)]
       }
@@ -161,7 +161,7 @@ pub fn Graph.node_count(self) -> u32 { u32(3 * @events.size) }
 
 // If the model keeps accesses of this kind in order, the last of them stands for them all.
 pub fn Graph.prefix_node(self, id: Id, kind: Kind) -> Node {
-  if id == no_id or @model.keeps.has(kind, kind) { id } else { Node(@events.size + id) }
+  if id == no_id or @model.keeps.orders(kind, kind) { id } else { Node(@events.size + id) }
 }
 
 pub fn Graph.readers_node(self, id: Id) -> Node {

@@ -58,9 +58,9 @@ pub fn Line.kind(self) -> Kind? {
   }
 }
 
-// Whether it's a fence for this pair.
+// Whether it's a fence for any pair that two such accesses make.
 pub fn Line.keeps(self, earlier: Kind, later: Kind) -> Bool {
-  @op is :fence and @value < 16 and Pairs.of_bits(u8(@value)).has(earlier, later)
+  @op is :fence and @value < 16 and Pairs.of_bits(u8(@value)).orders(earlier, later)
 }
 
 pub fn Lines.size(self) -> Size { @ops.size }

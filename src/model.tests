@@ -23,8 +23,28 @@ test kept_by {
 
 test "a set has just the pairs that it was made of" (
   pairs: List<Pair>,
-  earlier: Kind,
-  later: Kind,
+  earlier: Role,
+  later: Role,
 ) {
   expect Pairs.of(pairs).has(earlier, later) == pairs.has(pair_of(earlier, later))
+}
+
+fn is_ordered(text: Str, earlier: Kind, later: Kind) -> Bool {
+  (parse_keeps(text) else panic("no such model")).orders(earlier, later)
+}
+
+test is_ordered {
+  "queued", :store, :load         => false
+  "queued", :store, :atomic       => true
+  "queued", :atomic, :load        => true
+  "banked", :store, :atomic       => false
+  "banked", :atomic, :store       => true
+  "loose", :atomic, :atomic       => false
+  "store-load", :store, :atomic   => true
+  "store-load", :atomic, :load    => true
+  "store-load", :atomic, :store   => false
+  "store-load", :load, :atomic    => false
+  "load-store", :load, :atomic    => true
+  "load-store", :atomic, :load    => false
+  "store-store", :atomic, :atomic => true
 }

@@ -111,12 +111,13 @@ fn applies(edge: Edge, quotes: Quotes, model: Model) -> Bool {
   is_then_newer_store = same_address and second_kind is :store and first.version < second.version
 
   match edge.rule {
-    :program_order => in_program_order and model.keeps.has(first_kind, second_kind)
+    :program_order => in_program_order and model.keeps.orders(first_kind, second_kind)
     :same_address =>
       in_program_order and same_address and model.keeps_at_one_address(first_kind, second_kind)
     :own_store => in_program_order and is_store_then_load and second.version < first.version
     :write_order => is_then_newer_store and first_kind is :store
     :reads_from => is_store_then_load and first.version == second.version and not in_program_order
+    :atomicity => false
     :overwritten => is_then_newer_store and first_kind is :load
     :fence(number) => in_program_order
       and edge.from < number < edge.to

@@ -139,6 +139,7 @@ fn Report.citation(self, edge: Edge) -> Text {
       "own store: a core sees its earlier stores, but that load returned the older {second}"
     :write_order => "write order: {address} gets {first} before {second}"
     :reads_from => "reads from: that load returned this store's value"
+    :atomicity => panic("no trace has an atomic yet")
     :overwritten => "overwritten: {address} held {first} only before that store of {second}"
   }
 }

@@ -106,7 +106,7 @@ fn Search.path_from_start(self) -> List<Id> {
 fn Search.reach_all_before(edit self, later: Id) {
   links = @graph.links[later]
   later_kind = @graph.events[later].kind() else panic("a fence has no edges")
-  for kind in Kind.all {
+  for kind in [Kind.load, :store] {
     var id = links.kept[Int(kind)]
     while @is_inside(@graph.prefix_node(id, kind)) and @mark(id, core_walked) {
       @reach(id, later)

@@ -6,7 +6,7 @@
 import ./bins { Bins, HashBits }
 import ./buffers { Drains, Row }
 import ./lines { Lines, rows_in }
-import ./model { Kind, Model, Pairs }
+import ./model { Kind, Model, Pairs, Role }
 
 // A load and a store. Row 0 is a blank line, which stands for a missing one.
 type ByKind = [Row; 2]
@@ -111,8 +111,8 @@ simd fn link(lines: Lines, times: [Row]) -> Graph {
 fn add_fence(edit fences: List<[ByKind; 2]>, edit core: Entry, bits: u64) {
   pairs = Pairs.of_bits(u8(bits))
   var kept = fences[core[last_fence]]
-  for earlier in Kind.all {
-    for later in Kind.all {
+  for earlier in Role.all {
+    for later in Role.all {
       if pairs.has(earlier, later) { kept[Int(later)][Int(earlier)] = core[Int(earlier)] }
     }
   }
@@ -201,8 +201,8 @@ simd fn Sort.bring(edit self, root: Row, floor: Row, start: Size) -> Size {
     (core, address, link) = (cores[row], addresses[row], links[row])
     kind: Kind = if ops[row] is :load { :load } else { :store }
     fenced = @graph.fences[link.fence][Int(kind)]
-    for earlier in Kind.all {
-      kept = if @model.keeps.has(earlier, kind) {
+    for earlier in Role.all {
+      kept = if @model.keeps.holds_back(earlier, kind) {
         link.latest[Int(earlier)]
       } else {
         fenced[Int(earlier)]
@@ -217,7 +217,7 @@ simd fn Sort.bring(edit self, root: Row, floor: Row, start: Size) -> Size {
       }
     }
 
-    for earlier in Kind.all {
+    for earlier in [Kind.load, :store] {
       var own = link.at_address[Int(earlier)]
       while is_other(own, floor, (addresses[own] ^ address) | u64(cores[own] ^ core)) {
         own = links[own].at_address[Int(earlier)]

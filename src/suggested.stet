@@ -68,7 +68,7 @@ pub spec fn is_forwarded(lines: [Line], times: [Row], load: Int) -> Bool {
 pub spec fn must_wait(lines: [Line], model: Model, row: Int, store: Int) -> Bool {
   0 <= store < row < lines.size
     and lines[row].kind() is some(kind)
-    and (model.keeps.has(:store, kind) or is_fenced(lines, store, row, :store, kind))
+    and (model.keeps.orders(:store, kind) or is_fenced(lines, store, row, :store, kind))
 }
 
 pub spec fn is_orderly_at(lines: [Line], times: [Row], model: Model, row: Int) -> Bool {

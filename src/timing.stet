@@ -81,10 +81,10 @@ spec fn is_kept(events: [Event], model: Model, a: Int, b: Int, later: Kind) -> B
   require 0 <= a < b <= events.size
 
   :access(earlier) = events[a].action else return false
-  model.keeps.has(earlier, later) or any between in a + 1..b {
+  model.keeps.orders(earlier, later) or any between in a + 1..b {
     events[between].core == events[a].core
       and events[between].action is :fence(pairs)
-      and pairs.has(earlier, later)
+      and pairs.orders(earlier, later)
   }
 }
 

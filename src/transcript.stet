@@ -70,7 +70,7 @@ pub spec fn explains_lines(
   is_sooner = time[a] < time[b]
   in_program_order = lines[a].core == lines[b].core and a < b
   same_address = lines[a].address == lines[b].address
-  is_kept = model.keeps.has(first_kind, second_kind)
+  is_kept = model.keeps.orders(first_kind, second_kind)
     or (same_address and model.keeps_at_one_address(first_kind, second_kind))
     or is_fenced(lines, a, b, first_kind, second_kind)
 
