@@ -6,8 +6,11 @@
 // makes the chain. An event thus has up to three nodes:
 //
 //   the access
-//   its prefix    it, and its core's earlier accesses of the same kind
-//   its readers   a load, and the loads of the same version that are earlier in the run
+//   its prefixes  for each of its roles: it, and its core's earlier accesses with that role
+//   its readers   a plain load, and those of the same version that are earlier in the run
+//
+// An atomic has no readers, since it has returned the version just before its own. So the order of
+// writes already puts it after the store that it read, and before all of the newer ones.
 //
 // None has more than six predecessors, and one access leads to another only if the rules order
 // them.
@@ -18,16 +21,16 @@ import ./model { Event, Id, Kind, Model, Role }
 // A missing link. An optional would double the size of the graph.
 pub const no_id: Id = no_node
 
-// A load and a store, indexed by their kinds.
-pub type ByKind = [Id; 2]
+// A load and a store, indexed by their roles.
+pub type ByRole = [Id; 2]
 
-const neither: ByKind = [no_id, no_id]
+const neither: ByRole = [no_id, no_id]
 
 // Each link is to an access that has to take effect first, except as it says.
 pub data Links {
-  kept: ByKind = neither,  // The core's latest that the model or a fence keeps before this.
-  previous: Id = no_id,  // The core's last access of this kind, which may take effect later.
-  at_address: ByKind = neither,  // The core's latest at this address, unless this may pass it.
+  kept: ByRole = neither,  // The core's latest that the model or a fence keeps before this.
+  previous: ByRole = neither,  // The core's last accesses, which may take effect later.
+  at_address: ByRole = neither,  // The core's latest at this address, unless this may pass it.
   writer: Id = no_id,  // The store that a load read from memory, or that a store overwrote.
   // For a store, the last load of the version that it overwrote. For a load, the one before it of
   // the same version, which may take effect later.
@@ -41,6 +44,7 @@ pub type Graph {
 }
 
 // Each address's stores have to have the versions from 1 up, and its loads one of those or 0.
+// Each atomic has to have returned the version before its own.
 pub fn Graph.new(events: [Event], model: Model) -> Graph {
   var core_count = 0, address_count = 0
   for event in events {
@@ -59,8 +63,8 @@ pub fn Graph.new(events: [Event], model: Model) -> Graph {
 }
 
 type Core {
-  latest: ByKind = neither,
-  kept_before: [ByKind; 2] = [neither, neither],  // For the core's next load, and its next store.
+  latest: ByRole = neither,
+  kept_before: [ByRole; 2] = [neither, neither],  // For the core's next load, and its next store.
 }
 
 // Keeps the core's accesses so far before its later ones, for each of these pairs.
@@ -72,6 +76,24 @@ inline fn Core.keep(edit self, pairs: model.Pairs) {
       }
     }
   }
+}
+
+inline fn Core.kept(self, kind: Kind) -> ByRole {
+  [for_load, for_store] = @kept_before
+  match kind {
+    :load => for_load
+    :store => for_store
+    :atomic => [later_of(for_load[0], for_store[0]), later_of(for_load[1], for_store[1])]
+  }
+}
+
+fn later_of(a: Id, b: Id) -> Id {
+  if a == no_id or b == no_id { min(a, b) } else { max(a, b) }
+}
+
+inline fn note(edit latest: ByRole, id: Id, kind: Kind) {
+  if kind.loads() { latest[load_slot] = id }
+  if kind.stores() { latest[store_slot] = id }
 }
 
 // A model acts as a fence after every access.
@@ -86,8 +108,8 @@ fn link_cores(events: [Event], model: Model, core_count: Size) -> List<Links> {
         core.keep(pairs)
       }
       :access(kind) => {
-        links.push(Links { kept: core.kept_before[Int(kind)], previous: core.latest[Int(kind)] })
-        core.latest[Int(kind)] = Id(id)
+        links.push(Links { kept: core.kept(kind), previous: core.latest })
+        note(edit core.latest, Id(id), kind)
         core.keep(model.keeps)
       }
     }
@@ -98,12 +120,12 @@ fn link_cores(events: [Event], model: Model, core_count: Size) -> List<Links> {
 
 // Tables that each address uses in turn.
 type Scratch {
-  latest: List<ByKind>,  // Each core's latest accesses. It's left empty for the next address.
-  versions: List<ByKind> = [],  // Each version's last load, and its store.
+  latest: List<ByRole>,  // Each core's latest accesses. It's left empty for the next address.
+  versions: List<ByRole> = [],  // Each version's last load, and its store.
 }
 
-const load_slot = Int(Kind.load)
-const store_slot = Int(Kind.store)
+const load_slot = Int(Role.load)
+const store_slot = Int(Role.store)
 
 fn link_address(
   by_address: ByAddress,
@@ -135,8 +157,8 @@ fn link_address(
       }
     }
 
-    latest[Int(kind)] = id
-    version[Int(kind)] = id
+    note(edit latest, id, kind)
+    version[if kind.stores() { store_slot } else { load_slot }] = id
   }
 
   for at, id in accesses {
@@ -144,7 +166,7 @@ fn link_address(
     links.prefetch(by_address.upcoming(address, at))
     event = events[id]
     scratch.latest[event.core] = neither
-    if event.kind() == :store {
+    if event.stores() {
       overwritten = scratch.versions[event.version - 1]
       links[id].writer = overwritten[store_slot]
       links[id].reader = overwritten[load_slot]
@@ -159,11 +181,13 @@ fn link_address(
 // An access's node is its id.
 pub fn Graph.node_count(self) -> u32 { u32(3 * @events.size) }
 
-// If the model keeps accesses of this kind in order, the last of them stands for them all.
-pub fn Graph.prefix_node(self, id: Id, kind: Kind) -> Node {
-  if id == no_id or @model.keeps.orders(kind, kind) { id } else { Node(@events.size + id) }
+// If the model keeps accesses with this role in order, the last of them stands for them all.
+pub fn Graph.prefix_node(self, id: Id, role: Role) -> Node {
+  if id == no_id or @model.keeps.has(role, role) { return id }
+  Node((1 + Int(role)) * @events.size + id)
 }
 
+// A plain load has no prefix of stores, so this takes that number.
 pub fn Graph.readers_node(self, id: Id) -> Node {
   if id == no_id { id } else { Node(2 * @events.size + id) }
 }
@@ -177,14 +201,14 @@ pub inline fn Graph.predecessors(self, node: Node) -> [Node; 6] {
       links.at_address[load_slot],
       links.at_address[store_slot],
       links.writer,
-      if @events[node].kind() == :store { @readers_node(links.reader) } else { no_node },
+      if @events[node].stores() { @readers_node(links.reader) } else { no_node },
     ]
   }
 
-  is_prefix = node < 2 * @events.size
-  id = Id(Int(node) - if is_prefix { @events.size } else { 2 * @events.size })
-  rest = if is_prefix {
-    @prefix_node(@links[id].previous, @events[id].kind() else panic("a fence has no prefix"))
+  role: Role = if node < 2 * @events.size { :load } else { :store }
+  id = Id(Int(node) - (1 + Int(role)) * @events.size)
+  rest = if role is :load or @events[id].stores() {
+    @prefix_node(@links[id].previous[Int(role)], role)
   } else {
     @readers_node(@links[id].reader)
   }

@@ -1,7 +1,7 @@
 // Decides whether a run keeps a model's promise.
 import ./cycle { Edge, Rule }
 import ./graph { Graph }
-import ./model { Event, Id, Model, explains }
+import ./model { Event, Id, Model, explains, loses_update }
 import ./search
 import ./timing
 
@@ -20,6 +20,9 @@ pub fn judge(events: [Event], model: Model) -> Verdict {
 
   // A run is only called valid with an ordering that keeps the promise.
   claim if result is :valid(order) { timing.is_explained_by(order, events, model) }
+
+  // Whatever the model, that's never one that lost an update.
+  claim if result is :valid(_) { not loses_update(events) }
 
   verdict = propose(events, model)
   if verdict is :valid(order) and not timing.keeps_promise(order, events, model) {
@@ -40,6 +43,8 @@ pub fn judge(events: [Event], model: Model) -> Verdict {
 }
 
 fn propose(events: [Event], model: Model) -> Verdict {
+  if search.misplaced_cycle(events) is some(ids) { return :broken(cite_rules(ids, events, model)) }
+
   graph = Graph.new(events, model)
   sorted = graph.sort()
   if sorted.tangle_count == 0 {
@@ -73,6 +78,7 @@ fn cite_rule(from: Id, to: Id, fences: [Id], events: [Event], model: Model) -> E
     :own_store,
     :write_order,
     :reads_from,
+    :atomicity,
     :overwritten,
   ] {
     edge = Edge { from, to, rule }

@@ -63,3 +63,31 @@ test "the fence that's cited is the first that orders the two" {
   expect rules_cited("{a}; b store y 1; b fence; b load x 0")
     == [:fence(4), :overwritten, :fence(8), :overwritten]
 }
+
+fn access(core: u32, kind: model.Kind, address: u32, version: u32, old_version: u32 = 0) -> Event {
+  Event { action: :access(kind), core, address, version, old_version }
+}
+
+test "an atomic that didn't return the version before its own is in a cycle of one or two" {
+  counter = [access(0, :store, 0, 1), access(1, :store, 0, 2), access(2, :store, 0, 4)]
+  (old_version, edges): (u32, List<Edge>) = each(
+    (0, [Edge { from: 1, to: 3, rule: :write_order }, Edge { from: 3, to: 1, rule: :atomicity }]),
+    (3, [Edge { from: 3, to: 3, rule: :reads_from }]),
+    (4, [Edge { from: 2, to: 3, rule: :reads_from }, Edge { from: 3, to: 2, rule: :write_order }]),
+  )
+
+  model = model_of(each(model.Preset.all).name)
+  expect judge(counter + [access(3, :atomic, 0, 3, old_version)], model) == :broken(edges)
+  expect judge(counter + [access(3, :atomic, 0, 3, 2)], model) == :valid([0, 1, 3, 2])
+}
+
+test "an atomic holds back a later load, unless the model is loose" {
+  events = [
+    access(0, :atomic, 0, 1),
+    access(0, :load, 1, 0),
+    access(1, :atomic, 1, 1),
+    access(1, :load, 0, 0),
+  ]
+  preset = each(model.Preset.all)
+  expect (judge(events, model_of(preset.name)) is :valid(_)) == (preset is :loose)
+}

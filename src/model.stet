@@ -13,6 +13,11 @@ pub fn Kind.has(self, role: Role) -> Bool {
   if role is :load { @loads() } else { @stores() }
 }
 
+// The kind that has only this role.
+pub fn Role.kind(self) -> Kind {
+  if self is :load { :load } else { :store }
+}
+
 // An earlier access and a later one on the same core.
 pub table Pair | word: Str {
   load_load    | "load-load"

@@ -5,7 +5,29 @@
 // It marks each chain as it goes, and walks no part of one twice.
 import ./components { Components, Node }
 import ./graph { Graph, no_id }
-import ./model { Id, Kind }
+import ./model { Event, Id, Role }
+
+// Returns a shortest cycle if any atomic didn't return the version just before its own. That needs
+// no graph, since it has either read its own result, or is both before and after some store.
+pub fn misplaced_cycle(events: [Event]) -> List<Id>? {
+  first = try events.first_where(
+    event => event.action is :access(:atomic) and Int(event.old_version) + 1 != event.version
+  )
+
+  if events.find_where(
+    event => event.action is :access(:atomic) and event.old_version == event.version
+  ) is some(id) {
+    return [Id(id)]
+  }
+
+  [first.version, max(first.version - 1, first.old_version)].map(
+    version => Id(
+      events.find_where(
+        event => event.stores() and event.address == first.address and event.version == version
+      ) else panic("each version has a store")
+    )
+  )
+}
 
 // The shortest cycle of all takes a search from every event, which is quadratic. So each tangle
 // gets a few searches, and the rest share a number of steps, enough for all of a run of 1,000
@@ -52,9 +74,9 @@ pub fn short_cycle(graph: Graph, tangles: Components) -> List<Id> {
 
 // An event's marks say whether it's in the queue, and which chains have been walked from it.
 const queued: u8 = 1
-const core_walked: u8 = 2
-const address_walked: u8 = 4
-const versions_walked: u8 = 8
+const versions_walked: u8 = 2
+const core_walked: [u8; 2] = [4, 8]  // An atomic is in the chains of both roles.
+const address_walked: [u8; 2] = [16, 32]
 
 // A breadth-first search, which follows the edges backward and stays in one tangle.
 type Search {
@@ -106,22 +128,22 @@ fn Search.path_from_start(self) -> List<Id> {
 fn Search.reach_all_before(edit self, later: Id) {
   links = @graph.links[later]
   later_kind = @graph.events[later].kind() else panic("a fence has no edges")
-  for kind in [Kind.load, :store] {
-    var id = links.kept[Int(kind)]
-    while @is_inside(@graph.prefix_node(id, kind)) and @mark(id, core_walked) {
+  for role in Role.all {
+    var id = links.kept[Int(role)]
+    while @is_inside(@graph.prefix_node(id, role)) and @mark(id, core_walked[Int(role)]) {
       @reach(id, later)
-      id = @graph.links[id].previous
+      id = @graph.links[id].previous[Int(role)]
     }
 
-    id = links.at_address[Int(kind)]
-    if not @graph.model.keeps_at_one_address(kind, later_kind) {
+    id = links.at_address[Int(role)]
+    if not @graph.model.keeps_at_one_address(role.kind(), later_kind) {
       @reach(id, later)  // Only the store that a stale load missed is linked.
       continue
     }
 
-    while @is_inside(id) and @mark(id, address_walked) {
+    while @is_inside(id) and @mark(id, address_walked[Int(role)]) {
       @reach(id, later)
-      id = @graph.links[id].at_address[Int(kind)]
+      id = @graph.links[id].at_address[Int(role)]
     }
   }
 

@@ -47,7 +47,7 @@ pub fn keeps_promise(order: [Id], events: [Event], model: Model) -> Bool {
       events.prefetch(by_address.upcoming(address, at))
       time.prefetch(by_address.upcoming(address, at))
       event = events[id]
-      if event.action is :access(:store) {
+      if event.stores() {
         writers.grow_to(Int(event.version) + 1, 0)
         writers[event.version] = id
       }
@@ -88,20 +88,29 @@ spec fn is_kept(events: [Event], model: Model, a: Int, b: Int, later: Kind) -> B
   }
 }
 
-// A time for loads, and one for stores.
-data ByKind { load: Int = -1, store: Int = -1 }
+// A time for loads, and one for stores. An atomic has both.
+data ByRole { load: Int = -1, store: Int = -1 }
 
-inline fn ByKind.of(self, kind: Kind) -> Int {
-  if kind is :load { @load } else { @store }
+inline fn ByRole.of(self, kind: Kind) -> Int {
+  match kind {
+    :load => @load
+    :store => @store
+    :atomic => max(@load, @store)
+  }
 }
 
-inline fn ByKind.raise(edit self, kind: Kind, time: Int) {
-  if kind is :load { @load = max(@load, time) } else { @store = max(@store, time) }
+inline fn ByRole.raise(edit self, kind: Kind, time: Int) {
+  if kind.loads() { @load = max(@load, time) }
+  if kind.stores() { @store = max(@store, time) }
+}
+
+spec fn ByRole.covers(self, kind: Kind, time: Int) -> Bool {
+  (not kind.loads() or time <= @load) and (not kind.stores() or time <= @store)
 }
 
 data Core {
-  latest: ByKind = ByKind {},  // When its accesses so far have all taken effect.
-  floor: ByKind = ByKind {},   // Its next access has to be after this.
+  latest: ByRole = ByRole {},  // When its accesses so far have all taken effect.
+  floor: ByRole = ByRole {},   // Its next access has to be after this.
 }
 
 inline fn Core.keep(edit self, pairs: model.Pairs) {
@@ -130,7 +139,7 @@ fn keeps_cores(time: [Int], events: [Event], model: Model, core_count: Size) -> 
   var cores = List.filled(core_count, Core {})
   for id, event in events {
     invariant every a in 0..id {
-      if events[a].action is :access(kind) { time[a] <= cores[events[a].core].latest.of(kind) }
+      if events[a].action is :access(kind) { cores[events[a].core].latest.covers(kind, time[a]) }
     }
 
     invariant every a in 0..id {
@@ -168,11 +177,11 @@ spec fn follows_versions(time: [Int], events: [Event], a: Int, b: Int) -> Bool {
   require time.size == events.size, 0 <= a < events.size, 0 <= b < events.size
 
   (first, second) = (events[a], events[b])
-  :access(:store) = first.action else return true
-  :access(kind) = second.action else return true
-  if kind is :store { return first.version >= second.version or time[a] < time[b] }
-  (first.version <= second.version or time[b] < time[a])
-    and (first.version != second.version
+  if not first.stores() { return true }
+  if second.stores() and first.version < second.version and time[a] >= time[b] { return false }
+  if not second.loads() { return true }
+  (first.version <= second.returned() or time[b] < time[a] or a == b)
+    and (first.version != second.returned()
       or time[a] < time[b]
       or (first.core == second.core and a < b))
 }
@@ -204,13 +213,15 @@ fn keeps_versions(accesses: [Id], writers: [Id], time: [Int], events: [Event]) -
   true
 }
 
-// A store is its version's writer. A load is before the next version's, and after its own unless
-// that's earlier on its core.
+// A store is its version's writer, and so is an atomic, which has returned the version before. A
+// load is before the next version's writer, and after its own unless that's earlier on its core.
 inline fn has_place(id: Id, writers: [Id], time: [Int], events: [Event]) -> Bool {
   now = time.get(id) else return false
   event = events.get(id) else return false
-  if event.action is :access(:store) {
-    return event.version > 0 and writers.get(event.version) == id
+  if event.stores() {
+    return event.version > 0
+      and writers.get(event.version) == id
+      and (not event.loads() or event.old_version == event.version - 1)
   }
 
   if writers.get(Int(event.version) + 1) is some(next) {
@@ -230,11 +241,11 @@ spec fn follows_own(time: [Int], events: [Event], model: Model, a: Int, b: Int) 
   :access(later) = second.action else return true
   if first.core != second.core or a >= b { return true }
   (time[a] < time[b] or not model.keeps_at_one_address(earlier, later))
-    and (earlier is :load or later is :store or first.version <= second.version)
+    and (earlier is :load or later is :store or first.version <= second.returned())
 }
 
 // What a core has done so far at the last address that it was seen at.
-data Own { address: Int = -1, latest: ByKind = ByKind {}, newest_stored: u32 = 0 }
+data Own { address: Int = -1, latest: ByRole = ByRole {}, newest_stored: u32 = 0 }
 
 // A core's accesses to one address stay in order, and its loads miss none of its stores.
 fn keeps_own(
@@ -265,12 +276,12 @@ fn keeps_own(
     if own.address != address { own = Own { address } }
     if now <= own.latest.load
         or (now <= own.latest.store and model.keeps_at_one_address(:store, kind))
-        or (kind is :load and event.version < own.newest_stored) {
+        or (kind.loads() and event.returned() < own.newest_stored) {
       return false
     }
 
     own.latest.raise(kind, now)
-    if kind is :store { own.newest_stored = max(own.newest_stored, event.version) }
+    if kind.stores() { own.newest_stored = max(own.newest_stored, event.version) }
   }
 
   true
@@ -279,6 +290,6 @@ fn keeps_own(
 spec fn covers(own: Own, event: Event, time: Int) -> Bool {
   own.address == event.address
     and event.action is :access(kind)
-    and time <= own.latest.of(kind)
+    and own.latest.covers(kind, time)
     and (kind is :load or event.version <= own.newest_stored)
 }
