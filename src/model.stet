@@ -19,11 +19,11 @@ pub fn Role.kind(self) -> Kind {
 }
 
 // An earlier access and a later one on the same core.
-pub table Pair | word: Str {
-  load_load    | "load-load"
-  load_store   | "load-store"
-  store_load   | "store-load"
-  store_store  | "store-store"
+pub table Pair | word: Str     | earlier: Role | later: Role {
+  load_load    | "load-load"   | :load         | :load
+  load_store   | "load-store"  | :load         | :store
+  store_load   | "store-load"  | :store        | :load
+  store_store  | "store-store" | :store        | :store
 }
 
 pub table pair_of(earlier: Role, later: Role) -> Pair {

@@ -2,13 +2,13 @@
 import io
 import ./cycle { Edge }
 import ./judge
-import ./model { Id, Model, explains }
+import ./model { Id, Model, Pair, Pairs, explains }
 import ./timing
 import ./trace { NoAccesses, Trace }
 import ./versions
 
 pub type Finding = judged(judge.Verdict) | unwritten(List<Id>)
-pub type Report { pub readonly trace: Trace, pub readonly finding: Finding }
+pub type Report { pub readonly trace: Trace, pub readonly finding: Finding, model: Model }
 
 // A load of a value that nobody wrote has no place in the graph, and is an error in every model.
 pub fn Report.new(take trace: Trace, model: Model) -> Report {
@@ -51,12 +51,12 @@ pub fn Report.new(take trace: Trace, model: Model) -> Report {
     :unwritten(unwritten)
   }
 
-  Report { trace, finding }
+  Report { trace, finding, model }
 }
 
 // Judges events that have their versions already.
 pub fn Report.of_excerpt(take trace: Trace, model: Model) -> Report {
-  Report { finding: :judged(judge.judge(trace.events, model)), trace }
+  Report { finding: :judged(judge.judge(trace.events, model)), trace, model }
 }
 
 pub fn Report.is_valid(self) -> Bool { @finding is :judged(:valid(_)) }
@@ -64,7 +64,8 @@ pub fn Report.is_valid(self) -> Bool { @finding is :judged(:valid(_)) }
 pub fn Report.headline(self) -> Text {
   match @finding {
     :judged(:valid(order)) => valid_headline(order.size)
-    :judged(:broken(edges)) => "broken: {edges.size.with_noun("access", "accesses")} form a cycle"
+    :judged(:broken(edges)) =>
+      "broken: {edges.size.with_noun("access forms", "accesses form")} a cycle"
     :unwritten(loads) =>
       "broken: {loads.size.with_noun("load", "loads")} returned a value that nobody wrote"
   }
@@ -119,27 +120,54 @@ fn Report.add_access(self, id: Id, edit out: List<u8>) {
   out.extend_number(@line_of(id), 10)
   out.extend(": ")
   out.extend(@trace.cores.spellings[event.core])
-  if @kind_of(id) is :load { out.extend(" load ") } else { out.extend(" store ") }
+  match @kind_of(id) {
+    :load => out.extend(" load ")
+    :store => out.extend(" store ")
+    :atomic => out.extend(" atomic ")
+  }
+
   out.extend(@trace.addresses.spellings[event.address])
   out.push(' ')
+  if @kind_of(id) is :atomic { out.extend("{@trace.returned(id)} ") }
   out.extend(@trace.mentions[id].text())
   out.push('\n')
 }
 
+// Words the first pair that an edge's two accesses make, of those that its rule keeps.
+fn Report.kept_pair(self, edge: Edge, kept: Pairs) -> Text {
+  (first, second) = (@kind_of(edge.from), @kind_of(edge.to))
+  pair = Pair.all.first_where(
+    made => first.has(made.earlier)
+      and second.has(made.later)
+      and kept.has(made.earlier, made.later)
+  ) else panic("the rule keeps some pair")
+  "a {pair.earlier.name} before a later {pair.later.name}"
+}
+
 // The rule's name, and then what it says about these two.
 fn Report.citation(self, edge: Edge) -> Text {
-  pair = "a {@kind_of(edge.from).name} before a later {@kind_of(edge.to).name}"
   address = @trace.addresses.spellings[@address_of(edge.from)]
   (first, second) = (@trace.mentions[edge.from], @trace.mentions[edge.to])
   match edge.rule {
-    :program_order => "program order: the model keeps {pair}"
-    :fence(fence) => "fence on line {@line_of(fence)}: it keeps {pair}"
-    :same_address => "same address: the model keeps {pair} at one address"
+    :program_order => "program order: the model keeps {@kept_pair(edge, @model.keeps)}"
+    :fence(fence) => {
+      :fence(pairs) = @trace.events[fence].action else panic("the rule cites a fence")
+      "fence on line {@line_of(fence)}: it keeps {@kept_pair(edge, pairs)}"
+    }
+    :same_address => {
+      pairs = Pairs.of(
+        Pair.all.filter(pair => @model.keeps_at_one_address(pair.earlier.kind(), pair.later.kind()))
+      )
+      "same address: the model keeps {@kept_pair(edge, pairs)} at one address"
+    }
     :own_store =>
       "own store: a core sees its earlier stores, but that load returned the older {second}"
     :write_order => "write order: {address} gets {first} before {second}"
     :reads_from => "reads from: that load returned this store's value"
-    :atomicity => panic("no trace has an atomic yet")
+    :atomicity => {
+      step = "{address} went from {@trace.returned(edge.from)} to {first} in one step"
+      "atomicity: {step}, with no room for that store of {second}"
+    }
     :overwritten => "overwritten: {address} held {first} only before that store of {second}"
   }
 }

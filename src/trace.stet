@@ -1,5 +1,5 @@
 // Reads a trace's text, a line at a time. README.md describes the format.
-import ./model { Event, Kind, Pairs }
+import ./model { Event, Id, Kind, Pairs }
 import ./names { Names }
 
 // Events and the graph's nodes are numbered in 32 bits, and there are three nodes to an event.
@@ -20,12 +20,18 @@ Mention is Shown {
 pub data History { initial: Mention? = none, order: List<Mention> = [] }
 
 pub data Trace {
-  events: List<Event> = [],       // Their versions are 0 until versions.stet has worked them out.
-  mentions: List<Mention> = [],   // One for each event.
-  histories: List<History> = [],  // One for each address.
+  events: List<Event> = [],        // Their versions are 0 until versions.stet has worked them out.
+  mentions: List<Mention> = [],    // One for each event. An atomic's is the value that it stored.
+  olds: Map<Id, Mention> = Map(),  // For each atomic, the value that it returned.
+  histories: List<History> = [],   // One for each address.
   cores: Names = Names.new(),
   addresses: Names = Names.new(),
   line_count: Line = 0,
+}
+
+// The value that a load or an atomic returned.
+pub fn Trace.returned(self, id: Id) -> Mention {
+  if @events[id].action is :access(:atomic) { @olds[id] } else { @mentions[id] }
 }
 
 // A fault in the trace's text, which says nothing about the simulated cores.
@@ -64,8 +70,9 @@ pub fn Trace.add_line(edit self, line: [u8]) {
     if verb is some(word) and word == "fence" {
       @add_fence(core, words.next())
     } else {
-      kind = parse_kind(verb) else fail @expected("load, store or fence", verb)
+      kind = parse_kind(verb) else fail @expected("load, store, atomic or fence", verb)
       address = @read_address(words.next())
+      if kind is :atomic { @olds[Id(@events.size)] = @read_value(words.next()) }
       @mentions.push(@read_value(words.next()))
       @events.push(Event { action: :access(kind), core, address })
     }
@@ -76,7 +83,8 @@ pub fn Trace.add_line(edit self, line: [u8]) {
 
 fn parse_kind(word: [u8]?) -> Kind? {
   verb = try word
-  if verb == "load" { :load } else if verb == "store" { :store } else { none }
+  if verb == "load" { return :load }
+  if verb == "store" { :store } else if verb == "atomic" { :atomic } else { none }
 }
 
 fn Trace.add_fence(edit self, core: u32, word: [u8]?) {

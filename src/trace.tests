@@ -32,14 +32,17 @@ fn complaint(text: Str) -> Text {
 
 test complaint {
   ""                              => "accepted"
-  ";c0"                           => "2: expected load, store or fence, but the line ends"
-  "c0 swap x 1"                   => `1: expected load, store or fence, but found "swap"`
+  ";c0"                           => "2: expected load, store, atomic or fence, but the line ends"
+  "c0 swap x 1"                   => `1: expected load, store, atomic or fence, but found "swap"`
   "0: load x 1"                   => `1: expected a core, init or order, but found "0:"`
   "c0 load"                       => "1: expected an address, but the line ends"
   "c0 load 1f 0"                  => `1: expected an address, but found "1f"`
   "c0 load x # 1"                 => "1: expected a value, but the line ends"
   "c0 store x -1"                 => `1: expected an unsigned 64-bit value, but found "-1"`
   "c0 store x 1 2"                => `1: expected the end of the line, but found "2"`
+  "c0 atomic x 1"                 => "1: expected a value, but the line ends"
+  "c0 atomic x y 1"               => `1: expected an unsigned 64-bit value, but found "y"`
+  "c0 atomic x 1 2 3"             => `1: expected the end of the line, but found "3"`
   "c0 fence full"                 => `1: expected pairs such as load-load,store-load, but found "full"`
   "c0 fence load-load store-load" => `1: expected the end of the line, but found "store-load"`
   "init x 1 2"                    => `1: expected the end of the line, but found "2"`

@@ -8,7 +8,7 @@ spec fn initial_of(history: History) -> u64 { history.initial?.value else 0 }
 spec fn is_store(trace: Trace, id: Int, address: Int) -> Bool {
   0 <= id < trace.events.size
     and id < trace.mentions.size
-    and trace.events[id].action is :access(:store)
+    and trace.events[id].stores()
     and trace.events[id].address == address
 }
 
@@ -18,14 +18,22 @@ spec fn is_stored(trace: Trace, address: Int, value: u64) -> Bool {
   }
 }
 
-// Whether an event is a load of neither its address's initial contents nor a value stored there.
+spec fn returned_value(trace: Trace, id: Int) -> u64 {
+  if trace.events.get(id)?.action is some(:access(:atomic)) and Id.of(id) is some(key) {
+    trace.olds.get(key)?.value else 0
+  } else {
+    trace.mentions.get(id)?.value else 0
+  }
+}
+
+// Whether an event returned neither its address's initial contents nor a value stored there.
 pub spec fn is_unwritten(trace: Trace, id: Int) -> Bool {
   some(event) = trace.events.get(id) else return false
-  some(mention) = trace.mentions.get(id) else return false
   some(history) = trace.histories.get(event.address) else return false
-  event.action is :access(:load)
-    and mention.value != initial_of(history)
-    and not is_stored(trace, event.address, mention.value)
+  id < trace.mentions.size
+    and event.loads()
+    and returned_value(trace, id) != initial_of(history)
+    and not is_stored(trace, event.address, returned_value(trace, id))
 }
 
 // Whether the trace says that a value is this version of an address.
@@ -54,11 +62,13 @@ spec fn is_unambiguous(trace: Trace, address: Int) -> Bool {
     }
 }
 
-// Whether an access has the version that its value is, if anybody wrote that.
-spec fn is_matched(trace: Trace, id: Int, version: Int) -> Bool {
-  some(event) = trace.events.get(id) else return false
+// Whether an access has the version that each of its values is, if anybody wrote that.
+spec fn is_matched(trace: Trace, id: Int, event: Event) -> Bool {
   some(mention) = trace.mentions.get(id) else return false
-  is_unwritten(trace, id) or is_version(trace, event.address, version, mention.value)
+  (not event.stores() or is_version(trace, event.address, event.version, mention.value))
+    and (not event.loads()
+      or is_unwritten(trace, id)
+      or is_version(trace, event.address, event.returned(), returned_value(trace, id)))
 }
 
 spec fn differ_in_versions(events: [Event], others: [Event]) -> Bool {
@@ -74,7 +84,7 @@ pub spec fn are_events_of(events: [Event], trace: Trace) -> Bool {
   differ_in_versions(events, trace.events)
     and (every address in 0..trace.histories.size { is_unambiguous(trace, address) })
     and every id, event in events {
-      if event.action is :access(_) { is_matched(trace, id, event.version) }
+      if event.action is :access(_) { is_matched(trace, id, event) }
     }
 }
 
@@ -85,6 +95,8 @@ pub proof fn versions_follow_values(events: [Event], trace: Trace, a: Id, b: Id)
   require not is_unwritten(trace, a), not is_unwritten(trace, b)
   claim (events[a].version == events[b].version)
     == (trace.mentions[a].value == trace.mentions[b].value)
+  claim (events[a].returned() == events[b].version)
+    == (returned_value(trace, a) == trace.mentions[b].value)
 }
 
 // Sets the version of each access, and returns the loads of values that nobody wrote, in order.
@@ -107,9 +119,7 @@ pub fn assign(edit trace: Trace) -> List<Id> {
   for address in 0..trace.histories.size {
     invariant every a in 0..address { is_unambiguous(old trace, a) }
     invariant every id, event in trace.events {
-      if event.action is :access(_) and event.address < address {
-        is_matched(old trace, id, event.version)
-      }
+      if event.action is :access(_) and event.address < address { is_matched(old trace, id, event) }
     }
 
     invariant every id: Id {
@@ -139,7 +149,7 @@ fn assign_address(
   claim if succeeds {
     every id, event in trace.events {
       if is_at(event, address) {
-        is_matched(old trace, id, event.version)
+        is_matched(old trace, id, event)
       } else {
         event == (old trace).events[id]
       }
@@ -169,6 +179,12 @@ fn assign_address(
     }
 
     invariant every i in 0..at {
+      if listed.get(returned_value(given, accesses[i])) is some(version) {
+        trace.events[accesses[i]].returned() == version
+      }
+    }
+
+    invariant every i in 0..at {
       if is_store(given, accesses[i], address) {
         listed.get(given.mentions[accesses[i]].value) is some(version)
           and version > 0
@@ -185,18 +201,22 @@ fn assign_address(
     invariant every load: Id {
       unwritten.has(load)
         == ((old unwritten).has(load)
-          or (accesses[..at].has(load) and not listed.has(given.mentions[load].value)))
+          or (accesses[..at].has(load) and not listed.has(returned_value(given, load))))
     }
 
     trace.events.prefetch(by_address.upcoming(address, at))
     trace.mentions.prefetch(by_address.upcoming(address, at))
+    returned = trace.returned(id).value
     edit event = trace.events[id]
-    if event.action is :access(:store) {
+    if event.stores() {
       event.version = versions.note_store(id, trace.mentions, name)
-    } else if versions.by_value.get(trace.mentions[id].value) is some(version) {
-      event.version = version
-    } else {
-      unwritten.push(id)
+    }
+
+    if not event.loads() { continue }
+    match versions.by_value.get(returned) {
+      some(version) if event.stores() => event.old_version = version
+      some(version) => event.version = version
+      none => unwritten.push(id)
     }
   }
 
@@ -255,7 +275,7 @@ fn Versions.list(edit self, accesses: [Id], address: Size, trace: Trace) {
 
   // An address with one store needs no order. If it has a second, that one will be missed.
   if history.order.is_empty()
-      and accesses.first_where(id => trace.events[id].action is :access(:store)) is some(id) {
+      and accesses.first_where(id => trace.events[id].stores()) is some(id) {
     @add(trace.mentions[id], name)
   }
 }

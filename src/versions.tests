@@ -25,7 +25,16 @@ test "every load of a value that nobody wrote to its address is found" {
   expect outcome("a store x 1; a load x 0x100000001") == "unwritten [1]"
 }
 
+test "an atomic has a version for each of its values, and may return one that nobody wrote" {
+  events = samples.events_of("a atomic x 9 5; b atomic x 0 9; a atomic y 3 3; order x 9 5")
+  expect events.map(event => (event.old_version, event.version)) == [(1, 2), (0, 1), (1, 1)]
+  expect outcome("a atomic x 1 2; a load x 2; init y 1; a atomic y 0 2") == "unwritten [0, 2]"
+}
+
 test outcome {
+  "a store x 1; a atomic x 1 2"                   => "2: no order line places this store of 2 to x"
+  "a store x 1; a atomic x 1 1"                   => "2: line 1 already stores 1 to x"
+  "a atomic x 0 0"                                => "1: x starts as 0, so a store has to have another value"
   "a store x 1; a store x 2"                      => "2: no order line places this store of 2 to x"
   "a store x 1; a store x 2; order x 2"           => "1: no order line places this store of 1 to x"
   "a store x 1; b store x 0x1"                    => "2: line 1 already stores 0x1 to x"
