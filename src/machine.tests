@@ -38,6 +38,15 @@ fn Machine.after_step(self, run: Run, core: Int, buffer: Buffer, forwards: Bool)
 
   var after = copy self
   after.next[core] = at + 1
+
+  // An atomic waits for its queue to empty, and then works on memory.
+  if step.op is :atomic(loaded) {
+    if own.any(store => buffer is :one_queue or store.address == step.address) { return none }
+    values = ([0] + run.orders[step.address])[@written[step.address]..]
+    if not values.starts_with([loaded, step.value]) { return none }
+    after.written[step.address] += 1
+  }
+
   if step.op is :store { after.buffered = (@buffered + [at]).sorted() }
   after
 }
@@ -79,9 +88,10 @@ fn can_produce(run: Run, buffer: Buffer, forwards: Bool) -> Bool {
 }
 
 test "a run is valid just if cores with store buffers can produce it" (seed: u32) {
+  has_atomics = each(false, true)
   var rng = random.new(seed), produced = 0
   for _ in 0..60 {
-    var run = plain.random_run(edit rng)
+    var run = plain.random_run(edit rng, has_atomics)
 
     // These cores have only one kind of fence, which waits for the buffer to empty.
     for edit step in run.steps {

@@ -7,8 +7,31 @@ const pair_words: List<Text> = ["load-load", "load-store", "store-load", "store-
 
 pub data Promise { pairs: List<Int>, forwards: Bool }
 
-pub type Op = load | store | fence(List<Int>)
+// An atomic has its OLD here, and its NEW is its step's value.
+pub type Op = load | store | atomic(Int) | fence(List<Int>)
 pub data Step { core: Int, op: Op, address: Int = 0, value: Int = 0 }
+
+pub fn Step.stores(self) -> Bool { @op is :store | :atomic(_) }
+
+pub fn Step.loaded(self) -> Int? {
+  match @op {
+    :load => @value
+    :atomic(value) => value
+    :store | :fence(_) => none
+  }
+}
+
+pub fn Step.set_loaded(edit self, value: Int) {
+  if @op is :load { @value = value } else if @op is :atomic(_) { @op = :atomic(value) }
+}
+
+// The pairs that two steps make, in the order in which a reason would name them.
+fn pairs_made(first: Step, second: Step) -> List<Int> {
+  [0, 1, 2, 3].filter(
+    pair => (if pair < 2 { first.loaded() is not none } else { first.stores() })
+      and (if pair % 2 == 0 { second.loaded() is not none } else { second.stores() })
+  )
+}
 
 // Each address starts as 0, and has a list of the values that are written to it.
 pub data Run { steps: List<Step>, orders: List<List<Int>> }
@@ -26,6 +49,7 @@ pub fn Run.text(self) -> Text {
     text.add(match step.op {
       :load => "c{step.core} load a{step.address} {step.value}\n"
       :store => "c{step.core} store a{step.address} {step.value}\n"
+      :atomic(loaded) => "c{step.core} atomic a{step.address} {loaded} {step.value}\n"
       :fence(pairs) => "c{step.core} fence {pair_list(pairs)}\n"
     })
   }
@@ -45,12 +69,13 @@ pub fn Run.accesses(self) -> List<Int> {
 pub fn Run.keeps(self, promise: Promise, a: Int, b: Int) -> Bool {
   (first, second) = (@steps[a], @steps[b])
   if a >= b or first.core != second.core or first.op is :fence(_) { return false }
-  pair = 2 * Int(first.op is :store) + Int(second.op is :store)
-  promise.pairs.has(pair)
-    or (first.address == second.address and not (pair == 2 and promise.forwards))
-    or @steps[a..b].any(
-      step => step.core == first.core and step.op is :fence(pairs) and pairs.has(pair)
-    )
+  pairs_made(first, second).any(
+    pair => promise.pairs.has(pair)
+      or (first.address == second.address and not (pair == 2 and promise.forwards))
+      or @steps[a..b].any(
+        step => step.core == first.core and step.op is :fence(pairs) and pairs.has(pair)
+      )
+  )
 }
 
 // What the load returns if it takes effect just after those that are done.
@@ -58,16 +83,13 @@ fn Run.value_seen(self, done: [Int], load: Int) -> Int {
   step = @steps[load]
   for i in reverse 0..load {
     own = @steps[i]
-    if own.op is :store
-        and own.core == step.core
-        and own.address == step.address
-        and not done.has(i) {
+    if own.stores() and own.core == step.core and own.address == step.address and not done.has(i) {
       return own.value
     }
   }
 
   last =
-    done.last_where(i => @steps[i].op is :store and @steps[i].address == step.address) else return 0
+    done.last_where(i => @steps[i].stores() and @steps[i].address == step.address) else return 0
   @steps[last].value
 }
 
@@ -78,8 +100,9 @@ fn Run.can_be_next(self, promise: Promise, done: [Int], next: Int) -> Bool {
     if @keeps(promise, i, next) and not done.has(i) { return false }
   }
 
-  if step.op is :load { return step.value == @value_seen(done, next) }
-  written = done.count(i => @steps[i].op is :store and @steps[i].address == step.address)
+  if step.loaded() is some(value) and value != @value_seen(done, next) { return false }
+  if step.op is :load { return true }
+  written = done.count(i => @steps[i].stores() and @steps[i].address == step.address)
   @orders[step.address][written] == step.value
 }
 
@@ -109,32 +132,76 @@ fn Run.can_finish(self, promise: Promise, done: [Int], edit tried: Set<List<Int>
   false
 }
 
-// The place of a step's value in its address's order, or -1 for the initial contents.
-fn Run.place(self, i: Int) -> Int { @orders[@steps[i].address].find(@steps[i].value) else -1 }
+// The place of a value in an address's order, or -1 for the initial contents.
+fn Run.place(self, address: Int, value: Int) -> Int { @orders[address].find(value) else -1 }
 
-// The names of the rules that put step a before step b, as README.md lists them.
+fn pair_in_words(pair: Int) -> Text { "a {pair_words[pair].replace("-", " before a later ")}" }
+
+// The rules that put step a before step b, with their reasons. The first is the one to cite.
 pub fn Run.rules_between(self, promise: Promise, a: Int, b: Int) -> List<Text> {
   (first, second) = (@steps[a], @steps[b])
-  if first.op is :fence(_) or second.op is :fence(_) { return [] }
-  pair = 2 * Int(first.op is :store) + Int(second.op is :store)
-  is_earlier = first.core == second.core and a < b
+  made = if first.core == second.core and a < b { pairs_made(first, second) } else { [] }
   var rules = List<Text>()
-  if is_earlier and promise.pairs.has(pair) { rules.push("program order") }
+  if made.first_where(pair => promise.pairs.has(pair)) is some(pair) {
+    rules.push("program order: the model keeps {pair_in_words(pair)}")
+  }
+
+  if first.address == second.address {
+    if made.first_where(pair => not (pair == 2 and promise.forwards)) is some(pair) {
+      rules.push("same address: the model keeps {pair_in_words(pair)} at one address")
+    }
+
+    rules.append(@rules_of_values(a, b))
+  }
+
   for i in a..b {
-    if is_earlier
-        and @steps[i].core == first.core
+    if @steps[i].core == first.core
         and @steps[i].op is :fence(pairs)
-        and pairs.has(pair) {
-      rules.push("fence on line {i + 1}")
+        and made.first_where(pair => pairs.has(pair)) is some(pair) {
+      rules.push("fence on line {i + 1}: it keeps {pair_in_words(pair)}")
     }
   }
 
-  if first.address != second.address { return rules }
-  if is_earlier and not (pair == 2 and promise.forwards) { rules.push("same address") }
-  if is_earlier and pair == 2 and @place(b) < @place(a) { rules.push("own store") }
-  if not is_earlier and pair == 2 and first.value == second.value { rules.push("reads from") }
-  if pair == 3 and @place(a) < @place(b) { rules.push("write order") }
-  if pair == 1 and @place(a) < @place(b) { rules.push("overwritten") }
+  rules
+}
+
+fn Run.rules_of_values(self, a: Int, b: Int) -> List<Text> {
+  (first, second) = (@steps[a], @steps[b])
+  (address, is_earlier) = (first.address, first.core == second.core and a < b)
+  var rules = List<Text>()
+  if is_earlier
+      and first.stores()
+      and second.loaded() is some(value)
+      and @place(address, value) < @place(address, first.value) {
+    rules.push(
+      "own store: a core sees its earlier stores, but that load returned the older {value}"
+    )
+  }
+
+  if first.stores()
+      and second.stores()
+      and @place(address, first.value) < @place(address, second.value) {
+    rules.push("write order: a{address} gets {first.value} before {second.value}")
+  }
+
+  if not is_earlier and first.stores() and second.loaded() == first.value {
+    rules.push("reads from: that load returned this store's value")
+  }
+
+  if a != b
+      and second.stores()
+      and first.loaded() is some(value)
+      and @place(address, value) < @place(address, second.value) {
+    rules.push(
+      if first.op is :load {
+        "overwritten: a{address} held {value} only before that store of {second.value}"
+      } else {
+        step = "a{address} went from {value} to {first.value} in one step"
+        "atomicity: {step}, with no room for that store of {second.value}"
+      }
+    )
+  }
+
   rules
 }
 
@@ -170,12 +237,13 @@ pub fn random_promise(edit rng: random.Rng) -> Promise {
 // Makes a run in which nearly any accesses may have been reordered. Values that were picked at
 // random would almost always fail at one address, and leave the other rules untried, so few runs
 // get one.
-fn any_run(edit rng: random.Rng, size: Size) -> Run {
+fn any_run(edit rng: random.Rng, size: Size, has_atomics: Bool) -> Run {
   core_count = rng.between(2, 3)
   var run = Run { steps: [], orders: List.filled(rng.between(2, 3), []) }
   for i in 0..size {
     op: Op = match rng.below(5) {
       0 => :fence(random_pairs(edit rng, 1))
+      1..=4 if has_atomics and rng.chance(0.3) => :atomic(0)
       1 | 2 => :load
       else => :store
     }
@@ -199,29 +267,24 @@ fn any_run(edit rng: random.Rng, size: Size) -> Run {
       continue
     }
 
-    if run.steps[next].op is :load {
-      run.steps[next].value = run.value_seen(done, next)
-    } else {
-      run.orders[address].push(run.steps[next].value)
-    }
-
+    seen = run.value_seen(done, next)
+    run.steps[next].set_loaded(seen)
+    if run.steps[next].stores() { run.orders[address].push(run.steps[next].value) }
     done.push(left.remove(at))
   }
 
   if rng.chance(0.03) {
     edit step = run.steps[rng.below(size)]
-    if step.op is :load {
-      step.value = rng.choice(run.orders[step.address] + [0]) else 0
-    }
+    step.set_loaded(rng.choice(run.orders[step.address] + [0]) else 0)
   }
 
   run
 }
 
 // Makes a run that needs some reordering, since one that doesn't is permitted by every model.
-pub fn random_run(edit rng: random.Rng) -> Run {
+pub fn random_run(edit rng: random.Rng, has_atomics: Bool) -> Run {
   loop {
-    run = any_run(edit rng, rng.between(6, 12))
+    run = any_run(edit rng, rng.between(6, 12), has_atomics)
     if not run.is_permitted(Promise { pairs: [0, 1, 2, 3], forwards: false }) { return run }
   }
 }

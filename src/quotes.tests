@@ -13,7 +13,7 @@ fn quote_of(event: Event) -> Quote {
 
 test "a rule applies to two lines just where it does to their events" (seed: u32) {
   var rng = random.new(seed)
-  events = events_of(plain.random_run(edit rng).text())
+  events = events_of(plain.random_run(edit rng, false).text())
   model = samples.any_model(edit rng)
   quotes = Map.of_pairs(List.filled_by(events.size, id => (Id(id), quote_of(events[id]))))
   rules = List.filled_by(events.size, id => cycle.Rule.fence(Id(id)))

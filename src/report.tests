@@ -23,45 +23,73 @@ fn step_at(line: Str, run: Run) -> Int {
   panic("the line isn't in the trace")
 }
 
-test "a printed ordering explains the run, and a printed cycle cites a true rule for each edge" (
+fn expect_right_answer(run: Run, promise: Promise) {
+  (headline, lines) = printed(run, promise)
+  if run.is_permitted(promise) {
+    expect headline.starts_with("valid: ")
+    expect run.is_explained_by(promise, lines.map(line => step_at(line, run)))
+    return
+  }
+
+  size = run.shortest_cycle_size(promise) else panic("a run that isn't permitted has a cycle")
+  subject = if size == 1 { "1 access forms" } else { "{size} accesses form" }
+  expect headline == "broken: {subject} a cycle" and lines.size == 2 * size
+  for i in 0..lines.size by 2 {
+    from = step_at(lines[i], run)
+    to = step_at(lines[(i + 2) % lines.size], run)
+    rules = run.rules_between(promise, from, to)
+    expect rules.size > 0 and lines[i + 1] == "  before line {to + 1} by {rules[0]}"
+  }
+}
+
+test "a printed ordering explains the run, and a printed cycle cites the first true rule for each edge" (
   seed: u32,
 ) {
+  has_atomics = each(false, true)
   var rng = random.new(seed)
   for _ in 0..60 {
-    run = plain.random_run(edit rng)
+    run = plain.random_run(edit rng, has_atomics)
     promise = plain.random_promise(edit rng)
-    (headline, lines) = printed(run, promise)
-    if run.is_permitted(promise) {
-      expect headline.starts_with("valid: ")
-      expect run.is_explained_by(promise, lines.map(line => step_at(line, run)))
-      continue
-    }
-
-    size = run.shortest_cycle_size(promise) else panic("a run that isn't permitted has a cycle")
-    expect headline == "broken: {size} accesses form a cycle" and lines.size == 2 * size
-    for i in 0..lines.size by 2 {
-      from = step_at(lines[i], run)
-      to = step_at(lines[(i + 2) % lines.size], run)
-      rules = run.rules_between(promise, from, to)
-      expect rules.any(rule => lines[i + 1].starts_with("  before line {to + 1} by {rule}: "))
-    }
+    expect_right_answer(run, promise)
   }
 }
 
 test "just the loads of values that nobody wrote are listed" (seed: u32) {
+  has_atomics = each(false, true)
   var rng = random.new(seed)
   for _ in 0..20 {
-    var run = plain.random_run(edit rng), unwritten = List<Int>()
+    var run = plain.random_run(edit rng, has_atomics), unwritten = List<Int>()
     for i, edit step in run.steps {
-      if step.op is not :load { continue }
+      if step.loaded() is none { continue }
 
       // This may be the initial contents, or a value that was stored here, elsewhere or nowhere.
-      step.value = rng.below(13)
-      if step.value != 0 and not run.orders[step.address].has(step.value) { unwritten.push(i) }
+      value = rng.below(13)
+      step.set_loaded(value)
+      if value != 0 and not run.orders[step.address].has(value) { unwritten.push(i) }
     }
 
     (headline, lines) = printed(run, plain.random_promise(edit rng))
     expect headline.ends_with("nobody wrote") == not unwritten.is_empty()
     if not unwritten.is_empty() { expect lines.map(line => step_at(line, run)) == unwritten }
+  }
+}
+
+test "an atomic whose OLD isn't the value just before its NEW is broken in every model" (
+  seed: u32,
+) {
+  var rng = random.new(seed)
+  for _ in 0..20 {
+    var run = plain.random_run(edit rng, true), is_wrong = false
+    for edit step in run.steps {
+      if step.op is not :atomic(_) { continue }
+      values = [0] + run.orders[step.address]
+      if rng.chance(0.5) { step.set_loaded(rng.choice(values) else 0) }
+      is_wrong |= step.loaded() != values[(values.find(step.value) else 0) - 1]
+    }
+
+    if not is_wrong { continue }
+    promise = plain.random_promise(edit rng)
+    expect not run.is_permitted(promise)
+    expect_right_answer(run, promise)
   }
 }

@@ -4,15 +4,17 @@ import ./samples { events_of, model_of }
 
 fn cycle_in(text: Str, model: model.Model) -> List<Id> {
   events = events_of(text)
+  if misplaced_cycle(events) is some(ids) { return ids }
   graph = Graph.new(events, model)
   tangles = graph.sort()
   if tangles.tangle_count == 0 { [] } else { short_cycle(graph, tangles) }
 }
 
 test "a small run's cycle is a shortest one" (seed: u32) {
+  has_atomics = each(false, true)
   var rng = random.new(seed)
   for _ in 0..100 {
-    run = plain.random_run(edit rng)
+    run = plain.random_run(edit rng, has_atomics)
     promise = plain.random_promise(edit rng)
     cycle = cycle_in(run.text(), model_of(promise.model_text(), promise.forwards))
     expect cycle.size == (run.shortest_cycle_size(promise) else 0)
@@ -51,4 +53,14 @@ test "in a run of 1,000 events, a short cycle is found anywhere in a long one's 
   // Two cores in the middle of the ring also miss each other's stores.
   text = ring(499) + "201 fence; 201 load 200 0"
   expect cycle_in(text, model_of("strict")).size == 4
+}
+
+test "an atomic that read its own result is the cycle, whatever comes before it" {
+  lost = "a atomic n 0 1; b atomic n 0 2; order n 1 2;"
+  expect cycle_in("{ring(2000)}{lost} a atomic m 7 7; a atomic k 7 7", model_of("strict")) == [4002]
+}
+
+test "in a run of 1,000 events, a short cycle is found among atomics too" {
+  long = List.filled_by(499, core => "{core} atomic {core} 0 1; {core} load {(core + 1) % 499} 0;")
+  expect cycle_in(long.join("") + "201 fence; 201 load 200 0", model_of("strict")).size == 4
 }

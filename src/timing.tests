@@ -4,9 +4,10 @@ import ./plain
 import ./samples { events_of, model_of }
 
 test "the check takes just the orderings that the plain judge does" (seed: u32) {
+  has_atomics = each(false, true)
   var rng = random.new(seed), taken = 0, refused = 0
   for _ in 0..60 {
-    run = plain.random_run(edit rng)
+    run = plain.random_run(edit rng, has_atomics)
     promise = plain.random_promise(edit rng)
     (events, model) = (events_of(run.text()), model_of(promise.model_text(), promise.forwards))
 
