@@ -26,7 +26,11 @@ pub data Passage { bytes: List<u8>, start: Size, end: Size }
 pub const max_passage_bytes = 1 << 31
 
 // A `drain` is an `order` line.
-pub type Op = load | store | drain | fence | init | blank
+pub type Op = load | store | atomic | drain | fence | init | blank
+
+pub fn Op.loads(self) -> Bool { self is :load | :atomic }
+
+pub fn Op.stores(self) -> Bool { self is :store | :atomic }
 
 // Cores are numbered from 1, and 0 is for the lines that have none.
 const max_cores = 4095
@@ -41,21 +45,28 @@ pub data Lines {
   ops: List<Op> = [],
   cores: List<u16> = [],
   addresses: List<u64> = [],
-  values: List<u64> = [],  // For a fence, the bits of its pairs.
+  values: List<u64> = [],  // For an atomic, what it stored. For a fence, the bits of its pairs.
+  old_values: List<u64> = [],  // What each atomic returned. It ends where the rest would be 0.
   starts: List<u32> = [],  // Where each line begins in the passage, and then where the last ends.
   value_offsets: List<u8> = [],  // Where a usual line's value has its digits, and 0 for any other.
   core_names: Names = Names.new(),
   style: Style = Style.new(),
 }
 
-pub data Line { op: Op, core: u16 = 0, address: u64 = 0, value: u64 = 0 }
+pub data Line { op: Op, core: u16 = 0, address: u64 = 0, value: u64 = 0, old_value: u64 = 0 }
 
 pub fn Line.kind(self) -> Kind? {
   match @op {
     :load => :load
     :store => :store
+    :atomic => :atomic
     :drain | :fence | :init | :blank => none
   }
+}
+
+// The value that a load or an atomic returned.
+pub fn Line.returned(self) -> u64 {
+  if @op is :atomic { @old_value } else { @value }
 }
 
 // Whether it's a fence for any pair that two such accesses make.
@@ -67,12 +78,16 @@ pub fn Lines.size(self) -> Size { @ops.size }
 
 // Whether each column has all of the rows.
 pub spec fn Lines.is_even(self) -> Bool {
-  @cores.size == @ops.size and @addresses.size == @ops.size and @values.size == @ops.size
+  @cores.size == @ops.size
+    and @addresses.size == @ops.size
+    and @values.size == @ops.size
+    and @old_values.size <= @ops.size
 }
 
 pub fn Lines.push(edit self, line: Line) {
   claim if (old self).is_even() { @is_even() and @all() == (old self).all() + [line] }
 
+  @add_old_value(@size(), line.old_value)
   @ops.push(line.op)
   @cores.push(line.core)
   @addresses.push(line.address)
@@ -80,8 +95,23 @@ pub fn Lines.push(edit self, line: Line) {
   @value_offsets.push(0)
 }
 
+// No later row has one yet.
+fn Lines.add_old_value(edit self, row: Size, value: u64) {
+  if value == 0 { return }
+  @old_values.grow_to(row, 0)
+  @old_values.push(value)
+}
+
+pub fn Lines.old_value(self, row: Size) -> u64 { @old_values.get(row) else 0 }
+
 pub fn Lines.row(self, row: Size) -> Line {
-  Line { op: @ops[row], core: @cores[row], address: @addresses[row], value: @values[row] }
+  Line {
+    op: @ops[row],
+    core: @cores[row],
+    address: @addresses[row],
+    value: @values[row],
+    old_value: @old_value(row),
+  }
 }
 
 // Its rows, for claims.
@@ -92,6 +122,7 @@ pub spec fn Lines.all(self) -> [Line] {
       and line.core == (@cores.get(row) else 0)
       and line.address == (@addresses.get(row) else 0)
       and line.value == (@values.get(row) else 0)
+      and line.old_value == (@old_values.get(row) else 0)
   }
 
   range_list(0, @ops.size).map(row => Line {
@@ -99,6 +130,7 @@ pub spec fn Lines.all(self) -> [Line] {
     core: @cores.get(row) else 0,
     address: @addresses.get(row) else 0,
     value: @values.get(row) else 0,
+    old_value: @old_values.get(row) else 0,
   })
 }
 
@@ -109,6 +141,7 @@ pub fn Lines.first_rows(self, count: Size) -> Lines {
     cores: copy @cores[..count],
     addresses: copy @addresses[..count],
     values: copy @values[..count],
+    old_values: copy @old_values.first_items(count),
     starts: copy @starts[..=count],
     value_offsets: copy @value_offsets[..count],
     core_names: @core_names,
@@ -213,7 +246,7 @@ pub simd fn Lines.stores_zero(self) -> Bool {
   simd512.enable()
   values = @values[..@size()]
   var found: u8 = 0
-  for row, op in @ops { found |= u8(Int((op is :store) & (values[row] == 0))) }
+  for row, op in @ops { found |= u8(Int(op.stores() & (values[row] == 0))) }
   found != 0
 }
 
@@ -278,15 +311,24 @@ fn Lines.parse(edit self, line: [u8]) -> Line? {
       return Line { op: :fence, core, value: pairs.bits }
     }
 
-    op = if verb == "load" { :load } else if verb == "store" { :store } else { return none }
+    op = if verb == "load" {
+      :load
+    } else if verb == "store" {
+      :store
+    } else if verb == "atomic" {
+      :atomic
+    } else {
+      return none
+    }
   }
 
   spelling = try words.next()
   address = try names.parse_number(spelling)
+  old_value = if op is :atomic { try names.parse_number(try words.next()) } else { 0 }
   value = try names.parse_number(try words.next())
   if words.next() is not none { return none }
   @style.add(Style.of_number(spelling))
-  Line { op, core, address, value }
+  Line { op, core, address, value, old_value }
 }
 
 // A usual line has a form, such as "c3 load 0x" or "order 0x", and then just the address's digits,
@@ -384,6 +426,7 @@ fn Scanner.add_stride(edit self, window: [u8], count: Row, shift: u32, edit line
     }
 
     (lines.addresses[first + row], lines.values[first + row]) = (line.address, line.value)
+    lines.add_old_value(first + row, line.old_value)
     (@ops[row], @cores[row]) = (line.op, line.core)
     (@value_offsets[row], @address_widths[row]) = (0, 0)
     @address_cells.chunk(row, cell_bytes).fill(0)
@@ -475,7 +518,7 @@ fn Scanner.learn(edit self, line: [u8], parsed: Line) {
     :store => "store 0x"
     :drain => "0x"
     :fence => "fence\n"
-    :init | :blank => return
+    :atomic | :init | :blank => return
   }
 
   if name.is_empty() or name.any(byte => byte.is_space()) or not rest.starts_with(ending) { return }

@@ -22,6 +22,7 @@ fn any_line(edit rng: random.Rng) -> Text {
   line = match rng.below(16) {
     0 => any_of(edit rng, "|# c0 load 0x1 0x2|{core} fence|{core} fence load-load,store-load")
     1..=4 => "order {numbers}"
+    5 | 6 => "{core} atomic {numbers} {any_number(edit rng)}"
     else => "{core} {any_of(edit rng, "load|store")} {numbers}"
   }
 
@@ -52,8 +53,9 @@ fn expect_agreement(passage: Passage, lines: Lines) {
     }
 
     value = lines.values[row]
+    expect lines.row(row).old_value == (trace.olds.get(0)?.value else 0)
     match op {
-      :load | :store => {
+      :load | :store | :atomic => {
         expect trace.events[0].kind()?.name == op.name and trace.mentions[0].value == value
       }
       :fence => expect trace.events[0].action is :fence(pairs) and pairs.bits == value
@@ -79,8 +81,12 @@ test "lines are read as trace.stet reads them, however they're spelled" (seed: u
 }
 
 test "a line that's one byte from a usual one is read rightly or not at all" {
-  usual =
-    each("c1 load 0x1f 0xa0", "c12 store 0xfedcba9876543210 0x123456789abcdef0", "order 0x8 0x1")
+  usual = each(
+    "c1 load 0x1f 0xa0",
+    "c12 store 0xfedcba9876543210 0x123456789abcdef0",
+    "order 0x8 0x1",
+    "c1 atomic 0x8 0x1 0x2",
+  )
   for at in 0..=usual.size {
     for change in ["", " ", "\n", "#", "0", "x", "X", "g", "G", "/", ":", "@", "`", "\0", "é"] {
       for removed in 0..=min(1, usual.size - at) {
@@ -111,6 +117,8 @@ test "what it doesn't take is left to trace.stet" {
     "c0 fence full",
     "c0 fence load-load load-store",
     "c0 load 8",
+    "c0 atomic 0x8 0x1",
+    "c0 atomic 0x8 0x1 0x2 0x3",
   )
   expect Lines.scan(passage_of("{text}\n")) is none
 }

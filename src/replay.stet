@@ -131,6 +131,7 @@ fn Block.new(take text: input.Block, model: Model) -> Block {
 
   // A store of 0 is a fault unless its address has an `init`, which a block can't know.
   if lines.stores_zero() { fail Unsuited {} }
+  if lines.count(:atomic) > 0 { fail Unsuited {} }
 
   var drains = Drains.new(lines)
   for row in lines.rows_of(:init) {

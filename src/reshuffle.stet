@@ -11,7 +11,7 @@ type Strand = core(u16) | address(u64)
 
 fn strand_of(line: Line) -> Strand? {
   match line.op {
-    :load | :store | :fence => :core(line.core)
+    :load | :store | :atomic | :fence => :core(line.core)
     :drain => :address(line.address)
     :init | :blank => none
   }

@@ -65,8 +65,8 @@ pub fn order(lines: Lines, from: Size, to: Size, model: Model) -> List<Row> {
 }
 
 // Where each op writes in a table's entry. The third place is a spare, which saves a branch.
-const as_access: [u8; 6] = [0, 1, 2, 2, 2, 2]
-const as_effect: [u8; 6] = [0, 2, 1, 2, 2, 2]
+const as_access: [u8; 7] = [0, 1, 1, 2, 2, 2, 2]
+const as_effect: [u8; 7] = [0, 2, 2, 1, 2, 2, 2]
 
 type Entry = [Row; 4]
 
