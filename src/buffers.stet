@@ -3,8 +3,8 @@
 import masks
 import cpu/simd512
 import ./bins { Bins }
-import ./lines { Line, Lines, Op, rows_in }
-import ./model { Model, Pairs }
+import ./lines { Line, Lines, rows_in }
+import ./model { Model, Pairs, Role }
 import ./stretches
 import ./suggested { is_orderly_at, is_paired, is_paired_at, overtakes_own }
 
@@ -49,7 +49,7 @@ spec fn is_paired_before(
   unmatched: [Row],
 ) -> Bool {
   times.size == lines.size and every row, line in lines {
-    if (line.op is :store and row >= stores_end) or (line.op is :drain and row >= drains_end) {
+    if (line.op.stores() and row >= stores_end) or (line.op is :drain and row >= drains_end) {
       times[row] == row
     } else {
       is_paired_at(lines, times, row)
@@ -74,9 +74,9 @@ pub simd fn Drains.new(lines: Lines) -> Drains {
   for first in 0..size by 64 {
     invariant is_paired_before(all, times, first, first, unmatched)
 
-    for row in rows_in(lines.mask(first, :store), first) {
+    for row in rows_in(lines.store_mask(first), first) {
       invariant every r in first..first + 64 {
-        _rest.has_left(r) == (r >= _rest.position() and lines.ops.get(r) == :store)
+        _rest.has_left(r) == (r >= _rest.position() and lines.ops.get(r) is some(:store | :atomic))
       }
 
       invariant is_paired_before(all, times, _rest.position(), first, unmatched)
@@ -110,6 +110,14 @@ pub simd fn Drains.new(lines: Lines) -> Drains {
   }
 
   Drains { times, fingerprints, unmatched }
+}
+
+// Whether each atomic's `order` line is straight after it. A replay can't judge one whose isn't.
+pub fn Drains.are_prompt(self, lines: Lines) -> Bool {
+  require @times.size == lines.size()
+  claim if result { suggested.are_prompt(lines.all(), @times) }
+
+  lines.rows_of(:atomic).all(row => row + 1 == @times.size or @times[row] == row + 1)
 }
 
 // The rows that still matter after the last: each store that's pending, and its core's later
@@ -163,6 +171,7 @@ pub data Findings {
 data Core {
   drained: Row = 0,     // When all of its stores so far have drained.
   next_store: Row = 0,  // A fence keeps its next store from draining until then.
+  next_load: Row = 0,   // A fence keeps its next load waiting until then, and so its next atomic.
   searched: Row = 0,    // Its loads before this row have been checked against a wait.
 }
 
@@ -189,13 +198,13 @@ spec fn heads(link: Older, bin: Int, end: Int, lines: [Line], times: [Row], bins
 spec fn is_in_bin(lines: [Line], row: Int, bin: Int, bins: Bins) -> Bool {
   0 <= row < lines.size
     and row < bins.of_row.size
-    and lines[row].op is :store
+    and lines[row].op.stores()
     and bins.of_row[row] == bin
 }
 
 spec fn are_chained(older: [Older], end: Int, lines: [Line], times: [Row], bins: Bins) -> Bool {
   older.size == lines.size == times.size == bins.of_row.size and every row, line in lines {
-    if row < end and line.op is :store {
+    if row < end and line.op.stores() {
       heads(older[row], bins.of_row[row], row, lines, times, bins)
     }
   }
@@ -213,17 +222,19 @@ spec fn Chains.have(self, end: Int, lines: [Line], times: [Row], bins: Bins) -> 
 spec fn are_up_to(states: [Core], end: Int, lines: [Line], times: [Row]) -> Bool {
   times.size == lines.size
     and (every store, line in lines {
-      if store < end and line.op is :store {
+      if store < end and line.op.stores() {
         line.core < states.size and times[store] <= states[line.core].drained
       }
     })
     and every fence, line in lines {
       every store in 0..fence {
         if fence < end
-            and line.keeps(:store, :store)
-            and lines[store].op is :store
+            and line.op is :fence
+            and lines[store].op.stores()
             and lines[store].core == line.core {
-          line.core < states.size and times[store] <= states[line.core].next_store
+          line.core < states.size
+            and (not line.keeps(:store, :store) or times[store] <= states[line.core].next_store)
+            and (not line.keeps(:store, :load) or times[store] <= states[line.core].next_load)
         }
       }
     }
@@ -248,9 +259,12 @@ spec fn loads_wait(states: [Core], end: Int, lines: [Line], times: [Row], model:
     }
 }
 
-spec fn are_orderly(op: Op, end: Int, lines: [Line], times: [Row], model: Model) -> Bool {
+// Here an atomic counts only as a store.
+spec fn are_orderly(role: Role, end: Int, lines: [Line], times: [Row], model: Model) -> Bool {
   every row, line in lines {
-    if row < end and line.op == op { is_orderly_at(lines, times, model, row) }
+    if row < end and line.op.stores() == (role is :store) {
+      is_orderly_at(lines, times, model, row)
+    }
   }
 }
 
@@ -260,7 +274,8 @@ pub spec fn are_forwarded(forwards: [Forward], lines: [Line], times: [Row]) -> B
   }
 }
 
-// Only a store can be overtaken, since a load takes effect before all the lines after it.
+// Only a store can be overtaken, since a load takes effect before all the lines after it. An
+// atomic is checked as a store that also has to wait for whatever a load would.
 pub simd fn check(lines: Lines, times: [Row], core_count: Size, model: Model) -> Findings {
   require times.size < pending
   proved require is_paired(lines.all(), times)
@@ -285,9 +300,10 @@ pub simd fn check(lines: Lines, times: [Row], core_count: Size, model: Model) ->
     invariant if findings.doubts.is_empty() { are_orderly(:store, first, all, times, model) }
     invariant if findings.doubts.is_empty() { are_orderly(:load, first, all, times, model) }
 
-    for row in rows_in(lines.mask(first, :store) | lines.mask(first, :fence), first) {
+    for row in rows_in(lines.store_mask(first) | lines.mask(first, :fence), first) {
       invariant every r in first..first + 64 {
-        _rest.has_left(r) == (r >= _rest.position() and lines.ops.get(r) is some(:store | :fence))
+        _rest.has_left(r)
+          == (r >= _rest.position() and lines.ops.get(r) is some(:store | :atomic | :fence))
       }
 
       invariant chains.have(_rest.position(), all, times, bins)
@@ -310,13 +326,20 @@ pub simd fn check(lines: Lines, times: [Row], core_count: Size, model: Model) ->
       if time == row {
         pairs = Pairs.of_bits(u8(lines.values[row]))
         if pairs.has(:store, :store) { state.next_store = state.drained }
-        if pairs.has(:store, :load) { findings.check_wait(lines, row, edit state) }
+        if pairs.has(:store, :load) {
+          state.next_load = state.drained
+          findings.check_wait(lines, row, edit state)
+        }
+
         continue
       }
 
       bin = row_bins[row]
       older[row] = Older { store: chains.newest[bin], until: chains.until[bin] }
-      not_before = if keeps_stores { state.drained } else { state.next_store }
+      var not_before = if keeps_stores { state.drained } else { state.next_store }
+      if lines.ops[row] is :atomic {
+        not_before = max(not_before, if keeps_loads { state.drained } else { state.next_load })
+      }
 
       // The first test alone clears nearly every store.
       if max(not_before, chains.until[bin]) > time
@@ -401,7 +424,7 @@ fn own_store(
   row: Size,
   newest: Older,
 ) -> Row? {
-  proved require times.size == lines.size() and lines.ops.get(row) is some(:load | :store)
+  proved require times.size == lines.size() and lines.ops.get(row) is some(:load | :store | :atomic)
   proved require bins.are_of(lines.all(), :core_and_address)
   proved require any end: Int {
     end >= row

@@ -15,6 +15,18 @@ test "what's outstanding is the pending stores, and their cores' later fences" {
   expect Drains.new(lines).outstanding(lines) == [1, 3]
 }
 
+fn is_prompt(text: Str) -> Bool {
+  lines = scanned(text)
+  Drains.new(lines).are_prompt(lines)
+}
+
+test is_prompt {
+  "a atomic 8 0 1; order 8 1; b atomic 8 1 2"         => true
+  "a atomic 8 0 1; b load 8 0; order 8 1"             => false
+  "b store 8 2; a atomic 8 0 1; order 8 2; order 8 1" => false
+  "a atomic 8 0 1; a fence"                           => false
+}
+
 fn findings_of(model: Model, text: Str) -> Findings {
   lines = scanned(text)
   check(lines, Drains.new(lines).times, lines.core_names.spellings.size, model)
@@ -35,6 +47,13 @@ test doubts {
   "banked", "a store 8 1; a store 9 1; order 9 1; order 8 1"             => []
   "banked", "a store 8 1; a fence store-store; a store 9 1; order 9 1"   => [3]
   "loose", "a store 8 1; a store 8 2; order 8 2; order 8 1"              => [2]
+  "queued", "a store 8 1; a atomic 9 0 1; order 9 1"                     => [2]
+  "banked", "a store 8 1; a atomic 9 0 1; order 9 1"                     => []
+  "store-load", "a store 8 1; a atomic 9 0 1; order 9 1"                 => [2]
+  "loose", "a store 8 1; a fence store-load; a atomic 9 0 1; order 9 1"  => [3]
+  "loose", "a store 8 1; a fence store-store; a atomic 9 0 1; order 9 1" => [3]
+  "loose", "a store 8 1; a fence load-load; a atomic 9 0 1; order 9 1"   => []
+  "loose", "a store 8 1; a atomic 8 1 2; order 8 2"                      => [2]
   "loose", "a store 8 1; a load 8 0"                                     => [1]
   "loose", "a store 8 1; a store 8 2; a load 8 1"                        => [2]
 }

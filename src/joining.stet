@@ -9,7 +9,7 @@ import ./names { Names }
 import ./replay { Place, Unsuited }
 import ./seams
 import ./stretches { Stretch, are_outstanding }
-import ./suggested { drains_have_stores, is_forwarded, is_orderly, is_paired }
+import ./suggested { are_prompt, drains_have_stores, is_forwarded, is_orderly, is_paired }
 
 // A store that's buffered, or a later fence of its core.
 pub data Outstanding { line: Line, place: Place }
@@ -28,6 +28,7 @@ pub type Alone {
   kept: ProofOnly<List<Row>>,
 }
   claim is_paired(@traffic.lines, @times) and @end.line == @traffic.lines.size
+  claim are_prompt(@traffic.lines, @times)
   claim if @doubts.is_empty() { is_orderly(@traffic.lines, @times, @model) }
   claim buffers.are_forwarded(@traffic.forwards, @traffic.lines, @times)
   claim every line in @traffic.lines { line.core <= @opening.core_names.spellings.size }
@@ -48,6 +49,7 @@ pub fn Alone.new(lines: Lines, drains: Drains, model: Model) -> Alone {
   }
 
   if not lines.has_named_cores() { panic("each core has a name") }
+  if not drains.are_prompt(lines) { fail Unsuited {} }
   findings = buffers.check(lines, drains.times, lines.core_names.spellings.size, model)
   opening_size = drains.unmatched.max().map(row => Size(row) + 1) else 0
   kept = drains.outstanding(lines)
@@ -127,6 +129,7 @@ pub spec fn Joined.follows(
     and @end.line == start.line + @traffic.lines.size
     and is_paired(lines, times)
     and drains_have_stores(lines, times)
+    and are_prompt(lines, times)
     and (not @doubts.is_empty() or is_orderly(lines, times, model))
     and (every row in @forwards { is_forwarded(lines, times, earlier.size + row) })
     and (every forward in @traffic.forwards {
@@ -183,7 +186,7 @@ pub fn join_whole(
 
   joined = join(earlier, lines, numbers)
   drains = Drains.new(joined)
-  if not drains.unmatched.is_empty() { fail Unsuited {} }
+  if not drains.unmatched.is_empty() or not drains.are_prompt(joined) { fail Unsuited {} }
   findings = buffers.check(joined, drains.times, core_count, model)
   forwards =
     findings.forwards.map(forward => Forward { ..forward, load: Row(forward.load - earlier.size) })
@@ -220,7 +223,9 @@ pub fn Alone.join(
 
   joined = join(earlier, @opening, numbers)
   drains = Drains.new(joined)
-  if not drains.unmatched.is_empty() or not seams.agree(joined, drains.times, @opening_times) {
+  if not drains.unmatched.is_empty()
+      or not drains.are_prompt(joined)
+      or not seams.agree(joined, drains.times, @opening_times) {
     fail Unsuited {}
   }
 

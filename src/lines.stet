@@ -164,6 +164,15 @@ pub inline fn Lines.mask(self, first: Size, op: Op) -> u64 {
   masks.bitmask_x64(k => ops[k] == op)
 }
 
+// The same for the stores and the atomics.
+pub inline fn Lines.store_mask(self, first: Size) -> u64 {
+  claim every k in 0..64 {
+    has_bit(result, k) == (@ops.get(first + k) is some(:store | :atomic))
+  }
+
+  @mask(first, :store) | @mask(first, :atomic)
+}
+
 fn last_mask(ops: [Op], op: Op) -> u64 { masks.bitmask_x64(k => ops.get(k) == op) }
 
 // The rows that have bits in a mask, in order.

@@ -40,6 +40,7 @@ proof fn keys_differ(a: u64, b: u64) {
   product_is_undone(b ^ keyless)
 }
 
+// An atomic is here as a load, and its `order` line as a drain.
 pub type Traffic {
   initial: List<Cell>,
   accesses: List<Cell>,  // The drains and the loads that weren't forwarded, and `lookahead` more.
@@ -60,7 +61,7 @@ pub type Traffic {
   }
 
 spec fn is_cell_of(cell: Cell, line: Line) -> Bool {
-  cell.key != 0 and cell.key == key_of(line.address) and cell.value == line.value
+  cell.key != 0 and cell.key == key_of(line.address) and cell.value == line.returned()
 }
 
 pub spec fn is_skipped(forwards: [Forward], row: Int) -> Bool {
@@ -81,7 +82,7 @@ spec fn are_listed(
     and (every at, row in rows {
       row < min(end, lines.size)
         and is_cell_of(accesses[at], lines[row])
-        and if lines[row].op is :load {
+        and if lines[row].op.loads() {
           loads[at] == row + 1
         } else {
           lines[row].op is :drain and loads[at] == 0
@@ -91,7 +92,7 @@ spec fn are_listed(
       every a in 0..b { rows[a] < rows[b] }
     })
     and every row, line in lines {
-      if row < end and line.op is :load | :drain {
+      if row < end and line.op is :load | :atomic | :drain {
         (line.op is :load and is_skipped(forwards, row)) or any listed in rows { listed == row }
       }
     }
@@ -109,7 +110,7 @@ pub simd fn Traffic.of(lines: Lines, forwards: [Forward]) -> Traffic? {
 
   size = lines.size()
   (ops, addresses, values) = (lines.ops[..], lines.addresses[..size], lines.values[..size])
-  count = lines.count(:load) + lines.count(:drain) - forwards.size
+  count = lines.count(:load) + lines.count(:atomic) + lines.count(:drain) - forwards.size
   var accesses = List.filled(count + lookahead, Cell {}), loads = List.filled(count, u32(0))
   var at: Size = 0, forwarded: Size = 0
   spec all = lines.all()
@@ -129,20 +130,22 @@ pub simd fn Traffic.of(lines: Lines, forwards: [Forward]) -> Traffic? {
       forwarded += 1
     }
 
-    wanted = (lines.mask(first, :load) | lines.mask(first, :drain)) & ~skipped
+    wanted =
+      (lines.mask(first, :load) | lines.mask(first, :atomic) | lines.mask(first, :drain)) & ~skipped
     for row in rows_in(wanted, first) {
       invariant every r in first..first + 64 {
         _rest.has_left(r)
           == (r >= _rest.position()
-            and lines.ops.get(r) is some(:load | :drain)
+            and lines.ops.get(r) is some(:load | :atomic | :drain)
             and not has_bit(skipped, r - first))
       }
 
       invariant rows.size == at
         and are_listed(rows, accesses, loads, all, forwards, _rest.position())
 
-      accesses[at] = Cell { key: key_of(addresses[row]), value: values[row] }
-      loads[at] = if ops[row] is :load { u32(row + 1) } else { 0 }
+      value = if ops[row] is :atomic { lines.old_value(row) } else { values[row] }
+      accesses[at] = Cell { key: key_of(addresses[row]), value }
+      loads[at] = if ops[row] is :drain { 0 } else { u32(row + 1) }
       at += 1
       spec rows += [row]
     }
@@ -214,7 +217,7 @@ spec fn Traffic.is_in_turn(self, before: Memory, at: Int) -> Bool {
   require 0 <= at < @rows.size
 
   row = @rows[at]
-  @loads[at] == 0 or before.comes_to(@lines, row, @lines[row].address, @lines[row].value)
+  @loads[at] == 0 or before.comes_to(@lines, row, @lines[row].address, @lines[row].returned())
 }
 
 proof fn access_is_replayed(
@@ -260,9 +263,9 @@ pub fn Memory.replay(edit self, traffic: Traffic) -> List<Misread>? {
   claim if result is not none { (old self).leads_to(self, traffic.lines) }
   claim if result is some(misreads) {
     every row, line in traffic.lines {
-      if line.op is :load and not is_skipped(traffic.forwards, row) {
+      if line.op is :atomic or (line.op is :load and not is_skipped(traffic.forwards, row)) {
         @knows(line.address)
-          and ((old self).comes_to(traffic.lines, row, line.address, line.value)
+          and ((old self).comes_to(traffic.lines, row, line.address, line.returned())
             or any load in misreads { load.row == row })
       }
     }

@@ -8,7 +8,8 @@ fn Memory.misread(edit self, blocks: Str) -> List<Row>? {
     lines = scanned(text)
     loads = try @replay(try Traffic.of(lines, []))
     for load in loads {
-      expect (load.address, load.value) == (lines.addresses[load.row], lines.values[load.row])
+      expect (load.address, load.value)
+        == (lines.addresses[load.row], lines.row(load.row).returned())
     }
 
     rows = loads.map(load => load.row)
@@ -27,6 +28,9 @@ test misread {
   "a load 8 1; order 8 1; a load 8 0; a load 9 1"              => [0, 2, 3]
   "# First.; init 0 5; a load 0 5; a fence; a load 0 0"        => [4]
   "a load 8 0; a load 8 5; init 8 5"                           => [0]
+  "a atomic 8 0 1; order 8 1; b atomic 8 1 2; order 8 2"       => []
+  "a atomic 8 0 1 / order 8 1; b atomic 8 0 2; order 8 2"      => [1]
+  "a atomic 8 1 1; order 8 1"                                  => [0]
   "a load 8 0 / init 8 5"                                      => none
   "init 8 5; init 8 5"                                         => none
   "a load 0xa5c3000000000000 0"                                => none

@@ -140,7 +140,7 @@ fn Block.new(take text: input.Block, model: Model) -> Block {
 
   Block {
     style: lines.style,
-    access_count: lines.count(:store) + lines.count(:load),
+    access_count: lines.count(:store) + lines.count(:load) + lines.count(:atomic),
     checksums: take text.checksums,
     writes: Writes.of(drains.fingerprints),
     alone: Alone.new(lines, drains, model),
@@ -201,11 +201,11 @@ fn Replay.add(edit self, take block: Block, input: Input) {
 
   // Each load was forwarded, or returned what memory held.
   prove every row, line in joined.traffic.lines {
-    if line.op is :load {
+    if line.op.loads() {
       memory.is_skipped(joined.traffic.forwards, row)
         or (any forward in joined.forwards { forward == row })
         or (@memory.knows(line.address)
-          and before.memory.comes_to(joined.traffic.lines, row, line.address, line.value))
+          and before.memory.comes_to(joined.traffic.lines, row, line.address, line.returned()))
     }
   }
 
@@ -263,7 +263,7 @@ fn Replay.join(
       }
   }
 
-  if alone.inherited == @outstanding.count(held => held.line.op is :store) {
+  if alone.inherited == @outstanding.count(held => held.line.op.stores()) {
     numbers = Numbers.new(alone.opening.core_names, edit @cores)
     @settle(start.offset, start.down(alone.opening, alone.opening.size()).offset)
     return alone.join(@outstanding, start, numbers, @cores.spellings.size)

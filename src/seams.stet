@@ -18,7 +18,7 @@ pub fn agree(opening: Lines, times: [Row], alone: [Row]) -> Bool {
 
   earlier = times.size - alone.size
   (every row in 0..earlier { times[row] != pending }) and every row, time in alone {
-    opening.ops[earlier + row] is not :store
+    not opening.ops[earlier + row].stores()
       or times[earlier + row] == if time < alone.size { earlier + time } else { pending }
   }
 }
@@ -31,7 +31,7 @@ spec fn are_alike(opening: Stretch, alone: [Row], earlier: Int) -> Bool {
     and every row, line in opening.lines {
       if row < earlier {
         opening.times[row] != pending
-      } else if line.op is :store {
+      } else if line.op.stores() {
         opening.times[row]
           == if alone[row - earlier] < size { earlier + alone[row - earlier] } else { pending }
       } else {

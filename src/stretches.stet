@@ -6,8 +6,8 @@ import ./lines { Line }
 import ./memory { Memory }
 import ./model { Model }
 import ./suggested {
-  drains_have_stores, holds, last_drain, is_forwarded, is_forwarded_from, is_orderly, is_orderly_at,
-  is_paired, is_paired_at, overtakes,
+  are_prompt, drains_have_stores, holds, last_drain, is_forwarded, is_forwarded_from, is_orderly,
+  is_orderly_at, is_paired, is_paired_at, overtakes,
 }
 import ./transcript { initial, is_initial }
 
@@ -257,7 +257,7 @@ pub spec fn is_left_by(memory: Memory, past: Stretch) -> Bool {
       if line.op is :drain | :init { memory.knows(line.address) }
     })
     and every row, line in past.lines {
-      if line.op is :load {
+      if line.op.loads() {
         is_forwarded(past.lines, past.times, row) or memory.knows(line.address)
       }
     }
@@ -270,6 +270,7 @@ pub spec fn ends_with(lines: [Line], start: Int, block: [Line]) -> Bool {
     lines[row].op == line.op
       and lines[row].address == line.address
       and lines[row].value == line.value
+      and lines[row].old_value == line.old_value
   }
 }
 
@@ -340,11 +341,13 @@ pub proof fn stays_sound(
     is_left_by(before, past),
     before.leads_to(after, block)
   require drains_have_stores(joined.lines, joined.times),
+    are_prompt(joined.lines, joined.times),
     is_orderly(joined.lines, joined.times, model)
   require every row, line in block {
-    if line.op is :load {
+    if line.op.loads() {
       is_forwarded(joined.lines, joined.times, kept.size + row)
-        or (after.knows(line.address) and before.comes_to(block, row, line.address, line.value))
+        or (after.knows(line.address)
+          and before.comes_to(block, row, line.address, line.returned()))
     }
   }
 
@@ -360,20 +363,20 @@ pub proof fn stays_sound(
   }
 
   prove every row, line in lines {
-    if line.op is :load {
+    if line.op.loads() {
       is_forwarded(lines, whole.times, row)
-        or (after.knows(line.address) and holds(lines, row, line.address, line.value))
+        or (after.knows(line.address) and holds(lines, row, line.address, line.returned()))
     }
   } by {
     if row < start {
       past_stands(whole, past, kept, joined, model, row)
       if not is_forwarded(past.lines, past.times, row) {
-        still_holds(lines, past, block, before, after, row, line.address, line.value)
+        still_holds(lines, past, block, before, after, row, line.address, line.returned())
       }
     } else if is_forwarded(joined.lines, joined.times, row - start + kept.size) {
       joined_stands(whole, past, kept, joined, model, row - start + kept.size)
     } else {
-      comes_to_hold(lines, past, block, before, after, row - start, line.address, line.value)
+      comes_to_hold(lines, past, block, before, after, row - start, line.address, line.returned())
     }
   }
 }

@@ -1,6 +1,9 @@
 // The order that a trace suggests, with each load at its own line and each store at its `order`
 // line. This says what a replay has to find true of that order, and proves that the trace is then
 // valid. None of it is compiled.
+//
+// An atomic is a store whose `order` line comes next, so that nothing can change memory between its
+// two roles, and nothing can overtake it.
 import ./buffers { Row, pending }
 import ./lines { Line }
 import ./model { Model }
@@ -8,7 +11,7 @@ import ./transcript { initial, is_fenced, is_initial }
 
 spec fn is_drain_of(lines: [Line], drain: Int, store: Int) -> Bool {
   0 <= store < drain < lines.size
-    and lines[store].op is :store
+    and lines[store].op.stores()
     and lines[drain].op is :drain
     and lines[store].address == lines[drain].address
     and lines[store].value == lines[drain].value
@@ -20,7 +23,7 @@ pub spec fn is_paired_at(lines: [Line], times: [Row], row: Int) -> Bool {
   require times.size == lines.size, 0 <= row < lines.size
 
   time = times[row]
-  if lines[row].op is :store {
+  if lines[row].op.stores() {
     time == pending or (is_drain_of(lines, time, row) and times[time] == row)
   } else {
     time == row or (is_drain_of(lines, row, time) and times[time] == row)
@@ -38,12 +41,19 @@ pub spec fn drains_have_stores(lines: [Line], times: [Row]) -> Bool {
   }
 }
 
+// Whether each atomic drains on the next line, unless it's the last.
+pub spec fn are_prompt(lines: [Line], times: [Row]) -> Bool {
+  times.size == lines.size and every row, line in lines {
+    if line.op is :atomic and row + 1 < lines.size { times[row] == row + 1 }
+  }
+}
+
 // Whether an access takes effect while an earlier store of its core is still buffered.
 pub spec fn overtakes(lines: [Line], times: [Row], row: Int, store: Int) -> Bool {
   0 <= store < row < lines.size
     and times.size == lines.size
-    and lines[store].op is :store
-    and lines[row].op is :load | :store
+    and lines[store].op.stores()
+    and lines[row].op is :load | :store | :atomic
     and lines[store].core == lines[row].core
     and times[row] < times[store]
 }
@@ -112,10 +122,11 @@ pub spec fn holds(lines: [Line], row: Int, address: u64, value: u64) -> Bool {
 pub spec fn is_sound(lines: [Line], times: [Row], model: Model) -> Bool {
   is_paired(lines, times)
     and drains_have_stores(lines, times)
+    and are_prompt(lines, times)
     and is_orderly(lines, times, model)
     and every row, line in lines {
-      if line.op is :load {
-        is_forwarded(lines, times, row) or holds(lines, row, line.address, line.value)
+      if line.op.loads() {
+        is_forwarded(lines, times, row) or holds(lines, row, line.address, line.returned())
       }
     }
 }
