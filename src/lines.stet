@@ -69,6 +69,10 @@ pub fn Line.returned(self) -> u64 {
   if @op is :atomic { @old_value } else { @value }
 }
 
+pub spec fn Line.as_load(self) -> Line {
+  Line { op: :load, core: @core, address: @address, value: @returned() }
+}
+
 // Whether it's a fence for any pair that two such accesses make.
 pub fn Line.keeps(self, earlier: Kind, later: Kind) -> Bool {
   @op is :fence and @value < 16 and Pairs.of_bits(u8(@value)).orders(earlier, later)

@@ -3,10 +3,10 @@
 import ./cycle { Edge }
 import ./lines { Line }
 import ./model { Event, Id, Model }
-import ./transcript { initial }
+import ./transcript { Versions, initial }
 
-// A line, and for an access, its value's version.
-pub data Quote { line: Line, version: Int = initial }
+// A line, with the versions of any values that it stored and returned.
+pub data Quote { line: Line, stored: Int = initial, loaded: Int = initial }
 
 // The keys are the lines' numbers.
 pub type Quotes = Map<Id, Quote>
@@ -14,18 +14,20 @@ pub type Quotes = Map<Id, Quote>
 // Whether a trace has these lines, and has the values' `order` or `init` lines where they say.
 pub spec fn has_quotes(lines: [Line], quotes: Quotes) -> Bool {
   every number, quote in quotes {
-    lines.get(number) == quote.line and (quote.line.kind() is none or has_version(lines, quote))
+    lines.get(number) == quote.line
+      and (not quote.line.op.stores() or has_version(lines, quote.line, quote.stored))
+      and (not quote.line.op.loads() or has_version(lines, quote.line.as_load(), quote.loaded))
   }
 }
 
-spec fn has_version(lines: [Line], quote: Quote) -> Bool {
-  (address, value) = (quote.line.address, quote.line.value)
-  if quote.version == initial {
+spec fn has_version(lines: [Line], access: Line, version: Int) -> Bool {
+  (address, value) = (access.address, access.value)
+  if version == initial {
     value == 0 or any line in lines {
       line.op is :init and line.address == address and line.value == value
     }
   } else {
-    transcript.is_version(lines, quote.line, quote.version)
+    transcript.is_version(lines, access, version)
   }
 }
 
@@ -44,7 +46,7 @@ pub spec fn has_unique_values(lines: [Line]) -> Bool {
 
 // Whether each edge's rule applies to two of the lines, and the edges form a cycle.
 pub spec fn is_cycle_of(edges: [Edge], lines: [Line], model: Model) -> Bool {
-  not transcript.is_valid(lines, model) and every versions: [Int] {
+  not transcript.is_valid(lines, model) and every versions: Versions {
     every events: [Event] {
       if transcript.are_versions(versions, lines)
           and transcript.stand_for(events, versions, lines) {
@@ -68,14 +70,14 @@ pub fn bear_out(edges: [Edge], quotes: Quotes, model: Model) -> Bool {
     if has_quotes(lines, quotes) and has_unique_values(lines) { is_cycle_of(edges, lines, model) }
   } by {
     prove every time: [Int] {
-      every versions: [Int] { not transcript.is_explained(time, versions, lines, model) }
+      every versions: Versions { not transcript.is_explained(time, versions, lines, model) }
     } by {
       if transcript.is_explained(time, versions, lines, model) {
         time_rises(edges, edges.size - 1, quotes, time, versions, lines, model)
       }
     }
 
-    prove every versions: [Int] {
+    prove every versions: Versions {
       every events: [Event] {
         if transcript.are_versions(versions, lines)
             and transcript.stand_for(events, versions, lines) {
@@ -107,18 +109,18 @@ fn applies(edge: Edge, quotes: Quotes, model: Model) -> Bool {
   second_kind = second.line.kind() else return false
   in_program_order = first.line.core == second.line.core and edge.from < edge.to
   same_address = first.line.address == second.line.address
-  is_store_then_load = same_address and first_kind is :store and second_kind is :load
-  is_then_newer_store = same_address and second_kind is :store and first.version < second.version
+  is_store_then_load = same_address and first_kind.stores() and second_kind.loads()
+  is_then_store = same_address and second_kind.stores() and edge.from != edge.to
 
   match edge.rule {
     :program_order => in_program_order and model.keeps.orders(first_kind, second_kind)
     :same_address =>
       in_program_order and same_address and model.keeps_at_one_address(first_kind, second_kind)
-    :own_store => in_program_order and is_store_then_load and second.version < first.version
-    :write_order => is_then_newer_store and first_kind is :store
-    :reads_from => is_store_then_load and first.version == second.version and not in_program_order
-    :atomicity => false
-    :overwritten => is_then_newer_store and first_kind is :load
+    :own_store => in_program_order and is_store_then_load and second.loaded < first.stored
+    :write_order => is_then_store and first_kind.stores() and first.stored < second.stored
+    :reads_from => is_store_then_load and first.stored == second.loaded and not in_program_order
+    :atomicity => is_then_store and first_kind is :atomic and first.loaded < second.stored
+    :overwritten => is_then_store and first_kind is :load and first.loaded < second.stored
     :fence(number) => in_program_order
       and edge.from < number < edge.to
       and quotes.get(number) is some(fence)
@@ -127,12 +129,13 @@ fn applies(edge: Edge, quotes: Quotes, model: Model) -> Bool {
   }
 }
 
-proof fn versions_are_quoted(quotes: Quotes, versions: [Int], lines: [Line]) {
+proof fn versions_are_quoted(quotes: Quotes, versions: Versions, lines: [Line]) {
   require has_quotes(lines, quotes),
     has_unique_values(lines),
     transcript.are_versions(versions, lines)
   claim every number, quote in quotes {
-    quote.line.kind() is none or versions[number] == quote.version
+    (not quote.line.op.stores() or versions.stored[number] == quote.stored)
+      and (not quote.line.op.loads() or versions.loaded[number] == quote.loaded)
   }
 }
 
@@ -140,7 +143,7 @@ proof fn rule_is_cited(
   edge: Edge,
   quotes: Quotes,
   events: [Event],
-  versions: [Int],
+  versions: Versions,
   lines: [Line],
   model: Model,
 ) {
@@ -154,7 +157,7 @@ proof fn time_rises(
   last: Int,
   quotes: Quotes,
   time: [Int],
-  versions: [Int],
+  versions: Versions,
   lines: [Line],
   model: Model,
 ) {

@@ -1,5 +1,6 @@
 // Checks an excerpt's cycle against the whole trace before it's printed. The lines that it rests on
 // are read again by their numbers, so neither the excerpt's windows nor its versions are trusted.
+import arrays
 import cores
 import ./cycle { Edge }
 import ./input { Input }
@@ -37,12 +38,20 @@ pub fn holds_in_whole(
   for id in ids {
     line = cited[number_of(id, excerpt)]
     if not is_shown_as(line, core_names, id, excerpt) { return false }
-    version = versions.get((line.address, line.value))
-    if version is none and line.kind() is not none and line.value != 0 { return false }
-    quoted[number_of(id, excerpt)] = Quote { line, version: version else initial }
+    quoted[number_of(id, excerpt)] = quote_of(line, versions) else return false
   }
 
   quotes.bear_out(edges.map(edge => by_line(edge, excerpt)), quoted, model)
+}
+
+// Returns none if an access has a value other than 0 that no line gives.
+fn quote_of(line: Line, versions: Map<(u64, u64), Int>) -> Quote? {
+  if line.kind() is none { return Quote { line } }
+  [stored, loaded] = arrays.map([line.value, line.returned()], value => {
+    versions.get((line.address, value)) else (if value == 0 { some(initial) } else { none })
+  })
+
+  Quote { line, stored: try stored, loaded: try loaded }
 }
 
 // Here lines count from 0.
@@ -63,7 +72,8 @@ fn is_shown_as(line: Line, core_names: Names, id: Id, excerpt: Trace) -> Bool {
   line.kind() is none
     or (excerpt.cores.spellings[event.core] == core_names.spellings[line.core - 1]
       and names.parse_number(excerpt.addresses.spellings[event.address]) == line.address
-      and excerpt.mentions[id].value == line.value)
+      and excerpt.mentions[id].value == line.value
+      and excerpt.returned(id).value == line.returned())
 }
 
 data Cited { number: Id, line: Line, core: Text? }
@@ -99,7 +109,11 @@ fn lines_at(
 
 // Finds the versions of the accesses' values, by address and value, for those that a line gives.
 fn versions_of(cited: [Line], input: Input, replayed: Replayed) -> Map<(u64, u64), Int> {
-  prints = Set.of(cited.map(line => writes.print_of(line.address, line.value)))
+  prints = Set.of(
+    cited.flat_map(
+      line => [line.value, line.returned()].map(value => writes.print_of(line.address, value))
+    )
+  )
   found = replayed.writes_among(writes.blocks_with(replayed.writes, prints), prints, input)
   Map.of(found, write => ((write.address, write.value), write.order_line else initial))
 }

@@ -4,7 +4,7 @@
 import ./buffers { Row }
 import ./lines { Line, Lines }
 import ./model { Model }
-import ./transcript { explains_lines, initial, is_explained, is_valid }
+import ./transcript { Versions, explains_lines, initial, is_explained, is_valid }
 
 // A core's lines or an address's `order` lines.
 type Strand = core(u16) | address(u64)
@@ -41,7 +41,7 @@ proof fn keeps_broken(places: [Int], origins: [Int], lines: [Line], moved: [Line
   claim if is_valid(moved, model) { is_valid(lines, model) }
 
   prove every time: [Int] {
-    every versions: [Int] {
+    every versions: Versions {
       if is_explained(time, versions, moved, model) { is_valid(lines, model) }
     }
   } by {
@@ -57,25 +57,33 @@ proof fn explanation_moves_back(
   lines: [Line],
   moved: [Line],
   time: [Int],
-  versions: [Int],
+  versions: Versions,
   model: Model,
 ) {
   require is_reshuffle(places, origins, lines, moved), is_explained(time, versions, moved, model)
   claim is_valid(lines, model)
 
   old_time = places.map(place => time.get(place) else 0)
-  old_versions = places.map(place => version_before(versions.get(place) else initial, origins))
+  stored = places.map(place => version_before(versions.stored.get(place) else initial, origins))
+  loaded = places.map(place => version_before(versions.loaded.get(place) else initial, origins))
+  old_versions = Versions { stored, loaded }
   prove every row, place in places {
-    old_time[row] == time[place] and old_versions[row] == version_before(versions[place], origins)
+    old_time[row] == time[place]
+      and stored[row] == version_before(versions.stored[place], origins)
+      and loaded[row] == version_before(versions.loaded[place], origins)
   }
 
   prove every row, line in lines {
-    if line.kind() is not none { transcript.is_version(lines, line, old_versions[row]) }
+    if line.op.stores() { transcript.is_version(lines, line, stored[row]) }
+  }
+
+  prove every row, line in lines {
+    if line.op.loads() { transcript.is_version(lines, line.as_load(), loaded[row]) }
   }
 
   prove every row, line in lines {
     if line.op is :drain {
-      any a, store in lines { store.op is :store and old_versions[a] == row }
+      any a, store in lines { store.op.stores() and stored[a] == row }
     }
   }
 

@@ -131,10 +131,10 @@ pub spec fn is_sound(lines: [Line], times: [Row], model: Model) -> Bool {
     }
 }
 
+// The version that a load or an atomic returned.
 spec fn version_at(lines: [Line], times: [Row], row: Int) -> Int {
   require times.size == lines.size, 0 <= row < lines.size
 
-  if lines[row].op is not :load { return times[row] }
   if range_list(0, row).first_where(store => is_forwarded_from(lines, times, row, store))
       is some(store) {
     return times[store]
@@ -149,15 +149,14 @@ pub proof fn sound_is_valid(lines: [Line], times: [Row], model: Model) {
   claim transcript.is_valid(lines, model)
 
   time = times.map(row => Int(row))
-  versions = range_list(0, lines.size).map(row => version_at(lines, times, row))
+  loaded = range_list(0, lines.size).map(row => version_at(lines, times, row))
+  versions = transcript.Versions { stored: time, loaded }
   prove every row in 0..lines.size {
-    versions[row] == version_at(lines, times, row) and initial <= versions[row] < lines.size
+    loaded[row] == version_at(lines, times, row) and initial <= loaded[row] < lines.size
   }
 
   prove every row, line in lines {
-    if line.op is :drain {
-      lines[times[row]].op is :store and versions[times[row]] == row
-    }
+    if line.op is :drain { lines[times[row]].op.stores() and time[times[row]] == row }
   }
 
   prove transcript.are_versions(versions, lines)

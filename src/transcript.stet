@@ -25,20 +25,32 @@ pub spec fn is_version(lines: [Line], access: Line, version: Int) -> Bool {
     and lines[version].value == access.value
 }
 
-// Each access has a version, and each `order` line is for just one store.
-pub spec fn are_versions(versions: [Int], lines: [Line]) -> Bool {
-  versions.size == lines.size
+// For each line, the version that it stored and the one that it returned, if it has that role.
+pub spec data Versions { stored: List<Int>, loaded: List<Int> }
+
+pub spec fn Versions.fit(self, lines: [Line]) -> Bool {
+  @stored.size == lines.size and @loaded.size == lines.size
+}
+
+// Each access has a version for each role, and each `order` line is for just one store.
+pub spec fn are_versions(versions: Versions, lines: [Line]) -> Bool {
+  versions.fit(lines)
     and (every a, line in lines {
-      if line.kind() is not none { is_version(lines, line, versions[a]) }
+      if line.op.stores() { is_version(lines, line, versions.stored[a]) }
+    })
+    and (every a, line in lines {
+      if line.op.loads() { is_version(lines, line.as_load(), versions.loaded[a]) }
     })
     and (every version, line in lines {
       if line.op is :drain {
-        any a, store in lines { store.op is :store and versions[a] == version }
+        any a, store in lines { store.op.stores() and versions.stored[a] == version }
       }
     })
     and every b in 0..lines.size {
       every a in 0..b {
-        if lines[a].op is :store and lines[b].op is :store { versions[a] != versions[b] }
+        if lines[a].op.stores() and lines[b].op.stores() {
+          versions.stored[a] != versions.stored[b]
+        }
       }
     }
 }
@@ -54,16 +66,13 @@ pub spec fn is_fenced(lines: [Line], a: Int, b: Int, earlier: Kind, later: Kind)
 // This is `explains_pair` of model.stet, as `agrees_with_model` shows.
 pub spec fn explains_lines(
   time: [Int],
-  versions: [Int],
+  versions: Versions,
   lines: [Line],
   model: Model,
   a: Int,
   b: Int,
 ) -> Bool {
-  require time.size == lines.size,
-    versions.size == lines.size,
-    0 <= a < lines.size,
-    0 <= b < lines.size
+  require time.size == lines.size, versions.fit(lines), 0 <= a < lines.size, 0 <= b < lines.size
 
   some(first_kind) = lines[a].kind() else return true
   some(second_kind) = lines[b].kind() else return true
@@ -77,15 +86,19 @@ pub spec fn explains_lines(
   if a != b and time[a] == time[b] { return false }
   if in_program_order and is_kept and not is_sooner { return false }
   if not same_address or first_kind is :load { return true }
-  if second_kind is :store { return versions[a] >= versions[b] or is_sooner }
+  if second_kind.stores() and versions.stored[a] < versions.stored[b] and not is_sooner {
+    return false
+  }
+
+  if second_kind is :store { return true }
   if is_sooner or in_program_order {
-    versions[a] <= versions[b]
+    versions.stored[a] <= versions.loaded[b]
   } else {
-    versions[a] != versions[b]
+    versions.stored[a] != versions.loaded[b]
   }
 }
 
-pub spec fn is_explained(time: [Int], versions: [Int], lines: [Line], model: Model) -> Bool {
+pub spec fn is_explained(time: [Int], versions: Versions, lines: [Line], model: Model) -> Bool {
   time.size == lines.size and are_versions(versions, lines) and every a in 0..lines.size {
     every b in 0..lines.size { explains_lines(time, versions, lines, model, a, b) }
   }
@@ -93,25 +106,37 @@ pub spec fn is_explained(time: [Int], versions: [Int], lines: [Line], model: Mod
 
 pub spec fn is_valid(lines: [Line], model: Model) -> Bool {
   any time: [Int] {
-    any versions: [Int] { is_explained(time, versions, lines, model) }
+    any versions: Versions { is_explained(time, versions, lines, model) }
   }
 }
 
 // Whether there's an event for each line, however they number its addresses and versions. A line
 // that's neither an access nor a fence has a fence that keeps nothing.
-pub spec fn stand_for(events: [Event], versions: [Int], lines: [Line]) -> Bool {
+pub spec fn stand_for(events: [Event], versions: Versions, lines: [Line]) -> Bool {
   events.size == lines.size
-    and versions.size == lines.size
+    and versions.fit(lines)
     and (every a, line in lines { stands_for(events[a], line) })
     and every a in 0..lines.size {
       every b in 0..lines.size {
         if lines[a].kind() is not none and lines[b].kind() is not none {
           (events[a].address == events[b].address) == (lines[a].address == lines[b].address)
-            and (lines[a].address != lines[b].address
-              or (events[a].version < events[b].version) == (versions[a] < versions[b]))
+            and (lines[a].address != lines[b].address or are_ranked_alike(events, versions, a, b))
         }
       }
     }
+}
+
+// Whether what one access stored, if anything, compares in the same way with another's values.
+spec fn are_ranked_alike(events: [Event], versions: Versions, a: Int, b: Int) -> Bool {
+  require 0 <= a < events.size, 0 <= b < events.size
+  require versions.stored.size == events.size, versions.loaded.size == events.size
+
+  (first, second, stored) = (events[a], events[b], versions.stored[a])
+  if not first.stores() { return true }
+  (not second.stores() or (first.version < second.version) == (stored < versions.stored[b]))
+    and (not second.loads()
+      or ((first.version < second.returned()) == (stored < versions.loaded[b])
+        and (first.version > second.returned()) == (stored > versions.loaded[b])))
 }
 
 spec fn stands_for(event: Event, line: Line) -> Bool {
@@ -125,7 +150,7 @@ spec fn stands_for(event: Event, line: Line) -> Bool {
 // Lines keep the promise just if their events do, so there's only one promise.
 pub proof fn agrees_with_model(
   time: [Int],
-  versions: [Int],
+  versions: Versions,
   lines: [Line],
   events: [Event],
   model: Model,
@@ -136,8 +161,8 @@ pub proof fn agrees_with_model(
 
 // A trace that loads a value that nobody wrote isn't valid in any model.
 pub proof fn loads_were_written(lines: [Line], model: Model, load: Line) {
-  require is_valid(lines, model), lines.has(load), load.op is :load
-  claim is_initial(lines, load.address, load.value) or any store in lines {
-    store.op is :store and store.address == load.address and store.value == load.value
+  require is_valid(lines, model), lines.has(load), load.op.loads()
+  claim is_initial(lines, load.address, load.returned()) or any store in lines {
+    store.op.stores() and store.address == load.address and store.value == load.returned()
   }
 }
