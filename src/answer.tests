@@ -181,7 +181,7 @@ test "only a load or a store gets a trace judged, among any number of other line
   question = any_question(edit rng)
   expect_refusal(text_of(lines), question, "{NoAccesses {}}")
 
-  access = each("a load 8 0", "a store 8 1", "a store 8 1\norder 8 1")
+  access = each("a load 8 0", "a store 8 1", "a store 8 1\norder 8 1", "a atomic 8 0 1\norder 8 1")
   lines.insert(rng.between(0, lines.size), access)
   io.save("trace", text_of(lines))
   expect printed(answer("trace", question)).starts_with("true\nvalid: an ordering of 1 access ")

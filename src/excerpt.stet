@@ -78,7 +78,7 @@ data Region { from: Place, to: Size, lines: List<Size> }
 
 fn reaches(region: Region, passage: Passage) -> List<Reach> {
   lines = Lines.scan_again(passage)
-  (stores, times) = (lines.rows_of(:store), Drains.new(lines).times)
+  (stores, times) = (lines.store_rows(), Drains.new(lines).times)
 
   // For each store, when it and all of those before it have drained.
   var cleared = stores.map(store => times[store])
@@ -117,7 +117,7 @@ type Excerpt { trace: Trace = Trace {}, newest: Map<u64, u32> = Map() }
 
 fn Excerpt.add(edit self, passage: Passage, window: Window) {
   lines = Lines.scan_again(passage)
-  (stores, times) = (lines.rows_of(:store), Drains.new(lines).times)
+  (stores, times) = (lines.store_rows(), Drains.new(lines).times)
   first = window.first - window.from.line
 
   // Stores that outlast the window can't be in a cycle, and are left in the order of their lines.
@@ -137,9 +137,13 @@ fn Excerpt.add(edit self, passage: Passage, window: Window) {
     @trace.add_line(passage.bytes[lines.starts[row]..lines.starts[row + 1]])
     if op is :fence { continue }
     address = lines.addresses[row]
-    @trace.events[@trace.events.size - 1].version = versions.get((address, lines.values[row]))
+    edit event = @trace.events[@trace.events.size - 1]
+    event.version = versions.get((address, lines.values[row]))
       else at_first.get(address)
       else @newest.get(address)
       else 0
+
+    // The replay found that each atomic returned the value just before its own.
+    if op is :atomic { event.old_version = event.version - 1 }
   }
 }

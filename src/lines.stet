@@ -246,6 +246,9 @@ pub simd fn Lines.rows_of(self, op: Op) -> List<u32> {
   rows
 }
 
+// The rows of the stores and the atomics.
+pub fn Lines.store_rows(self) -> List<u32> { (@rows_of(:store) + @rows_of(:atomic)).sorted() }
+
 pub simd fn Lines.has_named_cores(self) -> Bool {
   claim if result {
     every line in @all() { line.core <= @core_names.spellings.size }

@@ -44,7 +44,8 @@ proof fn keys_differ(a: u64, b: u64) {
 pub type Traffic {
   initial: List<Cell>,
   accesses: List<Cell>,  // The drains and the loads that weren't forwarded, and `lookahead` more.
-  loads: List<u32>,  // For each of those, a load's row plus 1, or 0 for a drain.
+  loads: List<u32>,      // For each of those, a load's row plus 1, or 0 for a drain.
+  atomics: List<Row>,
   rows: ProofOnly<List<Size>>,  // The row of each.
   pub readonly lines: ProofOnly<List<Line>>,
   pub readonly forwards: ProofOnly<List<Forward>>,
@@ -157,10 +158,15 @@ pub simd fn Traffic.of(lines: Lines, forwards: [Forward]) -> Traffic? {
       .map(row => Cell { key: key_of(addresses[row]), value: values[row] }),
     accesses,
     loads,
+    atomics: lines.rows_of(:atomic),
     rows: proof_only(rows),
     lines: proof_only(all),
     forwards: proof_only(forwards),
   }
+}
+
+pub fn Traffic.is_atomic(self, row: Row) -> Bool {
+  @atomics.get(@atomics.partition_point(other => other < row)) == row
 }
 
 pub type Memory { table: Table = Table {} }

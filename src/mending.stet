@@ -47,7 +47,11 @@ fn mended(window: Window, turns: [Row], input: Input, replayed: Replayed) -> Pat
 
   passage = input.read_again(window.from.offset, window.to.offset, replayed.checksums)
   lines = Lines.scan_again(passage)
-  rows = in_turn(lines, window.first - window.from.line, turns)
+
+  // An atomic has to move with its `order` line.
+  var first = window.first - window.from.line
+  if lines.ops.get(first - 1) == :atomic { first -= 1 }
+  rows = in_turn(lines, first, turns)
   if not reshuffle.keeps_strands(rows, lines) { panic("mending would change what the trace says") }
 
   var text = List<u8>()
@@ -76,7 +80,7 @@ fn in_turn(lines: Lines, first: Size, turns: [Row]) -> List<Row> {
       _ = own.pop()
     }
 
-    if lines.ops[turn] is :store { rows.push(times[turn]) }
+    if lines.ops[turn].stores() { rows.push(times[turn]) }
   }
 
   var is_placed = List.filled(lines.size(), false)

@@ -10,16 +10,18 @@ test "a line is worded with its number and its value's own digits, however it wa
     core_12 store 0xFEDCBA9876543210 0x00
     \tc1  load 0x8 0X0B # A comment.
     c1 load 0x8 007\r
+    c1 atomic 0x8 0x0B 012
 
     """)
   lines = Lines.scan_after_blank(passage)
-  expect worded([4, 1, 3, 2, 6, 5], lines, passage.bytes, skipped).utf8_lossy() == """
+  expect worded([4, 1, 3, 2, 6, 5, 7], lines, passage.bytes, skipped).utf8_lossy() == """
     line {skipped + 4}: core_12 store 0xFEDCBA9876543210 0x0
     line {skipped + 1}: core_12 store 0xFEDCBA9876543210 0x1
     line {skipped + 3}: core_12 store 0xFEDCBA9876543210 0xa0
     line {skipped + 2}: core_12 store 0xFEDCBA9876543210 0xffffffffffffffff
     line {skipped + 6}: c1 load 0x8 7
     line {skipped + 5}: c1 load 0x8 0xb
+    line {skipped + 7}: c1 atomic 0x8 0xb 12
 
     """
 }

@@ -131,7 +131,6 @@ fn Block.new(take text: input.Block, model: Model) -> Block {
 
   // A store of 0 is a fault unless its address has an `init`, which a block can't know.
   if lines.stores_zero() { fail Unsuited {} }
-  if lines.count(:atomic) > 0 { fail Unsuited {} }
 
   var drains = Drains.new(lines)
   for row in lines.rows_of(:init) {
@@ -179,6 +178,7 @@ fn Replay.add(edit self, take block: Block, input: Input) {
 
   misreads = unlike_memory.filter(load => not forwarded.has(load.row))
   for load in misreads {
+    if joined.traffic.is_atomic(load.row) { fail Unsuited {} }
     @misreads.push(Sighting {
       line: start.line + load.row,
       address: load.address,

@@ -18,7 +18,7 @@ test "cores that keep their promise leave no doubts, wherever the blocks end" (s
     found = replayed(text_of(lines), model, block_bytes) else panic("this suits a replay")
     expect found.is_valid and found.doubts == [] and found.has_one_style
     expect found.access_count
-      == lines.count(line => line.contains(" load ") or line.contains(" store "))
+      == lines.count(line => [" load ", " store ", " atomic "].any(verb => line.contains(verb)))
   }
 }
 
@@ -66,6 +66,17 @@ test doubts {
   "a store 8 1; a store 8 1; order 8 1" => none
   "a load 8 1"                          => none
   "init 8 5; a load 8 0"                => none
+}
+
+test "an atomic needs its order line straight after it, wherever the blocks end" {
+  comments = "#;".repeat(each(0, 100))
+  for gap in 0..=64 {
+    start = "{"\n".repeat(gap)}b store 9 1\na atomic 8 0 1\n"
+    expect doubts("{start}order 8 1;order 9 1") == []
+    expect doubts("{start}order 9 1;order 8 1") is none
+    expect doubts("{start}b store 8 2;order 8 2;order 8 1;order 9 1") is none
+    expect doubts("{start}a load 7 0;order 8 1;{comments}order 9 1") is none
+  }
 }
 
 test "a core that has two spellings is left to the graph, even if they're in different blocks" {

@@ -8,8 +8,9 @@ pub data Design {
   buffer_size: Int,
   drain_chance: F64,  // At each step, that some core drains a store.
   is_one_queue: Bool,
-  fence_waits: Bool,  // Or else a fence's line comes first, and then its core's stores drain.
-  slip_chance: F64,   // That a store drains out of order, a load is stale or a fence does nothing.
+  fence_waits: Bool,   // Or else a fence's line comes first, and then its core's stores drain.
+  slip_chance: F64,    // That a store drains out of order, a load is stale or a wait is skipped.
+  atomic_chance: F64,  // That a step is an atomic.
   style: Int,
 }
 
@@ -22,6 +23,7 @@ pub fn any_design(edit rng: random.Rng, slip_chance: F64) -> Design {
     is_one_queue: rng.chance(0.7),
     fence_waits: rng.chance(0.5),
     slip_chance,
+    atomic_chance: rng.choice([0.0, 0.0, 0.05, 0.3]) else 0.0,
     style: rng.below(4),
   }
 }
@@ -55,11 +57,14 @@ pub fn simulate_cores(design: Design, events: Int, seed: Int) -> List<Text> {
 }
 
 fn Simulator.spelled(self, store: Store) -> Text {
-  address = 10 * store.address
+  "{@number(10 * store.address, 4)} {@number(store.value, 16)}"
+}
+
+fn Simulator.number(self, number: Int, width: Size) -> Text {
   match @design.style {
-    0 => "{address} {store.value}"
-    1 => "0x{address.hex(4).upper_ascii()} 0x{store.value.hex(16).upper_ascii()}"
-    else => "0x{address.hex(1)} 0x{store.value.hex(1)}"
+    0 => "{number}"
+    1 => "0x{number.hex(width).upper_ascii()}"
+    else => "0x{number.hex(1)}"
   }
 }
 
@@ -68,6 +73,7 @@ fn Simulator.slips(edit self) -> Bool { @rng.chance(@design.slip_chance) }
 fn Simulator.step(edit self, value: Int) {
   (core, address) = (@rng.below(@design.cores), @rng.below(@design.addresses))
   match @rng.below(12) {
+    _ if @rng.chance(@design.atomic_chance) => @update(core, Store { address, value })
     0 => @fence(core)
     1..=5 => {
       if @buffers[core].size == @design.buffer_size { @drain(core) }
@@ -91,6 +97,26 @@ fn Simulator.load(edit self, core: Int, address: Int) {
   }
 
   @lines.push("c{core} load {@spelled(Store { address, value: values[values.size - 1] })}")
+}
+
+// An atomic waits for its queue to empty, and then works on memory.
+fn Simulator.update(edit self, core: Int, store: Store) {
+  while @buffers[core].any(own => @design.is_one_queue or own.address == store.address)
+      and not @slips() {
+    @drain(core)
+  }
+
+  history = copy @histories[store.address].last_items(3)
+  var old_value = history[history.size - 1]
+  if @slips() and @rng.chance(0.3) {
+    buffered = @buffers.flatten().filter(other => other.address == store.address) + [store]
+    old_value = @rng.choice(history + buffered.map(other => other.value)) else 0
+  }
+
+  returned = Store { ..store, value: old_value }
+  @lines.push("c{core} atomic {@spelled(returned)} {@number(store.value, 16)}")
+  @histories[store.address].push(store.value)
+  @lines.push("order {@spelled(store)}")
 }
 
 fn Simulator.fence(edit self, core: Int) {

@@ -9,25 +9,25 @@ import ./lines { Lines, rows_in }
 import ./model { Kind, Model, Pairs, Role }
 
 // A load and a store. Row 0 is a blank line, which stands for a missing one.
-type ByKind = [Row; 2]
+type ByRole = [Row; 2]
 
-const load = Int(Kind.load)
-const store = Int(Kind.store)
+const load = Int(Role.load)
+const store = Int(Role.store)
 
 // The links that depend on an address are made by its bin, and so may lead to another address's
 // row. That's checked only when one is followed, and the row has a like link to try next.
 data Links {
-  latest: ByKind = [0, 0],      // The core's last before this.
+  latest: ByRole = [0, 0],      // The core's last before this.
   fence: u32 = 0,               // The core's last, as a position in `Graph.fences`.
   forward: Row = 0,             // For a forwarded load, its store. For a store, its last such load.
-  at_address: ByKind = [0, 0],  // The core's last at this address.
-  in_memory: ByKind = [0, 0],   // The last that had taken effect at this address when this did.
+  at_address: ByRole = [0, 0],  // The core's last at this address.
+  in_memory: ByRole = [0, 0],   // The last that had taken effect at this address when this did.
 }
 
 type Graph {
   links: List<Links>,
   // What a core's fences so far keep before its next load, and before its next store.
-  fences: List<[ByKind; 2]>,
+  fences: List<[ByRole; 2]>,
 }
 
 // Returns the accesses that come when rows `from..to` have their turns. The lines have to begin
@@ -64,7 +64,8 @@ pub fn order(lines: Lines, from: Size, to: Size, model: Model) -> List<Row> {
   take sort.order
 }
 
-// Where each op writes in a table's entry. The third place is a spare, which saves a branch.
+// Where each op writes in a table's entry. The third place is a spare, which saves a branch. An
+// atomic is a store here, and is noted as one of its core's loads separately.
 const as_access: [u8; 7] = [0, 1, 1, 2, 2, 2, 2]
 const as_effect: [u8; 7] = [0, 2, 2, 1, 2, 2, 2]
 
@@ -85,7 +86,7 @@ simd fn link(lines: Lines, times: [Row]) -> Graph {
   var by_address = List<Entry>.filled(address_bins.count, [0; 4])
   var by_both = List<Entry>.filled(own_bins.count, [0; 4])
   var by_core = List<Entry>.filled(lines.core_names.spellings.size + 1, [0; 4])
-  var links = List.filled(size, Links {}), fences: List<[ByKind; 2]> = [[[0, 0], [0, 0]]]
+  var links = List.filled(size, Links {}), fences: List<[ByRole; 2]> = [[[0, 0], [0, 0]]]
   for row in 0..size {
     op = ops[row]
     edit core = by_core[cores[row]]
@@ -97,6 +98,7 @@ simd fn link(lines: Lines, times: [Row]) -> Graph {
     edit own = by_both[own_bins.of_row[row]]
     links[row].at_address = [own[load], own[store]]
     own[as_access[Int(op)]] = Row(row)
+    if op is :atomic { (core[load], own[load]) = (Row(row), Row(row)) }
 
     // A drain acts for its store.
     subject = min(Row(row), times[row])
@@ -108,7 +110,7 @@ simd fn link(lines: Lines, times: [Row]) -> Graph {
   Graph { links, fences }
 }
 
-fn add_fence(edit fences: List<[ByKind; 2]>, edit core: Entry, bits: u64) {
+fn add_fence(edit fences: List<[ByRole; 2]>, edit core: Entry, bits: u64) {
   pairs = Pairs.of_bits(u8(bits))
   var kept = fences[core[last_fence]]
   for earlier in Role.all {
@@ -122,12 +124,15 @@ fn add_fence(edit fences: List<[ByKind; 2]>, edit core: Entry, bits: u64) {
 }
 
 // A row's state has these bits.
-const taken: u8 = 1         // It's in the order or on its way there, or isn't an access.
-const looks_ahead: u8 = 2   // It may need a later row.
-const prefix_taken: u8 = 4  // It and its core's earlier accesses of its kind are all taken.
+const taken: u8 = 1        // It's in the order or on its way there, or isn't an access.
+const looks_ahead: u8 = 2  // It may need a later row.
+
+// For each role, it and its core's earlier accesses with that role are all taken.
+const prefix_taken: [u8; 2] = [4, 8]
 
 simd fn first_states(lines: Lines, times: [Row], links: [Links]) -> List<u8> {
-  var states = lines.ops.map(op => if op is :load | :store { 0 } else { taken })
+  // An atomic drains at once, so like a load it needs no later row.
+  var states = lines.ops.map(op => if op is :load | :store | :atomic { 0 } else { taken })
   for first in 0..lines.size() by 64 {
     for row in rows_in(lines.mask(first, :store), first) {
       [reader, writer] = links[row].in_memory
@@ -149,8 +154,8 @@ type Sort {
 }
 
 const visit = 0
-const visit_prefix = 1
-const finish = 2
+const finish = 1
+const visit_prefix = 2  // Plus the role.
 
 // Returns the length of the order.
 fn Sort.take_turns(edit self, from: Size, to: Size) -> Size {
@@ -199,8 +204,20 @@ simd fn Sort.bring(edit self, root: Row, floor: Row, start: Size) -> Size {
     var pushed = 1
     states[row] |= taken
     (core, address, link) = (cores[row], addresses[row], links[row])
-    kind: Kind = if ops[row] is :load { :load } else { :store }
-    fenced = @graph.fences[link.fence][Int(kind)]
+    kind: Kind = if ops[row] is :load {
+      :load
+    } else if ops[row] is :store {
+      :store
+    } else {
+      :atomic
+    }
+
+    fences = @graph.fences[link.fence]
+    var fenced = fences[Int(kind.stores())]
+    if kind is :atomic {
+      fenced = [max(fenced[load], fences[load][load]), max(fenced[store], fences[load][store])]
+    }
+
     for earlier in Role.all {
       kept = if @model.keeps.holds_back(earlier, kind) {
         link.latest[Int(earlier)]
@@ -212,19 +229,19 @@ simd fn Sort.bring(edit self, root: Row, floor: Row, start: Size) -> Size {
         room[pushed] = 4 * Int(kept) + visit
         pushed += is_open(states[kept])
       } else {
-        room[pushed] = 4 * Int(kept) + visit_prefix
+        room[pushed] = 4 * Int(kept) + visit_prefix + Int(earlier)
         pushed += Int(kept >= floor)
       }
     }
 
-    for earlier in [Kind.load, :store] {
+    for earlier in Role.all {
       var own = link.at_address[Int(earlier)]
       while is_other(own, floor, (addresses[own] ^ address) | u64(cores[own] ^ core)) {
         own = links[own].at_address[Int(earlier)]
       }
 
       room[pushed] = 4 * Int(own) + visit
-      pushed += is_open(states[own]) & Int(@model.keeps_at_one_address(earlier, kind))
+      pushed += is_open(states[own]) & Int(@model.keeps_at_one_address(earlier.kind(), kind))
     }
 
     var writer = link.in_memory[store]
@@ -259,12 +276,13 @@ simd fn Sort.bring(edit self, root: Row, floor: Row, start: Size) -> Size {
       top -= 1
       row = Row(@stack[top] >> 2)
       task = @stack[top] & 3
-      if task == visit_prefix {
-        if row < floor or states[row] & prefix_taken != 0 { continue }
+      if task >= visit_prefix {
+        role = task - visit_prefix
+        if row < floor or states[row] & prefix_taken[role] != 0 { continue }
         if top + 8 > @stack.size { @stack.grow_by(top, 0) }
-        states[row] |= prefix_taken
+        states[row] |= prefix_taken[role]
         @stack[top] = 4 * Int(row) + visit
-        @stack[top + 1] = 4 * Int(links[row].latest[Int(ops[row] is :store)]) + visit_prefix
+        @stack[top + 1] = 4 * Int(links[row].latest[role]) + task
         top += 2
         continue
       }
