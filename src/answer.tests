@@ -53,6 +53,19 @@ test "a replay gives the graph's verdict, and the very same cycle" (seed: u32) {
   expect cycles == 8
 }
 
+test "a replay gives the graph's cycle for a misplaced atomic, however far off its values are" {
+  gap = "z load 7 0;".repeat(each(0, 30))
+  (start, initial) = each(("", 0), ("init 8 0", 0), ("init 8 5", 5))
+  first =
+    each("a store 8 1;{gap}order 8 1", "a atomic 8 {initial} 1;order 8 1", "b store 8 1;order 8 1")
+  last = each("b store 8 3;{gap}order 8 3", "a atomic 8 1 3;order 8 3", "a atomic 8 3 3;order 8 3")
+  question = Question { model: model_of(each("loose", "strict")), is_quiet: false, block_bytes: 64 }
+  for old_value in [initial, 2, 3] {
+    text = "{start};{first};{gap}b atomic 8 {old_value} 2;order 8 2;{gap}{last};".replace(";", "\n")
+    expect replayed(text, question) == graphed(text, question)
+  }
+}
+
 test "a replay gives the graph's ordering, in any model that permits the cores' design" (
   seed: u32,
 ) {

@@ -5,13 +5,15 @@
 // have drained. A cycle has to go back as far as it goes forward, so it lies within such spans that
 // overlap. The excerpt has all of the accesses in them, so it has the same tangles as the whole.
 //
+// A misplaced atomic's cycle needs no such span, however old the value that it returned.
+//
 // That's only tested, so no verdict rests on it. quoting.stet checks an excerpt's cycle, and
 // mending.stet confirms that a trace is valid if its excerpt has none.
 import cores
 import ./buffers { Drains }
 import ./input { Input }
 import ./lines { Lines, Passage }
-import ./replay { Place, Replayed, Unsuited, block_of }
+import ./replay { Misplaced, Place, Replayed, Unsuited, block_of }
 import ./trace { Trace }
 
 // Lines that have all of the accesses that take effect from the line `first` until `to`.
@@ -22,6 +24,8 @@ const always_worthwhile = 1 << 20
 
 // Returns a trace whose events have their versions, and their lines in the whole.
 pub fn around_doubts(input: Input, replayed: Replayed) -> Trace {
+  if replayed.misplaced is some(update) { return around_misplaced(update, input, replayed) }
+
   all = windows(input, replayed)
   size = all.sum(window => window.to.offset - window.from.offset)
   if size > min(input.size / 2 + always_worthwhile, lines.max_passage_bytes) { fail Unsuited {} }
@@ -32,6 +36,47 @@ pub fn around_doubts(input: Input, replayed: Replayed) -> Trace {
   }
 
   excerpt.trace
+}
+
+// Returns just the accesses that `search.misplaced_cycle` would find in the whole.
+fn around_misplaced(update: Misplaced, input: Input, replayed: Replayed) -> Trace {
+  own = update.line + 1
+
+  // Each has its `order` line, the version that it returned if it's an atomic, and its own.
+  accesses: List<(Size, u32, u32)> = if update.source == own {
+    [(own, 1, 1)]
+  } else if update.source > own {
+    [(own, 2, 1), (update.source, 1, 2)]
+  } else {
+    replaced = replayed.order_line_of(update.address, update.replaced, input)
+    [(replaced, 0, 1), (own, 0, 2)]
+  }
+
+  var excerpt = Trace {}
+  found = accesses.map(
+    ((drain, old_version, version)) => (store_of(drain, input, replayed), old_version, version)
+  )
+  for (store, old_version, version) in found.sorted_by(access => access.0.line) {
+    excerpt.line_count = trace.Line(store.line)
+    excerpt.add_line(store.text)
+    edit event = excerpt.events[excerpt.events.size - 1]
+    (event.old_version, event.version) = (old_version, version)
+  }
+
+  excerpt
+}
+
+data Store { line: Size, text: List<u8> }
+
+// Reads the store or the atomic that an `order` line drains.
+fn store_of(drain: Size, input: Input, replayed: Replayed) -> Store {
+  block = block_of(drain, replayed.marks)
+  (from, to) = (replayed.marks[block].oldest, replayed.marks[block + 1].start)
+  if to.offset - from.offset > lines.max_passage_bytes { fail Unsuited {} }
+  passage = input.read_again(from.offset, to.offset, replayed.checksums)
+  rows = Lines.scan_again(passage)
+  row = Drains.new(rows).times[drain - from.line]
+  Store { line: from.line + row, text: copy passage.bytes[rows.starts[row]..rows.starts[row + 1]] }
 }
 
 // They're in order, and don't overlap.

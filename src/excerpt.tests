@@ -4,6 +4,7 @@ import ./input { BlockBytes }
 import ./model { Model }
 import ./replay { Replay }
 import ./samples { model_of, text_of }
+import ./search
 import ./simulator
 import ./versions
 
@@ -34,7 +35,11 @@ test "an excerpt has all of the whole trace's tangles, and no others" (seed: u32
     excerpt = excerpt_of(text, model, BlockBytes(64 << rng.below(7))) catch Unsuited(_) { continue }
     var whole = samples.read(text)
     expect versions.assign(edit whole) == []
-    expect tangles(excerpt, model) == tangles(whole, model)
+    if search.misplaced_cycle(whole.events) is some(ids) {
+      expect excerpt.mentions == ids.sorted().map(id => whole.mentions[id])
+    } else {
+      expect tangles(excerpt, model) == tangles(whole, model)
+    }
   }
 }
 

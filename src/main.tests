@@ -318,11 +318,12 @@ fn expect_no_other_answer(original: Str, text: Str, first_operation: Int) {
   }
 }
 
-// A replay reads all of these. It finds them valid, cuts out a cycle, has doubts and no cycle at
-// the very end and before it, and leaves the last two to the whole graph.
+// A replay reads all of these. It finds them valid, cuts out a cycle and a lost update, has doubts
+// and no cycle at the very end and before it, and leaves the last two to the whole graph.
 const replayed_traces = [
   "a store 0x8 0x1\norder 0x8 0x1\nb load 0x8 0x1\n",
   "init 0x8 0x2\na store 0x8 0x1\norder 0x8 0x1\na load 0x8 0x2\n",
+  "a store 0x8 0x1\norder 0x8 0x1\nb atomic 0x8 0x0 0x2\norder 0x8 0x2\n",
   "a store 0x8 0x1\nb load 0x8 0x1\norder 0x8 0x1\n",
   "a store 0x8 0x1\nb load 0x8 0x1\norder 0x8 0x1\nb fence\n",
   "a store 0x8 0x1\norder 0x8 0x1\na load 0x8 0x0\n",

@@ -172,7 +172,7 @@ pub fn Traffic.is_atomic(self, row: Row) -> Bool {
 pub type Memory { table: Table = Table {} }
   claim is_table(@table.cells)
 
-pub data Misread { row: Row, address: u64, value: u64 }
+pub data Misread { row: Row, address: u64, value: u64, held: u64 }
 
 pub spec fn Memory.knows(self, address: u64) -> Bool { has_key(@table.cells, key_of(address)) }
 
@@ -329,7 +329,12 @@ pub fn Memory.replay(edit self, traffic: Traffic) -> List<Misread>? {
     if load == 0 {
       cells.set_value(edit @table.cells, slot, access.value)
     } else if @table.cells[slot].value != access.value {
-      misread.push(Misread { row: load - 1, address: address_of(access.key), value: access.value })
+      misread.push(Misread {
+        row: load - 1,
+        address: address_of(access.key),
+        value: access.value,
+        held: @table.cells[slot].value,
+      })
     }
 
     proof access_is_replayed(traffic, at, table, @table.cells, before)

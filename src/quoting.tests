@@ -56,6 +56,12 @@ test "an excerpt whose versions aren't in the whole trace's order is caught" {
   expect not holds(text, later)
 }
 
+test "an excerpt that misquotes what an atomic returned is caught" {
+  lost = "a store 8 1\norder 8 1\na store 8 2\norder 8 2\nb atomic 8 1 3\norder 8 3\n"
+  expect holds(lost, lost)
+  expect not holds(lost, lost.replace("atomic 8 1", "atomic 8 0"))
+}
+
 test "an excerpt that cites a line past the trace's end is caught" {
   expect not holds(text, each("", "init 9 5\n"))
 }

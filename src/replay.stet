@@ -57,7 +57,20 @@ pub fn block_of(line: Size, marks: [Mark]) -> Size {
 pub data Doubt { first: Size, last: Size }
 
 // A value that was loaded.
-data Sighting { line: Size, address: u64, value: u64 }
+data Sighting {
+  line: Size,
+  address: u64,
+  value: u64,
+  replaced: u64?,  // For an atomic, the value just before its own.
+}
+
+// An atomic that didn't return the value just before its own.
+pub data Misplaced {
+  line: Size,
+  address: u64,
+  replaced: u64,
+  source: Size,  // The `order` line of what it returned, or 0 for the initial contents.
+}
 
 pub type Replay {
   pub readonly model: Model,
@@ -72,6 +85,7 @@ pub type Replay {
   pub readonly checksums: List<u64> = [],
   doubts: List<Doubt> = [],
   misreads: List<Sighting> = [],  // Loads of neither what memory held nor a buffered store.
+  initialized: List<u64> = [],    // The addresses that have an `init`.
   is_sound: Bool = true,          // It has had no doubts, and isn't partway through a block.
   // All of the lines so far.
   past: ProofOnly<Stretch> = proof_only(Stretch { lines: [], times: [] }),
@@ -116,6 +130,7 @@ type Block {
   access_count: Size,
   checksums: List<u64>,
   writes: Writes,
+  initialized: List<u64>,
   alone: Alone,
   is_cut: Bool,
 }
@@ -133,7 +148,8 @@ fn Block.new(take text: input.Block, model: Model) -> Block {
   if lines.stores_zero() { fail Unsuited {} }
 
   var drains = Drains.new(lines)
-  for row in lines.rows_of(:init) {
+  inits = lines.rows_of(:init)
+  for row in inits {
     drains.fingerprints.push(buffers.fingerprint(lines.addresses[row], lines.values[row]))
   }
 
@@ -142,6 +158,7 @@ fn Block.new(take text: input.Block, model: Model) -> Block {
     access_count: lines.count(:store) + lines.count(:load) + lines.count(:atomic),
     checksums: take text.checksums,
     writes: Writes.of(drains.fingerprints),
+    initialized: inits.map(row => lines.addresses[row]),
     alone: Alone.new(lines, drains, model),
     is_cut: text.cut_bytes > 0,
   }
@@ -178,11 +195,11 @@ fn Replay.add(edit self, take block: Block, input: Input) {
 
   misreads = unlike_memory.filter(load => not forwarded.has(load.row))
   for load in misreads {
-    if joined.traffic.is_atomic(load.row) { fail Unsuited {} }
     @misreads.push(Sighting {
       line: start.line + load.row,
       address: load.address,
       value: load.value,
+      replaced: if joined.traffic.is_atomic(load.row) { load.held } else { none },
     })
   }
 
@@ -192,6 +209,7 @@ fn Replay.add(edit self, take block: Block, input: Input) {
   @style.add(block.style)
   @access_count += block.access_count
   @checksums.extend(block.checksums)
+  @initialized.extend(block.initialized)
   @writes.push(take block.writes)
   @outstanding = copy joined.outstanding
   oldest = @outstanding.first()?.place else end
@@ -281,6 +299,8 @@ pub type Replayed {
   // The order that the trace suggests explains it. If not, there are doubts.
   pub readonly is_valid: Bool,
   pub readonly doubts: List<Doubt>,  // In the order of their first lines.
+  // The first atomic that read its own result, or else the first that's misplaced at all.
+  pub readonly misplaced: Misplaced? = none,
   pub readonly has_one_style: Bool,  // Each address is always spelled as it was at first.
   pub readonly marks: List<Mark>,
   pub readonly checksums: List<u64>,
@@ -328,12 +348,26 @@ pub fn Replay.finish(take self, input: Input) -> Replayed {
     written_at[(write.address, write.value)] = write.order_line else 0
   }
 
+  // A counter's first update can be lost too, so an atomic may return the 0 that no line gives.
+  var defaults = Set.of(
+    whole.misreads
+      .filter(load => load.replaced is not none and load.value == 0)
+      .map(load => load.address)
+  )
+  for address in whole.initialized { _ = defaults.swap_remove(address) }
+  for address in defaults { written_at[(address, 0)] = 0 }
+
   // A load that's out of turn is in doubt from the write that it returned, or until that.
+  var misplaced = List<Misplaced>()
   for load in whole.misreads {
     line = written_at.get((load.address, load.value)) else fail Unsuited {}
     replayed.doubts.push(Doubt { first: min(line, load.line), last: max(line, load.line) })
+    if load.replaced is some(replaced) {
+      misplaced.push(Misplaced { line: load.line, address: load.address, replaced, source: line })
+    }
   }
 
+  replayed.misplaced = misplaced.first_where(it => it.source == it.line + 1) else misplaced.first()
   replayed.doubts.sort_by_int(doubt => doubt.first)
   if replayed.doubts.is_empty() { replayed.writes = [] }
   replayed
@@ -366,4 +400,12 @@ pub fn Replayed.writes_among(
   })
 
   found.flatten()
+}
+
+// The value has to have been stored.
+pub fn Replayed.order_line_of(self, address: u64, value: u64, input: Input) -> Size {
+  prints = Set.of([writes.print_of(address, value)])
+  @writes_among(writes.blocks_with(@writes, prints), prints, input)
+      .first_where(write => write.address == address and write.value == value)?.order_line
+    else panic("a stored value has an order line")
 }

@@ -60,6 +60,10 @@ test doubts {
   "init 8 1; a store 8 1; order 8 1"    => none
   "a store 8 0; order 8 0"              => none
   "a store 8 1"                         => none
+  "a atomic 8 0 0; order 8 0"           => none
+  "a atomic 8 2 1; order 8 1"           => none
+  "init 8 5; a atomic 8 0 1; order 8 1" => none
+  "a store 8 1; order 8 1; a atomic 8 0 2; order 8 2" => [(0, 2)]
   "order 8 1"                           => none
   "order 8 1; a store 8 1"              => none
   "a store 8 1; order 8 1; order 8 1"   => none
