@@ -4,7 +4,7 @@ import cores
 import io
 import ./buffers { Row }
 import ./input { Input }
-import ./lines { Line, Lines, Passage }
+import ./lines { Lines, Passage }
 import ./model { Model }
 import ./names
 import ./replay { Mark, Replayed, Unsuited }
@@ -83,7 +83,7 @@ fn worded(rows: [Row], lines: Lines, text: [u8], skipped: Size) -> List<u8> {
     } else if lines.value_offsets[row] != 0 {
       group = Group.around(line)
     } else {
-      word_unusual(edit words, text[lines.starts[row]..lines.starts[row + 1]], line, lines.row(row))
+      word_unusual(edit words, text[lines.starts[row]..lines.starts[row + 1]], line, lines, row)
       out.grow_to(size + words.size, 0)
       out[size..size + words.size].copy_from(words)
       (done, size) = (done + 1, size + words.size)
@@ -173,10 +173,10 @@ fn Group.around(line: Size) -> Group {
   }
 }
 
-fn word_unusual(edit out: List<u8>, text: [u8], number: Int, line: Line) {
+fn word_unusual(edit out: List<u8>, text: [u8], line: Int, lines: Lines, row: Row) {
   out.clear()
   out.extend("line ")
-  out.extend_number(number, 10)
+  out.extend_number(line, 10)
   out.push(':')
   var count = 0
   for word in text[..text.find_or_end('#')].words() {
@@ -187,7 +187,7 @@ fn word_unusual(edit out: List<u8>, text: [u8], number: Int, line: Line) {
     if count < 4 or word[0] != '0' {
       out.extend(word)
     } else {
-      value = if count == 4 { line.returned() } else { line.value }
+      value = if count == 4 { lines.row(row).returned() } else { lines.values[row] }
       out.extend(Mention { line: 0, value, is_hex: names.is_hex(word) }.text())
     }
   }
