@@ -9,7 +9,7 @@ NR == FNR {
   line = $2 + 0
   time[line] = FNR
   held[line] = memory[$5] + 0
-  if ($4 == "store") { memory[$5] = $6; overwrote[$6] = held[line] }
+  if ($4 != "load") { memory[$5] = $NF; overwrote[$NF] = held[line] }
   listed++
   next
 }
@@ -30,6 +30,10 @@ $2 == "fence" { if (stored[$1] > floor[$1]) floor[$1] = stored[$1]; next }
     if (now < stored[$1]) fail("this passed a store")
     stored[$1] = own_time[$1 $3] = now
     own_value[$1 $3] = $4
+  } else if ($2 == "atomic") {
+    if (now < stored[$1]) fail("this passed a store")
+    if ($4 != held[FNR]) fail("this would return another value")
+    floor[$1] = now
   } else {
     floor[$1] = now
     if ($4 != (own_time[$1 $3] > now ? own_value[$1 $3] : held[FNR])) fail("this would load another value")

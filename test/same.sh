@@ -61,6 +61,21 @@ same broken noticed --model queued --quiet
 same valid unnoticed --model queued
 same valid unnoticed --model queued --quiet
 
+# One event in twenty is an atomic. Where addresses are sparse, a lost update often returns a 0.
+for addresses in 16 50000; do
+  simulate -v addresses=$addresses -v atomics=0.05 > atomics
+  simulate -v addresses=$addresses -v atomics=0.05 -v losses=10 > lost
+  for model in queued loose; do
+    same valid atomics --model $model
+    same 'broken: 2 accesses' lost --model $model
+  done
+done
+
+simulate -v addresses=16 -v atomics=0.05 -v slips=60 > noticed
+simulate -v addresses=50000 -v atomics=0.05 -v slips=5 > unnoticed
+same broken noticed --model queued
+same valid unnoticed --model queued --quiet
+
 # One store stays buffered for the whole trace.
 { echo 'idle store 0x8 0xffffffffffffffff'; cat crowded; echo 'order 0x8 0xffffffffffffffff'; } > idle
 same valid idle --model queued

@@ -1,7 +1,8 @@
 # Prints the trace of cores that each have one queue of buffered stores, with forwarding.
 #   awk -v events=1000000 -v cores=8 -v addresses=4096 -f simulate.awk
 # With -v value_format=0x%x the values are in hex. With -v slips=N, about N stores drain before the
-# one ahead of them.
+# one ahead of them. With -v atomics=0.05, that share of the events are atomics, and with -v losses=N,
+# about N of those miss the last store to their address.
 
 function swap_first_two(queued, core,   head) {
   head = queued[core, first[core] % 8]
@@ -18,8 +19,20 @@ function drain(core,   address, value) {
   address = queued_address[core, first[core] % 8]
   value = queued_value[core, first[core] % 8]
   first[core]++
+  write(address, value)
+}
+
+function write(address, value) {
+  if (losses) before[address] = memory[address]
   memory[address] = value
   printf "order 0x%x " value_format "\n", address, value
+}
+
+function update(core, address, value,   old) {
+  while (first[core] < last[core]) drain(core)
+  old = losses && rand() < losses / (atomics * events) ? before[address] : memory[address]
+  printf "c%d atomic 0x%x " value_format " " value_format "\n", core, address, old, value
+  write(address, value)
 }
 
 function load(core, address,   i) {
@@ -36,7 +49,9 @@ BEGIN {
     core = int(rand() * cores)
     address = 8 * int(rand() * addresses)
     choice = rand()
-    if (choice < 0.02) {
+    if (atomics && rand() < atomics) {
+      update(core, address, event)
+    } else if (choice < 0.02) {
       while (first[core] < last[core]) drain(core)
       printf "c%d fence\n", core
     } else if (choice < 0.4) {
