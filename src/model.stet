@@ -58,6 +58,12 @@ pub fn Pairs.has(self, earlier: Role, later: Role) -> Bool {
 
 // Whether it has any of the pairs that two accesses make.
 pub fn Pairs.orders(self, earlier: Kind, later: Kind) -> Bool {
+  claim result == any first: Role {
+    any second: Role {
+      earlier.has(first) and later.has(second) and @has(first, second)
+    }
+  }
+
   (earlier.loads() and @holds_back(:load, later))
     or (earlier.stores() and @holds_back(:store, later))
 }

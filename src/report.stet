@@ -42,6 +42,12 @@ pub fn Report.new(take trace: Trace, model: Model) -> Report {
       and every time: [Int] { not explains(time, result.trace.events, model) }
   }
 
+  // No trace is valid if any store comes between an atomic's OLD and its NEW.
+  claim if succeeds and result.finding is :judged(:valid(_)) {
+    versions.has_atomics_in_one_step(old trace)
+  }
+
+  spec given = trace
   unwritten = versions.assign(edit trace)
   if not trace.events.any(event => event.action is :access(_)) { fail NoAccesses {} }
 
@@ -49,6 +55,10 @@ pub fn Report.new(take trace: Trace, model: Model) -> Report {
     :judged(judge.judge(trace.events, model))
   } else {
     :unwritten(unwritten)
+  }
+
+  if finding is :judged(:valid(_)) {
+    proof versions.atomics_are_one_step(trace.events, given, model)
   }
 
   Report { trace, finding, model }

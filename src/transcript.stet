@@ -166,3 +166,15 @@ pub proof fn loads_were_written(lines: [Line], model: Model, load: Line) {
     store.op.stores() and store.address == load.address and store.value == load.returned()
   }
 }
+
+// Nor is one unless each atomic returned the value just before its own in its address's order.
+pub proof fn atomics_are_one_step(lines: [Line], model: Model, update: Line) {
+  require is_valid(lines, model), lines.has(update), update.op is :atomic
+  claim any own in 0..lines.size {
+    is_version(lines, update, own) and any source in initial..own {
+      is_version(lines, update.as_load(), source) and every between in source + 1..own {
+        lines[between].op is not :drain or lines[between].address != update.address
+      }
+    }
+  }
+}

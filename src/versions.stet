@@ -1,6 +1,6 @@
 // Matches the values of loads and stores with their places in each address's order of writes.
 import ./by_address { ByAddress, are_accesses, is_at }
-import ./model { Event, Id }
+import ./model { Event, Id, Model, explains }
 import ./trace { History, Mention, Mistake, Trace }
 
 spec fn initial_of(history: History) -> u64 { history.initial?.value else 0 }
@@ -97,6 +97,32 @@ pub proof fn versions_follow_values(events: [Event], trace: Trace, a: Id, b: Id)
     == (trace.mentions[a].value == trace.mentions[b].value)
   claim (events[a].returned() == events[b].version)
     == (returned_value(trace, a) == trace.mentions[b].value)
+}
+
+// Whether each atomic's OLD is the value just before its NEW, as the trace's own lines have them.
+pub spec fn has_atomics_in_one_step(trace: Trace) -> Bool {
+  every id, event in trace.events {
+    if event.action is :access(:atomic) { is_one_step(trace, id, event.address) }
+  }
+}
+
+spec fn is_one_step(trace: Trace, id: Int, address: Int) -> Bool {
+  some(mention) = trace.mentions.get(id) else return false
+  some(history) = trace.histories.get(address) else return false
+  if history.order.is_empty() { return returned_value(trace, id) == initial_of(history) }
+  every at, listed in history.order {
+    if listed.value == mention.value {
+      returned_value(trace, id)
+        == if at == 0 { initial_of(history) } else { history.order[at - 1].value }
+    }
+  }
+}
+
+// No model permits any other trace.
+pub proof fn atomics_are_one_step(events: [Event], trace: Trace, model: Model) {
+  require are_events_of(events, trace), every id in 0..events.size { not is_unwritten(trace, id) }
+  require any time: [Int] { explains(time, events, model) }
+  claim has_atomics_in_one_step(trace)
 }
 
 // Sets the version of each access, and returns the loads of values that nobody wrote, in order.
