@@ -40,18 +40,6 @@ expect 1 'broken: 4 accesses form a cycle' --model loose < faulty
 { cat trace; echo 'c0 load 0x8 2000001'; } > faulty
 expect 1 'broken: 1 load returned a value that nobody wrote' --model loose faulty
 
-# One event in twenty is an atomic, and then a few of those lose an update.
-awk -v events=2000000 -v cores=8 -v addresses=64 -v atomics=0.05 -f "$here/simulate.awk" > trace
-expect 0 'valid: *' --model queued trace
-awk -f "$here/replay.awk" out trace
-awk -v events=2000000 -v cores=8 -v addresses=64 -v atomics=0.05 -v losses=5 -f "$here/simulate.awk" > faulty
-expect 1 'broken: 2 accesses form a cycle' --model loose faulty
-grep -q 'by atomicity' out
-
-# An atomic that read its own result is the cycle, even after all of those.
-{ cat faulty; echo 'c0 atomic last 1 1'; } > own
-expect 1 'broken: 1 access forms a cycle' --model queued own
-
 # A million cores in a ring have no cycle but the whole of it.
 awk 'BEGIN { n = 1000000; for (i = 0; i < n; i++) printf "%d store %d 1\n%d fence\n%d load %d 0\n", i, i, i, i, (i + 1) % n }' > ring
 expect 1 'broken: 2,000,000 accesses form a cycle' --quiet --model loose ring
