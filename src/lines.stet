@@ -174,7 +174,12 @@ pub inline fn Lines.store_mask(self, first: Size) -> u64 {
     has_bit(result, k) == (@ops.get(first + k) is some(:store | :atomic))
   }
 
-  @mask(first, :store) | @mask(first, :atomic)
+  if first + 64 > @size() {
+    return last_mask(@ops[first..], :store) | last_mask(@ops[first..], :atomic)
+  }
+
+  ops = @ops[first..first + 64]
+  masks.bitmask_x64(k => ops[k].stores())
 }
 
 fn last_mask(ops: [Op], op: Op) -> u64 { masks.bitmask_x64(k => ops.get(k) == op) }

@@ -111,7 +111,8 @@ pub simd fn Traffic.of(lines: Lines, forwards: [Forward]) -> Traffic? {
 
   size = lines.size()
   (ops, addresses, values) = (lines.ops[..], lines.addresses[..size], lines.values[..size])
-  count = lines.count(:load) + lines.count(:atomic) + lines.count(:drain) - forwards.size
+  atomics = lines.rows_of(:atomic)
+  count = lines.count(:load) + atomics.size + lines.count(:drain) - forwards.size
   var accesses = List.filled(count + lookahead, Cell {}), loads = List.filled(count, u32(0))
   var at: Size = 0, forwarded: Size = 0
   spec all = lines.all()
@@ -158,7 +159,7 @@ pub simd fn Traffic.of(lines: Lines, forwards: [Forward]) -> Traffic? {
       .map(row => Cell { key: key_of(addresses[row]), value: values[row] }),
     accesses,
     loads,
-    atomics: lines.rows_of(:atomic),
+    atomics,
     rows: proof_only(rows),
     lines: proof_only(all),
     forwards: proof_only(forwards),
