@@ -34,7 +34,7 @@ The owner has settled these:
   at most about twice as long as ten million with none: with the ordering, with `--quiet`, and with a
   few lost updates.
 - The ordering that's printed after a replay needs no check on every run.
-- A stale load of an address's default 0 may take as long as the whole graph does.
+- A stale plain load of an address's default 0 may take as long as the whole graph does.
 - A file that grows while it's judged is taken at the size it had at first, and is refused if that's
   within a line. If it has shrunk when a part is read, or a part that's read again has changed,
   that's an error: exit code 2, or 3 once the verdict has been printed. If a replay gives up partway,

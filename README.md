@@ -42,6 +42,7 @@ output was lost.
 |-|-|
 | `CORE load ADDRESS VALUE` | The core loaded this value. |
 | `CORE store ADDRESS VALUE` | The core stored this value. |
+| `CORE atomic ADDRESS OLD NEW` | The core loaded OLD and stored NEW in one step, as a swap, an add or a compare-and-swap does. One that fails is written as a load. |
 | `CORE fence` | All of the core's earlier accesses stay before all of its later ones. |
 | `CORE fence PAIRS` | The same, for some of `load-load`, `load-store`, `store-load` and `store-store`, joined by commas. `store-load` keeps earlier stores before later loads. |
 | `order ADDRESS VALUE...` | The order in which stores reached the address. A later line adds to it, so a simulator can print one as each store drains. An address with only one store needs none. |
@@ -53,11 +54,42 @@ such a number, or a word that begins with a letter or `_`. `#` begins a comment.
 to an address have to differ from each other and from its initial contents.
 
 Every line has to end with a line break, including the last. A trace that stops within a line may
-have been left by a crash, so it's refused with exit code 2. So is one with no loads or stores.
+have been left by a crash, so it's refused with exit code 2. So is one with no loads, stores or
+atomics.
 
 **Check your simulator's exit code too.** In a bash pipeline, `set -o pipefail` does that. There's no
 `end` line, so a trace that's cut exactly at a line break is judged as it stands. It may be called
 valid, or broken for a load whose store was lost.
+
+### Atomics
+
+An atomic is one access, which is both a load of OLD and a store of NEW, and whatever this page says
+of either goes for it too. So NEW has to be unique at its address, and needs its place on an `order`
+line. A lock can't just go between 0 and 1, but it can count:
+
+    $ cat examples/lock.trace
+    # The lock is free while it holds an even value. Each value is used just once.
+    c0 atomic lock 0 1
+    order lock 1
+    c1 load lock 1  # A compare-and-swap that failed.
+    c0 store data 7
+    c0 store lock 2
+    order lock 2
+    c1 atomic lock 2 3
+    order lock 3
+    c1 load data 7
+
+    $ out/memjudge --model queued --quiet examples/lock.trace
+    valid: an ordering of 6 accesses keeps the promise
+
+An update that was lost is broken in every model:
+
+    $ printf '%s\n' 'c0 atomic n 0 1' 'c1 atomic n 0 2' 'order n 1 2' | out/memjudge --model loose
+    broken: 2 accesses form a cycle
+    line 1: c0 atomic n 0 1
+      before line 2 by write order: n gets 1 before 2
+    line 2: c1 atomic n 0 2
+      before line 1 by atomicity: n went from 0 to 2 in one step, with no room for that store of 1
 
 ## Models
 
@@ -77,17 +109,25 @@ A trace is valid if all of its accesses can be put in one order, such that:
 - Each load returns the newest value among the stores to its address that are before it, either in
   that order or in its own core's program. If there are none, it returns the initial contents.
 
-Each edge of a cycle cites one of these rules:
+An atomic has one place in that order, so its OLD has to be the value just before its NEW. It stays in
+order with another access of its core if the model or a fence keeps any pair that the two make, and
+always at its own address. So under `queued` nothing passes an atomic, under `banked` it may pass an
+earlier store to another address, and under `loose` it's no fence at all.
+
+Each edge of a cycle cites the first of these rules that applies:
 
 | Rule | A comes before B because |
 |-|-|
 | program order | A is earlier on the same core, and the model keeps that pair. |
-| fence | A fence for that pair is between them. |
 | same address | A is earlier on the same core, at the same address, and forwarding doesn't apply. |
 | own store | A is an earlier store on the same core, and the load B returned something older. |
 | write order | The trace gives the store A before the store B. |
 | reads from | The load B returned the value of A, which isn't an earlier store of its own core. |
-| overwritten | The load A returned a value that's older than the store B's. |
+| atomicity | The atomic A returned a value that's older than the one that another access B stored. |
+| overwritten | The plain load A returned a value that's older than the store B's. |
+| fence | A is earlier on the same core, and a fence for that pair is between them. |
+
+An atomic whose OLD is its own NEW is a cycle by itself, by `reads from`.
 
 In a trace of up to 1,000 events, the cycle is the shortest there is. In a longer one the search is
 limited, so a shorter one may exist, and with thousands of cores it may be far shorter. The search
@@ -101,7 +141,8 @@ to judge one, and they print the same answer.
 **A replay** (src/replay.stet) tries the order that the trace itself suggests, with each load at its
 line and each store at its `order` line. It uses all cores, and builds a graph of just the lines where
 that order fails. It suits what a simulator prints as it runs: addresses that are numbers, spelled in
-one style, and an `order` line with one value as each store drains.
+one style, and an `order` line with one value as each store drains. An atomic's has to be the very next
+line.
 
 **The whole graph** (src/graph.stet), without the edges that others imply, judges any other trace on
 one core. It also takes over if a whole line has a fault, a loaded value was never written, 0 is
@@ -121,7 +162,10 @@ Ten million events (380 MB) from 16 cores, over 200,000 addresses, took this on 
 | `--quiet`, if a few stores drained out of order and no core noticed | 0.25 to 0.45 s | 63 MB |
 | The ordering, with decimal numbers in place of hex | 1 to 1.5 s | 38 MB |
 | The ordering, with the trace from a pipe | 1.2 to 1.5 s | 410 MB |
-| By the whole graph | 8 to 12 s | 860 MB |
+| By the whole graph | 8 to 12 s | 960 MB |
+
+If one event in twenty is an atomic, a replay takes up to a quarter longer. A few lost updates take no
+longer than that, even if they return an address's default 0.
 
 A replay takes somewhat longer where stores wait thousands of lines for their `order` lines.
 
@@ -143,15 +187,20 @@ lists the claims.
   unless the trace has a load or a store. A replay goes by its count of them, which is only tested.
 - **A replay's verdict of valid is right.** If it has no doubts, some ordering of all the lines that
   it read keeps the promise. That covers pairing stores with `order` lines, the store buffers,
-  fences, forwarding, memory's hash table and the joining of blocks.
+  fences, forwarding, atomics, memory's hash table and the joining of blocks.
 - **Values are matched rightly.** The whole graph gives each access its value's place in its
   address's order, and accepts no order that's incomplete or ambiguous. In a trace that a replay
   calls valid, each store has an `order` line of its own, and each load has one of those or the
   initial contents.
 - **A load of a value that nobody wrote is never valid,** by either way. The whole graph lists just
   those loads, and all of them.
-- **Each of the seven rules follows from the definition,** so if a cycle of them exists, no ordering
+- **A lost update is never valid,** by either way and in any model. In a trace that's called valid, each
+  atomic's OLD is the value just before its NEW in its address's order.
+- **Each of the eight rules follows from the definition,** so if a cycle of them exists, no ordering
   is valid.
+
+All of these cover atomics, and so do the checks below. Which pairs an atomic makes with another access
+is proved too.
 
 ### Checked on every run
 
@@ -188,4 +237,8 @@ panic and print no verdict.
 - **That there's always an answer:** that a well-formed trace isn't refused, that the checks above
   pass, and that a broken run gets a cycle, and a short one. Small random runs are compared with a
   judge that tries every order, and with simulated store buffers.
+- **Of atomics,** reading their lines, which rule and which pair an edge names where several apply, and
+  that one that read its own result is printed alone. So is finding a lost update's two lines in a
+  replay, though their cycle is checked like any excerpt's. The slow judge and the simulated cores have
+  atomics too.
 - **That both ways print the same answer,** on one core or several, and that they're quick.
