@@ -376,8 +376,10 @@ simd fn replay_known(
   accesses = traffic.accesses[..loads.size + lookahead]
   shift = cells.shift_for(table.size)
   for at in from..loads.size {
-    // The table has what memory holds here, and each load so far returned what it held then.
+    // The table has what memory holds here.
     invariant traffic.has_left(table, before, at)
+
+    // Each load so far returned what it held then.
     invariant every i in from..at { traffic.is_in_turn(before, i) }
 
     // The lists come from another core. A key that's out of place is most often in the next cell.

@@ -180,10 +180,12 @@ pub proof fn window_keeps_broken(
   origins = range_list(0, whole.size).map(place => origin_of(place, start, order))
   places = range_list(0, whole.size).map(origin => place_of(origin, start, order))
 
+  // Going to a place and back finds the same line.
   prove every at in 0..whole.size {
     0 <= places[at] < whole.size and origin_of(places[at], start, order) == at
   }
 
+  // So does going the other way.
   prove every at in 0..whole.size {
     0 <= origins[at] < whole.size and place_of(origins[at], start, order) == at
   }

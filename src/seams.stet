@@ -164,8 +164,6 @@ pub proof fn stays_orderly(
     prove every row in 0..whole.lines.size {
       is_orderly_at(whole.lines, whole.times, model, row)
     } by {
-      has_time(whole, opening, block, earlier, row)
-
       // An access takes effect either in the opening, or once all of the earlier stores have
       // drained.
       if row < opening.lines.size and opening.times[row] != pending {

@@ -374,6 +374,7 @@ pub proof fn stays_sound(
         still_holds(lines, past, block, before, after, row, line.address, line.returned())
       }
     } else if is_forwarded(joined.lines, joined.times, row - start + kept.size) {
+      // It's forwarded in the whole too.
       joined_stands(whole, past, kept, joined, model, row - start + kept.size)
     } else {
       comes_to_hold(lines, past, block, before, after, row - start, line.address, line.returned())

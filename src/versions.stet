@@ -143,6 +143,7 @@ pub fn assign(edit trace: Trace) -> List<Id> {
   by_address = ByAddress.new(trace.events, trace.histories.size)
   var versions = Versions {}, unwritten = List<Id>()
   for address in 0..trace.histories.size {
+    // No value has two meanings at the addresses so far.
     invariant every a in 0..address { is_unambiguous(old trace, a) }
     invariant every id, event in trace.events {
       if event.action is :access(_) and event.address < address { is_matched(old trace, id, event) }
