@@ -28,11 +28,11 @@ The owner has settled these:
 - Above 1,000 events the search for a cycle is limited, so the cycle needn't be the shortest.
 - A store reaches all the other cores at once, and values need be unique only within an address.
   There are no dependencies, and no accesses that overlap in part.
-- An atomic is one access, which is both a load of OLD and a store of NEW. So whatever these notes say
-  of loads or of stores goes for it too.
-- Ten million events of which one in twenty is an atomic, with its `order` line straight after it, take
-  at most about twice as long as ten million with none: with the ordering, with `--quiet`, and with a
-  few lost updates.
+- An atomic is one access, which is both a load of OLD and a store of NEW. So whatever these notes
+  say of loads or of stores goes for it too.
+- Ten million events of which one in twenty is an atomic, with its `order` line straight after it,
+  take at most about twice as long as ten million with none: with the ordering, with `--quiet`, and
+  with a few lost updates.
 - The ordering that's printed after a replay needs no check on every run.
 - A stale plain load of an address's default 0 may take as long as the whole graph does.
 - A file that grows while it's judged is taken at the size it had at first, and is refused if that's
@@ -49,14 +49,14 @@ The rest:
   if a load returned it. Only one such fault is reported, and it comes before any verdict.
 - If any loads returned values that nobody wrote, all of them are listed, and no cycle is looked for.
 - One cycle is printed, however many there are. It begins at its earliest line.
-- If any atomic's OLD isn't the value just before its NEW, the cycle is about that, in a trace of any
-  size. It's the first atomic that read its own result, alone. Or else it's the first with a wrong OLD,
-  and the store just before its NEW, or the store of its OLD if that comes after.
+- If any atomic's OLD isn't the value just before its NEW, the cycle is about that, in a trace of
+  any size. It's the first atomic that read its own result, alone. Or else it's the first with a
+  wrong OLD, and the store just before its NEW, or the store of its OLD if that comes after.
 - An edge cites the first that applies of program order, same address, own store, write order, reads
   from, atomicity, overwritten and fence. Of several fences, it cites the first that orders the two.
 - A reason names the first pair that the two accesses make and its rule keeps, of `load-load`,
-  `load-store`, `store-load` and `store-store`. So for a store and a later atomic, `same address` names
-  `store-store`, or `store-load` with `--no-forwarding`.
+  `load-store`, `store-load` and `store-store`. So for a store and a later atomic, `same address`
+  names `store-store`, or `store-load` with `--no-forwarding`.
 - A printed ordering leaves out fences, and follows the trace's lines except where an access has to
   be brought forward.
 - Cores and addresses that are numbers are compared by value, and printed as they were first

@@ -109,10 +109,10 @@ A trace is valid if all of its accesses can be put in one order, such that:
 - Each load returns the newest value among the stores to its address that are before it, either in
   that order or in its own core's program. If there are none, it returns the initial contents.
 
-An atomic has one place in that order, so its OLD has to be the value just before its NEW. It stays in
-order with another access of its core if the model or a fence keeps any pair that the two make, and
-always at its own address. So under `queued` nothing passes an atomic, under `banked` it may pass an
-earlier store to another address, and under `loose` it's no fence at all.
+An atomic has one place in that order, so its OLD has to be the value just before its NEW. It stays
+in order with another access of its core if the model or a fence keeps any pair that the two make,
+and always at its own address. So under `queued` nothing passes an atomic, under `banked` it may
+pass an earlier store to another address, and under `loose` it's no fence at all.
 
 Each edge of a cycle cites the first of these rules that applies:
 
@@ -139,10 +139,10 @@ Time and memory grow in step with the trace, which can have up to a billion line
 to judge one, and they print the same answer.
 
 **A replay** (src/replay.stet) tries the order that the trace itself suggests, with each load at its
-line and each store at its `order` line. It uses all cores, and builds a graph of just the lines where
-that order fails. It suits what a simulator prints as it runs: addresses that are numbers, spelled in
-one style, and an `order` line with one value as each store drains. An atomic's has to be the very next
-line.
+line and each store at its `order` line. It uses all cores, and builds a graph of just the lines
+where that order fails. It suits what a simulator prints as it runs: addresses that are numbers,
+spelled in one style, and an `order` line with one value as each store drains. An atomic's has to be
+the very next line.
 
 **The whole graph** (src/graph.stet), without the edges that others imply, judges any other trace on
 one core. It also takes over if a whole line has a fault, a loaded value was never written, 0 is
@@ -164,8 +164,8 @@ Ten million events (380 MB) from 16 cores, over 200,000 addresses, took this on 
 | The ordering, with the trace from a pipe | 1.2 to 1.5 s | 410 MB |
 | By the whole graph | 8 to 12 s | 960 MB |
 
-If one event in twenty is an atomic, a replay takes up to a quarter longer. A few lost updates take no
-longer than that, even if they return an address's default 0.
+If one event in twenty is an atomic, a replay takes up to about a quarter longer. So does one with a
+few lost updates, even if they return an address's default 0.
 
 A replay takes somewhat longer where stores wait thousands of lines for their `order` lines.
 
@@ -194,13 +194,13 @@ lists the claims.
   initial contents.
 - **A load of a value that nobody wrote is never valid,** by either way. The whole graph lists just
   those loads, and all of them.
-- **A lost update is never valid,** by either way and in any model. In a trace that's called valid, each
-  atomic's OLD is the value just before its NEW in its address's order.
+- **No model permits a lost update.** In any trace that meets the definition, each atomic's OLD is
+  the value just before its NEW in its address's order. That's proved of a replay's verdict, and
+  checked on every run of the whole graph.
 - **Each of the eight rules follows from the definition,** so if a cycle of them exists, no ordering
   is valid.
 
-All of these cover atomics, and so do the checks below. Which pairs an atomic makes with another access
-is proved too.
+All of these cover atomics, and so do the checks below.
 
 ### Checked on every run
 
@@ -237,8 +237,8 @@ panic and print no verdict.
 - **That there's always an answer:** that a well-formed trace isn't refused, that the checks above
   pass, and that a broken run gets a cycle, and a short one. Small random runs are compared with a
   judge that tries every order, and with simulated store buffers.
-- **Of atomics,** reading their lines, which rule and which pair an edge names where several apply, and
-  that one that read its own result is printed alone. So is finding a lost update's two lines in a
-  replay, though their cycle is checked like any excerpt's. The slow judge and the simulated cores have
-  atomics too.
+- **Of atomics,** reading their lines, which rule and which pair an edge names where several apply,
+  and that one that read its own result is printed alone. So is finding a lost update's two lines in
+  a replay, though their cycle is checked like any excerpt's. The slow judge and the simulated cores
+  have atomics too.
 - **That both ways print the same answer,** on one core or several, and that they're quick.
