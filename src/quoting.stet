@@ -1,6 +1,5 @@
 // Checks an excerpt's cycle against the whole trace before it's printed. The lines that it rests on
 // are read again by their numbers, so neither the excerpt's windows nor its versions are trusted.
-import arrays
 import cores
 import ./cycle { Edge }
 import ./input { Input }
@@ -47,11 +46,16 @@ pub fn holds_in_whole(
 // Returns none if an access has a value other than 0 that no line gives.
 fn quote_of(line: Line, versions: Map<(u64, u64), Int>) -> Quote? {
   if line.kind() is none { return Quote { line } }
-  [stored, loaded] = arrays.map([line.value, line.returned()], value => {
-    versions.get((line.address, value)) else (if value == 0 { some(initial) } else { none })
-  })
+  Quote {
+    line,
+    stored: try version_of(line.address, line.value, versions),
+    loaded: try version_of(line.address, line.returned(), versions),
+  }
+}
 
-  Quote { line, stored: try stored, loaded: try loaded }
+fn version_of(address: u64, value: u64, versions: Map<(u64, u64), Int>) -> Int? {
+  if versions.get((address, value)) is some(version) { return version }
+  if value == 0 { initial } else { none }
 }
 
 // Here lines count from 0.
