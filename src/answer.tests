@@ -85,7 +85,8 @@ test "a replay gives the graph's ordering, in any model that permits the cores' 
 test "a replay gives the graph's ordering if stores wait too long for hashed bins" (seed: u32) {
   var rng = random.new(seed)
   var lines = simulator.simulate_cores(simulator.any_design(edit rng, 0.0), 250, seed)
-  lines.insert(rng.below(lines.size), "\n".repeat(5000))
+  at = rng.below(lines.size)
+  lines.insert(at, "\n".repeat(5000))
   text = text_of(lines)
   question = Question {
     model: model_of(each("banked", "loose")),
@@ -93,7 +94,14 @@ test "a replay gives the graph's ordering if stores wait too long for hashed bin
     block_bytes: 4096,
   }
 
-  expect replayed(text, question) == graphed(text, question)
+  // An atomic that's parted from its `order` line is left to the graph.
+  if lines.get(at - 1) is some(line) and line.contains(" atomic ") {
+    expect replayed(text, question) is none
+    io.save("trace", text)
+    expect printed(answer("trace", question)) == graphed(text, question)
+  } else {
+    expect replayed(text, question) == graphed(text, question)
+  }
 }
 
 test "a file or a stream gets the graph's answer, whatever has happened to its lines" (seed: u32) {
