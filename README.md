@@ -164,8 +164,9 @@ Ten million events (380 MB) from 16 cores, over 200,000 addresses, took this on 
 | The ordering, with the trace from a pipe | 1.2 to 1.5 s | 410 MB |
 | By the whole graph | 8 to 12 s | 960 MB |
 
-If one event in twenty is an atomic, a replay takes up to about a quarter longer. So does one with a
-few lost updates, even if they return an address's default 0.
+If one event in twenty is an atomic, either way takes about a third longer. A few lost updates add
+nothing to that, even if they return an address's default 0. A thousand of them, over 16 addresses,
+took `--quiet` nearly twice as long as no atomics did.
 
 A replay takes somewhat longer where stores wait thousands of lines for their `order` lines.
 
