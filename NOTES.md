@@ -1,7 +1,13 @@
 # Notes
 
 ## Open questions
-None.
+- **What should `--until` say if a judged load returned a value that's only stored after LINE?**
+  Cores' lines may be mixed in any way, so a correct run can have one. To say that nobody wrote the
+  value would break rule 1, and an ordering without the store would break rule 2. So for now it's
+  refused with exit code 2, and the message names the first such load and its store. A garbage load
+  or a cycle among the judged accesses is still reported, and comes first.
+- **Is an update lost "after LINE" if the atomic is judged, but the store that came between its OLD
+  and its NEW isn't?** For now it is, so it's only reported once LINE takes in both.
 
 ## Rules that must always hold
 1. A reordering that my model permits is never flagged.
@@ -19,6 +25,12 @@ None.
     any model.
 12. A reordering around an atomic that my model permits is never flagged.
 13. Every edge to or from an atomic cites a rule that requires it.
+14. With `--until LINE`, just the events on lines 1 to LINE are judged. Rules 2, 4 and 11 are then
+    about those events, nothing that goes wrong later is reported, and a valid answer says
+    `up to line` and LINE.
+15. With a LINE at or past the trace's last line, the answer is the same as without `--until`, apart
+    from those words.
+16. A trace that's refused without `--until` is refused with it, in the same words.
 
 ## Other rules
 The owner has settled these:
@@ -39,6 +51,7 @@ The owner has settled these:
   within a line. If it has shrunk when a part is read, or a part that's read again has changed,
   that's an error: exit code 2, or 3 once the verdict has been printed. If a replay gives up partway,
   the whole graph's read counts as the first.
+- `--until` needn't be quicker than the whole graph, and costs nothing when it isn't given.
 
 The rest:
 - A trace with no loads or stores is refused for that only if it has no other fault.
@@ -64,6 +77,9 @@ The rest:
 - Each address is a separate cell, so 0x10 and 0x11 never overlap.
 - A value is printed in the base that it was written in, in lower case and without leading zeros.
 - `--model` has no default.
+- `--until`'s LINE is just digits, with no sign. It may have leading zeros, and is printed without.
+- If a trace has loads or stores, but none up to LINE, it's refused with exit code 2 (rule 10).
+- A cycle that needs an access after LINE isn't reported, even if all of its others are judged.
 - If the program's check of its own answer fails, it panics with exit code 101. It has printed no
   verdict then, unless the fault is in the length of a replay's ordering, which is counted as it's
   printed.
