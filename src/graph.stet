@@ -62,6 +62,12 @@ pub fn Graph.new(events: [Event], model: Model) -> Graph {
   Graph { events, model, links }
 }
 
+// Takes out the edge from the store that a load read. An atomic's is also the order of writes, so
+// that stays.
+pub fn Graph.forget_source(edit self, load: Id) {
+  if not @events[load].stores() { @links[load].writer = no_id }
+}
+
 type Core {
   latest: ByRole = neither,
   kept_before: [ByRole; 2] = [neither, neither],  // For the core's next load, and its next store.

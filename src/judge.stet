@@ -1,5 +1,6 @@
 // Decides whether a run keeps a model's promise.
 import ./cycle { Edge, Rule }
+import ./gaps
 import ./graph { Graph }
 import ./model { Event, Id, Model, explains, loses_update }
 import ./search
@@ -24,34 +25,68 @@ pub fn judge(events: [Event], model: Model) -> Verdict {
   // Whatever the model, that's never one that lost an update.
   claim if result is :valid(_) { not loses_update(events) }
 
-  verdict = propose(events, model)
-  if verdict is :valid(order) and not timing.keeps_promise(order, events, model) {
+  match propose(events, [], model) {
+    :ordering(order) => :valid(checked_ordering(order, events, model))
+    :cycle(ids) => :broken(checked_cycle(ids, events, model))
+  }
+}
+
+// The first events of a run have no cycle, but they have no ordering either. That's because this
+// load or atomic returned a value that only a later event stores.
+pub data EarlyLoad { load: Id }
+
+// Judges the first events of a run, which have the whole run's versions.
+pub fn judge_first(events: [Event], model: Model) -> Verdict {
+  closed = gaps.close(events)
+  match propose(closed.events, closed.early, model) {
+    :ordering(order) => {
+      if closed.early.first() is some(load) { fail EarlyLoad { load } }
+      :valid(checked_ordering(order, closed.events, model))
+    }
+    :cycle(ids) => :broken(checked_cycle(ids, events, model))
+  }
+}
+
+type Proposal = ordering(List<Id>) | cycle(List<Id>)
+
+// The early loads didn't read from the stores of their versions.
+fn propose(events: [Event], early: [Id], model: Model) -> Proposal {
+  if search.misplaced_cycle(events) is some(ids) { return :cycle(ids) }
+
+  var graph = Graph.new(events, model)
+  for load in early { graph.forget_source(load) }
+  sorted = graph.sort()
+  if sorted.tangle_count == 0 {
+    return :ordering(sorted.order.filter(id => events[id].action is :access(_)))
+  }
+
+  :cycle(search.short_cycle(graph, sorted))
+}
+
+fn checked_ordering(take order: List<Id>, events: [Event], model: Model) -> List<Id> {
+  claim timing.is_explained_by(result, events, model)
+
+  if not timing.keeps_promise(order, events, model) {
     panic("the graph's ordering doesn't keep the promise")
   }
 
-  if verdict is :broken(edges) {
-    if not cycle.is_cycle(edges, events, model) {
-      panic("the search's cycle doesn't follow from the rules")
-    }
-
-    prove every time: [Int] { not explains(time, events, model) } by {
-      cycle.cycle_breaks_promise(edges, time, events, model)
-    }
-  }
-
-  verdict
+  order
 }
 
-fn propose(events: [Event], model: Model) -> Verdict {
-  if search.misplaced_cycle(events) is some(ids) { return :broken(cite_rules(ids, events, model)) }
+fn checked_cycle(ids: [Id], events: [Event], model: Model) -> List<Edge> {
+  claim cycle.is_cycle(result, events, model)
+  claim every time: [Int] { not explains(time, events, model) }
 
-  graph = Graph.new(events, model)
-  sorted = graph.sort()
-  if sorted.tangle_count == 0 {
-    return :valid(sorted.order.filter(id => events[id].action is :access(_)))
+  edges = cite_rules(ids, events, model)
+  if not cycle.is_cycle(edges, events, model) {
+    panic("the search's cycle doesn't follow from the rules")
   }
 
-  :broken(cite_rules(search.short_cycle(graph, sorted), events, model))
+  prove every time: [Int] { not explains(time, events, model) } by {
+    cycle.cycle_breaks_promise(edges, time, events, model)
+  }
+
+  edges
 }
 
 fn cite_rules(ids: [Id], events: [Event], model: Model) -> List<Edge> {

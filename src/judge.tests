@@ -1,3 +1,5 @@
+import random
+import ./plain
 import ./samples { events_of, model_of }
 
 // The presets that permit a run.
@@ -90,4 +92,60 @@ test "an atomic holds back a later load, unless the model is loose" {
   ]
   preset = each(model.Preset.all)
   expect (judge(events, model_of(preset.name)) is :valid(_)) == (preset is :loose)
+}
+
+fn first_of(count: Size, text: Str) -> Verdict {
+  judge_first(events_of(text)[..count], model_of("queued"))
+}
+
+test "a later store leaves no hole in the order of the earlier ones" {
+  text = "a store x 3; b atomic x 0 2; c load x 3; c load x 2; d store x 1; order x 1 2 3"
+  expect first_of(3, text) == :valid([1, 0, 2])
+  expect first_of(4, text) is :broken([_, _, _])
+}
+
+test "a load of a later store's value gets no ordering, and no cycle that needs that store" {
+  expect first_of(1, "a load x 1; b store x 1") fails EarlyLoad { load: 0 }
+  expect first_of(1, "a atomic x 2 1; b store x 2; order x 1 2") fails EarlyLoad { load: 0 }
+  expect first_of(
+    3,
+    "a store x 1; b load x 2; b load x 0; c store x 2; order x 1 2",
+  ) fails EarlyLoad { load: 1 }
+}
+
+test "a load of a later store's value can still be in a cycle" {
+  expect first_of(2, "a store x 2; a load x 1; b store x 1; order x 1 2") == :broken([
+    Edge { from: 0, to: 1, rule: :own_store },
+    Edge { from: 1, to: 0, rule: :overwritten },
+  ])
+}
+
+test "a run's first events get the plain judge's verdict, and its shortest cycle" (seed: u32) {
+  has_atomics = each(false, true)
+  var rng = random.new(seed)
+  for _ in 0..10 {
+    var run = plain.random_run(edit rng, has_atomics)
+    for edit step in run.steps {
+      if rng.chance(0.1) {
+        step.set_loaded(rng.choice(run.orders[step.address] + [0]) else 0)
+      }
+    }
+
+    promise = plain.random_promise(edit rng)
+    (events, model) = (events_of(run.text()), model_of(promise.model_text(), promise.forwards))
+    for count in 1..=events.size {
+      part = run.up_to(count)
+      verdict = judge_first(events[..count], model) catch EarlyLoad(early) {
+        expect part.shortest_cycle_size(promise) is none
+        expect part.unexplained_loads().first() == Int(early.load)
+        continue
+      }
+
+      match verdict {
+        :valid(order) =>
+          expect part.without_missing_stores().is_explained_by(promise, order.map(id => Int(id)))
+        :broken(edges) => expect part.shortest_cycle_size(promise) == edges.size
+      }
+    }
+  }
 }

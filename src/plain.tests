@@ -65,6 +65,32 @@ pub fn Run.accesses(self) -> List<Int> {
   List.filled_by(@steps.size, i => i).filter(i => @steps[i].op is not :fence(_))
 }
 
+// The steps on lines 1 to `line`. The orders still have the later stores, so the rules can place
+// any value that's loaded.
+pub fn Run.up_to(self, line: Int) -> Run { Run { ..self, steps: copy @steps.first_items(line) } }
+
+fn Run.writes(self, address: Int, value: Int) -> Bool {
+  @steps.any(step => step.stores() and step.address == address and step.value == value)
+}
+
+// The stores that are left keep their order.
+pub fn Run.without_missing_stores(self) -> Run {
+  Run {
+    ..self,
+    orders: List.filled_by(
+      @orders.size,
+      address => @orders[address].filter(value => @writes(address, value)),
+    ),
+  }
+}
+
+// The steps that loaded neither the initial contents nor a value that a step stores there.
+pub fn Run.unexplained_loads(self) -> List<Int> {
+  @accesses().filter(
+    i => @steps[i].loaded() is some(value) and value != 0 and not @writes(@steps[i].address, value)
+  )
+}
+
 // Whether access a is earlier in b's program, and has to stay that way.
 pub fn Run.keeps(self, promise: Promise, a: Int, b: Int) -> Bool {
   (first, second) = (@steps[a], @steps[b])
