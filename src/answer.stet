@@ -10,11 +10,12 @@ import ./ordering
 import ./quoting
 import ./replay { Replay, Unsuited }
 import ./report { Report }
-import ./trace { NoAccesses, Trace, truncated }
+import ./trace { Line, NoAccesses, Trace, truncated }
 
 pub data Question {
   model: Model,
-  is_quiet: Bool,  // Only the verdict is wanted.
+  is_quiet: Bool,       // Only the verdict is wanted.
+  until: Line? = none,  // The events on later lines are read, but not judged.
   block_bytes: BlockBytes = 1 << 18,
 }
 
@@ -24,7 +25,7 @@ pub data Incomplete { error: io.Error }
 // Whether a replay or the whole graph has found the trace valid in this model.
 spec fn is_found_valid(model: Model) -> Bool {
   (any Replay.finish(_, _) returned replayed { replayed.is_valid and replayed.model == model })
-    or any Report.new(_, promise) returned found {
+    or any Report.new(_, promise, _) returned found {
       found.finding is :judged(:valid(_)) and promise == model
     }
 }
@@ -32,11 +33,11 @@ spec fn is_found_valid(model: Model) -> Bool {
 // Returns whether the trace is valid. With no path, it's on standard input.
 pub fn answer(path: Path?, question: Question) -> Bool {
   // Nothing else can get a trace called valid, in print or in the result.
-  claim before report.valid_headline(_) { is_found_valid(question.model) }
+  claim before report.valid_headline(_, _) { is_found_valid(question.model) }
   claim if succeeds and result { is_found_valid(question.model) }
 
   // Nor is a trace called valid, in either way, unless at least one load or store was judged.
-  claim before report.valid_headline(access_count) { access_count > 0 }
+  claim before report.valid_headline(access_count, _) { access_count > 0 }
   claim if succeeds and result { report.valid_headline called }
 
   opened = if path is some(name) { io.open(name) } else { io.open_stdin() }
@@ -48,7 +49,7 @@ pub fn answer(path: Path?, question: Question) -> Bool {
   input = Input { source: :file(file), size: Size(stat.size), block_bytes: question.block_bytes }
   var checksums = List<u64>()
   {
-    replay = advance_to_end(Replay.new(question.model), input)
+    replay = advance_to_end(start_replay(question), input)
     checksums = copy replay.checksums
     by_replay(replay, input, question)
   } catch Unsuited(_) {
@@ -63,7 +64,7 @@ pub fn answer(path: Path?, question: Question) -> Bool {
 fn answer_stream(take reader: io.Reader, question: Question) -> Bool {
   block_bytes = question.block_bytes
   {
-    var replay = Replay.new(question.model), wanted = 2 * block_bytes, searched = 0
+    var replay = start_replay(question), wanted = 2 * block_bytes, searched = 0
     while reader.fill(wanted) >= wanted {
       text = reader.buffered()
       if text[searched..].find_last('\n') is some(at) {
@@ -83,6 +84,13 @@ fn answer_stream(take reader: io.Reader, question: Question) -> Bool {
     each_stream_line(reader, line => add_line(edit trace, line))
     by_graph(trace, question)
   }
+}
+
+// Only the graph can judge part of a trace.
+fn start_replay(question: Question) -> Replay {
+  if question.until is not none { fail Unsuited {} }
+
+  Replay.new(question.model)
 }
 
 fn advance_to_end(take replay: Replay, input: Input) -> Replay {
@@ -127,7 +135,7 @@ fn by_replay(take replay: Replay, input: Input, question: Question) -> Bool {
   }
 
   pieces = if question.is_quiet { [] } else { ordering.plan(replayed.marks, input.size) }
-  print(write => write("{report.valid_headline(replayed.access_count)}\n"))
+  print(write => write("{report.valid_headline(replayed.access_count, none)}\n"))
   if question.is_quiet { return true }
   ordering.print(pieces, input, replayed, question.model) catch error { fail Incomplete { error } }
   true
@@ -146,7 +154,7 @@ fn add_line(edit trace: Trace, line: [u8]) {
 }
 
 fn by_graph(take trace: Trace, question: Question) -> Bool {
-  print_report(Report.new(trace, question.model), question)
+  print_report(Report.new(trace, question.model, question.until), question)
 }
 
 fn print_report(found: Report, question: Question) -> Bool {

@@ -4,7 +4,8 @@ import io
 import system
 import ./answer { Incomplete, Question }
 import ./model { Model }
-import ./trace { Mistake, NoAccesses }
+import ./report { TooSoon }
+import ./trace { Line, Mistake, NoAccesses }
 
 // Checks a trace of loads and stores against a memory model, and prints a valid ordering or a short
 // cycle. Exits with 0 if it's valid, 1 if it's broken, and 2 if it can't be judged.
@@ -13,14 +14,20 @@ data Options {
   model: Text,  // strict, queued, banked, loose, or the pairs to keep, as in load-load,store-store
   no_forwarding: Bool,  // a core can't read its own store before the others can
   quiet: Bool,  // print only the verdict
+  until: Text?,  // judge only the loads, stores, atomics and fences on lines 1 to LINE
 }
 
 Options is cli.Cli {
-  file as "TRACE", model as "-m --model MODEL", quiet as "-q --quiet"
+  file as "TRACE", model as "-m --model MODEL", quiet as "-q --quiet", until as "--until LINE"
 }
 
 fn complain(exit_code: u8, message: Str) -> u8 {
   io.report(exit_code, "memjudge: {system.unquoted_line(message)}")
+}
+
+fn parse_line(digits: Str) -> Line? {
+  number = try digits.parse_digits(10)
+  if number == 0 { none } else { Line.of(number) }
 }
 
 fn main() -> u8 {
@@ -33,12 +40,24 @@ fn main() -> u8 {
     "--model is strict, queued, banked, loose, or pairs such as load-load,store-store",
   )
 
+  var until: Line? = none
+  if options.until is some(digits) {
+    until =
+      parse_line(digits) else return complain(2, "--until is a line from 1 to {trace.max_lines}")
+  }
+
   promise = Model { keeps, forwards: not options.no_forwarding }
-  question = Question { model: promise, is_quiet: options.quiet }
+  question = Question { model: promise, is_quiet: options.quiet, until }
   is_valid = answer.answer(options.file?.path(), question) catch e {
     return match e {
       Mistake(mistake) => complain(2, "line {mistake.line}: {mistake.message}")
       NoAccesses(_) => complain(2, "the trace has no loads or stores")
+      TooSoon(:before_any_access) =>
+        complain(2, "the trace has no loads or stores up to --until's line")
+      TooSoon(:before_store(load, store)) => complain(
+        2,
+        "line {load}: the value that this loaded is stored on line {store}, which --until leaves out",
+      )
       io.Error(error) => complain(2, "{error}")
       Incomplete(output) => complain(3, "the output is incomplete: {output.error}")
     }

@@ -4,14 +4,25 @@ import ./cycle { Edge }
 import ./judge
 import ./model { Id, Model, Pair, Pairs, explains }
 import ./timing
-import ./trace { NoAccesses, Trace }
+import ./trace { Line, NoAccesses, Trace }
 import ./versions
 
 pub type Finding = judged(judge.Verdict) | unwritten(List<Id>)
-pub type Report { pub readonly trace: Trace, pub readonly finding: Finding, model: Model }
+
+pub type Report {
+  pub readonly trace: Trace,
+  pub readonly finding: Finding,
+  model: Model,
+  until: Line? = none,  // The events on later lines weren't judged.
+}
+
+// The trace has no fault, but can't be judged just up to the line that was asked for.
+pub type TooSoon =
+  | before_any_access
+  | before_store(load_line: Line, store_line: Line)  // That load returned that store's value.
 
 // A load of a value that nobody wrote has no place in the graph, and is an error in every model.
-pub fn Report.new(take trace: Trace, model: Model) -> Report {
+pub fn Report.new(take trace: Trace, model: Model, until: Line? = none) -> Report {
   // Each load of a value that nobody wrote is listed, and no other.
   claim if succeeds {
     every id: Id {
@@ -48,20 +59,36 @@ pub fn Report.new(take trace: Trace, model: Model) -> Report {
   }
 
   spec given = trace
-  unwritten = versions.assign(edit trace)
-  if not trace.events.any(event => event.action is :access(_)) { fail NoAccesses {} }
+  var unwritten = versions.assign(edit trace)
+  first_access = trace.events.find_where(event => event.action is :access(_))
+    else fail NoAccesses {}
+  count = trace.count_up_to(until)
+  if first_access >= count { fail TooSoon.before_any_access }
+  unwritten.retain(id => id < count)
 
-  finding: Finding = if unwritten.is_empty() {
+  finding: Finding = if not unwritten.is_empty() {
+    :unwritten(unwritten)
+  } else if count == trace.events.size {
     :judged(judge.judge(trace.events, model))
   } else {
-    :unwritten(unwritten)
+    :judged(judge.judge_first(trace.events[..count], model) catch early {
+      fail before_store(early.load, trace)
+    })
   }
 
-  if finding is :judged(:valid(_)) {
+  if finding is :judged(:valid(_)) and count == trace.events.size {
     proof versions.atomics_are_one_step(trace.events, given, model)
   }
 
-  Report { trace, finding, model }
+  Report { trace, finding, model, until }
+}
+
+fn before_store(load: Id, trace: Trace) -> TooSoon {
+  (address, version) = (trace.events[load].address, trace.events[load].returned())
+  store = trace.events.find_where(
+    event => event.stores() and event.address == address and event.version == version
+  ) else panic("each version has a store")
+  :before_store(trace.mentions[load].line, trace.mentions[store].line)
 }
 
 // Judges events that have their versions already.
@@ -73,7 +100,7 @@ pub fn Report.is_valid(self) -> Bool { @finding is :judged(:valid(_)) }
 
 pub fn Report.headline(self) -> Text {
   match @finding {
-    :judged(:valid(order)) => valid_headline(order.size)
+    :judged(:valid(order)) => valid_headline(order.size, @until)
     :judged(:broken(edges)) =>
       "broken: {edges.size.with_noun("access forms", "accesses form")} a cycle"
     :unwritten(loads) =>
@@ -81,8 +108,9 @@ pub fn Report.headline(self) -> Text {
   }
 }
 
-pub fn valid_headline(access_count: Size) -> Text {
-  "valid: an ordering of {access_count.with_noun("access", "accesses")} keeps the promise"
+pub fn valid_headline(access_count: Size, until: Line?) -> Text {
+  extent = if until is some(line) { " up to line {line}" } else { "" }
+  "valid{extent}: an ordering of {access_count.with_noun("access", "accesses")} keeps the promise"
 }
 
 const piece_bytes = 1 << 16

@@ -4,9 +4,9 @@ import ./plain { Promise, Run }
 import ./samples
 
 // Returns the headline, and the lines after it.
-fn printed(run: Run, promise: Promise) -> (Text, List<Text>) {
-  report =
-    Report.new(samples.read(run.text()), samples.model_of(promise.model_text(), promise.forwards))
+fn printed(run: Run, promise: Promise, until: Line? = none) -> (Text, List<Text>) {
+  model = samples.model_of(promise.model_text(), promise.forwards)
+  report = Report.new(samples.read(run.text()), model, until)
   var details = List<u8>()
   report.write_details(piece => details.extend(piece))
   text = details.utf8_lossy()
@@ -31,6 +31,10 @@ fn expect_right_answer(run: Run, promise: Promise) {
     return
   }
 
+  expect_shortest_cycle(headline, lines, run, promise)
+}
+
+fn expect_shortest_cycle(headline: Str, lines: [Text], run: Run, promise: Promise) {
   size = run.shortest_cycle_size(promise) else panic("a run that isn't permitted has a cycle")
   subject = if size == 1 { "1 access forms" } else { "{size} accesses form" }
   expect headline == "broken: {subject} a cycle" and lines.size == 2 * size
@@ -91,5 +95,54 @@ test "an atomic whose OLD isn't the value just before its NEW is broken in every
     promise = plain.random_promise(edit rng)
     expect not run.is_permitted(promise)
     expect_right_answer(run, promise)
+  }
+}
+
+fn expect_right_answer_up_to(line: Line, run: Run, promise: Promise) {
+  part = run.up_to(line)
+  unwritten = run.unexplained_loads().filter(step => step < line)
+  is_broken = not unwritten.is_empty() or part.shortest_cycle_size(promise) is not none
+  (headline, lines) = printed(run, promise, line) catch TooSoon(reason) {
+    expect not is_broken
+    match reason {
+      :before_any_access => expect part.accesses().is_empty()
+      :before_store(load_line, store_line) => {
+        expect part.unexplained_loads().first() == Int(load_line) - 1 and store_line > line
+        (load, store) = (run.steps[load_line - 1], run.steps[store_line - 1])
+        expect store.stores() and store.address == load.address and load.loaded() == store.value
+      }
+    }
+
+    return
+  }
+
+  if not unwritten.is_empty() {
+    expect headline.ends_with("nobody wrote")
+      and lines.map(text => step_at(text, part)) == unwritten
+  } else if is_broken {
+    expect_shortest_cycle(headline, lines, part, promise)
+  } else {
+    expect lines.size > 0
+    expect headline.starts_with("valid up to line {line}: an ordering of {lines.size} access")
+    order = lines.map(text => step_at(text, part))
+    expect part.without_missing_stores().is_explained_by(promise, order)
+  }
+}
+
+test "up to any line, the answer is about just the steps so far, whatever goes wrong later" (
+  seed: u32,
+) {
+  has_atomics = each(false, true)
+  var rng = random.new(seed)
+  for _ in 0..10 {
+    var run = plain.random_run(edit rng, has_atomics)
+    for edit step in run.steps {
+      if rng.chance(0.1) {
+        step.set_loaded(rng.choice(run.orders[step.address] + [0, 99]) else 0)
+      }
+    }
+
+    promise = plain.random_promise(edit rng)
+    for line in 1..=run.steps.size + 1 { expect_right_answer_up_to(Line(line), run, promise) }
   }
 }

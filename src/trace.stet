@@ -34,6 +34,12 @@ pub fn Trace.returned(self, id: Id) -> Mention {
   if @events[id].action is :access(:atomic) { @olds[id] } else { @mentions[id] }
 }
 
+// How many events are on lines 1 to `until`, or on any line if that's none.
+pub fn Trace.count_up_to(self, until: Line?) -> Size {
+  last = until else return @mentions.size
+  @mentions.find_where(mention => mention.line > last) else @mentions.size
+}
+
 // A fault in the trace's text, which says nothing about the simulated cores.
 pub data Mistake { line: Int, message: Text }
 
