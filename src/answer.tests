@@ -104,20 +104,25 @@ test "a replay gives the graph's ordering if stores wait too long for hashed bin
   }
 }
 
+fn damaged_lines(edit rng: random.Rng) -> List<Text> {
+  var lines = any_lines(edit rng, 0.0) + ["# The end."]
+  (at, other) = (rng.below(lines.size), rng.below(lines.size))
+  match rng.below(8) {
+    0 => lines.remove(at)
+    1 => lines.insert(at, copy lines[other])
+    2 | 3 => lines.swap(at, other)
+    4 => lines[at] = lines[at].replace(" 0x", " 0x0")
+    5 => lines[at] = rng.choice(["c0 load x 0", "c0 lod 0 0", "init 0 3", "c0 load 0 1"]) else ""
+    else => {}
+  }
+
+  lines
+}
+
 test "a file or a stream gets the graph's answer, whatever has happened to its lines" (seed: u32) {
   var rng = random.new(seed)
   for _ in 0..6 {
-    var lines = any_lines(edit rng, 0.0) + ["# The end."]
-    (at, other) = (rng.below(lines.size), rng.below(lines.size))
-    match rng.below(8) {
-      0 => lines.remove(at)
-      1 => lines.insert(at, copy lines[other])
-      2 | 3 => lines.swap(at, other)
-      4 => lines[at] = lines[at].replace(" 0x", " 0x0")
-      5 => lines[at] = rng.choice(["c0 load x 0", "c0 lod 0 0", "init 0 3", "c0 load 0 1"]) else ""
-      else => {}
-    }
-
+    lines = damaged_lines(edit rng)
     text = text_of(lines, if rng.chance(0.8) { "\n" } else { "\r\n" })
     question = any_question(edit rng)
     io.save("trace", text)
@@ -126,6 +131,53 @@ test "a file or a stream gets the graph's answer, whatever has happened to its l
     for path in paths {
       expect (printed(answer(path, question)) catch e { "{e}" }) == graphed(text, question)
     }
+  }
+}
+
+// Returns what's printed, or else the failure, which have to be the same for a file and a stream.
+fn answered(text: Str, question: Question) -> Text {
+  io.save("trace", text)
+  Stdin.input = copy text.bytes
+  from_file = printed(answer("trace", question)) catch e { "{e}" }
+  expect (printed(answer(none, question)) catch e { "{e}" }) == from_file
+  from_file
+}
+
+test "judging up to the last line or beyond changes only the words of a valid answer" (seed: u32) {
+  var rng = random.new(seed)
+  for _ in 0..3 {
+    lines = if rng.chance(0.5) { damaged_lines(edit rng) } else { any_lines(edit rng, 0.03) }
+    question = any_question(edit rng)
+    until = Line(max(lines.size, 1) + rng.below(3))
+    expect answered(text_of(lines), Question { ..question, until })
+      == answered(text_of(lines), question).replace("valid:", "valid up to line {until}:")
+  }
+}
+
+test "a trace with a fault is refused in the same words up to any line" (seed: u32) {
+  var rng = random.new(seed)
+  for _ in 0..3 {
+    lines = damaged_lines(edit rng)
+    text = text_of(lines) + if rng.chance(0.2) { "c0 fence" } else { "" }
+    question = any_question(edit rng)
+    whole = answered(text, question)
+    part = answered(text, Question { ..question, until: Line(rng.between(1, lines.size)) })
+    if whole.starts_with("Mistake") or part.starts_with("Mistake") { expect part == whole }
+  }
+}
+
+test "a correct simulator's trace is valid up to any line, whatever is still buffered" (seed: u32) {
+  var rng = random.new(seed)
+  design = simulator.any_design(edit rng, 0.0)
+  lines = ["z load 7 0"] + simulator.simulate_cores(design, 100, seed)
+  model = model_of(if design.is_one_queue { "queued" } else { "banked" })
+  for _ in 0..5 {
+    until = Line(rng.between(1, lines.size))
+    count = lines[..until].count(
+      line => [" load ", " store ", " atomic "].any(verb => line.contains(verb))
+    )
+    expect answered(text_of(lines), Question { model, is_quiet: true, until })
+      .starts_with("true\nvalid up to line {until}: an ordering of {count} access")
   }
 }
 
@@ -222,7 +274,14 @@ test "any other fault is reported before a lack of loads and stores" {
 test "a mistake in a stream is reported without waiting for its end" {
   Stdin.input = concat(["c0 load 0x8 0x0\n".repeat(20), "c0 lod\n", "c0 fence\n".repeat(100)])
   Stdin.stays_open = true
-  question = Question { model: model_of("queued"), is_quiet: true, block_bytes: 64 }
+  untils: List<Line?> = [none, 5]
+  question = Question {
+    model: model_of("queued"),
+    is_quiet: true,
+    until: each(untils),
+    block_bytes: 64,
+  }
+
   expect answer(none, question) fails trace.Mistake { line: 21, .. }
 }
 
