@@ -22,19 +22,25 @@ pub data Question {
 // Some of the answer may have been printed.
 pub data Incomplete { error: io.Error }
 
-// Whether a replay or the whole graph has found the trace valid in this model.
-spec fn is_found_valid(model: Model) -> Bool {
-  (any Replay.finish(_, _) returned replayed { replayed.is_valid and replayed.model == model })
-    or any Report.new(_, promise, _) returned found {
-      found.finding is :judged(:valid(_)) and promise == model
+// Whether a replay or the whole graph has found the trace valid in this model, up to this line.
+spec fn is_found_valid(model: Model, until: Line?) -> Bool {
+  (until is none
+      and any Replay.finish(_, _) returned replayed {
+        replayed.is_valid and replayed.model == model
+      })
+    or any Report.new(_, promise, last_line) returned found {
+      found.finding is :judged(:valid(_)) and promise == model and last_line == until
     }
 }
 
 // Returns whether the trace is valid. With no path, it's on standard input.
 pub fn answer(path: Path?, question: Question) -> Bool {
   // Nothing else can get a trace called valid, in print or in the result.
-  claim before report.valid_headline(_, _) { is_found_valid(question.model) }
-  claim if succeeds and result { is_found_valid(question.model) }
+  claim before report.valid_headline(_, _) { is_found_valid(question.model, question.until) }
+  claim if succeeds and result { is_found_valid(question.model, question.until) }
+
+  // Nor can part of a trace be taken for the whole.
+  claim before report.valid_headline(_, until) { until == question.until }
 
   // Nor is a trace called valid, in either way, unless at least one load or store was judged.
   claim before report.valid_headline(access_count, _) { access_count > 0 }

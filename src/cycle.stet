@@ -51,6 +51,12 @@ pub fn is_cycle(edges: [Edge], events: [Event], model: Model) -> Bool {
     and edges[edges.size - 1].to == edges[0].from
 }
 
+// Later events can't undo a cycle.
+pub proof fn cycle_stays(edges: [Edge], events: [Event], count: Int, model: Model) {
+  require 0 <= count <= events.size, is_cycle(edges, events[..count], model)
+  claim is_cycle(edges, events, model)
+}
+
 // No rule asks for more than the promise does.
 pub proof fn rules_follow_from_promise(edge: Edge, time: [Int], events: [Event], model: Model) {
   require is_required(edge, events, model), explains(time, events, model)

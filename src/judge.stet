@@ -37,10 +37,30 @@ pub data EarlyLoad { load: Id }
 
 // Judges the first events of a run, which have the whole run's versions.
 pub fn judge_first(events: [Event], model: Model) -> Verdict {
+  // A cycle and an ordering are each about the versions that the events came with.
+  claim if succeeds and result is :broken(edges) { cycle.is_cycle(edges, events, model) }
+  claim if succeeds and result is :valid(order) { timing.is_explained_by(order, events, model) }
+  claim if succeeds and result is :valid(_) { not loses_update(events) }
+
+  // An ordering has the store of each value that it loads, and is only withheld for want of one.
+  claim if succeeds and result is :valid(_) {
+    every id: Id { not gaps.is_early(events, id) }
+  }
+
+  claim if fails {
+    any id: Id { gaps.is_early(events, id) }
+  }
+
   closed = gaps.close(events)
   match propose(closed.events, closed.early, model) {
     :ordering(order) => {
       if closed.early.first() is some(load) { fail EarlyLoad { load } }
+      prove every time: [Int] {
+        if explains(time, closed.events, model) { explains(time, events, model) }
+      } by {
+        gaps.alike_are_explained_alike(time, events, closed.events, model)
+      }
+
       :valid(checked_ordering(order, closed.events, model))
     }
     :cycle(ids) => :broken(checked_cycle(ids, events, model))

@@ -1,8 +1,9 @@
 // Judges a trace that has been read, and words the answer.
 import io
 import ./cycle { Edge }
+import ./gaps
 import ./judge
-import ./model { Id, Model, Pair, Pairs, explains }
+import ./model { Id, Model, Pair, Pairs, explains, loses_update }
 import ./timing
 import ./trace { Line, NoAccesses, Trace }
 import ./versions
@@ -13,7 +14,7 @@ pub type Report {
   pub readonly trace: Trace,
   pub readonly finding: Finding,
   model: Model,
-  until: Line? = none,  // The events on later lines weren't judged.
+  pub readonly until: Line? = none,  // The events on later lines weren't judged.
 }
 
 // The trace has no fault, but can't be judged just up to the line that was asked for.
@@ -23,18 +24,22 @@ pub type TooSoon =
 
 // A load of a value that nobody wrote has no place in the graph, and is an error in every model.
 pub fn Report.new(take trace: Trace, model: Model, until: Line? = none) -> Report {
-  // Each load of a value that nobody wrote is listed, and no other.
+  // The events that are judged. With no `until`, that's all of them.
+  spec judged = (old trace).count_up_to(until)
+
+  // Each judged load of a value that nobody wrote is listed, and no other.
   claim if succeeds {
     every id: Id {
-      versions.is_unwritten(old trace, id) == (result.finding is :unwritten(ids) and ids.has(id))
+      (id < judged and versions.is_unwritten(old trace, id))
+        == (result.finding is :unwritten(ids) and ids.has(id))
     }
   }
 
   claim if succeeds and result.finding is :unwritten(ids) { ids.size > 0 }
 
-  // There's no finding about a trace without a load or a store.
+  // There's no finding unless a load or a store was judged.
   claim if succeeds {
-    any event in result.trace.events { event.action is :access(_) }
+    any event in result.trace.events[..judged] { event.action is :access(_) }
   }
 
   // What's judged and printed is the trace that was read, with its values' own versions.
@@ -43,18 +48,25 @@ pub fn Report.new(take trace: Trace, model: Model, until: Line? = none) -> Repor
     identical(result.trace, Trace { ..old trace, events: result.trace.events })
   }
 
-  // An ordering keeps the promise, and a cycle shows that none does.
+  claim if succeeds { result.until == until }
+
+  // An ordering has just the judged accesses, and keeps the promise. It has the store of each value
+  // that they loaded, and no update is lost among them.
   claim if succeeds and result.finding is :judged(:valid(order)) {
-    timing.is_explained_by(order, result.trace.events, model)
+    timing.is_explained_by(order, result.trace.events[..judged], model)
+      and not loses_update(result.trace.events[..judged])
+      and every id: Id { not gaps.is_early(result.trace.events[..judged], id) }
   }
 
+  // A cycle has only judged events, and shows that no ordering of the whole trace keeps the
+  // promise.
   claim if succeeds and result.finding is :judged(:broken(edges)) {
-    cycle.is_cycle(edges, result.trace.events, model)
+    cycle.is_cycle(edges, result.trace.events[..judged], model)
       and every time: [Int] { not explains(time, result.trace.events, model) }
   }
 
-  // No trace is valid if any store comes between an atomic's OLD and its NEW.
-  claim if succeeds and result.finding is :judged(:valid(_)) {
+  // No whole trace is valid if any store comes between an atomic's OLD and its NEW.
+  claim if succeeds and result.finding is :judged(:valid(_)) and judged == (old trace).events.size {
     versions.has_atomics_in_one_step(old trace)
   }
 
@@ -78,6 +90,13 @@ pub fn Report.new(take trace: Trace, model: Model, until: Line? = none) -> Repor
 
   if finding is :judged(:valid(_)) and count == trace.events.size {
     proof versions.atomics_are_one_step(trace.events, given, model)
+  }
+
+  if finding is :judged(:broken(edges)) {
+    proof cycle.cycle_stays(edges, trace.events, count, model)
+    prove every time: [Int] { not explains(time, trace.events, model) } by {
+      cycle.cycle_breaks_promise(edges, time, trace.events, model)
+    }
   }
 
   Report { trace, finding, model, until }

@@ -36,6 +36,14 @@ pub fn Trace.returned(self, id: Id) -> Mention {
 
 // How many events are on lines 1 to `until`, or on any line if that's none.
 pub fn Trace.count_up_to(self, until: Line?) -> Size {
+  claim result <= @mentions.size
+  claim if until is some(line) {
+    (every mention in @mentions[..result] { mention.line <= line })
+      and (result == @mentions.size or @mentions[result].line > line)
+  } else {
+    result == @mentions.size
+  }
+
   last = until else return @mentions.size
   @mentions.find_where(mention => mention.line > last) else @mentions.size
 }
