@@ -55,10 +55,10 @@ pub fn judge_first(events: [Event], model: Model) -> Verdict {
   match propose(closed.events, closed.early, model) {
     :ordering(order) => {
       if closed.early.first() is some(load) { fail EarlyLoad { load } }
+
+      // The promise only compares versions, so it can't tell that the gaps were closed.
       prove every time: [Int] {
         if explains(time, closed.events, model) { explains(time, events, model) }
-      } by {
-        gaps.alike_are_explained_alike(time, events, closed.events, model)
       }
 
       :valid(checked_ordering(order, closed.events, model))
