@@ -36,6 +36,51 @@ Build it with `stet release -o out/memjudge`, and give it a trace in a file or o
 promise or loads a value that nobody wrote, 2 if the trace or the options can't be used, and 3 if
 output was lost.
 
+### Finding a fault that a later one hides
+
+A garbage load or a lost update is reported in place of any other cycle, even an earlier one.
+`--until LINE` judges only the loads, stores, atomics and fences on lines 1 to LINE, so run it again
+up to the line before the fault:
+
+    $ cat examples/hidden.trace
+    # c1 goes back to an older value. The garbage that c2 loads later hides that.
+    c0 store x 1
+    c1 load x 1
+    c0 store x 2
+    c1 load x 2
+    c1 load x 1
+    order x 1 2
+    c2 load y 9
+
+    $ out/memjudge --model queued examples/hidden.trace
+    broken: 1 load returned a value that nobody wrote
+    line 8: c2 load y 9
+
+    $ out/memjudge --model queued --until 7 examples/hidden.trace
+    broken: 3 accesses form a cycle
+    line 4: c0 store x 2
+      before line 5 by reads from: that load returned this store's value
+    line 5: c1 load x 2
+      before line 6 by program order: the model keeps a load before a later load
+    line 6: c1 load x 1
+      before line 4 by overwritten: x held 1 only before that store of 2
+
+    $ out/memjudge --model queued --quiet --until 5 examples/hidden.trace
+    valid up to line 5: an ordering of 4 accesses keeps the promise
+
+Keep going, up to the line before a cycle's last or before the first garbage load, until it's valid.
+The last fault that you saw is then the first that happened. A run that's broken up to one line is
+broken up to every later one, so if there are many faults, you can search by halves.
+
+LINE is a decimal number from 1 to 1000000000. The whole trace is still read, and is refused for the
+same faults. `init` and `order` lines count wherever they stand, so a store that's still buffered at
+LINE keeps its place. A cycle or a lost update is only reported if all of its accesses are judged.
+
+LINE can be too soon for a verdict, and then the exit code is 2. That's so if no access comes by
+then. It's also so if nothing judged is broken, but a judged load returned a value that's only stored
+after LINE, as can happen if a simulator prints each core's lines in batches. The message gives the
+store's line.
+
 ## Traces
 
 | Line | Meaning |
@@ -145,9 +190,9 @@ spelled in one style, and an `order` line with one value as each store drains. A
 the very next line.
 
 **The whole graph** (src/graph.stet), without the edges that others imply, judges any other trace on
-one core. It also takes over if a whole line has a fault, a loaded value was never written, 0 is
-stored, a stale load returns the 0 of an address with no `init`, or the replay's order fails nearly
-everywhere, and to print an ordering if that fails anywhere.
+one core, and any with `--until`. It also takes over if a whole line has a fault, a loaded value was
+never written, 0 is stored, a stale load returns the 0 of an address with no `init`, or the replay's
+order fails nearly everywhere, and to print an ordering if that fails anywhere.
 
 If the replay's order fails somewhere but those lines have no cycle, `--quiet` puts them in an order
 that works, and replays the trace again (src/mending.stet). If only cores that let later accesses
@@ -163,6 +208,7 @@ Ten million events (380 MB) from 16 cores, over 200,000 addresses, took this on 
 | The ordering, with decimal numbers in place of hex | 1 to 1.5 s | 38 MB |
 | The ordering, with the trace from a pipe | 1.2 to 1.5 s | 410 MB |
 | By the whole graph | 8 to 12 s | 960 MB |
+| With `--until`, from near the start to near the end | 4 to 10 s | 550 to 1,170 MB |
 
 If one event in twenty is an atomic, either way takes about a third longer. A few lost updates add
 nothing to that, even if they return an address's default 0. A thousand of them, over 16 addresses,
@@ -194,12 +240,17 @@ lists the claims.
   calls valid, each store has an `order` line of its own, and each load has one of those or the
   initial contents.
 - **A load of a value that nobody wrote is never valid,** by either way. The whole graph lists just
-  those loads, and all of them.
+  those loads, and all of them. With `--until`, that goes for the loads that are judged.
 - **No model permits a lost update.** In any trace that meets the definition, each atomic's OLD is
   the value just before its NEW in its address's order. That's proved of a replay's verdict, and
   checked on every run of the whole graph.
 - **Each of the eight rules follows from the definition,** so if a cycle of them exists, no ordering
   is valid.
+
+- **`--until` judges just the events before the first that's past LINE.** A valid answer's ordering
+  has exactly their accesses, at least one, with the store of each value that they loaded. A cycle
+  has no later event, and breaks the whole trace too. Both are about the whole trace's order of
+  writes, and rest on the checks below. A valid answer is worded with the LINE that was asked for.
 
 All of these cover atomics, and so do the checks below.
 
@@ -242,4 +293,8 @@ panic and print no verdict.
   and that one that read its own result is printed alone. So is finding a lost update's two lines in
   a replay, though their cycle is checked like any excerpt's. The slow judge and the simulated cores
   have atomics too.
+- **Of `--until`,** reading LINE, that a cycle among the judged events is found even if one of them
+  loaded a later store's value, and that the same traces are refused as without it. So is that a LINE
+  at or past the end changes only the words. Small random runs are compared with the slow judge at
+  every line.
 - **That both ways print the same answer,** on one core or several, and that they're quick.
