@@ -161,7 +161,7 @@ test "a trace with a fault is refused in the same words up to any line" (seed: u
     text = text_of(lines) + if rng.chance(0.2) { "c0 fence" } else { "" }
     question = any_question(edit rng)
     whole = answered(text, question)
-    part = answered(text, Question { ..question, until: Line(rng.between(1, lines.size)) })
+    part = answered(text, Question { ..question, until: Line(rng.between(1, lines.size + 1)) })
     if whole.starts_with("Mistake") or part.starts_with("Mistake") { expect part == whole }
   }
 }
