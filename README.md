@@ -226,15 +226,19 @@ worded. A valid trace is defined by `explains` in src/model.stet. For a replay i
 terms of lines, in src/transcript.stet, and the two are proved to agree. `stet prove --list-claims`
 lists the claims.
 
+Below, a replay's *doubts* are the lines where its order fails. An *excerpt* is the lines around
+them, which get a graph of their own. A *mended* trace has those lines put in an order that works.
+
 ### Proved
 
 - **Only a valid verdict is called valid.** Nothing prints `valid`, or exits with 0 after judging,
-  unless the whole graph or a replay has found the trace valid in the chosen model.
+  unless the whole graph has found the trace valid in the chosen model, or a replay has found that
+  of the trace or a mended copy.
 - **A trace is never called valid with an ordering of 0 accesses.** The whole graph gives no verdict
   unless the trace has a load or a store. A replay goes by its count of them, which is only tested.
 - **A replay's verdict of valid is right.** If it has no doubts, some ordering of all the lines that
   it read keeps the promise. That covers pairing stores with `order` lines, the store buffers,
-  fences, forwarding, atomics, memory's hash table and the joining of blocks.
+  fences, forwarding, atomics, memory's hash table and joining the blocks that it reads in parallel.
 - **Values are matched rightly.** The whole graph gives each access its value's place in its
   address's order, and accepts no order that's incomplete or ambiguous. In a trace that a replay
   calls valid, each store has an `order` line of its own, and each load has one of those or the
@@ -243,14 +247,15 @@ lists the claims.
   those loads, and all of them. With `--until`, that goes for the loads that are judged.
 - **No model permits a lost update.** In any trace that meets the definition, each atomic's OLD is
   the value just before its NEW in its address's order. That's proved of a replay's verdict, and
-  checked on every run of the whole graph.
+  checked on every run of the whole graph. With `--until`, the check is only that no *judged* store
+  comes between a judged atomic's OLD and its NEW.
 - **Each of the eight rules follows from the definition,** so if a cycle of them exists, no ordering
   is valid.
-
-- **`--until` judges just the events before the first that's past LINE.** A valid answer's ordering
-  has exactly their accesses, at least one, with the store of each value that they loaded. A cycle
-  has no later event, and breaks the whole trace too. Both are about the whole trace's order of
-  writes, and rest on the checks below. A valid answer is worded with the LINE that was asked for.
+- **`--until` judges just the events up to LINE,** by the whole trace's order of writes. A valid
+  answer's ordering has exactly their accesses, and each load in it returned the initial contents or
+  a judged store's value. A cycle has only judged events, and breaks the whole trace too. The
+  ordering and the cycle rest on the checks below. Numbering the lines is only tested, and so is the
+  text `up to line`.
 
 All of these cover atomics, and so do the checks below.
 
@@ -278,10 +283,10 @@ panic and print no verdict.
   compared byte for byte with the whole graph's, on simulated cores, in src/answer.tests and
   test/same.sh. test/large.sh also plays out an ordering of two million events. To have your own
   trace's ordering checked, add a line such as `init unused 0`, which leaves it to the whole graph.
-- **Reading and wording:** the two readers of a line, the numbering of cores and addresses, cutting
-  the text into blocks, which pairs a model or a fence keeps, and the text of the answer. A part of
-  a file that's read again is compared by checksums, but a change to a part that has yet to be read
-  isn't noticed, unless it shortens the file.
+- **Reading and wording:** the options, the two readers of a line, the numbering of cores and
+  addresses, cutting the text into blocks, which pairs a model or a fence keeps, and the text of the
+  answer. A part of a file that's read again is compared by checksums, but a change to a part that
+  has yet to be read isn't noticed, unless it shortens the file.
 - **That a trace that stops within a line is refused.** Simulated traces are cut at random bytes, and
   read as files and as streams.
 - **What a replay refuses:** that it notices a repeated value, and that it leaves a trace that has
@@ -293,8 +298,8 @@ panic and print no verdict.
   and that one that read its own result is printed alone. So is finding a lost update's two lines in
   a replay, though their cycle is checked like any excerpt's. The slow judge and the simulated cores
   have atomics too.
-- **Of `--until`,** reading LINE, that a cycle among the judged events is found even if one of them
-  loaded a later store's value, and that the same traces are refused as without it. So is that a LINE
-  at or past the end changes only the words. Small random runs are compared with the slow judge at
-  every line.
+- **Of `--until`,** three things. It refuses the same traces as without it, and otherwise only a
+  LINE that's too soon. A cycle is still found if a judged load returned a later store's value. A
+  LINE at or past the end changes only the words. Small random runs are compared with the slow judge
+  at every line.
 - **That both ways print the same answer,** on one core or several, and that they're quick.
