@@ -501,3 +501,16 @@ test "a file that grows gets the answer for what it had at first" with scenarios
     }
   })
 }
+
+const file_changed = refused(`"trace": the file changed while it was being judged`)
+
+test "a garbage load that moves to a part that has been read doesn't get the trace called valid"
+    with scenarios {
+  options = "-q -m strict{each(" --until 1000000", "")}"
+  (loads, garbage) = ("c0 load 0x10 0x0\n".repeat(20_000), "c0 load 0x10 0x7\n")
+  with_tool(() => {
+    write_file("trace", "{loads}{garbage}")
+    scenarios.wait(1s)
+    expect run_while_changing(options, 4, "{garbage}{loads}") == file_changed
+  })
+}
