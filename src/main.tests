@@ -514,3 +514,80 @@ test "a garbage load that moves to a part that has been read doesn't get the tra
     expect run_while_changing(options, 4, "{garbage}{loads}") == file_changed
   })
 }
+
+// These also get the whole graph's answer, or are refused in each way that a text can be.
+const all_traces = replayed_traces + [
+  "{padding}{buffering}",
+  buffering,
+  "{padding}a lod 0x8 0x0\n",
+  "{padding}a load 0x8",
+  "a store x 1\na store x 2\n",
+  "a load x 1\na fence\nb store x 1\n",
+  "a fence\n",
+  "",
+]
+
+fn expect_change_is_refused(options: Str, original: Str, text: Str) {
+  var operation = 3
+  loop {
+    write_file("trace", original)
+    scenarios.wait(1s)
+    process = start_command("{options} trace")
+    (exit_code, printed_before) = sim.pause_at_file_operation(
+      operation,
+      1m,
+      () => process.wait_for_exit(1m),
+      _ => {
+        write_file("trace", text)
+        process.stdout()
+      },
+    )
+
+    if (printed_before else break).is_empty() {
+      expect exit_code == 2 and process.stdout() == "" and process.stderr() == file_changed.stderr
+    } else {
+      expect exit_code == 3 and process.stderr().contains(`"trace": it has changed`)
+    }
+
+    operation += 1
+  }
+
+  expect operation > 3
+}
+
+test "a file that's written to at any point gets no verdict, or exit code 3 if it has had one"
+    with scenarios {
+  original = each(all_traces)
+  options = "-m queued{each("", " -q", " --until 2")}"
+  with_tool(() => {
+    for text in [
+      copy original,
+      "{original}a load 0x18 0x0\n",
+      "{original}7\nc0 lod",
+      original.replace("a store", "# store"),
+      original.replace("load", "lod "),
+      copy original[..original.size / 2],
+      "",
+    ] {
+      expect_change_is_refused(options, original, text)
+    }
+  })
+}
+
+test "renaming a file, or moving another over its name, isn't a change" with scenarios {
+  original = each(all_traces)
+  is_replaced = each(false, true)
+  with_tool(() => {
+    write_file("trace", original)
+    expected = run_command("-m queued trace")
+    write_file("other", "a load x 7\n")
+    (outcome, _) = sim.pause_at_file_operation(
+      3,
+      1m,
+      () => run_command("-m queued trace"),
+      _ => if is_replaced { io.rename("other", "trace") } else { io.rename("trace", "other") },
+    )
+
+    expect outcome == expected and scenarios.read_file("trace") != original
+  })
+}
