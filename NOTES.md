@@ -31,6 +31,8 @@
 15. With a LINE at or past the trace's last line, the answer is the same as without `--until`, apart
     from those words.
 16. A trace that's refused without `--until` is refused with it, in the same words.
+17. A file that's seen to change before its verdict gets none. It's refused for that, before any
+    fault in its text.
 
 ## Other rules
 The owner has settled these:
@@ -47,10 +49,9 @@ The owner has settled these:
   with a few lost updates.
 - The ordering that's printed after a replay needs no check on every run.
 - A stale plain load of an address's default 0 may take as long as the whole graph does.
-- A file that grows while it's judged is taken at the size it had at first, and is refused if that's
-  within a line. If it has shrunk when a part is read, or a part that's read again has changed,
-  that's an error: exit code 2, or 3 once the verdict has been printed. If a replay gives up partway,
-  the whole graph's read counts as the first.
+- A file has changed if its size or modification time isn't what it was when it was opened, if it
+  has shrunk when a part is read, or if a part that's read again differs. If a replay gives up
+  partway, the whole graph's read counts as the first.
 - `--until` needn't be quicker than the whole graph, and costs nothing when it isn't given.
 
 The rest:
@@ -83,5 +84,7 @@ The rest:
 - If the program's check of its own answer fails, it panics with exit code 101. It has printed no
   verdict then, unless the fault is in the length of a replay's ordering, which is counted as it's
   printed.
+- A file's size and time are looked at once more after the whole answer is printed. A change by then
+  gives exit code 3 and "the output is incomplete", even if the file only grew.
 - A fault in a pipe's text is reported without waiting for its end, but up to 8 MB after it may be
   read first.

@@ -34,7 +34,7 @@ Build it with `stet release -o out/memjudge`, and give it a trace in a file or o
 
 `--quiet` prints only the first line. The exit code is 0 if the trace is valid, 1 if it breaks the
 promise or loads a value that nobody wrote, 2 if the trace or the options can't be used, and 3 if
-output was lost.
+output was lost or the file changed after the verdict.
 
 ### Finding a fault that a later one hides
 
@@ -105,6 +105,22 @@ atomics.
 **Check your simulator's exit code too.** In a bash pipeline, `set -o pipefail` does that. There's no
 `end` line, so a trace that's cut exactly at a line break is judged as it stands. It may be called
 valid, or broken for a load whose store was lost.
+
+### A file that changes
+
+If a file's size or modification time changes between its opening and the verdict, there's no verdict,
+and the exit code is 2. That comes before any fault in its text, and goes for `<` too, and for a file
+that only grows. A change while the answer is being printed gives exit code 3. Renaming the file, or
+moving another over its name, isn't a change.
+
+These can still go unnoticed:
+- **A rewrite that keeps both the size and the time.** That's one that puts the time back, as `cp -p`
+  can, one within a tick of the disk's clock after the last, or one through a memory mapping. A
+  network disk may also be late to report a change. What's judged may then be a mix of two texts.
+- **A simulator that has paused** at a line break for all of the time that the judge takes.
+- **A change to a file that's behind a pipe,** as in `cat run | memjudge`.
+
+So have each run write to a new file, and rename that when it's done.
 
 ### Atomics
 
@@ -236,6 +252,8 @@ them, which get a graph of their own. A *mended* trace has those lines put in an
   of the trace or a mended copy.
 - **A trace is never called valid with an ordering of 0 accesses.** The whole graph gives no verdict
   unless the trace has a load or a store. A replay goes by its count of them, which is only tested.
+- **A file is looked at for changes between its last read and its verdict,** by either way. That the
+  look notices a new size or time is only tested, and so is the look before a refusal.
 - **A replay's verdict of valid is right.** If it has no doubts, some ordering of all the lines that
   it read keeps the promise. That covers pairing stores with `order` lines, the store buffers,
   fences, forwarding, atomics, memory's hash table and joining the blocks that it reads in parallel.
@@ -285,8 +303,9 @@ panic and print no verdict.
   trace's ordering checked, add a line such as `init unused 0`, which leaves it to the whole graph.
 - **Reading and wording:** the options, the two readers of a line, the numbering of cores and
   addresses, cutting the text into blocks, which pairs a model or a fence keeps, and the text of the
-  answer. A part of a file that's read again is compared by checksums, but a change to a part that
-  has yet to be read isn't noticed, unless it shortens the file.
+  answer.
+- **That a file's changes are noticed.** Each kind of write is tried before each of the program's file
+  operations, and test/changes.sh changes real files.
 - **That a trace that stops within a line is refused.** Simulated traces are cut at random bytes, and
   read as files and as streams.
 - **What a replay refuses:** that it notices a repeated value, and that it leaves a trace that has

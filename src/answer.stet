@@ -11,6 +11,7 @@ import ./quoting
 import ./replay { Replay, Unsuited }
 import ./report { Report }
 import ./trace { Line, NoAccesses, Trace, truncated }
+import ./watch { Watch }
 
 pub data Question {
   model: Model,
@@ -33,6 +34,11 @@ spec fn is_found_valid(model: Model, until: Line?) -> Bool {
     }
 }
 
+spec fn is_checked_since_read() -> Bool {
+  (after io.File.read_at(_, _, _) returned _ { Watch.check returned _ })
+    and after io.Reader.fill(_, _) returned _ { Watch.check returned _ }
+}
+
 // Returns whether the trace is valid. With no path, it's on standard input.
 pub fn answer(path: Path?, question: Question) -> Bool {
   // Nothing else can get a trace called valid, in print or in the result.
@@ -46,28 +52,44 @@ pub fn answer(path: Path?, question: Question) -> Bool {
   claim before report.valid_headline(access_count, _) { access_count > 0 }
   claim if succeeds and result { report.valid_headline called }
 
+  // There's no verdict until the file has been found unchanged, after all that was read of it.
+  claim before report.valid_headline(_, _) { is_checked_since_read() }
+  claim before Report.headline(_) { is_checked_since_read() }
+
   opened = if path is some(name) { io.open(name) } else { io.open_stdin() }
-  file = take opened else return answer_stream(io.stdin(), question)
-  stat = file.stat()
+  watch = if opened is some(file) { Watch.of_file(file) } else { Watch.of_stdin() }
+  is_valid = answer_opened(opened, watch, question) catch e {
+    // What looks like a fault in the text may have come of a change.
+    if e is not Incomplete(_) { watch.check() }
+    fail e
+  }
+
+  watch.check() catch error { fail Incomplete { error } }
+  is_valid
+}
+
+fn answer_opened(opened: io.File?, watch: Watch, question: Question) -> Bool {
+  file = opened else return answer_stream(io.stdin(), watch, question)
 
   // A file that the system makes up as it's read has a size of 0.
-  if stat.kind is not :file or stat.size <= 0 { return answer_stream(file.into_reader(), question) }
-  input = Input { source: :file(file), size: Size(stat.size), block_bytes: question.block_bytes }
+  size = watch.size()
+  if size == 0 { return answer_stream(file.reader(), watch, question) }
+  input = Input { source: :file(file), size, block_bytes: question.block_bytes }
   var checksums = List<u64>()
   {
     replay = advance_to_end(start_replay(question), input)
     checksums = copy replay.checksums
-    by_replay(replay, input, question)
+    by_replay(replay, input, watch, question)
   } catch Unsuited(_) {
     var trace = Trace {}
     input.each_line(checksums, line => add_line(edit trace, line))
-    by_graph(trace, question)
+    by_graph(trace, watch, question)
   }
 }
 
 // The reader keeps all that it has read. That's replayed in batches as it comes, so that a mistake
 // is found without waiting for the end.
-fn answer_stream(take reader: io.Reader, question: Question) -> Bool {
+fn answer_stream(take reader: io.Reader, watch: Watch, question: Question) -> Bool {
   block_bytes = question.block_bytes
   {
     var replay = start_replay(question), wanted = 2 * block_bytes, searched = 0
@@ -84,11 +106,11 @@ fn answer_stream(take reader: io.Reader, question: Question) -> Bool {
 
     text = reader.buffered()
     input = Input { source: :kept(text), size: text.size, block_bytes }
-    by_replay(advance_to_end(replay, input), input, question)
+    by_replay(advance_to_end(replay, input), input, watch, question)
   } catch Unsuited(_) {
     var trace = Trace {}
     each_stream_line(reader, line => add_line(edit trace, line))
-    by_graph(trace, question)
+    by_graph(trace, watch, question)
   }
 }
 
@@ -107,9 +129,9 @@ fn advance_to_end(take replay: Replay, input: Input) -> Replay {
 }
 
 // It prints nothing if it fails with Unsuited.
-fn by_replay(take replay: Replay, input: Input, question: Question) -> Bool {
+fn by_replay(take replay: Replay, input: Input, watch: Watch, question: Question) -> Bool {
   // An excerpt's cycle is only printed once the whole trace's own lines have borne it out.
-  claim before print_report(shown, _) {
+  claim before print_report(shown, _, _) {
     shown.finding is :judged(:broken(cycle))
       and last quoting.holds_in_whole(checked, _, _, _, promise) returned true
       and checked == cycle
@@ -132,7 +154,7 @@ fn by_replay(take replay: Replay, input: Input, question: Question) -> Bool {
         panic("the excerpt's cycle doesn't hold in the whole trace")
       }
 
-      return print_report(found, question)
+      return print_report(found, watch, question)
     }
 
     if not question.is_quiet or not mending.is_valid(found.trace, input, replayed) {
@@ -141,7 +163,7 @@ fn by_replay(take replay: Replay, input: Input, question: Question) -> Bool {
   }
 
   pieces = if question.is_quiet { [] } else { ordering.plan(replayed.marks, input.size) }
-  print(write => write("{report.valid_headline(replayed.access_count, none)}\n"))
+  print(watch, write => write("{report.valid_headline(replayed.access_count, none)}\n"))
   if question.is_quiet { return true }
   ordering.print(pieces, input, replayed, question.model) catch error { fail Incomplete { error } }
   true
@@ -159,12 +181,12 @@ fn add_line(edit trace: Trace, line: [u8]) {
   if trace.line_count == 100_000 { cores.use_huge_pages() }
 }
 
-fn by_graph(take trace: Trace, question: Question) -> Bool {
-  print_report(Report.new(trace, question.model, question.until), question)
+fn by_graph(take trace: Trace, watch: Watch, question: Question) -> Bool {
+  print_report(Report.new(trace, question.model, question.until), watch, question)
 }
 
-fn print_report(found: Report, question: Question) -> Bool {
-  print(write => {
+fn print_report(found: Report, watch: Watch, question: Question) -> Bool {
+  print(watch, write => {
     write("{found.headline()}\n")
     if not question.is_quiet { found.write_details(write) }
   })
@@ -172,6 +194,8 @@ fn print_report(found: Report, question: Question) -> Bool {
   found.is_valid()
 }
 
-fn print(fill: fn(fn([u8]) fails io.Error) fails io.Error) {
+// Every verdict is printed here.
+fn print(watch: Watch, fill: fn(fn([u8]) fails io.Error) fails io.Error) {
+  watch.check()
   io.with_stdout(fill) catch error { fail Incomplete { error } }
 }

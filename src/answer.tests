@@ -11,13 +11,15 @@ with Stdout, Console = FakeStdout.new(),
 fn printed(is_valid: Bool) -> Text { "{is_valid}\n{Stdout.out.take().utf8_lossy()}" }
 
 fn graphed(text: Str, question: Question) -> Text {
-  printed(print_report(Report.new(samples.read(text), question.model), question)) catch e { "{e}" }
+  printed(print_report(Report.new(samples.read(text), question.model), :stream, question)) catch e {
+    "{e}"
+  }
 }
 
 // Returns none if the trace doesn't suit a replay.
 fn replayed(text: Str, question: Question) -> Text? {
   input = Input { source: :kept(text.bytes), size: text.size, block_bytes: question.block_bytes }
-  printed(by_replay(Replay.new(question.model), input, question)) catch e {
+  printed(by_replay(Replay.new(question.model), input, :stream, question)) catch e {
     match e {
       Unsuited(_) => none
       NoAccesses(nothing) => "{nothing}"

@@ -140,7 +140,7 @@ fn Input.read(self, from: Size, to: Size) -> List<u8> {
   var bytes = List.filled(margin_before + to - from + margin_after, u8(0))
   edit text = bytes[margin_before..margin_before + to - from]
   match @source {
-    :file(file) => if file.read_at(from, edit text) < text.size { fail file.error(:busy) }
+    :file(file) => if file.read_at(from, edit text) < text.size { fail file.error(:changed) }
     :kept(all) => text.copy_from(all[from..to])
   }
 

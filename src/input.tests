@@ -39,7 +39,7 @@ test "the blocks have each line once, and any of them can be read again" (
   expect streamed == passed
 }
 
-test "a file may grow while it's read, but not change or shrink" {
+test "a read fails if its own part of the file has changed or is gone" {
   text = "c0 load 0x8 0x0\n".repeat(10)
   io.save("trace", text)
   file = io.open_to_write("trace")
@@ -58,7 +58,7 @@ test "a file may grow while it's read, but not change or shrink" {
   }
 
   file.resize(100)
-  expect input.block(1) fails io.Error { reason: :busy, .. }
+  expect input.block(1) fails io.Error { reason: :changed, .. }
 }
 
 test "a patch is read in place of the text, and leaves the checksums as they were" {

@@ -58,6 +58,8 @@ fn main() -> u8 {
         2,
         "line {load}: the value that this loaded is stored on line {store}, which --until leaves out",
       )
+      io.Error(error) if error.reason is :changed =>
+        complain(2, "\"{error.path}\": the file changed while it was being judged")
       io.Error(error) => complain(2, "{error}")
       Incomplete(output) => complain(3, "the output is incomplete: {output.error}")
     }

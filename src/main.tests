@@ -425,13 +425,15 @@ fn run_while_changing(options: Str, operation: Int, text: Str) -> CommandResult?
   if changed is none { none } else { outcome }
 }
 
+const file_changed = refused(`"trace": the file changed while it was being judged`)
+
 // Long enough for a replay to be tried.
 const padding = "p load 0x100 0x0\n".repeat(1000)
 
 test "a broken trace that's emptied once it has been replayed isn't called valid" with scenarios {
   with_tool(() => {
     write_file("trace", "{padding}a store 0x8 0x1\norder 0x8 0x1\na load 0x8 0x0\n")
-    expect run_while_changing("-m queued", 4, "") == refused(`"trace": it's busy`)
+    expect run_while_changing("-m queued", 4, "") == file_changed
   })
 }
 
@@ -485,24 +487,6 @@ test "a file that's rewritten after a replay has read it never gets the new text
   )
   with_tool(() => expect_no_other_answer(original, text, 4))
 }
-
-test "a file that grows gets the answer for what it had at first" with scenarios {
-  whole = each(replayed_traces + ["{padding}{buffering}", buffering])
-  original = whole[..whole.size - each(0, 1)]
-  with_tool(() => {
-    write_file("trace", original)
-    expected = run_command("-m queued trace")
-    expect (expected == truncated(original.lines().size)) == (original != whole)
-    var operation = 3
-    while run_while_changing("-m queued", operation, "{original}7\nc0 lod") is some(outcome) {
-      expect outcome == expected
-      write_file("trace", original)
-      operation += 1
-    }
-  })
-}
-
-const file_changed = refused(`"trace": the file changed while it was being judged`)
 
 test "a garbage load that moves to a part that has been read doesn't get the trace called valid"
     with scenarios {
