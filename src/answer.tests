@@ -1,6 +1,6 @@
 // These compare all that's printed with what the graph of the whole trace gives.
 import random
-import system { FakeDisk, FakeStdin, FakeStdout }
+import system { FakeDisk, FakeStdin, FakeStdout, OpenFile }
 import ./samples { model_of, text_of }
 import ./simulator
 
@@ -306,4 +306,61 @@ test "a byte-order mark is dropped from the start of a file or a stream, and now
   io.save("trace", "{text}\u{feff}{text}")
   Stdin.input = io.read("trace")
   expect answer(path, question) fails trace.Mistake { line: 5, .. }
+}
+
+// A file that's rewritten between reads, but keeps its size and its modification time.
+shared type FickleFile {
+  texts: List<Text>,  // What each read finds, in turn. The last one stays.
+  seen: List<u8>,     // Each byte as it was last read.
+}
+
+port Contents {
+  fill(at: Int, edit into: [u8])
+}
+
+FickleFile is Contents {
+  fn fill(edit self, at: Int, edit into: [u8]) {
+    into.copy_from(@texts[0].bytes[at..at + into.size])
+    @seen[at..at + into.size].copy_from(into)
+    if @texts.size > 1 { _ = @texts.remove(0) }
+  }
+}
+
+// It takes a second type to stand in for the disk, since a shared one can't forward a wait.
+type FickleDisk {}
+
+FickleDisk is Disk {
+  fn read_at_yielding(self, _file: OpenFile, at: Int, edit into: [u8]) -> Disk.read_at_yielding {
+    Contents.fill(at, edit into)
+    :ok(into.size)
+  }
+
+  forward open, open_like, open_to_change, open_above, save_target, draft, draft_in_turn, draft_like
+  forward create_to_replace, publish, copy_range, read_at, write_at, sync, sync_yielding
+  forward resize, reserve, truncate_and_reopen, size, stat_file, lock, is_locked, sync_parent
+  forward unlink, keep_open, free_space, close, real_path
+}
+
+// The file may be refused, but any whole answer has to be right for the bytes that were read.
+fn expect_answer_to_one_text(texts: [Text], question: Question) {
+  io.save("trace", texts[0])
+  var file = FickleFile { texts: copy texts, seen: List.filled(texts[0].size, 0) }
+  is_valid = with Contents = edit file, Disk = FickleDisk {} { answer("trace", question) } catch e {
+    has_verdict = not Stdout.out.take().is_empty()
+    match e {
+      io.Error(error) => expect error.reason is :changed and not has_verdict
+      Incomplete(output) => expect output.error.reason is :changed and has_verdict
+      else => expect not has_verdict
+    }
+
+    return
+  }
+
+  expect printed(is_valid) == answered(file.seen.utf8_lossy(), question)
+}
+
+test "a file that gets longer lines partway, at the same size, doesn't cause a panic" {
+  (before, after) = ("c0 load 0x10 0x0\n".repeat(18), "c0 load 0x100 0x0\n".repeat(17))
+  question = Question { model: model_of("strict"), is_quiet: true, block_bytes: 64 }
+  expect_answer_to_one_text(List.filled(each(1..5), before) + [after], question)
 }
