@@ -364,3 +364,36 @@ test "a file that gets longer lines partway, at the same size, doesn't cause a p
   question = Question { model: model_of("strict"), is_quiet: true, block_bytes: 64 }
   expect_answer_to_one_text(List.filled(each(1..5), before) + [after], question)
 }
+
+test "no rewrite between any two reads causes a panic, or an answer to no one text" (seed: u32) {
+  var rng = random.new(seed)
+  for _ in 0..10 {
+    var lines = any_lines(edit rng, rng.choice([0.0, 0.01, 0.05]) else 0.0)
+    lines.insert(rng.between(0, lines.size), "#".repeat(rng.below(1000)))
+    var others = copy lines
+    (at, other) = (rng.below(lines.size), rng.below(lines.size))
+    match rng.below(5) {
+      0 => others = damaged_lines(edit rng)
+      1 => others.swap(at, other)
+      2 => others[at] = lines[at].replace("o", "0")
+      3 => others[at] = "#".repeat(lines[at].size)
+      else => others[at] = "\n".repeat(lines[at].size)
+    }
+
+    size = max(text_of(lines).size, text_of(others).size)
+    versions = [lines, others].map(it => text_of(it).pad_end(size, '\n'))
+    question = Question { ..any_question(edit rng), block_bytes: BlockBytes(64 << rng.below(4)) }
+    block_count = size.ceil_div(question.block_bytes)
+    texts = List.filled(rng.between(1, 2 * block_count), versions[0])
+      + List.filled_by(rng.between(1, block_count), _ => versions[Int(rng.chance(0.8))])
+    expect_answer_to_one_text(texts, question)
+  }
+}
+
+test "edits that would cancel out in a sum don't cause a panic either" {
+  texts = [["load", "load", "load"], ["moad", "joad", "moad"]].map(
+    verbs => text_of(verbs.map(verb => "c0 {verb} 0x10 0x0".pad_end(63)))
+  )
+  question = Question { model: model_of("strict"), is_quiet: false, block_bytes: 256 }
+  expect_answer_to_one_text(texts, question)
+}
