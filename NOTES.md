@@ -33,6 +33,7 @@
 16. A trace that's refused without `--until` is refused with it, in the same words.
 17. A file that's seen to change before its verdict gets none. It's refused for that, before any
     fault in its text.
+18. No change to a file causes a crash, even one that keeps its size and modification time.
 
 ## Other rules
 The owner has settled these:

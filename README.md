@@ -116,7 +116,8 @@ moving another over its name, isn't a change.
 These can still go unnoticed:
 - **A rewrite that keeps both the size and the time.** That's one that puts the time back, as `cp -p`
   can, one within a tick of the disk's clock after the last, or one through a memory mapping. A
-  network disk may also be late to report a change. What's judged may then be a mix of two texts.
+  network disk may also be late to report a change. Parts that are read twice are compared by their
+  CRC-64s, which often shows such a rewrite. If it doesn't, what's judged may be a mix of two texts.
 - **A simulator that has paused** at a line break for all of the time that the judge takes.
 - **A change to a file that's behind a pipe,** as in `cat run | memjudge`.
 
@@ -306,6 +307,9 @@ panic and print no verdict.
   answer.
 - **That a file's changes are noticed.** Each kind of write is tried before each of the program's file
   operations, and test/changes.sh changes real files.
+- **That no change to a file causes a crash.** Simulated traces are rewritten between any two reads,
+  with the size and the time kept. That rests on the CRCs, so it doesn't cover a text that was forged
+  to match them.
 - **That a trace that stops within a line is refused.** Simulated traces are cut at random bytes, and
   read as files and as streams.
 - **What a replay refuses:** that it notices a repeated value, and that it leaves a trace that has

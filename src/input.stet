@@ -1,5 +1,6 @@
 // A trace's text, which any core can read in blocks of lines, and read again later. That takes much
 // less memory than keeping what it said.
+import crc
 import io
 import ./lines { Passage, margin_after, margin_before }
 
@@ -21,31 +22,45 @@ pub data Input {
 
 pub fn Input.block_count(self) -> Size { @size.ceil_div(@block_bytes) }
 
-// A file's pages have checksums, to show that a second read found the same text.
-fn Input.page_bytes(self) -> Size { min(@block_bytes, 1 << 13) }
+// A file is read in whole pages, and each has to have the same checksum whenever it's read. So
+// whatever happens to the file, all that's accepted is of one text.
+fn Input.page_bytes(self) -> Size { min(@block_bytes / 2, 1 << 12) }
+
+// A block is read from the byte before it, which says whether a line begins with it.
+fn Input.first_page(self, block: Size) -> Size { max(block * @block_bytes - 1, 0) / @page_bytes() }
+
+fn Input.page_end(self, offset: Size) -> Size { min(offset.round_up(@page_bytes()), @size) }
 
 pub data Block {
   passage: Passage,
-  checksums: List<u64>,
-  cut_bytes: Size = 0,  // The size of a last line that has no break. It follows the passage.
+  checksums: List<u64>,  // Of each page that was read, including those of its neighbors.
+  cut_bytes: Size = 0,   // The size of a last line that has no break. It follows the passage.
 }
 
 pub fn Input.block(self, number: Size) -> Block {
   require number < @block_count()
 
-  // The byte before the block says whether a line begins with it.
   first = number * @block_bytes
-  (from, to) = (max(first - 1, 0), min(first + @block_bytes, @size))
-  var read_to = min(to + 256, @size), bytes = @read(from, read_to)
+  (from, to) = (@first_page(number) * @page_bytes(), min(first + @block_bytes, @size))
   shift = margin_before - from
-  checksums = @checksums(bytes[first + shift..], to - first)
-  @patch(edit bytes, from, read_to)
-  start = if first == 0 { 0 } else { from + 1 + bytes[from + shift..to + shift].find_or_end('\n') }
-  if start >= to {
-    return Block { passage: Passage { bytes, start: margin_before, end: margin_before }, checksums }
-  }
-
+  var read_to = @page_end(to + 1)
   loop {
+    var bytes = @read(from, read_to)
+    checksums = @checksums(bytes[margin_before..], read_to - from)
+    @patch(edit bytes, from, read_to)
+    start = if first == 0 {
+      0
+    } else {
+      first + bytes[first - 1 + shift..to + shift].find_or_end('\n')
+    }
+
+    if start >= to {
+      return Block {
+        passage: Passage { bytes, start: margin_before, end: margin_before },
+        checksums,
+      }
+    }
+
     if bytes[to - 1 + shift..read_to + shift].find('\n') is some(at) {
       passage = Passage { bytes, start: start + shift, end: to + at + shift }
       return Block { passage, checksums }
@@ -59,9 +74,17 @@ pub fn Input.block(self, number: Size) -> Block {
     }
 
     read_to = min(2 * read_to - from, @size)
-    bytes = @read(from, read_to)
-    @patch(edit bytes, from, read_to)
   }
+}
+
+// Compares a block's checksums with those of the pages so far, and adds any that are new. Each
+// earlier block has to have been noted.
+pub fn Input.note_block(self, number: Size, checksums: [u64], edit known: List<u64>) {
+  if @source is :kept(_) { return }
+  earlier = known[@first_page(number)..].first_items(checksums.size)
+  count = earlier.size
+  @check_unchanged(earlier, checksums[..count])
+  known.extend(checksums[count..])
 }
 
 // `checksums` has those that the block had at first.
@@ -71,16 +94,12 @@ pub fn Input.block_again(self, number: Size, checksums: [u64]) -> Passage {
   take block.passage
 }
 
-// Passes on each line with its break, if it has one. `checksums` has those of all the blocks, or is
+// Passes on each line with its break, if it has one. `checksums` has those of all the pages, or is
 // empty if they haven't all been read before.
-pub fn Input.each_line<E>(self, checksums: [u64], handle: fn([u8]) fails E) {
-  pages = @block_bytes / @page_bytes()
+pub fn Input.each_line<E>(self, take checksums: List<u64>, handle: fn([u8]) fails E) {
   for number in 0..@block_count() {
     block = @block(number)
-    if not checksums.is_empty() {
-      @check_unchanged(checksums[number * pages..].first_items(pages), block.checksums)
-    }
-
+    @note_block(number, block.checksums, edit checksums)
     passage = block.passage
     split_lines(passage.bytes[passage.start..passage.end + block.cut_bytes], handle)
   }
@@ -115,12 +134,12 @@ pub fn Input.check_unchanged(self, checksums: [u64], again: [u64]) {
   if @source is :file(file) and again != checksums { fail file.error(:changed) }
 }
 
-// Returns the lines between two offsets. `checksums` has those of all the blocks.
+// Returns the lines between two offsets. `checksums` has those of all the pages.
 pub fn Input.read_again(self, start: Size, end: Size, checksums: [u64]) -> Passage {
   require start <= end <= @size
 
   from = start - start % @page_bytes()
-  to = min(end.round_up(@page_bytes()), @size)
+  to = @page_end(end)
   var bytes = @read(min(from, to), to)
   if @source is :file(file)
       and not checksums[from / @page_bytes()..].starts_with(
@@ -165,24 +184,6 @@ fn Input.checksums(self, bytes: [u8], size: Int) -> List<u64> {
   if @source is :kept(_) { return [] }
   List.filled_by(
     max(size, 0).ceil_div(@page_bytes()),
-    page => checksum(bytes.chunk(page, @page_bytes())),
+    page => crc.crc64(0, bytes.chunk(page, @page_bytes())),
   )
 }
-
-// Fletcher's checksum, in eight lanes.
-simd fn checksum(page: [u8]) -> u64 {
-  var sums = [u64(0); 8], sums_of_sums = [u64(0); 8]
-  for at in 0..page.size / 64 {
-    row = page.chunk(at, 64)
-    for k in 0..8 {
-      sums[k] = sums[k] +% row.load_le64(8 * k)
-      sums_of_sums[k] = sums_of_sums[k] +% sums[k]
-    }
-  }
-
-  var hash: u64 = 0
-  for k in 0..8 { hash = mix(hash ^ mix(mix(sums[k]) ^ sums_of_sums[k])) }
-  hash
-}
-
-inline fn mix(bits: u64) -> u64 { (bits ^ (bits >> 32)) *% 0x9e37_79b9_7f4a_7c15 }

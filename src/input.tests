@@ -4,6 +4,15 @@ with Stdin = FakeStdin.new([]), Fs, Disk, FileInfo, FileControl = FakeDisk.new()
 
 fn text_of(passage: Passage) -> List<u8> { copy passage.bytes[passage.start..passage.end] }
 
+fn checksums_of(input: Input) -> List<u64> {
+  var checksums = List<u64>()
+  for number in 0..input.block_count() {
+    input.note_block(number, input.block(number).checksums, edit checksums)
+  }
+
+  checksums
+}
+
 test "the blocks have each line once, and any of them can be read again" (
   lengths: List<u8>,
   ends_with_break: Bool,
@@ -20,7 +29,7 @@ test "the blocks have each line once, and any of them can be read again" (
   expect blocks.flat_map(block => text_of(block.passage)) == text.trim_suffix(unbroken).bytes
   expect blocks.sum(block => block.cut_bytes) == unbroken.size
 
-  checksums = blocks.flat_map(block => block.checksums)
+  checksums = checksums_of(input)
   var offset: Size = 0
   for block in blocks {
     lines = text_of(block.passage)
@@ -44,18 +53,16 @@ test "a read fails if its own part of the file has changed or is gone" {
   io.save("trace", text)
   file = io.open_to_write("trace")
   input = Input { source: :file(file), size: text.size, block_bytes: 64 }
-  checksums = [0, 1, 2].flat_map(number => input.block(Size(number)).checksums)
+  checksums = checksums_of(input)
+  by_block = [0, 1, 2].map(number => input.block(Size(number)).checksums)
 
   file.add("c0 fence\n")
   expect text_of(input.read_again(0, text.size, checksums)) == text.bytes
-  expect text_of(input.block_again(1, checksums[1..2])) == text[64..128].bytes
+  expect text_of(input.block_again(1, by_block[1])) == text[64..128].bytes
   at = each(0..text.size)
   file.write_at(at, "9")
   expect input.read_again(0, text.size, checksums) fails io.Error { reason: :changed, .. }
-  expect input.block_again(Size(at / 64), checksums[at / 64..=at / 64]) fails io.Error {
-    reason: :changed,
-    ..,
-  }
+  expect input.block_again(Size(at / 64), by_block[at / 64]) fails io.Error { reason: :changed, .. }
 
   file.resize(100)
   expect input.block(1) fails io.Error { reason: :changed, .. }
@@ -73,8 +80,8 @@ test "a patch is read in place of the text, and leaves the checksums as they wer
   input = Input { ..plain, patches }
   expected = concat([text[..48], patches[0].text, text[80..144], patches[1].text])
   blocks = [0, 1, 2].map(number => input.block(Size(number)))
-  checksums = blocks.flat_map(block => block.checksums)
+  checksums = checksums_of(input)
   expect blocks.flat_map(block => text_of(block.passage)) == expected
   expect text_of(input.read_again(0, text.size, checksums)) == expected
-  expect checksums == [0, 1, 2].flat_map(number => plain.block(Size(number)).checksums)
+  expect checksums == checksums_of(plain)
 }

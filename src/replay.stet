@@ -178,6 +178,7 @@ fn Replay.add(edit self, take block: Block, input: Input) {
 
   spec before = self
   was_sound = replace(edit @is_sound, false)
+  input.note_block(@writes.size, block.checksums, edit @checksums)
   start = @marks[@marks.size - 1].start
   joined = @join(take block.alone, block.checksums, start, input)
   end = joined.end
@@ -208,7 +209,6 @@ fn Replay.add(edit self, take block: Block, input: Input) {
 
   @style.add(block.style)
   @access_count += block.access_count
-  @checksums.extend(block.checksums)
   @initialized.extend(block.initialized)
   @writes.push(take block.writes)
   @outstanding = copy joined.outstanding
