@@ -575,3 +575,28 @@ test "renaming a file, or moving another over its name, isn't a change" with sce
     expect outcome == expected and scenarios.read_file("trace") != original
   })
 }
+
+fn hidden_text(line: Int) -> CommandResult {
+  refused("line {line}: a carriage return in a comment is followed by text that isn't a comment")
+}
+
+test "a progress note can't hide a load" with scenarios {
+  with_tool(() => {
+    expect run_command("--model queued", input: "c0 store x 1\n# 50%\rc1 load x 7\n")
+      == hidden_text(2)
+    write_file(
+      "run.trace",
+      "c0 store 0x10 0x1\norder 0x10 0x1 # 10%\r# 20%\r \tc1 load 0x10 0x1\r\nc0 jump 0x10 0x2\n",
+    )
+    expect run_command("--model queued --quiet --until 1 run.trace") == hidden_text(2)
+    expect run_command("--model queued", input: "c0 jump x 1\n# 50%\rc1 load x 7\n")
+      == refused(`line 1: expected load, store, atomic or fence, but found "jump"`)
+
+    notes = "# 10%\r # 20%\r\r\nc0 store\rx 1 # 30%\r\t \n\rc1 load x 1\r\n"
+    expect run_command("--model queued", input: notes) == printed(0, """
+      valid: an ordering of 2 accesses keeps the promise
+      line 2: c0 store x 1
+      line 3: c1 load x 1
+      """)
+  })
+}
