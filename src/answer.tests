@@ -397,3 +397,49 @@ test "edits that would cancel out in a sum don't cause a panic either" {
   question = Question { model: model_of("strict"), is_quiet: false, block_bytes: 256 }
   expect_answer_to_one_text(texts, question)
 }
+
+// Whether a terminal would show some of this comment at the start of a line, with no # before it.
+fn shows_bare_text(comment: Str) -> Bool {
+  var is_at_start = false
+  for byte in comment.bytes {
+    if is_at_start and byte is not ' ' | '\t' | '\r' | '#' { return true }
+    if byte is '\r' | '#' { is_at_start = byte == '\r' }
+  }
+
+  false
+}
+
+test "a comment is refused if a terminal would show bare text in it, and is otherwise ignored" (
+  seed: u32,
+) {
+  var rng = random.new(seed)
+  pieces: List<Text> = [
+    "\r",
+    "\r",
+    "\r#",
+    "#",
+    " ",
+    "\t",
+    "\u{b}",
+    "\u{c}",
+    "\0",
+    "c1 load 0x8 0x7",
+    " ".repeat(20_000),
+  ]
+  for _ in 0..10 {
+    var lines = simulator.simulate_cores(simulator.any_design(edit rng, 0.03), 20, seed) + [""]
+    question = Question { ..any_question(edit rng), until: if rng.chance(0.2) { 5 } else { none } }
+    expected = answered(text_of(lines), question)
+    comment = List.filled_by(rng.below(6), _ => pieces[rng.below(pieces.size)]).join("")
+    at = rng.below(lines.size)
+    lines[at].add("#{comment}")
+    if shows_bare_text(comment) {
+      found = answered(text_of(lines) + (rng.choice(["", "", "c0 lod\n", "c0"]) else ""), question)
+      expect found.starts_with("Mistake \{ line: {at + 1},") and found.contains("carriage return")
+    } else {
+      expect answered(text_of(lines), question) == expected
+    }
+
+    expect_refusal(lines[..=at].join("\n"), question, truncation(at + 1))
+  }
+}
