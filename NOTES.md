@@ -34,12 +34,12 @@
 17. A file that's seen to change before its verdict gets none. It's refused for that, before any
     fault in its text.
 18. No change to a file causes a crash, even one that keeps its size and modification time.
+19. No load is passed over because a CR put it in a comment.
 
 ## Other rules
 The owner has settled these:
 - There's no `end` line. A trace that's cut exactly at a line break is judged as it stands, so rule 6
   covers only what the text shows to be incomplete.
-- A line ends with LF or CR LF. A CR by itself is a space, and doesn't end a comment.
 - Above 1,000 events the search for a cycle is limited, so the cycle needn't be the shortest.
 - A store reaches all the other cores at once, and values need be unique only within an address.
   There are no dependencies, and no accesses that overlap in part.
@@ -59,6 +59,7 @@ The rest:
 - A trace with no loads or stores is refused for that only if it has no other fault.
 - A missing last line break is reported after an earlier line that can't be read, which includes a
   second `init` for an address, and before anything else. A byte-order mark alone counts as text.
+- A line that has a wrong CR in its comment and another fault too is refused for the CR.
 - A store that's still buffered when the simulation ends needs a place in its address's order too.
 - A value that an `order` line lists and nothing stores is a fault in the trace (exit code 2), even
   if a load returned it. Only one such fault is reported, and it comes before any verdict.

@@ -98,6 +98,10 @@ value is an unsigned 64-bit number, in decimal or as `0x` and hex digits. A core
 such a number, or a word that begins with a letter or `_`. `#` begins a comment. The values stored
 to an address have to differ from each other and from its initial contents.
 
+A line break is LF or CR LF, and outside a comment any other CR is a space. After each CR within a
+comment, the next character that isn't a space, a tab or a CR has to be `#` or LF. Otherwise the line
+is refused, since a progress note such as `# 50%` and a CR could hide the event that follows it.
+
 Every line has to end with a line break, including the last. A trace that stops within a line may
 have been left by a crash, so it's refused with exit code 2. So is one with no loads, stores or
 atomics.
@@ -302,7 +306,7 @@ panic and print no verdict.
   compared byte for byte with the whole graph's, on simulated cores, in src/answer.tests and
   test/same.sh. test/large.sh also plays out an ordering of two million events. To have your own
   trace's ordering checked, add a line such as `init unused 0`, which leaves it to the whole graph.
-- **Reading and wording:** the options, the two readers of a line, the numbering of cores and
+- **Reading and wording:** the options, the two readers of a line and its comment, the numbering of cores and
   addresses, cutting the text into blocks, which pairs a model or a fence keeps, and the text of the
   answer.
 - **That a file's changes are noticed.** Each kind of write is tried before each of the program's file

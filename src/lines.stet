@@ -9,6 +9,7 @@ import ./hex { cell_bytes }
 import ./model { Kind, Pairs }
 import ./names { Names }
 import ./style { Style }
+import ./trace
 
 // The text is read in strides, which are short enough to stay in the nearest cache.
 const stride_bytes = 1 << 14
@@ -318,7 +319,7 @@ pub fn Lines.reserve(edit self, count: Size) {
 
 // Reads any one line, a word at a time.
 fn Lines.parse(edit self, line: [u8]) -> Line? {
-  var words = line[..line.find_or_end('#')].words()
+  var words = (try trace.without_comment(line)).words()
   first = words.next() else return Line { op: :blank }
   var op = Op.drain, core: u16 = 0
   if first == "init" {

@@ -58,13 +58,33 @@ pub fn truncated(line: Int) -> Mistake {
 // The trace has no load and no store, so there's nothing to judge.
 pub data NoAccesses {}
 
+const blank = ascii_set(" \t\r")
+
+// A terminal shows what follows a CR as if it began a line. So this returns none unless each such
+// part of the comment is blank, or is a comment too.
+pub inline fn without_comment(line: [u8]) -> [u8]? {
+  start = line.find('#') else return line
+  var at = start
+  while line[at..].find('\r') is some(distance) {
+    at = line.skip(at + distance + 1, blank)
+    if at < line.size and line[at] is not '#' | '\n' { return none }
+  }
+
+  line[..start]
+}
+
 pub fn Trace.add_line(edit self, line: [u8]) {
   @line_count = Line.of(Int(@line_count) + 1) else fail Mistake {
     line: Int(@line_count) + 1,
     message: "a trace can have at most a billion lines",
   }
 
-  var words = line[..line.find_or_end('#')].words()
+  text = without_comment(line) else fail Mistake {
+    line: @line_count,
+    message: "a carriage return in a comment is followed by text that isn't a comment",
+  }
+
+  var words = text.words()
   first = words.next() else return
   if first == "init" {
     address = @read_address(words.next())

@@ -47,6 +47,7 @@ test complaint {
   "c0 fence load-load store-load" => `1: expected the end of the line, but found "store-load"`
   "init x 1 2"                    => `1: expected the end of the line, but found "2"`
   "init x 1; init x 1"            => "2: line 1 already gave the initial contents of x"
+  "c0 load x #\r1"                => "1: a carriage return in a comment is followed by text that isn't a comment"
   "order x"                       => "1: expected a value, but the line ends"
   "order x 1 y"                   => `1: expected an unsigned 64-bit value, but found "y"`
 }
