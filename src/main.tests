@@ -600,3 +600,26 @@ test "a progress note can't hide a load" with scenarios {
       """)
   })
 }
+
+test "--model and --until are refused if they're repeated, but a flag isn't" with scenarios {
+  with_tool(() => {
+    for first in [
+      "-m strict", "-mqueued", "-qm queued", "--model=queued", "--model strict", "-m junk",
+    ] {
+      for second in ["-m queued", "--model queued", "--model=junk"] {
+        expect run_command("{first} {second}", input: buffering)
+          == refused("--model was given twice (see --help)")
+      }
+    }
+
+    for untils in ["--until 4 --until=2", "--until 0 --until 2", "--until=2 - --until=2"] {
+      expect run_command("--model strict {untils}", input: buffering)
+        == refused("--until was given twice (see --help)")
+    }
+
+    expect run_command(
+      "--model strict --quiet -q --no-forwarding --no-forwarding",
+      input: buffering,
+    ) == printed(1, "broken: 4 accesses form a cycle")
+  })
+}
