@@ -34,7 +34,8 @@ Build it with `stet release -o out/memjudge`, and give it a trace in a file or o
 
 `--quiet` prints only the first line. The exit code is 0 if the trace is valid, 1 if it breaks the
 promise or loads a value that nobody wrote, 2 if the trace or the options can't be used, and 3 if
-output was lost or the file changed after the verdict.
+output was lost or the file changed after the verdict. `--model` and `--until` can each be given only
+once.
 
 ### Finding a fault that a later one hides
 

@@ -34,7 +34,7 @@ fn main() -> u8 {
   // Apart from `--help`, only a valid trace exits with 0.
   claim if result == 0 { answer.answer returned true or cli.report called }
 
-  options = cli.read<Options>("memjudge") catch e { return cli.report(e) }
+  options = cli.read<Options>("memjudge", reject_repeats: true) catch e { return cli.report(e) }
   keeps = model.parse_keeps(options.model) else return complain(
     2,
     "--model is strict, queued, banked, loose, or pairs such as load-load,store-store",
