@@ -47,3 +47,13 @@ expect 1 'broken: 2,000,000 accesses form a cycle' --quiet --model loose ring
 # One address has two million stores, whose order is on one line.
 awk 'BEGIN { n = 2000000; for (i = 1; i <= n; i++) print "c0 store x", i; printf "order x"; for (i = 1; i <= n; i++) printf " %d", i; print "" }' > long
 expect 0 'valid: an ordering of 2,000,000 accesses *' --quiet --model loose long
+
+# 64 cores are all in long cycles, and at the very end one of them misses its own store.
+awk 'BEGIN {
+  for (r = 1; r <= 2000; r++) for (k = 0; k < 64; k++)
+    printf "c%d store a%d %d\nc%d load a%d %d\norder a%d %d\n", k, k, r, k, (k + 1) % 64, (r > 2 ? r - 2 : 0), k, r
+  print "c0 load a0 1999"
+}' > rounds
+expect 1 'broken: 2 accesses form a cycle' --model strict rounds
+grep -q '^line 383809: ' out
+grep -q '^line 384001: ' out
