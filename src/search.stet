@@ -32,11 +32,10 @@ pub fn misplaced_cycle(events: [Event]) -> List<Id>? {
 // The shortest cycle of all takes a search from every event, which is quadratic. So each tangle
 // gets a few searches, and the rest share a number of steps, enough for all of a run of 1,000
 // events.
-const searches_per_tangle = 8
-const spare_steps = 10_000_000
+pub data Effort { searches_per_tangle: u8 = 8, spare_steps: Int = 10_000_000 }
 
 // Returns accesses that each have to take effect before the next, and the last before the first.
-pub fn short_cycle(graph: Graph, tangles: Components) -> List<Id> {
+pub fn short_cycle(graph: Graph, tangles: Components, effort: Effort = Effort {}) -> List<Id> {
   require tangles.tangle_count > 0
 
   size = graph.events.size
@@ -47,13 +46,13 @@ pub fn short_cycle(graph: Graph, tangles: Components) -> List<Id> {
     leads_to: List.filled(size, no_id),
   }
 
-  var searches_left = List.filled(tangles.tangle_count, u8(searches_per_tangle))
+  var searches_left = List.filled(tangles.tangle_count, effort.searches_per_tangle)
   var was_start = List.filled(size, false), starts = List<Id>(), best = List<Id>()
   for id in 0..size {
     starts.push(Id(id))
     while starts.pop() is some(start) {
       tangle = tangles.tangle_of(start) else continue
-      if was_start[start] or (searches_left[tangle] == 0 and search.steps > spare_steps) {
+      if was_start[start] or (searches_left[tangle] == 0 and search.steps > effort.spare_steps) {
         continue
       }
 

@@ -1,4 +1,5 @@
 import random
+import ./gaps
 import ./plain
 import ./samples { events_of, model_of }
 
@@ -20,6 +21,45 @@ test "a small run's cycle is a shortest one" (seed: u32) {
     expect cycle.size == (run.shortest_cycle_size(promise) else 0)
     for i, id in cycle {
       expect not run.rules_between(promise, id, cycle[(i + 1) % cycle.size]).is_empty()
+    }
+  }
+}
+
+// A run with many cycles, but none of them from a misplaced atomic.
+fn scrambled_run(edit rng: random.Rng) -> plain.Run {
+  var run = plain.random_run(edit rng, rng.chance(0.5))
+  for edit order in run.orders {
+    if rng.chance(0.3) { rng.shuffle(edit order) }
+  }
+
+  for edit step in run.steps {
+    values = [0] + run.orders[step.address]
+    if step.op is :atomic(_) and values.find(step.value) is some(at) {
+      step.set_loaded(values[at - 1])
+    } else if rng.chance(0.4) {
+      step.set_loaded(values[rng.below(values.size)])
+    }
+  }
+
+  run
+}
+
+test "a cycle of two is found however little is searched, up to any line" (seed: u32) {
+  var rng = random.new(seed)
+  for _ in 0..30 {
+    (run, promise) = (scrambled_run(edit rng), plain.random_promise(edit rng))
+    events = events_of(run.text())
+    for count in 1..=events.size {
+      closed = gaps.close(events[..count])
+      var graph = Graph.new(closed.events, model_of(promise.model_text(), promise.forwards))
+      for load in closed.early { graph.forget_source(load) }
+
+      shortest = run.up_to(count).shortest_cycle_size(promise) else continue
+      cycle = short_cycle(graph, graph.sort(), Effort { searches_per_tangle: 1, spare_steps: 0 })
+      expect (cycle.size == 2) == (shortest == 2)
+      for i, id in cycle {
+        expect not run.rules_between(promise, id, cycle[(i + 1) % cycle.size]).is_empty()
+      }
     }
   }
 }
