@@ -40,7 +40,8 @@
 The owner has settled these:
 - There's no `end` line. A trace that's cut exactly at a line break is judged as it stands, so rule 6
   covers only what the text shows to be incomplete.
-- Above 1,000 events the search for a cycle is limited, so the cycle needn't be the shortest.
+- Above 1,000 events the search for a cycle is limited, so the cycle needn't be the shortest. But if
+  any two judged accesses form one, it has at most two.
 - A store reaches all the other cores at once, and values need be unique only within an address.
   There are no dependencies, and no accesses that overlap in part.
 - An atomic is one access, which is both a load of OLD and a store of NEW. So whatever these notes

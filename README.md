@@ -196,9 +196,11 @@ Each edge of a cycle cites the first of these rules that applies:
 
 An atomic whose OLD is its own NEW is a cycle by itself, by `reads from`.
 
-In a trace of up to 1,000 events, the cycle is the shortest there is. In a longer one the search is
-limited, so a shorter one may exist, and with thousands of cores it may be far shorter. The search
-still steps over whatever lies between two accesses that one rule orders.
+In a trace of up to 1,000 events, the cycle is the shortest there is. If any two judged accesses form
+a cycle, the one that's printed has at most two, however long the trace is. Otherwise the search in a
+longer trace is limited, so a shorter cycle may exist. That can show with only a few cores, and with
+dozens the printed cycle may be far longer than the shortest. The search still steps over whatever
+lies between two accesses that one rule orders.
 
 ## Speed
 
@@ -321,7 +323,8 @@ panic and print no verdict.
   an unwritten value as well as a cycle to the whole graph.
 - **That there's always an answer:** that a well-formed trace isn't refused, that the checks above
   pass, and that a broken run gets a cycle, and a short one. Small random runs are compared with a
-  judge that tries every order, and with simulated store buffers.
+  judge that tries every order, and with simulated store buffers. That a cycle of two is always found
+  is tried on small runs too, with the search cut short.
 - **Of atomics,** reading their lines, which rule and which pair an edge names where several apply,
   and that one that read its own result is printed alone. So is finding a lost update's two lines in
   a replay, though their cycle is checked like any excerpt's. The slow judge and the simulated cores

@@ -35,6 +35,7 @@ pub fn misplaced_cycle(events: [Event]) -> List<Id>? {
 pub data Effort { searches_per_tangle: u8 = 8, spare_steps: Int = 10_000_000 }
 
 // Returns accesses that each have to take effect before the next, and the last before the first.
+// If any two form such a cycle, it returns two, whatever the effort.
 pub fn short_cycle(graph: Graph, tangles: Components, effort: Effort = Effort {}) -> List<Id> {
   require tangles.tangle_count > 0
 
@@ -68,7 +69,27 @@ pub fn short_cycle(graph: Graph, tangles: Components, effort: Effort = Effort {}
     }
   }
 
-  best
+  cycle_of_two(graph, tangles) else best
+}
+
+// Finds a cycle of two in one pass, if there is any. The rules about values all agree on one order,
+// so such a cycle is of one core's accesses to one address, whose versions go against its program.
+fn cycle_of_two(graph: Graph, tangles: Components) -> List<Id>? {
+  events = graph.events
+  for id, links in graph.links {
+    if tangles.tangle_of(Id(id)) is none { continue }
+
+    // The first access that's older than any earlier store of its core is older than the latest.
+    own = links.at_address[Int(Role.store)]
+    if own != no_id and events[own].version > events[id].version { return [own, Id(id)] }
+
+    // Or else it read or overwrote a store that its core has yet to make.
+    if id < links.writer < no_id and events[links.writer].core == events[id].core {
+      return [Id(id), links.writer]
+    }
+  }
+
+  none
 }
 
 // An event's marks say whether it's in the queue, and which chains have been walked from it.

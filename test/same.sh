@@ -86,6 +86,19 @@ awk '$1 == "order" && NR < 150000 { address = $2; value = $3 }
   { print }' crowded > stale
 same broken stale --model queued
 
+# Long cycles use up the search, and then two cores miss their own stores.
+{
+  cat sparse
+  awk 'BEGIN {
+    for (r = 1; r <= 150; r++) for (k = 0; k < 64; k++) {
+      printf "c%d store 0x%x 0x%x\norder 0x%x 0x%x\n", k, 8 * k + 1, r, 8 * k + 1, r
+      if (r > 2) printf "c%d fence\nc%d load 0x%x 0x%x\n", k, k, 8 * ((k + 1) % 64) + 1, r - 2
+    }
+    print "c1 load 0x9 0x95\nc0 load 0x1 0x95"
+  }'
+} > rounds
+same 'broken: 2 accesses' rounds --model queued
+
 # Only loads that run out of order explain these, so mending fails, and the graph has the last word.
 {
   cat crowded
