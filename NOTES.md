@@ -1,13 +1,7 @@
 # Notes
 
 ## Open questions
-- **What should `--until` say if a judged load returned a value that's only stored after LINE?**
-  Cores' lines may be mixed in any way, so a correct run can have one. To say that nobody wrote the
-  value would break rule 1, and an ordering without the store would break rule 2. So for now it's
-  refused with exit code 2, and the message names the first such load and its store. A garbage load
-  or a cycle among the judged accesses is still reported, and comes first.
-- **Is an update lost "after LINE" if the atomic is judged, but the store that came between its OLD
-  and its NEW isn't?** For now it is, so it's only reported once LINE takes in both.
+None.
 
 ## Rules that must always hold
 1. A reordering that my model permits is never flagged.
@@ -55,6 +49,11 @@ The owner has settled these:
   has shrunk when a part is read, or if a part that's read again differs. If a replay gives up
   partway, the whole graph's read counts as the first.
 - `--until` needn't be quicker than the whole graph, and costs nothing when it isn't given.
+- If a judged load returned a value that's only stored after `--until`'s LINE, that's refused with
+  exit code 2, and the message names the first such load and its store. A garbage load or a cycle
+  among the judged accesses comes first.
+- An update is only lost once LINE takes in both the atomic and the store that came between its OLD
+  and its NEW.
 
 The rest:
 - A trace with no loads or stores is refused for that only if it has no other fault.
