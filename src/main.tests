@@ -341,6 +341,16 @@ test "an update is lost once --until takes in both of its accesses" with scenari
   })
 }
 
+test "an update isn't lost until --until takes in the store that came between" with scenarios {
+  with_tool(() => {
+    input = "c0 atomic n 0 2\nc1 store n 1\norder n 1 2\n"
+    expect run_command("--model strict --until 1", input: input) == printed(0, """
+      valid up to line 1: an ordering of 1 access keeps the promise
+      line 1: c0 atomic n 0 2
+      """)
+  })
+}
+
 test "--until's line is printed without commas, even if the trace is shorter" with scenarios {
   (given, shown) = each(("2500", "2500"), ("1000000000", "1000000000"), ("010", "10"))
   with_tool(() => {
@@ -401,6 +411,10 @@ test "--until gives no verdict on no accesses, or on a load without its store" w
       == refused("line 2: the value that this loaded is stored on line 4, which --until leaves out")
     expect run_command("-q -m strict --until 4", input: input)
       == printed(0, "valid up to line 4: an ordering of 3 accesses keeps the promise")
+    expect run_command(
+      "--model queued --until 2",
+      input: "c1 load y 0\nc1 load x 1\nc0 store x 1\n",
+    ) == refused("line 2: the value that this loaded is stored on line 3, which --until leaves out")
   })
 }
 
@@ -621,5 +635,98 @@ test "--model and --until are refused if they're repeated, but a flag isn't" wit
       "--model strict --quiet -q --no-forwarding --no-forwarding",
       input: buffering,
     ) == printed(1, "broken: 4 accesses form a cycle")
+  })
+}
+
+test "without forwarding, a load of a core's own store keeps that store in order" with scenarios {
+  with_tool(() => {
+    input = "c0 store x 1\nc0 load x 1\nc0 load y 0\nc1 store y 1\nc1 load y 1\nc1 load x 0\n"
+    expect run_command("--model queued --no-forwarding", input: input) == printed(1, """
+      broken: 6 accesses form a cycle
+      line 1: c0 store x 1
+        before line 2 by same address: the model keeps a store before a later load at one address
+      line 2: c0 load x 1
+        before line 3 by program order: the model keeps a load before a later load
+      line 3: c0 load y 0
+        before line 4 by overwritten: y held 0 only before that store of 1
+      line 4: c1 store y 1
+        before line 5 by same address: the model keeps a store before a later load at one address
+      line 5: c1 load y 1
+        before line 6 by program order: the model keeps a load before a later load
+      line 6: c1 load x 0
+        before line 1 by overwritten: x held 0 only before that store of 1
+      """)
+  })
+}
+
+test "a core or an address is printed as it was first spelled, and a value in its own base"
+    with scenarios {
+  with_tool(() => {
+    write_file(
+      "run.trace",
+      "\u{feff}init 0x40 007\n1 store 64 0xFFFFFFFFFFFFFFFF\n0x1 load 0x040 7\norder 64 18446744073709551615\n",
+    )
+    expect run_command("--model loose run.trace") == printed(1, """
+      broken: 2 accesses form a cycle
+      line 2: 1 store 0x40 0xffffffffffffffff
+        before line 3 by own store: a core sees its earlier stores, but that load returned the older 7
+      line 3: 1 load 0x40 7
+        before line 2 by overwritten: 0x40 held 7 only before that store of 0xffffffffffffffff
+      """)
+  })
+}
+
+test "an edge cites the first fence that orders it, and none if the model does" with scenarios {
+  with_tool(() => {
+    writer =
+      "c0 store data 42\nc0 fence load-store\nc0 fence store-store\nc0 fence\nc0 store flag 1\n"
+    reader = "c1 load flag 1\nc1 fence\nc1 load data 0\n"
+    expect run_command("--model load-load,store-load", input: writer + reader) == printed(1, """
+      broken: 4 accesses form a cycle
+      line 1: c0 store data 42
+        before line 5 by fence on line 3: it keeps a store before a later store
+      line 5: c0 store flag 1
+        before line 6 by reads from: that load returned this store's value
+      line 6: c1 load flag 1
+        before line 8 by program order: the model keeps a load before a later load
+      line 8: c1 load data 0
+        before line 1 by overwritten: data held 0 only before that store of 42
+      """)
+  })
+}
+
+test "an atomic that returned a far later store's value is in a cycle with it" with scenarios {
+  with_tool(() => {
+    busy = "c2 load 0x100 0x0\n".repeat(1000)
+    write_file(
+      "run.trace",
+      "c0 atomic 0x8 0x2 0x1\norder 0x8 0x1\n{busy}c1 store 0x8 0x2\norder 0x8 0x2\n",
+    )
+    expect run_command("--model queued run.trace") == printed(1, """
+      broken: 2 accesses form a cycle
+      line 1: c0 atomic 0x8 0x2 0x1
+        before line 1003 by write order: 0x8 gets 0x1 before 0x2
+      line 1003: c1 store 0x8 0x2
+        before line 1 by reads from: that load returned this store's value
+      """)
+  })
+}
+
+test "0 can be stored if an init gives other contents, even on a later line" with scenarios {
+  with_tool(() => {
+    input = "c1 load x 0\nc0 store x 0\nc2 load x 5\ninit x 5\n"
+    expect run_command("--model strict -", input: input) == printed(0, """
+      valid: an ordering of 3 accesses keeps the promise
+      line 3: c2 load x 5
+      line 2: c0 store x 0
+      line 1: c1 load x 0
+      """)
+  })
+}
+
+test "an order line's value needs a store, even if a load returned it" with scenarios {
+  with_tool(() => {
+    expect run_command("--model queued", input: "c0 store x 1\nc1 load x 2\norder x 1 2\n")
+      == refused("line 3: the order of x lists 2, but nothing stores it there")
   })
 }
