@@ -13,7 +13,8 @@ import cores
 import ./buffers { Drains }
 import ./input { Input }
 import ./lines { Lines, Passage }
-import ./replay { Misplaced, Place, Replayed, Unsuited, block_of }
+import ./misreads { Misplaced }
+import ./replay { Place, Replayed, Unsuited, block_of }
 import ./trace { Trace }
 
 // Lines that have all of the accesses that take effect from the line `first` until `to`.
@@ -40,15 +41,15 @@ pub fn around_doubts(input: Input, replayed: Replayed) -> Trace {
 
 // Returns just the accesses that `search.misplaced_cycle` would find in the whole.
 fn around_misplaced(update: Misplaced, input: Input, replayed: Replayed) -> Trace {
-  own = update.line + 1
+  own = update.stored
 
   // Each has its `order` line, the version that it returned if it's an atomic, and its own.
-  accesses: List<(Size, u32, u32)> = if update.source == own {
+  accesses: List<(Size, u32, u32)> = if update.returned == own {
     [(own, 1, 1)]
-  } else if update.source > own {
-    [(own, 2, 1), (update.source, 1, 2)]
+  } else if update.returned > own {
+    [(own, 2, 1), (update.returned, 1, 2)]
   } else {
-    replaced = replayed.order_line_of(update.address, update.replaced, input)
+    replaced = replayed.version_of(update.address, update.replaced, input)
     [(replaced, 0, 1), (own, 0, 2)]
   }
 

@@ -9,7 +9,7 @@ import ./names { Names }
 import ./quotes { Quote, Quotes }
 import ./replay { Replayed }
 import ./trace { Trace }
-import ./transcript { initial }
+import ./transcript { Version, VersionsByValue, initial }
 import ./writes
 
 pub fn holds_in_whole(
@@ -44,7 +44,7 @@ pub fn holds_in_whole(
 }
 
 // Returns none if an access has a value other than 0 that no line gives.
-fn quote_of(line: Line, versions: Map<(u64, u64), Int>) -> Quote? {
+fn quote_of(line: Line, versions: VersionsByValue) -> Quote? {
   if line.kind() is none { return Quote { line } }
   Quote {
     line,
@@ -53,7 +53,7 @@ fn quote_of(line: Line, versions: Map<(u64, u64), Int>) -> Quote? {
   }
 }
 
-fn version_of(address: u64, value: u64, versions: Map<(u64, u64), Int>) -> Int? {
+fn version_of(address: u64, value: u64, versions: VersionsByValue) -> Version? {
   if versions.get((address, value)) is some(version) { return version }
   if value == 0 { initial } else { none }
 }
@@ -112,12 +112,12 @@ fn lines_at(
 }
 
 // Finds the versions of the accesses' values, by address and value, for those that a line gives.
-fn versions_of(cited: [Line], input: Input, replayed: Replayed) -> Map<(u64, u64), Int> {
+fn versions_of(cited: [Line], input: Input, replayed: Replayed) -> VersionsByValue {
   prints = Set.of(
     cited.flat_map(
       line => [line.value, line.returned()].map(value => writes.print_of(line.address, value))
     )
   )
   found = replayed.writes_among(writes.blocks_with(replayed.writes, prints), prints, input)
-  Map.of(found, write => ((write.address, write.value), write.order_line else initial))
+  Map.of(found, write => ((write.address, write.value), write.version))
 }

@@ -15,13 +15,14 @@ import ./input { Input }
 import ./joining { Alone, Joined, Numbers, Outstanding }
 import ./lines { Line, Lines }
 import ./memory { Memory }
+import ./misreads { Matched, Misplaced, Misread }
 import ./model { Model }
 import ./names { Names }
 import ./stretches { Stretch }
 import ./style { Style }
 import ./suggested
 import ./trace
-import ./transcript
+import ./transcript { Version, VersionsByValue, initial }
 import ./writes { Print, Writes }
 
 // The trace may have a fault, or isn't of a shape that a replay can judge.
@@ -56,20 +57,10 @@ pub fn block_of(line: Size, marks: [Mark]) -> Size {
 // Lines, including both ends, between which the replay's order may be wrong.
 pub data Doubt { first: Size, last: Size }
 
-// A value that was loaded.
-data Sighting {
-  line: Size,
-  address: u64,
-  value: u64,
-  replaced: u64?,  // For an atomic, the value just before its own.
-}
-
-// An atomic that didn't return the value just before its own.
-pub data Misplaced {
-  line: Size,
-  address: u64,
-  replaced: u64,
-  source: Size,  // The `order` line of what it returned, or 0 for the initial contents.
+// A load that's out of turn is in doubt from the write that it returned, or until that.
+fn Doubt.about(matched: Matched) -> Doubt {
+  written = if matched.returned == initial { 0 } else { Size(matched.returned) }
+  Doubt { first: min(written, matched.load.line), last: max(written, matched.load.line) }
 }
 
 pub type Replay {
@@ -84,9 +75,9 @@ pub type Replay {
   writes: List<Writes> = [],
   pub readonly checksums: List<u64> = [],
   doubts: List<Doubt> = [],
-  misreads: List<Sighting> = [],  // Loads of neither what memory held nor a buffered store.
-  initialized: List<u64> = [],    // The addresses that have an `init`.
-  is_sound: Bool = true,          // It has had no doubts, and isn't partway through a block.
+  misreads: List<Misread> = [],
+  initialized: List<u64> = [],  // The addresses that have an `init`.
+  is_sound: Bool = true,        // It has had no doubts, and isn't partway through a block.
   // All of the lines so far.
   past: ProofOnly<Stretch> = proof_only(Stretch { lines: [], times: [] }),
   kept: ProofOnly<List<Row>> = proof_only([]),  // The rows of those that are outstanding.
@@ -194,9 +185,9 @@ fn Replay.add(edit self, take block: Block, input: Input) {
   // Only now is each earlier line known to be readable, since memory refuses a repeated `init`.
   if block.is_cut { fail trace.truncated(end.line + 1) }
 
-  misreads = unlike_memory.filter(load => not forwarded.has(load.row))
-  for load in misreads {
-    @misreads.push(Sighting {
+  out_of_turn = unlike_memory.filter(load => not forwarded.has(load.row))
+  for load in out_of_turn {
+    @misreads.push(Misread {
       line: start.line + load.row,
       address: load.address,
       value: load.value,
@@ -215,7 +206,7 @@ fn Replay.add(edit self, take block: Block, input: Input) {
   oldest = @outstanding.first()?.place else end
   @marks.push(Mark { start: end, oldest, settled: end.offset })
   @settle(oldest.offset, end.offset)
-  if not (was_sound and joined.doubts.is_empty() and misreads.is_empty()) { return }
+  if not (was_sound and joined.doubts.is_empty() and out_of_turn.is_empty()) { return }
 
   // Each load was forwarded, or returned what memory held.
   prove every row, line in joined.traffic.lines {
@@ -298,10 +289,9 @@ pub type Replayed {
   pub readonly access_count: Size,
   // The order that the trace suggests explains it. If not, there are doubts.
   pub readonly is_valid: Bool,
-  pub readonly doubts: List<Doubt>,  // In the order of their first lines.
-  // The first atomic that read its own result, or else the first that's misplaced at all.
-  pub readonly misplaced: Misplaced? = none,
-  pub readonly has_one_style: Bool,  // Each address is always spelled as it was at first.
+  pub readonly doubts: List<Doubt>,           // In the order of their first lines.
+  pub readonly misplaced: Misplaced? = none,  // The atomic that the cycle has to be about.
+  pub readonly has_one_style: Bool,           // Each address is always spelled as it was at first.
   pub readonly marks: List<Mark>,
   pub readonly checksums: List<u64>,
   pub readonly writes: List<Writes>,  // For each block. They're dropped if there are no doubts.
@@ -313,7 +303,7 @@ pub type Replayed {
     transcript.is_valid(@lines, @model) and @marks.last()?.start.line == @lines.size
   }
 
-// Replays the rest of the trace, and checks that each value is written just once.
+// Replays the rest of the trace, and then deals with what only the whole of it can show.
 pub fn Replay.finish(take self, input: Input) -> Replayed {
   var whole = @advance(input, input.block_count())
   if whole.marks[whole.marks.size - 1].start.offset != input.size {
@@ -327,8 +317,6 @@ pub fn Replay.finish(take self, input: Input) -> Replayed {
 
   is_valid = replace(edit whole.is_sound, false)
   whole.memory = Memory.new()
-  wanted = whole.misreads.map(load => writes.print_of(load.address, load.value))
-  suspects = writes.suspects(whole.writes, wanted)
   var replayed = Replayed {
     access_count: whole.access_count,
     is_valid,
@@ -341,36 +329,26 @@ pub fn Replay.finish(take self, input: Input) -> Replayed {
     lines: proof_only(whole.past.lines),
   }
 
-  // An `init` counts as being at the start of the trace.
-  var written_at = Map<(u64, u64), Size>()
-  for write in replayed.writes_among(suspects.blocks, suspects.prints, input) {
-    if written_at.has((write.address, write.value)) { fail Unsuited {} }
-    written_at[(write.address, write.value)] = write.order_line else 0
-  }
-
-  // A counter's first update can be lost too, so an atomic may return the 0 that no line gives.
-  var defaults = Set.of(
-    whole.misreads
-      .filter(load => load.replaced is not none and load.value == 0)
-      .map(load => load.address)
-  )
-  for address in whole.initialized { _ = defaults.swap_remove(address) }
-  for address in defaults { written_at[(address, 0)] = 0 }
-
-  // A load that's out of turn is in doubt from the write that it returned, or until that.
-  var misplaced = List<Misplaced>()
-  for load in whole.misreads {
-    line = written_at.get((load.address, load.value)) else fail Unsuited {}
-    replayed.doubts.push(Doubt { first: min(line, load.line), last: max(line, load.line) })
-    if load.replaced is some(replaced) {
-      misplaced.push(Misplaced { line: load.line, address: load.address, replaced, source: line })
-    }
-  }
-
-  replayed.misplaced = misplaced.first_where(it => it.source == it.line + 1) else misplaced.first()
+  written = replayed.unique_versions(whole.misreads, input)
+  matched = misreads.match_writes(whole.misreads, written, whole.initialized) else fail Unsuited {}
+  replayed.misplaced = misreads.first_misplaced(matched)
+  replayed.doubts.extend(matched.map(load => Doubt.about(load)))
   replayed.doubts.sort_by_int(doubt => doubt.first)
   if replayed.doubts.is_empty() { replayed.writes = [] }
   replayed
+}
+
+// Checks that each of the trace's values is written just once. The same pass finds the versions of
+// those that these loads returned, if a line gives them.
+fn Replayed.unique_versions(self, loads: [Misread], input: Input) -> VersionsByValue {
+  suspects = writes.suspects(@writes, loads.map(load => writes.print_of(load.address, load.value)))
+  var versions = VersionsByValue()
+  for write in @writes_among(suspects.blocks, suspects.prints, input) {
+    if versions.has((write.address, write.value)) { fail Unsuited {} }
+    versions[(write.address, write.value)] = write.version
+  }
+
+  versions
 }
 
 pub fn Replayed.scan_block(self, number: Size, input: Input) -> Lines {
@@ -379,7 +357,7 @@ pub fn Replayed.scan_block(self, number: Size, input: Input) -> Lines {
 }
 
 // What an `order` line says, or else an `init`.
-pub data Write { address: u64, value: u64, order_line: Size? }
+pub data Write { address: u64, value: u64, version: Version }
 
 // Reads some blocks again for their writes that have any of these prints.
 pub fn Replayed.writes_among(
@@ -395,7 +373,7 @@ pub fn Replayed.writes_among(
       .map(row => Write {
         address: lines.addresses[row],
         value: lines.values[row],
-        order_line: if lines.ops[row] is :drain { @marks[number].start.line + row } else { none },
+        version: if lines.ops[row] is :drain { @marks[number].start.line + row } else { initial },
       })
   })
 
@@ -403,9 +381,9 @@ pub fn Replayed.writes_among(
 }
 
 // The value has to have been stored.
-pub fn Replayed.order_line_of(self, address: u64, value: u64, input: Input) -> Size {
+pub fn Replayed.version_of(self, address: u64, value: u64, input: Input) -> Version {
   prints = Set.of([writes.print_of(address, value)])
   @writes_among(writes.blocks_with(@writes, prints), prints, input)
-      .first_where(write => write.address == address and write.value == value)?.order_line
+      .first_where(write => write.address == address and write.value == value)?.version
     else panic("a stored value has an order line")
 }

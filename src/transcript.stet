@@ -7,6 +7,11 @@ import ./model { Event, Kind, Model, explains, explains_pair }
 // The version of an address's initial contents.
 pub const initial = -1
 
+pub type Version = Int where it >= initial
+
+// The keys are an address and a value.
+pub type VersionsByValue = Map<(u64, u64), Version>
+
 pub spec fn is_initial(lines: [Line], address: u64, value: u64) -> Bool {
   (every line in lines {
     if line.op is :init and line.address == address { line.value == value }
