@@ -16,6 +16,7 @@ import ./lines { Lines, Passage }
 import ./misreads { Misplaced }
 import ./replay { Place, Replayed, Unsuited, block_of }
 import ./trace { Trace }
+import ./transcript { Version }
 
 // Lines that have all of the accesses that take effect from the line `first` until `to`.
 pub data Window { from: Place, first: Size, to: Place }
@@ -41,33 +42,38 @@ pub fn around_doubts(input: Input, replayed: Replayed) -> Trace {
 
 // Returns just the accesses that `search.misplaced_cycle` would find in the whole.
 fn around_misplaced(update: Misplaced, input: Input, replayed: Replayed) -> Trace {
-  own = update.stored
-
-  // Each has its `order` line, the version that it returned if it's an atomic, and its own.
-  accesses: List<(Size, u32, u32)> = if update.returned == own {
-    [(own, 1, 1)]
-  } else if update.returned > own {
-    [(own, 2, 1), (update.returned, 1, 2)]
-  } else {
-    replaced = replayed.version_of(update.address, update.replaced, input)
-    [(replaced, 0, 1), (own, 0, 2)]
-  }
-
+  versions = versions_in_cycle(update, input, replayed)
+  stores = versions.map(version => store_of(Size(version), input, replayed))
   var excerpt = Trace {}
-  found = accesses.map(
-    ((drain, old_version, version)) => (store_of(drain, input, replayed), old_version, version)
-  )
-  for (store, old_version, version) in found.sorted_by(access => access.0.line) {
-    excerpt.line_count = trace.Line(store.line)
-    excerpt.add_line(store.text)
-    edit event = excerpt.events[excerpt.events.size - 1]
-    (event.old_version, event.version) = (old_version, version)
+  for store in stores.sorted_by(store => store.line) {
+    version = renumbered(store.drain, versions)
+
+    // If the other access is an atomic too, the cycle isn't about what that returned.
+    old_version = if store.drain == update.stored {
+      renumbered(update.returned, versions)
+    } else {
+      version - 1
+    }
+
+    excerpt.add_line_at(trace.Line(store.line + 1), store.text, version, old_version)
   }
 
   excerpt
 }
 
-data Store { line: Size, text: List<u8> }
+// The versions that the accesses in a misplaced atomic's cycle store.
+fn versions_in_cycle(update: Misplaced, input: Input, replayed: Replayed) -> List<Version> {
+  if update.returned == update.stored { return [update.stored] }
+  if update.returned > update.stored { return [update.stored, update.returned] }
+  [replayed.version_of(update.address, update.replaced, input), update.stored]
+}
+
+// A version of the whole trace, as an excerpt that stores only these would number it.
+fn renumbered(version: Version, stored: [Version]) -> u32 {
+  u32(stored.count(other => other <= version))
+}
+
+data Store { line: Size, drain: Size, text: List<u8> }
 
 // Reads the store or the atomic that an `order` line drains.
 fn store_of(drain: Size, input: Input, replayed: Replayed) -> Store {
@@ -77,7 +83,11 @@ fn store_of(drain: Size, input: Input, replayed: Replayed) -> Store {
   passage = input.read_again(from.offset, to.offset, replayed.checksums)
   rows = Lines.scan_again(passage)
   row = Drains.new(rows).times[drain - from.line]
-  Store { line: from.line + row, text: copy passage.bytes[rows.starts[row]..rows.starts[row + 1]] }
+  Store {
+    line: from.line + row,
+    drain,
+    text: copy passage.bytes[rows.starts[row]..rows.starts[row + 1]],
+  }
 }
 
 // They're in order, and don't overlap.
@@ -179,17 +189,20 @@ fn Excerpt.add(edit self, passage: Passage, window: Window) {
 
   for row, op in lines.ops {
     if op is :drain | :init | :blank or (op is :load and row < first) { continue }
-    @trace.line_count = trace.Line(window.from.line + row)
-    @trace.add_line(passage.bytes[lines.starts[row]..lines.starts[row + 1]])
-    if op is :fence { continue }
+    number = trace.Line(window.from.line + row + 1)
+    text = passage.bytes[lines.starts[row]..lines.starts[row + 1]]
+    if op is :fence {
+      @trace.add_line_at(number, text)
+      continue
+    }
+
     address = lines.addresses[row]
-    edit event = @trace.events[@trace.events.size - 1]
-    event.version = versions.get((address, lines.values[row]))
+    version = versions.get((address, lines.values[row]))
       else at_first.get(address)
       else @newest.get(address)
       else 0
 
     // The replay found that each atomic returned the value just before its own.
-    if op is :atomic { event.old_version = event.version - 1 }
+    @trace.add_line_at(number, text, version, if op is :atomic { version - 1 } else { 0 })
   }
 }

@@ -74,11 +74,23 @@ pub inline fn without_comment(line: [u8]) -> [u8]? {
 }
 
 pub fn Trace.add_line(edit self, line: [u8]) {
-  @line_count = Line.of(Int(@line_count) + 1) else fail Mistake {
+  number = Line.of(Int(@line_count) + 1) else fail Mistake {
     line: Int(@line_count) + 1,
     message: "a trace can have at most a billion lines",
   }
 
+  @add_line_at(number, line)
+}
+
+// An excerpt skips lines, and already knows the versions that an access's event should have.
+pub fn Trace.add_line_at(
+  edit self,
+  number: Line,
+  line: [u8],
+  version: u32 = 0,
+  old_version: u32 = 0,
+) {
+  @line_count = number
   text = without_comment(line) else fail Mistake {
     line: @line_count,
     message: "a carriage return in a comment is followed by text that isn't a comment",
@@ -108,7 +120,7 @@ pub fn Trace.add_line(edit self, line: [u8]) {
       address = @read_address(words.next())
       if kind is :atomic { @olds[Id(@events.size)] = @read_value(words.next()) }
       @mentions.push(@read_value(words.next()))
-      @events.push(Event { action: :access(kind), core, address })
+      @events.push(Event { action: :access(kind), core, address, version, old_version })
     }
   }
 
