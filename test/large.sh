@@ -3,19 +3,7 @@
 # many times what a run takes, and is there to catch anything quadratic.
 set -eu
 here=$(dirname "$0")
-
-# Runs the judge, saves what it prints in the file out, and checks its exit code and first line.
-expect() {
-  expected="$1 $2"
-  shift 2
-  code=0
-  timeout 60 "$PROGRAM" "$@" > out || code=$?
-  got="$code $(head -n 1 out)"
-  case $got in
-    $expected) ;;
-    *) echo "$*: expected $expected, but got $got"; exit 1 ;;
-  esac
-}
+. "$here/helpers.sh"
 
 awk -v events=2000000 -v cores=8 -v addresses=64 -f "$here/simulate.awk" > trace
 

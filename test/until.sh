@@ -3,22 +3,10 @@
 # there to catch anything quadratic.
 set -eu
 here=$(dirname "$0")
+. "$here/helpers.sh"
 
 simulate() {
   awk -v events=1000000 -v cores=8 -v addresses=64 -v atomics=0.05 "$@" -f "$here/simulate.awk"
-}
-
-# Runs the judge, saves what it prints in the file out, and checks its exit code and first line.
-expect() {
-  expected="$1 $2"
-  shift 2
-  code=0
-  timeout 60 "$PROGRAM" --model queued "$@" > out || code=$?
-  got="$code $(head -n 1 out)"
-  case $got in
-    $expected) ;;
-    *) echo "$*: expected $expected, but got $got"; exit 1 ;;
-  esac
 }
 
 # A replay judges these without the option, and the whole graph with it.
@@ -26,9 +14,9 @@ simulate > trace
 simulate -v slips=60 > slipped
 for file in trace slipped; do
   last=$(($(wc -l < $file)))
-  expect '[01]' '*' $file
+  expect '[01]' '*' --model queued $file
   sed "1s/^valid/valid up to line $last/" out > whole
-  expect "$code" '*' --until $last $file
+  expect "$code" '*' --model queued --until $last $file
   cmp whole out
 done
 
@@ -38,14 +26,14 @@ awk '$1 == "order" && NR < 600000 { address = $2; value = $3 }
   NR == 900000 { print "c0 atomic n 0 1"; print "c1 atomic n 0 2" }
   { print }
   END { print "order n 1 2"; print "c0 load n 3" }' trace > faulty
-expect 1 'broken: 1 load returned a value that nobody wrote' faulty
-expect 1 'broken: 2 accesses form a cycle' --until 900002 faulty
+expect 1 'broken: 1 load returned a value that nobody wrote' --model queued faulty
+expect 1 'broken: 2 accesses form a cycle' --model queued --until 900002 faulty
 grep -q 'by atomicity' out
-expect 1 'broken: * accesses form a cycle' --until 700000 faulty
+expect 1 'broken: * accesses form a cycle' --model queued --until 700000 faulty
 grep -q '^line 700000: ' out
 
 # Just before it, the ordering plays out against the lines so far and their stores' `order` lines.
-cat faulty | expect 0 'valid up to line 699999: *' --until 699999
+cat faulty | expect 0 'valid up to line 699999: *' --model queued --until 699999
 awk 'NR < 700000 { print; if ($2 == "store" || $2 == "atomic") is_judged[$NF] = 1; next }
   $1 == "order" && $2 != "n" && $3 in is_judged' faulty > judged
 awk -f "$here/replay.awk" out judged
