@@ -1,7 +1,7 @@
 // These compare all that's printed with what the graph of the whole trace gives.
 import random
 import system { FakeDisk, FakeStdin, FakeStdout, OpenFile }
-import ./samples { model_of, text_of }
+import ./samples { input_of, model_of, text_of }
 import ./simulator
 
 with Stdout, Console = FakeStdout.new(),
@@ -16,9 +16,24 @@ fn graphed(text: Str, question: Question) -> Text {
   }
 }
 
+// Returns what's printed, or else the failure, which have to be the same for a file and a stream.
+// Nothing may be printed before a failure.
+fn answered(text: [u8], question: Question) -> Text {
+  io.save("trace", text)
+  Stdin.input = copy text
+  paths: List<Path?> = ["trace", none]
+  outcomes = paths.map(path => printed(answer(path, question)) catch e {
+    expect Stdout.out.is_empty()
+    "{e}"
+  })
+
+  expect outcomes[0] == outcomes[1]
+  outcomes[0]
+}
+
 // Returns none if the trace doesn't suit a replay.
 fn replayed(text: Str, question: Question) -> Text? {
-  input = Input { source: :kept(text.bytes), size: text.size, block_bytes: question.block_bytes }
+  input = input_of(text, question.block_bytes)
   printed(by_replay(Replay.new(question.model), input, :stream, question)) catch e {
     match e {
       Unsuited(_) => none
@@ -99,8 +114,7 @@ test "a replay gives the graph's ordering if stores wait too long for hashed bin
   // An atomic that's parted from its `order` line is left to the graph.
   if lines.get(at - 1) is some(line) and line.contains(" atomic ") {
     expect replayed(text, question) is none
-    io.save("trace", text)
-    expect printed(answer("trace", question)) == graphed(text, question)
+    expect answered(text, question) == graphed(text, question)
   } else {
     expect replayed(text, question) == graphed(text, question)
   }
@@ -127,22 +141,8 @@ test "a file or a stream gets the graph's answer, whatever has happened to its l
     lines = damaged_lines(edit rng)
     text = text_of(lines, if rng.chance(0.8) { "\n" } else { "\r\n" })
     question = any_question(edit rng)
-    io.save("trace", text)
-    Stdin.input = copy text.bytes
-    paths: List<Path?> = ["trace", none]
-    for path in paths {
-      expect (printed(answer(path, question)) catch e { "{e}" }) == graphed(text, question)
-    }
+    expect answered(text, question) == graphed(text, question)
   }
-}
-
-// Returns what's printed, or else the failure, which have to be the same for a file and a stream.
-fn answered(text: Str, question: Question) -> Text {
-  io.save("trace", text)
-  Stdin.input = copy text.bytes
-  from_file = printed(answer("trace", question)) catch e { "{e}" }
-  expect (printed(answer(none, question)) catch e { "{e}" }) == from_file
-  from_file
 }
 
 test "judging up to the last line or beyond changes only the words of a valid answer" (seed: u32) {
@@ -183,18 +183,6 @@ test "a correct simulator's trace is valid up to any line, whatever is still buf
   }
 }
 
-// Checks that the text is refused with this failure, as a file and as a stream, and that nothing is
-// printed.
-fn expect_refusal(text: [u8], question: Question, failure: Str) {
-  io.save("trace", text)
-  Stdin.input = copy text
-  paths: List<Path?> = ["trace", none]
-  for path in paths {
-    expect (printed(answer(path, question)) catch e { "{e}" }) == failure
-    expect Stdout.out.is_empty()
-  }
-}
-
 fn truncation(line: Int) -> Text {
   message = "this line has no line break, so the trace may have been truncated"
   "{trace.Mistake { line, message }}"
@@ -208,7 +196,8 @@ test "a trace that stops within a line never gets a verdict, wherever that is" (
   for _ in 0..10 {
     text = whole[..rng.between(1, whole.size)]
     if text.last() == '\n' { continue }
-    expect_refusal(text, any_question(edit rng), truncation(text.count(byte => byte == '\n') + 1))
+    expect answered(text, any_question(edit rng))
+      == truncation(text.count(byte => byte == '\n') + 1)
   }
 }
 
@@ -217,20 +206,20 @@ test "a last line with no break is refused whatever it holds, wherever the block
   for gap in 0..=64 {
     text = concat(["init 8 0\n", "a load 0x8 0x0\n".repeat(8), "\n".repeat(gap), last])
     question = Question { model: model_of("queued"), is_quiet: gap % 2 == 0, block_bytes: 64 }
-    expect_refusal(text, question, truncation(10 + gap))
+    expect answered(text, question) == truncation(10 + gap)
   }
 }
 
 test "a trace that stops within or just after its byte-order mark is refused" {
   question = Question { model: model_of("queued"), is_quiet: false }
-  expect_refusal("\u{feff}".bytes[..each(1, 2, 3)], question, truncation(1))
+  expect answered("\u{feff}".bytes[..each(1, 2, 3)], question) == truncation(1)
 }
 
 test "only an earlier line that can't be read is reported before a missing line break" {
   question = Question { model: model_of("queued"), is_quiet: false, block_bytes: 64 }
   gap = "a fence\n".repeat(each(0, 20))
   for unreadable in ["a fence\na lod 8 0\n", "init 8 1\ninit 8 2\n", "init 8 1\ninit 8 1\n"] {
-    expect_refusal("{unreadable}{gap}a fence", question, graphed(unreadable, question))
+    expect answered("{unreadable}{gap}a fence", question) == graphed(unreadable, question)
   }
 
   for lines in [
@@ -239,7 +228,7 @@ test "only an earlier line that can't be read is reported before a missing line 
     "a store 8 0\norder 8 0\n",
     "a store 8 1\nb load 8 2\n",
   ] {
-    expect_refusal("{lines}{gap}a fence", question, truncation(3 + gap.count("\n")))
+    expect answered("{lines}{gap}a fence", question) == truncation(3 + gap.count("\n"))
   }
 }
 
@@ -254,22 +243,21 @@ test "only a load or a store gets a trace judged, among any number of other line
   })
 
   question = any_question(edit rng)
-  expect_refusal(text_of(lines), question, "{NoAccesses {}}")
+  expect answered(text_of(lines), question) == "{NoAccesses {}}"
 
   access = each("a load 8 0", "a store 8 1", "a store 8 1\norder 8 1", "a atomic 8 0 1\norder 8 1")
   lines.insert(rng.between(0, lines.size), access)
-  io.save("trace", text_of(lines))
-  expect printed(answer("trace", question)).starts_with("true\nvalid: an ordering of 1 access ")
+  expect answered(text_of(lines), question).starts_with("true\nvalid: an ordering of 1 access ")
 }
 
 test "any other fault is reported before a lack of loads and stores" {
   question = Question { model: model_of("queued"), is_quiet: each(false, true), block_bytes: 64 }
   fences = "a fence\n".repeat(each(0, 20))
-  expect_refusal("{fences}a fence", question, truncation(fences.count("\n") + 1))
+  expect answered("{fences}a fence", question) == truncation(fences.count("\n") + 1)
   for fault in ["a lod 8 0\n", "init 8 1\ninit 8 1\n", "order 8 1\n", "order 8 0\n"] {
     expected = graphed("{fences}{fault}", question)
     expect expected.starts_with("Mistake")
-    expect_refusal("{fences}{fault}", question, expected)
+    expect answered("{fences}{fault}", question) == expected
   }
 }
 
@@ -289,23 +277,15 @@ test "a mistake in a stream is reported without waiting for its end" {
 
 test "an address is printed as it was first spelled, however far back that was" {
   text = "a load 0x08 0x0\n{"a load 0x10 0x0\n".repeat(20)}a load 0x8 0x0\n"
-  io.save("trace", text)
   question = Question { model: model_of("queued"), is_quiet: false, block_bytes: 64 }
-  expect printed(answer("trace", question)).ends_with("line 22: a load 0x08 0x0\n")
+  expect answered(text, question).ends_with("line 22: a load 0x08 0x0\n")
 }
 
 test "a byte-order mark is dropped from the start of a file or a stream, and nowhere else" {
-  paths: List<Path?> = ["trace", none]
-  path = each(paths)
   question = Question { model: model_of("queued"), is_quiet: false, block_bytes: 64 }
   text = "a load 0x8 0x00\n".repeat(4)
-  io.save("trace", "\u{feff}{text}")
-  Stdin.input = io.read("trace")
-  expect printed(answer(path, question)) == graphed(text, question)
-
-  io.save("trace", "{text}\u{feff}{text}")
-  Stdin.input = io.read("trace")
-  expect answer(path, question) fails trace.Mistake { line: 5, .. }
+  expect answered("\u{feff}{text}", question) == graphed(text, question)
+  expect answered("{text}\u{feff}{text}", question).starts_with("Mistake \{ line: 5,")
 }
 
 // A file that's rewritten between reads, but keeps its size and its modification time.
@@ -440,6 +420,6 @@ test "a comment is refused if a terminal would show bare text in it, and is othe
       expect answered(text_of(lines), question) == expected
     }
 
-    expect_refusal(lines[..=at].join("\n"), question, truncation(at + 1))
+    expect answered(lines[..=at].join("\n"), question) == truncation(at + 1)
   }
 }

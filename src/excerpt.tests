@@ -3,13 +3,13 @@ import ./graph { Graph }
 import ./input { BlockBytes }
 import ./model { Model }
 import ./replay { Replay }
-import ./samples { model_of, text_of }
+import ./samples { input_of, model_of, text_of }
 import ./search
 import ./simulator
 import ./versions
 
 fn excerpt_of(text: Str, model: Model, block_bytes: BlockBytes) -> Trace {
-  input = Input { source: :kept(text.bytes), size: text.size, block_bytes }
+  input = input_of(text, block_bytes)
   around_doubts(input, Replay.new(model).finish(input))
 }
 

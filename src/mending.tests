@@ -2,12 +2,8 @@ import random
 import ./report { Report }
 import ./input { BlockBytes }
 import ./replay { Unsuited }
-import ./samples { model_of, text_of }
+import ./samples { input_of, model_of, text_of }
 import ./simulator
-
-fn input_of(text: Str, block_bytes: BlockBytes = 64) -> Input {
-  Input { source: :kept(text.bytes), size: text.size, block_bytes }
-}
 
 test "a trace with doubts is mended just if it's valid, where the model keeps loads in order" (
   seed: u32,

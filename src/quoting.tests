@@ -1,7 +1,7 @@
 import ./excerpt
 import ./replay { Replay }
 import ./report { Report }
-import ./samples { model_of }
+import ./samples { input_of, model_of }
 
 const busy = "z load 7 0\n".repeat(20)
 
@@ -24,10 +24,10 @@ const text = """
 // Cuts an excerpt from one text, and checks its cycle against another.
 fn holds(cut_from: Str, whole: Str) -> Bool {
   model = model_of("loose")
-  source = Input { source: :kept(cut_from.bytes), size: cut_from.size, block_bytes: 64 }
+  source = input_of(cut_from)
   found = Report.of_excerpt(excerpt.around_doubts(source, Replay.new(model).finish(source)), model)
   :judged(:broken(edges)) = found.finding else panic("the excerpt has a cycle")
-  input = Input { source: :kept(whole.bytes), size: whole.size, block_bytes: 64 }
+  input = input_of(whole)
   holds_in_whole(edges, found.trace, input, Replay.new(model).finish(input), model)
 }
 

@@ -1,11 +1,11 @@
 import random
 import ./input { BlockBytes }
 import ./report { Report }
-import ./samples { model_of, text_of }
+import ./samples { input_of, model_of, text_of }
 import ./simulator
 
 fn replayed(text: Str, model: Model, block_bytes: BlockBytes = 64) -> Replayed? {
-  input = Input { source: :kept(text.bytes), size: text.size, block_bytes }
+  input = input_of(text, block_bytes)
   Replay.new(model).finish(input) catch Unsuited(_) { none }
 }
 
@@ -104,7 +104,7 @@ test "the billionth line is the last that it takes" {
   near = Place { line: trace.max_lines - each(2, 1) }
   var replay = Replay.new(model_of("strict"))
   replay.marks[0].start = near
-  input = Input { source: :kept("a fence\na fence\n".bytes), size: 16, block_bytes: 64 }
+  input = input_of("a fence\na fence\n")
   outcome = replay.finish(input) catch Unsuited(_) { none }
   expect (outcome is not none) == (near.line + 2 <= 1_000_000_000)
 }

@@ -1,5 +1,6 @@
 // Helpers for the other tests.
 import random
+import ./input { BlockBytes, Input }
 import ./lines { Lines, Passage }
 import ./model { Event, Model }
 import ./trace { Trace }
@@ -25,6 +26,11 @@ pub fn events_of(text: Str) -> List<Event> {
 
 pub fn model_of(name: Str, forwards: Bool = true) -> Model {
   Model { keeps: model.parse_keeps(name) else panic("no such model"), forwards }
+}
+
+// The text is kept, as a pipe's would be.
+pub fn input_of(text: Str, block_bytes: BlockBytes = 64) -> Input {
+  Input { source: :kept(text.bytes), size: text.size, block_bytes }
 }
 
 // The margins have line breaks and digits, which mustn't be taken for the passage's own.
