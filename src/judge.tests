@@ -125,12 +125,7 @@ test "a run's first events get the plain judge's verdict, and its shortest cycle
   var rng = random.new(seed)
   for _ in 0..10 {
     var run = plain.random_run(edit rng, has_atomics)
-    for edit step in run.steps {
-      if rng.chance(0.1) {
-        step.set_loaded(rng.choice(run.orders[step.address] + [0]) else 0)
-      }
-    }
-
+    run.spoil_loads(edit rng, load_chance: 0.1, atomic_chance: 0.1)
     promise = plain.random_promise(edit rng)
     (events, model) = (events_of(run.text()), model_of(promise.model_text(), promise.forwards))
     for count in 1..=events.size {

@@ -307,6 +307,34 @@ fn any_run(edit rng: random.Rng, size: Size, has_atomics: Bool) -> Run {
   run
 }
 
+// Gives each plain load and each atomic, by its chance, a value that's drawn from all that its
+// address ever holds and these strays.
+pub fn Run.spoil_loads(
+  edit self,
+  edit rng: random.Rng,
+  load_chance: F64 = 0.0,
+  atomic_chance: F64 = 0.0,
+  strays: [Int] = [],
+) {
+  for edit step in @steps {
+    if not rng.chance(if step.op is :atomic(_) { atomic_chance } else { load_chance }) { continue }
+    values = [0] + @orders[step.address] + strays
+    step.set_loaded(values[rng.below(values.size)])
+  }
+}
+
+// Has each atomic return the value just before its own.
+pub fn Run.with_right_atomics(take self) -> Run {
+  for edit step in @steps {
+    values = [0] + @orders[step.address]
+    if step.op is :atomic(_) and values.find(step.value) is some(at) {
+      step.set_loaded(values[at - 1])
+    }
+  }
+
+  self
+}
+
 // Makes a run that needs some reordering, since one that doesn't is permitted by every model.
 pub fn random_run(edit rng: random.Rng, has_atomics: Bool) -> Run {
   loop {

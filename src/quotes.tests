@@ -22,12 +22,7 @@ fn quote_of(event: Event) -> Quote {
 test "a rule applies to two lines just where it does to their events" (seed: u32) {
   var rng = random.new(seed)
   var run = plain.random_run(edit rng, each(false, true))
-  for edit step in run.steps {
-    if step.op is :atomic(_) and rng.chance(0.5) {
-      step.set_loaded(rng.choice(run.orders[step.address] + [0]) else 0)
-    }
-  }
-
+  run.spoil_loads(edit rng, atomic_chance: 0.5)
   events = events_of(run.text())
   model = samples.any_model(edit rng)
   quotes = Map.of_pairs(List.filled_by(events.size, id => (Id(id), quote_of(events[id]))))

@@ -62,16 +62,12 @@ test "just the loads of values that nobody wrote are listed" (seed: u32) {
   has_atomics = each(false, true)
   var rng = random.new(seed)
   for _ in 0..20 {
-    var run = plain.random_run(edit rng, has_atomics), unwritten = List<Int>()
-    for i, edit step in run.steps {
-      if step.loaded() is none { continue }
+    var run = plain.random_run(edit rng, has_atomics)
 
-      // This may be the initial contents, or a value that was stored here, elsewhere or nowhere.
-      value = rng.below(13)
-      step.set_loaded(value)
-      if value != 0 and not run.orders[step.address].has(value) { unwritten.push(i) }
-    }
-
+    // A value may be the initial contents, or one that was stored here, elsewhere or nowhere.
+    strays = List.filled_by(13, value => value)
+    run.spoil_loads(edit rng, load_chance: 1.0, atomic_chance: 1.0, strays: strays)
+    unwritten = run.unexplained_loads()
     (headline, lines) = printed(run, plain.random_promise(edit rng))
     expect headline.ends_with("nobody wrote") == not unwritten.is_empty()
     if not unwritten.is_empty() { expect lines.map(line => step_at(line, run)) == unwritten }
@@ -83,15 +79,9 @@ test "an atomic whose OLD isn't the value just before its NEW is broken in every
 ) {
   var rng = random.new(seed)
   for _ in 0..20 {
-    var run = plain.random_run(edit rng, true), is_wrong = false
-    for edit step in run.steps {
-      if step.op is not :atomic(_) { continue }
-      values = [0] + run.orders[step.address]
-      if rng.chance(0.5) { step.set_loaded(rng.choice(values) else 0) }
-      is_wrong |= step.loaded() != values[(values.find(step.value) else 0) - 1]
-    }
-
-    if not is_wrong { continue }
+    var run = plain.random_run(edit rng, true)
+    run.spoil_loads(edit rng, atomic_chance: 0.5)
+    if run == run.with_right_atomics() { continue }
     promise = plain.random_promise(edit rng)
     expect not run.is_permitted(promise)
     expect_right_answer(run, promise)
@@ -136,12 +126,7 @@ test "up to any line, the answer is about just the steps so far, whatever goes w
   var rng = random.new(seed)
   for _ in 0..10 {
     var run = plain.random_run(edit rng, has_atomics)
-    for edit step in run.steps {
-      if rng.chance(0.1) {
-        step.set_loaded(rng.choice(run.orders[step.address] + [0, 99]) else 0)
-      }
-    }
-
+    run.spoil_loads(edit rng, load_chance: 0.1, atomic_chance: 0.1, strays: [99])
     promise = plain.random_promise(edit rng)
     for line in 1..=run.steps.size + 1 { expect_right_answer_up_to(Line(line), run, promise) }
   }

@@ -32,16 +32,8 @@ fn scrambled_run(edit rng: random.Rng) -> plain.Run {
     if rng.chance(0.3) { rng.shuffle(edit order) }
   }
 
-  for edit step in run.steps {
-    values = [0] + run.orders[step.address]
-    if step.op is :atomic(_) and values.find(step.value) is some(at) {
-      step.set_loaded(values[at - 1])
-    } else if rng.chance(0.4) {
-      step.set_loaded(values[rng.below(values.size)])
-    }
-  }
-
-  run
+  run.spoil_loads(edit rng, load_chance: 0.4)
+  run.with_right_atomics()
 }
 
 test "a cycle of two is found however little is searched, up to any line" (seed: u32) {
