@@ -339,6 +339,18 @@ fn expect_answer_to_one_text(texts: [Text], question: Question) {
   expect printed(is_valid) == answered(file.seen.utf8_lossy(), question)
 }
 
+test "a rewrite between a whole replay and the whole graph's read is refused" {
+  // The replay reads the one block, and then leaves this stale load of a default 0 to the graph.
+  stale = "a store 8 1\norder 8 1\na load 8 0\n"
+  io.save("trace", stale)
+  texts: List<Text> = [stale, stale.replace("load 8 0", "load 8 1")]
+  var file = FickleFile { texts, seen: List.filled(stale.size, 0) }
+  question = Question { model: model_of("queued"), is_quiet: each(false, true), block_bytes: 64 }
+  with Contents = edit file, Disk = FickleDisk {} {
+    expect answer("trace", question) fails io.Error { reason: :changed, .. }
+  }
+}
+
 test "a file that gets longer lines partway, at the same size, doesn't cause a panic" {
   (before, after) = ("c0 load 0x10 0x0\n".repeat(18), "c0 load 0x100 0x0\n".repeat(17))
   question = Question { model: model_of("strict"), is_quiet: true, block_bytes: 64 }

@@ -451,28 +451,6 @@ test "a broken trace that's emptied once it has been replayed isn't called valid
   })
 }
 
-// Whenever the text arrives from this operation on, the answer is the original's or an error.
-fn expect_no_other_answer(original: Str, text: Str, first_operation: Int) {
-  for options in ["-m queued", "-m queued -q"] {
-    write_file("trace", original)
-    expected = run_command("{options} trace")
-    var operation = first_operation
-    while run_while_changing(options, operation, text) is some(outcome) {
-      if outcome != expected {
-        expect outcome.exit_code == if outcome.stdout.is_empty() { 2 } else { 3 }
-        expect expected.stdout.starts_with(outcome.stdout)
-        expect outcome.stderr.contains(`"trace"`)
-      }
-
-      write_file("trace", original)
-      operation += 1
-    }
-
-    // Only a quiet replay can be done with one read.
-    expect operation > first_operation or options.ends_with("-q")
-  }
-}
-
 // A replay reads all of these. It finds them valid, cuts out a cycle and a lost update, has doubts
 // and no cycle at the very end and before it, and leaves the last two to the whole graph.
 const replayed_traces = [
@@ -484,23 +462,6 @@ const replayed_traces = [
   "a store 0x8 0x1\norder 0x8 0x1\na load 0x8 0x0\n",
   "a store 0x8 0x1\na load 0x8 0x2\n",
 ].map(ending => "{padding}{ending}")
-
-test "a file that shrinks never gets the answer for what's left of it" with scenarios {
-  original = each(replayed_traces + ["{padding}{buffering}", buffering])
-  kept = each(0, original.size / 2, original.size - 1)
-  with_tool(() => expect_no_other_answer(original, original[..kept], 3))
-}
-
-test "a file that's rewritten after a replay has read it never gets the new text's answer"
-    with scenarios {
-  original = each(replayed_traces)
-  text = each(
-    original.replace("a store", "# store"),
-    "{padding}{padding}".replace("p", "q"),
-    "{original.trim_suffix("\n")} ",
-  )
-  with_tool(() => expect_no_other_answer(original, text, 4))
-}
 
 test "a garbage load that moves to a part that has been read doesn't get the trace called valid"
     with scenarios {
@@ -525,7 +486,9 @@ const all_traces = replayed_traces + [
   "",
 ]
 
-fn expect_change_is_refused(options: Str, original: Str, text: Str) {
+// Tries writing the text before each file operation. All that's printed has to be the start of the
+// original's answer.
+fn expect_change_is_refused(options: Str, original: Str, original_answer: Str, text: Str) {
   var operation = 3
   loop {
     write_file("trace", original)
@@ -545,12 +508,13 @@ fn expect_change_is_refused(options: Str, original: Str, text: Str) {
       expect exit_code == 2 and process.stdout() == "" and process.stderr() == file_changed.stderr
     } else {
       expect exit_code == 3 and process.stderr().contains(`"trace": it has changed`)
+      expect original_answer.starts_with(process.stdout())
     }
 
     operation += 1
   }
 
-  expect operation > 3
+  expect operation > 4
 }
 
 test "a file that's written to at any point gets no verdict, or exit code 3 if it has had one"
@@ -558,16 +522,21 @@ test "a file that's written to at any point gets no verdict, or exit code 3 if i
   original = each(all_traces)
   options = "-m queued{each("", " -q", " --until 2")}"
   with_tool(() => {
+    write_file("trace", original)
+    unchanged = run_command("{options} trace")
     for text in [
       copy original,
       "{original}a load 0x18 0x0\n",
       "{original}7\nc0 lod",
       original.replace("a store", "# store"),
       original.replace("load", "lod "),
+      "{padding}{padding}".replace("p", "q"),
+      "{original.trim_suffix("\n")} ",
+      copy original.trim_suffix("\n"),
       copy original[..original.size / 2],
       "",
     ] {
-      expect_change_is_refused(options, original, text)
+      expect_change_is_refused(options, original, unchanged.stdout, text)
     }
   })
 }
