@@ -1,14 +1,13 @@
 // These compare all that's printed with what the graph of the whole trace gives.
 import random
-import system { FakeDisk, FakeStdin, FakeStdout, OpenFile }
 import ./samples { input_of, model_of, text_of }
 import ./simulator
 
-with Stdout, Console = FakeStdout.new(),
-  Stdin = FakeStdin.new([]),
-  Fs, Disk, FileInfo, FileControl = FakeDisk.new()
+with answer
 
-fn printed(is_valid: Bool) -> Text { "{is_valid}\n{Stdout.out.take().utf8_lossy()}" }
+pub fn take_output() -> Text { Stdout.out.take().utf8_lossy() }
+
+pub fn printed(is_valid: Bool) -> Text { "{is_valid}\n{take_output()}" }
 
 fn graphed(text: Str, question: Question) -> Text {
   printed(print_report(Report.new(samples.read(text), question.model), :stream, question)) catch e {
@@ -18,7 +17,7 @@ fn graphed(text: Str, question: Question) -> Text {
 
 // Returns what's printed, or else the failure, which have to be the same for a file and a stream.
 // Nothing may be printed before a failure.
-fn answered(text: [u8], question: Question) -> Text {
+pub fn answered(text: [u8], question: Question) -> Text {
   io.save("trace", text)
   Stdin.input = copy text
   paths: List<Path?> = ["trace", none]
@@ -43,7 +42,7 @@ fn replayed(text: Str, question: Question) -> Text? {
   }
 }
 
-fn any_question(edit rng: random.Rng) -> Question {
+pub fn any_question(edit rng: random.Rng) -> Question {
   Question {
     model: samples.any_model(edit rng),
     is_quiet: rng.chance(0.2),
@@ -51,7 +50,7 @@ fn any_question(edit rng: random.Rng) -> Question {
   }
 }
 
-fn any_lines(edit rng: random.Rng, slip_chance: F64) -> List<Text> {
+pub fn any_lines(edit rng: random.Rng, slip_chance: F64) -> List<Text> {
   design = simulator.any_design(edit rng, slip_chance)
   simulator.simulate_cores(design, rng.between(0, 120), rng.below(1 << 30))
 }
@@ -120,7 +119,7 @@ test "a replay gives the graph's ordering if stores wait too long for hashed bin
   }
 }
 
-fn damaged_lines(edit rng: random.Rng) -> List<Text> {
+pub fn damaged_lines(edit rng: random.Rng) -> List<Text> {
   var lines = any_lines(edit rng, 0.0) + ["# The end."]
   (at, other) = (rng.below(lines.size), rng.below(lines.size))
   match rng.below(8) {
@@ -286,108 +285,6 @@ test "a byte-order mark is dropped from the start of a file or a stream, and now
   text = "a load 0x8 0x00\n".repeat(4)
   expect answered("\u{feff}{text}", question) == graphed(text, question)
   expect answered("{text}\u{feff}{text}", question).starts_with("Mistake \{ line: 5,")
-}
-
-// A file that's rewritten between reads, but keeps its size and its modification time.
-shared type FickleFile {
-  texts: List<Text>,  // What each read finds, in turn. The last one stays.
-  seen: List<u8>,     // Each byte as it was last read.
-}
-
-port Contents {
-  fill(at: Int, edit into: [u8])
-}
-
-FickleFile is Contents {
-  fn fill(edit self, at: Int, edit into: [u8]) {
-    into.copy_from(@texts[0].bytes[at..at + into.size])
-    @seen[at..at + into.size].copy_from(into)
-    if @texts.size > 1 { _ = @texts.remove(0) }
-  }
-}
-
-// It takes a second type to stand in for the disk, since a shared one can't forward a wait.
-type FickleDisk {}
-
-FickleDisk is Disk {
-  fn read_at_yielding(self, _file: OpenFile, at: Int, edit into: [u8]) -> Disk.read_at_yielding {
-    Contents.fill(at, edit into)
-    :ok(into.size)
-  }
-
-  forward open, open_like, open_to_change, open_above, save_target, draft, draft_in_turn, draft_like
-  forward create_to_replace, publish, copy_range, read_at, write_at, sync, sync_yielding
-  forward resize, reserve, truncate_and_reopen, size, stat_file, lock, is_locked, sync_parent
-  forward unlink, keep_open, free_space, close, real_path
-}
-
-// The file may be refused, but any whole answer has to be right for the bytes that were read.
-fn expect_answer_to_one_text(texts: [Text], question: Question) {
-  io.save("trace", texts[0])
-  var file = FickleFile { texts: copy texts, seen: List.filled(texts[0].size, 0) }
-  is_valid = with Contents = edit file, Disk = FickleDisk {} { answer("trace", question) } catch e {
-    has_verdict = not Stdout.out.take().is_empty()
-    match e {
-      io.Error(error) => expect error.reason is :changed and not has_verdict
-      Incomplete(output) => expect output.error.reason is :changed and has_verdict
-      else => expect not has_verdict
-    }
-
-    return
-  }
-
-  expect printed(is_valid) == answered(file.seen.utf8_lossy(), question)
-}
-
-test "a rewrite between a whole replay and the whole graph's read is refused" {
-  // The replay reads the one block, and then leaves this stale load of a default 0 to the graph.
-  stale = "a store 8 1\norder 8 1\na load 8 0\n"
-  io.save("trace", stale)
-  texts: List<Text> = [stale, stale.replace("load 8 0", "load 8 1")]
-  var file = FickleFile { texts, seen: List.filled(stale.size, 0) }
-  question = Question { model: model_of("queued"), is_quiet: each(false, true), block_bytes: 64 }
-  with Contents = edit file, Disk = FickleDisk {} {
-    expect answer("trace", question) fails io.Error { reason: :changed, .. }
-  }
-}
-
-test "a file that gets longer lines partway, at the same size, doesn't cause a panic" {
-  (before, after) = ("c0 load 0x10 0x0\n".repeat(18), "c0 load 0x100 0x0\n".repeat(17))
-  question = Question { model: model_of("strict"), is_quiet: true, block_bytes: 64 }
-  expect_answer_to_one_text(List.filled(each(1..5), before) + [after], question)
-}
-
-test "no rewrite between any two reads causes a panic, or an answer to no one text" (seed: u32) {
-  var rng = random.new(seed)
-  for _ in 0..10 {
-    var lines = any_lines(edit rng, rng.choice([0.0, 0.01, 0.05]) else 0.0)
-    lines.insert(rng.between(0, lines.size), "#".repeat(rng.below(1000)))
-    var others = copy lines
-    (at, other) = (rng.below(lines.size), rng.below(lines.size))
-    match rng.below(5) {
-      0 => others = damaged_lines(edit rng)
-      1 => others.swap(at, other)
-      2 => others[at] = lines[at].replace("o", "0")
-      3 => others[at] = "#".repeat(lines[at].size)
-      else => others[at] = "\n".repeat(lines[at].size)
-    }
-
-    size = max(text_of(lines).size, text_of(others).size)
-    versions = [lines, others].map(it => text_of(it).pad_end(size, '\n'))
-    question = Question { ..any_question(edit rng), block_bytes: BlockBytes(64 << rng.below(4)) }
-    block_count = size.ceil_div(question.block_bytes)
-    texts = List.filled(rng.between(1, 2 * block_count), versions[0])
-      + List.filled_by(rng.between(1, block_count), _ => versions[Int(rng.chance(0.8))])
-    expect_answer_to_one_text(texts, question)
-  }
-}
-
-test "edits that would cancel out in a sum don't cause a panic either" {
-  texts = [["load", "load", "load"], ["moad", "joad", "moad"]].map(
-    verbs => text_of(verbs.map(verb => "c0 {verb} 0x10 0x0".pad_end(63)))
-  )
-  question = Question { model: model_of("strict"), is_quiet: false, block_bytes: 256 }
-  expect_answer_to_one_text(texts, question)
 }
 
 // Whether a terminal would show some of this comment at the start of a line, with no # before it.

@@ -2,7 +2,7 @@
 import sim
 import server/scenarios { CommandResult, run_command, start_command, write_file }
 
-const buffering = """
+pub const buffering = """
   # Each core stores, and then misses the other's store.
   c0 store x 1
   c0 load y 0
@@ -11,15 +11,15 @@ const buffering = """
 
   """
 
-fn with_tool(scene: fn()) {
+pub fn with_tool(scene: fn()) {
   scenarios.run(main, autostart: false, files: [("buffering.trace", buffering)], scene)
 }
 
-fn printed(exit_code: u8, lines: Str) -> CommandResult {
+pub fn printed(exit_code: u8, lines: Str) -> CommandResult {
   CommandResult { exit_code, stdout: "{lines}\n" }
 }
 
-fn refused(message: Str) -> CommandResult {
+pub fn refused(message: Str) -> CommandResult {
   CommandResult { exit_code: 2, stderr: "memjudge: {message}\n" }
 }
 
@@ -423,139 +423,6 @@ test "a reader that goes away ends the tool with 141" with scenarios {
     process = start_command("-m strict buffering.trace")
     process.close_output()
     expect process.wait_for_exit(1m) == 141
-  })
-}
-
-// Judges the file `trace`, and gives it other text just before the tool's nth file operation. The
-// first two open it and take its size. Returns none if there aren't that many.
-fn run_while_changing(options: Str, operation: Int, text: Str) -> CommandResult? {
-  (outcome, changed) = sim.pause_at_file_operation(
-    operation,
-    1m,
-    () => run_command("{options} trace"),
-    _ => write_file("trace", text),
-  )
-
-  if changed is none { none } else { outcome }
-}
-
-const file_changed = refused(`"trace": the file changed while it was being judged`)
-
-// Long enough for a replay to be tried.
-const padding = "p load 0x100 0x0\n".repeat(1000)
-
-test "a broken trace that's emptied once it has been replayed isn't called valid" with scenarios {
-  with_tool(() => {
-    write_file("trace", "{padding}a store 0x8 0x1\norder 0x8 0x1\na load 0x8 0x0\n")
-    expect run_while_changing("-m queued", 4, "") == file_changed
-  })
-}
-
-// A replay reads all of these. It finds them valid, cuts out a cycle and a lost update, has doubts
-// and no cycle at the very end and before it, and leaves the last two to the whole graph.
-const replayed_traces = [
-  "a store 0x8 0x1\norder 0x8 0x1\nb load 0x8 0x1\n",
-  "init 0x8 0x2\na store 0x8 0x1\norder 0x8 0x1\na load 0x8 0x2\n",
-  "a store 0x8 0x1\norder 0x8 0x1\nb atomic 0x8 0x0 0x2\norder 0x8 0x2\n",
-  "a store 0x8 0x1\nb load 0x8 0x1\norder 0x8 0x1\n",
-  "a store 0x8 0x1\nb load 0x8 0x1\norder 0x8 0x1\nb fence\n",
-  "a store 0x8 0x1\norder 0x8 0x1\na load 0x8 0x0\n",
-  "a store 0x8 0x1\na load 0x8 0x2\n",
-].map(ending => "{padding}{ending}")
-
-test "a garbage load that moves to a part that has been read doesn't get the trace called valid"
-    with scenarios {
-  options = "-q -m strict{each(" --until 1000000", "")}"
-  (loads, garbage) = ("c0 load 0x10 0x0\n".repeat(20_000), "c0 load 0x10 0x7\n")
-  with_tool(() => {
-    write_file("trace", "{loads}{garbage}")
-    scenarios.wait(1s)
-    expect run_while_changing(options, 4, "{garbage}{loads}") == file_changed
-  })
-}
-
-// These also get the whole graph's answer, or are refused in each way that a text can be.
-const all_traces = replayed_traces + [
-  "{padding}{buffering}",
-  buffering,
-  "{padding}a lod 0x8 0x0\n",
-  "{padding}a load 0x8",
-  "a store x 1\na store x 2\n",
-  "a load x 1\na fence\nb store x 1\n",
-  "a fence\n",
-  "",
-]
-
-// Tries writing the text before each file operation. All that's printed has to be the start of the
-// original's answer.
-fn expect_change_is_refused(options: Str, original: Str, original_answer: Str, text: Str) {
-  var operation = 3
-  loop {
-    write_file("trace", original)
-    scenarios.wait(1s)
-    process = start_command("{options} trace")
-    (exit_code, printed_before) = sim.pause_at_file_operation(
-      operation,
-      1m,
-      () => process.wait_for_exit(1m),
-      _ => {
-        write_file("trace", text)
-        process.stdout()
-      },
-    )
-
-    if (printed_before else break).is_empty() {
-      expect exit_code == 2 and process.stdout() == "" and process.stderr() == file_changed.stderr
-    } else {
-      expect exit_code == 3 and process.stderr().contains(`"trace": it has changed`)
-      expect original_answer.starts_with(process.stdout())
-    }
-
-    operation += 1
-  }
-
-  expect operation > 4
-}
-
-test "a file that's written to at any point gets no verdict, or exit code 3 if it has had one"
-    with scenarios {
-  original = each(all_traces)
-  options = "-m queued{each("", " -q", " --until 2")}"
-  with_tool(() => {
-    write_file("trace", original)
-    unchanged = run_command("{options} trace")
-    for text in [
-      copy original,
-      "{original}a load 0x18 0x0\n",
-      "{original}7\nc0 lod",
-      original.replace("a store", "# store"),
-      original.replace("load", "lod "),
-      "{padding}{padding}".replace("p", "q"),
-      "{original.trim_suffix("\n")} ",
-      copy original.trim_suffix("\n"),
-      copy original[..original.size / 2],
-      "",
-    ] {
-      expect_change_is_refused(options, original, unchanged.stdout, text)
-    }
-  })
-}
-
-test "renaming a file, or moving another over its name, isn't a change" with scenarios {
-  original = each(all_traces)
-  is_replaced = each(false, true)
-  with_tool(() => {
-    write_file("trace", original)
-    expected = run_command("-m queued trace")
-    write_file("other", "a load x 7\n")
-    (outcome, _) = sim.pause_at_file_operation(
-      3,
-      1m,
-      () => run_command("-m queued trace"),
-      _ => if is_replaced { io.rename("other", "trace") } else { io.rename("trace", "other") },
-    )
-
-    expect outcome == expected and scenarios.read_file("trace") != original
   })
 }
 
