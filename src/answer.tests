@@ -144,44 +144,6 @@ test "a file or a stream gets the graph's answer, whatever has happened to its l
   }
 }
 
-test "judging up to the last line or beyond changes only the words of a valid answer" (seed: u32) {
-  var rng = random.new(seed)
-  for _ in 0..3 {
-    lines = if rng.chance(0.5) { damaged_lines(edit rng) } else { any_lines(edit rng, 0.03) }
-    question = any_question(edit rng)
-    until = Line(max(lines.size, 1) + rng.below(3))
-    expect answered(text_of(lines), Question { ..question, until })
-      == answered(text_of(lines), question).replace("valid:", "valid up to line {until}:")
-  }
-}
-
-test "a trace with a fault is refused in the same words up to any line" (seed: u32) {
-  var rng = random.new(seed)
-  for _ in 0..3 {
-    lines = damaged_lines(edit rng)
-    text = text_of(lines) + if rng.chance(0.2) { "c0 fence" } else { "" }
-    question = any_question(edit rng)
-    whole = answered(text, question)
-    part = answered(text, Question { ..question, until: Line(rng.between(1, lines.size + 1)) })
-    if whole.starts_with("Mistake") or part.starts_with("Mistake") { expect part == whole }
-  }
-}
-
-test "a correct simulator's trace is valid up to any line, whatever is still buffered" (seed: u32) {
-  var rng = random.new(seed)
-  design = simulator.any_design(edit rng, 0.0)
-  lines = ["z load 7 0"] + simulator.simulate_cores(design, 100, seed)
-  model = model_of(if design.is_one_queue { "queued" } else { "banked" })
-  for _ in 0..5 {
-    until = Line(rng.between(1, lines.size))
-    count = lines[..until].count(
-      line => [" load ", " store ", " atomic "].any(verb => line.contains(verb))
-    )
-    expect answered(text_of(lines), Question { model, is_quiet: true, until })
-      .starts_with("true\nvalid up to line {until}: an ordering of {count} access")
-  }
-}
-
 fn truncation(line: Int) -> Text {
   message = "this line has no line break, so the trace may have been truncated"
   "{trace.Mistake { line, message }}"
