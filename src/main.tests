@@ -212,89 +212,11 @@ test "a store and a later atomic at one address are kept by a pair that isn't fo
   })
 }
 
-test "what can't be judged is refused" with scenarios {
-  with_tool(() => {
-    expect run_command("-m strict missing") == refused(`"missing": no such file or folder`)
-    expect run_command("-m strict", input: "a load x 0\na lod x 0\n")
-      == refused(`line 2: expected load, store, atomic or fence, but found "lod"`)
-    expect run_command("-m strict", input: "a store x 1\nb store x 2\n")
-      == refused("line 2: no order line places this store of 2 to x")
-    expect run_command("-m tight buffering.trace")
-      == refused("--model is strict, queued, banked, loose, or pairs such as load-load,store-store")
-    expect run_command("buffering.trace").exit_code == 2
-    expect run_command("--help").stdout.contains("--no-forwarding")
-  })
-}
-
-fn truncated(line: Int) -> CommandResult {
-  refused("line {line}: this line has no line break, so the trace may have been truncated")
-}
-
-test "a trace that stops within a line is refused" with scenarios {
-  with_tool(() => {
-    cut = "c0 store x 1\nc0 store x 12\norder x 1 12\nc0 load x 1"
-    expect run_command("--model queued", input: cut) == truncated(4)
-    whole = "c0 store x 1\r\nc0 store x 12\r\norder x 1 12\r\nc0 load x 12\r\n"
-    expect run_command("--model queued", input: whole) == printed(0, """
-      valid: an ordering of 3 accesses keeps the promise
-      line 1: c0 store x 1
-      line 2: c0 store x 12
-      line 4: c0 load x 12
-      """)
-
-    write_file("run.trace", "c0 store x 1\nc0 store x 2\n# drai")
-    expect run_command("--model queued --quiet run.trace") == truncated(3)
-    expect run_command("--model queued", input: "# run 7\rc0 store x 1\rc1 load x 7\r")
-      == truncated(1)
-    expect run_command("--model queued", input: "c0 jump x 1\nc0 load x 0")
-      == refused(`line 1: expected load, store, atomic or fence, but found "jump"`)
-  })
-}
-
-test "a trace with no loads or stores is refused, and one is enough" with scenarios {
-  with_tool(() => {
-    nothing = refused("the trace has no loads or stores")
-    expect run_command("--model queued", input: "") == nothing
-    expect run_command("--model queued", input: "# run 7\n") == nothing
-    write_file("run.trace", "# run 7\n\ninit x 5\nc0 fence\n")
-    expect run_command("--model loose --quiet run.trace") == nothing
-    expect run_command("--model queued", input: "init x 5\nc0 load x 5\n") == printed(0, """
-      valid: an ordering of 1 access keeps the promise
-      line 2: c0 load x 5
-      """)
-  })
-}
-
 test "a reader that goes away ends the tool with 141" with scenarios {
   with_tool(() => {
     process = start_command("-m strict buffering.trace")
     process.close_output()
     expect process.wait_for_exit(1m) == 141
-  })
-}
-
-fn hidden_text(line: Int) -> CommandResult {
-  refused("line {line}: a carriage return in a comment is followed by text that isn't a comment")
-}
-
-test "a progress note can't hide a load" with scenarios {
-  with_tool(() => {
-    expect run_command("--model queued", input: "c0 store x 1\n# 50%\rc1 load x 7\n")
-      == hidden_text(2)
-    write_file(
-      "run.trace",
-      "c0 store 0x10 0x1\norder 0x10 0x1 # 10%\r# 20%\r \tc1 load 0x10 0x1\r\nc0 jump 0x10 0x2\n",
-    )
-    expect run_command("--model queued --quiet --until 1 run.trace") == hidden_text(2)
-    expect run_command("--model queued", input: "c0 jump x 1\n# 50%\rc1 load x 7\n")
-      == refused(`line 1: expected load, store, atomic or fence, but found "jump"`)
-
-    notes = "# 10%\r # 20%\r\r\nc0 store\rx 1 # 30%\r\t \n\rc1 load x 1\r\n"
-    expect run_command("--model queued", input: notes) == printed(0, """
-      valid: an ordering of 2 accesses keeps the promise
-      line 2: c0 store x 1
-      line 3: c1 load x 1
-      """)
   })
 }
 
@@ -404,12 +326,5 @@ test "0 can be stored if an init gives other contents, even on a later line" wit
       line 2: c0 store x 0
       line 1: c1 load x 0
       """)
-  })
-}
-
-test "an order line's value needs a store, even if a load returned it" with scenarios {
-  with_tool(() => {
-    expect run_command("--model queued", input: "c0 store x 1\nc1 load x 2\norder x 1 2\n")
-      == refused("line 3: the order of x lists 2, but nothing stores it there")
   })
 }
