@@ -1,4 +1,5 @@
-// These compare all that's printed with what the graph of the whole trace gives.
+// These compare all that's printed with what the graph of the whole trace gives. The helpers also
+// serve until.tests, refusals.tests and changes.tests.
 import random
 import ./samples { input_of, model_of, text_of }
 import ./simulator
@@ -53,6 +54,21 @@ pub fn any_question(edit rng: random.Rng) -> Question {
 pub fn any_lines(edit rng: random.Rng, slip_chance: F64) -> List<Text> {
   design = simulator.any_design(edit rng, slip_chance)
   simulator.simulate_cores(design, rng.between(0, 120), rng.below(1 << 30))
+}
+
+pub fn damaged_lines(edit rng: random.Rng) -> List<Text> {
+  var lines = any_lines(edit rng, 0.0) + ["# The end."]
+  (at, other) = (rng.below(lines.size), rng.below(lines.size))
+  match rng.below(8) {
+    0 => lines.remove(at)
+    1 => lines.insert(at, copy lines[other])
+    2 | 3 => lines.swap(at, other)
+    4 => lines[at] = lines[at].replace(" 0x", " 0x0")
+    5 => lines[at] = rng.choice(["c0 load x 0", "c0 lod 0 0", "init 0 3", "c0 load 0 1"]) else ""
+    else => {}
+  }
+
+  lines
 }
 
 test "a replay gives the graph's verdict, and the very same cycle" (seed: u32) {
@@ -117,21 +133,6 @@ test "a replay gives the graph's ordering if stores wait too long for hashed bin
   } else {
     expect replayed(text, question) == graphed(text, question)
   }
-}
-
-pub fn damaged_lines(edit rng: random.Rng) -> List<Text> {
-  var lines = any_lines(edit rng, 0.0) + ["# The end."]
-  (at, other) = (rng.below(lines.size), rng.below(lines.size))
-  match rng.below(8) {
-    0 => lines.remove(at)
-    1 => lines.insert(at, copy lines[other])
-    2 | 3 => lines.swap(at, other)
-    4 => lines[at] = lines[at].replace(" 0x", " 0x0")
-    5 => lines[at] = rng.choice(["c0 load x 0", "c0 lod 0 0", "init 0 3", "c0 load 0 1"]) else ""
-    else => {}
-  }
-
-  lines
 }
 
 test "a file or a stream gets the graph's answer, whatever has happened to its lines" (seed: u32) {
