@@ -10,8 +10,8 @@ import ./ordering
 import ./quoting
 import ./replay { Replay, Unsuited }
 import ./report { Report }
+import ./source { Baseline, Source }
 import ./trace { Line, NoAccesses, Trace, truncated }
-import ./watch { Watch }
 
 pub data Question {
   model: Model,
@@ -35,8 +35,8 @@ spec fn is_found_valid(model: Model, until: Line?) -> Bool {
 }
 
 spec fn is_checked_since_read() -> Bool {
-  (after io.File.read_at(_, _, _) returned _ { Watch.check returned _ })
-    and after io.Reader.fill(_, _) returned _ { Watch.check returned _ }
+  (after io.File.read_at(_, _, _) returned _ { Source.check_size_and_time returned _ })
+    and after io.Reader.fill(_, _) returned _ { Source.check_size_and_time returned _ }
 }
 
 // Returns whether the trace is valid. With no path, it's on standard input.
@@ -57,46 +57,45 @@ pub fn answer(path: Path?, question: Question) -> Bool {
   claim before Report.headline(_) { is_checked_since_read() }
 
   opened = if path is some(name) { io.open(name) } else { io.open_stdin() }
-  watch = if opened is some(file) { Watch.of_file(file) } else { Watch.of_stdin() }
-  is_valid = answer_opened(opened, watch, question) catch e {
+  source = if opened is some(file) { Source.of_file(file) } else { Source.of_stdin() }
+  is_valid = answer_opened(source, question) catch e {
     // What looks like a fault in the text may have come of a change.
-    if e is not Incomplete(_) { watch.check() }
+    if e is not Incomplete(_) { source.check_size_and_time() }
     fail e
   }
 
-  watch.check() catch error { fail Incomplete { error } }
+  source.check_size_and_time() catch error { fail Incomplete { error } }
   is_valid
 }
 
-fn answer_opened(opened: io.File?, watch: Watch, question: Question) -> Bool {
-  file = opened else return answer_stream(io.stdin(), watch, question)
+fn answer_opened(source: Source, question: Question) -> Bool {
+  size = source.seekable_size() else return answer_stream(source, question)
+  input = Input { source, size, block_bytes: question.block_bytes }
 
-  // A file that the system makes up as it's read has a size of 0.
-  size = watch.size()
-  if size == 0 { return answer_stream(file.reader(), watch, question) }
-  input = Input { source: :file(file), size, block_bytes: question.block_bytes }
-  var checksums = List<u64>()
+  // If the replay gives up partway, the whole graph's read counts as the first.
+  var baseline = Baseline.new()
   {
     replay = advance_to_end(start_replay(question), input)
-    checksums = copy replay.checksums
-    by_replay(replay, input, watch, question)
+    baseline = copy replay.baseline
+    by_replay(replay, input, question)
   } catch Unsuited(_) {
     var trace = Trace {}
-    input.each_line(checksums, line => add_line(edit trace, line))
-    by_graph(trace, watch, question)
+    input.each_line(baseline, line => add_line(edit trace, line))
+    by_graph(trace, source, question)
   }
 }
 
 // The reader keeps all that it has read. That's replayed in batches as it comes, so that a mistake
 // is found without waiting for the end.
-fn answer_stream(take reader: io.Reader, watch: Watch, question: Question) -> Bool {
+fn answer_stream(source: Source, question: Question) -> Bool {
+  var reader = source.reader()
   block_bytes = question.block_bytes
   {
     var replay = start_replay(question), wanted = 2 * block_bytes, searched = 0
     while reader.fill(wanted) >= wanted {
       text = reader.buffered()
       if text[searched..].find_last('\n') is some(at) {
-        input = Input { source: :kept(text), size: text.size, block_bytes }
+        input = Input.of_kept(source, text, block_bytes)
         replay = replay.advance(input, Size((searched + at + 1) / block_bytes))
       }
 
@@ -105,12 +104,12 @@ fn answer_stream(take reader: io.Reader, watch: Watch, question: Question) -> Bo
     }
 
     text = reader.buffered()
-    input = Input { source: :kept(text), size: text.size, block_bytes }
-    by_replay(advance_to_end(replay, input), input, watch, question)
+    input = Input.of_kept(source, text, block_bytes)
+    by_replay(advance_to_end(replay, input), input, question)
   } catch Unsuited(_) {
     var trace = Trace {}
     each_stream_line(reader, line => add_line(edit trace, line))
-    by_graph(trace, watch, question)
+    by_graph(trace, source, question)
   }
 }
 
@@ -129,7 +128,7 @@ fn advance_to_end(take replay: Replay, input: Input) -> Replay {
 }
 
 // It prints nothing if it fails with Unsuited.
-fn by_replay(take replay: Replay, input: Input, watch: Watch, question: Question) -> Bool {
+fn by_replay(take replay: Replay, input: Input, question: Question) -> Bool {
   // An excerpt's cycle is only printed once the whole trace's own lines have borne it out.
   claim before print_report(shown, _, _) {
     shown.finding is :judged(:broken(cycle))
@@ -154,7 +153,7 @@ fn by_replay(take replay: Replay, input: Input, watch: Watch, question: Question
         panic("the excerpt's cycle doesn't hold in the whole trace")
       }
 
-      return print_report(found, watch, question)
+      return print_report(found, input.source, question)
     }
 
     if not question.is_quiet or not mending.is_valid(found.trace, input, replayed) {
@@ -163,7 +162,7 @@ fn by_replay(take replay: Replay, input: Input, watch: Watch, question: Question
   }
 
   pieces = if question.is_quiet { [] } else { ordering.plan(replayed.marks, input.size) }
-  print(watch, write => write("{report.valid_headline(replayed.access_count, none)}\n"))
+  print(input.source, write => write("{report.valid_headline(replayed.access_count, none)}\n"))
   if question.is_quiet { return true }
   ordering.print(pieces, input, replayed, question.model) catch error { fail Incomplete { error } }
   true
@@ -181,12 +180,12 @@ fn add_line(edit trace: Trace, line: [u8]) {
   if trace.line_count == 100_000 { cores.use_huge_pages() }
 }
 
-fn by_graph(take trace: Trace, watch: Watch, question: Question) -> Bool {
-  print_report(Report.new(trace, question.model, question.until), watch, question)
+fn by_graph(take trace: Trace, source: Source, question: Question) -> Bool {
+  print_report(Report.new(trace, question.model, question.until), source, question)
 }
 
-fn print_report(found: Report, watch: Watch, question: Question) -> Bool {
-  print(watch, write => {
+fn print_report(found: Report, source: Source, question: Question) -> Bool {
+  print(source, write => {
     write("{found.headline()}\n")
     if not question.is_quiet { found.write_details(write) }
   })
@@ -195,7 +194,7 @@ fn print_report(found: Report, watch: Watch, question: Question) -> Bool {
 }
 
 // Every verdict is printed here.
-fn print(watch: Watch, fill: fn(fn([u8]) fails io.Error) fails io.Error) {
-  watch.check()
+fn print(source: Source, fill: fn(fn([u8]) fails io.Error) fails io.Error) {
+  source.check_size_and_time()
   io.with_stdout(fill) catch error { fail Incomplete { error } }
 }

@@ -11,7 +11,7 @@ pub fn take_output() -> Text { Stdout.out.take().utf8_lossy() }
 pub fn printed(is_valid: Bool) -> Text { "{is_valid}\n{take_output()}" }
 
 pub fn graphed(text: Str, question: Question) -> Text {
-  printed(print_report(Report.new(samples.read(text), question.model), :stream, question)) catch e {
+  printed(print_report(Report.new(samples.read(text), question.model), :pipe, question)) catch e {
     "{e}"
   }
 }
@@ -34,7 +34,7 @@ pub fn answered(text: [u8], question: Question) -> Text {
 // Returns none if the trace doesn't suit a replay.
 fn replayed(text: Str, question: Question) -> Text? {
   input = input_of(text, question.block_bytes)
-  printed(by_replay(Replay.new(question.model), input, :stream, question)) catch e {
+  printed(by_replay(Replay.new(question.model), input, question)) catch e {
     match e {
       Unsuited(_) => none
       NoAccesses(nothing) => "{nothing}"

@@ -34,7 +34,7 @@ pub fn around_doubts(input: Input, replayed: Replayed) -> Trace {
 
   var excerpt = Excerpt {}
   for window in all {
-    excerpt.add(input.read_again(window.from.offset, window.to.offset, replayed.checksums), window)
+    excerpt.add(input.read_again(window.from.offset, window.to.offset, replayed.baseline), window)
   }
 
   excerpt.trace
@@ -80,7 +80,7 @@ fn store_of(drain: Size, input: Input, replayed: Replayed) -> Store {
   block = block_of(drain, replayed.marks)
   (from, to) = (replayed.marks[block].oldest, replayed.marks[block + 1].start)
   if to.offset - from.offset > lines.max_passage_bytes { fail Unsuited {} }
-  passage = input.read_again(from.offset, to.offset, replayed.checksums)
+  passage = input.read_again(from.offset, to.offset, replayed.baseline)
   rows = Lines.scan_again(passage)
   row = Drains.new(rows).times[drain - from.line]
   Store {
@@ -119,7 +119,7 @@ fn find_windows(input: Input, replayed: Replayed) -> List<Window> {
   }
 
   found = cores.map(regions, region => {
-    reaches(region, input.read_again(region.from.offset, region.to, replayed.checksums))
+    reaches(region, input.read_again(region.from.offset, region.to, replayed.baseline))
   })
 
   by_line = Map.of(found.flatten(), reach => (reach.line, reach))

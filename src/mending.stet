@@ -38,14 +38,14 @@ pub fn is_valid(excerpt_trace: Trace, input: Input, replayed: Replayed) -> Bool 
     return false
   }
 
-  input.check_unchanged(replayed.checksums, again.checksums)
+  replayed.baseline.check_pages(again.baseline.pages(), input.source)
   again.is_valid and again.model == replayed.model
 }
 
 fn mended(window: Window, turns: [Row], input: Input, replayed: Replayed) -> Patch {
   claim if succeeds { reshuffle.keeps_strands returned true }
 
-  passage = input.read_again(window.from.offset, window.to.offset, replayed.checksums)
+  passage = input.read_again(window.from.offset, window.to.offset, replayed.baseline)
   lines = Lines.scan_again(passage)
 
   // An atomic has to move with its `order` line.

@@ -33,14 +33,14 @@ pub fn plan(marks: [Mark], trace_bytes: Size) -> List<Piece> {
 }
 
 pub fn print(pieces: [Piece], input: Input, replayed: Replayed, model: Model) {
-  checksums = replayed.checksums[..]
+  baseline = replayed.baseline
   printed_count = cores.fold(
     pieces,
     :in_order,
     0,
     piece => ordering_of(
       piece,
-      input.read_again(piece.first.oldest.offset, piece.after.settled, checksums),
+      input.read_again(piece.first.oldest.offset, piece.after.settled, baseline),
       model,
     ),
     (edit total, take printout) => {

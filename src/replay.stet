@@ -18,6 +18,7 @@ import ./memory { Memory }
 import ./misreads { Matched, Misplaced, Misread }
 import ./model { Model }
 import ./names { Names }
+import ./source { Baseline, Pages }
 import ./stretches { Stretch }
 import ./style { Style }
 import ./suggested
@@ -73,7 +74,7 @@ pub type Replay {
   marks: List<Mark> = [Mark { start: Place {}, oldest: Place {}, settled: 0 }],
   settled_marks: Size = 1,
   writes: List<Writes> = [],
-  pub readonly checksums: List<u64> = [],
+  pub readonly baseline: Baseline = Baseline.new(),
   doubts: List<Doubt> = [],
   misreads: List<Misread> = [],
   initialized: List<u64> = [],  // The addresses that have an `init`.
@@ -119,7 +120,7 @@ pub fn Replay.advance(take self, input: Input, count: Size) -> Replay {
 type Block {
   style: Style,
   access_count: Size,
-  checksums: List<u64>,
+  pages: Pages,
   writes: Writes,
   initialized: List<u64>,
   alone: Alone,
@@ -147,7 +148,7 @@ fn Block.new(take text: input.Block, model: Model) -> Block {
   Block {
     style: lines.style,
     access_count: lines.count(:store) + lines.count(:load) + lines.count(:atomic),
-    checksums: take text.checksums,
+    pages: take text.pages,
     writes: Writes.of(drains.fingerprints),
     initialized: inits.map(row => lines.addresses[row]),
     alone: Alone.new(lines, drains, model),
@@ -162,16 +163,16 @@ fn Replay.add(edit self, take block: Block, input: Input) {
   // What's proved sound is the lines so far, followed by all of this block's.
   claim if succeeds and @is_sound {
     old @is_sound
-      and any Replay.join(_, _, _, _, _) returned joined {
+      and any Replay.join(_, _, _, _) returned joined {
         @past.lines == (old @past).lines + joined.stretch.lines[(old @outstanding).size..]
       }
   }
 
   spec before = self
   was_sound = replace(edit @is_sound, false)
-  input.note_block(@writes.size, block.checksums, edit @checksums)
+  @baseline.add(block.pages, input.source)
   start = @marks[@marks.size - 1].start
-  joined = @join(take block.alone, block.checksums, start, input)
+  joined = @join(take block.alone, start, input)
   end = joined.end
   if end.line > trace.max_lines { fail Unsuited {} }
   if joined.outstanding.size > max_outstanding { fail Unsuited {} }
@@ -246,13 +247,7 @@ fn Replay.settle(edit self, before: Size, by: Size) {
 
 // Replays the block's lines again after the outstanding ones, for as long as any of those is
 // buffered.
-fn Replay.join(
-  edit self,
-  take alone: Alone,
-  checksums: [u64],
-  start: Place,
-  input: Input,
-) -> Joined {
+fn Replay.join(edit self, take alone: Alone, start: Place, input: Input) -> Joined {
   proved require not @is_sound and alone.model == @model
   claim identical(self, Replay {
     ..old self,
@@ -279,7 +274,7 @@ fn Replay.join(
   }
 
   // It's rare for a store to outlast a block, so the block's other lines weren't kept.
-  lines = Lines.scan(input.block_again(@writes.size, checksums)) else fail Unsuited {}
+  lines = Lines.scan(input.block_again(@writes.size, @baseline)) else fail Unsuited {}
   numbers = Numbers.new(lines.core_names, edit @cores)
   joining.join_whole(@outstanding, lines, start, numbers, @cores.spellings.size, @model)
 }
@@ -293,7 +288,7 @@ pub type Replayed {
   pub readonly misplaced: Misplaced? = none,  // The atomic that the cycle has to be about.
   pub readonly has_one_style: Bool,           // Each address is always spelled as it was at first.
   pub readonly marks: List<Mark>,
-  pub readonly checksums: List<u64>,
+  pub readonly baseline: Baseline,
   pub readonly writes: List<Writes>,  // For each block. They're dropped if there are no doubts.
   pub readonly model: Model,
   pub readonly lines: ProofOnly<List<Line>>,
@@ -323,7 +318,7 @@ pub fn Replay.finish(take self, input: Input) -> Replayed {
     doubts: take whole.doubts,
     has_one_style: whole.style.is_uniform(),
     marks: take whole.marks,
-    checksums: take whole.checksums,
+    baseline: take whole.baseline,
     writes: take whole.writes,
     model: whole.model,
     lines: proof_only(whole.past.lines),
@@ -353,7 +348,7 @@ fn Replayed.unique_versions(self, loads: [Misread], input: Input) -> VersionsByV
 
 pub fn Replayed.scan_block(self, number: Size, input: Input) -> Lines {
   (start, end) = (@marks[number].start, @marks[number + 1].start)
-  Lines.scan_again(input.read_again(start.offset, end.offset, @checksums))
+  Lines.scan_again(input.read_again(start.offset, end.offset, @baseline))
 }
 
 // What an `order` line says, or else an `init`.

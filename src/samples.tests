@@ -30,7 +30,7 @@ pub fn model_of(name: Str, forwards: Bool = true) -> Model {
 
 // The text is kept, as a pipe's would be.
 pub fn input_of(text: Str, block_bytes: BlockBytes = 64) -> Input {
-  Input { source: :kept(text.bytes), size: text.size, block_bytes }
+  Input.of_kept(:pipe, text, block_bytes)
 }
 
 // The margins have line breaks and digits, which mustn't be taken for the passage's own.
