@@ -34,10 +34,13 @@ pub fn answered(text: [u8], question: Question) -> Text {
 // Returns none if the trace doesn't suit a replay.
 fn replayed(text: Str, question: Question) -> Text? {
   input = input_of(text, question.block_bytes)
-  printed(by_replay(Replay.new(question.model), input, question)) catch e {
+  {
+    concluded = finish_replay(Replay.new(question.model), input, question)
+    printed(print_conclusion(concluded, input, question))
+  } catch e {
     match e {
       Unsuited(_) => none
-      NoAccesses(nothing) => "{nothing}"
+      trace.NoAccesses(nothing) => "{nothing}"
       else => fail e
     }
   }
