@@ -33,6 +33,15 @@ pub fn Op.loads(self) -> Bool { self is :load | :atomic }
 
 pub fn Op.stores(self) -> Bool { self is :store | :atomic }
 
+pub fn Op.kind(self) -> Kind? {
+  match self {
+    :load => :load
+    :store => :store
+    :atomic => :atomic
+    :drain | :fence | :init | :blank => none
+  }
+}
+
 // Cores are numbered from 1, and 0 is for the lines that have none.
 const max_cores = 4095
 
@@ -56,14 +65,7 @@ pub data Lines {
 
 pub data Line { op: Op, core: u16 = 0, address: u64 = 0, value: u64 = 0, old_value: u64 = 0 }
 
-pub fn Line.kind(self) -> Kind? {
-  match @op {
-    :load => :load
-    :store => :store
-    :atomic => :atomic
-    :drain | :fence | :init | :blank => none
-  }
-}
+pub fn Line.kind(self) -> Kind? { @op.kind() }
 
 // The value that a load or an atomic returned.
 pub fn Line.returned(self) -> u64 {

@@ -3,9 +3,13 @@
 //
 // A store's turn is at its own line, and not at its drain. So it may need the later loads of the
 // value that it overwrites, and the store of that value, and those need what comes before them.
+//
+// That the two orders agree is only tested: in sort.tests, and across pieces in answer.tests and
+// test/same.sh.
+import arrays
 import ./bins { Bins, HashBits }
 import ./buffers { Drains, Row }
-import ./lines { Lines, rows_in }
+import ./lines { Lines, Op, rows_in }
 import ./model { Kind, Model, Pairs, Role }
 
 // A load and a store. Row 0 is a blank line, which stands for a missing one.
@@ -44,34 +48,32 @@ pub fn order(lines: Lines, from: Size, to: Size, model: Model) -> List<Row> {
     graph.links[forward.store].forward = forward.load
   }
 
-  var sort = Sort {
-    lines,
-    times,
-    graph,
-    model,
-    states: first_states(lines, times, graph.links),
-    order: List.filled(lines.size() + 1, 0),
-  }
-
-  // Earlier turns have taken the rows before `from`, and what those brought forward.
-  sort.states[..from].fill(taken)
-  for row in 0..from {
-    if times[row] >= from { _ = sort.bring(Row(row), Row(from), 0) }
-  }
-
-  count = sort.take_turns(from, to)
-  sort.order.truncate(count)
-  take sort.order
+  take_turns(lines, times, graph, first_states(lines, times, graph.links), model, from, to)
 }
 
-// Where each op writes in a table's entry. The third place is a spare, which saves a branch. An
-// atomic is a store here, and is noted as one of its core's loads separately.
-const as_access: [u8; 7] = [0, 1, 1, 2, 2, 2, 2]
-const as_effect: [u8; 7] = [0, 2, 2, 1, 2, 2, 2]
-
+// The latest rows of a core or a bin. It has a slot for each role, and then these two.
 type Entry = [Row; 4]
 
+const spare = 2  // A row that isn't wanted is written here, which saves a branch.
 const last_fence = 3
+
+// Where an op is noted among its core's accesses. An atomic is noted as a load separately.
+table access_slot(op: Op) -> Int {
+  :load                               => load
+  :store or :atomic                   => store
+  :drain or :fence or :init or :blank => spare
+}
+
+// Where it's noted among what has taken effect in memory. A drain acts for its store or atomic.
+table effect_slot(op: Op) -> Int {
+  :load  => load
+  :drain => store
+  :store or :atomic or :fence or :init or :blank => spare
+}
+
+// The same by an op's position. Calling a table would take a jump that's hard to predict.
+const access_slots = arrays.map(Op.all, op => u8(access_slot(op)))
+const effect_slots = arrays.map(Op.all, op => u8(effect_slot(op)))
 
 simd fn link(lines: Lines, times: [Row]) -> Graph {
   require times.size < buffers.pending
@@ -93,18 +95,18 @@ simd fn link(lines: Lines, times: [Row]) -> Graph {
     if op is :fence { add_fence(edit fences, edit core, lines.values[row]) }
     links[row].latest = [core[load], core[store]]
     links[row].fence = core[last_fence]
-    core[as_access[Int(op)]] = Row(row)
+    core[access_slots[Int(op)]] = Row(row)
 
     edit own = by_both[own_bins.of_row[row]]
     links[row].at_address = [own[load], own[store]]
-    own[as_access[Int(op)]] = Row(row)
+    own[access_slots[Int(op)]] = Row(row)
     if op is :atomic { (core[load], own[load]) = (Row(row), Row(row)) }
 
     // A drain acts for its store.
     subject = min(Row(row), times[row])
     edit memory = by_address[address_bins.of_row[row]]
     links[subject].in_memory = [memory[load], memory[store]]
-    memory[as_effect[Int(op)]] = subject
+    memory[effect_slots[Int(op)]] = subject
   }
 
   Graph { links, fences }
@@ -143,28 +145,71 @@ simd fn first_states(lines: Lines, times: [Row], links: [Links]) -> List<u8> {
   states
 }
 
+// The columns are cut to one size, so that one bounds check serves for them all. The methods are
+// inline, so that the fields can stay in registers.
 type Sort {
-  lines: read Lines,
+  ops: [Op],
+  cores: [u16],
+  addresses: [u64],
   times: [Row],
-  graph: read Graph,
-  model: Model,
+  links: [Links],
   states: List<u8>,
-  order: List<Row>,
-  stack: List<Int> = List.filled(64, 0),  // Each item is a row times 4, plus a task.
+  fences: [[ByRole; 2]],
+  model: Model,
+  floor: Row,        // Every row below this has been taken.
+  order: List<Row>,  // It has a place for every row, and the first `count` are filled.
+  count: Size = 0,
+  jobs: List<Job> = List.filled(64, Job {}),  // The first `top` of them are a stack.
+  top: Size = 0,
 }
 
-const visit = 0
-const finish = 1
-const visit_prefix = 2  // Plus the role.
+simd fn take_turns(
+  lines: Lines,
+  times: [Row],
+  graph: Graph,
+  take states: List<u8>,
+  model: Model,
+  from: Size,
+  to: Size,
+) -> List<Row> {
+  require states.size == times.size
 
-// Returns the length of the order.
-fn Sort.take_turns(edit self, from: Size, to: Size) -> Size {
-  var row = from, count: Size = 0
-  loop {
-    (row, count) = take_simple_turns(edit @states[..to], edit @order, row, count)
-    if row == to { return count }
-    count = @bring(Row(row), Row(row + 1), count)
+  size = times.size
+  var sort = Sort {
+    ops: lines.ops[..size],
+    cores: lines.cores[..size],
+    addresses: lines.addresses[..size],
+    times,
+    links: graph.links[..size],
+    states,
+    fences: graph.fences,
+    model,
+    floor: Row(from),
+    order: List.filled(size + 1, 0),
   }
+
+  sort.skip_earlier_turns()
+  var row = from
+  loop {
+    (row, sort.count) = take_simple_turns(edit sort.states[..to], edit sort.order, row, sort.count)
+    if row == to { break }
+    sort.floor = Row(row + 1)
+    sort.bring(Row(row))
+  }
+
+  sort.order.truncate(sort.count)
+  take sort.order
+}
+
+// Earlier turns have taken the rows below the floor, and what their buffered stores brought
+// forward. None of those belongs in this order.
+inline fn Sort.skip_earlier_turns(edit self) {
+  @states[..@floor].fill(taken)
+  for row in 0..@floor {
+    if @times[row] >= @floor { @bring(Row(row)) }
+  }
+
+  @count = 0
 }
 
 // Stops at a row that may need a later one.
@@ -188,113 +233,145 @@ inline fn take_simple_turns(
   (states.size, count)
 }
 
-// Adds a row to the order after all that it needs, and returns the order's new length. Every row
-// below `floor` has been taken. Whether a link is needed is hard to predict, so each is written to
-// the stack, and then kept or not. The last that's kept is the first to be visited.
-simd fn Sort.bring(edit self, root: Row, floor: Row, start: Size) -> Size {
-  size = @times.size
-  (ops, cores, addresses) = (@lines.ops[..size], @lines.cores[..size], @lines.addresses[..size])
-  (times, links) = (@times, @graph.links[..size])
-  edit states = @states[..size]
-  var top: Size = 0, row = root, count = start
+type Task =
+  | visit               // Take the row unless it's been taken, and push all that it needs.
+  | finish              // All that it needs is in the order now, so add it.
+  | visit_prefix(Role)  // Visit its core's earlier accesses with this role, and then it.
+
+data Job { task: Task = :finish, row: Row = 0 }
+
+// Whether a job is needed is hard to predict, so it's always written, and then kept or not. The
+// callers join their tests with `&` for the same reason.
+inline fn Sort.push_if(edit self, is_needed: Bool, task: Task, row: Row) {
+  if @top >= @jobs.size { @jobs.grow_by(@top, Job {}) }
+  @jobs[@top] = Job { task, row }
+  @top += Int(is_needed)
+}
+
+inline fn Sort.push(edit self, task: Task, row: Row) { @push_if(true, task, row) }
+
+inline fn Sort.pop(edit self) -> Job? {
+  if @top == 0 { return none }
+  @top -= 1
+  @jobs[@top]
+}
+
+// Adds a row to the order after all that it needs, by a depth-first walk.
+inline fn Sort.bring(edit self, root: Row) {
+  var row = root
   loop {
-    if top + 8 > @stack.size { @stack.grow_by(top, 0) }
-    edit room = @stack[top..top + 8]
-    room[0] = 4 * Int(row) + finish
-    var pushed = 1
-    states[row] |= taken
-    (core, address, link) = (cores[row], addresses[row], links[row])
-    kind: Kind = if ops[row] is :load {
-      :load
-    } else if ops[row] is :store {
-      :store
+    @visit(row)
+    row = @next_to_visit() else return
+  }
+}
+
+// Does the stack's jobs until it comes to a row that has yet to be taken.
+inline fn Sort.next_to_visit(edit self) -> Row? {
+  loop {
+    Job { task, row } = try @pop()
+    if task is :visit_prefix(role) {
+      @push_prefix(row, role)
+    } else if @is_open(row) {
+      return row
     } else {
-      :atomic
-    }
-
-    fences = @graph.fences[link.fence]
-    var fenced = fences[Int(kind.stores())]
-    if kind is :atomic {
-      fenced = [max(fenced[load], fences[load][load]), max(fenced[store], fences[load][store])]
-    }
-
-    for earlier in Role.all {
-      kept = if @model.keeps.holds_back(earlier, kind) {
-        link.latest[Int(earlier)]
-      } else {
-        fenced[Int(earlier)]
-      }
-
-      if @model.keeps.has(earlier, earlier) {
-        room[pushed] = 4 * Int(kept) + visit
-        pushed += is_open(states[kept])
-      } else {
-        room[pushed] = 4 * Int(kept) + visit_prefix + Int(earlier)
-        pushed += Int(kept >= floor)
-      }
-    }
-
-    for earlier in Role.all {
-      var own = link.at_address[Int(earlier)]
-      while is_other(own, floor, (addresses[own] ^ address) | u64(cores[own] ^ core)) {
-        own = links[own].at_address[Int(earlier)]
-      }
-
-      room[pushed] = 4 * Int(own) + visit
-      pushed += is_open(states[own]) & Int(@model.keeps_at_one_address(earlier.kind(), kind))
-    }
-
-    var writer = link.in_memory[store]
-    while is_other(times[writer], floor, addresses[writer] ^ address) {
-      writer = links[writer].in_memory[store]
-    }
-
-    room[pushed] = 4 * Int(writer) + visit
-    if kind is :load {
-      top += pushed
-        + (is_open(states[writer]) & Int(link.forward == 0) & Int(cores[writer] != core))
-    } else {
-      top += pushed + is_open(states[writer])
-      var reader = link.in_memory[load]
-      while reader >= max(floor, times[writer]) {
-        if top + 8 > @stack.size { @stack.grow_by(top, 0) }
-        @stack[top] = 4 * Int(reader) + visit
-        top += is_open(states[reader])
-          & Int(addresses[reader] == address)
-          & Int(links[reader].forward == 0)
-        reader = links[reader].in_memory[load]
-      }
-
-      // The loads that the old value was forwarded to are one core's, so the last leads to the
-      // rest.
-      @stack[top] = 4 * Int(links[writer].forward) + visit
-      top += is_open(states[links[writer].forward])
-    }
-
-    loop {
-      if top == 0 { return count }
-      top -= 1
-      row = Row(@stack[top] >> 2)
-      task = @stack[top] & 3
-      if task >= visit_prefix {
-        role = task - visit_prefix
-        if row < floor or states[row] & prefix_taken[role] != 0 { continue }
-        if top + 8 > @stack.size { @stack.grow_by(top, 0) }
-        states[row] |= prefix_taken[role]
-        @stack[top] = 4 * Int(row) + visit
-        @stack[top + 1] = 4 * Int(links[row].latest[role]) + task
-        top += 2
-        continue
-      }
-
-      if states[row] & taken == 0 { break }
-      @order[count] = row
-      count += Int(task == finish)
+      // A visit to a row that was taken in the meantime is written too, but isn't counted.
+      @order[@count] = row
+      @count += Int(task is :finish)
     }
   }
 }
 
-inline fn is_open(state: u8) -> Int { Int(~state & taken) }
+// Takes a row, and pushes what each of README.md's rules puts before it. They have to be pushed in
+// the order of `Graph.predecessors`, since both sorts visit the last one first.
+inline fn Sort.visit(edit self, row: Row) {
+  kind = @ops[row].kind() else panic("only an access is visited")
+  @states[row] |= taken
+  @push(:finish, row)
+  @push_kept(row, kind)
+  @push_same_address(row, kind)
+  writer = @writer_before(row)
+  if kind is :load { @push_source(row, writer) } else { @push_overwritten(row, writer) }
+}
+
+// Program order and fence: for each role, the core's last access that either keeps before this one.
+inline fn Sort.push_kept(edit self, row: Row, kind: Kind) {
+  link = @links[row]
+  fenced = kept_before(kind, @fences[link.fence])
+  for earlier in Role.all {
+    kept = if @model.keeps.holds_back(earlier, kind) {
+      link.latest[Int(earlier)]
+    } else {
+      fenced[Int(earlier)]
+    }
+
+    // If the model keeps accesses with this role in order, the last of them leads to the rest.
+    if @model.keeps.has(earlier, earlier) {
+      @push_if(@is_open(kept), :visit, kept)
+    } else {
+      @push_if(kept >= @floor, :visit_prefix(earlier), kept)
+    }
+  }
+}
+
+inline fn kept_before(kind: Kind, fenced: [ByRole; 2]) -> ByRole {
+  if kind is not :atomic { return fenced[Int(kind.stores())] }
+  [max(fenced[load][load], fenced[store][load]), max(fenced[load][store], fenced[store][store])]
+}
+
+inline fn Sort.push_prefix(edit self, row: Row, role: Role) {
+  if row < @floor or @states[row] & prefix_taken[Int(role)] != 0 { return }
+  @states[row] |= prefix_taken[Int(role)]
+  @push(:visit, row)
+  @push(:visit_prefix(role), @links[row].latest[Int(role)])
+}
+
+// Same address: the core's last load and last store there. The rule of own store never applies,
+// since a replay has doubts about any load that missed one.
+inline fn Sort.push_same_address(edit self, row: Row, kind: Kind) {
+  (core, address) = (@cores[row], @addresses[row])
+  for earlier in Role.all {
+    var own = @links[row].at_address[Int(earlier)]
+    while is_other(own, @floor, (@addresses[own] ^ address) | u64(@cores[own] ^ core)) {
+      own = @links[own].at_address[Int(earlier)]
+    }
+
+    @push_if(@is_open(own) & @model.keeps_at_one_address(earlier.kind(), kind), :visit, own)
+  }
+}
+
+// The store whose value memory held when this row took effect, unless that drained below the floor.
+inline fn Sort.writer_before(self, row: Row) -> Row {
+  var writer = @links[row].in_memory[store]
+  while is_other(@times[writer], @floor, @addresses[writer] ^ @addresses[row]) {
+    writer = @links[writer].in_memory[store]
+  }
+
+  writer
+}
+
+// Reads from: the store that a load read from memory, if that's another core's.
+inline fn Sort.push_source(edit self, row: Row, writer: Row) {
+  is_source = (@links[row].forward == 0) & (@cores[writer] != @cores[row])
+  @push_if(@is_open(writer) & is_source, :visit, writer)
+}
+
+// Write order and overwritten: the store that this one replaced, and the loads of its value. With
+// no doubts, an atomic returned the value that it replaced, so that covers its other rules too.
+inline fn Sort.push_overwritten(edit self, row: Row, writer: Row) {
+  @push_if(@is_open(writer), :visit, writer)
+  var reader = @links[row].in_memory[load]
+  while reader >= max(@floor, @times[writer]) {
+    read_it = (@addresses[reader] == @addresses[row]) & (@links[reader].forward == 0)
+    @push_if(@is_open(reader) & read_it, :visit, reader)
+    reader = @links[reader].in_memory[load]
+  }
+
+  // The loads that the old value was forwarded to are one core's, so the last leads to the rest.
+  forwarded = @links[writer].forward
+  @push_if(@is_open(forwarded), :visit, forwarded)
+}
+
+inline fn Sort.is_open(self, row: Row) -> Bool { @states[row] & taken == 0 }
 
 // Whether a link that's recent enough to matter leads to another key. That's rare, but either half
 // alone is hard to predict.
