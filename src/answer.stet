@@ -10,12 +10,12 @@ import ./quoting
 import ./replay { Replay, Unsuited }
 import ./report { Report }
 import ./source { Baseline, Source }
-import ./trace { Line, Trace, truncated }
+import ./trace { LineNumber, Trace, truncated }
 
 pub data Question {
   model: Model,
-  is_quiet: Bool,       // Only the verdict is wanted.
-  until: Line? = none,  // The events on later lines are read, but not judged.
+  is_quiet: Bool,             // Only the verdict is wanted.
+  until: LineNumber? = none,  // The events on later lines are read, but not judged.
   block_bytes: BlockBytes = 1 << 18,
 }
 
@@ -28,7 +28,7 @@ spec fn is_replayed_valid(model: Model) -> Bool {
 }
 
 // Whether a replay or the whole graph has found the trace valid in this model, up to this line.
-spec fn is_found_valid(model: Model, until: Line?) -> Bool {
+spec fn is_found_valid(model: Model, until: LineNumber?) -> Bool {
   (until is none and is_replayed_valid(model))
     or any Report.new(_, promise, last_line) returned found {
       found.finding is :judged(:valid(_)) and promise == model and last_line == until

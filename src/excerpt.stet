@@ -55,7 +55,7 @@ fn around_misplaced(update: Misplaced, input: Input, replayed: Replayed) -> Trac
       version - 1
     }
 
-    excerpt.add_line_at(trace.Line(store.line + 1), store.text, version, old_version)
+    excerpt.add_line_at(trace.LineNumber(store.line + 1), store.text, version, old_version)
   }
 
   excerpt
@@ -189,7 +189,7 @@ fn Excerpt.add(edit self, passage: Passage, window: Window) {
 
   for row, op in lines.ops {
     if op is :drain | :init | :blank or (op is :load and row < first) { continue }
-    number = trace.Line(window.from.line + row + 1)
+    number = trace.LineNumber(window.from.line + row + 1)
     text = passage.bytes[lines.starts[row]..lines.starts[row + 1]]
     if op is :fence {
       @trace.add_line_at(number, text)

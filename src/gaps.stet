@@ -20,10 +20,11 @@ pub spec fn is_early(events: [Event], id: Int) -> Bool {
   event.loads() and not is_present(events, event.address, event.returned())
 }
 
-// Whether these differ only in their versions, and each store's compares alike with all the others.
+// Whether these are the same but for their versions, and each store's compares alike with all the
+// others.
 pub spec fn are_alike(events: [Event], others: [Event]) -> Bool {
   events.size == others.size
-    and (every id, event in events { differs_in_versions(event, others[id]) })
+    and (every id, event in events { event.is_same_but_for_versions(others[id]) })
     and every a, store in events {
       every b, event in events {
         if store.stores() and store.address == event.address {
@@ -39,10 +40,6 @@ spec fn compare_alike(store: Event, event: Event, other_store: Event, other: Eve
     and (not event.loads()
       or ((stored < event.returned()) == (other_stored < other.returned())
         and (stored > event.returned()) == (other_stored > other.returned())))
-}
-
-spec fn differs_in_versions(event: Event, other: Event) -> Bool {
-  event.action == other.action and event.core == other.core and event.address == other.address
 }
 
 // A version that no store here writes becomes the newest before it that one does, so the same
@@ -103,7 +100,7 @@ proof fn placed_are_alike(events: [Event], placed: [Event], stored: [List<u32>])
   require events.size == placed.size
   require every id, event in events {
     event.address < stored.size
-      and differs_in_versions(event, placed[id])
+      and event.is_same_but_for_versions(placed[id])
       and is_placed(event, placed[id], stored[event.address])
   }
 

@@ -5,7 +5,7 @@ import system
 import ./answer { Incomplete, Question }
 import ./model { Model }
 import ./report { TooSoon }
-import ./trace { Line, Mistake, NoAccesses }
+import ./trace { LineNumber, Mistake, NoAccesses }
 
 // Checks a trace of loads and stores against a memory model, and prints a valid ordering or a short
 // cycle. Exits with 0 if it's valid, 1 if it's broken, and 2 if it can't be judged.
@@ -25,9 +25,9 @@ fn complain(exit_code: u8, message: Str) -> u8 {
   io.report(exit_code, "memjudge: {system.unquoted_line(message)}")
 }
 
-fn parse_line(digits: Str) -> Line? {
+fn parse_line(digits: Str) -> LineNumber? {
   number = try digits.parse_digits(10)
-  if number == 0 { none } else { Line.of(number) }
+  if number == 0 { none } else { LineNumber.of(number) }
 }
 
 fn main() -> u8 {
@@ -40,7 +40,7 @@ fn main() -> u8 {
     "--model is strict, queued, banked, loose, or pairs such as load-load,store-store",
   )
 
-  var until: Line? = none
+  var until: LineNumber? = none
   if options.until is some(digits) {
     until =
       parse_line(digits) else return complain(2, "--until is a line from 1 to {trace.max_lines}")

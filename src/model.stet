@@ -134,6 +134,10 @@ pub fn Event.returned(self) -> u32 {
   if @action is :access(:atomic) { @old_version } else { @version }
 }
 
+pub spec fn Event.is_same_but_for_versions(self, other: Event) -> Bool {
+  @action == other.action and @core == other.core and @address == other.address
+}
+
 // The promise itself. A run keeps it if each access can be given a time at which it takes effect,
 // such that this holds. It shares nothing with the graph, or with the rules that a cycle cites.
 pub spec fn explains(time: [Int], events: [Event], model: Model) -> Bool {

@@ -5,7 +5,7 @@ import ./answer { Question, answered, any_lines, any_question, graphed }
 import ./main { printed, refused, with_tool }
 import ./samples { model_of, text_of }
 import ./simulator
-import ./trace { Line, NoAccesses }
+import ./trace { LineNumber, NoAccesses }
 
 // A trace that stops within a line.
 
@@ -229,7 +229,7 @@ test "an order line's value needs a store, even if a load returned it" with scen
 test "a mistake in a stream is reported without waiting for its end" with answer {
   Stdin.input = concat(["c0 load 0x8 0x0\n".repeat(20), "c0 lod\n", "c0 fence\n".repeat(100)])
   Stdin.stays_open = true
-  untils: List<Line?> = [none, 5]
+  untils: List<LineNumber?> = [none, 5]
   question = Question {
     model: model_of("queued"),
     is_quiet: true,

@@ -5,7 +5,7 @@ import ./gaps
 import ./judge
 import ./model { Id, Model, Pair, Pairs, explains, loses_update }
 import ./timing
-import ./trace { Line, NoAccesses, Trace }
+import ./trace { LineNumber, NoAccesses, Trace }
 import ./versions
 
 pub type Finding = judged(judge.Verdict) | unwritten(List<Id>)
@@ -14,16 +14,17 @@ pub type Report {
   pub readonly trace: Trace,
   pub readonly finding: Finding,
   model: Model,
-  pub readonly until: Line? = none,  // The events on later lines weren't judged.
+  pub readonly until: LineNumber? = none,  // The events on later lines weren't judged.
 }
 
 // The trace has no fault, but can't be judged just up to the line that was asked for.
 pub type TooSoon =
   | before_any_access
-  | before_store(load_line: Line, store_line: Line)  // That load returned that store's value.
+  // That load returned that store's value.
+  | before_store(load_line: LineNumber, store_line: LineNumber)
 
 // A load of a value that nobody wrote has no place in the graph, and is an error in every model.
-pub fn Report.new(take trace: Trace, model: Model, until: Line? = none) -> Report {
+pub fn Report.new(take trace: Trace, model: Model, until: LineNumber? = none) -> Report {
   // The events that are judged. With no `until`, that's all of them.
   spec judged = (old trace).count_up_to(until)
 
@@ -127,7 +128,7 @@ pub fn Report.headline(self) -> Text {
   }
 }
 
-pub fn valid_headline(access_count: Size, until: Line?) -> Text {
+pub fn valid_headline(access_count: Size, until: LineNumber?) -> Text {
   extent = if until is some(line) { " up to line {line}" } else { "" }
   "valid{extent}: an ordering of {access_count.with_noun("access", "accesses")} keeps the promise"
 }

@@ -4,7 +4,7 @@ import ./plain { Promise, Run }
 import ./samples
 
 // Returns the headline, and the lines after it.
-fn printed(run: Run, promise: Promise, until: Line? = none) -> (Text, List<Text>) {
+fn printed(run: Run, promise: Promise, until: LineNumber? = none) -> (Text, List<Text>) {
   model = samples.model_of(promise.model_text(), promise.forwards)
   report = Report.new(samples.read(run.text()), model, until)
   var details = List<u8>()
@@ -88,7 +88,7 @@ test "an atomic whose OLD isn't the value just before its NEW is broken in every
   }
 }
 
-fn expect_right_answer_up_to(line: Line, run: Run, promise: Promise) {
+fn expect_right_answer_up_to(line: LineNumber, run: Run, promise: Promise) {
   part = run.up_to(line)
   unwritten = run.unexplained_loads().filter(step => step < line)
   is_broken = not unwritten.is_empty() or part.shortest_cycle_size(promise) is not none
@@ -128,6 +128,6 @@ test "up to any line, the answer is about just the steps so far, whatever goes w
     var run = plain.random_run(edit rng, has_atomics)
     run.spoil_loads(edit rng, load_chance: 0.1, atomic_chance: 0.1, strays: [99])
     promise = plain.random_promise(edit rng)
-    for line in 1..=run.steps.size + 1 { expect_right_answer_up_to(Line(line), run, promise) }
+    for line in 1..=run.steps.size + 1 { expect_right_answer_up_to(LineNumber(line), run, promise) }
   }
 }

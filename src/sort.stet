@@ -1,5 +1,5 @@
-// Orders some lines of a trace that a replay has no doubts about. The order is the one that
-// `Graph.sort` gives: each access in turn, after whatever has to be brought forward for it.
+// Orders some lines of a trace that a replay has no doubts about. The order is the one that the
+// whole graph gives (graph.stet): each access in turn, after whatever has to be brought forward.
 //
 // A store's turn is at its own line, and not at its drain. So it may need the later loads of the
 // value that it overwrites, and the store of that value, and those need what comes before them.
@@ -22,13 +22,13 @@ const store = Int(Role.store)
 // row. That's checked only when one is followed, and the row has a like link to try next.
 data Links {
   latest: ByRole = [0, 0],      // The core's last before this.
-  fence: u32 = 0,               // The core's last, as a position in `Graph.fences`.
+  fence: u32 = 0,               // The core's last, as a position in `Chains.fences`.
   forward: Row = 0,             // For a forwarded load, its store. For a store, its last such load.
   at_address: ByRole = [0, 0],  // The core's last at this address.
   in_memory: ByRole = [0, 0],   // The last that had taken effect at this address when this did.
 }
 
-type Graph {
+type Chains {
   links: List<Links>,
   // What a core's fences so far keep before its next load, and before its next store.
   fences: List<[ByRole; 2]>,
@@ -42,13 +42,13 @@ pub fn order(lines: Lines, from: Size, to: Size, model: Model) -> List<Row> {
 
   times = Drains.new(lines).times
   forwards = buffers.check(lines, times, lines.core_names.spellings.size, model).forwards
-  var graph = link(lines, times)
+  var chains = link(lines, times)
   for forward in forwards {
-    graph.links[forward.load].forward = forward.store
-    graph.links[forward.store].forward = forward.load
+    chains.links[forward.load].forward = forward.store
+    chains.links[forward.store].forward = forward.load
   }
 
-  take_turns(lines, times, graph, first_states(lines, times, graph.links), model, from, to)
+  take_turns(lines, times, chains, first_states(lines, times, chains.links), model, from, to)
 }
 
 // The latest rows of a core or a bin. It has a slot for each role, and then these two.
@@ -75,7 +75,7 @@ table effect_slot(op: Op) -> Int {
 const access_slots = arrays.map(Op.all, op => u8(access_slot(op)))
 const effect_slots = arrays.map(Op.all, op => u8(effect_slot(op)))
 
-simd fn link(lines: Lines, times: [Row]) -> Graph {
+simd fn link(lines: Lines, times: [Row]) -> Chains {
   require times.size < buffers.pending
 
   size = times.size
@@ -109,7 +109,7 @@ simd fn link(lines: Lines, times: [Row]) -> Graph {
     memory[effect_slots[Int(op)]] = subject
   }
 
-  Graph { links, fences }
+  Chains { links, fences }
 }
 
 fn add_fence(edit fences: List<[ByRole; 2]>, edit core: Entry, bits: u64) {
@@ -166,7 +166,7 @@ type Sort {
 simd fn take_turns(
   lines: Lines,
   times: [Row],
-  graph: Graph,
+  chains: Chains,
   take states: List<u8>,
   model: Model,
   from: Size,
@@ -180,9 +180,9 @@ simd fn take_turns(
     cores: lines.cores[..size],
     addresses: lines.addresses[..size],
     times,
-    links: graph.links[..size],
+    links: chains.links[..size],
     states,
-    fences: graph.fences,
+    fences: chains.fences,
     model,
     floor: Row(from),
     order: List.filled(size + 1, 0),

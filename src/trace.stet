@@ -5,10 +5,10 @@ import ./names { Names }
 // Events and the graph's nodes are numbered in 32 bits, and there are three nodes to an event.
 pub const max_lines = 1_000_000_000
 
-pub type Line = u32 where it <= max_lines
+pub type LineNumber = u32 where it <= max_lines
 
 // A value as it stands in the text. For a fence, only the line means anything.
-pub data Mention { line: Line, value: u64 = 0, is_hex: Bool = false }
+pub data Mention { line: LineNumber, value: u64 = 0, is_hex: Bool = false }
 
 Mention is Shown {
   fn text(self) -> Text {
@@ -26,7 +26,7 @@ pub data Trace {
   histories: List<History> = [],   // One for each address.
   cores: Names = Names.new(),
   addresses: Names = Names.new(),
-  line_count: Line = 0,
+  line_count: LineNumber = 0,
 }
 
 // The value that a load or an atomic returned.
@@ -35,7 +35,7 @@ pub fn Trace.returned(self, id: Id) -> Mention {
 }
 
 // How many events are on lines 1 to `until`, or on any line if that's none.
-pub fn Trace.count_up_to(self, until: Line?) -> Size {
+pub fn Trace.count_up_to(self, until: LineNumber?) -> Size {
   claim result <= @mentions.size
   claim if until is some(line) {
     (every mention in @mentions[..result] { mention.line <= line })
@@ -74,7 +74,7 @@ pub inline fn without_comment(line: [u8]) -> [u8]? {
 }
 
 pub fn Trace.add_line(edit self, line: [u8]) {
-  number = Line.of(Int(@line_count) + 1) else fail Mistake {
+  number = LineNumber.of(Int(@line_count) + 1) else fail Mistake {
     line: Int(@line_count) + 1,
     message: "a trace can have at most a billion lines",
   }
@@ -85,7 +85,7 @@ pub fn Trace.add_line(edit self, line: [u8]) {
 // An excerpt skips lines, and already knows the versions that an access's event should have.
 pub fn Trace.add_line_at(
   edit self,
-  number: Line,
+  number: LineNumber,
   line: [u8],
   version: u32 = 0,
   old_version: u32 = 0,

@@ -5,7 +5,7 @@ import ./answer { Question, answered, any_lines, any_question, damaged_lines }
 import ./main { printed, refused, with_tool }
 import ./samples { model_of, text_of }
 import ./simulator
-import ./trace { Line }
+import ./trace { LineNumber }
 
 const stale = "c0 store x 1\nc1 load x 1\nc0 store x 2\nc1 load x 2\nc1 load x 1\norder x 1 2\n"
 
@@ -109,7 +109,7 @@ test "a correct simulator's trace is valid up to any line, whatever is still buf
   lines = ["z load 7 0"] + simulator.simulate_cores(design, 100, seed)
   model = model_of(if design.is_one_queue { "queued" } else { "banked" })
   for _ in 0..5 {
-    until = Line(rng.between(1, lines.size))
+    until = LineNumber(rng.between(1, lines.size))
     count = lines[..until].count(
       line => [" load ", " store ", " atomic "].any(verb => line.contains(verb))
     )
@@ -124,7 +124,7 @@ test "judging up to the last line or beyond changes only the words of a valid an
   for _ in 0..3 {
     lines = if rng.chance(0.5) { damaged_lines(edit rng) } else { any_lines(edit rng, 0.03) }
     question = any_question(edit rng)
-    until = Line(max(lines.size, 1) + rng.below(3))
+    until = LineNumber(max(lines.size, 1) + rng.below(3))
     expect answered(text_of(lines), Question { ..question, until })
       == answered(text_of(lines), question).replace("valid:", "valid up to line {until}:")
   }
@@ -195,7 +195,8 @@ test "a trace with a fault is refused in the same words up to any line" (seed: u
     text = text_of(lines) + if rng.chance(0.2) { "c0 fence" } else { "" }
     question = any_question(edit rng)
     whole = answered(text, question)
-    part = answered(text, Question { ..question, until: Line(rng.between(1, lines.size + 1)) })
+    part =
+      answered(text, Question { ..question, until: LineNumber(rng.between(1, lines.size + 1)) })
     if whole.starts_with("Mistake") or part.starts_with("Mistake") { expect part == whole }
   }
 }

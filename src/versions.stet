@@ -71,17 +71,14 @@ spec fn is_matched(trace: Trace, id: Int, event: Event) -> Bool {
       or is_version(trace, event.address, event.returned(), returned_value(trace, id)))
 }
 
-spec fn differ_in_versions(events: [Event], others: [Event]) -> Bool {
-  events.size == others.size and every id, event in events {
-    event.action == others[id].action
-      and event.core == others[id].core
-      and event.address == others[id].address
-  }
+spec fn are_same_but_for_versions(events: [Event], others: [Event]) -> Bool {
+  events.size == others.size
+    and every id, event in events { event.is_same_but_for_versions(others[id]) }
 }
 
 // Whether these are a trace's events with the versions that their values have in it.
 pub spec fn are_events_of(events: [Event], trace: Trace) -> Bool {
-  differ_in_versions(events, trace.events)
+  are_same_but_for_versions(events, trace.events)
     and (every address in 0..trace.histories.size { is_unambiguous(trace, address) })
     and every id, event in events {
       if event.action is :access(_) { is_matched(trace, id, event) }
@@ -171,7 +168,7 @@ fn assign_address(
   proved require address < trace.histories.size
     and by_address.groups(trace.events, trace.histories.size)
   claim identical(trace, Trace { ..old trace, events: trace.events })
-  claim differ_in_versions(trace.events, (old trace).events)
+  claim are_same_but_for_versions(trace.events, (old trace).events)
   claim if succeeds { is_unambiguous(old trace, address) }
   claim if succeeds {
     every id, event in trace.events {

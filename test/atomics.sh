@@ -11,7 +11,7 @@ simulate() {
 
 simulate > trace
 expect 0 'valid: *' --model queued trace
-awk -f "$here/replay.awk" out trace
+awk -f "$here/check_ordering.awk" out trace
 
 simulate -v losses=5 > faulty
 expect 1 'broken: 2 accesses form a cycle' --model loose faulty

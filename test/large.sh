@@ -8,7 +8,7 @@ here=$(dirname "$0")
 awk -v events=2000000 -v cores=8 -v addresses=64 -f "$here/simulate.awk" > trace
 
 expect 0 'valid: *' --model queued trace
-awk -f "$here/replay.awk" out trace
+awk -f "$here/check_ordering.awk" out trace
 expect 0 'valid: *' --quiet --model banked trace
 expect 0 'valid: *' --quiet --model loose trace
 expect 1 'broken: 4 accesses form a cycle' --model strict trace

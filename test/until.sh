@@ -36,4 +36,4 @@ grep -q '^line 700000: ' out
 cat faulty | expect 0 'valid up to line 699999: *' --model queued --until 699999
 awk 'NR < 700000 { print; if ($2 == "store" || $2 == "atomic") is_judged[$NF] = 1; next }
   $1 == "order" && $2 != "n" && $3 in is_judged' faulty > judged
-awk -f "$here/replay.awk" out judged
+awk -f "$here/check_ordering.awk" out judged

@@ -1,5 +1,5 @@
 # Checks a printed ordering against its trace under the queued model, in one pass over each.
-#   awk -f replay.awk ORDERING TRACE
+#   awk -f check_ordering.awk ORDERING TRACE
 
 function fail(why) { print FILENAME ":" FNR ": " why; failed = 1; exit 1 }
 
