@@ -321,7 +321,7 @@ pub fn Lines.reserve(edit self, count: Size) {
 
 // Reads any one line, a word at a time.
 fn Lines.parse(edit self, line: [u8]) -> Line? {
-  var words = (try trace.without_comment(line)).words()
+  var words = (try trace.without_checked_comment(line)).words()
   first = words.next() else return Line { op: :blank }
   var op = Op.drain, core: u16 = 0
   if first == "init" {

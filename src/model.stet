@@ -134,6 +134,14 @@ pub fn Event.returned(self) -> u32 {
   if @action is :access(:atomic) { @old_version } else { @version }
 }
 
+// The store or the atomic that wrote a version of an address. It has to be among the events.
+pub fn store_of(address: u32, version: u32, events: [Event]) -> Id {
+  found = events.find_where(
+    event => event.stores() and event.address == address and event.version == version
+  )
+  Id(found else panic("each version has a store"))
+}
+
 pub spec fn Event.is_same_but_for_versions(self, other: Event) -> Bool {
   @action == other.action and @core == other.core and @address == other.address
 }

@@ -179,7 +179,7 @@ fn word_unusual(edit out: List<u8>, text: [u8], line: Int, lines: Lines, row: Ro
   out.extend_number(line, 10)
   out.push(':')
   var count = 0
-  for word in text[..text.find_or_end('#')].words() {
+  for word in trace.without_comment(text).words() {
     out.push(' ')
     count += 1
 

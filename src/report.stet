@@ -104,10 +104,7 @@ pub fn Report.new(take trace: Trace, model: Model, until: LineNumber? = none) ->
 }
 
 fn before_store(load: Id, trace: Trace) -> TooSoon {
-  (address, version) = (trace.events[load].address, trace.events[load].returned())
-  store = trace.events.find_where(
-    event => event.stores() and event.address == address and event.version == version
-  ) else panic("each version has a store")
+  store = model.store_of(trace.events[load].address, trace.events[load].returned(), trace.events)
   :before_store(trace.mentions[load].line, trace.mentions[store].line)
 }
 

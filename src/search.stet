@@ -21,11 +21,7 @@ pub fn misplaced_cycle(events: [Event]) -> List<Id>? {
   }
 
   [first.version, max(first.version - 1, first.old_version)].map(
-    version => Id(
-      events.find_where(
-        event => event.stores() and event.address == first.address and event.version == version
-      ) else panic("each version has a store")
-    )
+    version => model.store_of(first.address, version, events)
   )
 }
 

@@ -60,17 +60,20 @@ pub data NoAccesses {}
 
 const blank = ascii_set(" \t\r")
 
+pub inline fn without_comment(line: [u8]) -> [u8] { line[..line.find_or_end('#')] }
+
 // A terminal shows what follows a CR as if it began a line. So this returns none unless each such
 // part of the comment is blank, or is a comment too.
-pub inline fn without_comment(line: [u8]) -> [u8]? {
-  start = line.find('#') else return line
-  var at = start
+pub inline fn without_checked_comment(line: [u8]) -> [u8]? {
+  text = without_comment(line)
+  if text.size == line.size { return line }
+  var at = text.size
   while line[at..].find('\r') is some(distance) {
     at = line.skip(at + distance + 1, blank)
     if at < line.size and line[at] is not '#' | '\n' { return none }
   }
 
-  line[..start]
+  text
 }
 
 pub fn Trace.add_line(edit self, line: [u8]) {
@@ -91,7 +94,7 @@ pub fn Trace.add_line_at(
   old_version: u32 = 0,
 ) {
   @line_count = number
-  text = without_comment(line) else fail Mistake {
+  text = without_checked_comment(line) else fail Mistake {
     line: @line_count,
     message: "a carriage return in a comment is followed by text that isn't a comment",
   }
