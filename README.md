@@ -59,15 +59,15 @@ You always have to give `--model`. If you name no file, the trace is read from s
 
 ## What you can trust
 
-- **A run that's called valid keeps the promise.** That's proved of the program's quick way of
-  judging, and checked on every run of its general way.
+- **A run that's called valid keeps the promise.** That's either proved or checked on every run,
+  depending on which way the trace is judged.
 - **A run that the model permits is never flagged.** Each cycle, and the rule at each of its steps,
   is checked before it's printed, and that check is proved right.
 - **A load of a value that nobody wrote is never called valid.** That's proved.
 
 All three suppose that the trace's text was read rightly, which is only tested. So are the wording
-of the answer, that a cycle is short, and the particular ordering that the quick way prints.
-[The last section](#whats-proved-and-whats-tested) has the details.
+of the answer, that a cycle is short, and the particular ordering that's printed by the quicker of
+the program's two ways of judging. [The last section](#whats-proved-and-whats-tested) has the details.
 
 ## Traces
 
