@@ -6,7 +6,6 @@
 //
 // That the two orders agree is only tested: in sort.tests, and across pieces in answer.tests and
 // test/same.sh.
-import arrays
 import ./bins { Bins, HashBits }
 import ./buffers { Drains, Row }
 import ./lines { Lines, Op, rows_in }
@@ -72,8 +71,8 @@ table effect_slot(op: Op) -> Int {
 }
 
 // The same by an op's position. Calling a table would take a jump that's hard to predict.
-const access_slots = arrays.map(Op.all, op => u8(access_slot(op)))
-const effect_slots = arrays.map(Op.all, op => u8(effect_slot(op)))
+const access_slots = Op.all.map(op => u8(access_slot(op)))
+const effect_slots = Op.all.map(op => u8(effect_slot(op)))
 
 simd fn link(lines: Lines, times: [Row]) -> Chains {
   require times.size < buffers.pending
